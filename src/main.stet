@@ -3,6 +3,8 @@ import cli
 import io
 import printf
 import system
+import ./bundle { Bundle }
+import ./problem { Problem }
 import ./syntax
 
 // Checks a bundle from a round of blind peer review.
@@ -13,26 +15,23 @@ type Command =
 
 Options is cli.Cli { command as "COMMAND" }
 
-// The bundle's problems have been printed.
-type Refused { problem_count: Int }
-
-fn load(file: cli.File) -> syntax.Draft {
-  draft = syntax.parse(io.read(file.path()))
-  for problem in draft.problems {
-    io.print_error(printf.replace_control_chars("line {problem.line}: {problem.message}"))
-  }
-
-  if not draft.problems.is_empty() { fail Refused { problem_count: draft.problems.size } }
-  draft
-}
+fn load(file: cli.File) -> Bundle { bundle.resolve(syntax.parse(io.read(file.path()))) }
 
 fn run(command: Command) {
   match command {
     :check(file) => {
-      draft = load(file)
-      Console.print("No problems in {draft.entries.size.with_noun("entry", "entries")}.")
+      round = load(file)
+      Console.print("No problems in {round.entries.size.with_noun("entry", "entries")}.")
     }
   }
+}
+
+fn refuse(problems: [Problem]) -> u8 {
+  for problem in problems {
+    io.print_error(printf.replace_control_chars("line {problem.line}: {problem.message}"))
+  }
+
+  stop(1, "{problems.size.with_noun("problem", "problems")} found")
 }
 
 fn stop(exit_code: u8, message: Str) -> u8 {
@@ -43,7 +42,7 @@ fn main() -> u8 {
   options = cli.read<Options>("blindcheck") catch e { return cli.report(e) }
   run(options.command) catch failure {
     return match failure {
-      Refused(refused) => stop(1, "{refused.problem_count.with_noun("problem", "problems")} found")
+      bundle.Refused(refused) => refuse(refused.problems)
       io.Error(e) => stop(2, "{e}")
     }
   }

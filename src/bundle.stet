@@ -1,0 +1,186 @@
+// Checks a Draft's people, audiences and references, and turns it into a Bundle.
+import unicode
+import ./audience { Audience }
+import ./problem { Problem }
+import ./syntax { Draft, DraftEntry, Field, Kind, Person }
+
+// The bytes of a text from `start` up to but not including `end`.
+pub data Span { start: Size, end: Size }
+
+// `target` is a position in the bundle's entries.
+pub data Reference { line: Int, target: Size }
+pub type Part = text(Span) | quote(Reference)
+
+// The writer's own words are kept in one piece, so that a search doesn't stop at a line's end or at
+// a quote.
+pub data Body {
+  text: Text = "",             // Each of its lines ends with a newline.
+  text_lines: List<Int> = [],  // Where each of those lines is in the bundle.
+  parts: List<Part> = [],
+}
+
+pub data Entry {
+  line: Int,
+  kind: Kind,
+  id: Text,
+  writer: Size,  // a position in the bundle's people
+  audience: Audience,
+  answers: Reference?,
+  body: Body,
+}
+
+// Only `resolve` makes a Bundle, so no report can come from a draft that has problems.
+pub type Bundle {
+  pub readonly title: Field?,
+  pub readonly people: List<Person>,
+  pub readonly entries: List<Entry>,
+}
+
+// The problems are in the order of their lines.
+pub data Refused { problems: List<Problem> }
+
+spec fn states_audience(entry: DraftEntry, audience: Audience) -> Bool {
+  entry.audience is some(field) and field.value == audience.name
+}
+
+pub fn resolve(draft: Draft) -> Bundle {
+  // Every entry is kept, with the audience that it states. None is ever assumed.
+  claim if succeeds { result.entries.size == draft.entries.size }
+  claim if succeeds {
+    every at, entry in result.entries { states_audience(draft.entries[at], entry.audience) }
+  }
+
+  var resolver = Resolver { problems: draft.problems }
+  resolver.index_people(draft.people)
+  resolver.index_entries(draft.entries)
+
+  var entries = List<Entry>()
+  for drafted in draft.entries {
+    if resolver.resolve_entry(drafted) is some(entry) { entries.push(entry) }
+  }
+
+  if entries.size < draft.entries.size or not resolver.problems.is_empty() {
+    fail Refused { problems: resolver.problems.sorted_by(problem => problem.line) }
+  }
+
+  Bundle { title: draft.title, people: draft.people, entries }
+}
+
+// Carries on after a problem, so that one run reports them all.
+type Resolver {
+  people_by_name: Map<Text, Size> = Map(),
+  entries_by_id: Map<Text, Size> = Map(),
+  problems: List<Problem>,
+}
+
+fn Resolver.report(edit self, line: Int, take message: Text) {
+  @problems.push(Problem { line, message })
+}
+
+fn Resolver.index_people(edit self, people: [Person]) {
+  for at, person in people {
+    key = unicode.name_key(person.name)
+    if key.is_empty() {
+      @report(person.line, "the {person.role.name} has no name")
+    } else if @people_by_name.get(key) is some(first) {
+      @report(person.line, "\"{person.name}\" is already listed on line {people[first].line}")
+    } else {
+      @people_by_name[key] = at
+    }
+  }
+}
+
+fn Resolver.index_entries(edit self, entries: [DraftEntry]) {
+  for at, entry in entries {
+    if entry.id.words().count() != 1 {
+      @report(entry.line, "the {entry.kind.name} needs an id of one word")
+    } else if @entries_by_id.get(entry.id) is some(first) {
+      @report(entry.line, "the id \"{entry.id}\" is already used on line {entries[first].line}")
+    } else {
+      @entries_by_id[entry.id] = at
+    }
+  }
+}
+
+fn Resolver.resolve_entry(edit self, entry: DraftEntry) -> Entry? {
+  writer = @resolve_writer(entry)
+  audience = @resolve_audience(entry)
+  answers = @resolve_answers(entry)
+  body = @resolve_body(entry)
+  Entry {
+    line: entry.line,
+    kind: entry.kind,
+    id: entry.id,
+    writer: try writer,
+    audience: try audience,
+    answers,
+    body,
+  }
+}
+
+fn Resolver.resolve_writer(edit self, entry: DraftEntry) -> Size? {
+  from = entry.from else {
+    @report(entry.line, "{entry.kind.name} {entry.id} has no \"from:\"")
+    return none
+  }
+
+  if @people_by_name.get(unicode.name_key(from.value)) is some(writer) { return writer }
+  @report(from.line, "\"{from.value}\" isn't listed as an editor, a reviewer or an author")
+  none
+}
+
+fn Resolver.resolve_audience(edit self, entry: DraftEntry) -> Audience? {
+  choices = "expected editors, reviewers or authors"
+  field = entry.audience else {
+    @report(entry.line, "{entry.kind.name} {entry.id} has no \"audience:\" ({choices})")
+    return none
+  }
+
+  audience = Audience.from_name(field.value)
+  if audience is none {
+    @report(field.line, "unknown audience \"{field.value}\" ({choices})")
+  }
+
+  audience
+}
+
+fn Resolver.resolve_answers(edit self, entry: DraftEntry) -> Reference? {
+  if entry.answers is some(field) { return @resolve_reference(field) }
+  if entry.kind == :reply { @report(entry.line, "reply {entry.id} has no \"answers:\"") }
+  none
+}
+
+fn Resolver.resolve_body(edit self, entry: DraftEntry) -> Body {
+  var body = Body {}
+  for line in entry.body {
+    match line {
+      :text(field) => body.add_text(field)
+      :quote(field) => if @resolve_reference(field) is some(quote) {
+        body.parts.push(:quote(quote))
+      }
+    }
+  }
+
+  body
+}
+
+fn Resolver.resolve_reference(edit self, field: Field) -> Reference? {
+  if @entries_by_id.get(field.value) is some(target) {
+    return Reference { line: field.line, target }
+  }
+
+  @report(field.line, "broken reference: no entry has the id \"{field.value}\"")
+  none
+}
+
+fn Body.add_text(edit self, field: Field) {
+  var start = @text.size
+  if @parts.last() is some(:text(above)) {
+    start = above.start
+    @parts.truncate(@parts.size - 1)
+  }
+
+  @text.add("{field.value}\n")
+  @text_lines.push(field.line)
+  @parts.push(:text(Span { start, end: @text.size }))
+}
