@@ -1,4 +1,5 @@
 // Checks a Draft's people, audiences and references, and turns it into a Bundle.
+import graph { Graph }
 import unicode
 import ./audience { Audience }
 import ./problem { Problem }
@@ -53,6 +54,7 @@ pub fn resolve(draft: Draft) -> Bundle {
   var resolver = Resolver { problems: draft.problems }
   resolver.index_people(draft.people)
   resolver.index_entries(draft.entries)
+  resolver.report_loops(draft.entries)
 
   var entries = List<Entry>()
   for drafted in draft.entries {
@@ -98,6 +100,46 @@ fn Resolver.index_entries(edit self, entries: [DraftEntry]) {
       @report(entry.line, "the id \"{entry.id}\" is already used on line {entries[first].line}")
     } else {
       @entries_by_id[entry.id] = at
+    }
+  }
+}
+
+// An answer or a quote, whose target exists.
+data Link { line: Int, verb: Text, target: Size }
+
+fn Resolver.links(self, entry: DraftEntry) -> List<Link> {
+  var links = List<Link>()
+  if entry.answers is some(field) and @entries_by_id.get(field.value) is some(target) {
+    links.push(Link { line: field.line, verb: "answers", target })
+  }
+
+  for line in entry.body {
+    if line is :quote(field) and @entries_by_id.get(field.value) is some(target) {
+      links.push(Link { line: field.line, verb: "quotes", target })
+    }
+  }
+
+  links
+}
+
+// Reports each link that's part of a loop, since any of them may be the wrong one.
+fn Resolver.report_loops(edit self, entries: [DraftEntry]) {
+  links = entries.map(entry => @links(entry))
+  loops = Graph
+    .of(links, (edit graph, outgoing) => {
+      for link in outgoing { graph.add(link.target) }
+    })
+    .cycles()
+  for at, entry in entries {
+    for link in links[at] {
+      if loops[at] is none or loops[at] != loops[link.target] { continue }
+      target = if link.target == at {
+        "itself"
+      } else {
+        "{entries[link.target].id}, which leads back to {entry.id}"
+      }
+
+      @report(link.line, "reply loop: {entry.id} {link.verb} {target}")
     }
   }
 }

@@ -87,3 +87,49 @@ test "every problem is reported, in the order of the lines" {
       "12: the review needs an id of one word",
     ]
 }
+
+// Each comment takes four lines, and its link is on the last: lines 5, 9, 13 and so on.
+fn linked(links: [Text]) -> Text {
+  var text = "editor: Ed\n"
+  for at, link in links {
+    text.add("comment: c{at}\nfrom: Ed\naudience: editors\n{link}\n")
+  }
+
+  text
+}
+
+test "an entry can't answer or quote itself" {
+  expect problems(linked(["answers: c0", "quote: c1"]))
+    == ["5: reply loop: c0 answers itself", "9: reply loop: c1 quotes itself"]
+}
+
+test "a loop's links are reported, and a link that only leads into it isn't" {
+  expect problems(linked(["answers: c1", "quote: c2", "answers: c0", "answers: c0"])) == [
+    "5: reply loop: c0 answers c1, which leads back to c0",
+    "9: reply loop: c1 quotes c2, which leads back to c1",
+    "13: reply loop: c2 answers c0, which leads back to c2",
+  ]
+}
+
+test "a loop is reported even if one of its entries has another problem" {
+  text = linked(["answers: c1"]) + "comment: c1\nfrom: Ed\nanswers: c0"
+  expect problems(text).count(problem => problem.contains("reply loop")) == 2
+}
+
+type Target = Int where 0 <= it <= 7
+
+test "the lines reported are those of the broken links and the loops" (targets: [Target?; 6]) {
+  var links = List<Text>(), expected = List<Int>()
+  for at, target in targets {
+    links.push(if target is some(id) { "answers: c{id}" } else { "" })
+    var next = target, is_wrong = target is some(id) and id >= targets.size
+    for _ in 0..targets.size {
+      if next == at { is_wrong = true }
+      next = if next is some(id) and id < targets.size { targets[id] } else { none }
+    }
+
+    if is_wrong { expected.push(5 + 4 * at) }
+  }
+
+  expect problems(linked(links)).filter_map(problem => problem.cut(':').0.to_int()) == expected
+}
