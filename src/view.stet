@@ -1,0 +1,86 @@
+// A View is all that one audience may know of a bundle. Reports are written from a View alone, so
+// no depth of quoting can reach an entry that isn't in it.
+import ./audience { Audience }
+import ./bundle { Body, Bundle, Entry }
+import ./syntax { Kind, Person, Role }
+
+// A neutral label, such as Reviewer 2.
+pub data Label { role: Role, number: Int }
+
+// An id counts as identity too, since it may be something like "ruiz-2".
+pub data Identity { name: Text, id: Text }
+
+// A quote, like an item's `answers`, is a position in the view's items.
+pub type Piece = text(Text) | quote(Size)
+
+pub data Item {
+  kind: Kind,
+  audience: Audience,
+  label: Label,
+  identity: Identity?,
+  answers: Size?,
+  pieces: List<Piece>,
+}
+
+pub type View {
+  pub readonly reader: Audience,
+  pub readonly title: Text?,
+  // one for each of the bundle's entries, or none if it's withheld
+  pub readonly items: List<Item?>,
+}
+  // Only the editors are told who wrote an entry.
+  claim every slot in @items {
+    if slot is some(item) and @reader != :editors { item.identity is none }
+  }
+
+pub fn View.new(round: Bundle, reader: Audience) -> View {
+  // An audience gets every entry that it may read, and no other.
+  claim result.reader == reader and result.items.size == round.entries.size
+  claim every at, entry in round.entries {
+    (result.items[at] is not none) == reader.may_read(entry.audience)
+  }
+
+  labels = label_people(round.people)
+  var items = List<Item?>()
+  for entry in round.entries {
+    if not reader.may_read(entry.audience) {
+      items.push(none)
+      continue
+    }
+
+    items.push(Item {
+      kind: entry.kind,
+      audience: entry.audience,
+      label: labels[entry.writer],
+      identity: identify(round, entry, reader),
+      answers: entry.answers?.target,
+      pieces: pieces(entry.body),
+    })
+  }
+
+  View { reader, title: round.title?.value, items }
+}
+
+// Numbers the people of each role in the order that they're listed.
+fn label_people(people: [Person]) -> List<Label> {
+  var counts = Map<Role, Int>(), labels = List<Label>()
+  for person in people {
+    edit count = counts.get_or_insert(person.role, 0)
+    count += 1
+    labels.push(Label { role: person.role, number: count })
+  }
+
+  labels
+}
+
+fn identify(round: Bundle, entry: Entry, reader: Audience) -> Identity? {
+  if reader != :editors { return none }
+  Identity { name: round.people[entry.writer].name, id: entry.id }
+}
+
+fn pieces(body: Body) -> List<Piece> {
+  body.parts.map(part => match part {
+    :text(span) => Piece.text(body.text[span.start..span.end])
+    :quote(quote) => Piece.quote(quote.target)
+  })
+}
