@@ -3,26 +3,67 @@ import cli
 import io
 import printf
 import system
+import ./audience { Audience }
 import ./bundle { Bundle }
 import ./problem { Problem }
+import ./reports { Reports }
 import ./syntax
 
-// Checks a bundle from a round of blind peer review.
+// No file is touched until the bundle has been found free of problems.
+claim before save_reports(_, _) { bundle.resolve returned _ }
+claim never uses files except [io.read, io.is_same_file, save_reports]
+
+// Checks a bundle from a round of blind peer review, and exports a report for each audience.
 data Options { command: Command }
 
 type Command =
-  | check(bundle: cli.File)  // report the bundle's problems
+  | check(bundle: cli.File)                     // report problems, or what an export would withhold
+  | export(bundle: cli.File, folder: cli.File)  // write editors.txt, reviewers.txt and authors.txt
 
 Options is cli.Cli { command as "COMMAND" }
 
-fn load(file: cli.File) -> Bundle { bundle.resolve(syntax.parse(io.read(file.path()))) }
+type WouldOverwriteBundle {}
+
+fn load(path: Path) -> Bundle { bundle.resolve(syntax.parse(io.read(path))) }
+
+fn report_path(folder: Path, reader: Audience) -> Path { "{folder}/{reader.name}.txt" }
+
+// The old reports go first, so an export that's cut short can't leave one of them among the new
+// ones. The editors' report is saved first, since it says what the others withhold.
+fn save_reports(folder: Path, reports: Reports) {
+  io.make_folders(folder)
+  _lock = io.lock("{folder}/")
+  for reader in Audience.all.reversed() { io.remove(report_path(folder, reader)) }
+  for reader in Audience.all {
+    io.save_private(report_path(folder, reader), reports.text_for(reader))
+  }
+}
+
+fn print_notices(reports: Reports) {
+  for line in reports.notices.lines() { Console.print(printf.replace_control_chars(line)) }
+}
+
+fn check_bundle(path: Path) {
+  round = load(path)
+  Console.print("No problems in {round.entries.size.with_noun("entry", "entries")}.\n")
+  print_notices(Reports(round))
+}
+
+fn export_bundle(path: Path, folder: Path) {
+  reports = Reports(load(path))
+  for reader in Audience.all {
+    if io.is_same_file(path, report_path(folder, reader)) { fail WouldOverwriteBundle {} }
+  }
+
+  save_reports(folder, reports)
+  Console.print("Wrote editors.txt, reviewers.txt and authors.txt.\n")
+  print_notices(reports)
+}
 
 fn run(command: Command) {
   match command {
-    :check(file) => {
-      round = load(file)
-      Console.print("No problems in {round.entries.size.with_noun("entry", "entries")}.")
-    }
+    :check(file) => check_bundle(file.path())
+    :export(file, folder) => export_bundle(file.path(), folder.path())
   }
 }
 
@@ -31,7 +72,7 @@ fn refuse(problems: [Problem]) -> u8 {
     io.print_error(printf.replace_control_chars("line {problem.line}: {problem.message}"))
   }
 
-  stop(1, "{problems.size.with_noun("problem", "problems")} found")
+  stop(1, "nothing is exported from a bundle with {problems.size.with_noun("problem", "problems")}")
 }
 
 fn stop(exit_code: u8, message: Str) -> u8 {
@@ -43,6 +84,7 @@ fn main() -> u8 {
   run(options.command) catch failure {
     return match failure {
       bundle.Refused(refused) => refuse(refused.problems)
+      WouldOverwriteBundle(_) => stop(2, "a report would overwrite the bundle")
       io.Error(e) => stop(2, "{e}")
     }
   }

@@ -1,24 +1,46 @@
 // These tests run the real main on a simulated machine.
-import server/scenarios { CommandResult, run_command }
+import server/scenarios { CommandResult, check_concurrent, read_file, run_command, write_file }
 
 // Runs a test's commands on a machine whose file "in" holds this bundle.
-fn with_bundle(bundle: Str, scene: fn()) {
-  scenarios.run(main, autostart: false, files: [("in", bundle)], scene)
+fn with_bundle(text: Str, scene: fn()) {
+  scenarios.run(main, autostart: false, files: [("in", text)], scene)
+}
+
+fn saved_reports() -> List<Text?> {
+  ["editors", "reviewers", "authors"].map(name => read_file("out/{name}.txt"))
 }
 
 const sound = """
   editor: Edith Moreau
   reviewer: Ana Ruiz
 
-  review: r1
+  comment: c1
   from: Ana Ruiz
+  audience: reviewers
+  | Fraud?
+
+  reply: c2
+  from: Edith Moreau
   audience: authors
-  | The sample is small.
+  answers: c1
+  quote: c1
+  | Send the data.
   """
 
-test "check accepts a sound bundle" with scenarios {
+const sound_notices = """
+  Nothing is withheld from the reviewers.
+
+  Withheld from the authors:
+    line 4: all of comment c1, which is for reviewers
+    line 12: that c2 answers comment c1, which is for reviewers
+    line 13: c2's quote of comment c1, which is for reviewers
+
+  """
+
+test "check says what an export would withhold" with scenarios {
   with_bundle(sound, () => {
-    expect run_command("check in") == CommandResult { stdout: "No problems in 1 entry.\n" }
+    expect run_command("check in")
+      == CommandResult { stdout: "No problems in 2 entries.\n\n{sound_notices}" }
   })
 }
 
@@ -26,8 +48,54 @@ test "check lists problems by line, and exits with 1" with scenarios {
   with_bundle("{sound}\nauthor: Kim Park", () => {
     expect run_command("check in") == CommandResult {
       exit_code: 1,
-      stderr: "line 8: \"author:\" has to come before the first entry\nblindcheck: 1 problem found\n",
+      stderr: "line 15: \"author:\" has to come before the first entry\n"
+        + "blindcheck: nothing is exported from a bundle with 1 problem\n",
     }
+  })
+}
+
+test "export writes each audience's report, and tells only the editor what it withheld"
+    with scenarios {
+  with_bundle(sound, () => {
+    expect run_command("export in out") == CommandResult {
+      stdout: "Wrote editors.txt, reviewers.txt and authors.txt.\n\n{sound_notices}",
+    }
+
+    [some(editors), some(reviewers), some(authors)] =
+      saved_reports() else panic("a report is missing")
+    expect editors.starts_with("Report for the editors") and editors.ends_with(sound_notices)
+    expect reviewers.starts_with("Report for the reviewers") and reviewers.count("Fraud?") == 2
+    expect authors == """
+      Report for the authors
+
+      Reply #1 by Editor 1, for authors, answering [withheld]
+          > [quote withheld]
+          Send the data.
+
+      """
+  })
+}
+
+test "a missing or unknown audience stops the export" with scenarios {
+  with_bundle(sound.replace("audience: reviewers", each("", "audience: panel")), () => {
+    expect run_command("export in out").exit_code == 1
+    expect saved_reports() == [none, none, none]
+  })
+}
+
+test "a report never replaces the bundle" with scenarios {
+  with_bundle(sound, () => {
+    write_file("out/authors.txt", sound)
+    expect run_command("export out/authors.txt out")
+      == CommandResult { exit_code: 2, stderr: "blindcheck: a report would overwrite the bundle\n" }
+    expect saved_reports() == [none, none, sound]
+  })
+}
+
+test "two exports at once don't mix their reports" with scenarios {
+  with_bundle(sound, () => {
+    write_file("other", sound.replace("Send the data.", "Accepted."))
+    check_concurrent("export in out", "export other out")
   })
 }
 
@@ -36,5 +104,17 @@ test "a missing file or a wrong command exits with 2" with scenarios {
     expect run_command("check x")
       == CommandResult { exit_code: 2, stderr: "blindcheck: \"x\": no such file or folder\n" }
     expect run_command("publish in").exit_code == 2
+  })
+}
+
+test "an export that's cut short leaves no old report beside a new one" with scenarios {
+  with_bundle(sound, () => {
+    expect run_command("export in out").exit_code == 0
+    write_file("other", sound.replace("Send the data.", "Accepted."))
+    outcome = simulate(() => run_command("export other out"))
+    saved = saved_reports().filter_map(text => text)
+    new_count = saved.count(text => text.contains("Accepted."))
+    expect new_count == 0 or new_count == saved.size
+    if outcome.exit_code == 0 { expect new_count == 3 }
   })
 }

@@ -22,6 +22,11 @@ printf 'reviewer: Ana Ruiz\nreview: r1\nfrom: Ana Ruiz\naudience: authors\n| Fin
 expect_exit 0 "$PROGRAM" check in
 expect_text out 'No problems'
 
+expect_exit 0 "$PROGRAM" export in round/reports
+expect_text round/reports/authors.txt 'Review #1 by Reviewer 1'
+ls -l round/reports/editors.txt > mode
+expect_text mode '-rw-------'
+
 expect_exit 2 "$PROGRAM" check missing
 expect_text err 'no such file or folder'
 
