@@ -1,0 +1,73 @@
+// Splits text into words that can be compared whatever their case, accents, spacing or punctuation.
+import text_search
+import unicode
+import ./bundle { Span }
+
+// Two words are the same if their keys are.
+pub data Word { span: Span, key: Text }
+
+type Class =
+  | letter
+  | digit     // Digits are a word of their own, so "Ruiz2019" has a name in it.
+  | unspaced  // a character of a script that doesn't put spaces around its names
+  | joiner    // an accent or an invisible character, which never ends a word
+  | separator
+
+fn classify(c: Char) -> Class {
+  if c is 'a'..='z' | 'A'..='Z' { return :letter }
+  if c is '0'..='9' { return :digit }
+  if Int(c) < 128 { return :separator }
+  if unicode.is_default_ignorable(c) or is_hangul_vowel_or_final(c) { return :joiner }
+  match unicode.category(c) {
+    :nonspacing_mark | :spacing_mark | :enclosing_mark => :joiner
+    :decimal_number | :letter_number | :other_number => :digit
+    :uppercase_letter | :lowercase_letter | :titlecase_letter => :letter
+    :other_letter => if is_unspaced(unicode.script(c)) { :unspaced } else { :letter }
+    // Modifier letters are here too, since they serve as apostrophes and footnote marks.
+    else => :separator
+  }
+}
+
+// These follow a consonant in a Korean syllable that's been typed as separate characters.
+fn is_hangul_vowel_or_final(c: Char) -> Bool { c is '\u{1160}'..='\u{11ff}' }
+
+fn is_unspaced(script: unicode.Script) -> Bool {
+  script is :han | :hiragana | :katakana | :hangul | :thai | :lao | :khmer | :myanmar
+}
+
+pub fn split(text: Str) -> List<Word> {
+  var words = List<Word>(), start = 0, current = Class.separator
+  for (at, c) in unicode.char_indices(text) {
+    class = classify(c)
+    if class == :joiner or (class == current and class != :unspaced) { continue }
+    if current != :separator { words.push(word(text, start, at)) }
+    start = at
+    current = class
+  }
+
+  if current != :separator { words.push(word(text, start, text.size)) }
+  words
+}
+
+fn word(text: Str, start: Size, end: Size) -> Word {
+  Word { span: Span { start, end }, key: key(text[start..end]) }
+}
+
+fn key(spelling: Str) -> Text {
+  if spelling.is_ascii() { return spelling.lower_ascii() }
+  var plain = ""
+  for c in unicode.fold_full(unicode.nfkd(spelling)).chars {
+    if not unicode.is_default_ignorable(c) and unicode.category(c) != :nonspacing_mark {
+      plain.push_char(c)
+    }
+  }
+
+  text_search.fold(plain)  // This covers letters such as ø and ł, whose accents don't come off.
+}
+
+// Returns the text that these words take up, with what's between them.
+pub fn span_of(words: [Word]) -> Span {
+  require not words.is_empty()
+
+  Span { start: words[0].span.start, end: words[words.size - 1].span.end }
+}
