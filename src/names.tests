@@ -1,0 +1,61 @@
+// Returns `text` with a _ for each name that's found.
+fn hidden(name: Str, text: Str, aliases: List<Text> = []) -> Text {
+  names = Names([
+    Person { line: 1, role: :editor, name: "Edith Moreau" },
+    Person { line: 2, role: :reviewer, name, aliases },
+  ])
+  var shown = "", end = 0
+  for span in names.find(text, words.split(text)) {
+    shown.add("{text[end..span.start]}_")
+    end = span.end
+  }
+
+  shown + text[end..]
+}
+
+test "a whole name or a part of it, in any case or order" {
+  expect hidden("Ana Ruiz", "Ana\nRuiz told Edith Moreau.") == "_ told Edith Moreau."
+  expect hidden("Ana Ruiz", "Thanks, ana. See RUIZ's note") == "Thanks, _. See _'s note"
+  expect hidden("Ana Ruiz", "Ruiz, Ana; or AnaRuiz or ruizana") == "_; or _ or _"
+  expect hidden("Dr. Ana M. Ruíz", "Dr Ruiz2019 and Dr Who, M") == "Dr _2019 and Dr Who, M"
+}
+
+test "a name that's hyphenated, or isn't" {
+  expect hidden("Xiaoming O'Brien", "Xiao-Ming met OBrien") == "_ met _"
+  expect hidden("Ben García-López", "Lopez or Gar-\ncía") == "_ or _"
+}
+
+test "initials beside a name go with it" {
+  expect hidden("Ana Maria Ruiz", "A. M. Ruiz and Ruiz, A. in Table A") == "_ and _. in Table A"
+}
+
+test "all of an address with a name in it" {
+  expect hidden("Ana Ruiz", "Ask aruiz@uni.example, not office@uni.example")
+    == "Ask _, not office@uni.example"
+  expect hidden("Ana Ruiz", "See https://uni.example/ruizlab or @aruiz") == "See _ or @_"
+  expect hidden("Jun Li", "jli@uni.example, publications@uni.example")
+    == "_, publications@uni.example"
+}
+
+test "an alias is matched as a whole" {
+  expect hidden("Ana Ruiz", "anita of the Owl Lab has an owl", ["Anita", "Owl Lab", ""])
+    == "_ of the _ has an owl"
+}
+
+test "ordinary words that only resemble a name are left alone" {
+  expect hidden("Ana Chen", "an a priori kitchen analysis") == "an a priori kitchen analysis"
+  expect hidden("Will van Long", "Will says it will take long. Yours, will van long")
+    == "_ says it will take long. Yours, _"
+}
+
+test "names in other scripts" {
+  expect hidden("王 小明", "王教授和小明说") == "_教授和_说"
+  expect hidden("김민수", "김민수님의 의견") == "_님의 의견"
+  expect hidden("Ольга Иванова", "ИВАНОВА пишет") == "_ пишет"
+}
+
+test "a listed name is always found, unless it's one everyday word" (name: Text) {
+  all_words = words.split(name)
+  if all_words.size == 1 and is_everyday(name, all_words) { return }
+  expect words.split(hidden(name, "({name})")).is_empty()
+}
