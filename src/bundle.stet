@@ -4,19 +4,20 @@ import unicode
 import ./audience { Audience }
 import ./problem { Problem }
 import ./syntax { Draft, DraftEntry, Field, Kind, Person }
-
-// The bytes of a text from `start` up to but not including `end`.
-pub data Span { start: Size, end: Size }
+import ./words { Span }
 
 // `target` is a position in the bundle's entries.
 pub data Reference { line: Int, target: Size }
 pub type Part = text(Span) | quote(Reference)
 
+// Where a line begins in a body's text, and its number in the bundle.
+pub data TextLine { start: Size, line: Int }
+
 // The writer's own words are kept in one piece, so that a search doesn't stop at a line's end or at
 // a quote.
 pub data Body {
-  text: Text = "",             // Each of its lines ends with a newline.
-  text_lines: List<Int> = [],  // Where each of those lines is in the bundle.
+  text: Text = "",  // Each of its lines ends with a newline.
+  text_lines: List<TextLine> = [],
   parts: List<Part> = [],
 }
 
@@ -82,7 +83,7 @@ fn Resolver.report(edit self, line: Int, take message: Text) {
 fn Resolver.index_people(edit self, people: [Person]) {
   for at, person in people {
     key = unicode.name_key(person.name)
-    if key.is_empty() {
+    if words.split(person.name).is_empty() {
       @report(person.line, "the {person.role.name} has no name")
     } else if @people_by_name.get(key) is some(first) {
       @report(person.line, "\"{person.name}\" is already listed on line {people[first].line}")
@@ -222,7 +223,12 @@ fn Body.add_text(edit self, field: Field) {
     @parts.truncate(@parts.size - 1)
   }
 
+  @text_lines.push(TextLine { start: @text.size, line: field.line })
   @text.add("{field.value}\n")
-  @text_lines.push(field.line)
   @parts.push(:text(Span { start, end: @text.size }))
+}
+
+// Returns the number of the bundle's line that holds this byte of the text.
+pub fn Body.line_at(self, offset: Size) -> Int {
+  @text_lines[@text_lines.partition_point(text_line => text_line.start <= offset) - 1].line
 }

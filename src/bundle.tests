@@ -36,7 +36,11 @@ test "resolves writers and references, which may point down the file" {
     answers: Reference { line: 6, target: 1 },
     body: Body {
       text: "One\ntwo.\nThree.\n",
-      text_lines: [7, 9, 11],
+      text_lines: [
+        TextLine { start: 0, line: 7 },
+        TextLine { start: 4, line: 9 },
+        TextLine { start: 9, line: 11 },
+      ],
       parts: [
         :text(Span { start: 0, end: 9 }),
         :quote(Reference { line: 10, target: 1 }),
@@ -132,4 +136,8 @@ test "the lines reported are those of the broken links and the loops" (targets: 
   }
 
   expect problems(linked(links)).filter_map(problem => problem.cut(':').0.to_int()) == expected
+}
+
+test "a name with no word in it is refused, since it couldn't be found in text" {
+  expect problems("reviewer: ???") == ["1: the reviewer has no name"]
 }

@@ -1,8 +1,7 @@
 // Finds the reviewers' names in text.
 import unicode
-import ./bundle { Span }
 import ./syntax { Person }
-import ./words { Word }
+import ./words { Span, Word }
 
 // These may be listed with a name, but aren't part of it.
 const titles: Set<Text> = Set.of(["dr", "prof", "professor", "mr", "mrs", "ms", "phd", "jr", "sr"])

@@ -1,16 +1,26 @@
 // Tells the editor what a View leaves out, by the bundle's lines.
 import ./bundle { Bundle, Entry }
+import ./cuts { Cut, Cuts }
 import ./view { View }
 
 data Notice { line: Int, message: Text }
 
-pub fn render(round: Bundle, view: View) -> Text {
+pub fn render(round: Bundle, view: View, cuts: Cuts) -> Text {
   var notices = List<Notice>()
+  if round.title is some(title) {
+    for cut in cuts.title {
+      message =
+        describe_cut(cut, title.value, "the title") + warning(cut, view, is_by_authors: true)
+      notices.push(Notice { line: title.line, message })
+    }
+  }
+
   for at, entry in round.entries {
     if view.items[at] is none {
       notices.push(Notice { line: entry.line, message: "all of {describe(entry)}" })
     } else {
       notices.append(withheld_references(round, view, entry))
+      notices.append(withheld_words(round, view, entry, cuts.entries[at]))
     }
   }
 
@@ -42,4 +52,25 @@ fn withheld_references(round: Bundle, view: View, entry: Entry) -> List<Notice> 
   }
 
   notices
+}
+
+fn withheld_words(round: Bundle, view: View, entry: Entry, cuts: [Cut]) -> List<Notice> {
+  is_by_authors = round.people[entry.writer].role == :author
+  cuts.map(cut => Notice {
+    line: entry.body.line_at(cut.span.start),
+    message: describe_cut(cut, entry.body.text, entry.id) + warning(cut, view, is_by_authors),
+  })
+}
+
+fn describe_cut(cut: Cut, text: Str, place: Str) -> Text {
+  excerpt = text[cut.span.start..cut.span.end].words().list().join(" ")
+  match cut.reason {
+    :name => "\"{excerpt}\" in {place}, which names a reviewer"
+  }
+}
+
+// The authors have their own copy of what they wrote, so a gap in it shows them whose name matters.
+fn warning(cut: Cut, view: View, is_by_authors: Bool) -> Str {
+  if cut.reason != :name or view.reader != :authors or not is_by_authors { return "" }
+  ". WARNING: the authors wrote this and can tell what's missing, so reword it before sending"
 }

@@ -1,4 +1,5 @@
 // Lays a View out as plain text.
+import ./redaction
 import ./syntax { Kind, Role }
 import ./view { Item, View }
 
@@ -63,7 +64,7 @@ fn Page.attribution(self, at: Size, item: Item) -> Text {
 fn Page.heading(self, at: Size, item: Item) -> Text {
   var heading = "{@attribution(at, item)}, for {item.audience.name}"
   if item.answers is some(parent) {
-    heading.add(", answering {@tags.get(parent) else "[withheld]"}")
+    heading.add(", answering {@tags.get(parent) else redaction.marker}")
   }
 
   heading

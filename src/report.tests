@@ -1,9 +1,11 @@
 import ./audience { Audience }
 import ./bundle
+import ./cuts { Cuts }
 import ./syntax
 
 fn report(text: Str, reader: Audience) -> Text {
-  render(View(bundle.resolve(syntax.parse(text)), reader))
+  round = bundle.resolve(syntax.parse(text))
+  render(View(round, reader, Cuts(round).for_reader(reader)))
 }
 
 const nested = """

@@ -2,7 +2,10 @@
 // no depth of quoting can reach an entry that isn't in it.
 import ./audience { Audience }
 import ./bundle { Body, Bundle, Entry }
+import ./cuts { Cut, Cuts }
+import ./redaction
 import ./syntax { Kind, Person, Role }
+import ./words { Span }
 
 // A neutral label, such as Reviewer 2.
 pub data Label { role: Role, number: Int }
@@ -33,7 +36,7 @@ pub type View {
     if slot is some(item) and @reader != :editors { item.identity is none }
   }
 
-pub fn View.new(round: Bundle, reader: Audience) -> View {
+pub fn View.new(round: Bundle, reader: Audience, cuts: Cuts) -> View {
   // An audience gets every entry that it may read, and no other.
   claim result.reader == reader and result.items.size == round.entries.size
   claim every at, entry in round.entries {
@@ -42,7 +45,7 @@ pub fn View.new(round: Bundle, reader: Audience) -> View {
 
   labels = label_people(round.people)
   var items = List<Item?>()
-  for entry in round.entries {
+  for at, entry in round.entries {
     if not reader.may_read(entry.audience) {
       items.push(none)
       continue
@@ -54,11 +57,12 @@ pub fn View.new(round: Bundle, reader: Audience) -> View {
       label: labels[entry.writer],
       identity: identify(round, entry, reader),
       answers: entry.answers?.target,
-      pieces: pieces(entry.body),
+      pieces: pieces(entry.body, cuts.entries[at]),
     })
   }
 
-  View { reader, title: round.title?.value, items }
+  title = round.title.map(field => redact(field.value, hidden_bytes(field.value, cuts.title)))
+  View { reader, title, items }
 }
 
 // Numbers the people of each role in the order that they're listed.
@@ -78,9 +82,18 @@ fn identify(round: Bundle, entry: Entry, reader: Audience) -> Identity? {
   Identity { name: round.people[entry.writer].name, id: entry.id }
 }
 
-fn pieces(body: Body) -> List<Piece> {
+fn hidden_bytes(text: Str, cuts: [Cut]) -> List<Bool> {
+  redaction.hidden_bytes(text.size, cuts.map(cut => cut.span))
+}
+
+fn redact(text: Str, is_hidden: [Bool]) -> Text {
+  redaction.redact(text, is_hidden).into_text() else panic("cuts are made of whole characters")
+}
+
+fn pieces(body: Body, cuts: [Cut]) -> List<Piece> {
+  is_hidden = hidden_bytes(body.text, cuts)
   body.parts.map(part => match part {
-    :text(span) => Piece.text(body.text[span.start..span.end])
+    :text(Span { start, end }) => Piece.text(redact(body.text[start..end], is_hidden[start..end]))
     :quote(quote) => Piece.quote(quote.target)
   })
 }

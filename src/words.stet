@@ -1,7 +1,9 @@
 // Splits text into words that can be compared whatever their case, accents, spacing or punctuation.
 import text_search
 import unicode
-import ./bundle { Span }
+
+// The bytes of a text from `start` up to but not including `end`.
+pub data Span { start: Size, end: Size }
 
 // Two words are the same if their keys are.
 pub data Word { span: Span, key: Text }
