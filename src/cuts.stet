@@ -2,9 +2,11 @@
 import ./audience { Audience }
 import ./bundle { Bundle }
 import ./names { Names }
-import ./words { Span }
+import ./pastes
+import ./words { Span, Word }
 
-pub type Reason = name
+// `source` is the position of the original entry, and `audience` is that entry's.
+pub type Reason = name | pasted(source: Size, audience: Audience)
 pub data Cut { span: Span, reason: Reason }
 
 // The cuts in the title, and those in each entry's text.
@@ -13,14 +15,23 @@ pub data Cuts { title: List<Cut>, entries: List<List<Cut>> }
 // Returns all that's too sensitive for some audience.
 pub fn Cuts.new(round: Bundle) -> Cuts {
   names = Names(round.people)
-  Cuts {
-    title: name_cuts(names, round.title?.value else ""),
-    entries: round.entries.map(entry => name_cuts(names, entry.body.text)),
+  entry_words = round.entries.map(entry => words.split(entry.body.text))
+  var entries = List<List<Cut>>()
+  for at, found in pastes.find(round, entry_words) {
+    pasted = found.map(paste => Cut {
+      span: paste.span,
+      reason: :pasted(paste.source, round.entries[paste.source].audience),
+    })
+
+    entries.push(pasted + name_cuts(names, round.entries[at].body.text, entry_words[at]))
   }
+
+  title = round.title?.value else ""
+  Cuts { title: name_cuts(names, title, words.split(title)), entries }
 }
 
-fn name_cuts(names: Names, text: Str) -> List<Cut> {
-  names.find(text, words.split(text)).map(span => Cut { span, reason: :name })
+fn name_cuts(names: Names, text: Str, text_words: [Word]) -> List<Cut> {
+  names.find(text, text_words).map(span => Cut { span, reason: :name })
 }
 
 // Returns the cuts that have to be made for this reader.
@@ -34,5 +45,6 @@ pub fn Cuts.for_reader(self, reader: Audience) -> Cuts {
 fn Cut.applies_to(self, reader: Audience) -> Bool {
   match @reason {
     :name => reader != :editors
+    :pasted(_, audience) => not reader.may_read(audience)
   }
 }

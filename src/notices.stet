@@ -10,7 +10,7 @@ pub fn render(round: Bundle, view: View, cuts: Cuts) -> Text {
   if round.title is some(title) {
     for cut in cuts.title {
       message =
-        describe_cut(cut, title.value, "the title") + warning(cut, view, is_by_authors: true)
+        describe_cut(round, cut, title.value, "the title") + warning(cut, view, is_by_authors: true)
       notices.push(Notice { line: title.line, message })
     }
   }
@@ -58,14 +58,16 @@ fn withheld_words(round: Bundle, view: View, entry: Entry, cuts: [Cut]) -> List<
   is_by_authors = round.people[entry.writer].role == :author
   cuts.map(cut => Notice {
     line: entry.body.line_at(cut.span.start),
-    message: describe_cut(cut, entry.body.text, entry.id) + warning(cut, view, is_by_authors),
+    message: describe_cut(round, cut, entry.body.text, entry.id)
+      + warning(cut, view, is_by_authors),
   })
 }
 
-fn describe_cut(cut: Cut, text: Str, place: Str) -> Text {
+fn describe_cut(round: Bundle, cut: Cut, text: Str, place: Str) -> Text {
   excerpt = text[cut.span.start..cut.span.end].words().list().join(" ")
   match cut.reason {
     :name => "\"{excerpt}\" in {place}, which names a reviewer"
+    :pasted(source, _) => "\"{excerpt}\" in {place}, pasted from {describe(round.entries[source])}"
   }
 }
 

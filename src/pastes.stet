@@ -78,6 +78,8 @@ fn find_origins(entries: [Entry], holders: Map<Numbers, List<Size>>) -> Map<Numb
     if found.all(holder => audiences[holder] == audiences[found[0]]) { continue }
     origins[passage] = by_holders.get_or_insert_by(found, () => {
       next = found.flat_map(holder => followers.successors(holder).map(follower => Int(follower)))
+
+      // allow(slow-guard): checking the starts costs less than the search from them
       original(found, followers.reached(next), audiences) else panic("a bundle has no loops")
     })
   }
