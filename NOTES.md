@@ -23,3 +23,19 @@
 4. If an entry's audience is missing or unknown, nothing is exported.
 5. The editor is told of everything that was withheld, and everything else reaches its audience.
 6. Every broken reference and reply loop is reported with its line.
+
+## Other rules
+- A cut name becomes "[withheld]" and never a label, since "Reviewer 1 et al. (2019)" would unmask its writer.
+- A part of a name that's an everyday English word, such as "will" or "long", is only cut when it isn't in lower case, or is inside the whole name or an address.
+- The editors' and authors' names aren't cut from text, unless a reviewer shares them.
+- A run of digits is a word of its own, and so is each character of Chinese, Japanese, Korean, Thai, Lao, Khmer or Burmese. An apostrophe or a hyphen ends a word.
+- Words from the paper's title never count as pasted.
+- A withheld quote is withheld whole, even if it quotes something public.
+- Nobody's report has their own entries to a narrower audience, so an author's note to the editors isn't in the authors' report.
+- Labels are numbered in the order that people are listed. Entries keep the bundle's order, and each blind report numbers its own from 1.
+- An entry shows each entry that it quotes once, to ten layers deep. Beyond that it points to the entry, which is in the same report.
+- A loop may be made of answers, quotes or both, and each of its links is reported.
+- A bundle is UTF-8, with LF or CR LF. Any other control character but a tab is a problem.
+- Names in `from:` ignore case. Ids, keys and audiences don't.
+- The editors' report ends with the list of what was withheld.
+- An export removes the folder's three old reports before it saves the new ones, which only their owner can read. A bundle with problems leaves the old ones as they were.
