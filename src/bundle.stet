@@ -58,7 +58,13 @@ pub fn resolve(draft: Draft) -> Bundle {
   resolver.report_loops(draft.entries)
 
   var entries = List<Entry>()
-  for drafted in draft.entries {
+  for done, drafted in draft.entries {
+    // The two lists line up until an entry is refused, and this one then stays shorter.
+    invariant entries.size <= done
+    invariant if entries.size == done {
+      every at, entry in entries { states_audience(draft.entries[at], entry.audience) }
+    }
+
     if resolver.resolve_entry(drafted) is some(entry) { entries.push(entry) }
   }
 

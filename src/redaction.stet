@@ -33,6 +33,7 @@ pub fn redact(text: [u8], is_hidden: [Bool]) -> List<u8> {
 
   var shown = List<u8>()
   for at, byte in text {
+    // What's shown so far is the redaction of what's been read.
     invariant shown == redacted(text[..at], is_hidden[..at])
 
     if not is_hidden[at] {
