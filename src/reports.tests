@@ -1,3 +1,4 @@
+import ./rounds { Move, Plan, Round, Turn, is_meant_for, own_words }
 import ./syntax
 
 const people = "editor: Edith Moreau\nreviewer: Ana Ruiz\nauthor: Kim Park\n"
@@ -103,76 +104,67 @@ test "a paste is cut for those who may not read its original, even inside a quot
     """
 }
 
-// A generated round. Each entry has a sentence that nobody else would write, and may refer to an
-// earlier entry or paste all that one says.
-type Pick = Int where 0 <= it <= 7
-type Move = answer(Pick) | quote(Pick) | paste(Pick) | sign
-data Turn { audience: Audience, moves: [Move?; 3] }
-type Turns = List<Turn> where it.size <= 8
+fn reports_on(round: Round) -> Reports { Reports(bundle.resolve(syntax.parse(round.text()))) }
 
-// The digits are spelled as letters, so that each is part of a word.
-fn own_word(turn: Int, at: Int) -> Text { "x{Char(u8('a' + turn))}{Char(u8('a' + at))}x" }
-fn own_sentence(turn: Int) -> Text { List.filled_by(6, at => own_word(turn, at)).join(" ") }
+// Returns a report's words in lower case, with a space on both sides of each.
+fn searchable(text: Str) -> Text { " {rounds.split(text.lower_ascii()).join(" ")} " }
 
-fn write_entries(turns: [Turn]) -> List<Text> {
-  var entries = List<Text>(), texts = List<Text>()
-  for at, turn in turns {
-    var answers = "", quotes = "", text = "| {own_sentence(at)}\n"
-    for slot in turn.moves {
-      match slot else continue {
-        :answer(pick) => if at > 0 { answers = "answers: ruiz{pick % at}\n" }
-        :quote(pick) => if at > 0 { quotes.add("quote: ruiz{pick % at}\n") }
-        :paste(pick) => if at > 0 { text.add(texts[pick % at].upper_ascii()) }
-        :sign => text.add("| Ana Ruiz\n")
-      }
+// Returns the plan with every paste made whole, and every entry long enough to be recognized.
+fn with_whole_pastes(take plan: Plan) -> Plan {
+  for edit turn in plan.turns {
+    turn.own_size = max(turn.own_size, 6)
+    for edit move in turn.moves {
+      if move is some(:paste(pick, _)) { move = Move.paste(pick, none) }
     }
-
-    header = "comment: ruiz{at}\nfrom: Ana Ruiz\naudience: {turn.audience.name}\n"
-    entries.push(header + answers + quotes + text)
-    texts.push(text)
   }
 
-  entries
+  plan
 }
 
-table is_meant_for(reader: Audience, audience: Audience) -> Bool {
-  :editors   | _          => true
-  :reviewers | :reviewers => true
-  _          | :authors   => true
-  _          | _          => false
-}
-
-test "no word reaches a reader that it wasn't written for, and no name" (turns: Turns, flip: Bool) {
-  entries = write_entries(turns)
-  reports = reports_of((if flip { entries.reversed() } else { entries }).join(""))
+test "no word of a whole paste reaches a reader that it wasn't written for" (drawn: Plan) {
+  plan = with_whole_pastes(drawn)
+  reports = reports_on(Round(plan))
   for reader in Audience.all {
     text = reports.text_for(reader).lower_ascii()
-    if reader != :editors {
-      expect not text.contains("ruiz") and not text.contains("ana")
-    }
-
-    for at, turn in turns {
+    for at, turn in plan.turns {
       if is_meant_for(reader, turn.audience) { continue }
-      for word_at in 0..6 { expect not text.contains(own_word(at, word_at)) }
+      for word in own_words(at, turn.own_size) { expect not text.contains(word) }
     }
   }
 }
 
-test "a reader gets every sentence that was written for them, or the editor is told" (
-  turns: Turns,
-) {
-  reports = reports_of(write_entries(turns).join(""))
-  is_pasted = turns.any(turn => turn.moves.any(move => move is some(:paste(_))))
-  for at, turn in turns {
-    for reader in Audience.all {
-      if not is_meant_for(reader, turn.audience) { continue }
-      if reports.text_for(reader).contains(own_sentence(at)) { continue }
+test "no six words in a row reach a reader that they weren't written for" (plan: Plan) {
+  reports = reports_on(Round(plan))
+  for reader in Audience.all {
+    text = searchable(reports.text_for(reader))
+    for at, turn in plan.turns {
+      if is_meant_for(reader, turn.audience) { continue }
+      own = own_words(at, turn.own_size)
+      for end in 6..=own.size { expect not text.contains(own[end - 6..end].join(" ")) }
+    }
+  }
+}
+
+test "a blind report has no reviewer's name, alias or id" (plan: Plan) {
+  reports = reports_on(Round(plan))
+  for text in [reports.reviewers, reports.authors] {
+    for name in ["ana", "anita", "ruiz", "ben", "okafor"] {
+      expect not text.lower_ascii().contains(name)
+    }
+  }
+}
+
+test "a reader gets every sentence that was written for them, or the editor is told" (plan: Plan) {
+  reports = reports_on(Round(plan))
+  is_pasted = plan.turns.any(turn => turn.moves.any(move => move is some(:paste(_, _))))
+  for reader in Audience.all {
+    text = searchable(reports.text_for(reader))
+    for at, turn in plan.turns {
+      own = own_words(at, turn.own_size)
+      if not is_meant_for(reader, turn.audience) or text.contains(own.join(" ")) { continue }
       expect is_pasted and reader != :editors
       (_, some(notices)) = reports.notices.cut_text("from the {reader.name}") else panic("no list")
-      for word_at in 0..6 {
-        word = own_word(at, word_at)
-        expect reports.text_for(reader).contains(word) or notices.contains(word)
-      }
+      for word in own { expect text.contains(word) or notices.contains(word) }
     }
   }
 }
