@@ -1,5 +1,6 @@
-import ./rounds { Move, Plan, Round, Turn, is_meant_for, own_words }
-import ./syntax
+import ./model
+import ./rounds { Move, Plan, Round, Trim, Turn, Writer, is_meant_for, own_words }
+import ./syntax { Kind }
 
 const people = "editor: Edith Moreau\nreviewer: Ana Ruiz\nauthor: Kim Park\n"
 
@@ -165,6 +166,55 @@ test "a reader gets every sentence that was written for them, or the editor is t
       expect is_pasted and reader != :editors
       (_, some(notices)) = reports.notices.cut_text("from the {reader.name}") else panic("no list")
       for word in own { expect text.contains(word) or notices.contains(word) }
+    }
+  }
+}
+
+fn expect_as_modeled(plan: Plan) {
+  round = Round(plan)
+  reports = reports_on(round)
+  editors = reports.editors.strip_suffix(reports.notices) else panic("the editors have no list")
+  expect model.outline(editors) == model.report(round, :editors)
+  expect model.outline(reports.reviewers) == model.report(round, :reviewers)
+  expect model.outline(reports.authors) == model.report(round, :authors)
+}
+
+test "the reports are the model's" (plan: Plan) { expect_as_modeled(plan) }
+
+// Returns a turn of every kind, by a writer of every role, for every audience.
+fn every_turn() -> List<Turn> {
+  var turns = List<Turn>()
+  for kind in Kind.all {
+    for writer in [Writer.edith, :ana, :kim] {
+      for audience in Audience.all { turns.push(Turn { kind, writer, audience }) }
+    }
+  }
+
+  turns
+}
+
+// Drawn rounds could miss one combination, so this tries them all.
+test "any entry may answer, quote and paste any other, and name a reviewer" {
+  opening = Turn { kind: :comment, writer: :omar, audience: :authors, own_size: 1 }
+  moves: [Move?; 4] = [:answer(1), :paste(1, Trim { front: 1, back: 1 }), :quote(1), :mention(:ben)]
+  for source in every_turn() {
+    for user in every_turn() {
+      expect_as_modeled(Plan {
+        turns: [opening, Turn { ..source, own_size: 8 }, Turn { ..user, own_size: 1, moves }],
+      })
+    }
+  }
+}
+
+test "a paste of any size, from anywhere in an entry of any size" {
+  for own_size in 0..=9 {
+    for front in 0..=3 {
+      for back in 0..=3 {
+        source = Turn { kind: :review, writer: :ana, audience: :editors, own_size }
+        moves: [Move?; 4] = [:paste(0, Trim { front, back }), none, none, none]
+        user = Turn { kind: :comment, writer: :kim, audience: :authors, own_size: back, moves }
+        expect_as_modeled(Plan { turns: [source, user], wrap: front })
+      }
     }
   }
 }
