@@ -110,3 +110,44 @@ fn Reading.body(self, post: Post, edit quoted: List<Int>) -> Text {
 
   text
 }
+
+fn describe(post: Post) -> Text {
+  "{post.kind.name} {post.id}, which is for {post.audience.name}"
+}
+
+// Returns the notices of the entries and references that are withheld from this reader.
+pub fn withheld_entries(round: Round, reader: Audience) -> List<Text> {
+  var notices = List<Text>(), writing: Post? = none
+  for at, line in round.text().lines() {
+    (key, some(id)) = line.cut_text(": ") else continue
+    post = round.posts.first_where(each_post => each_post.id == id) else continue
+    if key is "review" | "comment" | "reply" { writing = post }
+    current = writing else panic("a reference is inside an entry")
+    if is_meant_for(reader, post.audience) { continue }
+    if post == current {
+      notices.push("line {at + 1}: all of {describe(post)}")
+    } else if is_meant_for(reader, current.audience) {
+      what = if key == "quote" { "{current.id}'s quote of" } else { "that {current.id} answers" }
+      notices.push("line {at + 1}: {what} {describe(post)}")
+    }
+  }
+
+  notices
+}
+
+// Returns each word that's cut for this reader, as "id reason word". A name inside a paste is there
+// for both reasons.
+pub fn withheld_words(round: Round, reader: Audience) -> List<Text> {
+  var cut = List<Text>()
+  for post in round.posts {
+    if not is_meant_for(reader, post.audience) { continue }
+    is_pasted = pasted_words(round, reader, post)
+    warning = if reader == :authors and post.writer.role == :author { "warned " } else { "" }
+    for at, word in post.words() {
+      if is_pasted[at] { cut.push("{post.id} pasted {word}") }
+      if is_name(word) { cut.push("{post.id} {warning}name {word}") }
+    }
+  }
+
+  cut
+}

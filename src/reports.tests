@@ -177,9 +177,44 @@ fn expect_as_modeled(plan: Plan) {
   expect model.outline(editors) == model.report(round, :editors)
   expect model.outline(reports.reviewers) == model.report(round, :reviewers)
   expect model.outline(reports.authors) == model.report(round, :authors)
+
+  (reviewers, some(authors)) = reports.notices.cut_text("\n\n") else panic("there are two lists")
+  expect_notices(round, :reviewers, reviewers)
+  expect_notices(round, :authors, authors)
 }
 
-test "the reports are the model's" (plan: Plan) { expect_as_modeled(plan) }
+fn expect_notices(round: Round, reader: Audience, list: Str) {
+  [heading, ..] = list.lines() else panic("a list has a heading")
+  notices = list.lines()[1..].map(line => Text(line.trim()))
+  opening = if notices.is_empty() { "Nothing is withheld" } else { "Withheld" }
+  expect heading.starts_with("{opening} from the {reader.name}")
+  expect notices.filter(notice => not notice.has('"')) == model.withheld_entries(round, reader)
+
+  cut = notices.filter(notice => notice.has('"')).flat_map(notice => cut_in(round, reader, notice))
+  expect cut.sorted() == model.withheld_words(round, reader).sorted()
+}
+
+// Checks the line and the original that a notice of a cut gives, and returns its words in the form
+// of `model.withheld_words`.
+fn cut_in(round: Round, reader: Audience, notice: Str) -> List<Text> {
+  [place, excerpt, rest] = notice.split('"').list() else panic("a notice has one excerpt")
+  cut = rounds.split(excerpt)
+  line = place.trim_prefix("line ").trim_suffix(": ").to_int() else panic("a notice has a line")
+  expect rounds.split(round.text().lines()[line - 1]).has(cut[0])
+
+  [_, id, verb, ..] = rounds.split(rest) else panic("a notice has a reason")
+  if verb == "pasted" {
+    source = round.posts.first_where(post => rest.contains("from {post.kind.name} {post.id},"))
+      else panic("a notice names the original")
+    expect not is_meant_for(reader, source.audience)
+    expect cut.all(word => source.words().any(other => other.equals_no_case_ascii(word)))
+  }
+
+  warning = if rest.contains("WARNING") { "warned " } else { "" }
+  cut.map(word => "{id} {warning}{if verb == "pasted" { "pasted" } else { "name" }} {word}")
+}
+
+test "the reports and the editor's lists are the model's" (plan: Plan) { expect_as_modeled(plan) }
 
 // Returns a turn of every kind, by a writer of every role, for every audience.
 fn every_turn() -> List<Turn> {
