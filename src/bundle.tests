@@ -138,6 +138,44 @@ test "the lines reported are those of the broken links and the loops" (targets: 
   expect problems(linked(links)).filter_map(problem => problem.cut(':').0.to_int()) == expected
 }
 
+// Six entries, so a Target of 6 or 7 is a broken reference.
+data Linked { kind: Kind, audience: Audience?, answers: Target?, quotes: [Target?; 2] }
+
+fn Linked.targets(self) -> List<Target> { [@answers, @quotes[0], @quotes[1]].filter_map(id => id) }
+
+fn leads_to(entries: [Linked], from: Target, goal: Int, steps: Int) -> Bool {
+  entry = entries.get(from) else return false
+  from == goal or (steps > 0 and entry.targets().any(id => leads_to(entries, id, goal, steps - 1)))
+}
+
+test "each broken or looping answer or quote is reported, and nothing that's sound" (
+  entries: [Linked; 6],
+) {
+  var lines: List<Text> = ["editor: Ed"], expected = List<Text>()
+  for at, entry in entries {
+    kind = if entry.kind == :reply and entry.answers is none { Kind.comment } else { entry.kind }
+    lines.push("{kind.name}: c{at}")
+    if entry.audience is some(audience) {
+      lines.push("audience: {audience.name}")
+    } else {
+      expected.push("{lines.size}: {kind.name} c{at} has no \"audience:\"")
+    }
+
+    lines.push("from: Ed")
+    for place, id in entry.targets() {
+      key = if place == 0 and entry.answers is not none { "answers" } else { "quote" }
+      lines.push("{key}: c{id}")
+      if id >= entries.size { expected.push("{lines.size}: broken reference") }
+      if leads_to(entries, id, at, entries.size) { expected.push("{lines.size}: reply loop") }
+      lines.push("| Some text.")
+    }
+  }
+
+  found = problems(lines.join("\n"))
+  expect found.size == expected.size
+  for at, problem in found { expect problem.starts_with(expected[at]) }
+}
+
 test "a name with no word in it is refused, since it couldn't be found in text" {
   expect problems("reviewer: ???") == ["1: the reviewer has no name"]
 }

@@ -83,6 +83,23 @@ test "a missing or unknown audience stops the export" with scenarios {
   })
 }
 
+test "an export lists every problem, and leaves the old reports as they were" with scenarios {
+  with_bundle(sound, () => {
+    expect run_command("export in out").exit_code == 0
+    before = saved_reports()
+    write_file("in", sound.replace("| Fraud?", "quote: c2").replace("quote: c1", "quote: c9"))
+    expect run_command("export in out") == CommandResult {
+      exit_code: 1,
+      stderr: "line 7: reply loop: c1 quotes c2, which leads back to c1\n"
+        + "line 12: reply loop: c2 answers c1, which leads back to c2\n"
+        + "line 13: broken reference: no entry has the id \"c9\"\n"
+        + "blindcheck: nothing is exported from a bundle with 3 problems\n",
+    }
+
+    expect saved_reports() == before
+  })
+}
+
 test "a report never replaces the bundle" with scenarios {
   with_bundle(sound, () => {
     write_file("out/authors.txt", sound)

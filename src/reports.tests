@@ -170,6 +170,34 @@ test "a reader gets every sentence that was written for them, or the editor is t
   }
 }
 
+// A count, a gap in the numbering or the length of a cut could give away what no word does.
+test "a blind report is the same whatever was kept from it" (drawn: Plan, other_writer: Writer) {
+  reader = each(Audience.reviewers, :authors)
+  plan = with_whole_pastes(drawn)
+  round = Round(plan)
+
+  var changed = copy round
+  for edit post in changed.posts {
+    post.id = "other-{post.id}"
+    if not is_meant_for(reader, post.audience) { post.writer = other_writer }
+  }
+
+  extra = "review: extra\nfrom: Kim Park\naudience: editors\n| Nobody has repeated any of this.\n"
+  (preamble, some(entries)) = changed.text().cut_text("Omar Haddad\n") else panic("Omar is last")
+  var text = "{preamble}Omar Haddad\n{extra}{entries}"
+  var secrets: List<Text> = ["Ana", "Anita", "Ruiz", "Ben", "Okafor"]
+  for at, turn in plan.turns {
+    if not is_meant_for(reader, turn.audience) { secrets.append(own_words(at, turn.own_size)) }
+  }
+
+  for word in secrets {
+    text = text.replace(word, "{word}zz").replace(word.upper_ascii(), "{word.upper_ascii()}ZZ")
+  }
+
+  other = Reports(bundle.resolve(syntax.parse(text)))
+  expect other.text_for(reader) == reports_on(round).text_for(reader)
+}
+
 fn expect_as_modeled(plan: Plan) {
   round = Round(plan)
   reports = reports_on(round)

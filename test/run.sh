@@ -24,8 +24,10 @@ expect_text out 'No problems'
 
 expect_exit 0 "$PROGRAM" export in round/reports
 expect_text round/reports/authors.txt 'Review #1 by Reviewer 1'
-ls -l round/reports/editors.txt > mode
-expect_text mode '-rw-------'
+for reader in editors reviewers authors; do
+  ls -l "round/reports/$reader.txt" > mode
+  expect_text mode '-rw-------'
+done
 
 expect_exit 2 "$PROGRAM" check missing
 expect_text err 'no such file or folder'
