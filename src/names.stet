@@ -81,6 +81,7 @@ pub fn Names.find(self, text: Str, all_words: [Word]) -> List<Span> {
     for at in start..start + @name_size(text, all_words[start..]) { is_name[at] = true }
   }
 
+  @mark_run_together(text, all_words, edit is_name)
   @mark_addresses(text, all_words, edit is_name)
   @mark_initials(text, all_words, edit is_name)
 
@@ -117,6 +118,16 @@ fn is_everyday(text: Str, run: [Word]) -> Bool {
     is_as_typed = text[word.span.start..word.span.end] == word.key
     is_as_typed and (word.key == "a" or everyday_words.has(word.key))
   })
+}
+
+// Marks a word in which a capital sets off a name, as in a citation's key or a file's name.
+fn Names.mark_run_together(self, text: Str, all_words: [Word], edit is_name: [Bool]) {
+  for at, word in all_words {
+    pieces = words.split_at_capitals(text, word.span)
+    for start in 0..pieces.size {
+      if @name_size(text, pieces[start..]) > 0 { is_name[at] = true }
+    }
+  }
 }
 
 // Marks all of a mail or web address that has a name in it, since the rest says where they work.

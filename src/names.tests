@@ -25,6 +25,13 @@ test "a name that's hyphenated, or isn't" {
   expect hidden("Ben García-López", "Lopez or Gar-\ncía") == "_ or _"
 }
 
+test "a name that's run together with other words, if a capital sets it off" {
+  expect hidden("Ana Ruiz", "RuizEtAl2019, DrRuiz or #TeamRuiz and ARuiz_notes")
+    == "_2019, _ or #_ and __notes"
+  expect hidden("Sean McDonald", "DrMcDonald wrote") == "_ wrote"
+  expect hidden("Ana Chen", "KitchenAid and DataAnalysis") == "KitchenAid and DataAnalysis"
+}
+
 test "initials beside a name go with it" {
   expect hidden("Ana Maria Ruiz", "A. M. Ruiz and Ruiz, A. in Table A") == "_ and _. in Table A"
 }

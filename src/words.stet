@@ -51,6 +51,30 @@ pub fn split(text: Str) -> List<Word> {
   words
 }
 
+// Returns the words that are run together in one like "ARuizEtAl": A, Ruiz, Et and Al. It's empty
+// if no capital divides the word.
+pub fn split_at_capitals(text: Str, span: Span) -> List<Word> {
+  var pieces = List<Word>(), start = span.start, capital: Size? = none, is_after_lower = false
+  for (offset, c) in unicode.char_indices(text[span.start..span.end]) {
+    at = span.start + offset
+    is_upper = unicode.is_upper(c)
+    if not is_upper and not unicode.is_lower(c) { continue }
+
+    // A piece begins at a capital that has a small letter on either side.
+    boundary = if not is_upper { capital } else if is_after_lower { at } else { none }
+    if boundary is some(next) and next > start {
+      pieces.push(word(text, start, next))
+      start = next
+    }
+
+    capital = if is_upper { at } else { none }
+    is_after_lower = not is_upper
+  }
+
+  if start > span.start { pieces.push(word(text, start, span.end)) }
+  pieces
+}
+
 fn word(text: Str, start: Size, end: Size) -> Word {
   Word { span: Span { start, end }, key: key(text[start..end]) }
 }

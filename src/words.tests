@@ -9,6 +9,19 @@ expect keys("王小明说ok") == "王 小 明 说 ok"
 expect keys("김민수") == keys(unicode.nfd("김민수"))
 expect keys("... \u{200b} !") == ""
 
+fn pieces(text: Str) -> Text {
+  split_at_capitals(text, Span { start: 0, end: text.size }).map(piece => piece.key).join(" ")
+}
+
+test pieces {
+  "ARuizEtAl"      => "a ruiz et al"
+  "drRUIZ"         => "dr ruiz"
+  "DrE\u{301}mile" => "dr emile"
+  "ОИванова"       => "о иванова"
+  "Ruiz"           => ""
+  "RUIZ"           => ""
+}
+
 test "words are in order, and each is a piece of the text" (text: Text) {
   var end = 0
   for each_word in split(text) {
