@@ -28,6 +28,7 @@
 - A cut name becomes "[withheld]" and never a label, since "Reviewer 1 et al. (2019)" would unmask its writer.
 - A part of a name that's an everyday English word, such as "will" or "long", is only cut when it isn't in lower case, or is inside the whole name or an address.
 - A word is cut whole if a capital inside it sets off a name, as in "RuizEtAl" or "DrRuiz". So "LiCl" is cut if a reviewer is called Li.
+- An address is a mail address, a handle, a site such as "ruizlab.org", a file's name or a path.
 - The editors' and authors' names aren't cut from text, unless a reviewer shares them.
 - A run of digits is a word of its own, and so is each character of Chinese, Japanese, Korean, Thai, Lao, Khmer or Burmese. An apostrophe or a hyphen ends a word.
 - Words from the paper's title never count as pasted.

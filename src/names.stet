@@ -130,7 +130,8 @@ fn Names.mark_run_together(self, text: Str, all_words: [Word], edit is_name: [Bo
   }
 }
 
-// Marks all of a mail or web address that has a name in it, since the rest says where they work.
+// Marks all of a mail, web or file address that has a name in it, since the rest says where they
+// work.
 fn Names.mark_addresses(self, text: Str, all_words: [Word], edit is_name: [Bool]) {
   var start = 0
   for at, word in all_words {
@@ -149,9 +150,17 @@ fn Names.mark_addresses(self, text: Str, all_words: [Word], edit is_name: [Bool]
 
 fn is_address(text: Str, run: [Word]) -> Bool {
   span = words.span_of(run)
-  is_handle = text[..span.start].ends_with("@")
-  typed = text[span.start..span.end]
-  is_handle or typed.has('@') or (typed.has('/') and typed.has('.')) or run[0].key == "www"
+  (before, typed) = (text[..span.start], text[span.start..span.end])
+  is_mail_or_handle = typed.has('@') or before.ends_with("@")
+  is_web = (typed.has('/') and typed.has('.')) or run[0].key == "www"
+  is_path = before.ends_with("/") or typed.has('\\')
+  is_mail_or_handle or is_web or is_path or run[1..].any(word => is_ending(text, word))
+}
+
+// Returns whether this is like the "org" of a site or the "pdf" of a file. A capital after the dot
+// more likely begins a sentence.
+fn is_ending(text: Str, word: Word) -> Bool {
+  text[..word.span.start].ends_with(".") and text[word.span.start] is 'a'..='z'
 }
 
 fn Names.is_embedded_in(self, key: Str) -> Bool {

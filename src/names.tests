@@ -44,6 +44,13 @@ test "all of an address with a name in it" {
     == "_, publications@uni.example"
 }
 
+test "a bare site, a file's name and a path are addresses too" {
+  expect hidden("Ana Ruiz", "See ruizlab.org or aruiz_notes.pdf, not owls.org")
+    == "See _ or _, not owls.org"
+  expect hidden("Ana Ruiz", `In /home/aruiz/owls or C:\Users\aruiz`) == "In /_ or _"
+  expect hidden("Jun Li", "A life/death line.It lies") == "A life/death line.It lies"
+}
+
 test "an alias is matched as a whole" {
   expect hidden("Ana Ruiz", "anita of the Owl Lab has an owl", ["Anita", "Owl Lab", ""])
     == "_ of the _ has an owl"
