@@ -19,6 +19,7 @@ fn classify(c: Char) -> Class {
   if c is 'a'..='z' | 'A'..='Z' { return :letter }
   if c is '0'..='9' { return :digit }
   if Int(c) < 128 { return :separator }
+  if c is 'ª' | 'º' { return :separator }  // Unicode calls these letters, but they mark footnotes.
   if unicode.is_default_ignorable(c) or is_hangul_vowel_or_final(c) { return :joiner }
   match unicode.category(c) {
     :nonspacing_mark | :spacing_mark | :enclosing_mark => :joiner

@@ -2,6 +2,7 @@ fn keys(text: Str) -> Text { split(text).map(each_word => each_word.key).join(" 
 
 expect keys("  The DATA,\nwere *faked*!") == "the data were faked"
 expect keys("Ruiz2019 Ruiz's Ruiz\u{2bc}s Ruiz\u{b9}") == "ruiz 2019 ruiz s ruiz s ruiz 1"
+expect keys("Ruizª Ruizº") == "ruiz ruiz"
 expect keys("Müller Mu\u{308}ller MULLER") == "muller muller muller"
 expect keys("Søren Łukasz Işık IŞIK Strauß") == "soren lukasz isik isik strauss"
 expect keys("con\u{fb01}dential Ｒｕｉｚ Ru\u{ad}i\u{200b}z") == "confidential ruiz ruiz"
