@@ -34,8 +34,25 @@ fn name_cuts(names: Names, text: Str, text_words: [Word]) -> List<Cut> {
   names.find(text, text_words).map(span => Cut { span, reason: :name })
 }
 
+// Names are kept from all but the editors, and a paste from those who may not read its original.
+pub spec fn is_kept_from(cut: Cut, reader: Audience) -> Bool {
+  match reader {
+    :editors => false
+    :reviewers => cut.reason is :name | :pasted(_, :editors)
+    :authors => cut.reason is not :pasted(_, :authors)
+  }
+}
+
+pub spec fn kept_from(cuts: [Cut], reader: Audience) -> [Cut] {
+  cuts.filter(cut => is_kept_from(cut, reader))
+}
+
 // Returns the cuts that have to be made for this reader.
 pub fn Cuts.for_reader(self, reader: Audience) -> Cuts {
+  claim result.title == kept_from(@title, reader)
+  claim result.entries.size == @entries.size
+  claim every at, cuts in @entries { result.entries[at] == kept_from(cuts, reader) }
+
   Cuts {
     title: @title.filter(cut => cut.applies_to(reader)),
     entries: @entries.map(cuts => cuts.filter(cut => cut.applies_to(reader))),

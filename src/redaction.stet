@@ -18,7 +18,8 @@ pub fn hidden_bytes(size: Size, spans: [Span]) -> List<Bool> {
   is_hidden
 }
 
-spec fn redacted(text: [u8], is_hidden: [Bool]) -> [u8] {
+// The text with one marker in place of each run of hidden bytes.
+pub spec fn redacted(text: [u8], is_hidden: [Bool]) -> [u8] {
   if text.size == 0 or is_hidden.size != text.size { return [] }
   last = text.size - 1
   before = redacted(text[..last], is_hidden[..last])

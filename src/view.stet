@@ -1,10 +1,10 @@
 // A View is all that one audience may know of a bundle. Reports are written from a View alone, so
 // no depth of quoting can reach an entry that isn't in it.
 import ./audience { Audience }
-import ./bundle { Body, Bundle, Entry }
+import ./bundle { Body, Bundle, Entry, Part }
 import ./cuts { Cut, Cuts }
 import ./redaction
-import ./syntax { Kind, Person, Role }
+import ./syntax { Field, Kind, Person, Role }
 import ./words { Span }
 
 // A neutral label, such as Reviewer 2.
@@ -36,11 +36,53 @@ pub type View {
     if slot is some(item) and @reader != :editors { item.identity is none }
   }
 
+// A flag for each byte of a text, which is set if it's inside one of the cuts.
+pub spec fn cut_bytes(size: Int, cuts: [Cut]) -> [Bool] {
+  range_list(0, size).map(at => cuts.any(cut => cut.span.start <= at < cut.span.end))
+}
+
+// `shown` is this span of the text, with a marker in place of what the cuts cover.
+pub spec fn shows_span(shown: [u8], text: [u8], span: Span, cuts: [Cut]) -> Bool {
+  span.start <= span.end <= text.size
+    and shown == redaction.redacted(
+      text[span.start..span.end],
+      cut_bytes(text.size, cuts)[span.start..span.end],
+    )
+}
+
+pub spec fn shows_part(piece: Piece, body: Body, part: Part, cuts: [Cut]) -> Bool {
+  match part {
+    :text(span) => piece is :text(shown) and shows_span(shown, body.text, span, cuts)
+    :quote(quote) => piece is :quote(target) and target == quote.target
+  }
+}
+
+pub spec fn shows_entry(item: Item, entry: Entry, cuts: [Cut]) -> Bool {
+  item.kind == entry.kind
+    and item.audience == entry.audience
+    and item.answers == entry.answers?.target
+    and item.pieces.size == entry.body.parts.size
+    and every at, part in entry.body.parts { shows_part(item.pieces[at], entry.body, part, cuts) }
+}
+
 pub fn View.new(round: Bundle, reader: Audience, cuts: Cuts) -> View {
   // An audience gets every entry that it may read, and no other.
   claim result.reader == reader and result.items.size == round.entries.size
   claim every at, entry in round.entries {
     (result.items[at] is not none) == reader.may_read(entry.audience)
+  }
+
+  // It gets their text and the title with these cuts made, and with nothing else missing or added.
+  claim every at, entry in round.entries {
+    if result.items[at] is some(item) {
+      at < cuts.entries.size and shows_entry(item, entry, cuts.entries[at])
+    }
+  }
+
+  claim match round.title {
+    some(Field { value, .. }) => result.title is some(shown)
+      and shown == redaction.redacted(value, cut_bytes(value.size, cuts.title))
+    none => result.title is none
   }
 
   labels = label_people(round.people)
@@ -83,6 +125,8 @@ fn identify(round: Bundle, entry: Entry, reader: Audience) -> Identity? {
 }
 
 fn hidden_bytes(text: Str, cuts: [Cut]) -> List<Bool> {
+  claim result == cut_bytes(text.size, cuts)
+
   redaction.hidden_bytes(text.size, cuts.map(cut => cut.span))
 }
 
@@ -91,6 +135,9 @@ fn redact(text: Str, is_hidden: [Bool]) -> Text {
 }
 
 fn pieces(body: Body, cuts: [Cut]) -> List<Piece> {
+  claim result.size == body.parts.size
+  claim every at, part in body.parts { shows_part(result[at], body, part, cuts) }
+
   is_hidden = hidden_bytes(body.text, cuts)
   body.parts.map(part => match part {
     :text(Span { start, end }) => Piece.text(redact(body.text[start..end], is_hidden[start..end]))
