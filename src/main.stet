@@ -31,6 +31,20 @@ fn report_path(folder: Path, reader: Audience) -> Path { "{folder}/{reader.name}
 // The old reports go first, so an export that's cut short can't leave one of them among the new
 // ones. The editors' report is saved first, since it says what the others withhold.
 fn save_reports(folder: Path, reports: Reports) {
+  // Each file gets the report of the audience that it's named for.
+  claim before io.save_private(path, bytes) {
+    (path == report_path(folder, :editors) and bytes == reports.editors)
+      or (path == report_path(folder, :reviewers) and bytes == reports.reviewers)
+      or (path == report_path(folder, :authors) and bytes == reports.authors)
+  }
+
+  claim never uses files except [io.make_folders, io.lock, io.remove, io.save_private]
+  claim if succeeds {
+    every reader: Audience {
+      any io.save_private(path, _) returned _ { path == report_path(folder, reader) }
+    }
+  }
+
   io.make_folders(folder)
   _lock = io.lock("{folder}/")
   for reader in Audience.all.reversed() { io.remove(report_path(folder, reader)) }
@@ -50,6 +64,15 @@ fn check_bundle(path: Path) {
 }
 
 fn export_bundle(path: Path, folder: Path) {
+  // What's saved is the reports of the bundle that was read.
+  claim before save_reports(_, saved) {
+    any io.read(from, _) returned input {
+      from == path and bundle.resolve(syntax.parse(input)) returns round and saved == Reports(round)
+    }
+  }
+
+  claim if succeeds { save_reports returned _ }
+
   reports = Reports(load(path))
   for reader in Audience.all {
     if io.is_same_file(path, report_path(folder, reader)) { fail WouldOverwriteBundle {} }

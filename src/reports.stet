@@ -6,9 +6,33 @@ import ./notices
 import ./report
 import ./view { View }
 
-pub data Reports { editors: Text, reviewers: Text, authors: Text, notices: Text }
+// Only `Reports.new` makes one, and nothing can change it afterward.
+pub type Reports {
+  pub readonly editors: Text,
+  pub readonly reviewers: Text,
+  pub readonly authors: Text,
+  pub readonly notices: Text,
+}
+
+spec fn cuts_for(round: Bundle, reader: Audience) -> Cuts { Cuts(round).for_reader(reader) }
+
+spec fn view_for(round: Bundle, reader: Audience) -> View {
+  View(round, reader, cuts_for(round, reader))
+}
+
+spec fn notices_for(round: Bundle, reader: Audience) -> Text {
+  notices.render(round, view_for(round, reader), cuts_for(round, reader))
+}
 
 pub fn Reports.new(round: Bundle) -> Reports {
+  // Each report is laid out from its own reader's view, with that reader's cuts.
+  claim result.authors == report.render(view_for(round, :authors))
+  claim result.reviewers == report.render(view_for(round, :reviewers))
+
+  // The editors get both lists of what was withheld, and so does whoever runs the command.
+  claim result.editors == "{report.render(view_for(round, :editors))}\n{result.notices}"
+  claim result.notices == "{notices_for(round, :reviewers)}\n{notices_for(round, :authors)}"
+
   all_cuts = Cuts(round)
   editors = prepare(round, :editors, all_cuts)
   reviewers = prepare(round, :reviewers, all_cuts)
