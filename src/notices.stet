@@ -1,66 +1,150 @@
 // Tells the editor what a View leaves out, by the bundle's lines.
-import ./bundle { Bundle, Entry }
+import ./bundle { Bundle, Entry, Reference }
 import ./cuts { Cut, Cuts }
 import ./view { View }
 
+// Something that a view leaves out. `at` is the position of the entry that it's in.
+type Omission =
+  | title_words(Cut)
+  | entry(at: Size)
+  | answer(at: Size, Reference)
+  | quote(at: Size, Reference)
+  | words(at: Size, Cut)
+
+spec fn is_missing(view: View, at: Int) -> Bool {
+  0 <= at < view.items.size and view.items[at] is none
+}
+
+spec fn is_shown(view: View, at: Int) -> Bool {
+  0 <= at < view.items.size and view.items[at] is not none
+}
+
+// Whether the view really leaves this out. What's inside a missing entry isn't listed again.
+spec fn is_omitted(omission: Omission, round: Bundle, view: View, cuts: Cuts) -> Bool {
+  match omission {
+    :title_words(cut) => cuts.title.has(cut)
+    :entry(at) => at < round.entries.size and is_missing(view, at)
+    :answer(at, parent) => at < round.entries.size
+      and is_shown(view, at)
+      and round.entries[at].answers == parent
+      and is_missing(view, parent.target)
+    :quote(at, quote) => at < round.entries.size
+      and is_shown(view, at)
+      and round.entries[at].body.parts.has(:quote(quote))
+      and is_missing(view, quote.target)
+    :words(at, cut) => at < round.entries.size
+      and at < cuts.entries.size
+      and is_shown(view, at)
+      and cuts.entries[at].has(cut)
+  }
+}
+
+fn omissions(round: Bundle, view: View, cuts: Cuts) -> List<Omission> {
+  // The list has everything that's left out, and nothing else.
+  claim every omission: Omission {
+    result.has(omission) == is_omitted(omission, round, view, cuts)
+  }
+
+  var found = cuts.title.map(cut => Omission.title_words(cut))
+  for at, entry in round.entries {
+    invariant every omission: Omission {
+      found.has(omission) == (is_omitted(omission, round, view, cuts) and place(omission) < at)
+    }
+
+    if view.items[at] is none {
+      found.push(:entry(at))
+    } else {
+      found.append(withheld_references(view, at, entry))
+      found.append(cuts.entries[at].map(cut => Omission.words(at, cut)))
+    }
+  }
+
+  found
+}
+
+spec fn place(omission: Omission) -> Int {
+  match omission {
+    :title_words(_) => -1
+    :entry(at) | :answer(at, _) | :quote(at, _) | :words(at, _) => at
+  }
+}
+
+fn withheld_references(view: View, at: Size, entry: Entry) -> List<Omission> {
+  claim every omission: Omission {
+    result.has(omission) == match omission {
+      :answer(inside, parent) =>
+        inside == at and entry.answers == parent and is_missing(view, parent.target)
+      :quote(inside, quote) =>
+        inside == at and entry.body.parts.has(:quote(quote)) and is_missing(view, quote.target)
+      else => false
+    }
+  }
+
+  var found = List<Omission>()
+  if entry.answers is some(parent) and view.items[parent.target] is none {
+    found.push(:answer(at, parent))
+  }
+
+  for part in entry.body.parts {
+    if part is :quote(quote) and view.items[quote.target] is none { found.push(:quote(at, quote)) }
+  }
+
+  found
+}
+
 data Notice { line: Int, message: Text }
 
+fn Notice.row(self) -> Text { "  line {@line}: {@message}\n" }
+
 pub fn render(round: Bundle, view: View, cuts: Cuts) -> Text {
-  var notices = List<Notice>()
-  if round.title is some(title) {
-    for cut in cuts.title {
-      message =
-        describe_cut(round, cut, title.value, "the title") + warning(cut, view, is_by_authors: true)
-      notices.push(Notice { line: title.line, message })
+  // Everything that's left out has its row.
+  claim every omission: Omission {
+    if is_omitted(omission, round, view, cuts) {
+      result.contains(notice(round, view, omission).row())
     }
   }
 
-  for at, entry in round.entries {
-    if view.items[at] is none {
-      notices.push(Notice { line: entry.line, message: "all of {describe(entry)}" })
-    } else {
-      notices.append(withheld_references(round, view, entry))
-      notices.append(withheld_words(round, view, entry, cuts.entries[at]))
-    }
-  }
-
+  notices = omissions(round, view, cuts).map(omission => notice(round, view, omission))
   if notices.is_empty() { return "Nothing is withheld from the {view.reader.name}.\n" }
   var text = "Withheld from the {view.reader.name}:\n"
-  for notice in notices.sorted_by(notice => notice.line) {
-    text.add("  line {notice.line}: {notice.message}\n")
+  for each_notice in notices.sorted_by(each_notice => each_notice.line) {
+    text.add(each_notice.row())
   }
 
   text
 }
 
-fn describe(entry: Entry) -> Text {
-  "{entry.kind.name} {entry.id}, which is for {entry.audience.name}"
-}
-
-fn withheld_references(round: Bundle, view: View, entry: Entry) -> List<Notice> {
-  var notices = List<Notice>()
-  if entry.answers is some(parent) and view.items[parent.target] is none {
-    message = "that {entry.id} answers {describe(round.entries[parent.target])}"
-    notices.push(Notice { line: parent.line, message })
-  }
-
-  for part in entry.body.parts {
-    if part is :quote(quote) and view.items[quote.target] is none {
-      message = "{entry.id}'s quote of {describe(round.entries[quote.target])}"
-      notices.push(Notice { line: quote.line, message })
+fn notice(round: Bundle, view: View, omission: Omission) -> Notice {
+  entries = round.entries
+  match omission {
+    :title_words(cut) => {
+      title = round.title else panic("only a title can have cuts in it")
+      what = describe_cut(round, cut, title.value, "the title")
+      Notice { line: title.line, message: what + warning(cut, view, is_by_authors: true) }
+    }
+    :entry(at) => Notice { line: entries[at].line, message: "all of {describe(entries[at])}" }
+    :answer(at, Reference { line, target }) => Notice {
+      line,
+      message: "that {entries[at].id} answers {describe(entries[target])}",
+    }
+    :quote(at, Reference { line, target }) => Notice {
+      line,
+      message: "{entries[at].id}'s quote of {describe(entries[target])}",
+    }
+    :words(at, cut) => {
+      entry = entries[at]
+      what = describe_cut(round, cut, entry.body.text, entry.id)
+      is_by_authors = round.people[entry.writer].role == :author
+      Notice {
+        line: entry.body.line_at(cut.span.start),
+        message: what + warning(cut, view, is_by_authors),
+      }
     }
   }
-
-  notices
 }
 
-fn withheld_words(round: Bundle, view: View, entry: Entry, cuts: [Cut]) -> List<Notice> {
-  is_by_authors = round.people[entry.writer].role == :author
-  cuts.map(cut => Notice {
-    line: entry.body.line_at(cut.span.start),
-    message: describe_cut(round, cut, entry.body.text, entry.id)
-      + warning(cut, view, is_by_authors),
-  })
+fn describe(entry: Entry) -> Text {
+  "{entry.kind.name} {entry.id}, which is for {entry.audience.name}"
 }
 
 fn describe_cut(round: Bundle, cut: Cut, text: Str, place: Str) -> Text {
