@@ -238,14 +238,3 @@ fn Body.add_text(edit self, field: Field) {
 pub fn Body.line_at(self, offset: Size) -> Int {
   @text_lines[@text_lines.partition_point(text_line => text_line.start <= offset) - 1].line
 }
-
-// Returns the positions of the entries that this one answers or quotes.
-pub fn Entry.targets(self) -> List<Int> {
-  var targets = List<Int>()
-  if @answers is some(parent) { targets.push(parent.target) }
-  for part in @body.parts {
-    if part is :quote(quote) { targets.push(quote.target) }
-  }
-
-  targets
-}

@@ -1,7 +1,7 @@
 // Finds passages that an entry shares with an original whose audience is narrower.
-import graph { Graph }
 import ./audience { Audience }
 import ./bundle { Bundle, Entry }
+import ./threads
 import ./words { Span, Word }
 
 // A passage is any six words in a row, or all of a confidential entry that has three to five.
@@ -70,17 +70,15 @@ fn find_holders(entries: [Entry], texts: [Numbers], title: [Size]) -> Map<Number
 
 // Returns the original entry of each passage that's held by entries for different audiences.
 fn find_origins(entries: [Entry], holders: Map<Numbers, List<Size>>) -> Map<Numbers, Size> {
-  followers = Graph.of(entries, (edit links, entry) => links.add_all(entry.targets())).reversed()
+  followers = threads.followers(entries)
   audiences = entries.map(entry => entry.audience)
   var origins = Map<Numbers, Size>()
   var by_holders = Map<List<Size>, Size>()  // A long paste has many passages with the same holders.
   for passage, found in holders {
     if found.all(holder => audiences[holder] == audiences[found[0]]) { continue }
     origins[passage] = by_holders.get_or_insert_by(found, () => {
-      next = found.flat_map(holder => followers.successors(holder).map(follower => Int(follower)))
-
-      // allow(slow-guard): checking the starts costs less than the search from them
-      original(found, followers.reached(next), audiences) else panic("a bundle has no loops")
+      is_later = threads.later_than(entries, followers, found)
+      original(found, is_later, audiences) else panic("a bundle has no loops")
     })
   }
 
