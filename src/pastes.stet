@@ -46,26 +46,119 @@ fn each_run(word_count: Size, visit: fn(Size, Size)) {
   }
 }
 
+// The text has these words in a row.
+pub spec fn holds<T: Exact>(text: [T], run: [T]) -> Bool {
+  any start in 0..=text.size - run.size { text[start..start + run.size] == run }
+}
+
+// The run is six of the text's words in a row, or all of a text that has three to five.
+pub spec fn is_passage_of<T: Exact>(text: [T], run: [T]) -> Bool {
+  run.size >= 3 and run.size == min(6, text.size) and holds(text, run)
+}
+
+type Holders = Map<Numbers, List<Size>>
+
 // Returns each passage of a confidential entry, with all the entries that hold it.
-fn find_holders(entries: [Entry], texts: [Numbers], title: [Size]) -> Map<Numbers, List<Size>> {
-  var holders = Map<Numbers, List<Size>>()
+fn find_holders(entries: [Entry], texts: [Numbers], title: [Size]) -> Holders {
+  claim every run: Numbers {
+    every at, text in texts {
+      if at < entries.size
+          and entries[at].audience != :authors
+          and is_passage_of(text, run)
+          and not holds(title, run) {
+        result.has(run)
+      }
+    }
+  }
+
+  claim every run: Numbers {
+    if 3 <= run.size <= 6 and result.get(run) is some(found) {
+      every at: Size { found.has(at) == (at < texts.size and holds(texts[at], run)) }
+    }
+  }
+
+  var holders = Holders()
   for at, text in texts {
-    if entries[at].audience == :authors { continue }
-    each_run(text.size, (start, end) => {
-      if end - start == min(passage_size, text.size) { holders[text[start..end]] = [] }
-    })
+    if entries[at].audience != :authors { add_passages(edit holders, text) }
   }
 
   // Everyone knows the paper's title, whoever repeats it.
-  each_run(title.size, (start, end) => { _ = holders.swap_remove(title[start..end]) })
+  remove_runs(edit holders, title)
 
-  for at, text in texts {
-    each_run(text.size, (start, end) => {
-      if edit holders.get(text[start..end]) is some(found) and found.last() != at { found.push(at) }
-    })
+  for at, text in texts { add_holder(edit holders, at, text) }
+  holders
+}
+
+fn add_passages(edit holders: Holders, text: [Size]) {
+  claim every run: Numbers {
+    holders.get(run) == if is_passage_of(text, run) { some([]) } else { (old holders).get(run) }
   }
 
-  holders
+  if text.size < min_passage_size { return }
+  size = min(passage_size, text.size)
+  for start in 0..text.size - size + 1 {
+    invariant every run: Numbers {
+      holders.get(run)
+        == if run.size == size
+            and any earlier in 0..start { text[earlier..earlier + size] == run } {
+              some([])
+            } else {
+              (old holders).get(run)
+            }
+    }
+
+    holders[text[start..start + size]] = []
+  }
+}
+
+fn remove_runs(edit holders: Holders, text: [Size]) {
+  claim every run: Numbers {
+    holders.get(run) == (old holders).get(run) or (holds(text, run) and not holders.has(run))
+  }
+
+  each_run(text.size, (start, end) => { _ = holders.swap_remove(text[start..end]) })
+}
+
+// The run begins somewhere before `start`, or begins there and ends before `end`.
+spec fn is_passed(text: [Size], run: [Size], start: Int, end: Int) -> Bool {
+  any from in 0..=text.size - run.size {
+    text[from..from + run.size] == run
+      and (from < start or (from == start and from + run.size < end))
+  }
+}
+
+// `after` is `before` with the entry at `at` added to each passage that it's been seen to hold.
+spec fn has_added(
+  after: Holders,
+  before: Holders,
+  at: Size,
+  text: [Size],
+  start: Int,
+  end: Int,
+) -> Bool {
+  every run: Numbers {
+    after.has(run) == before.has(run)
+      and if 3 <= run.size <= 6 and after.has(run) {
+        every other: Size {
+          after[run].has(other)
+            == (before[run].has(other) or (other == at and is_passed(text, run, start, end)))
+        }
+      }
+  }
+}
+
+fn add_holder(edit holders: Holders, at: Size, text: [Size]) {
+  claim has_added(holders, old holders, at, text, text.size, 0)
+
+  for start in 0..text.size {
+    invariant has_added(holders, old holders, at, text, start, 0)
+
+    for end in start + min_passage_size..min(start + passage_size, text.size) + 1 {
+      invariant has_added(holders, old holders, at, text, start, end)
+
+      if edit holders.get(text[start..end]) is some(found) and found.last() != at { found.push(at) }
+    }
+  }
 }
 
 // Returns the original entry of each passage that's held by entries for different audiences.
