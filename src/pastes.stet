@@ -16,6 +16,8 @@ type Numbers = List<Size>
 
 // Returns the pastes in each entry. `entry_words` has the words of each entry's text.
 pub fn find(round: Bundle, entry_words: [List<Word>]) -> List<List<Paste>> {
+  proved require every text in entry_words { words.are_in_order(text) }
+
   var vocabulary = Map<Text, Size>()
   title = number_words(words.split(round.title?.value else ""), edit vocabulary)
   texts = entry_words.map(text => number_words(text, edit vocabulary))
@@ -161,13 +163,46 @@ fn add_holder(edit holders: Holders, at: Size, text: [Size]) {
   }
 }
 
+// The entry at `at` is for nobody who's barred from the one at `limit`.
+spec fn is_as_narrow(entries: [Entry], at: Size, limit: Size) -> Bool {
+  at < entries.size
+    and limit < entries.size
+    and Int(entries[at].audience) <= Int(entries[limit].audience)
+}
+
+// `chosen` is as narrow as each of the holders that doesn't come after another.
+spec fn is_safe_origin(entries: [Entry], found: [Size], chosen: Size) -> Bool {
+  every holder in found {
+    threads.comes_after(entries, holder, threads.flags(entries.size, found))
+      or is_as_narrow(entries, chosen, holder)
+  }
+}
+
+spec fn has_one_audience(entries: [Entry], found: [Size]) -> Bool {
+  every one in found {
+    every other in found { is_as_narrow(entries, one, other) }
+  }
+}
+
 // Returns the original entry of each passage that's held by entries for different audiences.
-fn find_origins(entries: [Entry], holders: Map<Numbers, List<Size>>) -> Map<Numbers, Size> {
+fn find_origins(entries: [Entry], holders: Holders) -> Map<Numbers, Size> {
+  claim every passage, found in holders {
+    has_one_audience(entries, found)
+      or (result.get(passage) is some(chosen) and is_safe_origin(entries, found, chosen))
+  }
+
   followers = threads.followers(entries)
   audiences = entries.map(entry => entry.audience)
   var origins = Map<Numbers, Size>()
   var by_holders = Map<List<Size>, Size>()  // A long paste has many passages with the same holders.
   for passage, found in holders {
+    invariant every group, chosen in by_holders { is_safe_origin(entries, group, chosen) }
+    invariant every done, group in holders {
+      _rest.has(done)
+        or has_one_audience(entries, group)
+        or (origins.get(done) is some(chosen) and is_safe_origin(entries, group, chosen))
+    }
+
     if found.all(holder => audiences[holder] == audiences[found[0]]) { continue }
     origins[passage] = by_holders.get_or_insert_by(found, () => {
       is_later = threads.later_than(entries, followers, found)
@@ -195,6 +230,33 @@ fn original(holders: [Size], is_later: [Bool], audiences: [Audience]) -> Size? {
   holders.filter(holder => not is_later[holder]).min_by(holder => Int(audiences[holder]))
 }
 
+// The word's source, or else its own text, is for an audience that's no wider than `limit`.
+spec fn is_within(entries: [Entry], audience: Audience, source: Size?, limit: Audience) -> Bool {
+  match source {
+    some(at) => at < entries.size and Int(entries[at].audience) <= Int(limit)
+    none => Int(audience) <= Int(limit)
+  }
+}
+
+// If this run of the text has an origin, each of its words is kept within that entry's audience.
+spec fn is_run_marked(
+  entries: [Entry],
+  audience: Audience,
+  text: [Size],
+  origins: Map<Numbers, Size>,
+  sources: [Size?],
+  start: Int,
+  end: Int,
+) -> Bool {
+  if 0 <= start
+      and start + 3 <= end <= min(start + 6, text.size)
+      and origins.get(text[start..end]) is some(origin) {
+    origin < entries.size and sources.size == text.size and every at in start..end {
+      is_within(entries, audience, sources[at], entries[origin].audience)
+    }
+  }
+}
+
 // Returns, for each word, the narrowest original that it was pasted from, if that's narrower than
 // the text's own audience.
 fn word_sources(
@@ -203,21 +265,93 @@ fn word_sources(
   text: [Size],
   origins: Map<Numbers, Size>,
 ) -> List<Size?> {
-  var sources = List<Size?>.filled(text.size, none)
-  each_run(text.size, (start, end) => {
-    source = origins.get(text[start..end]) else return
-    for at in start..end {
-      so_far = if sources[at] is some(earlier) { entries[earlier].audience } else { audience }
-      if not so_far.may_read(entries[source].audience) { sources[at] = source }
+  claim result.size == text.size
+  claim every start in 0..text.size {
+    every end in 0..=text.size {
+      is_run_marked(entries, audience, text, origins, result, start, end)
     }
-  })
+  }
+
+  var sources = List<Size?>.filled(text.size, none)
+  for start in 0..text.size {
+    invariant sources.size == text.size
+    invariant every from in 0..start {
+      every to in 0..=text.size {
+        is_run_marked(entries, audience, text, origins, sources, from, to)
+      }
+    }
+
+    for end in start + min_passage_size..min(start + passage_size, text.size) + 1 {
+      invariant sources.size == text.size
+      invariant every from in 0..=start {
+        every to in 0..=text.size {
+          if from < start or to < end {
+            is_run_marked(entries, audience, text, origins, sources, from, to)
+          }
+        }
+      }
+
+      source = origins.get(text[start..end]) else continue
+      narrow(entries, audience, edit sources, start, end, source)
+    }
+  }
 
   sources
 }
 
+// Makes `source` the source of each word in this range, unless it's as narrowly kept already.
+fn narrow(
+  entries: [Entry],
+  audience: Audience,
+  edit sources: [Size?],
+  start: Size,
+  end: Size,
+  source: Size,
+) {
+  claim every at in start..end {
+    source < entries.size and is_within(entries, audience, sources[at], entries[source].audience)
+  }
+
+  claim every limit: Audience {
+    every at, before in old sources {
+      if is_within(entries, audience, before, limit) {
+        is_within(entries, audience, sources[at], limit)
+      }
+    }
+  }
+
+  for at in start..end {
+    so_far = if sources[at] is some(earlier) { entries[earlier].audience } else { audience }
+    if not so_far.may_read(entries[source].audience) { sources[at] = source }
+  }
+}
+
 fn join_runs(text: [Word], sources: [Size?]) -> List<Paste> {
+  proved require words.are_in_order(text)
+  claim every at, word in text {
+    if sources[at] is some(source) {
+      any paste in result { paste.source == source and paste.span.covers(word.span) }
+    }
+  }
+
   var pastes = List<Paste>()
   for at, word in text {
+    invariant every done in 0..at {
+      done < sources.size
+        and if sources[done] is some(source) {
+          any paste in pastes {
+            paste.source == source and paste.span.covers(text[done].span)
+          }
+        }
+    }
+
+    invariant if at > 0 and sources[at - 1] is some(source) {
+      pastes.last() is some(paste)
+        and paste.source == source
+        and paste.span.start <= text[at - 1].span.start
+        and paste.span.end == text[at - 1].span.end
+    }
+
     source = sources[at] else continue
     if at > 0 and sources[at - 1] == source {
       pastes[pastes.size - 1].span.end = word.span.end

@@ -5,6 +5,8 @@ import unicode
 // The bytes of a text from `start` up to but not including `end`.
 pub data Span { start: Size, end: Size }
 
+pub spec fn Span.covers(self, inner: Span) -> Bool { @start <= inner.start and inner.end <= @end }
+
 // Two words are the same if their keys are.
 pub data Word { span: Span, key: Text }
 
@@ -38,7 +40,16 @@ fn is_unspaced(script: unicode.Script) -> Bool {
   script is :han | :hiragana | :katakana | :hangul | :thai | :lao | :khmer | :myanmar
 }
 
+pub spec fn are_in_order(words: [Word]) -> Bool {
+  every at, each_word in words {
+    each_word.span.start <= each_word.span.end
+      and (at == 0 or words[at - 1].span.end <= each_word.span.start)
+  }
+}
+
 pub fn split(text: Str) -> List<Word> {
+  claim are_in_order(result)
+
   var words = List<Word>(), start = 0, current = Class.separator
   for (at, c) in unicode.char_indices(text) {
     class = classify(c)
