@@ -16,8 +16,10 @@ pub data Cuts { title: List<Cut>, entries: List<List<Cut>> }
 pub fn Cuts.new(round: Bundle) -> Cuts {
   names = Names(round.people)
   entry_words = round.entries.map(entry => words.split(entry.body.text))
+  title = round.title?.value else ""
+  title_words = words.split(title)
   var entries = List<List<Cut>>()
-  for at, found in pastes.find(round, entry_words) {
+  for at, found in pastes.find(round.entries, entry_words, title_words) {
     pasted = found.map(paste => Cut {
       span: paste.span,
       reason: :pasted(paste.source, round.entries[paste.source].audience),
@@ -26,8 +28,7 @@ pub fn Cuts.new(round: Bundle) -> Cuts {
     entries.push(pasted + name_cuts(names, round.entries[at].body.text, entry_words[at]))
   }
 
-  title = round.title?.value else ""
-  Cuts { title: name_cuts(names, title, words.split(title)), entries }
+  Cuts { title: name_cuts(names, title, title_words), entries }
 }
 
 fn name_cuts(names: Names, text: Str, text_words: [Word]) -> List<Cut> {

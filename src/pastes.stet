@@ -1,6 +1,6 @@
 // Finds passages that an entry shares with an original whose audience is narrower.
 import ./audience { Audience }
-import ./bundle { Bundle, Entry }
+import ./bundle { Entry }
 import ./threads
 import ./words { Span, Word }
 
@@ -14,29 +14,237 @@ pub data Paste { span: Span, source: Size }
 // A text's words, each as a number that stands for its key.
 type Numbers = List<Size>
 
-// Returns the pastes in each entry. `entry_words` has the words of each entry's text.
-pub fn find(round: Bundle, entry_words: [List<Word>]) -> List<List<Paste>> {
+// The text has these words in a row.
+pub spec fn holds<T: Exact>(text: [T], run: [T]) -> Bool {
+  any start in 0..=text.size - run.size { text[start..start + run.size] == run }
+}
+
+// The run is six of the text's words in a row, or all of a text that has three to five.
+pub spec fn is_passage_of<T: Exact>(text: [T], run: [T]) -> Bool {
+  run.size >= 3 and run.size == min(6, text.size) and holds(text, run)
+}
+
+// The run is a passage that the entry at `source` may have been the first to say.
+pub spec fn is_original<T: Exact>(
+  entries: [Entry],
+  texts: [[T]],
+  title: [T],
+  source: Size,
+  run: [T],
+) -> Bool {
+  source < texts.size
+    and is_passage_of(texts[source], run)
+    and not holds(title, run)
+    and not threads.comes_after(entries, source, texts.map(text => holds(text, run)))
+}
+
+pub spec fn keys(text: [Word]) -> [Text] { text.map(word => word.key) }
+
+// Words `start..end` of the entry at `at`, as a possible copy from the entry at `source`.
+pub spec data Repeat { source: Size, at: Size, start: Size, end: Size }
+
+// The words repeat such a passage, in an entry that has a wider audience.
+pub spec fn is_leak(entries: [Entry], texts: [List<Word>], title: [Word], repeat: Repeat) -> Bool {
+  Repeat { source, at, start, end } = repeat
+  source < entries.size
+    and at < entries.size
+    and at < texts.size
+    and start <= end <= texts[at].size
+    and Int(entries[source].audience) < Int(entries[at].audience)
+    and is_original(
+      entries,
+      texts.map(text => keys(text)),
+      keys(title),
+      source,
+      keys(texts[at])[start..end],
+    )
+}
+
+// The entry at `at` is for nobody who's barred from the one at `limit`.
+pub spec fn is_as_narrow(entries: [Entry], at: Size, limit: Size) -> Bool {
+  at < entries.size
+    and limit < entries.size
+    and Int(entries[at].audience) <= Int(entries[limit].audience)
+}
+
+// Returns the pastes in each entry, given the words of each one's text, and those of the title.
+pub fn find(entries: [Entry], entry_words: [List<Word>], title_words: [Word]) -> List<List<Paste>> {
+  proved require entry_words.size == entries.size
   proved require every text in entry_words { words.are_in_order(text) }
+  claim result.size == entries.size
 
-  var vocabulary = Map<Text, Size>()
-  title = number_words(words.split(round.title?.value else ""), edit vocabulary)
-  texts = entry_words.map(text => number_words(text, edit vocabulary))
-  origins = find_origins(round.entries, find_holders(round.entries, texts, title))
+  // Every word of a leak is inside a paste, whose source is as confidential as the original.
+  claim every repeat: Repeat {
+    if is_leak(entries, entry_words, title_words, repeat) {
+      is_found(entries, entry_words[repeat.at], result[repeat.at], repeat)
+    }
+  }
 
+  var vocabulary = Vocabulary(), texts = List<Numbers>()
+  title = number_words(title_words, edit vocabulary)
+  for done, text in entry_words {
+    invariant is_one_to_one(vocabulary) and spells(vocabulary, title_words, title)
+    invariant texts.size == done
+      and every at in 0..done { spells(vocabulary, entry_words[at], texts[at]) }
+
+    texts.push(number_words(text, edit vocabulary))
+  }
+
+  origins = index_passages(entries, texts, title)
   var pastes = List<List<Paste>>()
-  for at, entry in round.entries {
-    sources = word_sources(round.entries, entry.audience, texts[at], origins)
-    pastes.push(join_runs(entry_words[at], sources))
+  for at, entry in entries {
+    invariant pastes.size == at
+    invariant every repeat: Repeat {
+      if repeat.at < at and is_leak(entries, entry_words, title_words, repeat) {
+        is_found(entries, entry_words[repeat.at], pastes[repeat.at], repeat)
+      }
+    }
+
+    sources = word_sources(entries, entry.audience, texts[at], origins)
+    found = join_runs(entry_words[at], sources)
+    prove every repeat: Repeat {
+      if repeat.at == at and is_leak(entries, entry_words, title_words, repeat) {
+        is_found(entries, entry_words[at], found, repeat)
+      }
+    } by {
+      numbers_match_keys(vocabulary, entries, entry_words, texts, title_words, title, repeat)
+      run = texts[at][repeat.start..repeat.end]
+      prove holds(texts[at], run)
+      prove origins.get(run) is some(origin) and is_as_narrow(entries, origin, repeat.source)
+      prove is_run_marked(
+        entries,
+        entry.audience,
+        texts[at],
+        origins,
+        sources,
+        repeat.start,
+        repeat.end,
+      )
+    }
+
+    pastes.push(found)
   }
 
   pastes
 }
 
-fn number_words(text: [Word], edit vocabulary: Map<Text, Size>) -> Numbers {
-  text.map(word => {
+pub spec fn is_found(entries: [Entry], text: [Word], found: [Paste], repeat: Repeat) -> Bool {
+  repeat.end <= text.size and every at in repeat.start..repeat.end {
+    any paste in found {
+      paste.span.covers(text[at].span) and is_as_narrow(entries, paste.source, repeat.source)
+    }
+  }
+}
+
+type Vocabulary = Map<Text, Size>
+
+spec fn is_one_to_one(vocabulary: Vocabulary) -> Bool {
+  every key, number in vocabulary {
+    number < vocabulary.size
+      and every other, its_number in vocabulary { its_number != number or other == key }
+  }
+}
+
+spec fn spells(vocabulary: Vocabulary, text: [Word], numbers: [Size]) -> Bool {
+  numbers.size == text.size and every at, word in text { vocabulary.get(word.key) == numbers[at] }
+}
+
+fn number_words(text: [Word], edit vocabulary: Vocabulary) -> Numbers {
+  proved require is_one_to_one(vocabulary)
+  claim is_one_to_one(vocabulary) and spells(vocabulary, text, result)
+  claim every key, number in old vocabulary { vocabulary.get(key) == number }
+
+  var numbers = Numbers()
+  numbers.reserve(text.size)
+  for at, word in text {
+    invariant is_one_to_one(vocabulary) and spells(vocabulary, text[..at], numbers)
+    invariant every key, number in old vocabulary { vocabulary.get(key) == number }
+
     next = vocabulary.size
-    vocabulary.get_or_insert(word.key, next)
-  })
+    numbers.push(vocabulary.get_or_insert(word.key, next))
+  }
+
+  numbers
+}
+
+proof fn same_holding(
+  vocabulary: Vocabulary,
+  text: [Word],
+  numbers: [Size],
+  run: [Word],
+  run_numbers: [Size],
+) {
+  require is_one_to_one(vocabulary),
+    spells(vocabulary, text, numbers),
+    spells(vocabulary, run, run_numbers)
+  claim holds(keys(text), keys(run)) == holds(numbers, run_numbers)
+
+  prove every start in 0..=text.size - run.size {
+    (keys(text)[start..start + run.size] == keys(run))
+      == (numbers[start..start + run.size] == run_numbers)
+  }
+}
+
+proof fn numbers_match_keys(
+  vocabulary: Vocabulary,
+  entries: [Entry],
+  entry_words: [List<Word>],
+  texts: [Numbers],
+  title_words: [Word],
+  title: [Size],
+  repeat: Repeat,
+) {
+  require is_one_to_one(vocabulary), spells(vocabulary, title_words, title)
+  require texts.size == entry_words.size,
+    every place, text in entry_words { spells(vocabulary, text, texts[place]) }
+  require is_leak(entries, entry_words, title_words, repeat)
+  claim is_original(
+    entries,
+    texts,
+    title,
+    repeat.source,
+    texts[repeat.at][repeat.start..repeat.end],
+  )
+
+  Repeat { at, start, end, .. } = repeat
+  run = entry_words[at][start..end]
+  numbers = texts[at][start..end]
+  prove keys(run) == keys(entry_words[at])[start..end]
+  prove spells(vocabulary, run, numbers)
+  same_holding(vocabulary, title_words, title, run, numbers)
+  prove every place, text in entry_words {
+    holds(keys(text), keys(run)) == holds(texts[place], numbers)
+  } by {
+    same_holding(vocabulary, text, texts[place], run, numbers)
+  }
+
+  prove entry_words.map(text => keys(text)).map(text => holds(text, keys(run)))
+    == texts.map(text => holds(text, numbers))
+}
+
+// Returns the origin of each passage that some entry may have pasted.
+fn index_passages(entries: [Entry], texts: [Numbers], title: [Size]) -> Map<Numbers, Size> {
+  proved require texts.size == entries.size
+  claim every run: Numbers {
+    every source in 0..entries.size {
+      every at in 0..entries.size {
+        if is_original(entries, texts, title, source, run)
+            and holds(texts[at], run)
+            and not is_as_narrow(entries, at, source) {
+          result.get(run) is some(origin) and is_as_narrow(entries, origin, source)
+        }
+      }
+    }
+  }
+
+  holders = find_holders(entries, texts, title)
+  prove every run: Numbers {
+    if 3 <= run.size <= 6 and holders.get(run) is some(found) {
+      threads.flags(entries.size, found) == texts.map(text => holds(text, run))
+    }
+  }
+
+  find_origins(entries, holders)
 }
 
 // Calls `visit` with the start and end of each run of words that's the size of some passage.
@@ -46,16 +254,6 @@ fn each_run(word_count: Size, visit: fn(Size, Size)) {
       visit(start, end)
     }
   }
-}
-
-// The text has these words in a row.
-pub spec fn holds<T: Exact>(text: [T], run: [T]) -> Bool {
-  any start in 0..=text.size - run.size { text[start..start + run.size] == run }
-}
-
-// The run is six of the text's words in a row, or all of a text that has three to five.
-pub spec fn is_passage_of<T: Exact>(text: [T], run: [T]) -> Bool {
-  run.size >= 3 and run.size == min(6, text.size) and holds(text, run)
 }
 
 type Holders = Map<Numbers, List<Size>>
@@ -161,13 +359,6 @@ fn add_holder(edit holders: Holders, at: Size, text: [Size]) {
       if edit holders.get(text[start..end]) is some(found) and found.last() != at { found.push(at) }
     }
   }
-}
-
-// The entry at `at` is for nobody who's barred from the one at `limit`.
-spec fn is_as_narrow(entries: [Entry], at: Size, limit: Size) -> Bool {
-  at < entries.size
-    and limit < entries.size
-    and Int(entries[at].audience) <= Int(entries[limit].audience)
 }
 
 // `chosen` is as narrow as each of the holders that doesn't come after another.

@@ -1,3 +1,4 @@
+import ./bundle
 import ./syntax
 
 // An entry whose id is its position in the list. `rest` is its lines after the audience.
@@ -10,7 +11,8 @@ fn pastes(entries: [Text], title: Str = "") -> List<Text> {
   round = bundle.resolve(syntax.parse(text))
 
   var described = List<Text>()
-  for at, found in find(round, round.entries.map(each_entry => words.split(each_entry.body.text))) {
+  entry_words = round.entries.map(each_entry => words.split(each_entry.body.text))
+  for at, found in find(round.entries, entry_words, words.split(title)) {
     for paste in found {
       excerpt = round.entries[at].body.text[paste.span.start..paste.span.end]
       described.push("{at}<{paste.source}: {excerpt}")
