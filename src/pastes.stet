@@ -1,6 +1,9 @@
 // Finds passages that an entry shares with an original whose audience is narrower.
+part proofs/pastes
+
 import ./audience { Audience }
 import ./bundle { Entry }
+import ./leaks { Repeat, holds, is_leak, is_original, is_passage_of, keys }
 import ./threads
 import ./words { Span, Word }
 
@@ -14,52 +17,6 @@ pub data Paste { span: Span, source: Size }
 // A text's words, each as a number that stands for its key.
 type Numbers = List<Size>
 
-// The text has these words in a row.
-pub spec fn holds<T: Exact>(text: [T], run: [T]) -> Bool {
-  any start in 0..=text.size - run.size { text[start..start + run.size] == run }
-}
-
-// The run is six of the text's words in a row, or all of a text that has three to five.
-pub spec fn is_passage_of<T: Exact>(text: [T], run: [T]) -> Bool {
-  run.size >= 3 and run.size == min(6, text.size) and holds(text, run)
-}
-
-// The run is a passage that the entry at `source` may have been the first to say.
-pub spec fn is_original<T: Exact>(
-  entries: [Entry],
-  texts: [[T]],
-  title: [T],
-  source: Size,
-  run: [T],
-) -> Bool {
-  source < texts.size
-    and is_passage_of(texts[source], run)
-    and not holds(title, run)
-    and not threads.comes_after(entries, source, texts.map(text => holds(text, run)))
-}
-
-pub spec fn keys(text: [Word]) -> [Text] { text.map(word => word.key) }
-
-// Words `start..end` of the entry at `at`, as a possible copy from the entry at `source`.
-pub spec data Repeat { source: Size, at: Size, start: Size, end: Size }
-
-// The words repeat such a passage, in an entry that has a wider audience.
-pub spec fn is_leak(entries: [Entry], texts: [List<Word>], title: [Word], repeat: Repeat) -> Bool {
-  Repeat { source, at, start, end } = repeat
-  source < entries.size
-    and at < entries.size
-    and at < texts.size
-    and start <= end <= texts[at].size
-    and Int(entries[source].audience) < Int(entries[at].audience)
-    and is_original(
-      entries,
-      texts.map(text => keys(text)),
-      keys(title),
-      source,
-      keys(texts[at])[start..end],
-    )
-}
-
 // The entry at `at` is for nobody who's barred from the one at `limit`.
 pub spec fn is_as_narrow(entries: [Entry], at: Size, limit: Size) -> Bool {
   at < entries.size
@@ -67,13 +24,20 @@ pub spec fn is_as_narrow(entries: [Entry], at: Size, limit: Size) -> Bool {
     and Int(entries[at].audience) <= Int(entries[limit].audience)
 }
 
+// Each word of the repeat is inside a paste, whose source is as confidential as the repeat's.
+pub spec fn is_found(entries: [Entry], text: [Word], found: [Paste], repeat: Repeat) -> Bool {
+  repeat.end <= text.size and every at in repeat.start..repeat.end {
+    any paste in found {
+      paste.span.covers(text[at].span) and is_as_narrow(entries, paste.source, repeat.source)
+    }
+  }
+}
+
 // Returns the pastes in each entry, given the words of each one's text, and those of the title.
 pub fn find(entries: [Entry], entry_words: [List<Word>], title_words: [Word]) -> List<List<Paste>> {
   proved require entry_words.size == entries.size
   proved require every text in entry_words { words.are_in_order(text) }
   claim result.size == entries.size
-
-  // Every word of a leak is inside a paste, whose source is as confidential as the original.
   claim every repeat: Repeat {
     if is_leak(entries, entry_words, title_words, repeat) {
       is_found(entries, entry_words[repeat.at], result[repeat.at], repeat)
@@ -128,26 +92,7 @@ pub fn find(entries: [Entry], entry_words: [List<Word>], title_words: [Word]) ->
   pastes
 }
 
-pub spec fn is_found(entries: [Entry], text: [Word], found: [Paste], repeat: Repeat) -> Bool {
-  repeat.end <= text.size and every at in repeat.start..repeat.end {
-    any paste in found {
-      paste.span.covers(text[at].span) and is_as_narrow(entries, paste.source, repeat.source)
-    }
-  }
-}
-
 type Vocabulary = Map<Text, Size>
-
-spec fn is_one_to_one(vocabulary: Vocabulary) -> Bool {
-  every key, number in vocabulary {
-    number < vocabulary.size
-      and every other, its_number in vocabulary { its_number != number or other == key }
-  }
-}
-
-spec fn spells(vocabulary: Vocabulary, text: [Word], numbers: [Size]) -> Bool {
-  numbers.size == text.size and every at, word in text { vocabulary.get(word.key) == numbers[at] }
-}
 
 fn number_words(text: [Word], edit vocabulary: Vocabulary) -> Numbers {
   proved require is_one_to_one(vocabulary)
@@ -165,61 +110,6 @@ fn number_words(text: [Word], edit vocabulary: Vocabulary) -> Numbers {
   }
 
   numbers
-}
-
-proof fn same_holding(
-  vocabulary: Vocabulary,
-  text: [Word],
-  numbers: [Size],
-  run: [Word],
-  run_numbers: [Size],
-) {
-  require is_one_to_one(vocabulary),
-    spells(vocabulary, text, numbers),
-    spells(vocabulary, run, run_numbers)
-  claim holds(keys(text), keys(run)) == holds(numbers, run_numbers)
-
-  prove every start in 0..=text.size - run.size {
-    (keys(text)[start..start + run.size] == keys(run))
-      == (numbers[start..start + run.size] == run_numbers)
-  }
-}
-
-proof fn numbers_match_keys(
-  vocabulary: Vocabulary,
-  entries: [Entry],
-  entry_words: [List<Word>],
-  texts: [Numbers],
-  title_words: [Word],
-  title: [Size],
-  repeat: Repeat,
-) {
-  require is_one_to_one(vocabulary), spells(vocabulary, title_words, title)
-  require texts.size == entry_words.size,
-    every place, text in entry_words { spells(vocabulary, text, texts[place]) }
-  require is_leak(entries, entry_words, title_words, repeat)
-  claim is_original(
-    entries,
-    texts,
-    title,
-    repeat.source,
-    texts[repeat.at][repeat.start..repeat.end],
-  )
-
-  Repeat { at, start, end, .. } = repeat
-  run = entry_words[at][start..end]
-  numbers = texts[at][start..end]
-  prove keys(run) == keys(entry_words[at])[start..end]
-  prove spells(vocabulary, run, numbers)
-  same_holding(vocabulary, title_words, title, run, numbers)
-  prove every place, text in entry_words {
-    holds(keys(text), keys(run)) == holds(texts[place], numbers)
-  } by {
-    same_holding(vocabulary, text, texts[place], run, numbers)
-  }
-
-  prove entry_words.map(text => keys(text)).map(text => holds(text, keys(run)))
-    == texts.map(text => holds(text, numbers))
 }
 
 // Returns the origin of each passage that some entry may have pasted.
@@ -245,15 +135,6 @@ fn index_passages(entries: [Entry], texts: [Numbers], title: [Size]) -> Map<Numb
   }
 
   find_origins(entries, holders)
-}
-
-// Calls `visit` with the start and end of each run of words that's the size of some passage.
-fn each_run(word_count: Size, visit: fn(Size, Size)) {
-  for start in 0..word_count {
-    for end in start + min_passage_size..=min(start + passage_size, word_count) {
-      visit(start, end)
-    }
-  }
 }
 
 type Holders = Map<Numbers, List<Size>>
@@ -316,34 +197,10 @@ fn remove_runs(edit holders: Holders, text: [Size]) {
     holders.get(run) == (old holders).get(run) or (holds(text, run) and not holders.has(run))
   }
 
-  each_run(text.size, (start, end) => { _ = holders.swap_remove(text[start..end]) })
-}
-
-// The run begins somewhere before `start`, or begins there and ends before `end`.
-spec fn is_passed(text: [Size], run: [Size], start: Int, end: Int) -> Bool {
-  any from in 0..=text.size - run.size {
-    text[from..from + run.size] == run
-      and (from < start or (from == start and from + run.size < end))
-  }
-}
-
-// `after` is `before` with the entry at `at` added to each passage that it's been seen to hold.
-spec fn has_added(
-  after: Holders,
-  before: Holders,
-  at: Size,
-  text: [Size],
-  start: Int,
-  end: Int,
-) -> Bool {
-  every run: Numbers {
-    after.has(run) == before.has(run)
-      and if 3 <= run.size <= 6 and after.has(run) {
-        every other: Size {
-          after[run].has(other)
-            == (before[run].has(other) or (other == at and is_passed(text, run, start, end)))
-        }
-      }
+  for start in 0..text.size {
+    for end in start + min_passage_size..=min(start + passage_size, text.size) {
+      _ = holders.swap_remove(text[start..end])
+    }
   }
 }
 
@@ -358,20 +215,6 @@ fn add_holder(edit holders: Holders, at: Size, text: [Size]) {
 
       if edit holders.get(text[start..end]) is some(found) and found.last() != at { found.push(at) }
     }
-  }
-}
-
-// `chosen` is as narrow as each of the holders that doesn't come after another.
-spec fn is_safe_origin(entries: [Entry], found: [Size], chosen: Size) -> Bool {
-  every holder in found {
-    threads.comes_after(entries, holder, threads.flags(entries.size, found))
-      or is_as_narrow(entries, chosen, holder)
-  }
-}
-
-spec fn has_one_audience(entries: [Entry], found: [Size]) -> Bool {
-  every one in found {
-    every other in found { is_as_narrow(entries, one, other) }
   }
 }
 
@@ -419,33 +262,6 @@ fn original(holders: [Size], is_later: [Bool], audiences: [Audience]) -> Size? {
   }
 
   holders.filter(holder => not is_later[holder]).min_by(holder => Int(audiences[holder]))
-}
-
-// The word's source, or else its own text, is for an audience that's no wider than `limit`.
-spec fn is_within(entries: [Entry], audience: Audience, source: Size?, limit: Audience) -> Bool {
-  match source {
-    some(at) => at < entries.size and Int(entries[at].audience) <= Int(limit)
-    none => Int(audience) <= Int(limit)
-  }
-}
-
-// If this run of the text has an origin, each of its words is kept within that entry's audience.
-spec fn is_run_marked(
-  entries: [Entry],
-  audience: Audience,
-  text: [Size],
-  origins: Map<Numbers, Size>,
-  sources: [Size?],
-  start: Int,
-  end: Int,
-) -> Bool {
-  if 0 <= start
-      and start + 3 <= end <= min(start + 6, text.size)
-      and origins.get(text[start..end]) is some(origin) {
-    origin < entries.size and sources.size == text.size and every at in start..end {
-      is_within(entries, audience, sources[at], entries[origin].audience)
-    }
-  }
 }
 
 // Returns, for each word, the narrowest original that it was pasted from, if that's narrower than
