@@ -238,3 +238,5 @@ fn Body.add_text(edit self, field: Field) {
 pub fn Body.line_at(self, offset: Size) -> Int {
   @text_lines[@text_lines.partition_point(text_line => text_line.start <= offset) - 1].line
 }
+
+pub fn Bundle.title_text(self) -> Str { @title?.value else "" }

@@ -3,6 +3,7 @@ import ./audience { Audience }
 import ./bundle { Bundle }
 import ./names { Names }
 import ./pastes
+import ./syntax { Person }
 import ./words { Span, Word }
 
 // `source` is the position of the original entry, and `audience` is that entry's.
@@ -12,27 +13,75 @@ pub data Cut { span: Span, reason: Reason }
 // The cuts in the title, and those in each entry's text.
 pub data Cuts { title: List<Cut>, entries: List<List<Cut>> }
 
+// Wherever the text names a reviewer, each word of the name is inside a cut.
+pub spec fn has_name_cuts(cuts: [Cut], people: [Person], text: Str, text_words: [Word]) -> Bool {
+  opaque
+
+  every start in 0..text_words.size {
+    every end in start + 1..=text_words.size {
+      if names.names_reviewer(people, text, text_words[start..end]) {
+        every at in start..end {
+          any cut in cuts { cut.reason == :name and cut.span.covers(text_words[at].span) }
+        }
+      }
+    }
+  }
+}
+
 // Returns all that's too sensitive for some audience.
 pub fn Cuts.new(round: Bundle) -> Cuts {
-  names = Names(round.people)
+  claim result.entries.size == round.entries.size
+  claim has_name_cuts(
+    result.title,
+    round.people,
+    round.title_text(),
+    words.split(round.title_text()),
+  )
+  claim every at, entry in round.entries {
+    has_name_cuts(result.entries[at], round.people, entry.body.text, words.split(entry.body.text))
+  }
+
+  reviewers = Names(round.people)
   entry_words = round.entries.map(entry => words.split(entry.body.text))
-  title = round.title?.value else ""
+  title = round.title_text()
   title_words = words.split(title)
   var entries = List<List<Cut>>()
   for at, found in pastes.find(round.entries, entry_words, title_words) {
+    invariant entries.size == at
+    invariant every done in 0..at {
+      has_name_cuts(entries[done], round.people, round.entries[done].body.text, entry_words[done])
+    }
+
     pasted = found.map(paste => Cut {
       span: paste.span,
       reason: :pasted(paste.source, round.entries[paste.source].audience),
     })
 
-    entries.push(pasted + name_cuts(names, round.entries[at].body.text, entry_words[at]))
+    text = round.entries[at].body.text
+    named = name_cuts(reviewers, text, entry_words[at])
+    proof more_cuts_keep_names(pasted, named, round.people, text, entry_words[at])
+    entries.push(pasted + named)
   }
 
-  Cuts { title: name_cuts(names, title, title_words), entries }
+  Cuts { title: name_cuts(reviewers, title, title_words), entries }
 }
 
-fn name_cuts(names: Names, text: Str, text_words: [Word]) -> List<Cut> {
-  names.find(text, text_words).map(span => Cut { span, reason: :name })
+fn name_cuts(reviewers: Names, text: Str, text_words: [Word]) -> List<Cut> {
+  proved require words.are_in_order(text_words)
+  claim has_name_cuts(result, reviewers.people, text, text_words)
+
+  reviewers.find(text, text_words).map(span => Cut { span, reason: :name })
+}
+
+proof fn more_cuts_keep_names(
+  more: [Cut],
+  cuts: [Cut],
+  people: [Person],
+  text: Str,
+  text_words: [Word],
+) {
+  require has_name_cuts(cuts, people, text, text_words)
+  claim has_name_cuts(more + cuts, people, text, text_words)
 }
 
 // Names are kept from all but the editors, and a paste from those who may not read its original.

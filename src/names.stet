@@ -1,4 +1,6 @@
 // Finds the reviewers' names in text.
+part proofs/names
+
 import unicode
 import ./syntax { Person }
 import ./words { Span, Word }
@@ -23,48 +25,126 @@ const min_embedded_size = 4
 
 // A spelling is a name's keys with nothing between them, so O'Brien matches OBrien, and Xiaoming
 // matches Xiao-Ming.
-pub type Names {
-  whole: Set<Text> = Set(),  // the spellings of names and aliases that have several words
+type Spellings {
+  whole: Set<Text> = Set(),  // those of names and aliases that have several words
   parts: Set<Text> = Set(),  // those of given names, family names and aliases of one word
-  sorted: List<Text> = [],   // both kinds, for finding those that begin a certain way
   initials: Set<Text> = Set(),
 }
 
-pub fn Names.new(people: [Person]) -> Names {
-  var names = Names {}
-  for person in people {
-    if person.role != :reviewer { continue }
-    names.add_name(person.name)
-    for alias in person.aliases { names.add_spelling(words.split(alias)) }
-  }
+pub type Names {
+  pub readonly people: ProofOnly<List<Person>>,
+  known: Spellings,
+  sorted: List<Text>,  // the wholes and the parts, for finding those that begin a certain way
+}
+  claim every person in @people { @known.has_person(person) }
+  claim @sorted.is_sorted()
+  claim every whole in @known.whole { @sorted.has(whole) }
+  claim every part in @known.parts { @sorted.has(part) }
 
-  names.sorted = names.whole.union(names.parts).keys().sorted()
-  names
+pub spec fn spelled(run: [Word]) -> [u8] { run.flat_map(word => word.key.bytes) }
+
+// Each of these words of the text is an everyday one, typed in plain lower case.
+pub spec fn is_plain(text: [u8], run: [Word]) -> Bool {
+  every word in run {
+    word.span.start <= word.span.end <= text.size
+      and text[word.span.start..word.span.end] == word.key
+      and (word.key == "a" or everyday_words.has(word.key))
+  }
 }
 
-fn spelling(run: [Word]) -> Text { run.map(word => word.key).join("") }
+// These words of the text spell the listed ones, and can't be taken for a single everyday word.
+pub spec fn spells(text: [u8], run: [Word], listed: [Word]) -> Bool {
+  listed.size > 0
+    and spelled(run) == spelled(listed)
+    and (listed.size > 1 or not is_plain(text, run))
+}
 
-fn Names.add_spelling(edit self, run: [Word]) {
+// These words of the text are a reviewer's name, one of its words, or an alias.
+pub spec fn names_reviewer(people: [Person], text: [u8], run: [Word]) -> Bool {
+  any person in people {
+    name = words.split(person.name)
+    person.role == :reviewer
+      and (spells(text, run, name)
+        or (any word in name { is_proper(word) and spells(text, run, [word]) })
+        or any alias in person.aliases { spells(text, run, words.split(alias)) })
+  }
+}
+
+// The word is neither a title nor an initial.
+pub spec fn is_proper(word: Word) -> Bool { not titles.has(word.key) and word.key.char_count() > 1 }
+
+pub fn Names.new(people: [Person]) -> Names {
+  claim result.people == people
+
+  var known = Spellings {}
+  for at, person in people {
+    invariant every earlier in people[..at] { known.has_person(earlier) }
+
+    if person.role == :reviewer { known.add_reviewer(person) }
+  }
+
+  Names {
+    people: proof_only(people),
+    known,
+    sorted: known.whole.union(known.parts).keys().sorted(),
+  }
+}
+
+fn spelling(run: [Word]) -> Text {
+  claim result.bytes == spelled(run)
+
+  run.map(word => word.key).join("")
+}
+
+fn Spellings.add_reviewer(edit self, person: Person) {
+  claim @includes(old self) and @has_person(person)
+
+  @add_name(person.name)
+  for at, alias in person.aliases {
+    invariant @includes(old self) and @has_name(words.split(person.name))
+    invariant every earlier in person.aliases[..at] { @has_listed(words.split(earlier)) }
+
+    @add_spelling(words.split(alias))
+  }
+}
+
+fn Spellings.add_spelling(edit self, run: [Word]) {
+  claim @includes(old self) and @has_listed(run)
+
   if run.size == 1 { @parts.add(spelling(run)) }
   if run.size > 1 { @whole.add(spelling(run)) }
 }
 
-fn Names.add_name(edit self, name: Str) {
+fn Spellings.add_name(edit self, name: Str) {
+  claim @includes(old self) and @has_name(words.split(name))
+
   all_words = words.split(name)
   @add_spelling(all_words)
 
   proper = all_words.filter(word => not titles.has(word.key))
-  for word in proper {
-    @initials.add(unicode.first_graphemes(word.key, 1))
-    if word.key.char_count() > 1 { @parts.add(word.key) }
-  }
-
+  @add_words(proper)
   if proper is [first, .., last] {
     @add_spelling([first, last])
     @add_spelling([last, first])
   }
 
-  // A double name, or one in a script whose every character is a word, is also a part as a whole.
+  @add_double_names(name)
+}
+
+fn Spellings.add_words(edit self, proper: [Word]) {
+  claim @includes(old self)
+  claim every word in proper { word.key.char_count() <= 1 or @parts.has(word.key) }
+
+  for word in proper {
+    @initials.add(unicode.first_graphemes(word.key, 1))
+    if word.key.char_count() > 1 { @parts.add(word.key) }
+  }
+}
+
+// A double name, or one in a script whose every character is a word, is also a part as a whole.
+fn Spellings.add_double_names(edit self, name: Str) {
+  claim @includes(old self)
+
   for piece in unicode.words(name) {
     run = words.split(piece)
     if run.is_empty() or titles.has(spelling(run)) { continue }
@@ -76,17 +156,54 @@ fn has_case(c: Char) -> Bool { unicode.is_upper(c) or unicode.is_lower(c) }
 
 // Returns where `text`, whose words are given, names a reviewer. Neighboring names share a span.
 pub fn Names.find(self, text: Str, all_words: [Word]) -> List<Span> {
-  var is_name = List.filled(all_words.size, false)
-  for start in 0..all_words.size {
-    for at in start..start + @name_size(text, all_words[start..]) { is_name[at] = true }
+  proved require words.are_in_order(all_words)
+  claim every start in 0..all_words.size {
+    every end in start + 1..=all_words.size {
+      if names_reviewer(@people, text, all_words[start..end]) {
+        every at in start..end {
+          any span in result { span.covers(all_words[at].span) }
+        }
+      }
+    }
   }
 
+  prove every start in 0..all_words.size {
+    every end in start + 1..=all_words.size {
+      if names_reviewer(@people, text, all_words[start..end]) {
+        @known.has_run(text, all_words[start..end])
+      }
+    }
+  }
+
+  var is_name = @mark_spellings(text, all_words)
   @mark_run_together(text, all_words, edit is_name)
   @mark_addresses(text, all_words, edit is_name)
   @mark_initials(text, all_words, edit is_name)
+  join_marked(all_words, is_name)
+}
+
+fn join_marked(all_words: [Word], is_name: [Bool]) -> List<Span> {
+  proved require words.are_in_order(all_words) and is_name.size == all_words.size
+  claim every at, word in all_words {
+    if is_name[at] {
+      any span in result { span.covers(word.span) }
+    }
+  }
 
   var spans = List<Span>()
   for at, word in all_words {
+    invariant every done in 0..at {
+      if is_name[done] {
+        any span in spans { span.covers(all_words[done].span) }
+      }
+    }
+
+    invariant if at > 0 and is_name[at - 1] {
+      spans.last() is some(span)
+        and span.start <= all_words[at - 1].span.start
+        and span.end == all_words[at - 1].span.end
+    }
+
     if not is_name[at] { continue }
     if at > 0 and is_name[at - 1] {
       spans[spans.size - 1].end = word.span.end
@@ -98,14 +215,50 @@ pub fn Names.find(self, text: Str, all_words: [Word]) -> List<Span> {
   spans
 }
 
+// Returns a flag for each word, which is set if it's in a run that spells a name.
+fn Names.mark_spellings(self, text: Str, all_words: [Word]) -> List<Bool> {
+  claim @known.is_marked(text, all_words, result, all_words.size)
+
+  var is_name = List.filled(all_words.size, false)
+  for start in 0..all_words.size {
+    invariant @known.is_marked(text, all_words, is_name, start)
+
+    size = @name_size(text, all_words[start..])
+    prove every end in start + 1..=all_words.size {
+      all_words[start..end] == all_words[start..][..end - start]
+    }
+
+    for at in start..start + size { is_name[at] = true }
+  }
+
+  is_name
+}
+
 // Returns how many words the longest name at the start of `rest` has, or 0 if none starts there.
 fn Names.name_size(self, text: Str, rest: [Word]) -> Size {
+  claim result <= rest.size
+  claim every end in 1..=rest.size {
+    if @known.has_run(text, rest[..end]) { end <= result }
+  }
+
   var joined = "", size = 0
   for at, word in rest {
+    invariant joined.bytes == spelled(rest[..at]) and size <= at
+    invariant every end in 1..=at {
+      if @known.has_run(text, rest[..end]) { end <= size }
+    }
+
     joined.add(word.key)
-    next = @sorted.get(@sorted.partition_point(known => known < joined)) else break
-    if not next.starts_with(joined) { break }
-    if @whole.has(joined) or (@parts.has(joined) and not is_everyday(text, rest[..at + 1])) {
+    if not @has_prefix(joined) {
+      prove every end in at + 1..=rest.size { spelled(rest[..end]).starts_with(joined) } by {
+        spelling_grows(rest, at + 1, end)
+      }
+
+      break
+    }
+
+    if @known.whole.has(joined)
+        or (@known.parts.has(joined) and not is_everyday(text, rest[..at + 1])) {
       size = at + 1
     }
   }
@@ -113,7 +266,26 @@ fn Names.name_size(self, text: Str, rest: [Word]) -> Size {
   size
 }
 
+// Returns whether some spelling begins this way.
+fn Names.has_prefix(self, prefix: Str) -> Bool {
+  claim every known in @sorted {
+    if known.starts_with(prefix) { result }
+  }
+
+  next = @sorted.get(@sorted.partition_point(known => known < prefix))
+  prove every known in @sorted {
+    if known.starts_with(prefix) { next is some(first) and first.starts_with(prefix) }
+  } by {
+    prefix_is_least(prefix, known)
+    if next is some(first) { prefix_is_shared(prefix, first, known) }
+  }
+
+  next is some(first) and first.starts_with(prefix)
+}
+
 fn is_everyday(text: Str, run: [Word]) -> Bool {
+  claim result == is_plain(text, run)
+
   run.all(word => {
     is_as_typed = text[word.span.start..word.span.end] == word.key
     is_as_typed and (word.key == "a" or everyday_words.has(word.key))
@@ -122,6 +294,8 @@ fn is_everyday(text: Str, run: [Word]) -> Bool {
 
 // Marks a word in which a capital sets off a name, as in a citation's key or a file's name.
 fn Names.mark_run_together(self, text: Str, all_words: [Word], edit is_name: [Bool]) {
+  claim keeps_marks(is_name, old is_name)
+
   for at, word in all_words {
     pieces = words.split_at_capitals(text, word.span)
     for start in 0..pieces.size {
@@ -133,6 +307,8 @@ fn Names.mark_run_together(self, text: Str, all_words: [Word], edit is_name: [Bo
 // Marks all of a mail, web or file address that has a name in it, since the rest says where they
 // work.
 fn Names.mark_addresses(self, text: Str, all_words: [Word], edit is_name: [Bool]) {
+  claim keeps_marks(is_name, old is_name)
+
   var start = 0
   for at, word in all_words {
     if all_words.get(at + 1) is some(next) {
@@ -171,6 +347,8 @@ fn Names.is_embedded_in(self, key: Str) -> Bool {
 
 // Extends each name over the initials beside it, as in "A. M. Ruiz" and "Ruiz, A.".
 fn Names.mark_initials(self, text: Str, all_words: [Word], edit is_name: [Bool]) {
+  claim keeps_marks(is_name, old is_name)
+
   for at in 1..all_words.size {
     if is_name[at - 1] and @is_initial(text, all_words[at]) { is_name[at] = true }
   }
@@ -181,6 +359,6 @@ fn Names.mark_initials(self, text: Str, all_words: [Word], edit is_name: [Bool])
 }
 
 fn Names.is_initial(self, text: Str, word: Word) -> Bool {
-  @initials.has(word.key)
+  @known.initials.has(word.key)
     and text[word.span.start..word.span.end].chars.any(c => unicode.is_upper(c))
 }

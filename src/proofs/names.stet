@@ -1,0 +1,75 @@
+// The terms and lemmas that lead up to the claims on `Names.new` and `Names.find`.
+part of names
+
+spec fn Spellings.includes(self, other: Spellings) -> Bool {
+  (every whole in other.whole { @whole.has(whole) })
+    and every part in other.parts { @parts.has(part) }
+}
+
+spec fn Spellings.has_listed(self, listed: [Word]) -> Bool {
+  (listed.size != 1 or @parts.has(listed[0].key))
+    and (listed.size <= 1 or any whole in @whole { whole.bytes == spelled(listed) })
+}
+
+spec fn Spellings.has_name(self, name: [Word]) -> Bool {
+  @has_listed(name) and every word in name { not is_proper(word) or @parts.has(word.key) }
+}
+
+spec fn Spellings.has_person(self, person: Person) -> Bool {
+  if person.role == :reviewer {
+    @has_name(words.split(person.name))
+      and every alias in person.aliases { @has_listed(words.split(alias)) }
+  }
+}
+
+spec fn Spellings.has_run(self, text: [u8], run: [Word]) -> Bool {
+  (any whole in @whole { whole.bytes == spelled(run) })
+    or ((any part in @parts { part.bytes == spelled(run) }) and not is_plain(text, run))
+}
+
+// Every name that starts before `limit` has all its words flagged.
+spec fn Spellings.is_marked(
+  self,
+  text: [u8],
+  all_words: [Word],
+  is_name: [Bool],
+  limit: Int,
+) -> Bool {
+  is_name.size == all_words.size and every start in 0..limit {
+    every end in start + 1..=all_words.size {
+      if @has_run(text, all_words[start..end]) {
+        every at in start..end { is_name[at] }
+      }
+    }
+  }
+}
+
+spec fn keeps_marks(after: [Bool], before: [Bool]) -> Bool {
+  after.size == before.size and every at, is_marked in before { after[at] or not is_marked }
+}
+
+proof fn spelling_grows(run: [Word], short: Int, long: Int) {
+  require 0 <= short <= long <= run.size
+  claim spelled(run[..long]).starts_with(spelled(run[..short]))
+
+  prove run[..long] == run[..short] + run[short..long]
+
+  flat_map_join(run[..short], run[short..long], word => word.key.bytes)
+}
+
+proof fn prefix_is_least(prefix: [u8], text: [u8]) {
+  claim if text.starts_with(prefix) { not text.less(prefix) }
+
+  if text.starts_with(prefix) { less_past(text, prefix, prefix.size) }
+}
+
+// Whatever sorts between a prefix and a text that has it, has it too.
+proof fn prefix_is_shared(prefix: [u8], between: [u8], text: [u8]) {
+  claim if text.starts_with(prefix) and not between.less(prefix) and not text.less(between) {
+    between.starts_with(prefix)
+  }
+
+  if prefix.size > 0 and between.size > 0 and text.size > 0 {
+    prefix_is_shared(prefix[1..], between[1..], text[1..])
+  }
+}
