@@ -1,6 +1,7 @@
 // Decides which words to cut from the entries that an audience may otherwise read.
 import ./audience { Audience }
 import ./bundle { Bundle }
+import ./leaks { Repeat }
 import ./names { Names }
 import ./pastes
 import ./syntax { Person }
@@ -28,6 +29,23 @@ pub spec fn has_name_cuts(cuts: [Cut], people: [Person], text: Str, text_words: 
   }
 }
 
+// Each of these words is inside a cut that's made for everyone outside `limit`.
+pub spec fn has_paste_cuts(
+  cuts: [Cut],
+  text_words: [Word],
+  start: Size,
+  end: Size,
+  limit: Audience,
+) -> Bool {
+  end <= text_words.size and every at in start..end {
+    any cut in cuts {
+      cut.reason is :pasted(_, audience)
+        and Int(audience) <= Int(limit)
+        and cut.span.covers(text_words[at].span)
+    }
+  }
+}
+
 // Returns all that's too sensitive for some audience.
 pub fn Cuts.new(round: Bundle) -> Cuts {
   claim result.entries.size == round.entries.size
@@ -41,6 +59,19 @@ pub fn Cuts.new(round: Bundle) -> Cuts {
     has_name_cuts(result.entries[at], round.people, entry.body.text, words.split(entry.body.text))
   }
 
+  claim every repeat: Repeat {
+    texts = round.entries.map(entry => words.split(entry.body.text))
+    if leaks.is_leak(round.entries, texts, words.split(round.title_text()), repeat) {
+      has_paste_cuts(
+        result.entries[repeat.at],
+        texts[repeat.at],
+        repeat.start,
+        repeat.end,
+        round.entries[repeat.source].audience,
+      )
+    }
+  }
+
   reviewers = Names(round.people)
   entry_words = round.entries.map(entry => words.split(entry.body.text))
   title = round.title_text()
@@ -50,6 +81,18 @@ pub fn Cuts.new(round: Bundle) -> Cuts {
     invariant entries.size == at
     invariant every done in 0..at {
       has_name_cuts(entries[done], round.people, round.entries[done].body.text, entry_words[done])
+    }
+
+    invariant every repeat: Repeat {
+      if repeat.at < at and leaks.is_leak(round.entries, entry_words, title_words, repeat) {
+        has_paste_cuts(
+          entries[repeat.at],
+          entry_words[repeat.at],
+          repeat.start,
+          repeat.end,
+          round.entries[repeat.source].audience,
+        )
+      }
     }
 
     pasted = found.map(paste => Cut {

@@ -1,10 +1,13 @@
 // Everything that an export writes, worked out from a checked bundle.
 import ./audience { Audience }
 import ./bundle { Bundle }
-import ./cuts { Cuts }
+import ./cuts { Cut, Cuts }
+import ./leaks { Repeat }
+import ./names
 import ./notices
 import ./report
 import ./view { View }
+import ./words { Word }
 
 // Only `Reports.new` makes one, and nothing can change it afterward.
 pub type Reports {
@@ -60,5 +63,81 @@ pub fn Reports.text_for(self, reader: Audience) -> Str {
     :editors => @editors
     :reviewers => @reviewers
     :authors => @authors
+  }
+}
+
+// Every byte of these words is one that a view replaces with a marker.
+spec fn are_hidden(text: Str, run: [Word], made: [Cut]) -> Bool {
+  every word in run {
+    every at, is_cut in view.cut_bytes(text.size, made) {
+      if word.span.start <= at < word.span.end { is_cut }
+    }
+  }
+}
+
+// Confidential words that were pasted into an entry are hidden from all who may not read them.
+pub proof fn pastes_are_hidden(round: Bundle, reader: Audience, repeat: Repeat) {
+  claim if Cuts(round).for_reader(reader) returns made {
+    texts = round.entries.map(entry => words.split(entry.body.text))
+    if leaks.is_leak(round.entries, texts, words.split(round.title_text()), repeat)
+        and not reader.may_read(round.entries[repeat.source].audience) {
+      are_hidden(
+        round.entries[repeat.at].body.text,
+        texts[repeat.at][repeat.start..repeat.end],
+        made.entries[repeat.at],
+      )
+    }
+  }
+}
+
+spec fn hides_names(round: Bundle, text: Str, text_words: [Word], made: [Cut]) -> Bool {
+  every start in 0..text_words.size {
+    every end in start + 1..=text_words.size {
+      run = text_words[start..end]
+      if names.names_reviewer(round.people, text, run) { are_hidden(text, run, made) }
+    }
+  }
+}
+
+// A reviewer's name is hidden from all but the editors, in the title and in every entry.
+pub proof fn names_are_hidden(round: Bundle, reader: Audience) {
+  require reader != :editors
+  claim if Cuts(round).for_reader(reader) returns made {
+    hides_names(round, round.title_text(), words.split(round.title_text()), made.title)
+      and every at, entry in round.entries {
+        hides_names(round, entry.body.text, words.split(entry.body.text), made.entries[at])
+      }
+  }
+
+  if Cuts(round) returns all_cuts {
+    title = round.title_text()
+    name_cuts_hide_names(round, reader, title, words.split(title), all_cuts.title)
+    prove every at, entry in round.entries {
+      text = entry.body.text
+      hides_names(round, text, words.split(text), cuts.kept_from(all_cuts.entries[at], reader))
+    } by {
+      name_cuts_hide_names(
+        round,
+        reader,
+        entry.body.text,
+        words.split(entry.body.text),
+        all_cuts.entries[at],
+      )
+    }
+  }
+}
+
+proof fn name_cuts_hide_names(
+  round: Bundle,
+  reader: Audience,
+  text: Str,
+  text_words: [Word],
+  found: [Cut],
+) {
+  require reader != :editors, cuts.has_name_cuts(found, round.people, text, text_words)
+  claim hides_names(round, text, text_words, cuts.kept_from(found, reader))
+
+  prove every cut in found {
+    cut.reason != :name or cuts.kept_from(found, reader).has(cut)
   }
 }
