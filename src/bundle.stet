@@ -45,11 +45,31 @@ spec fn states_audience(entry: DraftEntry, audience: Audience) -> Bool {
   entry.audience is some(field) and field.value == audience.name
 }
 
+spec fn has_id(entries: [DraftEntry], id: Str) -> Bool {
+  any entry in entries { entry.id == id }
+}
+
+// The entry answers or quotes this id.
+spec fn refers_to(entry: DraftEntry, id: Str) -> Bool {
+  (entry.answers is some(field) and field.value == id)
+    or any line in entry.body { line is :quote(field) and field.value == id }
+}
+
 pub fn resolve(draft: Draft) -> Bundle {
   // Every entry is kept, with the audience that it states. None is ever assumed.
   claim if succeeds { result.entries.size == draft.entries.size }
   claim if succeeds {
     every at, entry in result.entries { states_audience(draft.entries[at], entry.audience) }
+  }
+
+  // A line that couldn't be read stops the export, and so does a broken reference.
+  claim if succeeds { draft.problems.is_empty() }
+  claim if succeeds {
+    every entry in draft.entries {
+      every id: Text {
+        if refers_to(entry, id) { has_id(draft.entries, id) }
+      }
+    }
   }
 
   var resolver = Resolver { problems: draft.problems }
@@ -63,6 +83,17 @@ pub fn resolve(draft: Draft) -> Bundle {
     invariant entries.size <= done
     invariant if entries.size == done {
       every at, entry in entries { states_audience(draft.entries[at], entry.audience) }
+    }
+
+    // Any problem so far is still on the list.
+    invariant resolver.problems.size >= draft.problems.size
+    invariant every id, _ in resolver.entries_by_id { has_id(draft.entries, id) }
+    invariant if resolver.problems.is_empty() {
+      every entry in draft.entries[..done] {
+        every id: Text {
+          if refers_to(entry, id) { has_id(draft.entries, id) }
+        }
+      }
     }
 
     if resolver.resolve_entry(drafted) is some(entry) { entries.push(entry) }
@@ -152,6 +183,13 @@ fn Resolver.report_loops(edit self, entries: [DraftEntry]) {
 }
 
 fn Resolver.resolve_entry(edit self, entry: DraftEntry) -> Entry? {
+  claim @problems.size >= old @problems.size and identical(@entries_by_id, old @entries_by_id)
+  claim every id: Text {
+    if refers_to(entry, id) { @entries_by_id.has(id) or not @problems.is_empty() }
+  }
+
+  claim if result is some(resolved) { states_audience(entry, resolved.audience) }
+
   writer = @resolve_writer(entry)
   audience = @resolve_audience(entry)
   answers = @resolve_answers(entry)
@@ -200,6 +238,11 @@ fn Resolver.resolve_answers(edit self, entry: DraftEntry) -> Reference? {
 }
 
 fn Resolver.resolve_body(edit self, entry: DraftEntry) -> Body {
+  claim @problems.size >= old @problems.size and identical(@entries_by_id, old @entries_by_id)
+  claim every line in entry.body {
+    if line is :quote(field) { @entries_by_id.has(field.value) or not @problems.is_empty() }
+  }
+
   var body = Body {}
   for line in entry.body {
     match line {
