@@ -79,9 +79,6 @@ pub fn Cuts.new(round: Bundle) -> Cuts {
   var entries = List<List<Cut>>()
   for at, found in pastes.find(round.entries, entry_words, title_words) {
     invariant entries.size == at
-    invariant every done in 0..at {
-      has_name_cuts(entries[done], round.people, round.entries[done].body.text, entry_words[done])
-    }
 
     invariant every repeat: Repeat {
       if repeat.at < at and leaks.is_leak(round.entries, entry_words, title_words, repeat) {

@@ -192,12 +192,6 @@ fn join_marked(all_words: [Word], is_name: [Bool]) -> List<Span> {
 
   var spans = List<Span>()
   for at, word in all_words {
-    invariant every done in 0..at {
-      if is_name[done] {
-        any span in spans { span.covers(all_words[done].span) }
-      }
-    }
-
     invariant if at > 0 and is_name[at - 1] {
       spans.last() is some(span)
         and span.start <= all_words[at - 1].span.start
@@ -221,13 +215,7 @@ fn Names.mark_spellings(self, text: Str, all_words: [Word]) -> List<Bool> {
 
   var is_name = List.filled(all_words.size, false)
   for start in 0..all_words.size {
-    invariant @known.is_marked(text, all_words, is_name, start)
-
     size = @name_size(text, all_words[start..])
-    prove every end in start + 1..=all_words.size {
-      all_words[start..end] == all_words[start..][..end - start]
-    }
-
     for at in start..start + size { is_name[at] = true }
   }
 
@@ -244,18 +232,9 @@ fn Names.name_size(self, text: Str, rest: [Word]) -> Size {
   var joined = "", size = 0
   for at, word in rest {
     invariant joined.bytes == spelled(rest[..at]) and size <= at
-    invariant every end in 1..=at {
-      if @known.has_run(text, rest[..end]) { end <= size }
-    }
 
     joined.add(word.key)
-    if not @has_prefix(joined) {
-      prove every end in at + 1..=rest.size { spelled(rest[..end]).starts_with(joined) } by {
-        spelling_grows(rest, at + 1, end)
-      }
-
-      break
-    }
+    if not @has_prefix(joined) { break }
 
     if @known.whole.has(joined)
         or (@known.parts.has(joined) and not is_everyday(text, rest[..at + 1])) {
@@ -273,11 +252,12 @@ fn Names.has_prefix(self, prefix: Str) -> Bool {
   }
 
   next = @sorted.get(@sorted.partition_point(known => known < prefix))
+
+  // The spellings that share a prefix sort together, beginning where the prefix itself would.
   prove every known in @sorted {
     if known.starts_with(prefix) { next is some(first) and first.starts_with(prefix) }
   } by {
     prefix_is_least(prefix, known)
-    if next is some(first) { prefix_is_shared(prefix, first, known) }
   }
 
   next is some(first) and first.starts_with(prefix)

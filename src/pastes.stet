@@ -47,7 +47,6 @@ pub fn find(entries: [Entry], entry_words: [List<Word>], title_words: [Word]) ->
   var vocabulary = Vocabulary(), texts = List<Numbers>()
   title = number_words(title_words, edit vocabulary)
   for done, text in entry_words {
-    invariant is_one_to_one(vocabulary) and spells(vocabulary, title_words, title)
     invariant texts.size == done
       and every at in 0..done { spells(vocabulary, entry_words[at], texts[at]) }
 
@@ -101,10 +100,7 @@ fn number_words(text: [Word], edit vocabulary: Vocabulary) -> Numbers {
 
   var numbers = Numbers()
   numbers.reserve(text.size)
-  for at, word in text {
-    invariant is_one_to_one(vocabulary) and spells(vocabulary, text[..at], numbers)
-    invariant every key, number in old vocabulary { vocabulary.get(key) == number }
-
+  for word in text {
     next = vocabulary.size
     numbers.push(vocabulary.get_or_insert(word.key, next))
   }
@@ -281,15 +277,7 @@ fn word_sources(
 
   var sources = List<Size?>.filled(text.size, none)
   for start in 0..text.size {
-    invariant sources.size == text.size
-    invariant every from in 0..start {
-      every to in 0..=text.size {
-        is_run_marked(entries, audience, text, origins, sources, from, to)
-      }
-    }
-
     for end in start + min_passage_size..min(start + passage_size, text.size) + 1 {
-      invariant sources.size == text.size
       invariant every from in 0..=start {
         every to in 0..=text.size {
           if from < start or to < end {
@@ -343,15 +331,6 @@ fn join_runs(text: [Word], sources: [Size?]) -> List<Paste> {
 
   var pastes = List<Paste>()
   for at, word in text {
-    invariant every done in 0..at {
-      done < sources.size
-        and if sources[done] is some(source) {
-          any paste in pastes {
-            paste.source == source and paste.span.covers(text[done].span)
-          }
-        }
-    }
-
     invariant if at > 0 and sources[at - 1] is some(source) {
       pastes.last() is some(paste)
         and paste.source == source

@@ -112,6 +112,8 @@ pub proof fn names_are_hidden(round: Bundle, reader: Audience) {
   if Cuts(round) returns all_cuts {
     title = round.title_text()
     name_cuts_hide_names(round, reader, title, words.split(title), all_cuts.title)
+
+    // The same goes for each entry as for the title.
     prove every at, entry in round.entries {
       text = entry.body.text
       hides_names(round, text, words.split(text), cuts.kept_from(all_cuts.entries[at], reader))

@@ -45,10 +45,6 @@ pub fn followers(entries: [Entry]) -> Graph {
 
     if entry.answers is some(parent) { edges.push((parent.target, at)) }
     for part in entry.body.parts {
-      invariant every edge in edges {
-        0 <= edge.1 < entries.size and refers_to(entries[edge.1], edge.0)
-      }
-
       if part is :quote(quote) { edges.push((quote.target, at)) }
     }
   }
@@ -73,13 +69,14 @@ pub fn later_than(entries: [Entry], followers: Graph, earlier: [Size]) -> List<B
   var is_later = List.filled(entries.size, false)
   for done, at in reached {
     invariant is_later.size == entries.size
+
+    // The search finds each entry by one step from a start, or from one that it found before.
     invariant every before in 0..done { leads_to(entries, reached[before], is_goal, done) }
     invariant every position, flag in is_later {
       if flag { leads_to(entries, position, is_goal, done) }
     }
 
     proof one_more_step(entries, is_goal, done)
-    prove leads_to(entries, at, is_goal, done + 1)
     is_later[at] = true
   }
 

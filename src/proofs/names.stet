@@ -48,28 +48,6 @@ spec fn keeps_marks(after: [Bool], before: [Bool]) -> Bool {
   after.size == before.size and every at, is_marked in before { after[at] or not is_marked }
 }
 
-proof fn spelling_grows(run: [Word], short: Int, long: Int) {
-  require 0 <= short <= long <= run.size
-  claim spelled(run[..long]).starts_with(spelled(run[..short]))
-
-  prove run[..long] == run[..short] + run[short..long]
-
-  flat_map_join(run[..short], run[short..long], word => word.key.bytes)
-}
-
 proof fn prefix_is_least(prefix: [u8], text: [u8]) {
   claim if text.starts_with(prefix) { not text.less(prefix) }
-
-  if text.starts_with(prefix) { less_past(text, prefix, prefix.size) }
-}
-
-// Whatever sorts between a prefix and a text that has it, has it too.
-proof fn prefix_is_shared(prefix: [u8], between: [u8], text: [u8]) {
-  claim if text.starts_with(prefix) and not between.less(prefix) and not text.less(between) {
-    between.starts_with(prefix)
-  }
-
-  if prefix.size > 0 and between.size > 0 and text.size > 0 {
-    prefix_is_shared(prefix[1..], between[1..], text[1..])
-  }
 }

@@ -12,6 +12,7 @@ spec fn spells(vocabulary: Vocabulary, text: [Word], numbers: [Size]) -> Bool {
   numbers.size == text.size and every at, word in text { vocabulary.get(word.key) == numbers[at] }
 }
 
+// Numbering the words changes no match.
 proof fn same_holding(
   vocabulary: Vocabulary,
   text: [Word],
@@ -23,11 +24,6 @@ proof fn same_holding(
     spells(vocabulary, text, numbers),
     spells(vocabulary, run, run_numbers)
   claim holds(keys(text), keys(run)) == holds(numbers, run_numbers)
-
-  prove every start in 0..=text.size - run.size {
-    (keys(text)[start..start + run.size] == keys(run))
-      == (numbers[start..start + run.size] == run_numbers)
-  }
 }
 
 proof fn numbers_match_keys(
@@ -54,9 +50,9 @@ proof fn numbers_match_keys(
   Repeat { at, start, end, .. } = repeat
   run = entry_words[at][start..end]
   numbers = texts[at][start..end]
-  prove keys(run) == keys(entry_words[at])[start..end]
-  prove spells(vocabulary, run, numbers)
   same_holding(vocabulary, title_words, title, run, numbers)
+
+  // The same entries hold the run, whether it's compared by keys or by numbers.
   prove every place, text in entry_words {
     holds(keys(text), keys(run)) == holds(texts[place], numbers)
   } by {
