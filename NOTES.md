@@ -31,7 +31,7 @@
 - An address is a mail address, a handle, a site such as "ruizlab.org", a file's name or a path.
 - The editors' and authors' names aren't cut from text, unless a reviewer shares them.
 - A run of digits is a word of its own, and so is each character of Chinese, Japanese, Korean, Thai, Lao, Khmer or Burmese. An apostrophe or a hyphen ends a word.
-- Words from the paper's title never count as pasted.
+- A passage that's all within the paper's title never counts as pasted. One that runs on past the title does, and is cut whole.
 - A withheld quote is withheld whole, even if it quotes something public.
 - Nobody's report has their own entries to a narrower audience, so an author's note to the editors isn't in the authors' report.
 - Labels are numbered in the order that people are listed. Entries keep the bundle's order, and each blind report numbers its own from 1.

@@ -77,3 +77,16 @@ test "the title is public" {
   title = "How owls sleep in large noisy cities"
   expect pastes([entry(:editors, "| {title}"), entry(:authors, "| {title}")], title) == []
 }
+
+test "a short entry that only repeats part of the title is public too" {
+  title = "How owls sleep in large noisy cities"
+  expect pastes([entry(:editors, "| Large noisy cities?"), entry(:authors, "| {title}")], title)
+    == []
+}
+
+test "a passage that runs on past the title is a paste, with the title's words in it" {
+  title = "How owls sleep in large noisy cities"
+  text = "| {title} is stolen"
+  expect pastes([entry(:editors, text), entry(:authors, text)], title)
+    == ["1<0: sleep in large noisy cities is stolen"]
+}

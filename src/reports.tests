@@ -259,12 +259,34 @@ fn every_turn() -> List<Turn> {
 // Drawn rounds could miss one combination, so this tries them all.
 test "any entry may answer, quote and paste any other, and name a reviewer" {
   opening = Turn { kind: :comment, writer: :omar, audience: :authors, own_size: 1 }
-  moves: [Move?; 4] = [:answer(1), :paste(1, Trim { front: 1, back: 1 }), :quote(1), :mention(:ben)]
+  answer = each(some(Move.answer(1)), none)
+  quote = each(some(Move.quote(1)), none)
+  moves: [Move?; 4] = [answer, :paste(1, Trim { front: 1, back: 1 }), quote, :mention(:ben)]
   for source in every_turn() {
     for user in every_turn() {
       expect_as_modeled(Plan {
         turns: [opening, Turn { ..source, own_size: 8 }, Turn { ..user, own_size: 1, moves }],
       })
+    }
+  }
+}
+
+test "a passage that three entries share, however they're linked and listed" {
+  is_reversed = each(false, true)
+  links: [Move?; 5] = [none, :answer(0), :quote(0), :answer(1), :quote(1)]
+  turn = Turn { kind: :comment, writer: :edith, audience: :editors }
+  second = Turn { ..turn, moves: [:paste(0, none), links[each(0..3)], none, none] }
+  third = Turn { ..turn, moves: [:paste(1, none), links[each(0..5)], none, none] }
+  for one in Audience.all {
+    for two in Audience.all {
+      for three in Audience.all {
+        turns: List<Turn> = [
+          Turn { ..turn, audience: one },
+          Turn { ..second, audience: two },
+          Turn { ..third, audience: three },
+        ]
+        expect_as_modeled(Plan { turns, is_reversed })
+      }
     }
   }
 }
