@@ -66,6 +66,11 @@ pub fn split(text: Str) -> List<Word> {
 // Returns the words that are run together in one like "ARuizEtAl": A, Ruiz, Et and Al. It's empty
 // if no capital divides the word.
 pub fn split_at_capitals(text: Str, span: Span) -> List<Word> {
+  require span.start < span.end
+
+  // Nearly every word is this plain, and needn't be decoded.
+  if text.bytes[span.start + 1..span.end].all(byte => byte is 'a'..='z') { return [] }
+
   var pieces = List<Word>(), start = span.start, capital: Size? = none, is_after_lower = false
   for (offset, c) in unicode.char_indices(text[span.start..span.end]) {
     at = span.start + offset
