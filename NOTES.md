@@ -15,6 +15,9 @@
    gets a warning to reword the entry before sending the report.
 5. **Do broken references and loops stop the export?** The spec only says so of a bad audience. Every
    problem stops it, since references decide what's confidential.
+6. **Is a name inside a longer word still the name?** It's cut in an address, or if a capital sets it
+   off. Otherwise it's left, as in "the Ruizs", "RUIZLAB" or a Russian name in another case, since
+   cutting every "kitchen" for a reviewer called Chen would spell that name out. An alias covers it.
 
 ## Rules that must always hold
 1. Nobody's report holds an entry that wasn't meant for them, even as a quote inside a quote.
