@@ -303,3 +303,30 @@ test "a paste of any size, from anywhere in an entry of any size" {
     }
   }
 }
+
+// Returns the authors' copy of `text`, in a round that also has `secret` in a note to the editors.
+fn shown_beside(secret: Str, text: Str) -> Text {
+  reports = reports_of("""
+    comment: c1
+    from: Ana Ruiz
+    audience: editors
+    | {secret.replace("\n", "\n| ")}
+    comment: c2
+    from: Edith Moreau
+    audience: authors
+    | {text.replace("\n", "\n| ")}
+    """)
+  reports.authors.lines()[3..].map(line => line.trim()).join("\n")
+}
+
+test "a word that's hyphenated at a line's end doesn't disguise a paste" {
+  secret = "I suspect the data were fabricated"
+  expect shown_beside(secret, "I suspect the data were fabri-\ncated.") == "[withheld]."
+}
+
+test "punctuation inside a word doesn't disguise a paste" {
+  expect shown_beside(
+    "I don't trust their re-analysis at all",
+    "I dont trust their reanalysis at all",
+  ) == "[withheld]"
+}
