@@ -330,3 +330,32 @@ test "punctuation inside a word doesn't disguise a paste" {
     "I dont trust their reanalysis at all",
   ) == "[withheld]"
 }
+
+// What typing, typesetting or a mail program may put inside a word.
+table Break       | typed: Str {
+  hyphen          | "-"
+  apostrophe      | "\u{2019}"
+  period          | "."
+  wrapped         | "-\n"
+  wrapped_softly  | "\u{ad}\n"
+  wrapped_in_mail | "\u{2010}\n> "
+  unwrapped       | "- "
+}
+
+fn with_breaks(own: [Text], breaks: [Break?]) -> Text {
+  List
+    .filled_by(own.size, at => "{own[at][..2]}{breaks[at]?.typed else ""}{own[at][2..]}")
+    .join(" ")
+}
+
+type PassageSize = Int where 3 <= it <= 9
+
+test "a paste is cut whole, whichever words are broken in it or in its original" (
+  size: PassageSize,
+  in_original: [Break?; 9],
+  in_copy: [Break?; 9],
+) {
+  own = own_words(0, size)
+  expect shown_beside(with_breaks(own, in_original), "See \"{with_breaks(own, in_copy)}\" here.")
+    == "See \"[withheld]\" here."
+}
