@@ -33,7 +33,8 @@
 - A word is cut whole if a capital inside it sets off a name, as in "RuizEtAl" or "DrRuiz". So "LiCl" is cut if a reviewer is called Li.
 - An address is a mail address, a handle, a site such as "ruizlab.org", a file's name or a path.
 - The editors' and authors' names aren't cut from text, unless a reviewer shares them.
-- A run of digits is a word of its own, and so is each character of Chinese, Japanese, Korean, Thai, Lao, Khmer or Burmese. An apostrophe or a hyphen ends a word.
+- A run of digits is a word of its own, and so is each character of Chinese, Japanese, Korean, Thai, Lao, Khmer or Burmese.
+- Pastes are looked for twice: with punctuation ending a word, and with words such as "don't", or one that's hyphenated at a line's end, made whole. Six words that need both at once don't match.
 - A passage that's all within the paper's title never counts as pasted. One that runs on past the title does, and is cut whole.
 - A withheld quote is withheld whole, even if it quotes something public.
 - Nobody's report has their own entries to a narrower audience, so an author's note to the editors isn't in the authors' report.

@@ -5,7 +5,7 @@ import ./leaks { Repeat }
 import ./names { Names }
 import ./pastes
 import ./syntax { Person }
-import ./words { Span, Word }
+import ./words { Span, Splitting, Word }
 
 // `source` is the position of the original entry, and `audience` is that entry's.
 pub type Reason = name | pasted(source: Size, audience: Audience)
@@ -59,11 +59,51 @@ pub fn Cuts.new(round: Bundle) -> Cuts {
     has_name_cuts(result.entries[at], round.people, entry.body.text, words.split(entry.body.text))
   }
 
+  claim every splitting: Splitting {
+    every repeat: Repeat {
+      texts = round.entries.map(entry => words.split_by(entry.body.text, splitting))
+      title = words.split_by(round.title_text(), splitting)
+      if leaks.is_leak(round.entries, texts, title, repeat) {
+        has_paste_cuts(
+          result.entries[repeat.at],
+          texts[repeat.at],
+          repeat.start,
+          repeat.end,
+          round.entries[repeat.source].audience,
+        )
+      }
+    }
+  }
+
+  reviewers = Names(round.people)
+  apart = paste_cuts(round, :apart)
+  mended = paste_cuts(round, :mended)
+  var entries = List<List<Cut>>()
+  for at, entry in round.entries {
+    invariant entries.size == at
+    invariant every done in 0..at {
+      cuts_as_much(entries[done], apart[done]) and cuts_as_much(entries[done], mended[done])
+    }
+
+    pasted = without_repeats(apart[at] + mended[at])
+    text_words = words.split(entry.body.text)
+    named = name_cuts(reviewers, entry.body.text, text_words)
+    proof more_cuts_keep_names(pasted, named, round.people, entry.body.text, text_words)
+    entries.push(pasted + named)
+  }
+
+  Cuts { title: name_cuts(reviewers, round.title_text(), words.split(round.title_text())), entries }
+}
+
+// Returns the pastes in each entry that show up when the texts are split this way.
+fn paste_cuts(round: Bundle, splitting: Splitting) -> List<List<Cut>> {
+  claim result.size == round.entries.size
   claim every repeat: Repeat {
-    texts = round.entries.map(entry => words.split(entry.body.text))
-    if leaks.is_leak(round.entries, texts, words.split(round.title_text()), repeat) {
+    texts = round.entries.map(entry => words.split_by(entry.body.text, splitting))
+    title = words.split_by(round.title_text(), splitting)
+    if leaks.is_leak(round.entries, texts, title, repeat) {
       has_paste_cuts(
-        result.entries[repeat.at],
+        result[repeat.at],
         texts[repeat.at],
         repeat.start,
         repeat.end,
@@ -72,38 +112,36 @@ pub fn Cuts.new(round: Bundle) -> Cuts {
     }
   }
 
-  reviewers = Names(round.people)
-  entry_words = round.entries.map(entry => words.split(entry.body.text))
-  title = round.title_text()
-  title_words = words.split(title)
-  var entries = List<List<Cut>>()
-  for at, found in pastes.find(round.entries, entry_words, title_words) {
-    invariant entries.size == at
+  entry_words = round.entries.map(entry => words.split_by(entry.body.text, splitting))
+  title_words = words.split_by(round.title_text(), splitting)
+  pastes.find(round.entries, entry_words, title_words).map(found => found.map(paste => Cut {
+    span: paste.span,
+    reason: :pasted(paste.source, round.entries[paste.source].audience),
+  }))
+}
 
-    invariant every repeat: Repeat {
-      if repeat.at < at and leaks.is_leak(round.entries, entry_words, title_words, repeat) {
-        has_paste_cuts(
-          entries[repeat.at],
-          entry_words[repeat.at],
-          repeat.start,
-          repeat.end,
-          round.entries[repeat.source].audience,
-        )
-      }
-    }
+// Each of `others` is inside one of `cuts` that has the same reason.
+spec fn cuts_as_much(cuts: [Cut], others: [Cut]) -> Bool {
+  every other in others {
+    any cut in cuts { cut.reason == other.reason and cut.span.covers(other.span) }
+  }
+}
 
-    pasted = found.map(paste => Cut {
-      span: paste.span,
-      reason: :pasted(paste.source, round.entries[paste.source].audience),
-    })
+// Most pastes are found twice, and the editor should be told once.
+fn without_repeats(cuts: [Cut]) -> List<Cut> {
+  claim cuts_as_much(result, cuts)
 
-    text = round.entries[at].body.text
-    named = name_cuts(reviewers, text, entry_words[at])
-    proof more_cuts_keep_names(pasted, named, round.people, text, entry_words[at])
-    entries.push(pasted + named)
+  in_order = cuts.sorted_by(cut => (cut.span.start, -cut.span.end))
+  var kept = List<Cut>()
+  for at, cut in in_order {
+    invariant cuts_as_much(kept, in_order[..at])
+
+    is_repeat =
+      kept.last() is some(last) and last.reason == cut.reason and last.span.covers(cut.span)
+    if not is_repeat { kept.push(cut) }
   }
 
-  Cuts { title: name_cuts(reviewers, title, title_words), entries }
+  kept
 }
 
 fn name_cuts(reviewers: Names, text: Str, text_words: [Word]) -> List<Cut> {

@@ -7,7 +7,7 @@ import ./names
 import ./notices
 import ./report
 import ./view { View }
-import ./words { Word }
+import ./words { Splitting, Word }
 
 // Only `Reports.new` makes one, and nothing can change it afterward.
 pub type Reports {
@@ -76,10 +76,15 @@ spec fn are_hidden(text: Str, run: [Word], made: [Cut]) -> Bool {
 }
 
 // Confidential words that were pasted into an entry are hidden from all who may not read them.
-pub proof fn pastes_are_hidden(round: Bundle, reader: Audience, repeat: Repeat) {
+pub proof fn pastes_are_hidden(
+  round: Bundle,
+  reader: Audience,
+  splitting: Splitting,
+  repeat: Repeat,
+) {
   claim if Cuts(round).for_reader(reader) returns made {
-    texts = round.entries.map(entry => words.split(entry.body.text))
-    if leaks.is_leak(round.entries, texts, words.split(round.title_text()), repeat)
+    texts = round.entries.map(entry => words.split_by(entry.body.text, splitting))
+    if leaks.is_leak(round.entries, texts, words.split_by(round.title_text(), splitting), repeat)
         and not reader.may_read(round.entries[repeat.source].audience) {
       are_hidden(
         round.entries[repeat.at].body.text,

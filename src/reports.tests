@@ -359,3 +359,26 @@ test "a paste is cut whole, whichever words are broken in it or in its original"
   expect shown_beside(with_breaks(own, in_original), "See \"{with_breaks(own, in_copy)}\" here.")
     == "See \"[withheld]\" here."
 }
+
+test "the editor is told once of a paste that has a broken word" {
+  reports = reports_of("""
+    comment: c1
+    from: Ana Ruiz
+    audience: editors
+    | I believe that the second author plagiarized the whole of her first chapter.
+    comment: c2
+    from: Edith Moreau
+    audience: reviewers
+    | I believe that the second author plagia-
+    | rized the whole of her first chapter.
+    """)
+  expect reports.notices.lines().filter(line => line.contains("pasted")) == [
+    "  line 11: \"I believe that the second author plagia- rized the whole of her first chapter\""
+      + " in c2, pasted from comment c1, which is for editors",
+  ]
+}
+
+test "a hyphen may still stand for a space" {
+  expect shown_beside("Their well known result is false", "Their well-known result is false")
+    == "[withheld]"
+}

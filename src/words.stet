@@ -5,7 +5,7 @@ import unicode
 // The bytes of a text from `start` up to but not including `end`.
 pub data Span { start: Size, end: Size }
 
-pub spec fn Span.covers(self, inner: Span) -> Bool { @start <= inner.start and inner.end <= @end }
+pub fn Span.covers(self, inner: Span) -> Bool { @start <= inner.start and inner.end <= @end }
 
 // Two words are the same if their keys are.
 pub data Word { span: Span, key: Text }
@@ -61,6 +61,39 @@ pub fn split(text: Str) -> List<Word> {
 
   if current != :separator { words.push(word(text, start, text.size)) }
   words
+}
+
+// Punctuation with no space in it may be between two words, or inside one. So "well-known" is
+// "well known" if it's split `apart`, and "wellknown" if it's `mended`.
+pub type Splitting = apart | mended
+
+pub fn split_by(text: Str, splitting: Splitting) -> List<Word> {
+  claim are_in_order(result)
+
+  pieces = split(text)
+  if splitting == :apart { return pieces }
+  var mended = List<Word>()
+  for piece in take pieces {
+    if mended.last() is some(last) and is_break_in_word(text, last.span, piece.span) {
+      edit whole = mended[mended.size - 1]
+      whole.span.end = piece.span.end
+      whole.key.add(piece.key)
+    } else {
+      mended.push(piece)
+    }
+  }
+
+  mended
+}
+
+// Returns whether what's between two pieces is like that in "don't", or in a word that's hyphenated
+// at a line's end. A soft hyphen counts as part of the piece before it.
+fn is_break_in_word(text: Str, before: Span, after: Span) -> Bool {
+  gap = text[before.end..after.start]
+  if gap.is_empty() { return false }
+  not gap.chars.any(c => c.is_space())
+    or ["-", "\u{2010}", "\u{2011}"].any(hyphen => gap.starts_with(hyphen))
+    or text[..before.end].ends_with("\u{ad}")
 }
 
 // Returns the words that are run together in one like "ARuizEtAl": A, Ruiz, Et and Al. It's empty
