@@ -90,3 +90,16 @@ test "a passage that runs on past the title is a paste, with the title's words i
   expect pastes([entry(:editors, text), entry(:authors, text)], title)
     == ["1<0: sleep in large noisy cities is stolen"]
 }
+
+test "a short reply to the reviewers isn't a paste of a long note that has its words" {
+  note = entry(:editors, "| On balance I agree with this, but the method is poor.")
+  expect pastes([note, entry(:reviewers, "| I agree with this.")]) == []
+}
+
+test "a short entry is kept from the authors, even if it only repeats a longer note" {
+  expect pastes([
+    entry(:editors, "| I think this is plagiarism, and must be rejected."),
+    entry(each(Audience.editors, :reviewers), "answers: 0\n| This is plagiarism."),
+    entry(:authors, "answers: 1\n| They say this is plagiarism."),
+  ]).any(paste => paste.starts_with("2<") and paste.ends_with(": this is plagiarism"))
+}
