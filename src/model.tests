@@ -22,12 +22,14 @@ fn comes_after(round: Round, post: Post, passage: [Text]) -> Bool {
   targets.any(at => holds(round.posts[at], passage) or comes_after(round, round.posts[at], passage))
 }
 
-fn is_passage(round: Round, run: [Text]) -> Bool {
-  run.size == 6 or round.posts.any(post => post.audience != :authors and keys(post) == run)
+// Fewer than six words only count if they're all of a post that this reader may not have.
+fn is_passage(round: Round, reader: Audience, run: [Text]) -> Bool {
+  run.size == 6
+    or round.posts.any(post => not is_meant_for(reader, post.audience) and keys(post) == run)
 }
 
 fn is_confidential(round: Round, reader: Audience, run: [Text]) -> Bool {
-  is_passage(round, run) and round.posts.any(post => {
+  is_passage(round, reader, run) and round.posts.any(post => {
     not is_meant_for(reader, post.audience)
       and holds(post, run)
       and not comes_after(round, post, run)

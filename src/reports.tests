@@ -304,6 +304,24 @@ test "a paste of any size, from anywhere in an entry of any size" {
   }
 }
 
+test "an entry that's only a piece of another, whoever each of them is for" {
+  turn = Turn { kind: :comment, writer: :edith, audience: :editors, own_size: 0 }
+  link = each(some(Move.answer(0)), none)
+  trim = Trim { front: 1, back: each(1..=5) }
+  for one in Audience.all {
+    for two in Audience.all {
+      for three in Audience.all {
+        turns: List<Turn> = [
+          Turn { ..turn, audience: one, own_size: 8 },
+          Turn { ..turn, audience: two, moves: [:paste(0, trim), link, none, none] },
+          Turn { ..turn, audience: three, own_size: 1, moves: [:paste(1, none), none, none, none] },
+        ]
+        expect_as_modeled(Plan { turns })
+      }
+    }
+  }
+}
+
 // Returns the authors' copy of `text`, in a round that also has `secret` in a note to the editors.
 fn shown_beside(secret: Str, text: Str) -> Text {
   reports = reports_of("""
