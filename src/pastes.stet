@@ -130,7 +130,7 @@ fn index_passages(entries: [Entry], texts: [Numbers], title: [Size]) -> Map<Numb
     }
   }
 
-  find_origins(entries, holders)
+  find_origins(entries, texts, holders)
 }
 
 type Holders = Map<Numbers, List<Size>>
@@ -215,10 +215,11 @@ fn add_holder(edit holders: Holders, at: Size, text: [Size]) {
 }
 
 // Returns the original entry of each passage that's held by entries for different audiences.
-fn find_origins(entries: [Entry], holders: Holders) -> Map<Numbers, Size> {
+fn find_origins(entries: [Entry], texts: [Numbers], holders: Holders) -> Map<Numbers, Size> {
   claim every passage, found in holders {
     has_one_audience(entries, found)
-      or (result.get(passage) is some(chosen) and is_safe_origin(entries, found, chosen))
+      or (result.get(passage) is some(chosen)
+        and is_safe_source(entries, texts, passage, found, chosen))
   }
 
   followers = threads.followers(entries)
@@ -230,14 +231,23 @@ fn find_origins(entries: [Entry], holders: Holders) -> Map<Numbers, Size> {
     invariant every done, group in holders {
       _rest.has(done)
         or has_one_audience(entries, group)
-        or (origins.get(done) is some(chosen) and is_safe_origin(entries, group, chosen))
+        or (origins.get(done) is some(chosen)
+          and is_safe_source(entries, texts, done, group, chosen))
     }
 
     if found.all(holder => audiences[holder] == audiences[found[0]]) { continue }
-    origins[passage] = by_holders.get_or_insert_by(found, () => {
+    first = by_holders.get_or_insert_by(found, () => {
       is_later = threads.later_than(entries, followers, found)
       original(found, is_later, audiences) else panic("a bundle has no loops")
     })
+
+    // A few words of a long entry aren't a passage of it, so they're no more confidential than the
+    // short entry that made them one.
+    owner = found
+        .filter(holder => min(passage_size, texts[holder].size) == passage.size)
+        .min_by(holder => Int(audiences[holder]))
+      else panic("a passage came from one of its holders")
+    origins[passage] = if audiences[owner].may_read(audiences[first]) { first } else { owner }
   }
 
   origins

@@ -99,6 +99,21 @@ spec fn is_safe_origin(entries: [Entry], found: [Size], chosen: Size) -> Bool {
   }
 }
 
+// The same, but only among the holders that the run is a passage of.
+spec fn is_safe_source(
+  entries: [Entry],
+  texts: [Numbers],
+  run: [Size],
+  found: [Size],
+  chosen: Size,
+) -> Bool {
+  every holder in found {
+    threads.comes_after(entries, holder, threads.flags(entries.size, found))
+      or (holder < texts.size and min(6, texts[holder].size) != run.size)
+      or is_as_narrow(entries, chosen, holder)
+  }
+}
+
 spec fn has_one_audience(entries: [Entry], found: [Size]) -> Bool {
   every one in found {
     every other in found { is_as_narrow(entries, one, other) }
