@@ -73,3 +73,8 @@ test "a listed name is always found, unless it's one everyday word" (name: Text)
   if all_words.size == 1 and is_everyday(name, all_words) { return }
   expect words.split(hidden(name, "({name})")).is_empty()
 }
+
+test "a part of a name that's listed without spaces, as its script is written" {
+  expect hidden("王小明", "王教授和小明说") == "_教授和_说"
+  expect hidden("アナ・ルイス", "ルイスさんの意見") == "_さんの意見"
+}
