@@ -78,3 +78,38 @@ test "a part of a name that's listed without spaces, as its script is written" {
   expect hidden("王小明", "王教授和小明说") == "_教授和_说"
   expect hidden("アナ・ルイス", "ルイスさんの意見") == "_さんの意見"
 }
+
+// Five different characters of each script, from which names are made.
+table Script | characters: Str {
+  han        | "王欧小明伟"
+  hangul     | "김남민수지"
+  katakana   | "アナルイス"
+}
+
+data UnspacedName { family: Text, given: Text, listed: Text }
+
+// Returns each name of the usual shapes, in each way that it may be listed.
+fn unspaced_names() -> List<UnspacedName> {
+  var all = List<UnspacedName>()
+  for script in Script.all {
+    characters = script.characters.char_list().map(c => "{c}")
+    for (family_size, given_size) in [(1, 1), (1, 2), (2, 2)] {
+      family = characters[..family_size].join("")
+      given = characters[2..2 + given_size].join("")
+      for between in ["", " ", "\u{3000}", "・", "·"] {
+        if between.is_empty() and script == :katakana { continue }  // It always has a divider.
+        for before in ["", "Dr ", "Jun Li "] {
+          all.push(UnspacedName { family, given, listed: "{before}{family}{between}{given}" })
+        }
+      }
+    }
+  }
+
+  all
+}
+
+test "the family and given names in a script without spaces, however they're listed" {
+  for name in unspaced_names() {
+    expect hidden(name.listed, "{name.family}教授和{name.given}说") == "_教授和_说"
+  }
+}
