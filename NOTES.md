@@ -32,6 +32,7 @@
 - A part of a name that's an everyday English word, such as "will" or "long", is only cut when it isn't in lower case, or is inside the whole name or an address.
 - A word is cut whole if a capital inside it sets off a name, as in "RuizEtAl" or "DrRuiz". So "LiCl" is cut if a reviewer is called Li.
 - An address is a mail address, a handle, a site such as "ruizlab.org", a file's name or a path.
+- A Chinese, Japanese or Korean name that's listed in one piece is divided in the middle, with the smaller half as the family name. List it with a space where that's wrong.
 - The editors' and authors' names aren't cut from text, unless a reviewer shares them.
 - A run of digits is a word of its own, and so is each character of Chinese, Japanese, Korean, Thai, Lao, Khmer or Burmese.
 - Pastes are looked for twice: with punctuation ending a word, and with words such as "don't", or one that's hyphenated at a line's end, made whole. Six words that need both at once don't match.

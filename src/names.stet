@@ -145,11 +145,29 @@ fn Spellings.add_words(edit self, proper: [Word]) {
 fn Spellings.add_double_names(edit self, name: Str) {
   claim @includes(old self)
 
-  for piece in unicode.words(name) {
+  for run in double_names(name) { @parts.add(spelling(run)) }
+}
+
+fn double_names(name: Str) -> List<List<Word>> {
+  var found = List<List<Word>>()
+
+  // These dots divide a foreign name in Japanese and Chinese.
+  for piece in unicode.words(name.replace("・", " ").replace("·", " ")) {
     run = words.split(piece)
     if run.is_empty() or titles.has(spelling(run)) { continue }
-    if run.size > 1 or not piece.chars.any(c => has_case(c)) { @parts.add(spelling(run)) }
+    if run.size > 1 or not piece.chars.any(c => has_case(c)) { found.push(run) }
   }
+
+  // A Chinese, Japanese or Korean name in one piece begins with a family name of about half its
+  // size.
+  if found.filter(run => run[0].is_unspaced()) is [run]
+      and run.size > 1
+      and run[0].script() is some(:han | :hangul) {
+    found.push(copy run[..run.size / 2])
+    found.push(copy run[run.size / 2..])
+  }
+
+  found
 }
 
 fn has_case(c: Char) -> Bool { unicode.is_upper(c) or unicode.is_lower(c) }

@@ -10,6 +10,13 @@ pub fn Span.covers(self, inner: Span) -> Bool { @start <= inner.start and inner.
 // Two words are the same if their keys are.
 pub data Word { span: Span, key: Text }
 
+pub fn Word.script(self) -> unicode.Script? {
+  @key.decode_char(0).map(first => unicode.script(first.0))
+}
+
+// Returns whether this is one character of a script that doesn't put spaces around its names.
+pub fn Word.is_unspaced(self) -> Bool { @script() is some(script) and is_unspaced(script) }
+
 type Class =
   | letter
   | digit     // Digits are a word of their own, so "Ruiz2019" has a name in it.
