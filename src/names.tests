@@ -113,3 +113,11 @@ test "the family and given names in a script without spaces, however they're lis
     expect hidden(name.listed, "{name.family}教授和{name.given}说") == "_教授和_说"
   }
 }
+
+test "a syllable of a Korean given name is left in other words" {
+  expect hidden("김 민수", "국민은 할 수 있다고 김 교수가") == "국민은 할 수 있다고 _ 교수가"
+}
+
+test "the first and last letters of a Thai name aren't a name" {
+  expect hidden("สมชาย ใจดี", "ผลแสดงว่า") == "ผลแสดงว่า"
+}
