@@ -121,3 +121,25 @@ test "a syllable of a Korean given name is left in other words" {
 test "the first and last letters of a Thai name aren't a name" {
   expect hidden("สมชาย ใจดี", "ผลแสดงว่า") == "ผลแสดงว่า"
 }
+
+// A gap in a familiar word would show which characters the name has.
+test "in a script without spaces, no piece of a name is cut that isn't a whole part of it" {
+  name = each(
+    "王欧 小明伟",
+    "남궁 민수",
+    "アナ ルイス",
+    "がく ぎぐ",
+    "สมชาย ใจดี",
+    "ໜູ່ນາ ສຸກ",
+    "သီတာ မာလာ",
+    "ដារា សុខា",
+  )
+  characters = words.split(name).map(word => Text(name[word.span.start..word.span.end]))
+  for one in characters {
+    for other in characters + [""] {
+      text = one + other
+      is_part = name.words().any(part => spelling(words.split(part)) == spelling(words.split(text)))
+      expect hidden(name, text) == if is_part { "_" } else { text }
+    }
+  }
+}
