@@ -59,19 +59,24 @@ pub spec fn spells(text: [u8], run: [Word], listed: [Word]) -> Bool {
     and (listed.size > 1 or not is_plain(text, run))
 }
 
-// These words of the text are a reviewer's name, one of its words, or an alias.
+// These words of the text are a reviewer's name, a word or a longer part of it, or an alias.
 pub spec fn names_reviewer(people: [Person], text: [u8], run: [Word]) -> Bool {
   any person in people {
     name = words.split(person.name)
     person.role == :reviewer
       and (spells(text, run, name)
         or (any word in name { is_proper(word) and spells(text, run, [word]) })
+        or (any part in double_names(person.name) {
+          spelled(run) == spelled(part) and not is_plain(text, run)
+        })
         or any alias in person.aliases { spells(text, run, words.split(alias)) })
   }
 }
 
-// The word is neither a title nor an initial.
-pub spec fn is_proper(word: Word) -> Bool { not titles.has(word.key) and word.key.char_count() > 1 }
+// The word isn't a title, an initial or a single character of a script without spaces.
+pub spec fn is_proper(word: Word) -> Bool {
+  not titles.has(word.key) and word.key.char_count() > 1 and not word.is_unspaced()
+}
 
 pub fn Names.new(people: [Person]) -> Names {
   claim result.people == people
@@ -100,8 +105,10 @@ fn Spellings.add_reviewer(edit self, person: Person) {
   claim @includes(old self) and @has_person(person)
 
   @add_name(person.name)
+  @add_double_names(person.name)
   for at, alias in person.aliases {
     invariant @includes(old self) and @has_name(words.split(person.name))
+    invariant @has_parts(double_names(person.name))
     invariant every earlier in person.aliases[..at] { @has_listed(words.split(earlier)) }
 
     @add_spelling(words.split(alias))
@@ -121,14 +128,12 @@ fn Spellings.add_name(edit self, name: Str) {
   all_words = words.split(name)
   @add_spelling(all_words)
 
-  proper = all_words.filter(word => not titles.has(word.key))
+  proper = all_words.filter(word => not titles.has(word.key) and not word.is_unspaced())
   @add_words(proper)
   if proper is [first, .., last] {
     @add_spelling([first, last])
     @add_spelling([last, first])
   }
-
-  @add_double_names(name)
 }
 
 fn Spellings.add_words(edit self, proper: [Word]) {
@@ -143,7 +148,7 @@ fn Spellings.add_words(edit self, proper: [Word]) {
 
 // A double name, or one in a script whose every character is a word, is also a part as a whole.
 fn Spellings.add_double_names(edit self, name: Str) {
-  claim @includes(old self)
+  claim @includes(old self) and @has_parts(double_names(name))
 
   for run in double_names(name) { @parts.add(spelling(run)) }
 }

@@ -15,9 +15,16 @@ spec fn Spellings.has_name(self, name: [Word]) -> Bool {
   @has_listed(name) and every word in name { not is_proper(word) or @parts.has(word.key) }
 }
 
+spec fn Spellings.has_parts(self, runs: [List<Word>]) -> Bool {
+  every run in runs {
+    any part in @parts { part.bytes == spelled(run) }
+  }
+}
+
 spec fn Spellings.has_person(self, person: Person) -> Bool {
   if person.role == :reviewer {
     @has_name(words.split(person.name))
+      and @has_parts(double_names(person.name))
       and every alias in person.aliases { @has_listed(words.split(alias)) }
   }
 }
