@@ -143,3 +143,13 @@ test "in a script without spaces, no piece of a name is cut that isn't a whole p
     }
   }
 }
+
+test "a name with no capital to set it off, in a plural, a lab's name or a login" {
+  expect hidden("Ana Ruiz", "the Ruizs, at RUIZLAB, or ask aruiz") == "the _, at _, or ask _"
+  expect hidden("Xiao Ming Wang", "Thanks, Xiaoming") == "Thanks, _"
+}
+
+test "all of an address that has a short or a broken name in it" {
+  expect hidden("Min Kim", "See https://kimlab.uni.example/people") == "See _"
+  expect hidden("Xiaoming Wang", "Ask xiao-ming@uni.example") == "Ask _"
+}
