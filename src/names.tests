@@ -1,3 +1,5 @@
+import arrays
+
 // Returns `text` with a _ for each name that's found.
 fn hidden(name: Str, text: Str, aliases: List<Text> = []) -> Text {
   names = Names([
@@ -152,4 +154,49 @@ test "a name with no capital to set it off, in a plural, a lab's name or a login
 test "all of an address that has a short or a broken name in it" {
   expect hidden("Min Kim", "See https://kimlab.uni.example/people") == "See _"
   expect hidden("Xiaoming Wang", "Ask xiao-ming@uni.example") == "Ask _"
+}
+
+type Syllable = ba | ko | mi | ru | zu | ne
+type Syllables = List<Syllable> where 1 <= it.size <= 3
+
+fn capitalized(word: Str) -> Text { word[..1].upper_ascii() + word[1..] }
+
+// Returns the ways that people work a name into one word.
+fn compounds(given: Str, middle: Str, family: Str) -> List<Text> {
+  var all: List<Text> = [given + middle, middle + family, given + family, family + given]
+  for before in ["dr", "prof", "team"] { all.push(before + family) }
+  for after in ["lab", "labs", "group", "team", "etal"] {
+    all.append([family + after, given + family + after, "the{family}{after}"])
+  }
+
+  if family.size >= 4 {
+    all.append([given[..1] + family, given[..1] + middle[..1] + family])
+  }
+
+  all
+}
+
+test "a name is cut from each usual compound, in any case, and with any address that it's in" (
+  drawn: [Syllables; 3],
+) {
+  [given, middle, family] = arrays.map(drawn, part => part.map(syllable => syllable.name).join(""))
+  name = "{capitalized(given)} {capitalized(middle)} {capitalized(family)}"
+  for compound in compounds(given, middle, family) {
+    for typed in [compound, capitalized(compound), compound.upper_ascii()] {
+      expect hidden(name, "Ask {typed} now") == "Ask _ now"
+      expect hidden(name, "Ask {typed}@uni.example, https://uni.example/{typed}/x") == "Ask _"
+    }
+  }
+
+  if family.size >= 4 {
+    expect hidden(name, "The {capitalized(family)}s or {family.upper_ascii()}ES") == "The _ or _"
+  }
+}
+
+test "ordinary words that begin or end like such a compound are left alone" {
+  text =
+    "This theta shall change along the haplogroup, as fetal chaos lies available. Thus we cross"
+  name =
+    each("Thi Ta", "Sam Hall", "Eva Chang", "Ana Long", "Ai Lo", "Chao Li", "Thu Tran", "Ed Ross")
+  expect hidden(name, text) == text
 }
