@@ -20,8 +20,13 @@ const everyday_words: Set<Text> = Set.of(
     .map(word => Text(word))
 )
 
-// Inside an address, a shorter name than this has to be most of a word, as "li" is of "jli".
+// A shorter name than this is inside too many other words, as Thi is in "This". It has no plural or
+// login, and in an address it has to be most of a word, as "li" is of "jli".
 const min_embedded_size = 4
+
+// What people join to a name, as in "drruiz" and "Ruizlab".
+const joined_before: List<Text> = ["dr", "prof", "team"]
+const joined_after: List<Text> = ["lab", "labs", "group", "team", "etal"]
 
 // A spelling is a name's keys with nothing between them, so O'Brien matches OBrien, and Xiaoming
 // matches Xiao-Ming.
@@ -29,6 +34,7 @@ type Spellings {
   whole: Set<Text> = Set(),  // those of names and aliases that have several words
   parts: Set<Text> = Set(),  // those of given names, family names and aliases of one word
   initials: Set<Text> = Set(),
+  logins: Set<Text> = Set(),  // such as "aruiz"
 }
 
 pub type Names {
@@ -134,6 +140,31 @@ fn Spellings.add_name(edit self, name: Str) {
     @add_spelling([first, last])
     @add_spelling([last, first])
   }
+
+  @add_neighbors(proper.filter(word => word.key.char_count() > 1))
+  @logins.extend(logins(proper))
+}
+
+// Two or three words of a name may be written as one, as in Xiaoming and Vanderberg.
+fn Spellings.add_neighbors(edit self, name: [Word]) {
+  claim @includes(old self)
+
+  for start in 0..name.size {
+    for end in start + 2..=min(start + 3, name.size) { @parts.add(spelling(name[start..end])) }
+  }
+}
+
+fn initial(word: Word) -> Str { unicode.first_graphemes(word.key, 1) }
+
+// Returns the ways of putting initials before a word of the name. The family name may come first.
+fn logins(name: [Word]) -> List<Text> {
+  [first, .., last] = name else return []
+  var pairs = name[1..].map(word => (Text(initial(first)), word.key))
+  pairs.push((Text(initial(last)), first.key))
+  pairs.push((name[..name.size - 1].map(word => Text(initial(word))).join(""), last.key))
+  pairs
+    .filter(((_, key)) => key.char_count() >= min_embedded_size and not everyday_words.has(key))
+    .map(((initials, key)) => initials + key)
 }
 
 fn Spellings.add_words(edit self, proper: [Word]) {
@@ -141,7 +172,7 @@ fn Spellings.add_words(edit self, proper: [Word]) {
   claim every word in proper { word.key.char_count() <= 1 or @parts.has(word.key) }
 
   for word in proper {
-    @initials.add(unicode.first_graphemes(word.key, 1))
+    @initials.add(initial(word))
     if word.key.char_count() > 1 { @parts.add(word.key) }
   }
 }
@@ -295,16 +326,43 @@ fn is_everyday(text: Str, run: [Word]) -> Bool {
   })
 }
 
-// Marks a word in which a capital sets off a name, as in a citation's key or a file's name.
+// Marks a word that's a usual compound of a name, or in which a capital sets one off, as in a
+// citation's key or a file's name.
 fn Names.mark_run_together(self, text: Str, all_words: [Word], edit is_name: [Bool]) {
   claim keeps_marks(is_name, old is_name)
 
   for at, word in all_words {
+    if @is_compound(word.key) or @is_plural(text, word) { is_name[at] = true }
     pieces = words.split_at_capitals(text, word.span)
     for start in 0..pieces.size {
       if @name_size(text, pieces[start..]) > 0 { is_name[at] = true }
     }
   }
+}
+
+fn Names.is_spelling(self, key: Str) -> Bool { @known.parts.has(key) or @known.whole.has(key) }
+
+fn Names.is_compound(self, key: Str) -> Bool {
+  @known.logins.has(key)
+    or joined_before.any(before => key.strip_prefix(before) is some(rest) and @is_spelling(rest))
+    or joined_after.any(after => {
+      key.strip_suffix(after) is some(rest)
+        and (@is_spelling(rest) or @is_spelling(rest.trim_prefix("the")))
+    })
+}
+
+// This covers a possessive with no apostrophe too. In lower case it's more likely a word like
+// "chaos".
+fn Names.is_plural(self, text: Str, word: Word) -> Bool {
+  has_capital(text, word) and ["s", "es"].any(ending => {
+    word.key.strip_suffix(ending) is some(stem)
+      and stem.char_count() >= min_embedded_size
+      and @is_spelling(stem)
+  })
+}
+
+fn has_capital(text: Str, word: Word) -> Bool {
+  text[word.span.start..word.span.end].chars.any(c => unicode.is_upper(c))
 }
 
 // Marks all of a mail, web or file address that has a name in it, since the rest says where they
@@ -319,7 +377,8 @@ fn Names.mark_addresses(self, text: Str, all_words: [Word], edit is_name: [Bool]
     }
 
     run = all_words[start..at + 1]
-    if is_address(text, run) and run.any(piece => @is_embedded_in(piece.key)) {
+    if is_address(text, run)
+        and (is_name[start..at + 1].has(true) or run.any(piece => @is_embedded_in(piece.key))) {
       for inside in start..at + 1 { is_name[inside] = true }
     }
 
@@ -362,6 +421,5 @@ fn Names.mark_initials(self, text: Str, all_words: [Word], edit is_name: [Bool])
 }
 
 fn Names.is_initial(self, text: Str, word: Word) -> Bool {
-  @known.initials.has(word.key)
-    and text[word.span.start..word.span.end].chars.any(c => unicode.is_upper(c))
+  @known.initials.has(word.key) and has_capital(text, word)
 }
