@@ -200,3 +200,7 @@ test "ordinary words that begin or end like such a compound are left alone" {
     each("Thi Ta", "Sam Hall", "Eva Chang", "Ana Long", "Ai Lo", "Chao Li", "Thu Tran", "Ed Ross")
   expect hidden(name, text) == text
 }
+
+test "initials go with a name when they're run together too" {
+  expect hidden("Ana Maria Ruiz", "See Ruiz AM, Smith J. or AM Ruiz") == "See _, Smith J. or _"
+}
