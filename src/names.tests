@@ -204,3 +204,18 @@ test "ordinary words that begin or end like such a compound are left alone" {
 test "initials go with a name when they're run together too" {
   expect hidden("Ana Maria Ruiz", "See Ruiz AM, Smith J. or AM Ruiz") == "See _, Smith J. or _"
 }
+
+test "initials go with a name on either side of it, in any style" {
+  given = each("Ana", "Ana Maria", "Jean-Luc Émile", "Dr Ольга М.")
+  initials = given.trim_prefix("Dr ").split_in(ascii_set(" -")).map(part => "{part.char_list()[0]}")
+  between = each("", " ", ".", ". ", ".-")
+  typed = initials.join(between)
+  expect hidden(
+    "{given} Ruiz",
+    "See {typed} Ruiz or Ruiz {typed} or Ruiz ({typed}{between}R), on MRI",
+  ) == "See _ or _ or _), on MRI"
+}
+
+test "a word that's only spelled like the initials stays" {
+  expect hidden("Ana Smith", "Ask Smith. As noted") == "Ask _. As noted"
+}
