@@ -31,10 +31,10 @@ const joined_after: List<Text> = ["lab", "labs", "group", "team", "etal"]
 // A spelling is a name's keys with nothing between them, so O'Brien matches OBrien, and Xiaoming
 // matches Xiao-Ming.
 type Spellings {
-  whole: Set<Text> = Set(),  // those of names and aliases that have several words
-  parts: Set<Text> = Set(),  // those of given names, family names and aliases of one word
-  initials: Set<Text> = Set(),
-  logins: Set<Text> = Set(),  // such as "aruiz"
+  whole: Set<Text> = Set(),     // those of names and aliases that have several words
+  parts: Set<Text> = Set(),     // those of given names, family names and aliases of one word
+  initials: Set<Text> = Set(),  // each by itself, and those of one name run together
+  logins: Set<Text> = Set(),    // such as "aruiz"
 }
 
 pub type Names {
@@ -139,9 +139,11 @@ fn Spellings.add_name(edit self, name: Str) {
   if proper is [first, .., last] {
     @add_spelling([first, last])
     @add_spelling([last, first])
+    @initials.add(initials(proper[..proper.size - 1]))
   }
 
   @add_neighbors(proper.filter(word => word.key.char_count() > 1))
+  @initials.add(initials(proper))
   @logins.extend(logins(proper))
 }
 
@@ -154,17 +156,19 @@ fn Spellings.add_neighbors(edit self, name: [Word]) {
   }
 }
 
-fn initial(word: Word) -> Str { unicode.first_graphemes(word.key, 1) }
+fn initials(name: [Word]) -> Text {
+  name.map(word => unicode.first_graphemes(word.key, 1)).join("")
+}
 
 // Returns the ways of putting initials before a word of the name. The family name may come first.
 fn logins(name: [Word]) -> List<Text> {
   [first, .., last] = name else return []
-  var pairs = name[1..].map(word => (Text(initial(first)), word.key))
-  pairs.push((Text(initial(last)), first.key))
-  pairs.push((name[..name.size - 1].map(word => Text(initial(word))).join(""), last.key))
+  var pairs = name[1..].map(word => (initials([first]), word.key))
+  pairs.push((initials([last]), first.key))
+  pairs.push((initials(name[..name.size - 1]), last.key))
   pairs
     .filter(((_, key)) => key.char_count() >= min_embedded_size and not everyday_words.has(key))
-    .map(((initials, key)) => initials + key)
+    .map(((letters, key)) => letters + key)
 }
 
 fn Spellings.add_words(edit self, proper: [Word]) {
@@ -172,7 +176,7 @@ fn Spellings.add_words(edit self, proper: [Word]) {
   claim every word in proper { word.key.char_count() <= 1 or @parts.has(word.key) }
 
   for word in proper {
-    @initials.add(initial(word))
+    @initials.add(initials([word]))
     if word.key.char_count() > 1 { @parts.add(word.key) }
   }
 }
@@ -407,7 +411,7 @@ fn Names.is_embedded_in(self, key: Str) -> Bool {
   })
 }
 
-// Extends each name over the initials beside it, as in "A. M. Ruiz" and "Ruiz, A.".
+// Extends each name over the initials beside it, as in "A. M. Ruiz" and "Ruiz AM".
 fn Names.mark_initials(self, text: Str, all_words: [Word], edit is_name: [Bool]) {
   claim keeps_marks(is_name, old is_name)
 
@@ -421,5 +425,7 @@ fn Names.mark_initials(self, text: Str, all_words: [Word], edit is_name: [Bool])
 }
 
 fn Names.is_initial(self, text: Str, word: Word) -> Bool {
-  @known.initials.has(word.key) and has_capital(text, word)
+  @known.initials.has(word.key)
+    and has_capital(text, word)
+    and not text[word.span.start..word.span.end].chars.any(c => unicode.is_lower(c))
 }
