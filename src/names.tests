@@ -219,3 +219,7 @@ test "initials go with a name on either side of it, in any style" {
 test "a word that's only spelled like the initials stays" {
   expect hidden("Ana Smith", "Ask Smith. As noted") == "Ask _. As noted"
 }
+
+test "a Chinese sentence with a name and a unit in it isn't an address" {
+  expect hidden("王 明", "王教授认为剂量0.5mg/kg太高") == "_教授认为剂量0.5mg/kg太高"
+}
