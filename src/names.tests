@@ -223,3 +223,18 @@ test "a word that's only spelled like the initials stays" {
 test "a Chinese sentence with a name and a unit in it isn't an address" {
   expect hidden("王 明", "王教授认为剂量0.5mg/kg太高") == "_教授认为剂量0.5mg/kg太高"
 }
+
+test "in a script without spaces, an address ends where the sentence goes on" {
+  prose = each("请看这里", "こちらをみて", "여기를보세요", "ดูที่นี่")
+  comma = each("", "，", "。")
+  for (address, shown) in [
+    ("owls.org", "owls.org"),
+    ("office@uni.example", "office@uni.example"),
+    ("aruiz@uni.example", "_"),
+    ("王@uni.example", "_"),
+    ("https://uni.example/王/paper", "_"),
+  ] {
+    expect hidden("Ana Ruiz", "Ruiz{prose}{comma}{address}{comma}{prose}", ["王"])
+      == "_{prose}{comma}{shown}{comma}{prose}"
+  }
+}
