@@ -381,13 +381,32 @@ fn Names.mark_addresses(self, text: Str, all_words: [Word], edit is_name: [Bool]
     }
 
     run = all_words[start..at + 1]
-    if is_address(text, run)
-        and (is_name[start..at + 1].has(true) or run.any(piece => @is_embedded_in(piece.key))) {
+    if is_address(text, run) { @mark_address(text, run, edit is_name[start..at + 1]) }
+    start = at + 1
+  }
+}
+
+// In a script without spaces, the run takes in the sentence around the address. So this goes a
+// stretch at a time, and only marks those that have a name.
+fn Names.mark_address(self, text: Str, run: [Word], edit is_name: [Bool]) {
+  claim keeps_marks(is_name, old is_name)
+
+  var start = 0
+  for at, word in run {
+    if run.get(at + 1) is some(next) and is_same_stretch(text, word, next) { continue }
+    if is_name[start..at + 1].has(true)
+        or run[start..at + 1].any(piece => @is_embedded_in(piece.key)) {
       for inside in start..at + 1 { is_name[inside] = true }
     }
 
     start = at + 1
   }
+}
+
+// A character of such a script is only joined on by an address's own punctuation, as in "王@uni".
+fn is_same_stretch(text: Str, word: Word, next: Word) -> Bool {
+  gap = text[word.span.end..next.span.start]
+  (not gap.is_empty() and gap.is_ascii()) or not (word.is_unspaced() or next.is_unspaced())
 }
 
 fn is_address(text: Str, run: [Word]) -> Bool {

@@ -238,3 +238,7 @@ test "in a script without spaces, an address ends where the sentence goes on" {
       == "_{prose}{comma}{shown}{comma}{prose}"
   }
 }
+
+test "a name is cut from an address that has a Chinese folder in it" {
+  expect not hidden("Ana Ruiz", "https://uni.example/论文2019/ruizpc").contains("ruiz")
+}
