@@ -242,3 +242,8 @@ test "in a script without spaces, an address ends where the sentence goes on" {
 test "a name is cut from an address that has a Chinese folder in it" {
   expect not hidden("Ana Ruiz", "https://uni.example/论文2019/ruizpc").contains("ruiz")
 }
+
+test "\"is a\" and \"et al.\" aren't names" {
+  expect hidden("Isa Berg", "This is a good paper") == "This is a good paper"
+  expect hidden("Omar Al-Farsi", "Smith et al. and al-Farsi") == "Smith et al. and _"
+}
