@@ -247,3 +247,19 @@ test "\"is a\" and \"et al.\" aren't names" {
   expect hidden("Isa Berg", "This is a good paper") == "This is a good paper"
   expect hidden("Omar Al-Farsi", "Smith et al. and al-Farsi") == "Smith et al. and _"
 }
+
+test "no name is spelled out by the commonest short words, alone or in pairs" {
+  common = """
+    a al all an and are as at be but by can do et for go has he if in is it me my no not of on or so
+    the to up us was we
+    """.words()
+    .list()
+  for one in common {
+    for other in common + [""] {
+      name = capitalized("{one}{other}")
+      text = "{one} {other}"
+      expect hidden("{name} Ruiz", text) == text
+      if name.size > 1 { expect hidden("{name} Ruiz", name) == "_" }
+    }
+  }
+}
