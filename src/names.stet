@@ -12,10 +12,11 @@ const titles: Set<Text> = Set.of(["dr", "prof", "professor", "mr", "mrs", "ms", 
 // every "will" would spell out the name that it hides.
 const everyday_words: Set<Text> = Set.of(
   """
-    an and art as at be bell best bill black block brown case chance da dale day de del den der di do
-    du else field frank good grace grant gray green grey hall he hill hope in king la lane law le long
-    love low man mark max may me min new no of on or page park power price read rich rose sharp short
-    small so song stone strong sun the to van von ward we wells west white will wood young
+    al all an and are art as at be bell best bill black block brown but by can case chance da dale
+    day de del den der di do du else et field for frank go good grace grant gray green grey hall has
+    he hill hope if in is it king la lane law le long love low man mark max may me min my new no not
+    of on or page park power price read rich rose sharp short small so song stone strong sun the to
+    up us van von ward was we wells west white will wood young
     """.words()
     .map(word => Text(word))
 )
