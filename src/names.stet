@@ -137,23 +137,25 @@ fn Spellings.add_name(edit self, name: Str) {
 
   proper = all_words.filter(word => not titles.has(word.key) and not word.is_unspaced())
   @add_words(proper)
+  @add_variants(proper)
+}
+
+// Adds what a name becomes when its words are reordered, shortened or run together.
+fn Spellings.add_variants(edit self, proper: [Word]) {
+  claim @includes(old self)
+
   if proper is [first, .., last] {
     @add_spelling([first, last])
     @add_spelling([last, first])
-    @initials.add(initials(proper[..proper.size - 1]))
+    @initials.extend([initials(proper), initials(proper[..proper.size - 1])])
   }
 
-  @add_neighbors(proper.filter(word => word.key.char_count() > 1))
-  @initials.add(initials(proper))
   @logins.extend(logins(proper))
-}
 
-// Two or three words of a name may be written as one, as in Xiaoming and Vanderberg.
-fn Spellings.add_neighbors(edit self, name: [Word]) {
-  claim @includes(old self)
-
-  for start in 0..name.size {
-    for end in start + 2..=min(start + 3, name.size) { @parts.add(spelling(name[start..end])) }
+  // Two or three words may be written as one, as in Xiaoming and Vanderberg.
+  long = proper.filter(word => word.key.char_count() > 1)
+  for start in 0..long.size {
+    for end in start + 2..=min(start + 3, long.size) { @parts.add(spelling(long[start..end])) }
   }
 }
 
