@@ -46,9 +46,19 @@ pub spec fn has_paste_cuts(
   }
 }
 
+// A paste is only as confidential as the entry that it's traced to.
+spec fn go_by_sources(cuts: [Cut], round: Bundle) -> Bool {
+  every cut in cuts {
+    if cut.reason is :pasted(source, audience) {
+      source < round.entries.size and audience == round.entries[source].audience
+    }
+  }
+}
+
 // Returns all that's too sensitive for some audience.
 pub fn Cuts.new(round: Bundle) -> Cuts {
   claim result.entries.size == round.entries.size
+  claim every cuts in result.entries { go_by_sources(cuts, round) }
   claim has_name_cuts(
     result.title,
     round.people,
@@ -80,7 +90,7 @@ pub fn Cuts.new(round: Bundle) -> Cuts {
   mended = paste_cuts(round, :mended)
   var entries = List<List<Cut>>()
   for at, entry in round.entries {
-    invariant entries.size == at
+    invariant entries.size == at and every cuts in entries { go_by_sources(cuts, round) }
     invariant every done in 0..at {
       cuts_as_much(entries[done], apart[done]) and cuts_as_much(entries[done], mended[done])
     }
@@ -98,6 +108,7 @@ pub fn Cuts.new(round: Bundle) -> Cuts {
 // Returns the pastes in each entry that show up when the texts are split this way.
 fn paste_cuts(round: Bundle, splitting: Splitting) -> List<List<Cut>> {
   claim result.size == round.entries.size
+  claim every cuts in result { go_by_sources(cuts, round) }
   claim every repeat: Repeat {
     texts = round.entries.map(entry => words.split_by(entry.body.text, splitting))
     title = words.split_by(round.title_text(), splitting)
@@ -129,7 +140,7 @@ spec fn cuts_as_much(cuts: [Cut], others: [Cut]) -> Bool {
 
 // Most pastes are found twice, and the editor should be told once.
 fn without_repeats(cuts: [Cut]) -> List<Cut> {
-  claim cuts_as_much(result, cuts)
+  claim cuts_as_much(result, cuts) and every cut in result { cuts.has(cut) }
 
   in_order = cuts.sorted_by(cut => (cut.span.start, -cut.span.end))
   var kept = List<Cut>()
