@@ -10,14 +10,26 @@
    a review and an unrelated note to the editors is withheld from the review.
 3. **May reviewers know each other's names?** The spec doesn't say, so their report is as blind as
    the authors'.
-4. **Should a name be cut from words that the authors wrote themselves,** such as a citation? It is,
-   as the spec says "never". But the authors can compare the gap with their own copy, so the editor
-   gets a warning to reword the entry before sending the report.
+4. **Should words be cut that the reader can work out,** such as a citation that the authors wrote? They
+   are, as the spec says "never", but the gap then shows what was cut. The editor is warned to reword
+   a name in the authors' own entries or the title. There's only the usual notice for a name that an
+   author shares ("Dear [withheld] Park"), a name in a reviewer's own entry, or the authors' own
+   sentence that a confidential note repeats. The alternative is to stop the export for these.
 5. **Do broken references and loops stop the export?** The spec only says so of a bad audience. Every
    problem stops it, since references decide what's confidential.
-6. **Is a name inside a longer word still the name?** It's cut in an address, or if a capital sets it
-   off. Otherwise it's left, as in "the Ruizs", "RUIZLAB" or a Russian name in another case, since
-   cutting every "kitchen" for a reviewer called Chen would spell that name out. An alias covers it.
+6. **Is a name inside a longer word still the name?** It's cut in an address, in the usual compounds, or
+   if a capital sets it off. Otherwise it's left and the editor isn't told, as in "Ruizian", "the Kims",
+   "kimresearch.org" or a Russian name in another case, since cutting every "kitchen" for a reviewer
+   called Chen would spell that name out. The alternative is to list such words for the editor to judge.
+7. **What about a name that's also an ordinary word?** There's no dictionary, only a short English list.
+   A name on it gets through in lower case, as in "thanks mark". Any other is cut wherever it appears:
+   "like" for Ke Li, "cross" for Chris Ross, or the Korean particle 이 for a reviewer called 이. The
+   editor is told, but can't release the word. The alternative is a line in the bundle that does.
+8. **Should part of an alias, or initials alone, be cut?** Neither is, since an alias may be "Owl Lab",
+   and "AR" may mean anything. So "Иванова" gets past the alias "Ольга Иванова", and so does a
+   signature of "A.R.". The alternative is a second kind of alias, which is treated as a name.
+9. **Are six characters enough for a paste in a script without spaces?** They count as six words. In
+   Thai that's often one real word, so far too much is withheld. The alternative is a length for each script.
 
 ## Rules that must always hold
 1. Nobody's report holds an entry that wasn't meant for them, even as a quote inside a quote.
@@ -31,7 +43,8 @@
 - A cut name becomes "[withheld]" and never a label, since "Reviewer 1 et al. (2019)" would unmask its writer.
 - A part of a name that's an everyday English word, such as "will" or "long", is only cut when it isn't in lower case, or is inside the whole name or an address.
 - A word is cut whole if a capital inside it sets off a name, as in "RuizEtAl" or "DrRuiz". So "LiCl" is cut if a reviewer is called Li.
-- An address is a mail address, a handle, a site such as "ruizlab.org", a file's name or a path.
+- So is a name with "dr", "prof" or "team" before it, or "lab", "labs", "group", "team" or "etal" after it, and two or three words of a name written as one. A name of four letters or more is also cut from a plural that has a capital, and, unless it's an everyday word, from a login such as "aruiz".
+- An address is a mail address, a handle, a site such as "ruizlab.org", a file's name or a path. Inside one, a name of under four letters only counts in those compounds, or with at most two more letters. In a script without spaces, only the stretch with the name is cut.
 - A Chinese, Japanese or Korean name that's listed in one piece is divided in the middle, with the smaller half as the family name. List it with a space where that's wrong.
 - The editors' and authors' names aren't cut from text, unless a reviewer shares them.
 - A run of digits is a word of its own, and so is each character of Chinese, Japanese, Korean, Thai, Lao, Khmer or Burmese.
