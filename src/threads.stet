@@ -68,8 +68,6 @@ pub fn later_than(entries: [Entry], followers: Graph, earlier: [Size]) -> List<B
   prove every at in next { leads_to(entries, at, is_goal, 1) }
   var is_later = List.filled(entries.size, false)
   for done, at in reached {
-    invariant is_later.size == entries.size
-
     // The search finds each entry by one step from a start, or from one that it found before.
     invariant every before in 0..done { leads_to(entries, reached[before], is_goal, done) }
     invariant every position, flag in is_later {
