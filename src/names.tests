@@ -1,5 +1,3 @@
-import arrays
-
 // Returns `text` with a _ for each name that's found.
 fn hidden(name: Str, text: Str, aliases: List<Text> = []) -> Text {
   names = Names([
@@ -179,7 +177,8 @@ fn compounds(given: Str, middle: Str, family: Str) -> List<Text> {
 test "a name is cut from each usual compound, in any case, and with any address that it's in" (
   drawn: [Syllables; 3],
 ) {
-  [given, middle, family] = arrays.map(drawn, part => part.map(syllable => syllable.name).join(""))
+  [given, middle, family] =
+    drawn.map(part => part.map(syllable => syllable.name).join("")) else panic("there are three")
   name = "{capitalized(given)} {capitalized(middle)} {capitalized(family)}"
   for compound in compounds(given, middle, family) {
     for typed in [compound, capitalized(compound), compound.upper_ascii()] {
