@@ -1,0 +1,221 @@
+// Draws bundles from phrases whose fate was worked out by hand from README.md's rules.
+import unicode
+import ./audience { Audience }
+import ./bundle
+import ./reports { Reports }
+import ./rounds { is_meant_for, own_words }
+import ./syntax
+import ./words
+
+const heading = "\nNot withheld, but may name a reviewer:\n"
+
+const people = """
+  editor: Edith Moreau
+  author: Lee Park
+  reviewer: Dr Ana M. Ruíz
+  alias: Prof Ольга Иванова
+  reviewer: Mark Kim
+
+  """
+
+// How a phrase is typed, how a blind report shows it, and the word that it adds to the list.
+table Phrase      | typed: Str                | shown: Str                | listed: Str {
+  name            | "Ana Ruiz"                | "[withheld]"              | ""
+  with_initials   | "A. M. Ruiz"              | "[withheld]"              | ""
+  alias           | "Prof Ольга Иванова"      | "[withheld]"              | ""
+  lower_case      | "thanks mark"             | "thanks mark"             | "mark"
+  alias_word      | "иванова"                 | "иванова"                 | "иванова"
+  loud_alias_word | "ИВАНОВА"                 | "ИВАНОВА"                 | "ИВАНОВА"
+  longer          | "Ruizian"                 | "Ruizian"                 | "Ruizian"
+  longer_accented | "RUÍZIAN"                 | "RUÍZIAN"                 | "RUÍZIAN"
+  longer_lower    | "ruizian"                 | "ruizian"                 | ""
+  late_capital    | "kimchI"                  | "kimchI"                  | ""
+  name_at_end     | "Banana"                  | "Banana"                  | ""
+  beside_a_cut    | "Ruiz-Kims"               | "[withheld]-Kims"         | "Kims"
+  site            | "kimresearch.org"         | "kimresearch.org"         | "kimresearch"
+  mail            | "office@kimresearch"      | "office@kimresearch"      | "kimresearch"
+  not_a_site      | "kimresearch. org"        | "kimresearch. org"        | ""
+  cut_site        | "ruiz.kimresearch.org"    | "[withheld]"              | ""
+  titles          | "Dr or Professor"         | "Dr or Professor"         | ""
+  other_people    | "Moreau, Parks, EM, L.P." | "Moreau, Parks, EM, L.P." | ""
+  initials        | "(AR)"                    | "(AR)"                    | "AR"
+  dotted          | "A.R."                    | "A.R."                    | "AR"
+  spaced          | "Á. R."                   | "Á. R."                   | "ÁR"
+  all_initials    | "A. M. R."                | "A. M. R."                | "AMR"
+  second_initials | "M.K"                     | "M.K"                     | "MK"
+  small_initials  | "Ar, ar, a.r."            | "Ar, ar, a.r."            | ""
+  lone_initials   | "A, R and M"              | "A, R and M"              | ""
+  some_initials   | "AM, RA, DAR, ОИ"         | "AM, RA, DAR, ОИ"         | ""
+  longer_initials | "U.A.R."                  | "U.A.R."                  | ""
+}
+
+// A line may also be in an entry of its own, which makes one of the two a paste.
+data Line { first: Phrase, second: Phrase?, also_for: Audience? = none }
+type Lines = List<Line> where it.size <= 3
+
+data Note { audience: Audience, lines: Lines, quotes_last: Bool = false }
+type Notes = List<Note> where it.size <= 4
+
+fn Line.phrases(self) -> List<Phrase> {
+  if @second is some(second) { [@first, second] } else { [@first] }
+}
+
+// Surrounds the phrases with words that no other line has.
+fn Line.text(self, id: Int, spell: fn(Phrase) -> Text) -> Text {
+  var parts = own_words(id, 7)
+  for at, phrase in @phrases() { parts.insert(2 * at + 1, spell(phrase)) }
+  parts.join(" ")
+}
+
+// A line of text that's been written, with the narrowest audience of any entry that has it.
+data Written { number: Int, line: Line, id: Int, audience: Audience }
+
+type Sample { text: Text = "", written: List<Written> = [] }
+
+fn Sample.add(edit self, prefix: Str, line: Line, id: Int, audience: Audience) {
+  @text.add("{prefix}{line.text(id, phrase => phrase.typed)}\n")
+  @written.push(Written { number: @text.count("\n"), line, id, audience })
+}
+
+fn Sample.begin(edit self, id: Str, audience: Audience) {
+  @text.add("comment: {id}\nfrom: Edith Moreau\naudience: {audience.name}\n")
+}
+
+fn Sample.new(title: Phrase?, notes: Notes) -> Sample {
+  var sample = Sample { text: people }, id = 0
+  if title is some(first) {
+    sample.add("title: ", Line { first, second: none }, id, :authors)
+  }
+
+  for at, note in notes {
+    sample.begin("n{at}", note.audience)
+    if note.quotes_last and at > 0 { sample.text.add("quote: n{at - 1}\n") }
+    for line in note.lines {
+      id += 1
+      is_pasted = line.also_for is some(other) and not is_meant_for(note.audience, other)
+      sample.add(
+        "| ",
+        line,
+        id,
+        if is_pasted { line.also_for else :editors } else { note.audience },
+      )
+    }
+  }
+
+  for original in copy sample.written {
+    other = original.line.also_for else continue
+    sample.begin("copy{original.id}", other)
+    sample.add("| ", original.line, original.id, original.audience)
+  }
+
+  sample
+}
+
+fn same_word(one: Str, other: Str) -> Bool {
+  unicode.lower(one.replace("Á", "A").replace("Í", "I"))
+    == unicode.lower(other.replace("Á", "A").replace("Í", "I"))
+}
+
+fn Sample.list(self) -> Text {
+  var places = List<(Text, Int)>()
+  for written in @written.filter(each_line => each_line.audience != :editors) {
+    for phrase in written.line.phrases() {
+      if phrase.listed != "" { places.push((phrase.listed, written.number)) }
+    }
+  }
+
+  var rows = ""
+  for at, (word, _) in places {
+    if places[..at].any(earlier => same_word(earlier.0, word)) { continue }
+    var lines = places.filter(place => same_word(place.0, word)).map(place => "{place.1}")
+    lines.dedup()
+    rows.add("  {if lines.size == 1 { "line" } else { "lines" }} {lines.join(", ")}: \"{word}\"\n")
+  }
+
+  if rows.is_empty() { "" } else { heading + rows }
+}
+
+fn reports_of(text: Str) -> Reports { Reports(bundle.resolve(syntax.parse(text))) }
+
+// Returns what follows the reviewers' and the authors' lists of what was withheld.
+fn list_in(reports: Reports) -> Text {
+  (_, some(authors)) = reports.notices.cut_text("\n\n") else panic("there are two lists")
+  (_, some(rest)) = authors.cut_text("\n\n") else return ""
+  "\n{rest}"
+}
+
+fn expect_as_worked_out(sample: Sample) {
+  reports = reports_of(sample.text)
+  expect list_in(reports) == sample.list()
+  expect reports.editors.ends_with(reports.notices)
+  for reader in [Audience.reviewers, :authors] {
+    report = reports.text_for(reader)
+    expect not report.contains(heading.trim())
+    for written in sample.written {
+      shown = written.line.text(written.id, phrase => phrase.shown)
+      expect report.contains(shown) == is_meant_for(reader, written.audience)
+    }
+  }
+}
+
+test "each phrase is cut, listed or left, whoever it's written for and pasted from" {
+  audience = each(Audience.all)
+  also_for = each(none, some(Audience.editors), some(Audience.reviewers))
+  for first in Phrase.all {
+    note = Note { audience, lines: [Line { first, second: none, also_for }] }
+    expect_as_worked_out(Sample(none, [note]))
+    expect_as_worked_out(Sample(first, [note]))
+  }
+}
+
+test "the list has the words and lines that were worked out, in order" (
+  title: Phrase?,
+  notes: Notes,
+) {
+  expect_as_worked_out(Sample(title, notes))
+}
+
+// Returns the reports of a bundle whose only entry is for the authors.
+fn review_after(preamble: Str, text: Str) -> Reports {
+  reports_of("""
+    {preamble}
+    review: r1
+    from: Edith Moreau
+    audience: authors
+    | {text.replace("\n", "\n| ")}
+    """)
+}
+
+table Piece | typed: Str {
+  will      | "will"
+  long      | "long"
+  loud      | "LONG"
+  owl       | "owl"
+  accented  | "Ówl"
+  lab       | "la\u{ad}b"
+  initial   | "W"
+  number    | "42"
+  other     | "nest"
+  unspaced  | "王"
+}
+
+table Gap | typed: Str {
+  space   | " "
+  nothing | ""
+  hyphen  | "-"
+  dot     | "."
+  at_sign | "@"
+  wrap    | "\n"
+}
+
+// This looks at what the authors really get, and knows nothing of what's cut or why.
+test "no word of a name or an alias reaches the authors unlisted" (pieces: List<(Piece, Gap)>) {
+  text = pieces.map(((piece, gap)) => piece.typed + gap.typed).join("")
+  reports = review_after("editor: Edith Moreau\nreviewer: Will Long\nalias: Owl Lab 42", text)
+  listed = list_in(reports).lines().filter_map(row => row.split('"').get(1)).flat_map(words.split)
+  for word in words.split(reports.authors) {
+    if word.key is "will" | "long" | "owl" | "lab" | "42" {
+      expect listed.any(row => row.key == word.key)
+    }
+  }
+}
