@@ -17,17 +17,10 @@
    sentence that a confidential note repeats. The alternative is to stop the export for these.
 5. **Do broken references and loops stop the export?** The spec only says so of a bad audience. Every
    problem stops it, since references decide what's confidential.
-6. **Is a name inside a longer word still the name?** It's cut in an address, in the usual compounds, or
-   if a capital sets it off. Otherwise it's left and the editor isn't told, as in "Ruizian", "the Kims",
-   "kimresearch.org" or a Russian name in another case, since cutting every "kitchen" for a reviewer
-   called Chen would spell that name out. The alternative is to list such words for the editor to judge.
 7. **What about a name that's also an ordinary word?** There's no dictionary, only a short English list.
    A name on it gets through in lower case, as in "thanks mark". Any other is cut wherever it appears:
    "like" for Ke Li, "cross" for Chris Ross, or the Korean particle 이 for a reviewer called 이. The
    editor is told, but can't release the word. The alternative is a line in the bundle that does.
-8. **Should part of an alias, or initials alone, be cut?** Neither is, since an alias may be "Owl Lab",
-   and "AR" may mean anything. So "Иванова" gets past the alias "Ольга Иванова", and so does a
-   signature of "A.R.". The alternative is a second kind of alias, which is treated as a name.
 9. **Are six characters enough for a paste in a script without spaces?** They count as six words. In
    Thai that's often one real word, so far too much is withheld. The alternative is a length for each script.
 
@@ -38,6 +31,8 @@
 4. If an entry's audience is missing or unknown, nothing is exported.
 5. The editor is told of everything that was withheld, and everything else reaches its audience.
 6. Every broken reference and reply loop is reported with its line.
+7. A word of a reviewer's name or alias never reaches the reviewers or the authors as a word of the title or of an entry's text, unless the editor's list gives its line.
+8. Only the editors see that list.
 
 ## Other rules
 - A cut name becomes "[withheld]" and never a label, since "Reviewer 1 et al. (2019)" would unmask its writer.
@@ -57,5 +52,7 @@
 - A loop may be made of answers, quotes or both, and each of its links is reported.
 - A bundle is UTF-8, with LF or CR LF. Any other control character but a tab is a problem.
 - Names in `from:` ignore case. Ids, keys and audiences don't.
-- The editors' report ends with the list of what was withheld.
+- The editors' report ends with the lists of what was withheld, and then of the words that may name a reviewer.
+- A listed word has one row, spelled as at its first listed place, with each line where it qualifies. A quote adds no line. Rows go in the order of their first places, and with no rows there's no heading.
+- Initials that wrap are listed at their first line. A dot may also end a sentence, so "Table B. A.R." has the initials AR, and so does "A. R." after a line that ends with "B.".
 - An export removes the folder's three old reports before it saves the new ones, which only their owner can read. A bundle with problems leaves the old ones as they were.

@@ -85,6 +85,12 @@ pub spec fn is_proper(word: Word) -> Bool {
   not titles.has(word.key) and word.key.char_count() > 1 and not word.is_unspaced()
 }
 
+pub fn is_title(word: Word) -> Bool { titles.has(word.key) }
+
+pub fn is_name_word(word: Word) -> Bool {
+  not is_title(word) and not word.is_unspaced() and word.key.char_count() > 1
+}
+
 pub fn Names.new(people: [Person]) -> Names {
   claim result.people == people
 
@@ -377,16 +383,34 @@ fn has_capital(text: Str, word: Word) -> Bool {
 fn Names.mark_addresses(self, text: Str, all_words: [Word], edit is_name: [Bool]) {
   claim keeps_marks(is_name, old is_name)
 
-  var start = 0
+  for (start, end) in find_addresses(text, all_words) {
+    @mark_address(text, all_words[start..end], edit is_name[start..end])
+  }
+}
+
+// Returns where each address begins and ends among the words.
+fn find_addresses(text: Str, all_words: [Word]) -> List<(Size, Size)> {
+  var found = List<(Size, Size)>(), start = 0
   for at, word in all_words {
     if all_words.get(at + 1) is some(next) {
       if not text[word.span.end..next.span.start].chars.any(c => c.is_space()) { continue }
     }
 
-    run = all_words[start..at + 1]
-    if is_address(text, run) { @mark_address(text, run, edit is_name[start..at + 1]) }
+    if is_address(text, all_words[start..at + 1]) { found.push((start, at + 1)) }
     start = at + 1
   }
+
+  found
+}
+
+// Returns a flag for each word, which is set if it's in an address.
+pub fn flag_addresses(text: Str, all_words: [Word]) -> List<Bool> {
+  var in_address = List.filled(all_words.size, false)
+  for (start, end) in find_addresses(text, all_words) {
+    for at in start..end { in_address[at] = true }
+  }
+
+  in_address
 }
 
 // In a script without spaces, the run takes in the sentence around the address. So this goes a

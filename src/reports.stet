@@ -6,6 +6,7 @@ import ./leaks { Repeat }
 import ./names
 import ./notices
 import ./report
+import ./suspects
 import ./view { View }
 import ./words { Splitting, Word }
 
@@ -32,20 +33,23 @@ pub fn Reports.new(round: Bundle) -> Reports {
   claim result.authors == report.render(view_for(round, :authors))
   claim result.reviewers == report.render(view_for(round, :reviewers))
 
-  // The editors get both lists of what was withheld, and so does whoever runs the command.
+  // The editors get both lists of what was withheld, and then the words that may name a reviewer.
+  // So does whoever runs the command.
   claim result.editors == "{report.render(view_for(round, :editors))}\n{result.notices}"
-  claim result.notices == "{notices_for(round, :reviewers)}\n{notices_for(round, :authors)}"
+  claim result.notices
+    == "{notices_for(round, :reviewers)}\n{notices_for(round, :authors)}"
+      + suspects.render(round, Cuts(round))
 
   all_cuts = Cuts(round)
   editors = prepare(round, :editors, all_cuts)
   reviewers = prepare(round, :reviewers, all_cuts)
   authors = prepare(round, :authors, all_cuts)
-  withheld = "{reviewers.notices}\n{authors.notices}"
+  lists = "{reviewers.notices}\n{authors.notices}" + suspects.render(round, all_cuts)
   Reports {
-    editors: "{editors.report}\n{withheld}",
+    editors: "{editors.report}\n{lists}",
     reviewers: reviewers.report,
     authors: authors.report,
-    notices: withheld,
+    notices: lists,
   }
 }
 

@@ -219,3 +219,27 @@ test "no word of a name or an alias reaches the authors unlisted" (pieces: List<
     }
   }
 }
+
+// Returns the list's rows for a text that begins on line 6, without their indentation.
+fn rows_for(name: Str, text: Str) -> Text {
+  reports = review_after("editor: Edith Moreau\nreviewer: {name}", text)
+  list_in(reports).trim_prefix(heading).lines().map(row => row.trim()).join("; ")
+}
+
+test rows_for {
+  "Ana Ruiz", "See Table B. A.R."         => `line 6: "AR"`
+  "Ana Ruiz", "See Table B.\nA.\u{a0}R."  => `line 7: "AR"`
+  "Ana Ruiz", "Yours, A.\nR."             => `line 6: "AR"`
+  "Ana Ruiz", "A. R. I agree, AR, A.R."   => `line 6: "AR"`
+  "Ana Ruiz", "J. A. R. Smith or A.R.M."  => ""
+  "Ana Ruiz", "Plan A. R is slow, as A R" => ""
+  "Ana Ruiz", "Ruiz, A.R."                => ""
+  "Ana Ruiz", "Anatomy, A.R. Ruizian\nAR" => `line 6: "Anatomy"; lines 6, 7: "AR"; line 6: "Ruizian"`
+  "Dr Ruiz", "R, R. or DR"                => ""
+  "Dan Ross Jr", "DR, not DJ or DRJ"      => `line 6: "DR"`
+  "Jean-Luc Roux", "J.L. R. or JR"        => `line 6: "JLR"; line 6: "JR"`
+  "Jun Li 李俊", "JL"                     => `line 6: "JL"`
+  "Þóra Ærø", "Þ.Æ."                      => `line 6: "ÞÆ"`
+  "Džemal Ek", "ǅemalov"                  => `line 6: "ǅemalov"`
+  "王 小明", "小 明白 王国"               => ""
+}

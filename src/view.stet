@@ -124,7 +124,7 @@ fn identify(round: Bundle, entry: Entry, reader: Audience) -> Identity? {
   Identity { name: round.people[entry.writer].name, id: entry.id }
 }
 
-fn hidden_bytes(text: Str, cuts: [Cut]) -> List<Bool> {
+pub fn hidden_bytes(text: Str, cuts: [Cut]) -> List<Bool> {
   claim result == cut_bytes(text.size, cuts)
 
   redaction.hidden_bytes(text.size, cuts.map(cut => cut.span))

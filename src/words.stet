@@ -10,6 +10,9 @@ pub fn Span.covers(self, inner: Span) -> Bool { @start <= inner.start and inner.
 // Two words are the same if their keys are.
 pub data Word { span: Span, key: Text }
 
+// Returns the word as it's spelled in the text that it came from.
+pub fn Word.typed(self, text: Str) -> Str { text[@span.start..@span.end] }
+
 pub fn Word.script(self) -> unicode.Script? {
   @key.decode_char(0).map(first => unicode.script(first.0))
 }
@@ -45,6 +48,10 @@ fn is_hangul_vowel_or_final(c: Char) -> Bool { c is '\u{1160}'..='\u{11ff}' }
 
 fn is_unspaced(script: unicode.Script) -> Bool {
   script is :han | :hiragana | :katakana | :hangul | :thai | :lao | :khmer | :myanmar
+}
+
+pub fn is_capital(c: Char) -> Bool {
+  unicode.is_upper(c) or (Int(c) >= 128 and unicode.category(c) == :titlecase_letter)
 }
 
 pub spec fn are_in_order(words: [Word]) -> Bool {
@@ -136,7 +143,7 @@ fn word(text: Str, start: Size, end: Size) -> Word {
   Word { span: Span { start, end }, key: key(text[start..end]) }
 }
 
-fn key(spelling: Str) -> Text {
+pub fn key(spelling: Str) -> Text {
   if spelling.is_ascii() { return spelling.lower_ascii() }
   var plain = ""
   for c in unicode.fold_full(unicode.nfkd(spelling)).chars {
