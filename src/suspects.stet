@@ -1,15 +1,39 @@
 // Lists, for the editor, the words that aren't cut but may name a reviewer.
 import unicode
-import ./bundle { Bundle }
+import ./audience { Audience }
+import ./bundle { Body, Bundle }
 import ./cuts { Cut, Cuts }
 import ./names
+import ./syntax { Person }
 import ./view
 import ./words { Span, Word }
+
+// The key is that of a word in a reviewer's name or alias.
+spec fn is_name_key(people: [Person], key: Str) -> Bool {
+  any person in people {
+    person.role == :reviewer
+      and (has_name_word(person.name, key)
+        or any alias in person.aliases { has_name_word(alias, key) })
+  }
+}
+
+spec fn has_name_word(name: Str, key: Str) -> Bool {
+  any word in words.split(name) { names.is_proper(word) and word.key == key }
+}
+
+// The word mustn't pass in silence, and these cuts leave some of it.
+spec fn needs_row(round: Bundle, text: Str, made: [Cut], word: Word) -> Bool {
+  is_name_key(round.people, word.key) and view.is_left(text, made, word.span)
+}
 
 // The keys to look for.
 type Watchlist { name_words: Set<Text> = Set(), initials: Set<Text> = Set() }
 
 fn Watchlist.new(round: Bundle) -> Watchlist {
+  claim every key: Text {
+    if is_name_key(round.people, key) { result.name_words.has(key) }
+  }
+
   var watchlist = Watchlist {}
   for person in round.people {
     if person.role != :reviewer { continue }
@@ -22,6 +46,8 @@ fn Watchlist.new(round: Bundle) -> Watchlist {
 }
 
 fn name_words(name: Str) -> List<Text> {
+  claim every key: Text { result.has(key) == has_name_word(name, key) }
+
   words.split(name).filter(word => names.is_name_word(word)).map(word => word.key)
 }
 
@@ -49,6 +75,12 @@ data Suspect { start: Size, key: Text, spelling: Text }
 
 // Returns the suspects in what's left of the text after these cuts, in order.
 fn Watchlist.find(self, text: Str, made: [Cut]) -> List<Suspect> {
+  claim every word in words.split(text) {
+    if @name_words.has(word.key) and view.is_left(text, made, word.span) {
+      any suspect in result { suspect.key == word.key and suspect.start == word.span.start }
+    }
+  }
+
   all_words = words.split(text)
   is_hidden = view.hidden_bytes(text, made)
   in_address = names.flag_addresses(text, all_words)
@@ -121,34 +153,118 @@ fn Row.text(self) -> Text {
 // The rows by their words' keys, in the order of their first places.
 type Rows = Map<Text, Row>
 
-fn add_place(edit rows: Rows, suspect: Suspect, line: Int) {
-  edit row = rows.get_or_insert(suspect.key, Row { spelling: suspect.spelling })
-  if row.lines.last() != line { row.lines.push(line) }
+spec fn gives_line(rows: Rows, key: Str, line: Int) -> Bool {
+  rows.get(key) is some(row) and row.lines.has(line)
+}
+
+// Each word that this reader gets, and that needs a row, has one with its line.
+spec fn lists_words(rows: Rows, round: Bundle, reader: Audience, made: Cuts) -> Bool {
+  lists_title(rows, round, made.title) and every at, entry in round.entries {
+    if reader.may_read(entry.audience) {
+      at < made.entries.size and lists_body(rows, round, entry.body, made.entries[at])
+    }
+  }
+}
+
+spec fn lists_title(rows: Rows, round: Bundle, made: [Cut]) -> Bool {
+  if round.title is some(title) {
+    every word in words.split(title.value) {
+      if needs_row(round, title.value, made, word) { gives_line(rows, word.key, title.line) }
+    }
+  }
+}
+
+spec fn lists_body(rows: Rows, round: Bundle, body: Body, made: [Cut]) -> Bool {
+  every word in words.split(body.text) {
+    if needs_row(round, body.text, made, word) {
+      gives_line(rows, word.key, body.line_at(word.span.start))
+    }
+  }
+}
+
+// Adds the suspects of one text, each of which is on the line at the same position.
+fn add_places(edit rows: Rows, found: [Suspect], lines: [Int]) {
+  require lines.size == found.size
+  claim every at, suspect in found { gives_line(rows, suspect.key, lines[at]) }
+  claim every key: Text {
+    every line: Int {
+      if gives_line(old rows, key, line) { gives_line(rows, key, line) }
+    }
+  }
+
+  for at, suspect in found {
+    edit row = rows.get_or_insert(suspect.key, Row { spelling: suspect.spelling })
+    if row.lines.last() != lines[at] { row.lines.push(lines[at]) }
+  }
 }
 
 // The reviewers get all the text that the authors do, so theirs is all there is to search.
 fn find_rows(round: Bundle, all_cuts: Cuts) -> Rows {
+  claim lists_words(result, round, :reviewers, all_cuts.for_reader(:reviewers))
+
   made = all_cuts.for_reader(:reviewers)
   watchlist = Watchlist(round)
   var rows = Rows()
   if round.title is some(title) {
-    for suspect in watchlist.find(title.value, made.title) {
-      add_place(edit rows, suspect, title.line)
-    }
+    found = watchlist.find(title.value, made.title)
+    add_places(edit rows, found, List.filled(found.size, title.line))
   }
 
   for at, entry in round.entries {
-    if entry.audience == :editors { continue }
-    for suspect in watchlist.find(entry.body.text, made.entries[at]) {
-      add_place(edit rows, suspect, entry.body.line_at(suspect.start))
+    invariant lists_title(rows, round, made.title)
+    invariant every done, earlier in round.entries[..at] {
+      if earlier.audience != :editors {
+        done < made.entries.size and lists_body(rows, round, earlier.body, made.entries[done])
+      }
     }
+
+    if entry.audience == :editors { continue }
+    found = watchlist.find(entry.body.text, made.entries[at])
+    add_places(edit rows, found, found.map(suspect => entry.body.line_at(suspect.start)))
   }
 
   rows
 }
 
+// No name word reaches the reviewers or the authors, unless its row gives its line.
+pub proof fn name_words_are_listed(round: Bundle, all_cuts: Cuts, reader: Audience) {
+  require reader != :editors, all_cuts.entries.size == round.entries.size
+  claim if find_rows(round, all_cuts) returns rows and all_cuts.for_reader(reader) returns made {
+    lists_words(rows, round, reader, made)
+  }
+
+  if find_rows(round, all_cuts) returns rows
+      and all_cuts.for_reader(:reviewers) returns fewer
+      and all_cuts.for_reader(reader) returns made {
+    prove lists_words(rows, round, :reviewers, fewer)
+    prove lists_title(rows, round, made.title) by {
+      more_cuts_leave_less(round.title_text(), all_cuts.title, reader)
+    }
+
+    prove every at, entry in round.entries {
+      if reader.may_read(entry.audience) { lists_body(rows, round, entry.body, made.entries[at]) }
+    } by {
+      prove lists_body(rows, round, entry.body, fewer.entries[at])
+      more_cuts_leave_less(entry.body.text, all_cuts.entries[at], reader)
+    }
+  }
+}
+
+proof fn more_cuts_leave_less(text: [u8], found: [Cut], reader: Audience) {
+  require reader != :editors
+  claim every span: Span {
+    if view.is_left(text, cuts.kept_from(found, reader), span) {
+      view.is_left(text, cuts.kept_from(found, :reviewers), span)
+    }
+  }
+
+  prove every cut in cuts.kept_from(found, :reviewers) { cuts.kept_from(found, reader).has(cut) }
+}
+
 // Returns the list after a blank line, or nothing if it has no rows.
 pub fn render(round: Bundle, all_cuts: Cuts) -> Text {
+  claim every _, row in find_rows(round, all_cuts) { result.contains(row.text()) }
+
   rows = find_rows(round, all_cuts)
   if rows.is_empty() { return "" }
   var text = "\nNot withheld, but may name a reviewer:\n"

@@ -41,6 +41,11 @@ pub spec fn cut_bytes(size: Int, cuts: [Cut]) -> [Bool] {
   range_list(0, size).map(at => cuts.any(cut => cut.span.start <= at < cut.span.end))
 }
 
+// Some byte of this span of the text is outside the cuts.
+pub spec fn is_left(text: [u8], cuts: [Cut], span: Span) -> Bool {
+  any at, is_cut in cut_bytes(text.size, cuts) { span.start <= at < span.end and not is_cut }
+}
+
 // `shown` is this span of the text, with a marker in place of what the cuts cover.
 pub spec fn shows_span(shown: [u8], text: [u8], span: Span, cuts: [Cut]) -> Bool {
   span.start <= span.end <= text.size
