@@ -262,3 +262,98 @@ test "an alias cuts a word that was listed" with scenarios {
 
     """)
 }
+
+test "an everyday word is put back, and is listed for the editors alone" with scenarios {
+  text = """
+    reviewer: Chris Ross
+    reviewer: Ke Li
+    everyday: cross
+    everyday: Like
+    review: r1
+    from: Ke Li
+    audience: authors
+    | The cross-validation looks like a
+    | cross-sectional design.
+    """
+  lists = """
+    Nothing is withheld from the reviewers.
+
+    Nothing is withheld from the authors.
+
+    Not withheld, but may name a reviewer:
+      lines 8, 9: "cross"
+      line 8: "like"
+
+    """
+  with_bundle(text, () => {
+    expect run_command("export in out")
+      == CommandResult { stdout: "Wrote editors.txt, reviewers.txt and authors.txt.\n\n{lists}" }
+
+    [some(editors), some(reviewers), some(authors)] =
+      saved_reports() else panic("a report is missing")
+    expect editors.ends_with(lists)
+    expect reviewers == authors.replace("Report for the authors", "Report for the reviewers")
+    expect authors == """
+      Report for the authors
+
+      Review #1 by Reviewer 2, for authors
+          The cross-validation looks like a
+          cross-sectional design.
+
+      """
+  })
+}
+
+test "an everyday word is still cut with a capital, in an address or in a whole name"
+    with scenarios {
+  text = """
+    everyday: cross
+    everyday: rice
+    reviewer: Chris Ross
+    reviewer: Tom Rice
+    review: r1
+    from: Tom Rice
+    audience: authors
+    | The rice plots are small.
+    | Ask Rice about them,
+    | or write to cross@uni.example
+    | or to tom rice today.
+    """
+  expect_check(text, """
+    No problems in 1 entry.
+
+    Withheld from the reviewers:
+      line 9: "Rice" in r1, which names a reviewer
+      line 10: "cross@uni.example" in r1, which names a reviewer
+      line 11: "tom rice" in r1, which names a reviewer
+
+    Withheld from the authors:
+      line 9: "Rice" in r1, which names a reviewer
+      line 10: "cross@uni.example" in r1, which names a reviewer
+      line 11: "tom rice" in r1, which names a reviewer
+
+    Not withheld, but may name a reviewer:
+      line 8: "rice"
+
+    """)
+}
+
+test "an everyday line with two words stops the export" with scenarios {
+  text = """
+    reviewer: Chris Ross
+    everyday: chris ross
+    review: r1
+    from: Chris Ross
+    audience: authors
+    | Fine.
+    """
+  with_bundle(text, () => {
+    expect run_command("export in out") == CommandResult {
+      exit_code: 1,
+      stderr: "line 2: \"everyday:\" needs exactly one word\n"
+        + "blindcheck: nothing is exported from a bundle with 1 problem\n",
+    }
+
+    expect saved_reports() == [none, none, none]
+  })
+}
