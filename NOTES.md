@@ -17,29 +17,29 @@
    sentence that a confidential note repeats. The alternative is to stop the export for these.
 5. **Do broken references and loops stop the export?** The spec only says so of a bad audience. Every
    problem stops it, since references decide what's confidential.
-7. **What about a name that's also an ordinary word?** There's no dictionary, only a short English list.
-   A name on it gets through in lower case, as in "thanks mark". Any other is cut wherever it appears:
-   "like" for Ke Li, "cross" for Chris Ross, or the Korean particle 이 for a reviewer called 이. The
-   editor is told, but can't release the word. The alternative is a line in the bundle that does.
 9. **Are six characters enough for a paste in a script without spaces?** They count as six words. In
    Thai that's often one real word, so far too much is withheld. The alternative is a length for each script.
 
 ## Rules that must always hold
 1. Nobody's report holds an entry that wasn't meant for them, even as a quote inside a quote.
 2. Confidential words that were pasted into a wider entry don't reach the wider audience.
-3. The authors never see a reviewer's name, in an attribution or anywhere else.
+3. The authors never see a reviewer's name, in an attribution or anywhere else. An everyday word in lower case doesn't count as one, but rule 7 covers it.
 4. If an entry's audience is missing or unknown, nothing is exported.
 5. The editor is told of everything that was withheld, and everything else reaches its audience.
 6. Every broken reference and reply loop is reported with its line.
-7. A word of a reviewer's name or alias never reaches the reviewers or the authors as a word of the title or of an entry's text, unless the editor's list gives its line.
+7. A word of a reviewer's name or alias, or an `everyday:` word, never reaches the reviewers or the authors as a word of the title or of an entry's text, unless the editor's list gives its line.
 8. Only the editors see that list.
+9. The list changes nothing in the reviewers' and the authors' reports. Only an `everyday:` line puts a word back.
 
 ## Other rules
 - A cut name becomes "[withheld]" and never a label, since "Reviewer 1 et al. (2019)" would unmask its writer.
 - A part of a name that's an everyday English word, such as "will" or "long", is only cut when it isn't in lower case, or is inside the whole name or an address.
+- An `everyday:` line with no word or several is a problem. Words are counted as in text, so "cross-validation" is two, and so are two Chinese characters. The word needn't occur.
+- An initial or a title beside an `everyday:` word doesn't make it a name of several words. So "A rice plot" and "dr rice" are left for Ann Rice, and listed.
+- An `everyday:` word that's cut with a paste is reported as part of the paste, and not as a name too.
 - A word is cut whole if a capital inside it sets off a name, as in "RuizEtAl" or "DrRuiz". So "LiCl" is cut if a reviewer is called Li.
 - So is a name with "dr", "prof" or "team" before it, or "lab", "labs", "group", "team" or "etal" after it, and two or three words of a name written as one. A name of four letters or more is also cut from a plural that has a capital, and, unless it's an everyday word, from a login such as "aruiz".
-- An address is a mail address, a handle, a site such as "ruizlab.org", a file's name or a path. Inside one, a name of under four letters only counts in those compounds, or with at most two more letters. In a script without spaces, only the stretch with the name is cut.
+- An address is a mail address, a handle, a site such as "ruizlab.org", a file's name or a path. Inside one, a name of under four letters only counts in those compounds, or with at most two more letters. In a script without spaces, only the stretch with the name is cut, but the whole run up to a space counts as the address for `everyday:` and for the list.
 - A Chinese, Japanese or Korean name that's listed in one piece is divided in the middle, with the smaller half as the family name. List it with a space where that's wrong.
 - The editors' and authors' names aren't cut from text, unless a reviewer shares them.
 - A run of digits is a word of its own, and so is each character of Chinese, Japanese, Korean, Thai, Lao, Khmer or Burmese.

@@ -35,6 +35,7 @@ pub data Entry {
 pub type Bundle {
   pub readonly title: Field?,
   pub readonly people: List<Person>,
+  pub readonly everyday: Set<Text>,  // the keys of the words that the editor calls ordinary
   pub readonly entries: List<Entry>,
 }
 
@@ -103,7 +104,7 @@ pub fn resolve(draft: Draft) -> Bundle {
     fail Refused { problems: resolver.problems.sorted_by(problem => problem.line) }
   }
 
-  Bundle { title: draft.title, people: draft.people, entries }
+  Bundle { title: draft.title, people: draft.people, everyday: draft.everyday, entries }
 }
 
 // Carries on after a problem, so that one run reports them all.

@@ -15,12 +15,18 @@ pub data Cut { span: Span, reason: Reason }
 pub data Cuts { title: List<Cut>, entries: List<List<Cut>> }
 
 // Wherever the text names a reviewer, each word of the name is inside a cut.
-pub spec fn has_name_cuts(cuts: [Cut], people: [Person], text: Str, text_words: [Word]) -> Bool {
+pub spec fn has_name_cuts(
+  cuts: [Cut],
+  people: [Person],
+  everyday: Set<Text>,
+  text: Str,
+  text_words: [Word],
+) -> Bool {
   opaque
 
   every start in 0..text_words.size {
     every end in start + 1..=text_words.size {
-      if names.names_reviewer(people, text, text_words[start..end]) {
+      if names.must_hide(people, everyday, text, text_words, start, end) {
         every at in start..end {
           any cut in cuts { cut.reason == :name and cut.span.covers(text_words[at].span) }
         }
@@ -62,11 +68,18 @@ pub fn Cuts.new(round: Bundle) -> Cuts {
   claim has_name_cuts(
     result.title,
     round.people,
+    round.everyday,
     round.title_text(),
     words.split(round.title_text()),
   )
   claim every at, entry in round.entries {
-    has_name_cuts(result.entries[at], round.people, entry.body.text, words.split(entry.body.text))
+    has_name_cuts(
+      result.entries[at],
+      round.people,
+      round.everyday,
+      entry.body.text,
+      words.split(entry.body.text),
+    )
   }
 
   claim every splitting: Splitting {
@@ -85,7 +98,7 @@ pub fn Cuts.new(round: Bundle) -> Cuts {
     }
   }
 
-  reviewers = Names(round.people)
+  reviewers = Names(round.people, round.everyday)
   apart = paste_cuts(round, :apart)
   mended = paste_cuts(round, :mended)
   var entries = List<List<Cut>>()
@@ -95,10 +108,17 @@ pub fn Cuts.new(round: Bundle) -> Cuts {
       cuts_as_much(entries[done], apart[done]) and cuts_as_much(entries[done], mended[done])
     }
 
+    invariant every done in 0..at {
+      text = round.entries[done].body.text
+      has_name_cuts(entries[done], round.people, round.everyday, text, words.split(text))
+    }
+
     pasted = without_repeats(apart[at] + mended[at])
     text_words = words.split(entry.body.text)
     named = name_cuts(reviewers, entry.body.text, text_words)
-    proof more_cuts_keep_names(pasted, named, round.people, entry.body.text, text_words)
+    proof more_cuts_keep_names(
+      pasted, named, round.people, round.everyday, entry.body.text, text_words,
+    )
     entries.push(pasted + named)
   }
 
@@ -157,7 +177,7 @@ fn without_repeats(cuts: [Cut]) -> List<Cut> {
 
 fn name_cuts(reviewers: Names, text: Str, text_words: [Word]) -> List<Cut> {
   proved require words.are_in_order(text_words)
-  claim has_name_cuts(result, reviewers.people, text, text_words)
+  claim has_name_cuts(result, reviewers.people, reviewers.everyday, text, text_words)
 
   reviewers.find(text, text_words).map(span => Cut { span, reason: :name })
 }
@@ -166,11 +186,12 @@ proof fn more_cuts_keep_names(
   more: [Cut],
   cuts: [Cut],
   people: [Person],
+  everyday: Set<Text>,
   text: Str,
   text_words: [Word],
 ) {
-  require has_name_cuts(cuts, people, text, text_words)
-  claim has_name_cuts(more + cuts, people, text, text_words)
+  require has_name_cuts(cuts, people, everyday, text, text_words)
+  claim has_name_cuts(more + cuts, people, everyday, text, text_words)
 }
 
 // Names are kept from all but the editors, and a paste from those who may not read its original.

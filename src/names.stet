@@ -40,6 +40,7 @@ type Spellings {
 
 pub type Names {
   pub readonly people: ProofOnly<List<Person>>,
+  pub readonly everyday: Set<Text>,  // the bundle's own everyday words
   known: Spellings,
   sorted: List<Text>,  // the wholes and the parts, for finding those that begin a certain way
 }
@@ -67,7 +68,7 @@ pub spec fn spells(text: [u8], run: [Word], listed: [Word]) -> Bool {
 }
 
 // These words of the text are a reviewer's name, a word or a longer part of it, or an alias.
-pub spec fn names_reviewer(people: [Person], text: [u8], run: [Word]) -> Bool {
+spec fn names_reviewer(people: [Person], text: [u8], run: [Word]) -> Bool {
   any person in people {
     name = words.split(person.name)
     person.role == :reviewer
@@ -78,6 +79,29 @@ pub spec fn names_reviewer(people: [Person], text: [u8], run: [Word]) -> Bool {
         })
         or any alias in person.aliases { spells(text, run, words.split(alias)) })
   }
+}
+
+// The bundle gives this word as an everyday one, and here it has no capital and isn't in an
+// address.
+spec fn is_released(everyday: Set<Text>, text: Str, all_words: [Word], at: Size) -> Bool {
+  at < all_words.size
+    and everyday.has(all_words[at].key)
+    and has_no_capital(text, all_words[at])
+    and flag_addresses(text, all_words).get(at) == false
+}
+
+// Words `start..end` of the text name a reviewer, and aren't just one word that's released.
+pub spec fn must_hide(
+  people: [Person],
+  everyday: Set<Text>,
+  text: Str,
+  all_words: [Word],
+  start: Size,
+  end: Size,
+) -> Bool {
+  start < end <= all_words.size
+    and names_reviewer(people, text, all_words[start..end])
+    and (end > start + 1 or not is_released(everyday, text, all_words, start))
 }
 
 // The word isn't a title, an initial or a single character of a script without spaces.
@@ -91,8 +115,8 @@ pub fn is_name_word(word: Word) -> Bool {
   not is_title(word) and not word.is_unspaced() and word.key.char_count() > 1
 }
 
-pub fn Names.new(people: [Person]) -> Names {
-  claim result.people == people
+pub fn Names.new(people: [Person], everyday: Set<Text>) -> Names {
+  claim result.people == people and identical(result.everyday, everyday)
 
   var known = Spellings {}
   for at, person in people {
@@ -103,6 +127,7 @@ pub fn Names.new(people: [Person]) -> Names {
 
   Names {
     people: proof_only(people),
+    everyday,
     known,
     sorted: known.whole.union(known.parts).keys().sorted(),
   }
@@ -226,7 +251,7 @@ pub fn Names.find(self, text: Str, all_words: [Word]) -> List<Span> {
   proved require words.are_in_order(all_words)
   claim every start in 0..all_words.size {
     every end in start + 1..=all_words.size {
-      if names_reviewer(@people, text, all_words[start..end]) {
+      if must_hide(@people, @everyday, text, all_words, start, end) {
         every at in start..end {
           any span in result { span.covers(all_words[at].span) }
         }
@@ -242,11 +267,28 @@ pub fn Names.find(self, text: Str, all_words: [Word]) -> List<Span> {
     }
   }
 
-  var is_name = @mark_spellings(text, all_words)
-  @mark_run_together(text, all_words, edit is_name)
+  released = @flag_released(text, all_words)
+  var is_name = @mark_spellings(text, all_words, released)
+  @mark_run_together(text, all_words, released, edit is_name)
   @mark_addresses(text, all_words, edit is_name)
   @mark_initials(text, all_words, edit is_name)
   join_marked(all_words, is_name)
+}
+
+// Returns a flag for each word, which is set if the editor has said that it's no name by itself.
+fn Names.flag_released(self, text: Str, all_words: [Word]) -> List<Bool> {
+  claim result.size == all_words.size
+  claim every at, flag in result { flag == is_released(@everyday, text, all_words, at) }
+
+  if @everyday.is_empty() { return List.filled(all_words.size, false) }
+  in_address = flag_addresses(text, all_words)
+  List.filled_by(all_words.size, at => {
+    @everyday.has(all_words[at].key) and has_no_capital(text, all_words[at]) and not in_address[at]
+  })
+}
+
+fn has_no_capital(text: Str, word: Word) -> Bool {
+  not word.typed(text).chars.any(c => words.is_capital(c))
 }
 
 fn join_marked(all_words: [Word], is_name: [Bool]) -> List<Span> {
@@ -277,12 +319,14 @@ fn join_marked(all_words: [Word], is_name: [Bool]) -> List<Span> {
 }
 
 // Returns a flag for each word, which is set if it's in a run that spells a name.
-fn Names.mark_spellings(self, text: Str, all_words: [Word]) -> List<Bool> {
-  claim @known.is_marked(text, all_words, result, all_words.size)
+fn Names.mark_spellings(self, text: Str, all_words: [Word], released: [Bool]) -> List<Bool> {
+  proved require released.size == all_words.size
+  claim @known.is_marked(text, all_words, released, result, all_words.size)
 
   var is_name = List.filled(all_words.size, false)
   for start in 0..all_words.size {
     size = @name_size(text, all_words[start..])
+    if size == 1 and released[start] { continue }
     for at in start..start + size { is_name[at] = true }
   }
 
@@ -341,10 +385,17 @@ fn is_everyday(text: Str, run: [Word]) -> Bool {
 
 // Marks a word that's a usual compound of a name, or in which a capital sets one off, as in a
 // citation's key or a file's name.
-fn Names.mark_run_together(self, text: Str, all_words: [Word], edit is_name: [Bool]) {
+fn Names.mark_run_together(
+  self,
+  text: Str,
+  all_words: [Word],
+  released: [Bool],
+  edit is_name: [Bool],
+) {
   claim keeps_marks(is_name, old is_name)
 
   for at, word in all_words {
+    if released[at] { continue }
     if @is_compound(word.key) or @is_plural(text, word) { is_name[at] = true }
     pieces = words.split_at_capitals(text, word.span)
     for start in 0..pieces.size {
@@ -405,6 +456,8 @@ fn find_addresses(text: Str, all_words: [Word]) -> List<(Size, Size)> {
 
 // Returns a flag for each word, which is set if it's in an address.
 pub fn flag_addresses(text: Str, all_words: [Word]) -> List<Bool> {
+  claim result.size == all_words.size
+
   var in_address = List.filled(all_words.size, false)
   for (start, end) in find_addresses(text, all_words) {
     for at in start..end { in_address[at] = true }

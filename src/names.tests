@@ -1,9 +1,10 @@
 // Returns `text` with a _ for each name that's found.
-fn hidden(name: Str, text: Str, aliases: List<Text> = []) -> Text {
-  names = Names([
+fn hidden(name: Str, text: Str, aliases: List<Text> = [], everyday: List<Text> = []) -> Text {
+  people: List<Person> = [
     Person { line: 1, role: :editor, name: "Edith Moreau" },
     Person { line: 2, role: :reviewer, name, aliases },
-  ])
+  ]
+  names = Names(people, Set.of(everyday.map(word => words.key(word))))
   var shown = "", end = 0
   for span in names.find(text, words.split(text)) {
     shown.add("{text[end..span.start]}_")
@@ -261,4 +262,19 @@ test "no name is spelled out by the commonest short words, alone or in pairs" {
       if name.size > 1 { expect hidden("{name} Ruiz", name) == "_" }
     }
   }
+}
+
+test "an everyday word is still cut from a name or an alias of several words" {
+  text = "rice, tom or the rice lab or long rice or ri-ce, but tom's rice"
+  expect hidden("Tom Long Rice", text, ["Rice Lab"], everyday: ["rice", "tom"])
+    == "_ or the _ or _ or _, but tom's rice"
+}
+
+test "an initial beside an everyday word only goes if the word does" {
+  expect hidden("Ann Rice", "A rice plot by A Rice", everyday: ["rice"]) == "A rice plot by _"
+}
+
+test "an everyday word in another script" {
+  expect hidden("이 민수", "국민이 말한 이민수", everyday: ["이"]) == "국민이 말한 _"
+  expect hidden("Džep Ek", "džep or ǅep", everyday: ["džep"]) == "džep or _"
 }

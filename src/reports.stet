@@ -41,10 +41,11 @@ pub fn Reports.new(round: Bundle) -> Reports {
       + suspects.render(round, Cuts(round))
 
   all_cuts = Cuts(round)
+  listed = suspects.render(round, all_cuts)
   editors = prepare(round, :editors, all_cuts)
   reviewers = prepare(round, :reviewers, all_cuts)
   authors = prepare(round, :authors, all_cuts)
-  lists = "{reviewers.notices}\n{authors.notices}" + suspects.render(round, all_cuts)
+  lists = "{reviewers.notices}\n{authors.notices}" + listed
   Reports {
     editors: "{editors.report}\n{lists}",
     reviewers: reviewers.report,
@@ -102,8 +103,9 @@ pub proof fn pastes_are_hidden(
 spec fn hides_names(round: Bundle, text: Str, text_words: [Word], made: [Cut]) -> Bool {
   every start in 0..text_words.size {
     every end in start + 1..=text_words.size {
-      run = text_words[start..end]
-      if names.names_reviewer(round.people, text, run) { are_hidden(text, run, made) }
+      if names.must_hide(round.people, round.everyday, text, text_words, start, end) {
+        are_hidden(text, text_words[start..end], made)
+      }
     }
   }
 }
@@ -145,7 +147,8 @@ proof fn name_cuts_hide_names(
   text_words: [Word],
   found: [Cut],
 ) {
-  require reader != :editors, cuts.has_name_cuts(found, round.people, text, text_words)
+  require reader != :editors,
+    cuts.has_name_cuts(found, round.people, round.everyday, text, text_words)
   claim hides_names(round, text, text_words, cuts.kept_from(found, reader))
 
   prove every cut in found {

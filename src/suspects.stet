@@ -23,18 +23,21 @@ spec fn has_name_word(name: Str, key: Str) -> Bool {
 
 // The word mustn't pass in silence, and these cuts leave some of it.
 spec fn needs_row(round: Bundle, text: Str, made: [Cut], word: Word) -> Bool {
-  is_name_key(round.people, word.key) and view.is_left(text, made, word.span)
+  (is_name_key(round.people, word.key) or round.everyday.has(word.key))
+    and view.is_left(text, made, word.span)
 }
 
 // The keys to look for.
-type Watchlist { name_words: Set<Text> = Set(), initials: Set<Text> = Set() }
+type Watchlist { name_words: Set<Text> = Set(), everyday: Set<Text>, initials: Set<Text> = Set() }
 
 fn Watchlist.new(round: Bundle) -> Watchlist {
   claim every key: Text {
     if is_name_key(round.people, key) { result.name_words.has(key) }
   }
 
-  var watchlist = Watchlist {}
+  claim identical(result.everyday, round.everyday)
+
+  var watchlist = Watchlist { everyday: round.everyday }
   for person in round.people {
     if person.role != :reviewer { continue }
     watchlist.name_words.extend(name_words(person.name))
@@ -76,7 +79,8 @@ data Suspect { start: Size, key: Text, spelling: Text }
 // Returns the suspects in what's left of the text after these cuts, in order.
 fn Watchlist.find(self, text: Str, made: [Cut]) -> List<Suspect> {
   claim every word in words.split(text) {
-    if @name_words.has(word.key) and view.is_left(text, made, word.span) {
+    if (@name_words.has(word.key) or @everyday.has(word.key))
+        and view.is_left(text, made, word.span) {
       any suspect in result { suspect.key == word.key and suspect.start == word.span.start }
     }
   }
@@ -101,6 +105,7 @@ fn Watchlist.find(self, text: Str, made: [Cut]) -> List<Suspect> {
 
 fn Watchlist.is_suspect(self, key: Str, typed: Str, is_in_address: Bool) -> Bool {
   @name_words.has(key)
+    or @everyday.has(key)
     or ((is_in_address or begins_with_capital(typed))
       and @name_words.any(name => key.starts_with(name)))
     or (is_in_capitals(typed) and @initials.has(key))
@@ -226,7 +231,8 @@ fn find_rows(round: Bundle, all_cuts: Cuts) -> Rows {
   rows
 }
 
-// No name word reaches the reviewers or the authors, unless its row gives its line.
+// No name word or everyday word reaches the reviewers or the authors, unless its row gives its
+// line.
 pub proof fn name_words_are_listed(round: Bundle, all_cuts: Cuts, reader: Audience) {
   require reader != :editors, all_cuts.entries.size == round.entries.size
   claim if find_rows(round, all_cuts) returns rows and all_cuts.for_reader(reader) returns made {

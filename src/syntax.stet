@@ -4,6 +4,7 @@
 // join a confidential comment to the public one above it.
 import unicode
 import ./problem { Problem }
+import ./words
 
 pub type Role = editor | reviewer | author
 pub type Kind = review | comment | reply
@@ -27,6 +28,7 @@ pub data DraftEntry {
 pub data Draft {
   title: Field? = none,
   people: List<Person> = [],
+  everyday: Set<Text> = Set(),  // the keys of the words that "everyday:" gives
   entries: List<DraftEntry> = [],
   problems: List<Problem> = [],
 }
@@ -97,6 +99,10 @@ fn Draft.add_field(edit self, key: Str, take field: Field) {
       @check_in_preamble(key)
       @add_alias(field.value)
     }
+    "everyday" => {
+      @check_in_preamble(key)
+      @add_everyday(field.value)
+    }
     "from" => set_once(edit @open_header(key).from, key, field)
     "audience" => set_once(edit @open_header(key).audience, key, field)
     "answers" => set_once(edit @open_header(key).answers, key, field)
@@ -117,6 +123,11 @@ fn Draft.add_alias(edit self, alias: Str) {
   }
 
   @people[@people.size - 1].aliases.push(alias)
+}
+
+fn Draft.add_everyday(edit self, value: Str) {
+  [word] = words.split(value) else fail Mistake { message: "\"everyday:\" needs exactly one word" }
+  @everyday.add(word.key)
 }
 
 // Returns the entry that's being read.

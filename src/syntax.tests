@@ -71,3 +71,16 @@ test "a line break that the parser wouldn't see is refused" {
   expect problems("title: Owls\u{2028}comment: c1") == ["1: the line has control character U+2028"]
   expect problems([u8('\n'), 0xff]) == ["2: the line isn't UTF-8"]
 }
+
+test "everyday words may come anywhere before the first entry" {
+  draft = parse("everyday: Crème\nreviewer: Tom Rice\neveryday: rice\nalias: Tommy\neveryday: RICE")
+  expect draft.everyday == Set.of(["creme", "rice"]) and draft.problems.is_empty()
+  expect draft.people[0].aliases == ["Tommy"]
+  expect problems("review: r1\neveryday: rice")
+    == ["2: \"everyday:\" has to come before the first entry"]
+}
+
+test "an everyday line gives exactly one word" {
+  value = each("", "...", "tom rice", "cross, like", "cross-validation")
+  expect problems("everyday: {value}") == ["1: \"everyday:\" needs exactly one word"]
+}

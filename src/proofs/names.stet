@@ -34,17 +34,18 @@ spec fn Spellings.has_run(self, text: [u8], run: [Word]) -> Bool {
     or ((any part in @parts { part.bytes == spelled(run) }) and not is_plain(text, run))
 }
 
-// Every name that starts before `limit` has all its words flagged.
+// Every name that starts before `limit` has all its words flagged, unless it's one released word.
 spec fn Spellings.is_marked(
   self,
   text: [u8],
   all_words: [Word],
+  released: [Bool],
   is_name: [Bool],
   limit: Int,
 ) -> Bool {
-  is_name.size == all_words.size and every start in 0..limit {
+  is_name.size == all_words.size and released.size == all_words.size and every start in 0..limit {
     every end in start + 1..=all_words.size {
-      if @has_run(text, all_words[start..end]) {
+      if @has_run(text, all_words[start..end]) and (end > start + 1 or not released[start]) {
         every at in start..end { is_name[at] }
       }
     }
