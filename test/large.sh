@@ -12,7 +12,7 @@ function sentence(n,  text, i) {
   return text
 }
 BEGIN {
-  print "reviewer: Ana Ruiz"
+  print "reviewer: Ana Ruiz\neveryday: says"
   for (n = 0; n <= 5000; n++) {
     print "comment: c" n "\nfrom: Ana Ruiz\naudience: " (n % 2 ? "authors" : "editors")
     if (n > 0) print "answers: c" (n - 1) "\nquote: c" (n - 1) "\n|" sentence(n - 1)
@@ -31,3 +31,6 @@ fi
 # Each open sentence is there once in the thread, and 20 times in the long entry.
 [ "$(grep -c open out/authors.txt)" = 52500 ]
 [ "$(grep -c 'pasted from' notices)" = 105000 ]
+
+# The everyday word has one row, with every line of the long entry.
+[ "$(grep ': "says"$' notices | tr ',' '\n' | wc -l)" -eq 100000 ]
