@@ -1,24 +1,9 @@
 # Notes
 
 ## Open questions
-1. **Are the audiences nested?** The spec speaks of a "wider" audience, so they are: editors read
-   everything, reviewers read what's for reviewers or authors, and authors read what's for authors.
-   Nothing can be addressed to the authors and kept from the reviewers.
-2. **Which of two matching passages is the original?** A bundle's order proves nothing, so only
-   references count: an entry came after whatever it answers or quotes. Where that doesn't settle
-   it, the narrower audience wins, and the editor is told. So a sentence that a reviewer put in both
-   a review and an unrelated note to the editors is withheld from the review.
-3. **May reviewers know each other's names?** The spec doesn't say, so their report is as blind as
-   the authors'.
-4. **Should words be cut that the reader can work out,** such as a citation that the authors wrote? They
-   are, as the spec says "never", but the gap then shows what was cut. The editor is warned to reword
-   a name in the authors' own entries or the title. There's only the usual notice for a name that an
-   author shares ("Dear [withheld] Park"), a name in a reviewer's own entry, or the authors' own
-   sentence that a confidential note repeats. The alternative is to stop the export for these.
-5. **Do broken references and loops stop the export?** The spec only says so of a bad audience. Every
-   problem stops it, since references decide what's confidential.
-9. **Are six characters enough for a paste in a script without spaces?** They count as six words. In
-   Thai that's often one real word, so far too much is withheld. The alternative is a length for each script.
+1. **Should initials be listed from inside a longer run?** "J. A. R." is read as one word, so it isn't
+   listed for Ana Ruiz, and nor is a signature in "take vitamin D. A. R.". The alternative is to list
+   both, and "U.A.R." with them.
 
 ## Rules that must always hold
 1. Nobody's report holds an entry that wasn't meant for them, even as a quote inside a quote.
@@ -32,6 +17,11 @@
 9. The list changes nothing in the reviewers' and the authors' reports. Only an `everyday:` line puts a word back.
 
 ## Other rules
+- The audiences are nested, so nothing can be addressed to the authors and kept from the reviewers.
+- The bundle's order doesn't decide which of two matching passages is the original. So a sentence that a reviewer put in both a review and an unrelated note to the editors is withheld from the review, and the editor is told.
+- The reviewers' report is as blind as the authors'.
+- Words that the reader can work out are cut too, and don't stop the export. The editor is warned to reword a name in the authors' own entries or the title. There's only the usual notice for a name that an author shares ("Dear [withheld] Park"), a name in a reviewer's own entry, or the authors' own sentence that a confidential note repeats.
+- Every problem stops the export, including a broken reference or a loop.
 - A cut name becomes "[withheld]" and never a label, since "Reviewer 1 et al. (2019)" would unmask its writer.
 - A part of a name that's an everyday English word, such as "will" or "long", is only cut when it isn't in lower case, or is inside the whole name or an address.
 - An `everyday:` line with no word or several is a problem. Words are counted as in text, so "cross-validation" is two, and so are two Chinese characters. The word needn't occur.
