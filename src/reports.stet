@@ -129,6 +129,7 @@ pub proof fn names_are_hidden(round: Bundle, reader: Audience) {
       text = entry.body.text
       hides_names(round, text, words.split(text), cuts.kept_from(all_cuts.entries[at], reader))
     } by {
+      // A cut that's made for a name is kept from every such reader.
       name_cuts_hide_names(
         round,
         reader,

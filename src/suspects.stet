@@ -250,7 +250,6 @@ pub proof fn name_words_are_listed(round: Bundle, all_cuts: Cuts, reader: Audien
     prove every at, entry in round.entries {
       if reader.may_read(entry.audience) { lists_body(rows, round, entry.body, made.entries[at]) }
     } by {
-      prove lists_body(rows, round, entry.body, fewer.entries[at])
       more_cuts_leave_less(entry.body.text, all_cuts.entries[at], reader)
     }
   }
@@ -263,8 +262,6 @@ proof fn more_cuts_leave_less(text: [u8], found: [Cut], reader: Audience) {
       view.is_left(text, cuts.kept_from(found, :reviewers), span)
     }
   }
-
-  prove every cut in cuts.kept_from(found, :reviewers) { cuts.kept_from(found, reader).has(cut) }
 }
 
 // Returns the list after a blank line, or nothing if it has no rows.

@@ -56,6 +56,7 @@ proof fn numbers_match_keys(
   prove every place, text in entry_words {
     holds(keys(text), keys(run)) == holds(texts[place], numbers)
   } by {
+    // That's so for one text at a time.
     same_holding(vocabulary, text, texts[place], run, numbers)
   }
 
