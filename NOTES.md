@@ -1,20 +1,27 @@
 # Notes
 
 ## Open questions
-1. **Should initials be listed from inside a longer run?** "J. A. R." is read as one word, so it isn't
-   listed for Ana Ruiz, and nor is a signature in "take vitamin D. A. R.". The alternative is to list
-   both, and "U.A.R." with them.
+1. **What if `public:` frees a passage that has a few withheld words in it?** A ruling of one or two
+   words "cuts only its places", but withheld words must never be pasted through, "whatever other
+   rulings say". The second wins. If a confidential entry withholds some words of a passage that's
+   `public:`, those words are cut from each copy of the passage, however few they are. The alternative
+   is to let them through, as they would be from an entry for the authors.
+2. **Should `keep: AnaRuiz` be a problem?** It doesn't have the name's first and last words, so it's
+   accepted. But it would free a whole name, so it lifts nothing, and the cut stays in the editor's lists.
 
 ## Rules that must always hold
 1. Nobody's report holds an entry that wasn't meant for them, even as a quote inside a quote.
-2. Confidential words that were pasted into a wider entry don't reach the wider audience.
-3. The authors never see a reviewer's name, in an attribution or anywhere else. An everyday word in lower case doesn't count as one, but rule 7 covers it.
+2. Confidential words that were pasted into a wider entry don't reach the wider audience, unless the editor rules that they're public.
+3. The authors never see a reviewer's name, in an attribution or anywhere else. An everyday word in lower case doesn't count as one, and nor does a part of a name that the editor keeps, but rule 7 covers them.
 4. If an entry's audience is missing or unknown, nothing is exported.
 5. The editor is told of everything that was withheld, and everything else reaches its audience.
 6. Every broken reference and reply loop is reported with its line.
 7. A word of a reviewer's name or alias, or an `everyday:` word, never reaches the reviewers or the authors as a word of the title or of an entry's text, unless the editor's list gives its line.
 8. Only the editors see that list.
-9. The list changes nothing in the reviewers' and the authors' reports. Only an `everyday:` line puts a word back.
+9. The list changes nothing in the reviewers' and the authors' reports. Only an `everyday:`, `keep:` or `public:` line puts a word back.
+10. Words that the editor withholds never reach the reviewers or the authors, in place, quoted or pasted, whatever other rulings say.
+11. A ruling frees nothing but its own words, and never a reviewer's whole name or a withheld entry.
+12. Only the editors see the rulings, and a bundle without any is treated as if rulings didn't exist.
 
 ## Other rules
 - The audiences are nested, so nothing can be addressed to the authors and kept from the reviewers.
@@ -42,7 +49,16 @@
 - A loop may be made of answers, quotes or both, and each of its links is reported.
 - A bundle is UTF-8, with LF or CR LF. Any other control character but a tab is a problem.
 - Names in `from:` ignore case. Ids, keys and audiences don't.
-- The editors' report ends with the lists of what was withheld, and then of the words that may name a reviewer.
+- The editors' report ends with the lists of what was withheld, then the words that may name a reviewer, and then the rulings.
 - A listed word has one row, spelled as at its first listed place, with each line where it qualifies. A quote adds no line. Rows go in the order of their first places, and with no rows there's no heading.
+- Initials aren't listed from inside a longer run. "J. A. R." is one word, so it isn't listed for Ana Ruiz, and nor is a signature in "take vitamin D. A. R.".
 - Initials that wrap are listed at their first line. A dot may also end a sentence, so "Table B. A.R." has the initials AR, and so does "A. R." after a line that ends with "B.".
 - An export removes the folder's three old reports before it saves the new ones, which only their owner can read. A bundle with problems leaves the old ones as they were.
+- A ruling's places may overlap, or run across a `quote:` line. A ruling can't follow a `quote:`, just as `from:` can't.
+- A place is only found with punctuation ending a word. But withheld words are looked for in other text both ways, as pastes are, and both as the ruling types them and as each place does.
+- A `withhold:` cuts its places even if the title has the same words. It never cuts the title.
+- Places that touch, as in "my lab, my lab", are one cut with one row. Words that are cut for several reasons, or by several rulings, have a row for each. Rulings whose cuts begin at the same word go in the bundle's order.
+- A `keep:` doesn't lift a cut that has a reviewer's whole name, however it's joined or broken: "AnaRuiz", "ruizana@uni.example", or "Xiao-Ming Wang" for Xiaoming Wang. A plain word of up to four letters that only spells the name backward, as "Like" does for Ke Li, can be kept. So can an alias.
+- A name of one word, apart from titles, is its own first and last word, so it can't be kept.
+- A `public:` passage has to be within one place of one ruling. Two rulings side by side don't add up.
+- When an entry of three to five words is all `public:`, a longer entry that has those words doesn't protect them, since they aren't a passage of it.
