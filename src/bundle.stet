@@ -3,7 +3,8 @@ import graph { Graph }
 import unicode
 import ./audience { Audience }
 import ./problem { Problem }
-import ./syntax { Draft, DraftEntry, Field, Kind, Person }
+import ./rulings { Ruling }
+import ./syntax { Draft, DraftEntry, DraftRuling, Field, Kind, Person }
 import ./words { Span }
 
 // `target` is a position in the bundle's entries.
@@ -29,11 +30,13 @@ pub data Entry {
   audience: Audience,
   answers: Reference?,
   body: Body,
+  rulings: List<Ruling> = [],
 }
 
 // Only `resolve` makes a Bundle, so no report can come from a draft that has problems.
 pub type Bundle {
   pub readonly title: Field?,
+  pub readonly title_rulings: List<Ruling>,
   pub readonly people: List<Person>,
   pub readonly everyday: Set<Text>,  // the keys of the words that the editor calls ordinary
   pub readonly entries: List<Entry>,
@@ -77,6 +80,7 @@ pub fn resolve(draft: Draft) -> Bundle {
   resolver.index_people(draft.people)
   resolver.index_entries(draft.entries)
   resolver.report_loops(draft.entries)
+  title_rulings = resolver.resolve_rulings(draft.title_rulings, draft.title?.value else "", none)
 
   var entries = List<Entry>()
   for done, drafted in draft.entries {
@@ -104,7 +108,13 @@ pub fn resolve(draft: Draft) -> Bundle {
     fail Refused { problems: resolver.problems.sorted_by(problem => problem.line) }
   }
 
-  Bundle { title: draft.title, people: draft.people, everyday: draft.everyday, entries }
+  Bundle {
+    title: draft.title,
+    title_rulings,
+    people: draft.people,
+    everyday: draft.everyday,
+    entries,
+  }
 }
 
 // Carries on after a problem, so that one run reports them all.
@@ -195,6 +205,7 @@ fn Resolver.resolve_entry(edit self, entry: DraftEntry) -> Entry? {
   audience = @resolve_audience(entry)
   answers = @resolve_answers(entry)
   body = @resolve_body(entry)
+  placed = @resolve_rulings(entry.rulings, body.text, audience)
   Entry {
     line: entry.line,
     kind: entry.kind,
@@ -203,6 +214,7 @@ fn Resolver.resolve_entry(edit self, entry: DraftEntry) -> Entry? {
     audience: try audience,
     answers,
     body,
+    rulings: placed,
   }
 }
 
@@ -255,6 +267,29 @@ fn Resolver.resolve_body(edit self, entry: DraftEntry) -> Body {
   }
 
   body
+}
+
+// `audience` is that of the entry whose text this is, if it has one.
+fn Resolver.resolve_rulings(
+  edit self,
+  drafted: [DraftRuling],
+  text: Str,
+  audience: Audience?,
+) -> List<Ruling> {
+  claim @problems.size >= old @problems.size and identical(@entries_by_id, old @entries_by_id)
+
+  placed = rulings.place(drafted, text)
+  for ruling in placed {
+    if ruling.places.is_empty() {
+      @report(ruling.line, "\"{ruling.typed}\" isn't in the text that this line rules on")
+    }
+
+    if ruling.verb == :public and audience == :authors {
+      @report(ruling.line, "\"public:\" belongs in the confidential entry, not in one for authors")
+    }
+  }
+
+  placed
 }
 
 fn Resolver.resolve_reference(edit self, field: Field) -> Reference? {

@@ -357,3 +357,31 @@ test "an everyday line with two words stops the export" with scenarios {
     expect saved_reports() == [none, none, none]
   })
 }
+
+fn expect_refused(text: Str, problem: Str) {
+  with_bundle(text, () => {
+    expect run_command("export in out") == CommandResult {
+      exit_code: 1,
+      stderr: "{problem}\nblindcheck: nothing is exported from a bundle with 1 problem\n",
+    }
+
+    expect saved_reports() == [none, none, none]
+  })
+}
+
+test "a ruling with no place stops the export" with scenarios {
+  text = """
+    reviewer: Ana Ruiz
+    review: r1
+    from: Ana Ruiz
+    audience: authors
+    | We saw this in my lab.
+    comment: c1
+    from: Ana Ruiz
+    audience: authors
+    withhold: my lab
+    quote: r1
+    | So did my laboratory.
+    """
+  expect_refused(text, "line 9: \"my lab\" isn't in the text that this line rules on")
+}

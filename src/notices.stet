@@ -1,6 +1,7 @@
-// Tells the editor what a View leaves out, by the bundle's lines.
+// Tells the editor what a View leaves out, and what the rulings are about, by the bundle's lines.
 import ./bundle { Bundle, Entry, Reference }
 import ./cuts { Cut, Cuts }
+import ./rulings { Ruling }
 import ./view { View }
 
 // Something that a view leaves out. `at` is the position of the entry that it's in.
@@ -159,4 +160,31 @@ fn describe_cut(round: Bundle, cut: Cut, text: Str, place: Str) -> Text {
 fn warning(cut: Cut, view: View, is_by_authors: Bool) -> Str {
   if cut.reason != :name or view.reader != :authors or not is_by_authors { return "" }
   ". WARNING: the authors wrote this and can tell what's missing, so reword it before sending"
+}
+
+pub fn describe_lines(lines: [Int]) -> Text {
+  "{if lines.size == 1 { "line" } else { "lines" }} {lines.map(line => "{line}").join(", ")}"
+}
+
+// Returns the record of the rulings after a blank line, or nothing if there are none.
+pub fn render_rulings(round: Bundle) -> Text {
+  var rows = ""
+  if round.title is some(title) {
+    for ruling in round.title_rulings { rows.add(ruling_row(ruling, "the title", [title.line])) }
+  }
+
+  for entry in round.entries {
+    for ruling in entry.rulings {
+      var lines = ruling.places.map(span => entry.body.line_at(span.start))
+      lines.dedup()
+      rows.add(ruling_row(ruling, entry.id, lines))
+    }
+  }
+
+  if rows.is_empty() { "" } else { "\nRulings:\n{rows}" }
+}
+
+fn ruling_row(ruling: Ruling, place: Str, lines: [Int]) -> Text {
+  message = "{ruling.verb.name} \"{ruling.typed}\" in {place}, at {describe_lines(lines)}"
+  Notice { line: ruling.line, message }.row()
 }

@@ -33,19 +33,20 @@ pub fn Reports.new(round: Bundle) -> Reports {
   claim result.authors == report.render(view_for(round, :authors))
   claim result.reviewers == report.render(view_for(round, :reviewers))
 
-  // The editors get both lists of what was withheld, and then the words that may name a reviewer.
-  // So does whoever runs the command.
+  // The editors get both lists of what was withheld, the words that may name a reviewer, and then
+  // the rulings. So does whoever runs the command.
   claim result.editors == "{report.render(view_for(round, :editors))}\n{result.notices}"
   claim result.notices
     == "{notices_for(round, :reviewers)}\n{notices_for(round, :authors)}"
       + suspects.render(round, Cuts(round))
+      + notices.render_rulings(round)
 
   all_cuts = Cuts(round)
   listed = suspects.render(round, all_cuts)
   editors = prepare(round, :editors, all_cuts)
   reviewers = prepare(round, :reviewers, all_cuts)
   authors = prepare(round, :authors, all_cuts)
-  lists = "{reviewers.notices}\n{authors.notices}" + listed
+  lists = "{reviewers.notices}\n{authors.notices}" + listed + notices.render_rulings(round)
   Reports {
     editors: "{editors.report}\n{lists}",
     reviewers: reviewers.report,

@@ -4,6 +4,7 @@ import ./audience { Audience }
 import ./bundle { Body, Bundle }
 import ./cuts { Cut, Cuts }
 import ./names
+import ./notices
 import ./syntax { Person }
 import ./view
 import ./words { Span, Word }
@@ -150,10 +151,7 @@ fn are_joined(text: Str, letter: Span, next: Span, spacing: Spacing) -> Bool {
 
 data Row { spelling: Text, lines: List<Int> = [] }
 
-fn Row.text(self) -> Text {
-  noun = if @lines.size == 1 { "line" } else { "lines" }
-  "  {noun} {@lines.map(line => "{line}").join(", ")}: \"{@spelling}\"\n"
-}
+fn Row.text(self) -> Text { "  {notices.describe_lines(@lines)}: \"{@spelling}\"\n" }
 
 // The rows by their words' keys, in the order of their first places.
 type Rows = Map<Text, Row>

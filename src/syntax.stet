@@ -8,12 +8,14 @@ import ./words
 
 pub type Role = editor | reviewer | author
 pub type Kind = review | comment | reply
+pub type Verb = withhold | keep | public
 
 // Some text from the bundle, and the number of its line.
 pub data Field { line: Int, value: Text }
 
 pub data Person { line: Int, role: Role, name: Text, aliases: List<Text> = [] }
 pub type BodyLine = text(Field) | quote(Field)
+pub data DraftRuling { line: Int, verb: Verb, typed: Text }
 
 pub data DraftEntry {
   line: Int,
@@ -22,11 +24,13 @@ pub data DraftEntry {
   from: Field? = none,
   audience: Field? = none,
   answers: Field? = none,
+  rulings: List<DraftRuling> = [],
   body: List<BodyLine> = [],
 }
 
 pub data Draft {
   title: Field? = none,
+  title_rulings: List<DraftRuling> = [],
   people: List<Person> = [],
   everyday: Set<Text> = Set(),  // the keys of the words that "everyday:" gives
   entries: List<DraftEntry> = [],
@@ -90,6 +94,11 @@ fn Draft.add_field(edit self, key: Str, take field: Field) {
     return
   }
 
+  if Verb.from_name(key) is some(verb) {
+    @add_ruling(DraftRuling { line: field.line, verb, typed: field.value })
+    return
+  }
+
   match key {
     "title" => {
       @check_in_preamble(key)
@@ -128,6 +137,18 @@ fn Draft.add_alias(edit self, alias: Str) {
 fn Draft.add_everyday(edit self, value: Str) {
   [word] = words.split(value) else fail Mistake { message: "\"everyday:\" needs exactly one word" }
   @everyday.add(word.key)
+}
+
+fn Draft.add_ruling(edit self, take ruling: DraftRuling) {
+  if words.split(ruling.typed).is_empty() {
+    fail Mistake { message: "\"{ruling.verb.name}:\" needs at least one word" }
+  }
+
+  if ruling.verb == :keep and @entries.is_empty() {
+    @title_rulings.push(ruling)
+  } else {
+    @open_header(ruling.verb.name).rulings.push(ruling)
+  }
 }
 
 // Returns the entry that's being read.

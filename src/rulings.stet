@@ -1,0 +1,79 @@
+// The editor's rulings, and the places in a text that each one is about.
+import ./syntax { DraftRuling, Verb }
+import ./words { Span, Word }
+
+// The places are in the text's order, and may overlap.
+pub data Ruling { line: Int, verb: Verb, typed: Text, places: List<Span> }
+
+// The text has the ruling's words in a row, beginning with the word at `start`.
+spec fn has_words_at(text: [Word], ruled: [Word], start: Int) -> Bool {
+  ruled.size > 0
+    and 0 <= start <= text.size - ruled.size
+    and every at, word in ruled { text[start + at].key == word.key }
+}
+
+spec fn is_place(text: [Word], ruled: [Word], span: Span) -> Bool {
+  any start in 0..text.size {
+    has_words_at(text, ruled, start)
+      and span.start == text[start].span.start
+      and span.end == text[start + ruled.size - 1].span.end
+  }
+}
+
+// Finds the places of these rulings in the text that they rule on.
+pub fn place(drafted: [DraftRuling], text: Str) -> List<Ruling> {
+  claim result.size == drafted.size
+  claim every at, ruling in result {
+    ruling.line == drafted[at].line and ruling.verb == drafted[at].verb and every span: Span {
+      ruling.places.has(span) == is_place(words.split(text), words.split(drafted[at].typed), span)
+    }
+  }
+
+  if drafted.is_empty() { return [] }
+  text_words = words.split(text)
+  positions = index_words(text_words)
+  drafted.map(ruling => Ruling {
+    line: ruling.line,
+    verb: ruling.verb,
+    typed: ruling.typed,
+    places: find_places(text_words, positions, words.split(ruling.typed)),
+  })
+}
+
+// Where each key comes in a text, so that a long one isn't read again for every ruling.
+type Positions = Map<Text, List<Size>>
+
+spec fn has_every_word(positions: Positions, text: [Word]) -> Bool {
+  every at, word in text { positions.get(word.key) is some(found) and found.has(at) }
+}
+
+fn index_words(text: [Word]) -> Positions {
+  claim has_every_word(result, text)
+
+  var positions = Positions()
+  for at, word in text { positions.get_or_insert(word.key, []).push(at) }
+  positions
+}
+
+fn find_places(text: [Word], positions: Positions, ruled: [Word]) -> List<Span> {
+  proved require has_every_word(positions, text)
+  claim every span: Span { result.has(span) == is_place(text, ruled, span) }
+
+  first = ruled.first() else return []
+  starts = positions.get(first.key) else return []
+  starts
+    .filter(start => has_words(text, ruled, start))
+    .map(start => words.span_of(text[start..start + ruled.size]))
+}
+
+fn has_words(text: [Word], ruled: [Word], start: Size) -> Bool {
+  require not ruled.is_empty()
+  claim result == has_words_at(text, ruled, start)
+
+  if start > text.size - ruled.size { return false }
+  for at, word in ruled {
+    if text[start + at].key != word.key { return false }
+  }
+
+  true
+}
