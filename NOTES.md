@@ -56,7 +56,7 @@
 - An export removes the folder's three old reports before it saves the new ones, which only their owner can read. A bundle with problems leaves the old ones as they were.
 - A ruling's places may overlap, or run across a `quote:` line. A ruling can't follow a `quote:`, just as `from:` can't.
 - A place is only found with punctuation ending a word. But withheld words are looked for in other text both ways, as pastes are, and both as the ruling types them and as each place does.
-- A `withhold:` cuts its places even if the title has the same words. It never cuts the title.
+- A `withhold:` cuts its places even if the title has the same words. It never cuts the title, and its rows have no warning, even in the authors' own entries.
 - Places that touch, as in "my lab, my lab", are one cut with one row. Words that are cut for several reasons, or by several rulings, have a row for each. Rulings whose cuts begin at the same word go in the bundle's order.
 - A `keep:` doesn't lift a cut that has a reviewer's whole name, however it's joined or broken: "AnaRuiz", "ruizana@uni.example", or "Xiao-Ming Wang" for Xiaoming Wang. A plain word of up to four letters that only spells the name backward, as "Like" does for Ke Li, can be kept. So can an alias.
 - A name of one word, apart from titles, is its own first and last word, so it can't be kept.

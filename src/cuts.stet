@@ -4,11 +4,13 @@ import ./bundle { Bundle }
 import ./leaks { Repeat }
 import ./names { Names }
 import ./pastes
+import ./secrets
 import ./syntax { Person }
 import ./words { Span, Splitting, Word }
 
-// `source` is the position of the original entry, and `audience` is that entry's.
-pub type Reason = name | pasted(source: Size, audience: Audience)
+// `source` is the position of the original entry, and `audience` is that entry's. `line` is that of
+// the editor's ruling.
+pub type Reason = name | pasted(source: Size, audience: Audience) | withheld(line: Int)
 pub data Cut { span: Span, reason: Reason }
 
 // The cuts in the title, and those in each entry's text.
@@ -101,6 +103,7 @@ pub fn Cuts.new(round: Bundle) -> Cuts {
   reviewers = Names(round.people, round.everyday)
   apart = paste_cuts(round, :apart)
   mended = paste_cuts(round, :mended)
+  withheld = withheld_cuts(round)
   var entries = List<List<Cut>>()
   for at, entry in round.entries {
     invariant entries.size == at and every cuts in entries { go_by_sources(cuts, round) }
@@ -119,7 +122,7 @@ pub fn Cuts.new(round: Bundle) -> Cuts {
     proof more_cuts_keep_names(
       pasted, named, round.people, round.everyday, entry.body.text, text_words,
     )
-    entries.push(pasted + named)
+    entries.push(pasted + named + withheld[at])
   }
 
   Cuts { title: name_cuts(reviewers, round.title_text(), words.split(round.title_text())), entries }
@@ -149,6 +152,11 @@ fn paste_cuts(round: Bundle, splitting: Splitting) -> List<List<Cut>> {
     span: paste.span,
     reason: :pasted(paste.source, round.entries[paste.source].audience),
   }))
+}
+
+fn withheld_cuts(round: Bundle) -> List<List<Cut>> {
+  secrets.find(round)
+    .map(found => found.map(secret => Cut { span: secret.span, reason: :withheld(secret.line) }))
 }
 
 // Each of `others` is inside one of `cuts` that has the same reason.
@@ -194,11 +202,12 @@ proof fn more_cuts_keep_names(
   claim has_name_cuts(more + cuts, people, everyday, text, text_words)
 }
 
-// Names are kept from all but the editors, and a paste from those who may not read its original.
+// Names and withheld words are kept from all but the editors, and a paste from those who may not
+// read its original.
 pub spec fn is_kept_from(cut: Cut, reader: Audience) -> Bool {
   match reader {
     :editors => false
-    :reviewers => cut.reason is :name | :pasted(_, :editors)
+    :reviewers => cut.reason is :name | :withheld(_) | :pasted(_, :editors)
     :authors => cut.reason is not :pasted(_, :authors)
   }
 }
@@ -221,7 +230,7 @@ pub fn Cuts.for_reader(self, reader: Audience) -> Cuts {
 
 fn Cut.applies_to(self, reader: Audience) -> Bool {
   match @reason {
-    :name => reader != :editors
+    :name | :withheld(_) => reader != :editors
     :pasted(_, audience) => not reader.may_read(audience)
   }
 }

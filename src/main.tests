@@ -385,3 +385,109 @@ test "a ruling with no place stops the export" with scenarios {
     """
   expect_refused(text, "line 9: \"my lab\" isn't in the text that this line rules on")
 }
+
+test "withheld words are cut from their places, and from quotes of them" with scenarios {
+  text = """
+    reviewer: Ana Ruiz
+    editor: Edith Moreau
+    review: r1
+    from: Ana Ruiz
+    audience: authors
+    withhold: https://orcid.org/0000-0002-1825-0097
+    withhold: MY LAB
+    | We saw this in my
+    | lab, and my lab would test it. See https://orcid.org/0000-0002-1825-0097.
+    reply: d
+    from: Edith Moreau
+    audience: authors
+    answers: r1
+    quote: r1
+    | It happens in my lab too.
+    """
+  printed = """
+    Wrote editors.txt, reviewers.txt and authors.txt.
+
+    Withheld from the reviewers:
+      line 8: "my lab" in r1, withheld by line 7
+      line 9: "my lab" in r1, withheld by line 7
+      line 9: "https://orcid.org/0000-0002-1825-0097" in r1, withheld by line 6
+
+    Withheld from the authors:
+      line 8: "my lab" in r1, withheld by line 7
+      line 9: "my lab" in r1, withheld by line 7
+      line 9: "https://orcid.org/0000-0002-1825-0097" in r1, withheld by line 6
+
+    Rulings:
+      line 6: withhold "https://orcid.org/0000-0002-1825-0097" in r1, at line 9
+      line 7: withhold "MY LAB" in r1, at lines 8, 9
+
+    """
+  with_bundle(text, () => {
+    expect run_command("export in out") == CommandResult { stdout: printed }
+
+    [some(editors), some(reviewers), some(authors)] =
+      saved_reports() else panic("a report is missing")
+    expect editors.count("lab, and my lab would test it. See https://orcid.org/") == 2
+    expect editors.ends_with(
+      printed.trim_prefix("Wrote editors.txt, reviewers.txt and authors.txt.")
+    )
+    expect reviewers == authors.replace("Report for the authors", "Report for the reviewers")
+    expect authors == """
+      Report for the authors
+
+      Review #1 by Reviewer 1, for authors
+          We saw this in [withheld], and [withheld] would test it. See [withheld].
+
+      Reply #2 by Editor 1, for authors, answering #1
+          > Review #1 by Reviewer 1:
+          > We saw this in [withheld], and [withheld] would test it. See [withheld].
+          It happens in my lab too.
+
+      """
+  })
+}
+
+test "three or more withheld words are secret in every entry" with scenarios {
+  text = """
+    reviewer: Ana Ruiz
+    editor: Edith Moreau
+    comment: c1
+    from: Ana Ruiz
+    audience: editors
+    withhold: Figure 3 looks duplicated
+    | Between us, Figure 3 looks duplicated to me.
+    review: r1
+    from: Ana Ruiz
+    audience: authors
+    withhold: I turned this paper down for another journal
+    | Ruiz finds it weak. I turned this paper down for another journal.
+    reply: d
+    from: Edith Moreau
+    audience: authors
+    answers: r1
+    | One reviewer says figure 3 looks duplicated,
+    | and has turned this paper down for another reason.
+    """
+  expect_check(text, """
+    No problems in 3 entries.
+
+    Withheld from the reviewers:
+      line 3: all of comment c1, which is for editors
+      line 12: "Ruiz" in r1, which names a reviewer
+      line 12: "I turned this paper down for another journal" in r1, withheld by line 11
+      line 17: "figure 3 looks duplicated" in d, withheld by line 6
+      line 18: "turned this paper down for another" in d, withheld by line 11
+
+    Withheld from the authors:
+      line 3: all of comment c1, which is for editors
+      line 12: "Ruiz" in r1, which names a reviewer
+      line 12: "I turned this paper down for another journal" in r1, withheld by line 11
+      line 17: "figure 3 looks duplicated" in d, withheld by line 6
+      line 18: "turned this paper down for another" in d, withheld by line 11
+
+    Rulings:
+      line 6: withhold "Figure 3 looks duplicated" in c1, at line 7
+      line 11: withhold "I turned this paper down for another journal" in r1, at line 12
+
+    """)
+}

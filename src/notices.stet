@@ -153,6 +153,7 @@ fn describe_cut(round: Bundle, cut: Cut, text: Str, place: Str) -> Text {
   match cut.reason {
     :name => "\"{excerpt}\" in {place}, which names a reviewer"
     :pasted(source, _) => "\"{excerpt}\" in {place}, pasted from {describe(round.entries[source])}"
+    :withheld(line) => "\"{excerpt}\" in {place}, withheld by line {line}"
   }
 }
 

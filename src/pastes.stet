@@ -8,8 +8,8 @@ import ./threads
 import ./words { Span, Word }
 
 // A passage is any six words in a row, or all of a confidential entry that has three to five.
-const passage_size = 6
-const min_passage_size = 3
+pub const passage_size = 6
+pub const min_passage_size = 3
 
 // `source` is the position of the original entry.
 pub data Paste { span: Span, source: Size }

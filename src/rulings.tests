@@ -90,3 +90,82 @@ test "the editors alone get the record, with each line where a place begins" {
     expect not report.contains("Rulings") and not report.contains("OWLS")
   }
 }
+
+// Returns the text of the last entry in the authors' report, if that entry has one line.
+fn last_shown(text: Str) -> Text {
+  (reports_of(text).authors.lines().last() else panic("a report has a heading")).trim()
+}
+
+// Returns the rows of the list of what's withheld from the authors.
+fn rows(text: Str) -> List<Text> {
+  notices = reports_of(text).notices
+  (_, some(rest)) = notices.cut_text("Withheld from the authors:\n") else return []
+  rest.cut_text("\n\n").0.lines().map(row => Text(row.trim()))
+}
+
+// Returns the authors' copy of `text`, after an entry for them whose `place` is withheld.
+fn shown_after(typed: Str, place: Str, text: Str) -> Text {
+  ruled = entry("c1", "authors", "withhold: {typed}\n| {place}")
+  last_shown(people + ruled + entry("c2", "authors", "answers: c1\n| {text}"))
+}
+
+test "six withheld words in a row are secret, or all of a ruling that has three to five" {
+  long = "one two three four five six seven"
+  expect shown_after(long, long, "Two three four five six seven eight") == "[withheld] eight"
+  expect shown_after(long, long, "two three four five six") == "two three four five six"
+  expect shown_after("a b c d", long + " a b c d", "b c d, A B C D") == "b c d, [withheld]"
+  expect shown_after("two three", long, long) == long
+}
+
+test "a broken word doesn't disguise withheld words, whichever text it's in" {
+  (whole, broken) = ("their reanalysis is wrong", "their re-analysis is wrong")
+  spaced = "their re analysis is wrong"
+  expect shown_after(whole, whole, broken) == "[withheld]"
+  expect shown_after(broken, spaced, whole) == "[withheld]"
+  expect shown_after(spaced, broken, whole) == "[withheld]"
+}
+
+test "withheld words are secret in the entry that the ruled one answers" {
+  ruled = entry("c1", "editors", "answers: c2\nwithhold: in my lab\n| Not in my lab.")
+  expect last_shown(people + ruled + entry("c2", "authors", "| It works in my lab."))
+    == "It works [withheld]."
+}
+
+test "a passage within the title is only withheld from its places" {
+  text = "title: Owls in noisy cities\n{people}"
+    + entry("c1", "authors", "withhold: in noisy cities\n| I live in noisy cities.")
+    + entry("c2", "authors", "| Owls do well in noisy cities.")
+  expect rows(text) == ["line 8: \"in noisy cities\" in c1, withheld by line 7"]
+  expect reports_of(text).authors.contains("Paper: Owls in noisy cities\n")
+}
+
+test "a hyphen in the title doesn't make its words secret" {
+  typed = each("long term owl studies", "long-term owl studies", "longterm owl studies")
+  text = "title: Long-term owl studies\n{people}"
+    + entry("c1", "editors", "withhold: {typed}\n| I run {typed} of my own.")
+    + entry("c2", "authors", "| See {typed}.")
+  expect last_shown(text) == "See {typed}."
+}
+
+test "each ruling has a row for each run that it cuts, after the line's other rows" {
+  lines = "withhold: lab\nwithhold: my lab\nwithhold: my\n| My lab, my lab or my lab, says Ruiz."
+  expect rows(people + entry("c1", "authors", lines)) == [
+    "line 9: \"Ruiz\" in c1, which names a reviewer",
+    "line 9: \"My lab, my lab\" in c1, withheld by line 7",
+    "line 9: \"My\" in c1, withheld by line 8",
+    "line 9: \"lab\" in c1, withheld by line 6",
+    "line 9: \"my\" in c1, withheld by line 8",
+    "line 9: \"lab\" in c1, withheld by line 6",
+    "line 9: \"my lab\" in c1, withheld by line 7",
+    "line 9: \"my\" in c1, withheld by line 8",
+    "line 9: \"lab\" in c1, withheld by line 6",
+  ]
+}
+
+test "a place is cut on both sides of a quote" {
+  text = people
+    + entry("c1", "authors", "| Fine.")
+    + entry("c2", "authors", "withhold: my lab\n| In my\nquote: c1\n| lab too.")
+  expect reports_of(text).authors
+    .ends_with("In [withheld]\n    > Comment #1 by Editor 1:\n    > Fine.\n    [withheld] too.\n")
+}
