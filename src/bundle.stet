@@ -2,6 +2,7 @@
 import graph { Graph }
 import unicode
 import ./audience { Audience }
+import ./full_names { FullName }
 import ./problem { Problem }
 import ./rulings { Ruling }
 import ./syntax { Draft, DraftEntry, DraftRuling, Field, Kind, Person }
@@ -76,7 +77,11 @@ pub fn resolve(draft: Draft) -> Bundle {
     }
   }
 
-  var resolver = Resolver { problems: draft.problems }
+  var resolver = Resolver {
+    reviewers: full_names.of_reviewers(draft.people),
+    problems: draft.problems,
+  }
+
   resolver.index_people(draft.people)
   resolver.index_entries(draft.entries)
   resolver.report_loops(draft.entries)
@@ -119,6 +124,7 @@ pub fn resolve(draft: Draft) -> Bundle {
 
 // Carries on after a problem, so that one run reports them all.
 type Resolver {
+  reviewers: List<FullName>,
   people_by_name: Map<Text, Size> = Map(),
   entries_by_id: Map<Text, Size> = Map(),
   problems: List<Problem>,
@@ -286,6 +292,14 @@ fn Resolver.resolve_rulings(
 
     if ruling.verb == :public and audience == :authors {
       @report(ruling.line, "\"public:\" belongs in the confidential entry, not in one for authors")
+    }
+
+    ruled = words.split(ruling.typed)
+    if ruling.verb == :keep and @reviewers.any(name => name.has_ends_in(ruled)) {
+      @report(
+        ruling.line,
+        "\"keep:\" can't have both the first and the last word of a reviewer's name",
+      )
     }
   }
 

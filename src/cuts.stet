@@ -4,6 +4,7 @@ import ./bundle { Bundle }
 import ./leaks { Repeat }
 import ./names { Names }
 import ./pastes
+import ./rulings { Ruling }
 import ./secrets
 import ./syntax { Person }
 import ./words { Span, Splitting, Word }
@@ -16,13 +17,14 @@ pub data Cut { span: Span, reason: Reason }
 // The cuts in the title, and those in each entry's text.
 pub data Cuts { title: List<Cut>, entries: List<List<Cut>> }
 
-// Wherever the text names a reviewer, each word of the name is inside a cut.
+// Wherever the text names a reviewer, each word of the name is inside a cut, or is kept.
 pub spec fn has_name_cuts(
   cuts: [Cut],
   people: [Person],
   everyday: Set<Text>,
   text: Str,
   text_words: [Word],
+  ruled: [Ruling],
 ) -> Bool {
   opaque
 
@@ -30,7 +32,8 @@ pub spec fn has_name_cuts(
     every end in start + 1..=text_words.size {
       if names.must_hide(people, everyday, text, text_words, start, end) {
         every at in start..end {
-          any cut in cuts { cut.reason == :name and cut.span.covers(text_words[at].span) }
+          (any cut in cuts { cut.reason == :name and cut.span.covers(text_words[at].span) })
+            or names.may_keep(people, ruled, text_words[start..end], text_words[at])
         }
       }
     }
@@ -73,6 +76,7 @@ pub fn Cuts.new(round: Bundle) -> Cuts {
     round.everyday,
     round.title_text(),
     words.split(round.title_text()),
+    round.title_rulings,
   )
   claim every at, entry in round.entries {
     has_name_cuts(
@@ -81,6 +85,7 @@ pub fn Cuts.new(round: Bundle) -> Cuts {
       round.everyday,
       entry.body.text,
       words.split(entry.body.text),
+      entry.rulings,
     )
   }
 
@@ -113,19 +118,27 @@ pub fn Cuts.new(round: Bundle) -> Cuts {
 
     invariant every done in 0..at {
       text = round.entries[done].body.text
-      has_name_cuts(entries[done], round.people, round.everyday, text, words.split(text))
+      has_name_cuts(
+        entries[done],
+        round.people,
+        round.everyday,
+        text,
+        words.split(text),
+        round.entries[done].rulings,
+      )
     }
 
     pasted = without_repeats(apart[at] + mended[at])
     text_words = words.split(entry.body.text)
-    named = name_cuts(reviewers, entry.body.text, text_words)
+    named = name_cuts(reviewers, entry.body.text, text_words, entry.rulings)
     proof more_cuts_keep_names(
-      pasted, named, round.people, round.everyday, entry.body.text, text_words,
+      pasted, named, round.people, round.everyday, entry.body.text, text_words, entry.rulings,
     )
     entries.push(pasted + named + withheld[at])
   }
 
-  Cuts { title: name_cuts(reviewers, round.title_text(), words.split(round.title_text())), entries }
+  paper = round.title_text()
+  Cuts { title: name_cuts(reviewers, paper, words.split(paper), round.title_rulings), entries }
 }
 
 // Returns the pastes in each entry that show up when the texts are split this way.
@@ -183,11 +196,11 @@ fn without_repeats(cuts: [Cut]) -> List<Cut> {
   kept
 }
 
-fn name_cuts(reviewers: Names, text: Str, text_words: [Word]) -> List<Cut> {
+fn name_cuts(reviewers: Names, text: Str, text_words: [Word], ruled: [Ruling]) -> List<Cut> {
   proved require words.are_in_order(text_words)
-  claim has_name_cuts(result, reviewers.people, reviewers.everyday, text, text_words)
+  claim has_name_cuts(result, reviewers.people, reviewers.everyday, text, text_words, ruled)
 
-  reviewers.find(text, text_words).map(span => Cut { span, reason: :name })
+  reviewers.find(text, text_words, ruled).map(span => Cut { span, reason: :name })
 }
 
 proof fn more_cuts_keep_names(
@@ -197,9 +210,10 @@ proof fn more_cuts_keep_names(
   everyday: Set<Text>,
   text: Str,
   text_words: [Word],
+  ruled: [Ruling],
 ) {
-  require has_name_cuts(cuts, people, everyday, text, text_words)
-  claim has_name_cuts(more + cuts, people, everyday, text, text_words)
+  require has_name_cuts(cuts, people, everyday, text, text_words, ruled)
+  claim has_name_cuts(more + cuts, people, everyday, text, text_words, ruled)
 }
 
 // Names and withheld words are kept from all but the editors, and a paste from those who may not

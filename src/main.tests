@@ -491,3 +491,59 @@ test "three or more withheld words are secret in every entry" with scenarios {
 
     """)
 }
+
+test "kept words are put back and listed" with scenarios {
+  text = """
+    title: Field trials of salt in soils
+    keep: Field trials
+    reviewer: Sarah Field
+    reviewer: Na Li
+    review: r1
+    from: Sarah Field
+    audience: authors
+    keep: Field
+    keep: NaCl
+    keep: Li Zhang
+    | Field work with NaCl is what Dr Li Zhang does best.
+    | Ask Li for the data.
+    | Signed, S. Field
+    """
+  expect_check(text, """
+    No problems in 1 entry.
+
+    Withheld from the reviewers:
+      line 12: "Li" in r1, which names a reviewer
+      line 13: "S. Field" in r1, which names a reviewer
+
+    Withheld from the authors:
+      line 12: "Li" in r1, which names a reviewer
+      line 13: "S. Field" in r1, which names a reviewer
+
+    Not withheld, but may name a reviewer:
+      lines 1, 11: "Field"
+      line 11: "NaCl"
+      line 11: "Li"
+
+    Rulings:
+      line 2: keep "Field trials" in the title, at line 1
+      line 8: keep "Field" in r1, at lines 11, 13
+      line 9: keep "NaCl" in r1, at line 11
+      line 10: keep "Li Zhang" in r1, at line 11
+
+    """)
+}
+
+test "keeping a reviewer's whole name stops the export" with scenarios {
+  text = """
+    reviewer: Dr Ana M. Ruiz
+    review: r1
+    from: Dr Ana M. Ruiz
+    audience: authors
+    keep: see Ruiz, Ana
+    | For the method, see Ruiz, Ana (2019).
+    """
+  expect_refused(
+    text,
+    "line 5: \"keep:\" can't have both the first and the last word of a reviewer's name",
+  )
+}

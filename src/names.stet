@@ -2,6 +2,8 @@
 part proofs/names
 
 import unicode
+import ./full_names { FullName }
+import ./rulings { Places, Ruling }
 import ./syntax { Person }
 import ./words { Span, Word }
 
@@ -42,6 +44,7 @@ pub type Names {
   pub readonly people: ProofOnly<List<Person>>,
   pub readonly everyday: Set<Text>,  // the bundle's own everyday words
   known: Spellings,
+  full_names: List<FullName>,
   sorted: List<Text>,  // the wholes and the parts, for finding those that begin a certain way
 }
   claim every person in @people { @known.has_person(person) }
@@ -104,6 +107,14 @@ pub spec fn must_hide(
     and (end > start + 1 or not is_released(everyday, text, all_words, start))
 }
 
+// This word of a run that names a reviewer is in a place of a "keep:", and the run isn't the whole
+// of a reviewer's name.
+pub spec fn may_keep(people: [Person], ruled: [Ruling], run: [Word], word: Word) -> Bool {
+  rulings.is_ruled(ruled, :keep, word.span) and every person in people {
+    person.role != :reviewer or spelled(run) != spelled(words.split(person.name))
+  }
+}
+
 // The word isn't a title, an initial or a single character of a script without spaces.
 pub spec fn is_proper(word: Word) -> Bool {
   not titles.has(word.key) and word.key.char_count() > 1 and not word.is_unspaced()
@@ -129,11 +140,12 @@ pub fn Names.new(people: [Person], everyday: Set<Text>) -> Names {
     people: proof_only(people),
     everyday,
     known,
+    full_names: full_names.of_reviewers(people),
     sorted: known.whole.union(known.parts).keys().sorted(),
   }
 }
 
-fn spelling(run: [Word]) -> Text {
+pub fn spelling(run: [Word]) -> Text {
   claim result.bytes == spelled(run)
 
   run.map(word => word.key).join("")
@@ -246,14 +258,16 @@ fn double_names(name: Str) -> List<List<Word>> {
 
 fn has_case(c: Char) -> Bool { unicode.is_upper(c) or unicode.is_lower(c) }
 
-// Returns where `text`, whose words are given, names a reviewer. Neighboring names share a span.
-pub fn Names.find(self, text: Str, all_words: [Word]) -> List<Span> {
+// Returns where `text`, whose words are given, names a reviewer, apart from what its rulings keep.
+// Neighboring names share a span.
+pub fn Names.find(self, text: Str, all_words: [Word], ruled: [Ruling] = []) -> List<Span> {
   proved require words.are_in_order(all_words)
   claim every start in 0..all_words.size {
     every end in start + 1..=all_words.size {
       if must_hide(@people, @everyday, text, all_words, start, end) {
         every at in start..end {
-          any span in result { span.covers(all_words[at].span) }
+          (any span in result { span.covers(all_words[at].span) })
+            or may_keep(@people, ruled, all_words[start..end], all_words[at])
         }
       }
     }
@@ -272,7 +286,25 @@ pub fn Names.find(self, text: Str, all_words: [Word]) -> List<Span> {
   @mark_run_together(text, all_words, released, edit is_name)
   @mark_addresses(text, all_words, edit is_name)
   @mark_initials(text, all_words, edit is_name)
+  @unmark_kept(text, all_words, Places(ruled, :keep), edit is_name)
   join_marked(all_words, is_name)
+}
+
+// Unmarks each run of marked words that's all within one of the places, unless it has a whole name.
+fn Names.unmark_kept(self, text: Str, all_words: [Word], kept: Places, edit is_name: [Bool]) {
+  var start = 0
+  while start < all_words.size {
+    var end = start
+    while end < all_words.size and is_name[end] { end += 1 }
+    run = all_words[start..end]
+    if end > start
+        and kept.cover(words.span_of(run))
+        and not @full_names.any(name => name.is_in(text, run)) {
+      for at in start..end { is_name[at] = false }
+    }
+
+    start = end + 1
+  }
 }
 
 // Returns a flag for each word, which is set if the editor has said that it's no name by itself.

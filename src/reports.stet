@@ -6,6 +6,7 @@ import ./leaks { Repeat }
 import ./names
 import ./notices
 import ./report
+import ./rulings { Ruling }
 import ./suspects
 import ./view { View }
 import ./words { Splitting, Word }
@@ -101,34 +102,69 @@ pub proof fn pastes_are_hidden(
   }
 }
 
-spec fn hides_names(round: Bundle, text: Str, text_words: [Word], made: [Cut]) -> Bool {
+spec fn hides_names(
+  round: Bundle,
+  text: Str,
+  text_words: [Word],
+  ruled: [Ruling],
+  made: [Cut],
+) -> Bool {
   every start in 0..text_words.size {
     every end in start + 1..=text_words.size {
       if names.must_hide(round.people, round.everyday, text, text_words, start, end) {
-        are_hidden(text, text_words[start..end], made)
+        every at in start..end {
+          are_hidden(text, [text_words[at]], made)
+            or names.may_keep(round.people, ruled, text_words[start..end], text_words[at])
+        }
       }
     }
   }
 }
 
-// A reviewer's name is hidden from all but the editors, in the title and in every entry.
+// A reviewer's name is hidden from all but the editors, in the title and in every entry. Only a
+// part of it can be kept, and only in a place of a "keep:".
 pub proof fn names_are_hidden(round: Bundle, reader: Audience) {
   require reader != :editors
   claim if Cuts(round).for_reader(reader) returns made {
-    hides_names(round, round.title_text(), words.split(round.title_text()), made.title)
+    hides_names(
+      round,
+      round.title_text(),
+      words.split(round.title_text()),
+      round.title_rulings,
+      made.title,
+    )
       and every at, entry in round.entries {
-        hides_names(round, entry.body.text, words.split(entry.body.text), made.entries[at])
+        hides_names(
+          round,
+          entry.body.text,
+          words.split(entry.body.text),
+          entry.rulings,
+          made.entries[at],
+        )
       }
   }
 
   if Cuts(round) returns all_cuts {
     title = round.title_text()
-    name_cuts_hide_names(round, reader, title, words.split(title), all_cuts.title)
+    name_cuts_hide_names(
+      round,
+      reader,
+      title,
+      words.split(title),
+      round.title_rulings,
+      all_cuts.title,
+    )
 
     // The same goes for each entry as for the title.
     prove every at, entry in round.entries {
       text = entry.body.text
-      hides_names(round, text, words.split(text), cuts.kept_from(all_cuts.entries[at], reader))
+      hides_names(
+        round,
+        text,
+        words.split(text),
+        entry.rulings,
+        cuts.kept_from(all_cuts.entries[at], reader),
+      )
     } by {
       // A cut that's made for a name is kept from every such reader.
       name_cuts_hide_names(
@@ -136,6 +172,7 @@ pub proof fn names_are_hidden(round: Bundle, reader: Audience) {
         reader,
         entry.body.text,
         words.split(entry.body.text),
+        entry.rulings,
         all_cuts.entries[at],
       )
     }
@@ -147,11 +184,12 @@ proof fn name_cuts_hide_names(
   reader: Audience,
   text: Str,
   text_words: [Word],
+  ruled: [Ruling],
   found: [Cut],
 ) {
   require reader != :editors,
-    cuts.has_name_cuts(found, round.people, round.everyday, text, text_words)
-  claim hides_names(round, text, text_words, cuts.kept_from(found, reader))
+    cuts.has_name_cuts(found, round.people, round.everyday, text, text_words, ruled)
+  claim hides_names(round, text, text_words, ruled, cuts.kept_from(found, reader))
 
   prove every cut in found {
     cut.reason != :name or cuts.kept_from(found, reader).has(cut)

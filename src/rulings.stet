@@ -77,3 +77,35 @@ fn has_words(text: [Word], ruled: [Word], start: Size) -> Bool {
 
   true
 }
+
+// One place of a ruling with this verb has all of the span.
+pub spec fn is_ruled(all: [Ruling], verb: Verb, span: Span) -> Bool {
+  any ruling in all {
+    ruling.verb == verb and any outer in ruling.places { outer.covers(span) }
+  }
+}
+
+// The places of a text's rulings that have one verb. They're in order, and none is inside another.
+pub type Places { pub readonly spans: List<Span> }
+
+pub fn Places.new(all: [Ruling], verb: Verb) -> Places {
+  claim every span in result.spans { is_ruled(all, verb, span) }
+
+  every_place = all.filter(ruling => ruling.verb == verb).flat_map(ruling => ruling.places)
+  var spans = List<Span>()
+  for span in every_place.sorted_by(span => (span.start, -span.end)) {
+    if not (spans.last() is some(last) and last.covers(span)) { spans.push(span) }
+  }
+
+  Places { spans }
+}
+
+// Returns whether one of the places has all of the span.
+pub fn Places.cover(self, span: Span) -> Bool {
+  claim if result {
+    any outer in @spans { outer.covers(span) }
+  }
+
+  begun = @spans.partition_point(outer => outer.start <= span.start)
+  begun > 0 and @spans[begun - 1].covers(span)
+}

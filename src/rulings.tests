@@ -169,3 +169,80 @@ test "a place is cut on both sides of a quote" {
   expect reports_of(text).authors
     .ends_with("In [withheld]\n    > Comment #1 by Editor 1:\n    > Fine.\n    [withheld] too.\n")
 }
+
+// Returns the authors' copy of `text`, which has these rulings, when this is the reviewer's name.
+fn shown_with(name: Str, ruled: Str, text: Str) -> Text {
+  last_shown(
+    "editor: Edith Moreau\nreviewer: {name}\n" + entry("c1", "authors", "{ruled}\n| {text}")
+  )
+}
+
+test "a name's cut is lifted if one place has all of it" {
+  expect shown_with("Sarah Field", "keep: field", "Field work by S. Field")
+    == "Field work by [withheld]"
+  expect shown_with("Sarah Field", "keep: by S Field", "Field work by S. Field")
+    == "[withheld] work by S. Field"
+  expect shown_with("Sarah Field", "keep: Sarah\nkeep: Field", "Sarah Field") == "[withheld]"
+  expect shown_with("Na Li", "keep: LiCl NaCl", "LiCl, NaCl") == "LiCl, NaCl"
+  expect shown_with("Na Li", "keep: LiCl\nkeep: NaCl", "LiCl, NaCl") == "[withheld]"
+  expect shown_with("Ana Ruiz", "keep: ruiz", "At ruiz@uni.example") == "At [withheld]"
+}
+
+test "a place still counts if a shorter one begins inside it" {
+  expect shown_with("Sarah Field", "keep: big\nkeep: a big Field", "In a big Field")
+    == "In a big Field"
+}
+
+test "a name is only kept in the ruling's own text, and in quotes of that" {
+  text = "title: Ruiz owls\n{people}"
+    + entry("c1", "authors", "keep: Ruiz\n| The Ruiz owl.")
+    + entry("c2", "authors", "quote: c1\n| Ask Ruiz.")
+  expect rows(text).map(row => row.cut('"').0.trim()) == ["line 1:", "line 13:"]
+  expect reports_of(text).authors.ends_with("> The Ruiz owl.\n    Ask [withheld].\n")
+}
+
+test "keeping words lifts no paste, and nothing that's withheld" {
+  secret = entry("c1", "editors", "| Ruiz made this up.")
+  expect last_shown(
+    people + secret + entry("c2", "authors", "keep: Ruiz made this up\n| Ruiz made this up.")
+  ) == "[withheld]."
+  expect shown_with("Ana Ruiz", "keep: Ruiz owl\nwithhold: Ruiz", "A big Ruiz owl")
+    == "A big [withheld] owl"
+}
+
+test "a whole name stays cut, however it's joined or broken" {
+  typed = each(
+    "AnaRuiz",
+    "anaruiz",
+    "ruizana",
+    "AnaMRuiz",
+    "ruizana@uni.example",
+    "A-na Ruiz",
+    "anaruizlab.org",
+  )
+  expect shown_with("Dr Ana Ruiz", "keep: {typed}", typed) == "[withheld]"
+  expect shown_with("Xiaoming Wang", "keep: Wang Xiao-Ming", "Wang Xiao-Ming") == "[withheld]"
+  expect shown_with("Ana Maria Ruiz", "keep: AnaMariaRuiz", "AnaMariaRuiz") == "[withheld]"
+}
+
+test "a short word that's a name backward can be kept, and so can a login or an alias" {
+  expect shown_with("Ke Li", "keep: like", "Like this, or LiKe") == "Like this, or [withheld]"
+  expect shown_with("Chris Ross", "keep: Cross", "Cross it") == "Cross it"
+  expect shown_with("Ana Ruiz\nalias: Owl Lab", "keep: owl lab", "An owl lab") == "An owl lab"
+}
+
+test "a reviewer's first and last words can't be kept together" {
+  message = "\"keep:\" can't have both the first and the last word of a reviewer's name"
+  typed = each("Ana Ruiz", "RUÍZ and ana", "Sukarno", "王小明")
+  reviewers = "reviewer: Dr Ana M. Ruiz Jr\nreviewer: Prof Sukarno\nreviewer: 王小明\n"
+  expect problems("title: {typed}\nkeep: {typed}\n{reviewers}") == ["2: {message}"]
+  expect problems(
+    "editor: Edith Moreau\n{reviewers}" + entry("c1", "editors", "keep: {typed}\n| {typed}")
+  ) == ["8: {message}"]
+}
+
+test "parts of two names can be kept together, and so can an editor's name" {
+  typed = each("Dr Ana M", "Ana Okafor", "Edith Moreau")
+  listed = "editor: Edith Moreau\nreviewer: Dr Ana M. Ruiz\nreviewer: Ben Okafor\n"
+  expect last_shown(listed + entry("c1", "authors", "keep: {typed}\n| {typed}")) == typed
+}
