@@ -1,11 +1,10 @@
 # Notes
 
 ## Open questions
-1. **What if `public:` frees a passage that has a few withheld words in it?** A ruling of one or two
-   words "cuts only its places", but withheld words must never be pasted through, "whatever other
-   rulings say". The second wins. If a confidential entry withholds some words of a passage that's
-   `public:`, those words are cut from each copy of the passage, however few they are. The alternative
-   is to let them through, as they would be from an entry for the authors.
+1. **What if a `public:` passage has one or two withheld words in it?** Such a ruling "cuts only its
+   places", but withheld words must never be pasted through, "whatever other rulings say". So the
+   `public:` frees no passage that has them, and a copy is still cut as a paste. To free the rest, put the
+   `withhold:` in the copy. The alternative is to let them through, as from an entry for the authors.
 2. **Should `keep: AnaRuiz` be a problem?** It doesn't have the name's first and last words, so it's
    accepted. But it would free a whole name, so it lifts nothing, and the cut stays in the editor's lists.
 

@@ -1,6 +1,7 @@
 // What it means to paste confidential words, for the claims. None of this is built into the
 // program.
 import ./bundle { Entry }
+import ./public
 import ./threads
 import ./words { Word }
 
@@ -30,10 +31,18 @@ pub spec fn is_original<T: Exact>(
 
 pub spec fn keys(text: [Word]) -> [Text] { text.map(word => word.key) }
 
+// The editor has ruled that these words of the entry are no secret.
+pub spec fn is_freed(entry: Entry, text: [Word], run: [Text]) -> Bool {
+  any start in 0..=text.size - run.size {
+    keys(text)[start..start + run.size] == run
+      and public.is_public(entry, text, start, start + run.size)
+  }
+}
+
 // Words `start..end` of the entry at `at`, as a possible copy from the entry at `source`.
 pub spec data Repeat { source: Size, at: Size, start: Size, end: Size }
 
-// The words repeat such a passage, in an entry that has a wider audience.
+// The words repeat such a passage, in an entry that has a wider audience, and no ruling frees them.
 pub spec fn is_leak(entries: [Entry], texts: [List<Word>], title: [Word], repeat: Repeat) -> Bool {
   Repeat { source, at, start, end } = repeat
   source < entries.size
@@ -48,4 +57,5 @@ pub spec fn is_leak(entries: [Entry], texts: [List<Word>], title: [Word], repeat
       source,
       keys(texts[at])[start..end],
     )
+    and not is_freed(entries[source], texts[source], keys(texts[at])[start..end])
 }

@@ -547,3 +547,135 @@ test "keeping a reviewer's whole name stops the export" with scenarios {
     "line 5: \"keep:\" can't have both the first and the last word of a reviewer's name",
   )
 }
+
+test "public words are freed, but not their entry or a passage that runs past them" with scenarios {
+  text = """
+    reviewer: Ana Ruiz
+    editor: Edith Moreau
+    comment: c1
+    from: Ana Ruiz
+    audience: editors
+    public: the sample is too small to support the conclusion
+    | Frankly the sample is too small to support the conclusion. I suspect fraud.
+    comment: c2
+    from: Ana Ruiz
+    audience: editors
+    public: accept with minor revisions
+    | Accept with minor revisions.
+    comment: d
+    from: Edith Moreau
+    audience: authors
+    quote: c2
+    | My decision: accept with minor revisions. The sample is too small to support the conclusion.
+    | Yes, frankly the sample is too small to support the conclusion.
+    """
+  expect_check(text, """
+    No problems in 3 entries.
+
+    Withheld from the reviewers:
+      line 3: all of comment c1, which is for editors
+      line 8: all of comment c2, which is for editors
+      line 16: d's quote of comment c2, which is for editors
+      line 18: "frankly the sample is too small" in d, pasted from comment c1, which is for editors
+
+    Withheld from the authors:
+      line 3: all of comment c1, which is for editors
+      line 8: all of comment c2, which is for editors
+      line 16: d's quote of comment c2, which is for editors
+      line 18: "frankly the sample is too small" in d, pasted from comment c1, which is for editors
+
+    Rulings:
+      line 6: public "the sample is too small to support the conclusion" in c1, at line 7
+      line 11: public "accept with minor revisions" in c2, at line 12
+
+    """)
+}
+
+test "public words are still cut for an unrelated entry, or as a name" with scenarios {
+  text = """
+    reviewer: Ana Ruiz
+    reviewer: Ben Okafor
+    comment: c1
+    from: Ana Ruiz
+    audience: editors
+    public: the controls were run a week too late
+    public: Okafor found the same effect in mice
+    | I think the controls were run a week too late. Also Okafor found the same effect in mice.
+    reply: c2
+    from: Ben Okafor
+    audience: editors
+    answers: c1
+    | True, Okafor found the same effect in mice.
+    comment: c3
+    from: Ben Okafor
+    audience: reviewers
+    | Sadly the controls were run a week too late.
+    review: r1
+    from: Ana Ruiz
+    audience: authors
+    | The controls were run a week too late.
+    | But Okafor found the same effect in mice.
+    """
+  expect_check(text, """
+    No problems in 4 entries.
+
+    Withheld from the reviewers:
+      line 3: all of comment c1, which is for editors
+      line 9: all of reply c2, which is for editors
+      line 22: "Okafor" in r1, which names a reviewer
+
+    Withheld from the authors:
+      line 3: all of comment c1, which is for editors
+      line 9: all of reply c2, which is for editors
+      line 14: all of comment c3, which is for reviewers
+      line 21: "The controls were run a week too late" in r1, pasted from comment c3, which is for reviewers
+      line 22: "Okafor" in r1, which names a reviewer
+
+    Rulings:
+      line 6: public "the controls were run a week too late" in c1, at line 8
+      line 7: public "Okafor found the same effect in mice" in c1, at line 8
+
+    """)
+}
+
+test "withholding beats every other ruling" with scenarios {
+  text = """
+    reviewer: Tom Rice
+    everyday: rice
+    comment: c1
+    from: Tom Rice
+    audience: editors
+    public: reject this paper
+    | Reject this paper.
+    review: r1
+    from: Tom Rice
+    audience: authors
+    keep: Rice paper
+    withhold: rice
+    withhold: reject this paper
+    | Rice paper is thin, and rice is cheap.
+    | I would reject this paper.
+    """
+  expect_check(text, """
+    No problems in 2 entries.
+
+    Withheld from the reviewers:
+      line 3: all of comment c1, which is for editors
+      line 14: "Rice" in r1, withheld by line 12
+      line 14: "rice" in r1, withheld by line 12
+      line 15: "reject this paper" in r1, withheld by line 13
+
+    Withheld from the authors:
+      line 3: all of comment c1, which is for editors
+      line 14: "Rice" in r1, withheld by line 12
+      line 14: "rice" in r1, withheld by line 12
+      line 15: "reject this paper" in r1, withheld by line 13
+
+    Rulings:
+      line 6: public "reject this paper" in c1, at line 7
+      line 11: keep "Rice paper" in r1, at line 14
+      line 12: withhold "rice" in r1, at line 14
+      line 13: withhold "reject this paper" in r1, at line 15
+
+    """)
+}

@@ -1,9 +1,11 @@
 // Finds passages that an entry shares with an original whose audience is narrower.
 part proofs/pastes
 
+import graph { Graph }
 import ./audience { Audience }
 import ./bundle { Entry }
 import ./leaks { Repeat, holds, is_leak, is_original, is_passage_of, keys }
+import ./public
 import ./threads
 import ./words { Span, Word }
 
@@ -53,7 +55,8 @@ pub fn find(entries: [Entry], entry_words: [List<Word>], title_words: [Word]) ->
     texts.push(number_words(text, edit vocabulary))
   }
 
-  origins = index_passages(entries, texts, title)
+  freed = List.filled_by(entries.size, at => freed_runs(entries[at], entry_words[at], texts[at]))
+  origins = index_passages(entries, texts, title, freed)
   var pastes = List<List<Paste>>()
   for at, entry in entries {
     invariant pastes.size == at
@@ -108,13 +111,28 @@ fn number_words(text: [Word], edit vocabulary: Vocabulary) -> Numbers {
   numbers
 }
 
+// The runs of an entry's words for which it counts as one for the authors.
+type Freed = Set<Numbers>
+
+fn freed_runs(entry: Entry, text: [Word], numbers: [Size]) -> Freed {
+  var freed = Freed()
+  for (start, end) in public.runs(entry, text) { freed.add(numbers[start..end]) }
+  freed
+}
+
 // Returns the origin of each passage that some entry may have pasted.
-fn index_passages(entries: [Entry], texts: [Numbers], title: [Size]) -> Map<Numbers, Size> {
-  proved require texts.size == entries.size
+fn index_passages(
+  entries: [Entry],
+  texts: [Numbers],
+  title: [Size],
+  freed: [Freed],
+) -> Map<Numbers, Size> {
+  proved require texts.size == entries.size and freed.size == entries.size
   claim every run: Numbers {
     every source in 0..entries.size {
       every at in 0..entries.size {
         if is_original(entries, texts, title, source, run)
+            and not freed[source].has(run)
             and holds(texts[at], run)
             and not is_as_narrow(entries, at, source) {
           result.get(run) is some(origin) and is_as_narrow(entries, origin, source)
@@ -130,7 +148,7 @@ fn index_passages(entries: [Entry], texts: [Numbers], title: [Size]) -> Map<Numb
     }
   }
 
-  find_origins(entries, texts, holders)
+  find_origins(entries, texts, holders, freed)
 }
 
 type Holders = Map<Numbers, List<Size>>
@@ -214,60 +232,72 @@ fn add_holder(edit holders: Holders, at: Size, text: [Size]) {
   }
 }
 
-// Returns the original entry of each passage that's held by entries for different audiences.
-fn find_origins(entries: [Entry], texts: [Numbers], holders: Holders) -> Map<Numbers, Size> {
+// Returns the original entry of each confidential passage that's held by entries for different
+// audiences.
+fn find_origins(
+  entries: [Entry],
+  texts: [Numbers],
+  holders: Holders,
+  freed: [Freed],
+) -> Map<Numbers, Size> {
   claim every passage, found in holders {
     has_one_audience(entries, found)
-      or (result.get(passage) is some(chosen)
-        and is_safe_source(entries, texts, passage, found, chosen))
+      or is_safe_source(entries, texts, freed, passage, found, result.get(passage))
   }
 
   followers = threads.followers(entries)
   audiences = entries.map(entry => entry.audience)
   var origins = Map<Numbers, Size>()
-  var by_holders = Map<List<Size>, Size>()  // A long paste has many passages with the same holders.
+
+  // A long paste has many passages with the same holders.
+  var by_holders = Map<List<Size>, List<Size>>()
   for passage, found in holders {
-    invariant every group, chosen in by_holders { is_safe_origin(entries, group, chosen) }
+    invariant every group, earliest in by_holders { has_earliest(entries, group, earliest) }
     invariant every done, group in holders {
       _rest.has(done)
         or has_one_audience(entries, group)
-        or (origins.get(done) is some(chosen)
-          and is_safe_source(entries, texts, done, group, chosen))
+        or is_safe_source(entries, texts, freed, done, group, origins.get(done))
     }
 
     if found.all(holder => audiences[holder] == audiences[found[0]]) { continue }
-    first = by_holders.get_or_insert_by(found, () => {
-      is_later = threads.later_than(entries, followers, found)
-      original(found, is_later, audiences) else panic("a bundle has no loops")
-    })
+    earliest = by_holders.get_or_insert_by(found, () => earliest_of(entries, followers, found))
+    first = narrowest(earliest, audiences, freed, passage) else continue
 
     // A few words of a long entry aren't a passage of it, so they're no more confidential than the
     // short entry that made them one.
-    owner = found
-        .filter(holder => min(passage_size, texts[holder].size) == passage.size)
-        .min_by(holder => Int(audiences[holder]))
-      else panic("a passage came from one of its holders")
+    owners = found.filter(holder => min(passage_size, texts[holder].size) == passage.size)
+    owner = narrowest(owners, audiences, freed, passage) else continue
     origins[passage] = if audiences[owner].may_read(audiences[first]) { first } else { owner }
   }
 
   origins
 }
 
-// Returns the holder whose audience a passage goes by. `is_later` flags the entries that answer or
-// quote a holder, however indirectly, and so can't have been the first to say it. Any of the others
-// could have been, whatever their order in the bundle, so the narrowest decides.
-fn original(holders: [Size], is_later: [Bool], audiences: [Audience]) -> Size? {
-  claim (result is none) == holders.all(holder => is_later[holder])
-  claim if result is some(chosen) { holders.has(chosen) and not is_later[chosen] }
+// Returns the holders that could have been the first to say a passage, whatever their order in the
+// bundle. One that answers or quotes another, however indirectly, can't have been.
+fn earliest_of(entries: [Entry], followers: Graph, holders: [Size]) -> List<Size> {
+  proved require threads.has_only_references(followers, entries)
+  claim has_earliest(entries, holders, result)
+
+  is_later = threads.later_than(entries, followers, holders)
+  holders.filter(holder => not is_later[holder])
+}
+
+// Returns the holder whose audience a passage goes by, or none if it's public in all of them.
+fn narrowest(holders: [Size], audiences: [Audience], freed: [Freed], passage: [Size]) -> Size? {
+  claim (result is none) == holders.all(holder => freed[holder].has(passage))
+  claim if result is some(chosen) { holders.has(chosen) and not freed[chosen].has(passage) }
 
   // Nobody gets a passage who's barred from an entry that may be its original.
   claim every reader: Audience {
     if result is some(chosen) and reader.may_read(audiences[chosen]) {
-      every holder in holders { is_later[holder] or reader.may_read(audiences[holder]) }
+      every holder in holders {
+        freed[holder].has(passage) or reader.may_read(audiences[holder])
+      }
     }
   }
 
-  holders.filter(holder => not is_later[holder]).min_by(holder => Int(audiences[holder]))
+  holders.filter(holder => not freed[holder].has(passage)).min_by(holder => Int(audiences[holder]))
 }
 
 // Returns, for each word, the narrowest original that it was pasted from, if that's narrower than

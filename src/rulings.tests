@@ -246,3 +246,67 @@ test "parts of two names can be kept together, and so can an editor's name" {
   listed = "editor: Edith Moreau\nreviewer: Dr Ana M. Ruiz\nreviewer: Ben Okafor\n"
   expect last_shown(listed + entry("c1", "authors", "keep: {typed}\n| {typed}")) == typed
 }
+
+const verdict = "the sample is too small to support it"
+
+// Returns the authors' copy of `text`, after a note to the editors with these lines.
+fn shown_beside(lines: Str, text: Str) -> Text {
+  last_shown(people + entry("c1", "editors", lines) + entry("c2", "authors", "| {text}"))
+}
+
+test "only a passage that's all within one public ruling is freed" {
+  note = "| Frankly {verdict} at all."
+  expect shown_beside("public: {verdict}\n{note}", "So {verdict}.") == "So {verdict}."
+  expect shown_beside("public: {verdict}\n{note}", "{verdict} at") == "the sample is [withheld]"
+  expect shown_beside("public: the sample is too\npublic: small to support it\n{note}", verdict)
+    == "[withheld]"
+}
+
+test "a public passage may have a broken word" {
+  (whole, broken) = ("their reanalysis is wrong", "their re-analysis is wrong")
+  expect shown_beside("public: {broken}\n| {broken}", each(whole, broken)).ends_with("is wrong")
+}
+
+test "a public passage is protected by an unrelated entry, but not by one that follows it" {
+  ruled = entry("c1", "editors", "public: {verdict}\n| {verdict}")
+  letter = entry("c3", "authors", "| {verdict}")
+  expect last_shown(people + ruled + entry("c2", "editors", "| {verdict}") + letter) == "[withheld]"
+
+  link = each("answers: c1", "quote: c1")
+  expect last_shown(people + ruled + entry("c2", "editors", "{link}\n| {verdict}") + letter)
+    == verdict
+}
+
+test "a reply can't make public what it repeats from the entry that it answers" {
+  text = people
+    + entry("c1", "editors", "| {verdict}")
+    + entry("c2", "reviewers", "answers: c1\npublic: {verdict}\n| {verdict}")
+    + entry("c3", "authors", "| {verdict}")
+  expect not reports_of(text).reviewers.contains("sample")
+}
+
+test "a few public words of a long entry aren't protected by a short reply that repeats them" {
+  text = people
+    + entry("c1", "editors", "public: accept this paper\n| All in all, I would accept this paper.")
+    + entry("c2", "editors", "answers: c1\n| Accept this paper.")
+    + entry("c3", "authors", "| We accept this paper.")
+  expect last_shown(text) == "We accept this paper."
+}
+
+test "a short entry that's public makes no passage of a longer one" {
+  text = people
+    + entry("c1", "editors", "public: accept this paper\n| Accept this paper.")
+    + entry("c2", "editors", "| All in all, I would accept this paper.")
+    + entry("c3", "authors", "| We accept this paper.")
+  expect last_shown(text) == "We accept this paper."
+}
+
+test "withheld words don't get out in a public passage, however few they are" {
+  note = "public: {verdict}\n| {verdict}"
+  expect shown_beside("withhold: is too small\n{note}", verdict)
+    == "the sample [withheld] to support it"
+  expect shown_beside("withhold: too small\n{note}", verdict) == "[withheld]"
+  expect shown_beside("withhold: it\n{note}", verdict) == "the sample [withheld]"
+  expect shown_beside("withhold: it\n{note}", "the sample is too small to support")
+    == "the sample is too small to support"
+}

@@ -92,26 +92,27 @@ spec fn has_added(
   }
 }
 
-// `chosen` is as narrow as each of the holders that doesn't come after another.
-spec fn is_safe_origin(entries: [Entry], found: [Size], chosen: Size) -> Bool {
+// `earliest` has each of the holders that doesn't come after another.
+spec fn has_earliest(entries: [Entry], found: [Size], earliest: [Size]) -> Bool {
   every holder in found {
-    threads.comes_after(entries, holder, threads.flags(entries.size, found))
-      or is_as_narrow(entries, chosen, holder)
+    threads.comes_after(entries, holder, threads.flags(entries.size, found)) or earliest.has(holder)
   }
 }
 
-// The same, but only among the holders that the run is a passage of.
+// `origin` is as narrow as each such holder that the run is a passage of, and isn't public in.
 spec fn is_safe_source(
   entries: [Entry],
   texts: [Numbers],
+  freed: [Freed],
   run: [Size],
   found: [Size],
-  chosen: Size,
+  origin: Size?,
 ) -> Bool {
   every holder in found {
     threads.comes_after(entries, holder, threads.flags(entries.size, found))
       or (holder < texts.size and min(6, texts[holder].size) != run.size)
-      or is_as_narrow(entries, chosen, holder)
+      or (holder < freed.size and freed[holder].has(run))
+      or (origin is some(chosen) and is_as_narrow(entries, chosen, holder))
   }
 }
 

@@ -1,0 +1,52 @@
+// Finds the runs of a confidential entry's words that the editor says are no secret.
+import ./bundle { Entry }
+import ./pastes { min_passage_size, passage_size }
+import ./redaction
+import ./rulings { Places, Ruling }
+import ./words { Span, Word }
+
+// Some of the span is withheld by a ruling that's too short to be looked for in other entries.
+spec fn is_held_back(ruled: [Ruling], span: Span) -> Bool {
+  any ruling in ruled {
+    ruling.verb == :withhold
+      and words.split(ruling.typed).size < 3
+      and any place in ruling.places { max(place.start, span.start) < min(place.end, span.end) }
+  }
+}
+
+// Words `start..end` of the entry's text are all in one place of a "public:".
+pub spec fn is_public(entry: Entry, text: [Word], start: Int, end: Int) -> Bool {
+  0 <= start < end <= text.size
+    and rulings.is_ruled(entry.rulings, :public, words.span_of(text[start..end]))
+    and not is_held_back(entry.rulings, words.span_of(text[start..end]))
+}
+
+// Returns where each public run that's as long as a passage begins and ends among the words.
+pub fn runs(entry: Entry, text: [Word]) -> List<(Size, Size)> {
+  claim every run in result { is_public(entry, text, run.0, run.1) }
+
+  places = Places(entry.rulings, :public)
+  if places.spans.is_empty() { return [] }
+  is_held = held_bytes(entry)
+  var found = List<(Size, Size)>()
+  for start in 0..text.size {
+    for end in start + min_passage_size..min(start + passage_size, text.size) + 1 {
+      span = words.span_of(text[start..end])
+      if places.cover(span) and not is_held[span.start..span.end].has(true) {
+        found.push((start, end))
+      }
+    }
+  }
+
+  found
+}
+
+// A ruling of one or two words only cuts its places, so a paste would carry them out of the entry.
+// A longer one is cut from every entry, public or not.
+fn held_bytes(entry: Entry) -> List<Bool> {
+  short = entry.rulings.filter(ruling => {
+    ruling.verb == :withhold and words.split(ruling.typed).size < min_passage_size
+  })
+
+  redaction.hidden_bytes(entry.body.text.size, short.flat_map(ruling => ruling.places))
+}
