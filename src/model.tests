@@ -1,7 +1,7 @@
 // What each audience should get from a generated round, worked out slowly from README.md's rules.
 // It shares no code with the program, and has to stay that way.
 import ./audience { Audience }
-import ./rounds { Post, Round, is_meant_for }
+import ./rounds { Post, Round, Rule, is_meant_for }
 
 const gap = "[withheld]"
 
@@ -22,16 +22,95 @@ fn comes_after(round: Round, post: Post, passage: [Text]) -> Bool {
   targets.any(at => holds(round.posts[at], passage) or comes_after(round, round.posts[at], passage))
 }
 
+// A post counts as one for the authors if the run is all within the words of a public ruling. That
+// frees no word which is withheld by a ruling of one or two.
+fn audience_of(post: Post, run: [Text]) -> Audience {
+  var is_held = List.filled(post.words().size, false)
+  for rule in post.rules {
+    if rule.verb == :withhold and rule.words.size < 3 { mark(edit is_held, post, rule.words) }
+  }
+
+  is_public = starts(post, run).any(start => {
+    end = start + run.size
+    not is_held[start..end].has(true)
+      and post.rules.any(rule => rule.verb == :public and is_in_place(post, rule, start, end))
+  })
+
+  if is_public { :authors } else { post.audience }
+}
+
+fn starts(post: Post, run: [Text]) -> List<Int> {
+  text = keys(post)
+  List.filled_by(text.size, at => at).filter(at => text[at..].first_items(run.size) == run)
+}
+
+fn is_in_place(post: Post, rule: Rule, start: Int, end: Int) -> Bool {
+  starts(post, rule.words).any(place => place <= start and end <= place + rule.words.size)
+}
+
+fn mark(edit flags: [Bool], post: Post, run: [Text]) {
+  for start in starts(post, run) {
+    for at in start..start + run.size { flags[at] = true }
+  }
+}
+
+// Returns a flag for each of the post's words, which is set if this ruling in `ruled` cuts it.
+fn cut_by(rule: Rule, ruled: Post, post: Post) -> List<Bool> {
+  var is_cut = List.filled(post.words().size, false)
+  if rule.verb != :withhold { return is_cut }
+  if post.id == ruled.id or 3 <= rule.words.size <= 5 { mark(edit is_cut, post, rule.words) }
+  for end in 6..=rule.words.size { mark(edit is_cut, post, rule.words[end - 6..end]) }
+  is_cut
+}
+
+// Returns where each unbroken run of flags begins and ends.
+fn runs(flags: [Bool]) -> List<(Int, Int)> {
+  var found = List<(Int, Int)>(), start = 0
+  for at in 0..=flags.size {
+    if flags.get(at) == true { continue }
+    if at > start { found.push((start, at)) }
+    start = at + 1
+  }
+
+  found
+}
+
+// Returns a flag for each of the post's words, which is set if it's cut as a name.
+fn named_words(post: Post) -> List<Bool> {
+  var is_named = post.words().map(word => is_name(word))
+  for (start, end) in runs(is_named) {
+    if post.rules.any(rule => rule.verb == :keep and is_in_place(post, rule, start, end)) {
+      for at in start..end { is_named[at] = false }
+    }
+  }
+
+  is_named
+}
+
+// Returns a flag for each of the post's words, which is set if only the editors may have it.
+fn blind_words(round: Round, post: Post) -> List<Bool> {
+  var is_cut = named_words(post)
+  for ruled in round.posts {
+    for rule in ruled.rules {
+      for at, flag in cut_by(rule, ruled, post) { is_cut[at] = is_cut[at] or flag }
+    }
+  }
+
+  is_cut
+}
+
 // Fewer than six words only count if they're all of a post that this reader may not have.
 fn is_passage(round: Round, reader: Audience, run: [Text]) -> Bool {
   run.size == 6
-    or round.posts.any(post => not is_meant_for(reader, post.audience) and keys(post) == run)
+    or round.posts.any(
+      post => keys(post) == run and not is_meant_for(reader, audience_of(post, run))
+    )
 }
 
 fn is_confidential(round: Round, reader: Audience, run: [Text]) -> Bool {
   is_passage(round, reader, run) and round.posts.any(post => {
-    not is_meant_for(reader, post.audience)
-      and holds(post, run)
+    holds(post, run)
+      and not is_meant_for(reader, audience_of(post, run))
       and not comes_after(round, post, run)
   })
 }
@@ -93,11 +172,12 @@ fn Reading.attribution(self, at: Int) -> Text {
 
 fn Reading.body(self, post: Post, edit quoted: List<Int>) -> Text {
   is_pasted = pasted_words(@round, @reader, post)
+  is_blind = blind_words(@round, post)
   var text = "", done = 0
   for line in post.lines {
     match line {
       :text(words) => for word in words {
-        is_cut = is_pasted[done] or (is_name(word) and @reader != :editors)
+        is_cut = is_pasted[done] or (is_blind[done] and @reader != :editors)
         text.add(if is_cut { "{gap} " } else { "{word} " })
         done += 1
       }
@@ -138,16 +218,25 @@ pub fn withheld_entries(round: Round, reader: Audience) -> List<Text> {
 }
 
 // Returns each word that's cut for this reader, as "id reason word". A name inside a paste is there
-// for both reasons.
+// for both reasons. What a ruling cuts is there a run at a time, with the ruling as its reason.
 pub fn withheld_words(round: Round, reader: Audience) -> List<Text> {
   var cut = List<Text>()
   for post in round.posts {
     if not is_meant_for(reader, post.audience) { continue }
     is_pasted = pasted_words(round, reader, post)
+    is_named = named_words(post)
     warning = if reader == :authors and post.writer.role == :author { "warned " } else { "" }
     for at, word in post.words() {
       if is_pasted[at] { cut.push("{post.id} pasted {word}") }
-      if is_name(word) { cut.push("{post.id} {warning}name {word}") }
+      if is_named[at] { cut.push("{post.id} {warning}name {word}") }
+    }
+
+    for ruled in round.posts {
+      for rule in ruled.rules {
+        for (start, end) in runs(cut_by(rule, ruled, post)) {
+          cut.push("{post.id} ({rule.text()}) {post.words()[start..end].join(" ")}")
+        }
+      }
     }
   }
 

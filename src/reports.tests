@@ -1,6 +1,6 @@
 import ./model
-import ./rounds { Move, Plan, Round, Trim, Turn, Writer, is_meant_for, own_words }
-import ./syntax { Kind }
+import ./rounds { Move, Order, Plan, Round, Trim, Turn, Writer, is_meant_for, own_words }
+import ./syntax { Kind, Verb }
 
 const people = "editor: Edith Moreau\nreviewer: Ana Ruiz\nauthor: Kim Park\n"
 
@@ -198,15 +198,17 @@ test "a blind report is the same whatever was kept from it" (drawn: Plan, other_
   expect other.text_for(reader) == reports_on(round).text_for(reader)
 }
 
-fn expect_as_modeled(plan: Plan) {
-  round = Round(plan)
+fn expect_as_modeled(plan: Plan, orders: [Order] = []) {
+  round = Round(plan).with_rulings(orders)
   reports = reports_on(round)
   editors = reports.editors.strip_suffix(reports.notices) else panic("the editors have no list")
   expect model.outline(editors) == model.report(round, :editors)
   expect model.outline(reports.reviewers) == model.report(round, :reviewers)
   expect model.outline(reports.authors) == model.report(round, :authors)
 
-  (reviewers, some(authors)) = reports.notices.cut_text("\n\n") else panic("there are two lists")
+  lists = reports.notices.split_text("\n\n").list()
+  [reviewers, authors, ..] = lists else panic("there are two lists")
+  expect lists.size == 2 or not orders.is_empty()
   expect_notices(round, :reviewers, reviewers)
   expect_notices(round, :authors, authors)
 }
@@ -231,6 +233,10 @@ fn cut_in(round: Round, reader: Audience, notice: Str) -> List<Text> {
   expect rounds.split(round.text().lines()[line - 1]).has(cut[0])
 
   [_, id, verb, ..] = rounds.split(rest) else panic("a notice has a reason")
+  if rest.cut_text("withheld by line ").1?.to_int() is some(ruling) {
+    return ["{id} ({round.text().lines()[ruling - 1]}) {cut.join(" ")}"]
+  }
+
   if verb == "pasted" {
     source = round.posts.first_where(post => rest.contains("from {post.kind.name} {post.id},"))
       else panic("a notice names the original")
@@ -243,6 +249,57 @@ fn cut_in(round: Round, reader: Audience, notice: Str) -> List<Text> {
 }
 
 test "the reports and the editor's lists are the model's" (plan: Plan) { expect_as_modeled(plan) }
+
+test "with rulings, they're still the model's" (plan: Plan, orders: [Order; 6]) {
+  expect_as_modeled(plan, orders)
+}
+
+test "a ruling of any kind and size, on any of three entries that share a passage" {
+  turn = Turn { kind: :comment, writer: :edith, audience: :editors, own_size: each(4, 7) }
+  link = each(some(Move.answer(0)), none)
+  audience = each(Audience.editors, :reviewers)
+  turns: List<Turn> = [
+    turn,
+    Turn { ..turn, audience, own_size: 0, moves: [:paste(0, none), link, none, none] },
+    Turn {
+      ..turn,
+      audience: :authors,
+      own_size: 1,
+      moves: [:paste(0, none), :use_alias, none, none],
+    },
+  ]
+  for post in 0..3 {
+    for verb in Verb.all {
+      for size in 1..=9 {
+        order = Order { post, verb, front: size % 2, size }
+        expect_as_modeled(Plan { turns }, [order])
+        expect_as_modeled(Plan { turns }, [
+          order,
+          Order { post: 0, verb: :public, front: 0, size: 7 },
+        ])
+      }
+    }
+  }
+}
+
+test "withheld words reach no blind report, and nor does a whole name" (
+  plan: Plan,
+  orders: [Order; 6],
+) {
+  round = Round(plan).with_rulings(orders)
+  reports = reports_on(round)
+  for report in [reports.reviewers, reports.authors] {
+    text = searchable(report.replace(">", " "))
+    expect not text.contains(" ana ruiz ") and not text.contains(" ben okafor ")
+    for rule in round.posts.flat_map(post => post.rules) {
+      if rule.verb != :withhold or rule.words.size < 3 { continue }
+      size = min(6, rule.words.size)
+      for end in size..=rule.words.size {
+        expect not text.contains(" {rule.words[end - size..end].join(" ")} ")
+      }
+    }
+  }
+}
 
 // Returns a turn of every kind, by a writer of every role, for every audience.
 fn every_turn() -> List<Turn> {

@@ -1,7 +1,7 @@
 // Generated rounds, for the tests of the reports. A Plan is what a test draws, a Round is what its
 // people wrote, word by word, and `Round.text` is the bundle that the program is given.
 import ./audience { Audience }
-import ./syntax { Kind, Role }
+import ./syntax { Kind, Role, Verb }
 
 // The roles are mixed, so that a label's number isn't a position in the list.
 pub table Writer | role: Role | full_name: Str | label: Str {
@@ -47,6 +47,14 @@ pub data Plan {
   wrap: Pick = 7,             // a line holds up to this many words, and one more
 }
 
+pub type RulingSize = Int where 1 <= it <= 12
+
+// A ruling on up to `size` words of one of the entries, after the first `front` of them.
+pub data Order { post: Pick, verb: Verb, front: Pick, size: RulingSize }
+pub data Rule { verb: Verb, words: List<Text> }
+
+pub fn Rule.text(self) -> Text { "{@verb.name}: {@words.join(" ")}" }
+
 pub type Line = text(List<Text>) | quote(Int)
 
 // An entry. It's referred to by its place in the order of writing.
@@ -57,6 +65,7 @@ pub data Post {
   audience: Audience,
   answers: Int?,
   lines: List<Line>,
+  rules: List<Rule> = [],
 }
 
 pub data Round { posts: List<Post>, is_reversed: Bool }
@@ -70,6 +79,24 @@ pub fn Round.new(plan: Plan) -> Round {
   var posts = List<Post>()
   for turn in plan.turns { posts.push(write_post(turn, posts, plan.wrap + 1)) }
   Round { posts, is_reversed: plan.is_reversed }
+}
+
+// Adds a ruling for each order, unless it would stop the export.
+pub fn Round.with_rulings(take self, orders: [Order]) -> Round {
+  if @posts.is_empty() { return self }
+  for order in orders {
+    count = @posts.size
+    edit post = @posts[order.post % count]
+    text = post.words()
+    if text.is_empty() or (order.verb == :public and post.audience == :authors) { continue }
+    ruled = text[order.front % text.size..].first_items(order.size).map(word => word.lower_ascii())
+    is_name = (ruled.has("ana") and ruled.has("ruiz")) or (ruled.has("ben") and ruled.has("okafor"))
+    if order.verb != :keep or not is_name {
+      post.rules.push(Rule { verb: order.verb, words: ruled })
+    }
+  }
+
+  self
 }
 
 fn write_post(turn: Turn, earlier: [Post], line_size: Size) -> Post {
@@ -127,6 +154,7 @@ pub fn Round.text(self) -> Text {
     text.add("{post.kind.name}: {post.id}\nfrom: {post.writer.full_name}\n")
     text.add("audience: {post.audience.name}\n")
     if post.answers is some(parent) { text.add("answers: {@posts[parent].id}\n") }
+    for rule in post.rules { text.add("{rule.text()}\n") }
     for line in post.lines {
       match line {
         :text(line_words) => text.add("| {line_words.join(if at % 2 == 0 { " " } else { ", " })}\n")
