@@ -59,18 +59,23 @@ fn find_places(text: [Word], positions: Positions, ruled: [Word]) -> List<Span> 
   proved require has_every_word(positions, text)
   claim every span: Span { result.has(span) == is_place(text, ruled, span) }
 
-  first = ruled.first() else return []
-  starts = positions.get(first.key) else return []
-  starts
-    .filter(start => has_words(text, ruled, start))
-    .map(start => words.span_of(text[start..start + ruled.size]))
+  // Many rulings begin with "the", so the search goes by the word that the text has least often.
+  rarest = ruled.find_min_by(word => positions.get(word.key)?.size else 0) else return []
+  found = positions.get(ruled[rarest].key) else return []
+  var places = List<Span>()
+  for at in found {
+    start = at - rarest
+    if has_words(text, ruled, start) { places.push(words.span_of(text[start..start + ruled.size])) }
+  }
+
+  places
 }
 
-fn has_words(text: [Word], ruled: [Word], start: Size) -> Bool {
+fn has_words(text: [Word], ruled: [Word], start: Int) -> Bool {
   require not ruled.is_empty()
   claim result == has_words_at(text, ruled, start)
 
-  if start > text.size - ruled.size { return false }
+  if start < 0 or start > text.size - ruled.size { return false }
   for at, word in ruled {
     if text[start + at].key != word.key { return false }
   }
