@@ -132,7 +132,14 @@ pub fn Cuts.new(round: Bundle) -> Cuts {
     text_words = words.split(entry.body.text)
     named = name_cuts(reviewers, entry.body.text, text_words, entry.rulings)
     proof more_cuts_keep_names(
-      pasted, named, round.people, round.everyday, entry.body.text, text_words, entry.rulings,
+      pasted,
+      named,
+      withheld[at],
+      round.people,
+      round.everyday,
+      entry.body.text,
+      text_words,
+      entry.rulings,
     )
     entries.push(pasted + named + withheld[at])
   }
@@ -168,6 +175,9 @@ fn paste_cuts(round: Bundle, splitting: Splitting) -> List<List<Cut>> {
 }
 
 fn withheld_cuts(round: Bundle) -> List<List<Cut>> {
+  claim result.size == round.entries.size
+  claim every cuts in result { go_by_sources(cuts, round) }
+
   secrets.find(round)
     .map(found => found.map(secret => Cut { span: secret.span, reason: :withheld(secret.line) }))
 }
@@ -204,8 +214,9 @@ fn name_cuts(reviewers: Names, text: Str, text_words: [Word], ruled: [Ruling]) -
 }
 
 proof fn more_cuts_keep_names(
-  more: [Cut],
+  before: [Cut],
   cuts: [Cut],
+  after: [Cut],
   people: [Person],
   everyday: Set<Text>,
   text: Str,
@@ -213,7 +224,7 @@ proof fn more_cuts_keep_names(
   ruled: [Ruling],
 ) {
   require has_name_cuts(cuts, people, everyday, text, text_words, ruled)
-  claim has_name_cuts(more + cuts, people, everyday, text, text_words, ruled)
+  claim has_name_cuts(before + cuts + after, people, everyday, text, text_words, ruled)
 }
 
 // Names and withheld words are kept from all but the editors, and a paste from those who may not

@@ -1,5 +1,5 @@
 // Tells a reviewer's whole name, which no ruling may free, from a part of it.
-import ./names { spelling }
+import ./names { spelled, spelling }
 import ./syntax { Person }
 import ./words { Word }
 
@@ -9,11 +9,38 @@ const max_chance_size = 4
 // The keys of a name's first and last words, and the ways to spell it that have both.
 pub type FullName { first: Text, last: Text, forward: List<Text>, backward: List<Text> }
 
+// The words spell all of a reviewer's name, as it's listed.
+pub spec fn is_whole_name(people: [Person], run: [Word]) -> Bool {
+  any person in people {
+    name = words.split(person.name)
+    person.role == :reviewer and name.size > 0 and spelled(run) == spelled(name)
+  }
+}
+
+pub spec fn FullName.is_spelled_by(self, run: [Word]) -> Bool {
+  any whole in @forward { whole.bytes == spelled(run) }
+}
+
+pub spec fn has_reviewers(found: [FullName], people: [Person]) -> Bool {
+  every person in people {
+    listed = words.split(person.name)
+    if person.role == :reviewer and listed.size > 0 {
+      any name in found { name.is_spelled_by(listed) }
+    }
+  }
+}
+
 pub fn of_reviewers(people: [Person]) -> List<FullName> {
+  claim has_reviewers(result, people)
+
   people.filter(person => person.role == :reviewer).filter_map(person => full_name(person.name))
 }
 
 fn full_name(name: Str) -> FullName? {
+  claim if words.split(name).size > 0 {
+    result is some(found) and found.is_spelled_by(words.split(name))
+  }
+
   listed = words.split(name)
   untitled = listed.filter(word => not names.is_title(word))
   own = if untitled.is_empty() { listed[..] } else { untitled[..] }
@@ -40,9 +67,29 @@ pub fn FullName.has_ends_in(self, run: [Word]) -> Bool {
 
 // Returns whether these words of the text have the whole name, however it's joined or broken.
 pub fn FullName.is_in(self, text: Str, run: [Word]) -> Bool {
+  claim every start in 0..run.size {
+    every end in start + 1..=run.size {
+      if @is_spelled_by(run[start..end]) { result }
+    }
+  }
+
   joined = spelling(run)
+  prove every start in 0..run.size {
+    every end in start + 1..=run.size { joined.bytes.contains(spelled(run[start..end])) }
+  } by {
+    spelling_has_parts(run, start, end)
+  }
+
   may_be_chance = run.size == 1 and joined.is_ascii() and joined.size <= max_chance_size
   @forward.any(whole => joined.contains(whole))
     or (not may_be_chance and @backward.any(whole => joined.contains(whole)))
     or run.any(word => @has_ends_in(words.split_at_capitals(text, word.span)))
+}
+
+proof fn spelling_has_parts(run: [Word], start: Int, end: Int) {
+  require 0 <= start <= end <= run.size
+  claim spelled(run).contains(spelled(run[start..end]))
+
+  prove run == run[..start] + run[start..end] + run[end..]
+  prove spelled(run) == spelled(run[..start]) + spelled(run[start..end]) + spelled(run[end..])
 }

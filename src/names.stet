@@ -48,6 +48,7 @@ pub type Names {
   sorted: List<Text>,  // the wholes and the parts, for finding those that begin a certain way
 }
   claim every person in @people { @known.has_person(person) }
+  claim full_names.has_reviewers(@full_names, @people)
   claim @sorted.is_sorted()
   claim every whole in @known.whole { @sorted.has(whole) }
   claim every part in @known.parts { @sorted.has(part) }
@@ -110,9 +111,9 @@ pub spec fn must_hide(
 // This word of a run that names a reviewer is in a place of a "keep:", and the run isn't the whole
 // of a reviewer's name.
 pub spec fn may_keep(people: [Person], ruled: [Ruling], run: [Word], word: Word) -> Bool {
-  rulings.is_ruled(ruled, :keep, word.span) and every person in people {
-    person.role != :reviewer or spelled(run) != spelled(words.split(person.name))
-  }
+  opaque
+
+  rulings.is_ruled(ruled, :keep, word.span) and not full_names.is_whole_name(people, run)
 }
 
 // The word isn't a title, an initial or a single character of a script without spaces.
@@ -273,6 +274,22 @@ pub fn Names.find(self, text: Str, all_words: [Word], ruled: [Ruling] = []) -> L
     }
   }
 
+  var is_name = @mark_names(text, all_words)
+  @unmark_kept(text, all_words, ruled, edit is_name)
+  join_marked(all_words, is_name)
+}
+
+// Returns a flag for each word, which is set if it would be cut as a name without any rulings.
+fn Names.mark_names(self, text: Str, all_words: [Word]) -> List<Bool> {
+  claim result.size == all_words.size
+  claim every start in 0..all_words.size {
+    every end in start + 1..=all_words.size {
+      if must_hide(@people, @everyday, text, all_words, start, end) {
+        every at in start..end { result[at] }
+      }
+    }
+  }
+
   prove every start in 0..all_words.size {
     every end in start + 1..=all_words.size {
       if names_reviewer(@people, text, all_words[start..end]) {
@@ -286,25 +303,40 @@ pub fn Names.find(self, text: Str, all_words: [Word], ruled: [Ruling] = []) -> L
   @mark_run_together(text, all_words, released, edit is_name)
   @mark_addresses(text, all_words, edit is_name)
   @mark_initials(text, all_words, edit is_name)
-  @unmark_kept(text, all_words, Places(ruled, :keep), edit is_name)
-  join_marked(all_words, is_name)
+  is_name
 }
 
-// Unmarks each run of marked words that's all within one of the places, unless it has a whole name.
-fn Names.unmark_kept(self, text: Str, all_words: [Word], kept: Places, edit is_name: [Bool]) {
+// Unmarks each run of marked words that the rulings keep.
+fn Names.unmark_kept(self, text: Str, all_words: [Word], ruled: [Ruling], edit is_name: [Bool]) {
+  proved require words.are_in_order(all_words) and is_name.size == all_words.size
+  claim unmarks_only_kept(@people, ruled, all_words, is_name, old is_name)
+
+  kept = Places(ruled, :keep)
   var start = 0
   while start < all_words.size {
+    // Each run begins after a word that wasn't marked, so no name reaches into it from outside.
+    invariant start == 0 or start > all_words.size or not (old is_name)[start - 1]
+    invariant every at in start..all_words.size { is_name[at] == (old is_name)[at] }
+    invariant unmarks_only_kept(@people, ruled, all_words, is_name, old is_name)
+
     var end = start
     while end < all_words.size and is_name[end] { end += 1 }
-    run = all_words[start..end]
-    if end > start
-        and kept.cover(words.span_of(run))
-        and not @full_names.any(name => name.is_in(text, run)) {
-      for at in start..end { is_name[at] = false }
+    if end > start and @is_kept(text, all_words[start..end], kept) {
+      proof kept_run_has_kept_parts(@people, ruled, kept, all_words, start, end)
+      is_name[start..end].fill(false)
     }
 
     start = end + 1
   }
+}
+
+// Returns whether the run is all within one of the places, and has no whole name in it.
+fn Names.is_kept(self, text: Str, run: [Word], kept: Places) -> Bool {
+  proved require words.are_in_order(run) and not run.is_empty()
+  claim if result { is_kept_run(@people, kept, run) }
+
+  proof words.span_has_every_word(run)
+  kept.cover(words.span_of(run)) and not @full_names.any(name => name.is_in(text, run))
 }
 
 // Returns a flag for each word, which is set if the editor has said that it's no name by itself.

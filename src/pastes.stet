@@ -75,6 +75,17 @@ pub fn find(entries: [Entry], entry_words: [List<Word>], title_words: [Word]) ->
     } by {
       numbers_match_keys(vocabulary, entries, entry_words, texts, title_words, title, repeat)
       run = texts[at][repeat.start..repeat.end]
+      source = repeat.source
+      freed_by_keys(
+        vocabulary,
+        entries[source],
+        entry_words[source],
+        texts[source],
+        freed[source],
+        entry_words[at][repeat.start..repeat.end],
+        run,
+      )
+      prove not freed[source].has(run)
       prove holds(texts[at], run)
       prove origins.get(run) is some(origin) and is_as_narrow(entries, origin, repeat.source)
       prove is_run_marked(
@@ -115,6 +126,8 @@ fn number_words(text: [Word], edit vocabulary: Vocabulary) -> Numbers {
 type Freed = Set<Numbers>
 
 fn freed_runs(entry: Entry, text: [Word], numbers: [Size]) -> Freed {
+  claim frees_only_public(entry, text, numbers, result)
+
   var freed = Freed()
   for (start, end) in public.runs(entry, text) { freed.add(numbers[start..end]) }
   freed

@@ -5,12 +5,16 @@ import ./redaction
 import ./rulings { Places, Ruling }
 import ./words { Span, Word }
 
+spec fn is_short_withhold(ruling: Ruling) -> Bool {
+  ruling.verb == :withhold and words.split(ruling.typed).size < 3
+}
+
 // Some of the span is withheld by a ruling that's too short to be looked for in other entries.
 spec fn is_held_back(ruled: [Ruling], span: Span) -> Bool {
   any ruling in ruled {
-    ruling.verb == :withhold
-      and words.split(ruling.typed).size < 3
-      and any place in ruling.places { max(place.start, span.start) < min(place.end, span.end) }
+    is_short_withhold(ruling) and any place in ruling.places {
+      any at in span.start..span.end { place.start <= at < place.end }
+    }
   }
 }
 
@@ -30,9 +34,14 @@ pub fn runs(entry: Entry, text: [Word]) -> List<(Size, Size)> {
   is_held = held_bytes(entry)
   var found = List<(Size, Size)>()
   for start in 0..text.size {
+    invariant every run in found { is_public(entry, text, run.0, run.1) }
+
     for end in start + min_passage_size..min(start + passage_size, text.size) + 1 {
+      invariant every run in found { is_public(entry, text, run.0, run.1) }
+
       span = words.span_of(text[start..end])
       if places.cover(span) and not is_held[span.start..span.end].has(true) {
+        prove every at in span.start..span.end { not is_held[at] }
         found.push((start, end))
       }
     }
@@ -44,6 +53,14 @@ pub fn runs(entry: Entry, text: [Word]) -> List<(Size, Size)> {
 // A ruling of one or two words only cuts its places, so a paste would carry them out of the entry.
 // A longer one is cut from every entry, public or not.
 fn held_bytes(entry: Entry) -> List<Bool> {
+  claim every ruling in entry.rulings {
+    if is_short_withhold(ruling) {
+      every place in ruling.places {
+        every at in place.start..place.end { at < result.size and result[at] }
+      }
+    }
+  }
+
   short = entry.rulings.filter(ruling => {
     ruling.verb == :withhold and words.split(ruling.typed).size < min_passage_size
   })

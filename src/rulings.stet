@@ -63,7 +63,19 @@ fn find_places(text: [Word], positions: Positions, ruled: [Word]) -> List<Span> 
   rarest = ruled.find_min_by(word => positions.get(word.key)?.size else 0) else return []
   found = positions.get(ruled[rarest].key) else return []
   var places = List<Span>()
-  for at in found {
+  prove every start in 0..text.size {
+    if has_words_at(text, ruled, start) { found.has(start + rarest) }
+  }
+
+  for done, at in found {
+    // Every span so far is a place, and none has been missed at the positions that are done.
+    invariant every span in places { is_place(text, ruled, span) }
+    invariant every earlier in found[..done] {
+      if has_words_at(text, ruled, earlier - rarest) {
+        places.has(words.span_of(text[earlier - rarest..earlier - rarest + ruled.size]))
+      }
+    }
+
     start = at - rarest
     if has_words(text, ruled, start) { places.push(words.span_of(text[start..start + ruled.size])) }
   }

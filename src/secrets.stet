@@ -8,6 +8,8 @@ pub data Secret { span: Span, line: Int }
 
 // Returns each run of words that a ruling cuts from each entry, in the text's order.
 pub fn find(round: Bundle) -> List<List<Secret>> {
+  claim result.size == round.entries.size
+
   apart = index_passages(round, :apart)
   mended = index_passages(round, :mended)
   round.entries.map(entry => {

@@ -161,3 +161,13 @@ pub fn span_of(words: [Word]) -> Span {
 
   Span { start: words[0].span.start, end: words[words.size - 1].span.end }
 }
+
+pub proof fn span_has_every_word(words: [Word]) {
+  require are_in_order(words), words.size > 0
+  claim every each_word in words {
+    words[0].span.start <= each_word.span.start
+      and each_word.span.end <= words[words.size - 1].span.end
+  }
+
+  if words.size > 1 { span_has_every_word(words[..words.size - 1]) }
+}

@@ -64,6 +64,38 @@ proof fn numbers_match_keys(
     == texts.map(text => holds(text, numbers))
 }
 
+spec fn frees_only_public(entry: Entry, text: [Word], numbers: [Size], freed: Freed) -> Bool {
+  every run in freed {
+    any start in 0..=numbers.size - run.size {
+      numbers[start..start + run.size] == run
+        and public.is_public(entry, text, start, start + run.size)
+    }
+  }
+}
+
+// A run that's freed by its numbers is freed by its keys.
+proof fn freed_by_keys(
+  vocabulary: Vocabulary,
+  entry: Entry,
+  text: [Word],
+  numbers: [Size],
+  freed: Freed,
+  run: [Word],
+  run_numbers: [Size],
+) {
+  require is_one_to_one(vocabulary),
+    spells(vocabulary, text, numbers),
+    spells(vocabulary, run, run_numbers),
+    frees_only_public(entry, text, numbers, freed)
+  claim if freed.has(run_numbers) { leaks.is_freed(entry, text, keys(run)) }
+
+  prove every start in 0..=numbers.size - run.size {
+    if numbers[start..start + run.size] == run_numbers {
+      keys(text)[start..start + run.size] == keys(run)
+    }
+  }
+}
+
 // The run begins somewhere before `start`, or begins there and ends before `end`.
 spec fn is_passed(text: [Size], run: [Size], start: Int, end: Int) -> Bool {
   any from in 0..=text.size - run.size {
