@@ -1,6 +1,6 @@
 // Decides which words to cut from the entries that an audience may otherwise read.
 import ./audience { Audience }
-import ./bundle { Bundle }
+import ./bundle { Bundle, Entry }
 import ./leaks { Repeat }
 import ./names { Names }
 import ./pastes
@@ -57,6 +57,17 @@ pub spec fn has_paste_cuts(
   }
 }
 
+// All that the rulings withhold from the entry is inside a cut that's made for that reason.
+pub spec fn has_withheld_cuts(cuts: [Cut], round: Bundle, entry: Entry) -> Bool {
+  opaque
+
+  every span: Span {
+    if secrets.must_withhold(round, entry, span) {
+      any cut in cuts { cut.reason is :withheld(_) and cut.span.covers(span) }
+    }
+  }
+}
+
 // A paste is only as confidential as the entry that it's traced to.
 spec fn go_by_sources(cuts: [Cut], round: Bundle) -> Bool {
   every cut in cuts {
@@ -88,6 +99,8 @@ pub fn Cuts.new(round: Bundle) -> Cuts {
       entry.rulings,
     )
   }
+
+  claim every at, entry in round.entries { has_withheld_cuts(result.entries[at], round, entry) }
 
   claim every splitting: Splitting {
     every repeat: Repeat {
@@ -128,6 +141,8 @@ pub fn Cuts.new(round: Bundle) -> Cuts {
       )
     }
 
+    invariant every done in 0..at { has_withheld_cuts(entries[done], round, round.entries[done]) }
+
     pasted = without_repeats(apart[at] + mended[at])
     text_words = words.split(entry.body.text)
     named = name_cuts(reviewers, entry.body.text, text_words, entry.rulings)
@@ -141,6 +156,7 @@ pub fn Cuts.new(round: Bundle) -> Cuts {
       text_words,
       entry.rulings,
     )
+    proof more_cuts_keep_withheld(pasted + named, withheld[at], round, entry)
     entries.push(pasted + named + withheld[at])
   }
 
@@ -177,6 +193,7 @@ fn paste_cuts(round: Bundle, splitting: Splitting) -> List<List<Cut>> {
 fn withheld_cuts(round: Bundle) -> List<List<Cut>> {
   claim result.size == round.entries.size
   claim every cuts in result { go_by_sources(cuts, round) }
+  claim every at, entry in round.entries { has_withheld_cuts(result[at], round, entry) }
 
   secrets.find(round)
     .map(found => found.map(secret => Cut { span: secret.span, reason: :withheld(secret.line) }))
@@ -225,6 +242,11 @@ proof fn more_cuts_keep_names(
 ) {
   require has_name_cuts(cuts, people, everyday, text, text_words, ruled)
   claim has_name_cuts(before + cuts + after, people, everyday, text, text_words, ruled)
+}
+
+proof fn more_cuts_keep_withheld(more: [Cut], cuts: [Cut], round: Bundle, entry: Entry) {
+  require has_withheld_cuts(cuts, round, entry)
+  claim has_withheld_cuts(more + cuts, round, entry)
 }
 
 // Names and withheld words are kept from all but the editors, and a paste from those who may not

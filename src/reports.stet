@@ -7,9 +7,10 @@ import ./names
 import ./notices
 import ./report
 import ./rulings { Ruling }
+import ./secrets
 import ./suspects
 import ./view { View }
-import ./words { Splitting, Word }
+import ./words { Span, Splitting, Word }
 
 // Only `Reports.new` makes one, and nothing can change it afterward.
 pub type Reports {
@@ -99,6 +100,15 @@ pub proof fn pastes_are_hidden(
         made.entries[repeat.at],
       )
     }
+  }
+}
+
+// What the editor withholds is hidden from all but the editors, whatever other rulings say.
+pub proof fn withheld_words_are_hidden(round: Bundle, reader: Audience, at: Size, span: Span) {
+  require reader != :editors, at < round.entries.size
+  claim if Cuts(round).for_reader(reader) returns made
+      and secrets.must_withhold(round, round.entries[at], span) {
+    not view.is_left(round.entries[at].body.text, made.entries[at], span)
   }
 }
 

@@ -1,25 +1,82 @@
 // Finds the words that the editor withholds, in their places and wherever they're repeated.
+part proofs/secrets
+
 import ./bundle { Bundle, Entry }
+import ./leaks { holds, is_passage_of, keys }
 import ./pastes { min_passage_size, passage_size }
 import ./words { Span, Splitting, Word }
 
 // Some text that's withheld by the ruling on this line.
 pub data Secret { span: Span, line: Int }
 
+// The run is six words in a row of a "withhold:" in this entry, or all of one that has three to
+// five.
+spec fn withholds_passage(entry: Entry, splitting: Splitting, run: [Text]) -> Bool {
+  any ruling in entry.rulings {
+    ruling.verb == :withhold and is_passage_of(keys(words.split_by(ruling.typed, splitting)), run)
+  }
+}
+
+spec fn is_secret(round: Bundle, splitting: Splitting, run: [Text]) -> Bool {
+  (any entry in round.entries { withholds_passage(entry, splitting, run) })
+    and not holds(keys(words.split_by(round.title_text(), :apart)), run)
+    and not holds(keys(words.split_by(round.title_text(), :mended)), run)
+}
+
+// This span of the text goes from the first word to the last of a passage that's secret.
+spec fn is_copy(round: Bundle, splitting: Splitting, text: [Word], span: Span) -> Bool {
+  any start in 0..text.size {
+    any end in start + 1..=text.size {
+      is_secret(round, splitting, keys(text)[start..end])
+        and span == words.span_of(text[start..end])
+    }
+  }
+}
+
+// This span of the entry's text is a place of a "withhold:", or a copy of withheld words.
+pub spec fn must_withhold(round: Bundle, entry: Entry, span: Span) -> Bool {
+  opaque
+
+  (any ruling in entry.rulings { ruling.verb == :withhold and ruling.places.has(span) })
+    or is_copy(round, :apart, words.split_by(entry.body.text, :apart), span)
+    or is_copy(round, :mended, words.split_by(entry.body.text, :mended), span)
+}
+
+spec fn has_secrets(found: [Secret], round: Bundle, entry: Entry) -> Bool {
+  every span: Span {
+    if must_withhold(round, entry, span) {
+      any secret in found { secret.span.covers(span) }
+    }
+  }
+}
+
 // Returns each run of words that a ruling cuts from each entry, in the text's order.
 pub fn find(round: Bundle) -> List<List<Secret>> {
   claim result.size == round.entries.size
+  claim every at, entry in round.entries { has_secrets(result[at], round, entry) }
 
   apart = index_passages(round, :apart)
   mended = index_passages(round, :mended)
-  round.entries.map(entry => {
-    text = entry.body.text
-    found = places(entry) + copies(text, :apart, apart) + copies(text, :mended, mended)
-    join_runs(text, found)
-  })
+  round.entries.map(entry => find_in(round, entry, apart, mended))
+}
+
+fn find_in(round: Bundle, entry: Entry, apart: Passages, mended: Passages) -> List<Secret> {
+  proved require has_passages(apart, round, :apart) and has_passages(mended, round, :mended)
+  claim has_secrets(result, round, entry)
+
+  text = entry.body.text
+  join_runs(text, places(entry) + copies(text, :apart, apart) + copies(text, :mended, mended))
 }
 
 fn places(entry: Entry) -> List<Secret> {
+  claim every ruling in entry.rulings {
+    if ruling.verb == :withhold {
+      every span in ruling.places {
+        any secret in result { secret.span == span }
+      }
+    }
+  }
+
   var found = List<Secret>()
   for ruling in entry.rulings {
     if ruling.verb != :withhold { continue }
@@ -33,19 +90,10 @@ fn places(entry: Entry) -> List<Secret> {
 type Passages = Map<List<Text>, List<Int>>
 
 fn index_passages(round: Bundle, splitting: Splitting) -> Passages {
-  var passages = Passages()
-  for entry in round.entries {
-    for ruling in entry.rulings {
-      if ruling.verb != :withhold { continue }
-      add_passages(edit passages, split_keys(ruling.typed, splitting), ruling.line)
+  claim has_passages(result, round, splitting)
 
-      // A place may have other punctuation than the ruling, and so mend into other words.
-      for span in ruling.places {
-        as_placed = split_keys(entry.body.text[span.start..span.end], splitting)
-        add_passages(edit passages, as_placed, ruling.line)
-      }
-    }
-  }
+  var passages = Passages()
+  for entry in round.entries { add_entry(edit passages, entry, splitting) }
 
   // Everyone knows the title, with or without its hyphens.
   remove_runs(edit passages, split_keys(round.title_text(), :apart))
@@ -53,20 +101,55 @@ fn index_passages(round: Bundle, splitting: Splitting) -> Passages {
   passages
 }
 
+fn add_entry(edit passages: Passages, entry: Entry, splitting: Splitting) {
+  claim every run: List<Text> {
+    if has_line(old passages, run) or withholds_passage(entry, splitting, run) {
+      has_line(passages, run)
+    }
+  }
+
+  for ruling in entry.rulings {
+    if ruling.verb != :withhold { continue }
+    add_passages(edit passages, split_keys(ruling.typed, splitting), ruling.line)
+
+    // A place may have other punctuation than the ruling, and so mend into other words.
+    for span in ruling.places {
+      as_placed = split_keys(entry.body.text[span.start..span.end], splitting)
+      add_passages(edit passages, as_placed, ruling.line)
+    }
+  }
+}
+
 fn split_keys(text: Str, splitting: Splitting) -> List<Text> {
+  claim result == keys(words.split_by(text, splitting))
+
   words.split_by(text, splitting).map(word => word.key)
 }
 
 fn add_passages(edit passages: Passages, ruled: [Text], line: Int) {
+  claim every run: List<Text> {
+    if has_line(old passages, run) or is_passage_of(ruled, run) { has_line(passages, run) }
+  }
+
   if ruled.size < min_passage_size { return }
   size = min(passage_size, ruled.size)
   for start in 0..ruled.size - size + 1 {
+    invariant every run: List<Text> {
+      if has_line(old passages, run) { has_line(passages, run) }
+    }
+
+    invariant every earlier in 0..start { has_line(passages, ruled[earlier..earlier + size]) }
+
     edit lines = passages.get_or_insert(ruled[start..start + size], [])
     if lines.last() != line { lines.push(line) }
   }
 }
 
 fn remove_runs(edit passages: Passages, title: [Text]) {
+  claim every run: List<Text> {
+    holds(title, run) or passages.get(run) == (old passages).get(run)
+  }
+
   for start in 0..title.size {
     for end in start + min_passage_size..=min(start + passage_size, title.size) {
       _ = passages.swap_remove(title[start..end])
@@ -76,13 +159,25 @@ fn remove_runs(edit passages: Passages, title: [Text]) {
 
 // Returns where the text has one of the passages, once for each ruling that it's from.
 fn copies(text: Str, splitting: Splitting, passages: Passages) -> List<Secret> {
+  claim has_copies(
+    result,
+    words.split_by(text, splitting),
+    passages,
+    words.split_by(text, splitting).size,
+    0,
+  )
+
   if passages.is_empty() { return [] }
   text_words = words.split_by(text, splitting)
-  keys = text_words.map(word => word.key)
+  text_keys = text_words.map(word => word.key)
   var found = List<Secret>()
-  for start in 0..keys.size {
-    for end in start + min_passage_size..min(start + passage_size, keys.size) + 1 {
-      lines = passages.get(keys[start..end]) else continue
+  for start in 0..text_keys.size {
+    invariant has_copies(found, text_words, passages, start, 0)
+
+    for end in start + min_passage_size..min(start + passage_size, text_keys.size) + 1 {
+      invariant has_copies(found, text_words, passages, start, end)
+
+      lines = passages.get(text_keys[start..end]) else continue
       span = words.span_of(text_words[start..end])
       found.append(lines.map(line => Secret { span, line }))
     }
@@ -93,10 +188,25 @@ fn copies(text: Str, splitting: Splitting, passages: Passages) -> List<Secret> {
 
 // Joins what each ruling cuts wherever no word comes between.
 fn join_runs(text: Str, found: [Secret]) -> List<Secret> {
+  claim every secret in found {
+    any run in result { run.span.covers(secret.span) }
+  }
+
   if found.is_empty() { return [] }
   text_words = words.split(text)
+  in_order = found.sorted_by(secret => (secret.line, secret.span.start))
   var runs = List<Secret>()
-  for secret in found.sorted_by(secret => (secret.line, secret.span.start)) {
+  for at, secret in in_order {
+    invariant every earlier in in_order[..at] {
+      any run in runs { run.span.covers(earlier.span) }
+    }
+
+    invariant if runs.last() is some(last) {
+      at > 0
+        and last.line == in_order[at - 1].line
+        and last.span.start <= in_order[at - 1].span.start
+    }
+
     if runs.last() is some(last)
         and last.line == secret.line
         and not has_word_between(text_words, last.span, secret.span) {
