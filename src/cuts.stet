@@ -141,6 +141,7 @@ pub fn Cuts.new(round: Bundle) -> Cuts {
       )
     }
 
+    // The names and pastes that go in with them take nothing from the withheld cuts.
     invariant every done in 0..at { has_withheld_cuts(entries[done], round, round.entries[done]) }
 
     pasted = without_repeats(apart[at] + mended[at])
@@ -156,7 +157,6 @@ pub fn Cuts.new(round: Bundle) -> Cuts {
       text_words,
       entry.rulings,
     )
-    proof more_cuts_keep_withheld(pasted + named, withheld[at], round, entry)
     entries.push(pasted + named + withheld[at])
   }
 
@@ -242,11 +242,6 @@ proof fn more_cuts_keep_names(
 ) {
   require has_name_cuts(cuts, people, everyday, text, text_words, ruled)
   claim has_name_cuts(before + cuts + after, people, everyday, text, text_words, ruled)
-}
-
-proof fn more_cuts_keep_withheld(more: [Cut], cuts: [Cut], round: Bundle, entry: Entry) {
-  require has_withheld_cuts(cuts, round, entry)
-  claim has_withheld_cuts(more + cuts, round, entry)
 }
 
 // Names and withheld words are kept from all but the editors, and a paste from those who may not

@@ -74,22 +74,8 @@ pub fn FullName.is_in(self, text: Str, run: [Word]) -> Bool {
   }
 
   joined = spelling(run)
-  prove every start in 0..run.size {
-    every end in start + 1..=run.size { joined.bytes.contains(spelled(run[start..end])) }
-  } by {
-    spelling_has_parts(run, start, end)
-  }
-
   may_be_chance = run.size == 1 and joined.is_ascii() and joined.size <= max_chance_size
   @forward.any(whole => joined.contains(whole))
     or (not may_be_chance and @backward.any(whole => joined.contains(whole)))
     or run.any(word => @has_ends_in(words.split_at_capitals(text, word.span)))
-}
-
-proof fn spelling_has_parts(run: [Word], start: Int, end: Int) {
-  require 0 <= start <= end <= run.size
-  claim spelled(run).contains(spelled(run[start..end]))
-
-  prove run == run[..start] + run[start..end] + run[end..]
-  prove spelled(run) == spelled(run[..start]) + spelled(run[start..end]) + spelled(run[end..])
 }

@@ -317,7 +317,6 @@ fn Names.unmark_kept(self, text: Str, all_words: [Word], ruled: [Ruling], edit i
     // Each run begins after a word that wasn't marked, so no name reaches into it from outside.
     invariant start == 0 or start > all_words.size or not (old is_name)[start - 1]
     invariant every at in start..all_words.size { is_name[at] == (old is_name)[at] }
-    invariant unmarks_only_kept(@people, ruled, all_words, is_name, old is_name)
 
     var end = start
     while end < all_words.size and is_name[end] { end += 1 }

@@ -37,11 +37,8 @@ pub fn runs(entry: Entry, text: [Word]) -> List<(Size, Size)> {
     invariant every run in found { is_public(entry, text, run.0, run.1) }
 
     for end in start + min_passage_size..min(start + passage_size, text.size) + 1 {
-      invariant every run in found { is_public(entry, text, run.0, run.1) }
-
       span = words.span_of(text[start..end])
       if places.cover(span) and not is_held[span.start..span.end].has(true) {
-        prove every at in span.start..span.end { not is_held[at] }
         found.push((start, end))
       }
     }

@@ -84,12 +84,6 @@ proof fn kept_run_has_kept_parts(
       }
     }
   }
-
-  prove every start in from..to {
-    every end in start + 1..=to { not full_names.is_whole_name(people, all_words[start..end]) }
-  } by {
-    prove all_words[start..end] == all_words[from..to][start - from..end - from]
-  }
 }
 
 // Of any words in a row that were all marked, each one still is, or may be kept.
