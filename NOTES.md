@@ -1,26 +1,29 @@
 # Notes
 
 ## Open questions
-1. **What if a `public:` passage has one or two withheld words in it?** Such a ruling "cuts only its
-   places", but withheld words must never be pasted through, "whatever other rulings say". So the
-   `public:` frees no passage that has them, and a copy is still cut as a paste. To free the rest, put the
-   `withhold:` in the copy. The alternative is to let them through, as from an entry for the authors.
-2. **Should `keep: AnaRuiz` be a problem?** It doesn't have the name's first and last words, so it's
-   accepted. But it would free a whole name, so it lifts nothing, and the cut stays in the editor's lists.
+1. **What if an entry takes its subject from one that the reader may not have?** The ticket passes a subject
+   on in all three reports, but confidential text must never get out through a reply. So that reader gets
+   "Subject: Re: [withheld]", even if a `public:` has its words. The editor's list has no new row for it, only
+   the usual ones for the withheld entry and the answer to it. To show a subject, give the reply its own.
+2. **When is a subject pasted?** It counts as a text of its own, so its passages are six words in a row, or all
+   of it if it has three to five. One of one or two words can be typed again in a wider entry, and no passage
+   runs from a subject into the text. Cutting shorter ones would take "Sample size" out of every review.
 
 ## Rules that must always hold
-1. Nobody's report holds an entry that wasn't meant for them, even as a quote inside a quote.
-2. Confidential words that were pasted into a wider entry don't reach the wider audience, unless the editor rules that they're public.
+1. Nobody's report holds an entry that wasn't meant for them, even as a quote inside a quote, or as a subject that a reply takes.
+2. Confidential words that were pasted into a wider entry, from or into a subject or a text, don't reach the wider audience, unless the editor rules that they're public.
 3. The authors never see a reviewer's name, in an attribution or anywhere else. An everyday word in lower case doesn't count as one, and nor does a part of a name that the editor keeps, but rule 7 covers them.
 4. If an entry's audience is missing or unknown, nothing is exported.
 5. The editor is told of everything that was withheld, and everything else reaches its audience.
 6. Every broken reference and reply loop is reported with its line.
-7. A word of a reviewer's name or alias, or an `everyday:` word, never reaches the reviewers or the authors as a word of the title or of an entry's text, unless the editor's list gives its line.
+7. A word of a reviewer's name or alias, or an `everyday:` word, never reaches the reviewers or the authors as a word of the title or of an entry's subject or text, unless the editor's list gives its line.
 8. Only the editors see that list.
 9. The list changes nothing in the reviewers' and the authors' reports. Only an `everyday:`, `keep:` or `public:` line puts a word back.
 10. Words that the editor withholds never reach the reviewers or the authors, in place, quoted or pasted, whatever other rulings say.
 11. A ruling frees nothing but its own words, and never a reviewer's whole name or a withheld entry.
 12. Only the editors see the rulings, and a bundle without any is treated as if rulings didn't exist.
+13. However long a thread is, it never gains a second "Re: ".
+14. A bundle without subjects is treated as if subjects didn't exist.
 
 ## Other rules
 - The audiences are nested, so nothing can be addressed to the authors and kept from the reviewers.
@@ -62,3 +65,10 @@
 - A name of one word, apart from titles, is its own first and last word, so it can't be kept.
 - A `public:` passage has to be within one place of one ruling. Two rulings side by side don't add up.
 - When an entry of three to five words is all `public:`, a longer entry that has those words doesn't protect them, since they aren't a passage of it.
+- A `keep:` that has a whole name in one word, such as `keep: AnaRuiz`, isn't a problem. It lifts nothing, and the cut stays in the editor's lists.
+- A taken subject goes by the audience of the entry that has the `subject:` line. So it's shown even if it came down through a withheld entry.
+- A taken subject has the cuts of its `subject:` line, and adds no row or line to the editor's lists. The rulings of the entry that takes it find no place in it.
+- Whether a subject begins with "Re:" goes by what the reader sees. If its own "Re:" is cut, an answer gets one, so that nothing depends on what's hidden.
+- A "Re:" that's typed in a `subject:` line is left as it is, and counts as one of its words.
+- No name, alias or initials run from a subject into the text. What's on each side is cut, kept or listed by itself.
+- A `subject:` can't follow a `quote:`, just as `from:` can't. One that's only punctuation isn't empty.
