@@ -17,10 +17,11 @@ pub data TextLine { start: Size, line: Int }
 
 // The writer's own words are kept in one piece, so that a search doesn't stop at a line's end or at
 // a quote.
-pub data Body {
+pub data Prose {
   text: Text = "",  // Each of its lines ends with a newline.
   text_lines: List<TextLine> = [],
   parts: List<Part> = [],
+  rulings: List<Ruling> = [],  // all of the entry's, each with its places in this text
 }
 
 pub data Entry {
@@ -30,8 +31,7 @@ pub data Entry {
   writer: Size,  // a position in the bundle's people
   audience: Audience,
   answers: Reference?,
-  body: Body,
-  rulings: List<Ruling> = [],
+  body: Prose,
 }
 
 // Only `resolve` makes a Bundle, so no report can come from a draft that has problems.
@@ -210,8 +210,8 @@ fn Resolver.resolve_entry(edit self, entry: DraftEntry) -> Entry? {
   writer = @resolve_writer(entry)
   audience = @resolve_audience(entry)
   answers = @resolve_answers(entry)
-  body = @resolve_body(entry)
-  placed = @resolve_rulings(entry.rulings, body.text, audience)
+  var body = @resolve_body(entry)
+  body.rulings = @resolve_rulings(entry.rulings, body.text, audience)
   Entry {
     line: entry.line,
     kind: entry.kind,
@@ -220,7 +220,6 @@ fn Resolver.resolve_entry(edit self, entry: DraftEntry) -> Entry? {
     audience: try audience,
     answers,
     body,
-    rulings: placed,
   }
 }
 
@@ -256,13 +255,13 @@ fn Resolver.resolve_answers(edit self, entry: DraftEntry) -> Reference? {
   none
 }
 
-fn Resolver.resolve_body(edit self, entry: DraftEntry) -> Body {
+fn Resolver.resolve_body(edit self, entry: DraftEntry) -> Prose {
   claim @problems.size >= old @problems.size and identical(@entries_by_id, old @entries_by_id)
   claim every line in entry.body {
     if line is :quote(field) { @entries_by_id.has(field.value) or not @problems.is_empty() }
   }
 
-  var body = Body {}
+  var body = Prose {}
   for line in entry.body {
     match line {
       :text(field) => body.add_text(field)
@@ -315,7 +314,7 @@ fn Resolver.resolve_reference(edit self, field: Field) -> Reference? {
   none
 }
 
-fn Body.add_text(edit self, field: Field) {
+fn Prose.add_text(edit self, field: Field) {
   var start = @text.size
   if @parts.last() is some(:text(above)) {
     start = above.start
@@ -328,7 +327,7 @@ fn Body.add_text(edit self, field: Field) {
 }
 
 // Returns the number of the bundle's line that holds this byte of the text.
-pub fn Body.line_at(self, offset: Size) -> Int {
+pub fn Prose.line_at(self, offset: Size) -> Int {
   @text_lines[@text_lines.partition_point(text_line => text_line.start <= offset) - 1].line
 }
 

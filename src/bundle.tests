@@ -34,7 +34,7 @@ test "resolves writers and references, which may point down the file" {
     writer: 1,
     audience: :reviewers,
     answers: Reference { line: 6, target: 1 },
-    body: Body {
+    body: Prose {
       text: "One\ntwo.\nThree.\n",
       text_lines: [
         TextLine { start: 0, line: 7 },

@@ -1,6 +1,6 @@
 // Decides which words to cut from the entries that an audience may otherwise read.
 import ./audience { Audience }
-import ./bundle { Bundle, Entry }
+import ./bundle { Bundle, Prose }
 import ./leaks { Repeat }
 import ./names { Names }
 import ./pastes
@@ -57,12 +57,12 @@ pub spec fn has_paste_cuts(
   }
 }
 
-// All that the rulings withhold from the entry is inside a cut that's made for that reason.
-pub spec fn has_withheld_cuts(cuts: [Cut], round: Bundle, entry: Entry) -> Bool {
+// All that the rulings withhold from the text is inside a cut that's made for that reason.
+pub spec fn has_withheld_cuts(cuts: [Cut], round: Bundle, prose: Prose) -> Bool {
   opaque
 
   every span: Span {
-    if secrets.must_withhold(round, entry, span) {
+    if secrets.must_withhold(round, prose, span) {
       any cut in cuts { cut.reason is :withheld(_) and cut.span.covers(span) }
     }
   }
@@ -96,11 +96,13 @@ pub fn Cuts.new(round: Bundle) -> Cuts {
       round.everyday,
       entry.body.text,
       words.split(entry.body.text),
-      entry.rulings,
+      entry.body.rulings,
     )
   }
 
-  claim every at, entry in round.entries { has_withheld_cuts(result.entries[at], round, entry) }
+  claim every at, entry in round.entries {
+    has_withheld_cuts(result.entries[at], round, entry.body)
+  }
 
   claim every splitting: Splitting {
     every repeat: Repeat {
@@ -137,16 +139,18 @@ pub fn Cuts.new(round: Bundle) -> Cuts {
         round.everyday,
         text,
         words.split(text),
-        round.entries[done].rulings,
+        round.entries[done].body.rulings,
       )
     }
 
     // The names and pastes that go in with them take nothing from the withheld cuts.
-    invariant every done in 0..at { has_withheld_cuts(entries[done], round, round.entries[done]) }
+    invariant every done in 0..at {
+      has_withheld_cuts(entries[done], round, round.entries[done].body)
+    }
 
     pasted = without_repeats(apart[at] + mended[at])
     text_words = words.split(entry.body.text)
-    named = name_cuts(reviewers, entry.body.text, text_words, entry.rulings)
+    named = name_cuts(reviewers, entry.body.text, text_words, entry.body.rulings)
     proof more_cuts_keep_names(
       pasted,
       named,
@@ -155,7 +159,7 @@ pub fn Cuts.new(round: Bundle) -> Cuts {
       round.everyday,
       entry.body.text,
       text_words,
-      entry.rulings,
+      entry.body.rulings,
     )
     entries.push(pasted + named + withheld[at])
   }
@@ -193,7 +197,7 @@ fn paste_cuts(round: Bundle, splitting: Splitting) -> List<List<Cut>> {
 fn withheld_cuts(round: Bundle) -> List<List<Cut>> {
   claim result.size == round.entries.size
   claim every cuts in result { go_by_sources(cuts, round) }
-  claim every at, entry in round.entries { has_withheld_cuts(result[at], round, entry) }
+  claim every at, entry in round.entries { has_withheld_cuts(result[at], round, entry.body) }
 
   secrets.find(round)
     .map(found => found.map(secret => Cut { span: secret.span, reason: :withheld(secret.line) }))

@@ -1,6 +1,6 @@
 // What it means to paste confidential words, for the claims. None of this is built into the
 // program.
-import ./bundle { Entry }
+import ./bundle { Entry, Prose }
 import ./public
 import ./threads
 import ./words { Word }
@@ -31,11 +31,11 @@ pub spec fn is_original<T: Exact>(
 
 pub spec fn keys(text: [Word]) -> [Text] { text.map(word => word.key) }
 
-// The editor has ruled that these words of the entry are no secret.
-pub spec fn is_freed(entry: Entry, text: [Word], run: [Text]) -> Bool {
+// The editor has ruled that these words of the text are no secret.
+pub spec fn is_freed(prose: Prose, text: [Word], run: [Text]) -> Bool {
   any start in 0..=text.size - run.size {
     keys(text)[start..start + run.size] == run
-      and public.is_public(entry, text, start, start + run.size)
+      and public.is_public(prose, text, start, start + run.size)
   }
 }
 
@@ -57,5 +57,5 @@ pub spec fn is_leak(entries: [Entry], texts: [List<Word>], title: [Word], repeat
       source,
       keys(texts[at])[start..end],
     )
-    and not is_freed(entries[source], texts[source], keys(texts[at])[start..end])
+    and not is_freed(entries[source].body, texts[source], keys(texts[at])[start..end])
 }

@@ -175,7 +175,7 @@ pub fn render_rulings(round: Bundle) -> Text {
   }
 
   for entry in round.entries {
-    for ruling in entry.rulings {
+    for ruling in entry.body.rulings {
       var lines = ruling.places.map(span => entry.body.line_at(span.start))
       lines.dedup()
       rows.add(ruling_row(ruling, entry.id, lines))

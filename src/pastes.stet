@@ -3,7 +3,7 @@ part proofs/pastes
 
 import graph { Graph }
 import ./audience { Audience }
-import ./bundle { Entry }
+import ./bundle { Entry, Prose }
 import ./leaks { Repeat, holds, is_leak, is_original, is_passage_of, keys }
 import ./public
 import ./threads
@@ -55,7 +55,8 @@ pub fn find(entries: [Entry], entry_words: [List<Word>], title_words: [Word]) ->
     texts.push(number_words(text, edit vocabulary))
   }
 
-  freed = List.filled_by(entries.size, at => freed_runs(entries[at], entry_words[at], texts[at]))
+  freed =
+    List.filled_by(entries.size, at => freed_runs(entries[at].body, entry_words[at], texts[at]))
   origins = index_passages(entries, texts, title, freed)
   var pastes = List<List<Paste>>()
   for at, entry in entries {
@@ -78,7 +79,7 @@ pub fn find(entries: [Entry], entry_words: [List<Word>], title_words: [Word]) ->
       source = repeat.source
       freed_by_keys(
         vocabulary,
-        entries[source],
+        entries[source].body,
         entry_words[source],
         texts[source],
         freed[source],
@@ -125,11 +126,11 @@ fn number_words(text: [Word], edit vocabulary: Vocabulary) -> Numbers {
 // The runs of an entry's words for which it counts as one for the authors.
 type Freed = Set<Numbers>
 
-fn freed_runs(entry: Entry, text: [Word], numbers: [Size]) -> Freed {
-  claim frees_only_public(entry, text, numbers, result)
+fn freed_runs(prose: Prose, text: [Word], numbers: [Size]) -> Freed {
+  claim frees_only_public(prose, text, numbers, result)
 
   var freed = Freed()
-  for (start, end) in public.runs(entry, text) { freed.add(numbers[start..end]) }
+  for (start, end) in public.runs(prose, text) { freed.add(numbers[start..end]) }
   freed
 }
 

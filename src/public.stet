@@ -1,5 +1,5 @@
 // Finds the runs of a confidential entry's words that the editor says are no secret.
-import ./bundle { Entry }
+import ./bundle { Prose }
 import ./pastes { min_passage_size, passage_size }
 import ./redaction
 import ./rulings { Places, Ruling }
@@ -18,23 +18,23 @@ spec fn is_held_back(ruled: [Ruling], span: Span) -> Bool {
   }
 }
 
-// Words `start..end` of the entry's text are all in one place of a "public:".
-pub spec fn is_public(entry: Entry, text: [Word], start: Int, end: Int) -> Bool {
+// Words `start..end` of the text are all in one place of a "public:".
+pub spec fn is_public(prose: Prose, text: [Word], start: Int, end: Int) -> Bool {
   0 <= start < end <= text.size
-    and rulings.is_ruled(entry.rulings, :public, words.span_of(text[start..end]))
-    and not is_held_back(entry.rulings, words.span_of(text[start..end]))
+    and rulings.is_ruled(prose.rulings, :public, words.span_of(text[start..end]))
+    and not is_held_back(prose.rulings, words.span_of(text[start..end]))
 }
 
 // Returns where each public run that's as long as a passage begins and ends among the words.
-pub fn runs(entry: Entry, text: [Word]) -> List<(Size, Size)> {
-  claim every run in result { is_public(entry, text, run.0, run.1) }
+pub fn runs(prose: Prose, text: [Word]) -> List<(Size, Size)> {
+  claim every run in result { is_public(prose, text, run.0, run.1) }
 
-  places = Places(entry.rulings, :public)
+  places = Places(prose.rulings, :public)
   if places.spans.is_empty() { return [] }
-  is_held = held_bytes(entry)
+  is_held = held_bytes(prose)
   var found = List<(Size, Size)>()
   for start in 0..text.size {
-    invariant every run in found { is_public(entry, text, run.0, run.1) }
+    invariant every run in found { is_public(prose, text, run.0, run.1) }
 
     for end in start + min_passage_size..min(start + passage_size, text.size) + 1 {
       span = words.span_of(text[start..end])
@@ -49,8 +49,8 @@ pub fn runs(entry: Entry, text: [Word]) -> List<(Size, Size)> {
 
 // A ruling of one or two words only cuts its places, so a paste would carry them out of the entry.
 // A longer one is cut from every entry, public or not.
-fn held_bytes(entry: Entry) -> List<Bool> {
-  claim every ruling in entry.rulings {
+fn held_bytes(prose: Prose) -> List<Bool> {
+  claim every ruling in prose.rulings {
     if is_short_withhold(ruling) {
       every place in ruling.places {
         every at in place.start..place.end { at < result.size and result[at] }
@@ -58,9 +58,9 @@ fn held_bytes(entry: Entry) -> List<Bool> {
     }
   }
 
-  short = entry.rulings.filter(ruling => {
+  short = prose.rulings.filter(ruling => {
     ruling.verb == :withhold and words.split(ruling.typed).size < min_passage_size
   })
 
-  redaction.hidden_bytes(entry.body.text.size, short.flat_map(ruling => ruling.places))
+  redaction.hidden_bytes(prose.text.size, short.flat_map(ruling => ruling.places))
 }

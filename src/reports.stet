@@ -107,7 +107,7 @@ pub proof fn pastes_are_hidden(
 pub proof fn withheld_words_are_hidden(round: Bundle, reader: Audience, at: Size, span: Span) {
   require reader != :editors, at < round.entries.size
   claim if Cuts(round).for_reader(reader) returns made
-      and secrets.must_withhold(round, round.entries[at], span) {
+      and secrets.must_withhold(round, round.entries[at].body, span) {
     not view.is_left(round.entries[at].body.text, made.entries[at], span)
   }
 }
@@ -148,7 +148,7 @@ pub proof fn names_are_hidden(round: Bundle, reader: Audience) {
           round,
           entry.body.text,
           words.split(entry.body.text),
-          entry.rulings,
+          entry.body.rulings,
           made.entries[at],
         )
       }
@@ -172,7 +172,7 @@ pub proof fn names_are_hidden(round: Bundle, reader: Audience) {
         round,
         text,
         words.split(text),
-        entry.rulings,
+        entry.body.rulings,
         cuts.kept_from(all_cuts.entries[at], reader),
       )
     } by {
@@ -182,7 +182,7 @@ pub proof fn names_are_hidden(round: Bundle, reader: Audience) {
         reader,
         entry.body.text,
         words.split(entry.body.text),
-        entry.rulings,
+        entry.body.rulings,
         all_cuts.entries[at],
       )
     }

@@ -1,7 +1,7 @@
 // Finds the words that the editor withholds, in their places and wherever they're repeated.
 part proofs/secrets
 
-import ./bundle { Bundle, Entry }
+import ./bundle { Bundle, Prose }
 import ./leaks { holds, is_passage_of, keys }
 import ./pastes { min_passage_size, passage_size }
 import ./words { Span, Splitting, Word }
@@ -9,16 +9,16 @@ import ./words { Span, Splitting, Word }
 // Some text that's withheld by the ruling on this line.
 pub data Secret { span: Span, line: Int }
 
-// The run is six words in a row of a "withhold:" in this entry, or all of one that has three to
+// The run is six words in a row of a "withhold:" on this text, or all of one that has three to
 // five.
-spec fn withholds_passage(entry: Entry, splitting: Splitting, run: [Text]) -> Bool {
-  any ruling in entry.rulings {
+spec fn withholds_passage(prose: Prose, splitting: Splitting, run: [Text]) -> Bool {
+  any ruling in prose.rulings {
     ruling.verb == :withhold and is_passage_of(keys(words.split_by(ruling.typed, splitting)), run)
   }
 }
 
 spec fn is_secret(round: Bundle, splitting: Splitting, run: [Text]) -> Bool {
-  (any entry in round.entries { withholds_passage(entry, splitting, run) })
+  (any entry in round.entries { withholds_passage(entry.body, splitting, run) })
     and not holds(keys(words.split_by(round.title_text(), :apart)), run)
     and not holds(keys(words.split_by(round.title_text(), :mended)), run)
 }
@@ -33,18 +33,18 @@ spec fn is_copy(round: Bundle, splitting: Splitting, text: [Word], span: Span) -
   }
 }
 
-// This span of the entry's text is a place of a "withhold:", or a copy of withheld words.
-pub spec fn must_withhold(round: Bundle, entry: Entry, span: Span) -> Bool {
+// This span of the text is a place of a "withhold:", or a copy of withheld words.
+pub spec fn must_withhold(round: Bundle, prose: Prose, span: Span) -> Bool {
   opaque
 
-  (any ruling in entry.rulings { ruling.verb == :withhold and ruling.places.has(span) })
-    or is_copy(round, :apart, words.split_by(entry.body.text, :apart), span)
-    or is_copy(round, :mended, words.split_by(entry.body.text, :mended), span)
+  (any ruling in prose.rulings { ruling.verb == :withhold and ruling.places.has(span) })
+    or is_copy(round, :apart, words.split_by(prose.text, :apart), span)
+    or is_copy(round, :mended, words.split_by(prose.text, :mended), span)
 }
 
-spec fn has_secrets(found: [Secret], round: Bundle, entry: Entry) -> Bool {
+spec fn has_secrets(found: [Secret], round: Bundle, prose: Prose) -> Bool {
   every span: Span {
-    if must_withhold(round, entry, span) {
+    if must_withhold(round, prose, span) {
       any secret in found { secret.span.covers(span) }
     }
   }
@@ -53,23 +53,23 @@ spec fn has_secrets(found: [Secret], round: Bundle, entry: Entry) -> Bool {
 // Returns each run of words that a ruling cuts from each entry, in the text's order.
 pub fn find(round: Bundle) -> List<List<Secret>> {
   claim result.size == round.entries.size
-  claim every at, entry in round.entries { has_secrets(result[at], round, entry) }
+  claim every at, entry in round.entries { has_secrets(result[at], round, entry.body) }
 
   apart = index_passages(round, :apart)
   mended = index_passages(round, :mended)
-  round.entries.map(entry => find_in(round, entry, apart, mended))
+  round.entries.map(entry => find_in(round, entry.body, apart, mended))
 }
 
-fn find_in(round: Bundle, entry: Entry, apart: Passages, mended: Passages) -> List<Secret> {
+fn find_in(round: Bundle, prose: Prose, apart: Passages, mended: Passages) -> List<Secret> {
   proved require has_passages(apart, round, :apart) and has_passages(mended, round, :mended)
-  claim has_secrets(result, round, entry)
+  claim has_secrets(result, round, prose)
 
-  text = entry.body.text
-  join_runs(text, places(entry) + copies(text, :apart, apart) + copies(text, :mended, mended))
+  text = prose.text
+  join_runs(text, places(prose) + copies(text, :apart, apart) + copies(text, :mended, mended))
 }
 
-fn places(entry: Entry) -> List<Secret> {
-  claim every ruling in entry.rulings {
+fn places(prose: Prose) -> List<Secret> {
+  claim every ruling in prose.rulings {
     if ruling.verb == :withhold {
       every span in ruling.places {
         any secret in result { secret.span == span }
@@ -78,7 +78,7 @@ fn places(entry: Entry) -> List<Secret> {
   }
 
   var found = List<Secret>()
-  for ruling in entry.rulings {
+  for ruling in prose.rulings {
     if ruling.verb != :withhold { continue }
     for span in ruling.places { found.push(Secret { span, line: ruling.line }) }
   }
@@ -93,7 +93,7 @@ fn index_passages(round: Bundle, splitting: Splitting) -> Passages {
   claim has_passages(result, round, splitting)
 
   var passages = Passages()
-  for entry in round.entries { add_entry(edit passages, entry, splitting) }
+  for entry in round.entries { add_withheld(edit passages, entry.body, splitting) }
 
   // Everyone knows the title, with or without its hyphens.
   remove_runs(edit passages, split_keys(round.title_text(), :apart))
@@ -101,20 +101,20 @@ fn index_passages(round: Bundle, splitting: Splitting) -> Passages {
   passages
 }
 
-fn add_entry(edit passages: Passages, entry: Entry, splitting: Splitting) {
+fn add_withheld(edit passages: Passages, prose: Prose, splitting: Splitting) {
   claim every run: List<Text> {
-    if has_line(old passages, run) or withholds_passage(entry, splitting, run) {
+    if has_line(old passages, run) or withholds_passage(prose, splitting, run) {
       has_line(passages, run)
     }
   }
 
-  for ruling in entry.rulings {
+  for ruling in prose.rulings {
     if ruling.verb != :withhold { continue }
     add_passages(edit passages, split_keys(ruling.typed, splitting), ruling.line)
 
     // A place may have other punctuation than the ruling, and so mend into other words.
     for span in ruling.places {
-      as_placed = split_keys(entry.body.text[span.start..span.end], splitting)
+      as_placed = split_keys(prose.text[span.start..span.end], splitting)
       add_passages(edit passages, as_placed, ruling.line)
     }
   }

@@ -1,7 +1,7 @@
 // Lists, for the editor, the words that aren't cut but may name a reviewer.
 import unicode
 import ./audience { Audience }
-import ./bundle { Body, Bundle }
+import ./bundle { Prose, Bundle }
 import ./cuts { Cut, Cuts }
 import ./names
 import ./notices
@@ -177,7 +177,7 @@ spec fn lists_title(rows: Rows, round: Bundle, made: [Cut]) -> Bool {
   }
 }
 
-spec fn lists_body(rows: Rows, round: Bundle, body: Body, made: [Cut]) -> Bool {
+spec fn lists_body(rows: Rows, round: Bundle, body: Prose, made: [Cut]) -> Bool {
   every word in words.split(body.text) {
     if needs_row(round, body.text, made, word) {
       gives_line(rows, word.key, body.line_at(word.span.start))

@@ -1,7 +1,7 @@
 // A View is all that one audience may know of a bundle. Reports are written from a View alone, so
 // no depth of quoting can reach an entry that isn't in it.
 import ./audience { Audience }
-import ./bundle { Body, Bundle, Entry, Part }
+import ./bundle { Prose, Bundle, Entry, Part }
 import ./cuts { Cut, Cuts }
 import ./redaction
 import ./syntax { Field, Kind, Person, Role }
@@ -55,7 +55,7 @@ pub spec fn shows_span(shown: [u8], text: [u8], span: Span, cuts: [Cut]) -> Bool
     )
 }
 
-pub spec fn shows_part(piece: Piece, body: Body, part: Part, cuts: [Cut]) -> Bool {
+pub spec fn shows_part(piece: Piece, body: Prose, part: Part, cuts: [Cut]) -> Bool {
   match part {
     :text(span) => piece is :text(shown) and shows_span(shown, body.text, span, cuts)
     :quote(quote) => piece is :quote(target) and target == quote.target
@@ -139,7 +139,7 @@ fn redact(text: Str, is_hidden: [Bool]) -> Text {
   redaction.redact(text, is_hidden).into_text() else panic("cuts are made of whole characters")
 }
 
-fn pieces(body: Body, cuts: [Cut]) -> List<Piece> {
+fn pieces(body: Prose, cuts: [Cut]) -> List<Piece> {
   claim result.size == body.parts.size
   claim every at, part in body.parts { shows_part(result[at], body, part, cuts) }
 

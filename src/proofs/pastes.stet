@@ -64,11 +64,11 @@ proof fn numbers_match_keys(
     == texts.map(text => holds(text, numbers))
 }
 
-spec fn frees_only_public(entry: Entry, text: [Word], numbers: [Size], freed: Freed) -> Bool {
+spec fn frees_only_public(prose: Prose, text: [Word], numbers: [Size], freed: Freed) -> Bool {
   every run in freed {
     any start in 0..=numbers.size - run.size {
       numbers[start..start + run.size] == run
-        and public.is_public(entry, text, start, start + run.size)
+        and public.is_public(prose, text, start, start + run.size)
     }
   }
 }
@@ -76,7 +76,7 @@ spec fn frees_only_public(entry: Entry, text: [Word], numbers: [Size], freed: Fr
 // A run that's freed by its numbers is freed by its keys.
 proof fn freed_by_keys(
   vocabulary: Vocabulary,
-  entry: Entry,
+  prose: Prose,
   text: [Word],
   numbers: [Size],
   freed: Freed,
@@ -86,8 +86,8 @@ proof fn freed_by_keys(
   require is_one_to_one(vocabulary),
     spells(vocabulary, text, numbers),
     spells(vocabulary, run, run_numbers),
-    frees_only_public(entry, text, numbers, freed)
-  claim if freed.has(run_numbers) { leaks.is_freed(entry, text, keys(run)) }
+    frees_only_public(prose, text, numbers, freed)
+  claim if freed.has(run_numbers) { leaks.is_freed(prose, text, keys(run)) }
 
   prove every start in 0..=numbers.size - run.size {
     if numbers[start..start + run.size] == run_numbers {
