@@ -12,11 +12,11 @@ import ./words { Span }
 pub data Reference { line: Int, target: Size }
 pub type Part = text(Span) | quote(Reference)
 
-// Where a line begins in a body's text, and its number in the bundle.
+// Where a line begins in a text, and its number in the bundle.
 pub data TextLine { start: Size, line: Int }
 
-// The writer's own words are kept in one piece, so that a search doesn't stop at a line's end or at
-// a quote.
+// An entry's subject or its body. The writer's own words are kept in one piece, so that a search
+// doesn't stop at a line's end or at a quote.
 pub data Prose {
   text: Text = "",  // Each of its lines ends with a newline.
   text_lines: List<TextLine> = [],
@@ -31,6 +31,7 @@ pub data Entry {
   writer: Size,  // a position in the bundle's people
   audience: Audience,
   answers: Reference?,
+  subject: Prose = Prose {},  // empty if the entry has none of its own
   body: Prose,
 }
 
@@ -85,7 +86,8 @@ pub fn resolve(draft: Draft) -> Bundle {
   resolver.index_people(draft.people)
   resolver.index_entries(draft.entries)
   resolver.report_loops(draft.entries)
-  title_rulings = resolver.resolve_rulings(draft.title_rulings, draft.title?.value else "", none)
+  title_rulings = rulings.place(draft.title_rulings, draft.title?.value else "")
+  for ruling in title_rulings { resolver.check_ruling(ruling, ruling.places.size, none) }
 
   var entries = List<Entry>()
   for done, drafted in draft.entries {
@@ -211,7 +213,9 @@ fn Resolver.resolve_entry(edit self, entry: DraftEntry) -> Entry? {
   audience = @resolve_audience(entry)
   answers = @resolve_answers(entry)
   var body = @resolve_body(entry)
-  body.rulings = @resolve_rulings(entry.rulings, body.text, audience)
+  var subject = Prose {}
+  if entry.subject is some(field) { subject.add_text(field) }
+  @resolve_rulings(entry.rulings, edit subject, edit body, audience)
   Entry {
     line: entry.line,
     kind: entry.kind,
@@ -219,6 +223,7 @@ fn Resolver.resolve_entry(edit self, entry: DraftEntry) -> Entry? {
     writer: try writer,
     audience: try audience,
     answers,
+    subject,
     body,
   }
 }
@@ -274,35 +279,41 @@ fn Resolver.resolve_body(edit self, entry: DraftEntry) -> Prose {
   body
 }
 
-// `audience` is that of the entry whose text this is, if it has one.
 fn Resolver.resolve_rulings(
   edit self,
   drafted: [DraftRuling],
-  text: Str,
+  edit subject: Prose,
+  edit body: Prose,
   audience: Audience?,
-) -> List<Ruling> {
+) {
   claim @problems.size >= old @problems.size and identical(@entries_by_id, old @entries_by_id)
 
-  placed = rulings.place(drafted, text)
-  for ruling in placed {
-    if ruling.places.is_empty() {
-      @report(ruling.line, "\"{ruling.typed}\" isn't in the text that this line rules on")
-    }
+  subject.rulings = rulings.place(drafted, subject.text)
+  body.rulings = rulings.place(drafted, body.text)
+  for at, ruling in body.rulings {
+    @check_ruling(ruling, subject.rulings[at].places.size + ruling.places.size, audience)
+  }
+}
 
-    if ruling.verb == :public and audience == :authors {
-      @report(ruling.line, "\"public:\" belongs in the confidential entry, not in one for authors")
-    }
+// `audience` is that of the ruling's entry, if it has one.
+fn Resolver.check_ruling(edit self, ruling: Ruling, place_count: Int, audience: Audience?) {
+  claim @problems.size >= old @problems.size and identical(@entries_by_id, old @entries_by_id)
 
-    ruled = words.split(ruling.typed)
-    if ruling.verb == :keep and @reviewers.any(name => name.has_ends_in(ruled)) {
-      @report(
-        ruling.line,
-        "\"keep:\" can't have both the first and the last word of a reviewer's name",
-      )
-    }
+  if place_count == 0 {
+    @report(ruling.line, "\"{ruling.typed}\" isn't in the text that this line rules on")
   }
 
-  placed
+  if ruling.verb == :public and audience == :authors {
+    @report(ruling.line, "\"public:\" belongs in the confidential entry, not in one for authors")
+  }
+
+  ruled = words.split(ruling.typed)
+  if ruling.verb == :keep and @reviewers.any(name => name.has_ends_in(ruled)) {
+    @report(
+      ruling.line,
+      "\"keep:\" can't have both the first and the last word of a reviewer's name",
+    )
+  }
 }
 
 fn Resolver.resolve_reference(edit self, field: Field) -> Reference? {

@@ -697,3 +697,40 @@ test "the round in README.md is mended by its rulings" with scenarios {
       """
   })
 }
+
+const review_heading = "reviewer: Ana Ruiz\nreview: r1\nfrom: Ana Ruiz\naudience: authors\n"
+
+test "an empty subject stops the export" with scenarios {
+  expect_refused("{review_heading}subject:\n| Fine.\n", "line 5: \"subject:\" is empty")
+}
+
+test "a second subject stops the export" with scenarios {
+  expect_refused(
+    "{review_heading}subject: Sample size\nsubject: Methods\n| Fine.\n",
+    "line 6: \"subject:\" was already given on line 5",
+  )
+}
+
+test "a subject after the text stops the export" with scenarios {
+  expect_refused(
+    "{review_heading}| Fine.\nsubject: Sample size\n",
+    "line 6: \"subject:\" comes after the entry's text (is a heading missing?)",
+  )
+}
+
+test "a subject before the first entry is a problem" with scenarios {
+  with_bundle("subject: Sample size\n{review_heading}| Fine.\n", () => {
+    expect run_command("check in") == CommandResult {
+      exit_code: 1,
+      stderr: "line 1: \"subject:\" has to be inside a review, a comment or a reply\n"
+        + "blindcheck: nothing is exported from a bundle with 1 problem\n",
+    }
+  })
+}
+
+test "no place runs from the subject into the text" with scenarios {
+  expect_refused(
+    "{review_heading}subject: Sample size\nwithhold: size matters\n| Matters are worse in winter.\n",
+    "line 6: \"size matters\" isn't in the text that this line rules on",
+  )
+}

@@ -1,5 +1,5 @@
 // Tells the editor what a View leaves out, and what the rulings are about, by the bundle's lines.
-import ./bundle { Bundle, Entry, Reference }
+import ./bundle { Bundle, Entry, Prose, Reference }
 import ./cuts { Cut, Cuts }
 import ./rulings { Ruling }
 import ./view { View }
@@ -175,14 +175,20 @@ pub fn render_rulings(round: Bundle) -> Text {
   }
 
   for entry in round.entries {
-    for ruling in entry.body.rulings {
-      var lines = ruling.places.map(span => entry.body.line_at(span.start))
-      lines.dedup()
+    for at, ruling in entry.body.rulings {
+      lines = place_lines(entry.subject, at) + place_lines(entry.body, at)
       rows.add(ruling_row(ruling, entry.id, lines))
     }
   }
 
   if rows.is_empty() { "" } else { "\nRulings:\n{rows}" }
+}
+
+// Returns each line of the text on which the ruling at `at` has a place begin.
+fn place_lines(prose: Prose, at: Size) -> List<Int> {
+  var lines = prose.rulings[at].places.map(span => prose.line_at(span.start))
+  lines.dedup()
+  lines
 }
 
 fn ruling_row(ruling: Ruling, place: Str, lines: [Int]) -> Text {

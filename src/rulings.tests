@@ -43,6 +43,24 @@ test "a ruling needs words, and a place in its entry's own text" {
     == ["6: \"my lab\" isn't in the text that this line rules on"]
 }
 
+test "a ruling has places in its entry's subject, as well as in its text" {
+  verb = each(Verb.all).name
+  lines = "{verb}: my lab\nsubject: Owls in my lab\n{verb}: owls\n| My lab has two."
+  expect reports_of(people + entry("c1", "editors", lines)).notices.ends_with("""
+    Rulings:
+      line 6: {verb} "my lab" in c1, at lines 7, 9
+      line 8: {verb} "owls" in c1, at line 7
+
+    """)
+}
+
+test "a ruling has no place in another entry's subject" {
+  text = people
+    + entry("c2", "authors", "withhold: my lab\nanswers: c1\nquote: c1")
+    + entry("c1", "authors", "subject: My lab")
+  expect problems(text) == ["6: \"my lab\" isn't in the text that this line rules on"]
+}
+
 test "a ruling goes wherever \"from:\" may" {
   verb = each(Verb.all).name
   other = entry("c2", "editors", "")

@@ -24,6 +24,7 @@ pub data DraftEntry {
   from: Field? = none,
   audience: Field? = none,
   answers: Field? = none,
+  subject: Field? = none,
   rulings: List<DraftRuling> = [],
   body: List<BodyLine> = [],
 }
@@ -115,6 +116,10 @@ fn Draft.add_field(edit self, key: Str, take field: Field) {
     "from" => set_once(edit @open_header(key).from, key, field)
     "audience" => set_once(edit @open_header(key).audience, key, field)
     "answers" => set_once(edit @open_header(key).answers, key, field)
+    "subject" => {
+      set_once(edit @open_header(key).subject, key, field)
+      if field.value.is_empty() { fail Mistake { message: "\"subject:\" is empty" } }
+    }
     "quote" => @open_entry("a quote").body.push(:quote(field))
     else => fail Mistake { message: "unknown key \"{key}\" (text has to begin with \"|\")" }
   }

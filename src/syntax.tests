@@ -84,3 +84,14 @@ test "an everyday line gives exactly one word" {
   value = each("", "...", "tom rice", "cross, like", "cross-validation")
   expect problems("everyday: {value}") == ["1: \"everyday:\" needs exactly one word"]
 }
+
+test "a subject goes wherever \"from:\" may, and keeps its colons" {
+  draft = parse("review: r1\nsubject:  RE: Table 2: units \nfrom: Al")
+  expect draft.entries[0].subject == Field { line: 2, value: "RE: Table 2: units" }
+  expect draft.problems.is_empty()
+}
+
+test "a blank subject is a problem, and so is another after it" {
+  expect problems("review: r1\nsubject: \u{a0}\nsubject: Owls")
+    == ["2: \"subject:\" is empty", "3: \"subject:\" was already given on line 2"]
+}
