@@ -5,6 +5,7 @@ import ./audience { Audience }
 import ./full_names { FullName }
 import ./problem { Problem }
 import ./rulings { Ruling }
+import ./sections { Section }
 import ./syntax { Draft, DraftEntry, DraftRuling, Field, Kind, Person }
 import ./words { Span }
 
@@ -340,6 +341,13 @@ fn Prose.add_text(edit self, field: Field) {
 // Returns the number of the bundle's line that holds this byte of the text.
 pub fn Prose.line_at(self, offset: Size) -> Int {
   @text_lines[@text_lines.partition_point(text_line => text_line.start <= offset) - 1].line
+}
+
+pub fn Entry.prose(self, section: Section) -> read Prose {
+  match section {
+    :subject => @subject
+    :body => @body
+  }
 }
 
 pub fn Bundle.title_text(self) -> Str { @title?.value else "" }

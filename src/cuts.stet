@@ -6,6 +6,7 @@ import ./names { Names }
 import ./pastes
 import ./rulings { Ruling }
 import ./secrets
+import ./sections { PerText, Section, per_text }
 import ./syntax { Person }
 import ./words { Span, Splitting, Word }
 
@@ -14,8 +15,8 @@ import ./words { Span, Splitting, Word }
 pub type Reason = name | pasted(source: Size, audience: Audience) | withheld(line: Int)
 pub data Cut { span: Span, reason: Reason }
 
-// The cuts in the title, and those in each entry's text.
-pub data Cuts { title: List<Cut>, entries: List<List<Cut>> }
+// The cuts in the title, and those in each entry's subject and body.
+pub data Cuts { title: List<Cut>, entries: PerText<List<Cut>> }
 
 // Wherever the text names a reviewer, each word of the name is inside a cut, or is kept.
 pub spec fn has_name_cuts(
@@ -79,8 +80,7 @@ spec fn go_by_sources(cuts: [Cut], round: Bundle) -> Bool {
 
 // Returns all that's too sensitive for some audience.
 pub fn Cuts.new(round: Bundle) -> Cuts {
-  claim result.entries.size == round.entries.size
-  claim every cuts in result.entries { go_by_sources(cuts, round) }
+  claim result.entries.has_size(round.entries.size)
   claim has_name_cuts(
     result.title,
     round.people,
@@ -89,19 +89,21 @@ pub fn Cuts.new(round: Bundle) -> Cuts {
     words.split(round.title_text()),
     round.title_rulings,
   )
-  claim every at, entry in round.entries {
-    has_name_cuts(
-      result.entries[at],
-      round.people,
-      round.everyday,
-      entry.body.text,
-      words.split(entry.body.text),
-      entry.body.rulings,
-    )
-  }
-
-  claim every at, entry in round.entries {
-    has_withheld_cuts(result.entries[at], round, entry.body)
+  claim every section: Section {
+    every at, entry in round.entries {
+      prose = entry.prose(section)
+      cuts = result.entries.of(section)[at]
+      go_by_sources(cuts, round)
+        and has_name_cuts(
+          cuts,
+          round.people,
+          round.everyday,
+          prose.text,
+          words.split(prose.text),
+          prose.rulings,
+        )
+        and has_withheld_cuts(cuts, round, prose)
+    }
   }
 
   claim every splitting: Splitting {
@@ -110,7 +112,7 @@ pub fn Cuts.new(round: Bundle) -> Cuts {
       title = words.split_by(round.title_text(), splitting)
       if leaks.is_leak(round.entries, texts, title, repeat) {
         has_paste_cuts(
-          result.entries[repeat.at],
+          result.entries.bodies[repeat.at],
           texts[repeat.at],
           repeat.start,
           repeat.end,
@@ -124,48 +126,36 @@ pub fn Cuts.new(round: Bundle) -> Cuts {
   apart = paste_cuts(round, :apart)
   mended = paste_cuts(round, :mended)
   withheld = withheld_cuts(round)
-  var entries = List<List<Cut>>()
-  for at, entry in round.entries {
-    invariant entries.size == at and every cuts in entries { go_by_sources(cuts, round) }
-    invariant every done in 0..at {
-      cuts_as_much(entries[done], apart[done]) and cuts_as_much(entries[done], mended[done])
-    }
-
-    invariant every done in 0..at {
-      text = round.entries[done].body.text
-      has_name_cuts(
-        entries[done],
-        round.people,
-        round.everyday,
-        text,
-        words.split(text),
-        round.entries[done].body.rulings,
-      )
-    }
-
-    // The names and pastes that go in with them take nothing from the withheld cuts.
-    invariant every done in 0..at {
-      has_withheld_cuts(entries[done], round, round.entries[done].body)
-    }
-
-    pasted = without_repeats(apart[at] + mended[at])
-    text_words = words.split(entry.body.text)
-    named = name_cuts(reviewers, entry.body.text, text_words, entry.body.rulings)
-    proof more_cuts_keep_names(
-      pasted,
-      named,
-      withheld[at],
-      round.people,
-      round.everyday,
-      entry.body.text,
-      text_words,
-      entry.body.rulings,
-    )
-    entries.push(pasted + named + withheld[at])
-  }
+  entries = per_text(round.entries.size, (section, at) => {
+    pasted = if section == :body { apart[at] + mended[at] } else { List<Cut>() }
+    text_cuts(reviewers, round.entries[at].prose(section), pasted, withheld.of(section)[at])
+  })
 
   paper = round.title_text()
   Cuts { title: name_cuts(reviewers, paper, words.split(paper), round.title_rulings), entries }
+}
+
+// Puts one text's pastes and withheld words together with the names in it.
+fn text_cuts(reviewers: Names, prose: Prose, pasted: [Cut], withheld: [Cut]) -> List<Cut> {
+  claim cuts_as_much(result, pasted) and cuts_as_much(result, withheld)
+  claim every cut in result { cut.reason == :name or pasted.has(cut) or withheld.has(cut) }
+  claim has_name_cuts(
+    result,
+    reviewers.people,
+    reviewers.everyday,
+    prose.text,
+    words.split(prose.text),
+    prose.rulings,
+  )
+
+  once = without_repeats(pasted)
+  text_words = words.split(prose.text)
+  named = name_cuts(reviewers, prose.text, text_words, prose.rulings)
+  proof more_cuts_keep_names(
+    once, named, withheld, reviewers.people, reviewers.everyday, prose.text, text_words,
+    prose.rulings,
+  )
+  once + named + withheld
 }
 
 // Returns the pastes in each entry that show up when the texts are split this way.
@@ -194,13 +184,19 @@ fn paste_cuts(round: Bundle, splitting: Splitting) -> List<List<Cut>> {
   }))
 }
 
-fn withheld_cuts(round: Bundle) -> List<List<Cut>> {
-  claim result.size == round.entries.size
-  claim every cuts in result { go_by_sources(cuts, round) }
-  claim every at, entry in round.entries { has_withheld_cuts(result[at], round, entry.body) }
+fn withheld_cuts(round: Bundle) -> PerText<List<Cut>> {
+  claim result.has_size(round.entries.size)
+  claim every section: Section {
+    every at, entry in round.entries {
+      cuts = result.of(section)[at]
+      go_by_sources(cuts, round) and has_withheld_cuts(cuts, round, entry.prose(section))
+    }
+  }
 
-  secrets.find(round)
-    .map(found => found.map(secret => Cut { span: secret.span, reason: :withheld(secret.line) }))
+  found = secrets.find(round)
+  per_text(round.entries.size, (section, at) => {
+    found.of(section)[at].map(secret => Cut { span: secret.span, reason: :withheld(secret.line) })
+  })
 }
 
 // Each of `others` is inside one of `cuts` that has the same reason.
@@ -265,13 +261,24 @@ pub spec fn kept_from(cuts: [Cut], reader: Audience) -> [Cut] {
 // Returns the cuts that have to be made for this reader.
 pub fn Cuts.for_reader(self, reader: Audience) -> Cuts {
   claim result.title == kept_from(@title, reader)
-  claim result.entries.size == @entries.size
-  claim every at, cuts in @entries { result.entries[at] == kept_from(cuts, reader) }
+  claim every section: Section {
+    result.entries.of(section).size == @entries.of(section).size
+      and every at, cuts in @entries.of(section) {
+        result.entries.of(section)[at] == kept_from(cuts, reader)
+      }
+  }
 
   Cuts {
-    title: @title.filter(cut => cut.applies_to(reader)),
-    entries: @entries.map(cuts => cuts.filter(cut => cut.applies_to(reader))),
+    title: applying_to(reader, @title),
+    entries: PerText {
+      subjects: @entries.subjects.map(cuts => applying_to(reader, cuts)),
+      bodies: @entries.bodies.map(cuts => applying_to(reader, cuts)),
+    },
   }
+}
+
+fn applying_to(reader: Audience, cuts: [Cut]) -> List<Cut> {
+  cuts.filter(cut => cut.applies_to(reader))
 }
 
 fn Cut.applies_to(self, reader: Audience) -> Bool {

@@ -2,6 +2,7 @@
 import ./bundle { Bundle, Entry, Prose, Reference }
 import ./cuts { Cut, Cuts }
 import ./rulings { Ruling }
+import ./sections { Section }
 import ./view { View }
 
 // Something that a view leaves out. `at` is the position of the entry that it's in.
@@ -10,7 +11,7 @@ type Omission =
   | entry(at: Size)
   | answer(at: Size, Reference)
   | quote(at: Size, Reference)
-  | words(at: Size, Cut)
+  | words(at: Size, Section, Cut)
 
 spec fn is_missing(view: View, at: Int) -> Bool {
   0 <= at < view.items.size and view.items[at] is none
@@ -33,10 +34,10 @@ spec fn is_omitted(omission: Omission, round: Bundle, view: View, cuts: Cuts) ->
       and is_shown(view, at)
       and round.entries[at].body.parts.has(:quote(quote))
       and is_missing(view, quote.target)
-    :words(at, cut) => at < round.entries.size
-      and at < cuts.entries.size
+    :words(at, section, cut) => at < round.entries.size
+      and at < cuts.entries.of(section).size
       and is_shown(view, at)
-      and cuts.entries[at].has(cut)
+      and cuts.entries.of(section)[at].has(cut)
   }
 }
 
@@ -56,7 +57,8 @@ fn omissions(round: Bundle, view: View, cuts: Cuts) -> List<Omission> {
       found.push(:entry(at))
     } else {
       found.append(withheld_references(view, at, entry))
-      found.append(cuts.entries[at].map(cut => Omission.words(at, cut)))
+      found.append(cuts.entries.subjects[at].map(cut => Omission.words(at, :subject, cut)))
+      found.append(cuts.entries.bodies[at].map(cut => Omission.words(at, :body, cut)))
     }
   }
 
@@ -66,7 +68,7 @@ fn omissions(round: Bundle, view: View, cuts: Cuts) -> List<Omission> {
 spec fn place(omission: Omission) -> Int {
   match omission {
     :title_words(_) => -1
-    :entry(at) | :answer(at, _) | :quote(at, _) | :words(at, _) => at
+    :entry(at) | :answer(at, _) | :quote(at, _) | :words(at, _, _) => at
   }
 }
 
@@ -132,12 +134,13 @@ fn notice(round: Bundle, view: View, omission: Omission) -> Notice {
       line,
       message: "{entries[at].id}'s quote of {describe(entries[target])}",
     }
-    :words(at, cut) => {
+    :words(at, section, cut) => {
       entry = entries[at]
-      what = describe_cut(round, cut, entry.body.text, entry.id)
+      prose = entry.prose(section)
+      what = describe_cut(round, cut, prose.text, entry.id)
       is_by_authors = round.people[entry.writer].role == :author
       Notice {
-        line: entry.body.line_at(cut.span.start),
+        line: prose.line_at(cut.span.start),
         message: what + warning(cut, view, is_by_authors),
       }
     }

@@ -8,6 +8,7 @@ import ./notices
 import ./report
 import ./rulings { Ruling }
 import ./secrets
+import ./sections { Section }
 import ./suspects
 import ./view { View }
 import ./words { Span, Splitting, Word }
@@ -97,18 +98,24 @@ pub proof fn pastes_are_hidden(
       are_hidden(
         round.entries[repeat.at].body.text,
         texts[repeat.at][repeat.start..repeat.end],
-        made.entries[repeat.at],
+        made.entries.bodies[repeat.at],
       )
     }
   }
 }
 
 // What the editor withholds is hidden from all but the editors, whatever other rulings say.
-pub proof fn withheld_words_are_hidden(round: Bundle, reader: Audience, at: Size, span: Span) {
+pub proof fn withheld_words_are_hidden(
+  round: Bundle,
+  reader: Audience,
+  at: Size,
+  section: Section,
+  span: Span,
+) {
   require reader != :editors, at < round.entries.size
   claim if Cuts(round).for_reader(reader) returns made
-      and secrets.must_withhold(round, round.entries[at].body, span) {
-    not view.is_left(round.entries[at].body.text, made.entries[at], span)
+      and secrets.must_withhold(round, round.entries[at].prose(section), span) {
+    not view.is_left(round.entries[at].prose(section).text, made.entries.of(section)[at], span)
   }
 }
 
@@ -131,8 +138,8 @@ spec fn hides_names(
   }
 }
 
-// A reviewer's name is hidden from all but the editors, in the title and in every entry. Only a
-// part of it can be kept, and only in a place of a "keep:".
+// A reviewer's name is hidden from all but the editors, in the title and in every subject and body.
+// Only a part of it can be kept, and only in a place of a "keep:".
 pub proof fn names_are_hidden(round: Bundle, reader: Audience) {
   require reader != :editors
   claim if Cuts(round).for_reader(reader) returns made {
@@ -143,14 +150,17 @@ pub proof fn names_are_hidden(round: Bundle, reader: Audience) {
       round.title_rulings,
       made.title,
     )
-      and every at, entry in round.entries {
-        hides_names(
-          round,
-          entry.body.text,
-          words.split(entry.body.text),
-          entry.body.rulings,
-          made.entries[at],
-        )
+      and every section: Section {
+        every at, entry in round.entries {
+          prose = entry.prose(section)
+          hides_names(
+            round,
+            prose.text,
+            words.split(prose.text),
+            prose.rulings,
+            made.entries.of(section)[at],
+          )
+        }
       }
   }
 
@@ -165,25 +175,22 @@ pub proof fn names_are_hidden(round: Bundle, reader: Audience) {
       all_cuts.title,
     )
 
-    // The same goes for each entry as for the title.
-    prove every at, entry in round.entries {
-      text = entry.body.text
-      hides_names(
-        round,
-        text,
-        words.split(text),
-        entry.body.rulings,
-        cuts.kept_from(all_cuts.entries[at], reader),
-      )
+    // The same goes for each text as for the title.
+    prove every section: Section {
+      every at, entry in round.entries {
+        prose = entry.prose(section)
+        made = cuts.kept_from(all_cuts.entries.of(section)[at], reader)
+        hides_names(round, prose.text, words.split(prose.text), prose.rulings, made)
+      }
     } by {
       // A cut that's made for a name is kept from every such reader.
       name_cuts_hide_names(
         round,
         reader,
-        entry.body.text,
-        words.split(entry.body.text),
-        entry.body.rulings,
-        all_cuts.entries[at],
+        entry.prose(section).text,
+        words.split(entry.prose(section).text),
+        entry.prose(section).rulings,
+        all_cuts.entries.of(section)[at],
       )
     }
   }

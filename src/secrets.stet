@@ -4,6 +4,7 @@ part proofs/secrets
 import ./bundle { Bundle, Prose }
 import ./leaks { holds, is_passage_of, keys }
 import ./pastes { min_passage_size, passage_size }
+import ./sections { PerText, Section, per_text }
 import ./words { Span, Splitting, Word }
 
 // Some text that's withheld by the ruling on this line.
@@ -18,7 +19,10 @@ spec fn withholds_passage(prose: Prose, splitting: Splitting, run: [Text]) -> Bo
 }
 
 spec fn is_secret(round: Bundle, splitting: Splitting, run: [Text]) -> Bool {
-  (any entry in round.entries { withholds_passage(entry.body, splitting, run) })
+  (any entry in round.entries {
+    withholds_passage(entry.subject, splitting, run)
+      or withholds_passage(entry.body, splitting, run)
+  })
     and not holds(keys(words.split_by(round.title_text(), :apart)), run)
     and not holds(keys(words.split_by(round.title_text(), :mended)), run)
 }
@@ -50,14 +54,20 @@ spec fn has_secrets(found: [Secret], round: Bundle, prose: Prose) -> Bool {
   }
 }
 
-// Returns each run of words that a ruling cuts from each entry, in the text's order.
-pub fn find(round: Bundle) -> List<List<Secret>> {
-  claim result.size == round.entries.size
-  claim every at, entry in round.entries { has_secrets(result[at], round, entry.body) }
+// Returns each run of words that a ruling cuts from each text, in order.
+pub fn find(round: Bundle) -> PerText<List<Secret>> {
+  claim result.has_size(round.entries.size)
+  claim every section: Section {
+    every at, entry in round.entries {
+      has_secrets(result.of(section)[at], round, entry.prose(section))
+    }
+  }
 
   apart = index_passages(round, :apart)
   mended = index_passages(round, :mended)
-  round.entries.map(entry => find_in(round, entry.body, apart, mended))
+  per_text(round.entries.size, (section, at) => {
+    find_in(round, round.entries[at].prose(section), apart, mended)
+  })
 }
 
 fn find_in(round: Bundle, prose: Prose, apart: Passages, mended: Passages) -> List<Secret> {
@@ -93,7 +103,10 @@ fn index_passages(round: Bundle, splitting: Splitting) -> Passages {
   claim has_passages(result, round, splitting)
 
   var passages = Passages()
-  for entry in round.entries { add_withheld(edit passages, entry.body, splitting) }
+  for entry in round.entries {
+    add_withheld(edit passages, entry.subject, splitting)
+    add_withheld(edit passages, entry.body, splitting)
+  }
 
   // Everyone knows the title, with or without its hyphens.
   remove_runs(edit passages, split_keys(round.title_text(), :apart))

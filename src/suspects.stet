@@ -164,7 +164,7 @@ spec fn gives_line(rows: Rows, key: Str, line: Int) -> Bool {
 spec fn lists_words(rows: Rows, round: Bundle, reader: Audience, made: Cuts) -> Bool {
   lists_title(rows, round, made.title) and every at, entry in round.entries {
     if reader.may_read(entry.audience) {
-      at < made.entries.size and lists_body(rows, round, entry.body, made.entries[at])
+      at < made.entries.bodies.size and lists_body(rows, round, entry.body, made.entries.bodies[at])
     }
   }
 }
@@ -217,12 +217,13 @@ fn find_rows(round: Bundle, all_cuts: Cuts) -> Rows {
     invariant lists_title(rows, round, made.title)
     invariant every done, earlier in round.entries[..at] {
       if earlier.audience != :editors {
-        done < made.entries.size and lists_body(rows, round, earlier.body, made.entries[done])
+        done < made.entries.bodies.size
+          and lists_body(rows, round, earlier.body, made.entries.bodies[done])
       }
     }
 
     if entry.audience == :editors { continue }
-    found = watchlist.find(entry.body.text, made.entries[at])
+    found = watchlist.find(entry.body.text, made.entries.bodies[at])
     add_places(edit rows, found, found.map(suspect => entry.body.line_at(suspect.start)))
   }
 
@@ -232,7 +233,7 @@ fn find_rows(round: Bundle, all_cuts: Cuts) -> Rows {
 // No name word or everyday word reaches the reviewers or the authors, unless its row gives its
 // line.
 pub proof fn name_words_are_listed(round: Bundle, all_cuts: Cuts, reader: Audience) {
-  require reader != :editors, all_cuts.entries.size == round.entries.size
+  require reader != :editors, all_cuts.entries.has_size(round.entries.size)
   claim if find_rows(round, all_cuts) returns rows and all_cuts.for_reader(reader) returns made {
     lists_words(rows, round, reader, made)
   }
@@ -246,9 +247,11 @@ pub proof fn name_words_are_listed(round: Bundle, all_cuts: Cuts, reader: Audien
     }
 
     prove every at, entry in round.entries {
-      if reader.may_read(entry.audience) { lists_body(rows, round, entry.body, made.entries[at]) }
+      if reader.may_read(entry.audience) {
+        lists_body(rows, round, entry.body, made.entries.bodies[at])
+      }
     } by {
-      more_cuts_leave_less(entry.body.text, all_cuts.entries[at], reader)
+      more_cuts_leave_less(entry.body.text, all_cuts.entries.bodies[at], reader)
     }
   }
 }

@@ -80,7 +80,7 @@ pub fn View.new(round: Bundle, reader: Audience, cuts: Cuts) -> View {
   // It gets their text and the title with these cuts made, and with nothing else missing or added.
   claim every at, entry in round.entries {
     if result.items[at] is some(item) {
-      at < cuts.entries.size and shows_entry(item, entry, cuts.entries[at])
+      at < cuts.entries.bodies.size and shows_entry(item, entry, cuts.entries.bodies[at])
     }
   }
 
@@ -104,7 +104,7 @@ pub fn View.new(round: Bundle, reader: Audience, cuts: Cuts) -> View {
       label: labels[entry.writer],
       identity: identify(round, entry, reader),
       answers: entry.answers?.target,
-      pieces: pieces(entry.body, cuts.entries[at]),
+      pieces: pieces(entry.body, cuts.entries.bodies[at]),
     })
   }
 
