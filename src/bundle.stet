@@ -5,9 +5,9 @@ import ./audience { Audience }
 import ./full_names { FullName }
 import ./problem { Problem }
 import ./rulings { Ruling }
-import ./sections { Section }
+import ./sections { PerText, Section, per_text }
 import ./syntax { Draft, DraftEntry, DraftRuling, Field, Kind, Person }
-import ./words { Span }
+import ./words { Span, Splitting, Word }
 
 // `target` is a position in the bundle's entries.
 pub data Reference { line: Int, target: Size }
@@ -351,3 +351,17 @@ pub fn Entry.prose(self, section: Section) -> read Prose {
 }
 
 pub fn Bundle.title_text(self) -> Str { @title?.value else "" }
+
+pub fn Bundle.entry_words(self, splitting: Splitting) -> PerText<List<Word>> {
+  claim result.has_size(@entries.size)
+  claim every section: Section {
+    every at, entry in @entries {
+      result.of(section)[at] == words.split_by(entry.prose(section).text, splitting)
+    }
+  }
+
+  per_text(
+    @entries.size,
+    (section, at) => words.split_by(@entries[at].prose(section).text, splitting),
+  )
+}

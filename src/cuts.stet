@@ -108,12 +108,12 @@ pub fn Cuts.new(round: Bundle) -> Cuts {
 
   claim every splitting: Splitting {
     every repeat: Repeat {
-      texts = round.entries.map(entry => words.split_by(entry.body.text, splitting))
+      texts = round.entry_words(splitting)
       title = words.split_by(round.title_text(), splitting)
       if leaks.is_leak(round.entries, texts, title, repeat) {
         has_paste_cuts(
-          result.entries.bodies[repeat.at],
-          texts[repeat.at],
+          result.entries.of(repeat.section)[repeat.at],
+          texts.of(repeat.section)[repeat.at],
           repeat.start,
           repeat.end,
           round.entries[repeat.source].audience,
@@ -127,7 +127,7 @@ pub fn Cuts.new(round: Bundle) -> Cuts {
   mended = paste_cuts(round, :mended)
   withheld = withheld_cuts(round)
   entries = per_text(round.entries.size, (section, at) => {
-    pasted = if section == :body { apart[at] + mended[at] } else { List<Cut>() }
+    pasted = apart.of(section)[at] + mended.of(section)[at]
     text_cuts(reviewers, round.entries[at].prose(section), pasted, withheld.of(section)[at])
   })
 
@@ -158,17 +158,20 @@ fn text_cuts(reviewers: Names, prose: Prose, pasted: [Cut], withheld: [Cut]) -> 
   once + named + withheld
 }
 
-// Returns the pastes in each entry that show up when the texts are split this way.
-fn paste_cuts(round: Bundle, splitting: Splitting) -> List<List<Cut>> {
-  claim result.size == round.entries.size
-  claim every cuts in result { go_by_sources(cuts, round) }
+// Returns the pastes in each text that show up when they're all split this way.
+fn paste_cuts(round: Bundle, splitting: Splitting) -> PerText<List<Cut>> {
+  claim result.has_size(round.entries.size)
+  claim every section: Section {
+    every cuts in result.of(section) { go_by_sources(cuts, round) }
+  }
+
   claim every repeat: Repeat {
-    texts = round.entries.map(entry => words.split_by(entry.body.text, splitting))
+    texts = round.entry_words(splitting)
     title = words.split_by(round.title_text(), splitting)
     if leaks.is_leak(round.entries, texts, title, repeat) {
       has_paste_cuts(
-        result[repeat.at],
-        texts[repeat.at],
+        result.of(repeat.section)[repeat.at],
+        texts.of(repeat.section)[repeat.at],
         repeat.start,
         repeat.end,
         round.entries[repeat.source].audience,
@@ -176,9 +179,10 @@ fn paste_cuts(round: Bundle, splitting: Splitting) -> List<List<Cut>> {
     }
   }
 
-  entry_words = round.entries.map(entry => words.split_by(entry.body.text, splitting))
+  entry_words = round.entry_words(splitting)
   title_words = words.split_by(round.title_text(), splitting)
-  pastes.find(round.entries, entry_words, title_words).map(found => found.map(paste => Cut {
+  found = pastes.find(round.entries, entry_words, title_words)
+  per_text(round.entries.size, (section, at) => found.of(section)[at].map(paste => Cut {
     span: paste.span,
     reason: :pasted(paste.source, round.entries[paste.source].audience),
   }))

@@ -2,6 +2,7 @@
 // program.
 import ./bundle { Entry, Prose }
 import ./public
+import ./sections { PerText, Section }
 import ./threads
 import ./words { Word }
 
@@ -15,18 +16,26 @@ pub spec fn is_passage_of<T: Exact>(text: [T], run: [T]) -> Bool {
   run.size >= 3 and run.size == min(6, text.size) and holds(text, run)
 }
 
+// A flag for each entry, which is set if its subject or its body has the run.
+pub spec fn holding<T: Exact>(subjects: [[T]], bodies: [[T]], run: [T]) -> [Bool] {
+  range_list(0, min(subjects.size, bodies.size))
+    .map(at => holds(subjects[at], run) or holds(bodies[at], run))
+}
+
 // The run is a passage that the entry at `source` may have been the first to say.
 pub spec fn is_original<T: Exact>(
   entries: [Entry],
-  texts: [[T]],
+  subjects: [[T]],
+  bodies: [[T]],
   title: [T],
   source: Size,
   run: [T],
 ) -> Bool {
-  source < texts.size
-    and is_passage_of(texts[source], run)
+  source < subjects.size
+    and source < bodies.size
+    and (is_passage_of(subjects[source], run) or is_passage_of(bodies[source], run))
     and not holds(title, run)
-    and not threads.comes_after(entries, source, texts.map(text => holds(text, run)))
+    and not threads.comes_after(entries, source, holding(subjects, bodies, run))
 }
 
 pub spec fn keys(text: [Word]) -> [Text] { text.map(word => word.key) }
@@ -39,23 +48,32 @@ pub spec fn is_freed(prose: Prose, text: [Word], run: [Text]) -> Bool {
   }
 }
 
-// Words `start..end` of the entry at `at`, as a possible copy from the entry at `source`.
-pub spec data Repeat { source: Size, at: Size, start: Size, end: Size }
+// Words `start..end` of a text in the entry at `at`, as a possible copy from the one at `source`.
+pub spec data Repeat { source: Size, at: Size, section: Section, start: Size, end: Size }
 
 // The words repeat such a passage, in an entry that has a wider audience, and no ruling frees them.
-pub spec fn is_leak(entries: [Entry], texts: [List<Word>], title: [Word], repeat: Repeat) -> Bool {
-  Repeat { source, at, start, end } = repeat
-  source < entries.size
-    and at < entries.size
-    and at < texts.size
-    and start <= end <= texts[at].size
-    and Int(entries[source].audience) < Int(entries[at].audience)
+pub spec fn is_leak(
+  entries: [Entry],
+  texts: PerText<List<Word>>,
+  title: [Word],
+  repeat: Repeat,
+) -> Bool {
+  Repeat { source, at, section, start, end } = repeat
+  if not texts.has_size(entries.size) or source >= entries.size or at >= entries.size {
+    return false
+  }
+
+  if start > end or end > texts.of(section)[at].size { return false }
+  run = keys(texts.of(section)[at])[start..end]
+  Int(entries[source].audience) < Int(entries[at].audience)
     and is_original(
       entries,
-      texts.map(text => keys(text)),
+      texts.subjects.map(text => keys(text)),
+      texts.bodies.map(text => keys(text)),
       keys(title),
       source,
-      keys(texts[at])[start..end],
+      run,
     )
-    and not is_freed(entries[source].body, texts[source], keys(texts[at])[start..end])
+    and not is_freed(entries[source].subject, texts.subjects[source], run)
+    and not is_freed(entries[source].body, texts.bodies[source], run)
 }

@@ -4,12 +4,14 @@ part proofs/pastes
 import graph { Graph }
 import ./audience { Audience }
 import ./bundle { Entry, Prose }
-import ./leaks { Repeat, holds, is_leak, is_original, is_passage_of, keys }
+import ./leaks { Repeat, holding, holds, is_leak, is_original, is_passage_of, keys }
 import ./public
+import ./sections { PerText, Section, per_text }
 import ./threads
 import ./words { Span, Word }
 
-// A passage is any six words in a row, or all of a confidential entry that has three to five.
+// A passage is any six words in a row, or all of a confidential subject or body that has three to
+// five.
 pub const passage_size = 6
 pub const min_passage_size = 3
 
@@ -35,78 +37,87 @@ pub spec fn is_found(entries: [Entry], text: [Word], found: [Paste], repeat: Rep
   }
 }
 
-// Returns the pastes in each entry, given the words of each one's text, and those of the title.
-pub fn find(entries: [Entry], entry_words: [List<Word>], title_words: [Word]) -> List<List<Paste>> {
-  proved require entry_words.size == entries.size
-  proved require every text in entry_words { words.are_in_order(text) }
-  claim result.size == entries.size
+// Returns the pastes in each text, given the words of each one, and those of the title.
+pub fn find(
+  entries: [Entry],
+  entry_words: PerText<List<Word>>,
+  title_words: [Word],
+) -> PerText<List<Paste>> {
+  proved require entry_words.has_size(entries.size)
+  proved require every section: Section {
+    every text in entry_words.of(section) { words.are_in_order(text) }
+  }
+
+  claim result.has_size(entries.size)
   claim every repeat: Repeat {
+    Repeat { at, section, .. } = repeat
     if is_leak(entries, entry_words, title_words, repeat) {
-      is_found(entries, entry_words[repeat.at], result[repeat.at], repeat)
+      is_found(entries, entry_words.of(section)[at], result.of(section)[at], repeat)
     }
   }
 
-  var vocabulary = Vocabulary(), texts = List<Numbers>()
+  var vocabulary = Vocabulary()
   title = number_words(title_words, edit vocabulary)
-  for done, text in entry_words {
-    invariant texts.size == done
-      and every at in 0..done { spells(vocabulary, entry_words[at], texts[at]) }
-
-    texts.push(number_words(text, edit vocabulary))
+  texts = PerText {
+    subjects: number_texts(entry_words.subjects, edit vocabulary),
+    bodies: number_texts(entry_words.bodies, edit vocabulary),
   }
 
-  freed =
-    List.filled_by(entries.size, at => freed_runs(entries[at].body, entry_words[at], texts[at]))
+  freed = List.filled_by(entries.size, at => {
+    freed_runs(entries[at].body, entry_words.bodies[at], texts.bodies[at])
+      .union(freed_runs(entries[at].subject, entry_words.subjects[at], texts.subjects[at]))
+  })
+
   origins = index_passages(entries, texts, title, freed)
-  var pastes = List<List<Paste>>()
-  for at, entry in entries {
-    invariant pastes.size == at
-    invariant every repeat: Repeat {
-      if repeat.at < at and is_leak(entries, entry_words, title_words, repeat) {
-        is_found(entries, entry_words[repeat.at], pastes[repeat.at], repeat)
-      }
+  prove every repeat: Repeat {
+    if is_leak(entries, entry_words, title_words, repeat) {
+      has_origin(entries, texts.of(repeat.section)[repeat.at], origins, repeat)
     }
-
-    sources = word_sources(entries, entry.audience, texts[at], origins)
-    found = join_runs(entry_words[at], sources)
-    prove every repeat: Repeat {
-      if repeat.at == at and is_leak(entries, entry_words, title_words, repeat) {
-        is_found(entries, entry_words[at], found, repeat)
-      }
-    } by {
-      numbers_match_keys(vocabulary, entries, entry_words, texts, title_words, title, repeat)
-      run = texts[at][repeat.start..repeat.end]
-      source = repeat.source
-      freed_by_keys(
-        vocabulary,
-        entries[source].body,
-        entry_words[source],
-        texts[source],
-        freed[source],
-        entry_words[at][repeat.start..repeat.end],
-        run,
-      )
-      prove not freed[source].has(run)
-      prove holds(texts[at], run)
-      prove origins.get(run) is some(origin) and is_as_narrow(entries, origin, repeat.source)
-      prove is_run_marked(
-        entries,
-        entry.audience,
-        texts[at],
-        origins,
-        sources,
-        repeat.start,
-        repeat.end,
-      )
-    }
-
-    pastes.push(found)
+  } by {
+    numbers_match_keys(vocabulary, entries, entry_words, texts, title_words, title, repeat)
+    leak_is_not_freed(vocabulary, entries, entry_words, texts, title_words, freed, repeat)
   }
 
-  pastes
+  per_text(entries.size, (section, at) => {
+    find_in(entries, at, entry_words.of(section)[at], texts.of(section)[at], origins)
+  })
+}
+
+// Returns the pastes in one text of the entry at `at`.
+fn find_in(
+  entries: [Entry],
+  at: Size,
+  text: [Word],
+  numbers: [Size],
+  origins: Map<Numbers, Size>,
+) -> List<Paste> {
+  proved require words.are_in_order(text) and numbers.size == text.size
+  claim every repeat: Repeat {
+    if repeat.at == at and has_origin(entries, numbers, origins, repeat) {
+      is_found(entries, text, result, repeat)
+    }
+  }
+
+  join_runs(text, word_sources(entries, entries[at].audience, numbers, origins))
 }
 
 type Vocabulary = Map<Text, Size>
+
+fn number_texts(texts: [List<Word>], edit vocabulary: Vocabulary) -> List<Numbers> {
+  proved require is_one_to_one(vocabulary)
+  claim is_one_to_one(vocabulary) and spells_all(vocabulary, texts, result)
+  claim every key, number in old vocabulary { vocabulary.get(key) == number }
+
+  var numbered = List<Numbers>()
+  for done, text in texts {
+    invariant numbered.size == done
+      and every at in 0..done { spells(vocabulary, texts[at], numbered[at]) }
+
+    numbered.push(number_words(text, edit vocabulary))
+  }
+
+  numbered
+}
 
 fn number_words(text: [Word], edit vocabulary: Vocabulary) -> Numbers {
   proved require is_one_to_one(vocabulary)
@@ -127,7 +138,7 @@ fn number_words(text: [Word], edit vocabulary: Vocabulary) -> Numbers {
 type Freed = Set<Numbers>
 
 fn freed_runs(prose: Prose, text: [Word], numbers: [Size]) -> Freed {
-  claim frees_only_public(prose, text, numbers, result)
+  claim every run in result { is_public_run(prose, text, numbers, run) }
 
   var freed = Freed()
   for (start, end) in public.runs(prose, text) { freed.add(numbers[start..end]) }
@@ -137,17 +148,17 @@ fn freed_runs(prose: Prose, text: [Word], numbers: [Size]) -> Freed {
 // Returns the origin of each passage that some entry may have pasted.
 fn index_passages(
   entries: [Entry],
-  texts: [Numbers],
+  texts: PerText<Numbers>,
   title: [Size],
   freed: [Freed],
 ) -> Map<Numbers, Size> {
-  proved require texts.size == entries.size and freed.size == entries.size
+  proved require texts.has_size(entries.size) and freed.size == entries.size
   claim every run: Numbers {
     every source in 0..entries.size {
       every at in 0..entries.size {
-        if is_original(entries, texts, title, source, run)
+        if is_original(entries, texts.subjects, texts.bodies, title, source, run)
             and not freed[source].has(run)
-            and holds(texts[at], run)
+            and is_holder(texts, at, run)
             and not is_as_narrow(entries, at, source) {
           result.get(run) is some(origin) and is_as_narrow(entries, origin, source)
         }
@@ -158,7 +169,7 @@ fn index_passages(
   holders = find_holders(entries, texts, title)
   prove every run: Numbers {
     if 3 <= run.size <= 6 and holders.get(run) is some(found) {
-      threads.flags(entries.size, found) == texts.map(text => holds(text, run))
+      threads.flags(entries.size, found) == holding(texts.subjects, texts.bodies, run)
     }
   }
 
@@ -168,12 +179,12 @@ fn index_passages(
 type Holders = Map<Numbers, List<Size>>
 
 // Returns each passage of a confidential entry, with all the entries that hold it.
-fn find_holders(entries: [Entry], texts: [Numbers], title: [Size]) -> Holders {
+fn find_holders(entries: [Entry], texts: PerText<Numbers>, title: [Size]) -> Holders {
+  proved require texts.has_size(entries.size)
   claim every run: Numbers {
-    every at, text in texts {
-      if at < entries.size
-          and entries[at].audience != :authors
-          and is_passage_of(text, run)
+    every at, entry in entries {
+      if entry.audience != :authors
+          and (is_passage_of(texts.subjects[at], run) or is_passage_of(texts.bodies[at], run))
           and not holds(title, run) {
         result.has(run)
       }
@@ -182,19 +193,25 @@ fn find_holders(entries: [Entry], texts: [Numbers], title: [Size]) -> Holders {
 
   claim every run: Numbers {
     if 3 <= run.size <= 6 and result.get(run) is some(found) {
-      every at: Size { found.has(at) == (at < texts.size and holds(texts[at], run)) }
+      every at: Size { found.has(at) == is_holder(texts, at, run) }
     }
   }
 
   var holders = Holders()
-  for at, text in texts {
-    if entries[at].audience != :authors { add_passages(edit holders, text) }
+  for at, entry in entries {
+    if entry.audience == :authors { continue }
+    add_passages(edit holders, texts.subjects[at])
+    add_passages(edit holders, texts.bodies[at])
   }
 
   // Everyone knows the paper's title, whoever repeats it.
   remove_runs(edit holders, title)
 
-  for at, text in texts { add_holder(edit holders, at, text) }
+  for at in 0..entries.size {
+    add_holder(edit holders, at, texts.subjects[at])
+    add_holder(edit holders, at, texts.bodies[at])
+  }
+
   holders
 }
 
@@ -250,7 +267,7 @@ fn add_holder(edit holders: Holders, at: Size, text: [Size]) {
 // audiences.
 fn find_origins(
   entries: [Entry],
-  texts: [Numbers],
+  texts: PerText<Numbers>,
   holders: Holders,
   freed: [Freed],
 ) -> Map<Numbers, Size> {
@@ -277,9 +294,14 @@ fn find_origins(
     earliest = by_holders.get_or_insert_by(found, () => earliest_of(entries, followers, found))
     first = narrowest(earliest, audiences, freed, passage) else continue
 
-    // A few words of a long entry aren't a passage of it, so they're no more confidential than the
-    // short entry that made them one.
-    owners = found.filter(holder => min(passage_size, texts[holder].size) == passage.size)
+    // A few words of a long text aren't a passage of it, so they're no more confidential than the
+    // short text that made them one.
+    owners = found.filter(holder => {
+      passage.size == passage_size
+        or texts.subjects[holder] == passage
+        or texts.bodies[holder] == passage
+    })
+
     owner = narrowest(owners, audiences, freed, passage) else continue
     origins[passage] = if audiences[owner].may_read(audiences[first]) { first } else { owner }
   }

@@ -11,8 +11,7 @@ fn pastes(entries: [Text], title: Str = "") -> List<Text> {
   round = bundle.resolve(syntax.parse(text))
 
   var described = List<Text>()
-  entry_words = round.entries.map(each_entry => words.split(each_entry.body.text))
-  for at, found in find(round.entries, entry_words, words.split(title)) {
+  for at, found in find(round.entries, round.entry_words(:apart), words.split(title)).bodies {
     for paste in found {
       excerpt = round.entries[at].body.text[paste.span.start..paste.span.end]
       described.push("{at}<{paste.source}: {excerpt}")

@@ -92,13 +92,13 @@ pub proof fn pastes_are_hidden(
   repeat: Repeat,
 ) {
   claim if Cuts(round).for_reader(reader) returns made {
-    texts = round.entries.map(entry => words.split_by(entry.body.text, splitting))
+    texts = round.entry_words(splitting)
     if leaks.is_leak(round.entries, texts, words.split_by(round.title_text(), splitting), repeat)
         and not reader.may_read(round.entries[repeat.source].audience) {
       are_hidden(
-        round.entries[repeat.at].body.text,
-        texts[repeat.at][repeat.start..repeat.end],
-        made.entries.bodies[repeat.at],
+        round.entries[repeat.at].prose(repeat.section).text,
+        texts.of(repeat.section)[repeat.at][repeat.start..repeat.end],
+        made.entries.of(repeat.section)[repeat.at],
       )
     }
   }

@@ -43,3 +43,61 @@ test "words that are withheld from a subject are cut from every subject and text
     "line 12: \"Our re analysis failed\" in c2, withheld by line 7",
   ]
 }
+
+const secret = "the data were fabricated"
+
+fn pasted_row(line: Int, excerpt: Str = secret) -> Text {
+  "line {line}: \"{excerpt}\" in c2, pasted from comment c1, which is for editors"
+}
+
+test "a paste is cut from a subject or a text, whichever of them it came from" {
+  (from, into) = (each("subject:", "|"), each("subject:", "|"))
+  passage = each(secret, "I suspect that {secret}")
+  expect cut_rows(
+    entry("c1", :editors, "{from} {passage}") + entry("c2", :authors, "{into} So {passage}?")
+  ) == [pasted_row(10, passage)]
+}
+
+test "a short subject is a passage beside a long text, and a short text beside a long subject" {
+  long = "a few thoughts on the second of these studies"
+  note = each("subject: {secret}\n| {long}", "subject: {long}\n| {secret}")
+  expect cut_rows(entry("c1", :editors, note) + entry("c2", :authors, "| So {secret}."))
+    == [pasted_row(11)]
+}
+
+test "a subject of four words makes no passage of four words in its entry's text" {
+  note =
+    entry("c1", :editors, "subject: One two three four\n| On balance I agree with this, I think.")
+  expect reports_of(note + entry("c2", :reviewers, "| I agree with this.")).reviewers
+    .ends_with("I agree with this.\n")
+}
+
+test "a broken word doesn't disguise a pasted subject" {
+  broken = "the data were fabri-cated"
+  expect cut_rows(
+    entry("c1", :editors, "subject: {secret}") + entry("c2", :authors, "subject: Re: {broken}")
+  ) == [pasted_row(10, broken)]
+}
+
+test "public words stay public when a confidential reply has them in its subject, or repeats one" {
+  (first, second) = (each("subject:", "|"), each("subject:", "|"))
+  expect cut_rows(
+    entry("c1", :authors, "{first} {secret}")
+      + entry("c2", :editors, "answers: c1\n{second} {secret}")
+  ) == []
+}
+
+test "a subject that's within the title is no secret" {
+  entries = entry("c1", :editors, "subject: Urban owls sleep")
+    + entry("c2", :authors, "subject: Urban owls sleep")
+  expect cut_rows("title: How urban owls sleep\n{entries}") == []
+}
+
+test "a ruling frees a subject's words, unless some are withheld" {
+  note = "subject: {secret}\npublic: {secret}"
+  text = each("", "| {secret}")
+  letter = entry("c2", :authors, "{each("subject:", "|")} {secret}")
+  expect cut_rows(letter + entry("c1", :editors, "{note}\n{text}")) == []
+  expect cut_rows(letter + entry("c1", :editors, "{note}\nwithhold: data\n{text}"))
+    == [pasted_row(6)]
+}

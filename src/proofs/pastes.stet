@@ -12,6 +12,29 @@ spec fn spells(vocabulary: Vocabulary, text: [Word], numbers: [Size]) -> Bool {
   numbers.size == text.size and every at, word in text { vocabulary.get(word.key) == numbers[at] }
 }
 
+spec fn spells_all(vocabulary: Vocabulary, texts: [List<Word>], numbered: [Numbers]) -> Bool {
+  numbered.size == texts.size and every at, text in texts { spells(vocabulary, text, numbered[at]) }
+}
+
+spec fn is_holder(texts: PerText<Numbers>, at: Size, run: [Size]) -> Bool {
+  (at < texts.subjects.size and holds(texts.subjects[at], run))
+    or (at < texts.bodies.size and holds(texts.bodies[at], run))
+}
+
+// The repeat is in a wider entry than its source, and is traced to one that's as confidential.
+spec fn has_origin(
+  entries: [Entry],
+  text: [Size],
+  origins: Map<Numbers, Size>,
+  repeat: Repeat,
+) -> Bool {
+  Repeat { source, at, start, end, .. } = repeat
+  start + 3 <= end <= min(start + 6, text.size)
+    and not is_as_narrow(entries, at, source)
+    and origins.get(text[start..end]) is some(origin)
+    and is_as_narrow(entries, origin, source)
+}
+
 // Numbering the words changes no match.
 proof fn same_holding(
   vocabulary: Vocabulary,
@@ -26,51 +49,101 @@ proof fn same_holding(
   claim holds(keys(text), keys(run)) == holds(numbers, run_numbers)
 }
 
+proof fn same_holders(
+  vocabulary: Vocabulary,
+  texts: [List<Word>],
+  numbered: [Numbers],
+  run: [Word],
+  run_numbers: [Size],
+) {
+  require is_one_to_one(vocabulary),
+    spells_all(vocabulary, texts, numbered),
+    spells(vocabulary, run, run_numbers)
+  claim every at, text in texts {
+    holds(keys(text), keys(run)) == holds(numbered[at], run_numbers)
+  } by {
+    same_holding(vocabulary, text, numbered[at], run, run_numbers)
+  }
+}
+
 proof fn numbers_match_keys(
   vocabulary: Vocabulary,
   entries: [Entry],
-  entry_words: [List<Word>],
-  texts: [Numbers],
+  entry_words: PerText<List<Word>>,
+  texts: PerText<Numbers>,
   title_words: [Word],
   title: [Size],
   repeat: Repeat,
 ) {
   require is_one_to_one(vocabulary), spells(vocabulary, title_words, title)
-  require texts.size == entry_words.size,
-    every place, text in entry_words { spells(vocabulary, text, texts[place]) }
+  require spells_all(vocabulary, entry_words.subjects, texts.subjects),
+    spells_all(vocabulary, entry_words.bodies, texts.bodies)
   require is_leak(entries, entry_words, title_words, repeat)
   claim is_original(
     entries,
-    texts,
+    texts.subjects,
+    texts.bodies,
     title,
     repeat.source,
-    texts[repeat.at][repeat.start..repeat.end],
+    texts.of(repeat.section)[repeat.at][repeat.start..repeat.end],
   )
 
-  Repeat { at, start, end, .. } = repeat
-  run = entry_words[at][start..end]
-  numbers = texts[at][start..end]
+  Repeat { at, section, start, end, .. } = repeat
+  run = entry_words.of(section)[at][start..end]
+  numbers = texts.of(section)[at][start..end]
   same_holding(vocabulary, title_words, title, run, numbers)
 
   // The same entries hold the run, whether it's compared by keys or by numbers.
-  prove every place, text in entry_words {
-    holds(keys(text), keys(run)) == holds(texts[place], numbers)
-  } by {
-    // That's so for one text at a time.
-    same_holding(vocabulary, text, texts[place], run, numbers)
-  }
-
-  prove entry_words.map(text => keys(text)).map(text => holds(text, keys(run)))
-    == texts.map(text => holds(text, numbers))
+  same_holders(vocabulary, entry_words.subjects, texts.subjects, run, numbers)
+  same_holders(vocabulary, entry_words.bodies, texts.bodies, run, numbers)
+  prove holding(
+    entry_words.subjects.map(text => keys(text)),
+    entry_words.bodies.map(text => keys(text)),
+    keys(run),
+  ) == holding(texts.subjects, texts.bodies, numbers)
 }
 
-spec fn frees_only_public(prose: Prose, text: [Word], numbers: [Size], freed: Freed) -> Bool {
-  every run in freed {
-    any start in 0..=numbers.size - run.size {
-      numbers[start..start + run.size] == run
-        and public.is_public(prose, text, start, start + run.size)
-    }
+spec fn is_public_run(prose: Prose, text: [Word], numbers: [Size], run: [Size]) -> Bool {
+  any start in 0..=numbers.size - run.size {
+    numbers[start..start + run.size] == run
+      and public.is_public(prose, text, start, start + run.size)
   }
+}
+
+proof fn leak_is_not_freed(
+  vocabulary: Vocabulary,
+  entries: [Entry],
+  entry_words: PerText<List<Word>>,
+  texts: PerText<Numbers>,
+  title_words: [Word],
+  freed: [Freed],
+  repeat: Repeat,
+) {
+  require is_one_to_one(vocabulary),
+    spells_all(vocabulary, entry_words.subjects, texts.subjects),
+    spells_all(vocabulary, entry_words.bodies, texts.bodies)
+  require is_leak(entries, entry_words, title_words, repeat), freed.size == entries.size
+  require every run in freed[repeat.source] {
+    at = repeat.source
+    is_public_run(entries[at].subject, entry_words.subjects[at], texts.subjects[at], run)
+      or is_public_run(entries[at].body, entry_words.bodies[at], texts.bodies[at], run)
+  }
+
+  claim not freed[repeat.source].has(texts.of(repeat.section)[repeat.at][repeat.start..repeat.end])
+
+  Repeat { source, at, section, start, end } = repeat
+  run = entry_words.of(section)[at][start..end]
+  numbers = texts.of(section)[at][start..end]
+  Entry { subject, body, .. } = entries[source]
+  freed_by_keys(
+    vocabulary,
+    subject,
+    entry_words.subjects[source],
+    texts.subjects[source],
+    run,
+    numbers,
+  )
+  freed_by_keys(vocabulary, body, entry_words.bodies[source], texts.bodies[source], run, numbers)
 }
 
 // A run that's freed by its numbers is freed by its keys.
@@ -79,15 +152,15 @@ proof fn freed_by_keys(
   prose: Prose,
   text: [Word],
   numbers: [Size],
-  freed: Freed,
   run: [Word],
   run_numbers: [Size],
 ) {
   require is_one_to_one(vocabulary),
     spells(vocabulary, text, numbers),
-    spells(vocabulary, run, run_numbers),
-    frees_only_public(prose, text, numbers, freed)
-  claim if freed.has(run_numbers) { leaks.is_freed(prose, text, keys(run)) }
+    spells(vocabulary, run, run_numbers)
+  claim if is_public_run(prose, text, numbers, run_numbers) {
+    leaks.is_freed(prose, text, keys(run))
+  }
 
   prove every start in 0..=numbers.size - run.size {
     if numbers[start..start + run.size] == run_numbers {
@@ -134,7 +207,7 @@ spec fn has_earliest(entries: [Entry], found: [Size], earliest: [Size]) -> Bool 
 // `origin` is as narrow as each such holder that the run is a passage of, and isn't public in.
 spec fn is_safe_source(
   entries: [Entry],
-  texts: [Numbers],
+  texts: PerText<Numbers>,
   freed: [Freed],
   run: [Size],
   found: [Size],
@@ -142,7 +215,10 @@ spec fn is_safe_source(
 ) -> Bool {
   every holder in found {
     threads.comes_after(entries, holder, threads.flags(entries.size, found))
-      or (holder < texts.size and min(6, texts[holder].size) != run.size)
+      or (run.size != 6
+        and holder < min(texts.subjects.size, texts.bodies.size)
+        and texts.subjects[holder] != run
+        and texts.bodies[holder] != run)
       or (holder < freed.size and freed[holder].has(run))
       or (origin is some(chosen) and is_as_narrow(entries, chosen, holder))
   }
