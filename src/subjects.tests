@@ -101,3 +101,23 @@ test "a ruling frees a subject's words, unless some are withheld" {
   expect cut_rows(letter + entry("c1", :editors, "{note}\nwithhold: data\n{text}"))
     == [pasted_row(6)]
 }
+
+test "a word that may name a reviewer is listed from a subject, by that line alone" {
+  entries = entry(
+    "c1",
+    each(Audience.reviewers, :authors),
+    "subject: Ruizian views, by A.R.\n| Anatomy, RUIZIAN",
+  )
+    + entry("c2", :authors, "answers: c1")
+    + entry("c3", :editors, "subject: Ruizian")
+    + entry("c4", :authors, "subject: Ruiz owls\nkeep: Ruiz")
+  expect reports_of(entries).notices.contains("""
+    Not withheld, but may name a reviewer:
+      lines 6, 7: "Ruizian"
+      line 6: "AR"
+      line 7: "Anatomy"
+      line 19: "Ruiz"
+
+    Rulings:
+    """)
+}

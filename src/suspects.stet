@@ -5,6 +5,7 @@ import ./bundle { Prose, Bundle }
 import ./cuts { Cut, Cuts }
 import ./names
 import ./notices
+import ./sections { Section }
 import ./syntax { Person }
 import ./view
 import ./words { Span, Word }
@@ -163,9 +164,14 @@ spec fn gives_line(rows: Rows, key: Str, line: Int) -> Bool {
 // Each word that this reader gets, and that needs a row, has one with its line.
 spec fn lists_words(rows: Rows, round: Bundle, reader: Audience, made: Cuts) -> Bool {
   lists_title(rows, round, made.title) and every at, entry in round.entries {
-    if reader.may_read(entry.audience) {
-      at < made.entries.bodies.size and lists_body(rows, round, entry.body, made.entries.bodies[at])
-    }
+    if reader.may_read(entry.audience) { lists_entry(rows, round, at, made) }
+  }
+}
+
+spec fn lists_entry(rows: Rows, round: Bundle, at: Size, made: Cuts) -> Bool {
+  at < round.entries.size and every section: Section {
+    at < made.entries.of(section).size
+      and lists_prose(rows, round, round.entries[at].prose(section), made.entries.of(section)[at])
   }
 }
 
@@ -177,10 +183,10 @@ spec fn lists_title(rows: Rows, round: Bundle, made: [Cut]) -> Bool {
   }
 }
 
-spec fn lists_body(rows: Rows, round: Bundle, body: Prose, made: [Cut]) -> Bool {
-  every word in words.split(body.text) {
-    if needs_row(round, body.text, made, word) {
-      gives_line(rows, word.key, body.line_at(word.span.start))
+spec fn lists_prose(rows: Rows, round: Bundle, prose: Prose, made: [Cut]) -> Bool {
+  every word in words.split(prose.text) {
+    if needs_row(round, prose.text, made, word) {
+      gives_line(rows, word.key, prose.line_at(word.span.start))
     }
   }
 }
@@ -201,6 +207,11 @@ fn add_places(edit rows: Rows, found: [Suspect], lines: [Int]) {
   }
 }
 
+fn add_prose(edit rows: Rows, watchlist: Watchlist, prose: Prose, made: [Cut]) {
+  found = watchlist.find(prose.text, made)
+  add_places(edit rows, found, found.map(suspect => prose.line_at(suspect.start)))
+}
+
 // The reviewers get all the text that the authors do, so theirs is all there is to search.
 fn find_rows(round: Bundle, all_cuts: Cuts) -> Rows {
   claim lists_words(result, round, :reviewers, all_cuts.for_reader(:reviewers))
@@ -216,15 +227,12 @@ fn find_rows(round: Bundle, all_cuts: Cuts) -> Rows {
   for at, entry in round.entries {
     invariant lists_title(rows, round, made.title)
     invariant every done, earlier in round.entries[..at] {
-      if earlier.audience != :editors {
-        done < made.entries.bodies.size
-          and lists_body(rows, round, earlier.body, made.entries.bodies[done])
-      }
+      if earlier.audience != :editors { lists_entry(rows, round, done, made) }
     }
 
     if entry.audience == :editors { continue }
-    found = watchlist.find(entry.body.text, made.entries.bodies[at])
-    add_places(edit rows, found, found.map(suspect => entry.body.line_at(suspect.start)))
+    add_prose(edit rows, watchlist, entry.subject, made.entries.subjects[at])
+    add_prose(edit rows, watchlist, entry.body, made.entries.bodies[at])
   }
 
   rows
@@ -247,10 +255,9 @@ pub proof fn name_words_are_listed(round: Bundle, all_cuts: Cuts, reader: Audien
     }
 
     prove every at, entry in round.entries {
-      if reader.may_read(entry.audience) {
-        lists_body(rows, round, entry.body, made.entries.bodies[at])
-      }
+      if reader.may_read(entry.audience) { lists_entry(rows, round, at, made) }
     } by {
+      more_cuts_leave_less(entry.subject.text, all_cuts.entries.subjects[at], reader)
       more_cuts_leave_less(entry.body.text, all_cuts.entries.bodies[at], reader)
     }
   }
