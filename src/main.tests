@@ -734,3 +734,23 @@ test "no place runs from the subject into the text" with scenarios {
     "line 6: \"size matters\" isn't in the text that this line rules on",
   )
 }
+
+test "a ruling cuts its entry's subject, with a row for that line" with scenarios {
+  text = "{review_heading}withhold: my lab\nsubject: Results from my lab\n"
+    + "| In my lab the owls slept longer.\n"
+  expect_check(text, """
+    No problems in 1 entry.
+
+    Withheld from the reviewers:
+      line 6: "my lab" in r1, withheld by line 5
+      line 7: "my lab" in r1, withheld by line 5
+
+    Withheld from the authors:
+      line 6: "my lab" in r1, withheld by line 5
+      line 7: "my lab" in r1, withheld by line 5
+
+    Rulings:
+      line 5: withhold "my lab" in r1, at lines 6, 7
+
+    """)
+}

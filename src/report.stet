@@ -14,6 +14,7 @@ pub fn render(view: View) -> Text {
   for at, slot in view.items {
     item = slot else continue
     page.text.add("\n{page.heading(at, item)}\n")
+    if not item.subject.is_empty() { page.text.add("Subject: {item.subject}") }
     page.quoted = Set()
     page.add_body(item, 0)
   }

@@ -121,3 +121,24 @@ test "a word that may name a reviewer is listed from a subject, by that line alo
     Rulings:
     """)
 }
+
+// Returns the subjects that this reader's report shows.
+fn shown(entries: Str, reader: Audience) -> List<Text> {
+  reports_of(entries)
+    .text_for(reader)
+    .lines()
+    .filter_map(line => line.strip_prefix("Subject: ").map(subject => Text(subject)))
+}
+
+test "each reader gets a subject with their own cuts" {
+  entries = entry("c1", :reviewers, "subject: {secret}")
+    + entry("c2", :authors, "subject: Ruiz says {secret} in my lab\nwithhold: my lab")
+  expect shown(entries, :editors) == [secret, "Ruiz says {secret} in my lab"]
+  expect shown(entries, :reviewers) == [secret, "[withheld] says {secret} in [withheld]"]
+  expect shown(entries, :authors) == ["[withheld] says [withheld] in [withheld]"]
+}
+
+test "a quote shows no subject, and passes none on" {
+  entries = entry("c1", :authors, "subject: Owls\n| Fine.") + entry("c2", :authors, "quote: c1")
+  expect reports_of(entries).text_for(each(Audience.all)).count("Owls") == 1
+}

@@ -22,6 +22,7 @@ pub data Item {
   label: Label,
   identity: Identity?,
   answers: Size?,
+  subject: Text,  // the entry's own, with its newline, or nothing
   pieces: List<Piece>,
 }
 
@@ -55,6 +56,10 @@ pub spec fn shows_span(shown: [u8], text: [u8], span: Span, cuts: [Cut]) -> Bool
     )
 }
 
+spec fn shows_all(shown: [u8], text: [u8], cuts: [Cut]) -> Bool {
+  shown == redaction.redacted(text, cut_bytes(text.size, cuts))
+}
+
 pub spec fn shows_part(piece: Piece, body: Prose, part: Part, cuts: [Cut]) -> Bool {
   match part {
     :text(span) => piece is :text(shown) and shows_span(shown, body.text, span, cuts)
@@ -62,10 +67,11 @@ pub spec fn shows_part(piece: Piece, body: Prose, part: Part, cuts: [Cut]) -> Bo
   }
 }
 
-pub spec fn shows_entry(item: Item, entry: Entry, cuts: [Cut]) -> Bool {
+pub spec fn shows_entry(item: Item, entry: Entry, subject_cuts: [Cut], cuts: [Cut]) -> Bool {
   item.kind == entry.kind
     and item.audience == entry.audience
     and item.answers == entry.answers?.target
+    and shows_all(item.subject, entry.subject.text, subject_cuts)
     and item.pieces.size == entry.body.parts.size
     and every at, part in entry.body.parts { shows_part(item.pieces[at], entry.body, part, cuts) }
 }
@@ -77,16 +83,17 @@ pub fn View.new(round: Bundle, reader: Audience, cuts: Cuts) -> View {
     (result.items[at] is not none) == reader.may_read(entry.audience)
   }
 
-  // It gets their text and the title with these cuts made, and with nothing else missing or added.
+  // It gets their subjects, their text and the title with these cuts made, and no other change.
   claim every at, entry in round.entries {
     if result.items[at] is some(item) {
-      at < cuts.entries.bodies.size and shows_entry(item, entry, cuts.entries.bodies[at])
+      at < cuts.entries.subjects.size
+        and at < cuts.entries.bodies.size
+        and shows_entry(item, entry, cuts.entries.subjects[at], cuts.entries.bodies[at])
     }
   }
 
   claim match round.title {
-    some(Field { value, .. }) => result.title is some(shown)
-      and shown == redaction.redacted(value, cut_bytes(value.size, cuts.title))
+    some(Field { value, .. }) => result.title is some(shown) and shows_all(shown, value, cuts.title)
     none => result.title is none
   }
 
@@ -104,11 +111,12 @@ pub fn View.new(round: Bundle, reader: Audience, cuts: Cuts) -> View {
       label: labels[entry.writer],
       identity: identify(round, entry, reader),
       answers: entry.answers?.target,
+      subject: redact_all(entry.subject.text, cuts.entries.subjects[at]),
       pieces: pieces(entry.body, cuts.entries.bodies[at]),
     })
   }
 
-  title = round.title.map(field => redact(field.value, hidden_bytes(field.value, cuts.title)))
+  title = round.title.map(field => redact_all(field.value, cuts.title))
   View { reader, title, items }
 }
 
@@ -138,6 +146,8 @@ pub fn hidden_bytes(text: Str, cuts: [Cut]) -> List<Bool> {
 fn redact(text: Str, is_hidden: [Bool]) -> Text {
   redaction.redact(text, is_hidden).into_text() else panic("cuts are made of whole characters")
 }
+
+fn redact_all(text: Str, cuts: [Cut]) -> Text { redact(text, hidden_bytes(text, cuts)) }
 
 fn pieces(body: Prose, cuts: [Cut]) -> List<Piece> {
   claim result.size == body.parts.size
