@@ -754,3 +754,94 @@ test "a ruling cuts its entry's subject, with a row for that line" with scenario
 
     """)
 }
+
+test "answers take a subject in turn, until one has its own" with scenarios {
+  text = """
+    editor: Edith Moreau
+    reviewer: Ana Ruiz
+    author: Kim Park
+    review: r1
+    from: Ana Ruiz
+    audience: authors
+    subject: Sample size
+    | Twelve owls are too few.
+    reply: a1
+    from: Kim Park
+    audience: authors
+    answers: r1
+    | We have tagged nine more.
+    reply: r2
+    from: Ana Ruiz
+    audience: authors
+    answers: a1
+    | That should do.
+    reply: d
+    subject: Decision
+    from: Edith Moreau
+    audience: authors
+    answers: r2
+    quote: r1
+    | Please send the new tables.
+    """
+  entries = """
+    Review #1 by Reviewer 1, for authors
+    Subject: Sample size
+        Twelve owls are too few.
+
+    Reply #2 by Author 1, for authors, answering #1
+    Subject: Re: Sample size
+        We have tagged nine more.
+
+    Reply #3 by Reviewer 1, for authors, answering #2
+    Subject: Re: Sample size
+        That should do.
+
+    Reply #4 by Editor 1, for authors, answering #3
+    Subject: Decision
+        > Review #1 by Reviewer 1:
+        > Twelve owls are too few.
+        Please send the new tables.
+
+    """
+  stdout = """
+    Wrote editors.txt, reviewers.txt and authors.txt.
+
+    Nothing is withheld from the reviewers.
+
+    Nothing is withheld from the authors.
+
+    """
+  with_bundle(text, () => {
+    expect run_command("export in out") == CommandResult { stdout }
+    for reader in ["reviewers", "authors"] {
+      expect read_file("out/{reader}.txt") == "Report for the {reader}\n\n{entries}"
+    }
+  })
+}
+
+test "a confidential answer that takes a subject doesn't make it secret" with scenarios {
+  text = """
+    editor: Edith Moreau
+    reviewer: Ana Ruiz
+    reply: e1
+    from: Edith Moreau
+    audience: editors
+    answers: r1
+    | We need a statistician.
+    review: r1
+    from: Ana Ruiz
+    subject: RE: Table 2: units
+    audience: authors
+    | Please give them in lux.
+    """
+  expect_check(text, """
+    No problems in 2 entries.
+
+    Withheld from the reviewers:
+      line 3: all of reply e1, which is for editors
+
+    Withheld from the authors:
+      line 3: all of reply e1, which is for editors
+
+    """)
+}

@@ -1,5 +1,6 @@
 // Lays a View out as plain text.
 import ./redaction
+import ./subjects
 import ./syntax { Kind, Role }
 import ./view { Item, View }
 
@@ -14,7 +15,7 @@ pub fn render(view: View) -> Text {
   for at, slot in view.items {
     item = slot else continue
     page.text.add("\n{page.heading(at, item)}\n")
-    if not item.subject.is_empty() { page.text.add("Subject: {item.subject}") }
+    if page.subject(at, item) is some(subject) { page.text.add("Subject: {subject}\n") }
     page.quoted = Set()
     page.add_body(item, 0)
   }
@@ -69,6 +70,17 @@ fn Page.heading(self, at: Size, item: Item) -> Text {
   }
 
   heading
+}
+
+fn Page.subject(self, at: Size, item: Item) -> Text? {
+  source = try item.subject_source
+  shown = if @view.items[source] is some(giver) {
+    giver.subject.trim_suffix("\n")
+  } else {
+    redaction.marker
+  }
+
+  if source == at { Text(shown) } else { subjects.for_answer(shown) }
 }
 
 fn Page.add_line(edit self, depth: Size, line: Str) {

@@ -1,5 +1,4 @@
 import ./audience { Audience }
-import ./bundle
 import ./reports { Reports }
 import ./syntax
 
@@ -141,4 +140,57 @@ test "each reader gets a subject with their own cuts" {
 test "a quote shows no subject, and passes none on" {
   entries = entry("c1", :authors, "subject: Owls\n| Fine.") + entry("c2", :authors, "quote: c1")
   expect reports_of(entries).text_for(each(Audience.all)).count("Owls") == 1
+}
+
+test for_answer {
+  "Sample size"       => "Re: Sample size"
+  "Re: Sample size"   => "Re: Sample size"
+  "rE:units"          => "rE:units"
+  "RE:"               => "RE:"
+  "Re"                => "Re: Re"
+  "Results: re: owls" => "Re: Results: re: owls"
+  "Re：样本"          => "Re: Re：样本"
+}
+
+test "a subject goes down a thread with one \"Re: \", in whatever order it's listed" {
+  thread = [
+    entry("c1", :authors, "subject: Owls"),
+    entry("c2", :authors, "answers: c1"),
+    entry("c3", :authors, "answers: c2"),
+    entry("c4", :authors, "answers: c3\nsubject: RE: Bats"),
+    entry("c5", :authors, "answers: c4\nquote: c1"),
+  ]
+  expected: List<Text> = ["Owls", "Re: Owls", "Re: Owls", "RE: Bats", "RE: Bats"]
+  reader = each(Audience.all)
+  expect shown(thread.join(""), reader) == expected
+  expect shown(thread.reversed().join(""), reader) == expected.reversed()
+}
+
+test "a confidential subject doesn't get out through the answers to it" {
+  typed = each("Fraud", "RE: Fraud", "Fraud\npublic: fraud")
+  entries = entry("c1", :reviewers, "subject: {typed}")
+    + entry("c2", :authors, "answers: c1")
+    + entry("c3", :authors, "answers: c2")
+  expect shown(entries, :authors) == ["Re: [withheld]", "Re: [withheld]"]
+  expect shown(entries, :reviewers).count(subject => subject.ends_with("Fraud")) == 3
+}
+
+test "a subject goes by its own entry's audience, even through a confidential answer" {
+  entries = entry("c1", :authors, "subject: Owls")
+    + entry("c2", :editors, "answers: c1")
+    + entry("c3", :authors, "answers: c2")
+  expect shown(entries, :authors) == ["Owls", "Re: Owls"]
+}
+
+test "a taken subject has the cuts of its own line, whatever the answer's rulings say" {
+  entries = entry("c1", :authors, "subject: Ruiz on my lab\nwithhold: my lab")
+    + entry("c2", :authors, "answers: c1\nkeep: Ruiz\n| Ruiz")
+  expect shown(entries, :authors) == ["[withheld] on [withheld]", "Re: [withheld] on [withheld]"]
+}
+
+test "an answer doesn't show whether hidden words begin with \"Re:\"" {
+  typed = each("Re: owls", "On owls")
+  entries = entry("c1", :authors, "subject: {typed}\nwithhold: {typed}")
+    + entry("c2", :authors, "answers: c1")
+  expect shown(entries, :authors) == ["[withheld]", "Re: [withheld]"]
 }

@@ -4,6 +4,7 @@ import ./audience { Audience }
 import ./bundle { Prose, Bundle, Entry, Part }
 import ./cuts { Cut, Cuts }
 import ./redaction
+import ./subjects
 import ./syntax { Field, Kind, Person, Role }
 import ./words { Span }
 
@@ -23,6 +24,9 @@ pub data Item {
   identity: Identity?,
   answers: Size?,
   subject: Text,  // the entry's own, with its newline, or nothing
+  // The item whose subject this one goes by. It's only a position, so a reply can't carry a
+  // withheld entry's subject into the view.
+  subject_source: Size?,
   pieces: List<Piece>,
 }
 
@@ -92,12 +96,17 @@ pub fn View.new(round: Bundle, reader: Audience, cuts: Cuts) -> View {
     }
   }
 
+  claim every at, slot in result.items {
+    if slot is some(item) { item.subject_source == subjects.sources(round.entries)[at] }
+  }
+
   claim match round.title {
     some(Field { value, .. }) => result.title is some(shown) and shows_all(shown, value, cuts.title)
     none => result.title is none
   }
 
   labels = label_people(round.people)
+  subject_sources = subjects.sources(round.entries)
   var items = List<Item?>()
   for at, entry in round.entries {
     if not reader.may_read(entry.audience) {
@@ -112,6 +121,7 @@ pub fn View.new(round: Bundle, reader: Audience, cuts: Cuts) -> View {
       identity: identify(round, entry, reader),
       answers: entry.answers?.target,
       subject: redact_all(entry.subject.text, cuts.entries.subjects[at]),
+      subject_source: subject_sources[at],
       pieces: pieces(entry.body, cuts.entries.bodies[at]),
     })
   }

@@ -1,0 +1,65 @@
+// Passes subjects down their threads.
+import graph { Graph }
+import ./bundle { Entry }
+
+// The entry at `at` has its own subject, or else that of the entry that it answers, or else none.
+pub spec fn has_right_source(entries: [Entry], found: [Size?], at: Int) -> Bool {
+  0 <= at < entries.size
+    and found.size == entries.size
+    and if not entries[at].subject.text.is_empty() {
+      found[at] is some(source) and source == at
+    } else if entries[at].answers is some(parent) {
+      parent.target < found.size and found[at] == found[parent.target]
+    } else {
+      found[at] is none
+    }
+}
+
+// Returns, for each entry, the position of the one whose "subject:" line it goes by.
+pub fn sources(entries: [Entry]) -> List<Size?> {
+  claim result.size == entries.size
+  claim every at in 0..entries.size { has_right_source(entries, result, at) }
+
+  var found = List<Size?>.filled(entries.size, none)
+  order = answered_first(entries)
+  for done, at in order {
+    invariant every earlier in order[..done] { has_right_source(entries, found, earlier) }
+
+    if not entries[at].subject.text.is_empty() {
+      found[at] = at
+    } else if entries[at].answers is some(parent) {
+      found[at] = found[parent.target]
+    }
+  }
+
+  found
+}
+
+// Returns the entries' positions, each after that of the entry that it answers.
+fn answered_first(entries: [Entry]) -> List<Size> {
+  claim every at in 0..entries.size { result.has(at) }
+  claim every done, at in result {
+    at < entries.size
+      and if entries[at].answers is some(parent) { result[..done].has(parent.target) }
+  }
+
+  var edges = List<(Int, Int)>()
+  for at, entry in entries {
+    if entry.answers is some(parent) { edges.push((at, parent.target)) }
+  }
+
+  answers = Graph.from_edges(entries.size, edges) else panic("an answer is to one of the entries")
+  order = answers.reverse_toposort() catch _ { panic("a checked bundle has no loops") }
+  order.map(at => Size(at))
+}
+
+// Returns the subject of an answer. It's given what the reader sees, so that no "Re: " comes or
+// goes with hidden words.
+pub fn for_answer(subject: Str) -> Text {
+  if subject.first_bytes(3).equals_no_case_ascii("Re:") { subject } else { "Re: {subject}" }
+}
+
+// However long a thread is, it never gains a second "Re: ".
+pub proof fn re_is_added_once(subject: Str) {
+  claim for_answer(for_answer(subject)) == for_answer(subject)
+}
