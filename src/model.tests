@@ -9,10 +9,13 @@ pub fn is_name(word: Str) -> Bool {
   word.lower_ascii() is "ana" | "anita" | "ruiz" | "ben" | "okafor"
 }
 
-fn keys(post: Post) -> List<Text> { post.words().map(word => word.lower_ascii()) }
+// A post's subject and its text are each read by themselves.
+fn texts(post: Post) -> List<List<Text>> { [post.subject, post.words()] }
+
+fn keys(text: [Text]) -> List<Text> { text.map(word => word.lower_ascii()) }
 
 fn holds(post: Post, passage: [Text]) -> Bool {
-  " {keys(post).join(" ")} ".contains(" {passage.join(" ")} ")
+  texts(post).any(text => " {keys(text).join(" ")} ".contains(" {passage.join(" ")} "))
 }
 
 // Returns whether this post answers or quotes one that holds the passage, however indirectly.
@@ -25,41 +28,43 @@ fn comes_after(round: Round, post: Post, passage: [Text]) -> Bool {
 // A post counts as one for the authors if the run is all within the words of a public ruling. That
 // frees no word which is withheld by a ruling of one or two.
 fn audience_of(post: Post, run: [Text]) -> Audience {
-  var is_held = List.filled(post.words().size, false)
+  if texts(post).any(text => is_public(post, text, run)) { :authors } else { post.audience }
+}
+
+fn is_public(post: Post, text: [Text], run: [Text]) -> Bool {
+  var is_held = List.filled(text.size, false)
   for rule in post.rules {
-    if rule.verb == :withhold and rule.words.size < 3 { mark(edit is_held, post, rule.words) }
+    if rule.verb == :withhold and rule.words.size < 3 { mark(edit is_held, text, rule.words) }
   }
 
-  is_public = starts(post, run).any(start => {
+  starts(text, run).any(start => {
     end = start + run.size
     not is_held[start..end].has(true)
-      and post.rules.any(rule => rule.verb == :public and is_in_place(post, rule, start, end))
+      and post.rules.any(rule => rule.verb == :public and is_in_place(text, rule, start, end))
   })
-
-  if is_public { :authors } else { post.audience }
 }
 
-fn starts(post: Post, run: [Text]) -> List<Int> {
-  text = keys(post)
-  List.filled_by(text.size, at => at).filter(at => text[at..].first_items(run.size) == run)
+fn starts(text: [Text], run: [Text]) -> List<Int> {
+  lower = keys(text)
+  List.filled_by(text.size, at => at).filter(at => lower[at..].first_items(run.size) == run)
 }
 
-fn is_in_place(post: Post, rule: Rule, start: Int, end: Int) -> Bool {
-  starts(post, rule.words).any(place => place <= start and end <= place + rule.words.size)
+fn is_in_place(text: [Text], rule: Rule, start: Int, end: Int) -> Bool {
+  starts(text, rule.words).any(place => place <= start and end <= place + rule.words.size)
 }
 
-fn mark(edit flags: [Bool], post: Post, run: [Text]) {
-  for start in starts(post, run) {
+fn mark(edit flags: [Bool], text: [Text], run: [Text]) {
+  for start in starts(text, run) {
     for at in start..start + run.size { flags[at] = true }
   }
 }
 
-// Returns a flag for each of the post's words, which is set if this ruling in `ruled` cuts it.
-fn cut_by(rule: Rule, ruled: Post, post: Post) -> List<Bool> {
-  var is_cut = List.filled(post.words().size, false)
+// Returns a flag for each word of a text in `post`, which is set if this ruling in `ruled` cuts it.
+fn cut_by(rule: Rule, ruled: Post, post: Post, text: [Text]) -> List<Bool> {
+  var is_cut = List.filled(text.size, false)
   if rule.verb != :withhold { return is_cut }
-  if post.id == ruled.id or 3 <= rule.words.size <= 5 { mark(edit is_cut, post, rule.words) }
-  for end in 6..=rule.words.size { mark(edit is_cut, post, rule.words[end - 6..end]) }
+  if post.id == ruled.id or 3 <= rule.words.size <= 5 { mark(edit is_cut, text, rule.words) }
+  for end in 6..=rule.words.size { mark(edit is_cut, text, rule.words[end - 6..end]) }
   is_cut
 }
 
@@ -75,11 +80,11 @@ fn runs(flags: [Bool]) -> List<(Int, Int)> {
   found
 }
 
-// Returns a flag for each of the post's words, which is set if it's cut as a name.
-fn named_words(post: Post) -> List<Bool> {
-  var is_named = post.words().map(word => is_name(word))
+// Returns a flag for each of the text's words, which is set if it's cut as a name.
+fn named_words(post: Post, text: [Text]) -> List<Bool> {
+  var is_named = text.map(word => is_name(word))
   for (start, end) in runs(is_named) {
-    if post.rules.any(rule => rule.verb == :keep and is_in_place(post, rule, start, end)) {
+    if post.rules.any(rule => rule.verb == :keep and is_in_place(text, rule, start, end)) {
       for at in start..end { is_named[at] = false }
     }
   }
@@ -87,23 +92,25 @@ fn named_words(post: Post) -> List<Bool> {
   is_named
 }
 
-// Returns a flag for each of the post's words, which is set if only the editors may have it.
-fn blind_words(round: Round, post: Post) -> List<Bool> {
-  var is_cut = named_words(post)
+// Returns a flag for each of the text's words, which is set if only the editors may have it.
+fn blind_words(round: Round, post: Post, text: [Text]) -> List<Bool> {
+  var is_cut = named_words(post, text)
   for ruled in round.posts {
     for rule in ruled.rules {
-      for at, flag in cut_by(rule, ruled, post) { is_cut[at] = is_cut[at] or flag }
+      for at, flag in cut_by(rule, ruled, post, text) { is_cut[at] = is_cut[at] or flag }
     }
   }
 
   is_cut
 }
 
-// Fewer than six words only count if they're all of a post that this reader may not have.
+// Fewer than six words only count if they're all of a subject or a text that this reader may not
+// have.
 fn is_passage(round: Round, reader: Audience, run: [Text]) -> Bool {
   run.size == 6
     or round.posts.any(
-      post => keys(post) == run and not is_meant_for(reader, audience_of(post, run))
+      post => texts(post).any(text => keys(text) == run)
+        and not is_meant_for(reader, audience_of(post, run))
     )
 }
 
@@ -115,10 +122,10 @@ fn is_confidential(round: Round, reader: Audience, run: [Text]) -> Bool {
   })
 }
 
-// Returns a flag for each of the post's words, which is set if it's in a passage that the
+// Returns a flag for each of the text's words, which is set if it's in a passage that the
 // reader may not have.
-pub fn pasted_words(round: Round, reader: Audience, post: Post) -> List<Bool> {
-  text = keys(post)
+pub fn pasted_words(round: Round, reader: Audience, typed: [Text]) -> List<Bool> {
+  text = keys(typed)
   var is_pasted = List.filled(text.size, false)
   for start in 0..text.size {
     for end in start + 3..=min(start + 6, text.size) {
@@ -151,6 +158,7 @@ pub fn report(round: Round, reader: Audience) -> Text {
     post = round.posts[at]
     text.add("{reading.attribution(at)}, for {post.audience.name} ")
     if post.answers is some(parent) { text.add("answering {reading.tag(parent)} ") }
+    if reading.subject(post) is some(subject) { text.add("Subject: {subject} ") }
     var quoted = List<Int>()
     text.add(reading.body(post, edit quoted))
   }
@@ -170,15 +178,31 @@ fn Reading.attribution(self, at: Int) -> Text {
   "{kind} {@tag(at)} by {post.writer.full_name} ({post.writer.label})"
 }
 
+// Returns the words of the post's subject or text, with a gap for each one that's cut.
+fn Reading.left_of(self, post: Post, text: [Text]) -> List<Text> {
+  is_pasted = pasted_words(@round, @reader, text)
+  is_blind = blind_words(@round, post, text)
+  List.filled_by(text.size, at => {
+    if is_pasted[at] or (is_blind[at] and @reader != :editors) { Text(gap) } else { text[at] }
+  })
+}
+
+fn Reading.subject(self, post: Post) -> Text? {
+  if post.subject.is_empty() {
+    taken = try @subject(@round.posts[try post.answers])
+    return if taken.lower_ascii().starts_with("re:") { taken } else { "Re: {taken}" }
+  }
+
+  if is_meant_for(@reader, post.audience) { @left_of(post, post.subject).join(" ") } else { gap }
+}
+
 fn Reading.body(self, post: Post, edit quoted: List<Int>) -> Text {
-  is_pasted = pasted_words(@round, @reader, post)
-  is_blind = blind_words(@round, post)
+  left = @left_of(post, post.words())
   var text = "", done = 0
   for line in post.lines {
     match line {
-      :text(words) => for word in words {
-        is_cut = is_pasted[done] or (is_blind[done] and @reader != :editors)
-        text.add(if is_cut { "{gap} " } else { "{word} " })
+      :text(words) => for _ in words {
+        text.add("{left[done]} ")
         done += 1
       }
       :quote(at) if not @shown.has(at) => text.add("[quote withheld] ")
@@ -220,22 +244,25 @@ pub fn withheld_entries(round: Round, reader: Audience) -> List<Text> {
 // Returns each word that's cut for this reader, as "id reason word". A name inside a paste is there
 // for both reasons. What a ruling cuts is there a run at a time, with the ruling as its reason.
 pub fn withheld_words(round: Round, reader: Audience) -> List<Text> {
-  var cut = List<Text>()
-  for post in round.posts {
-    if not is_meant_for(reader, post.audience) { continue }
-    is_pasted = pasted_words(round, reader, post)
-    is_named = named_words(post)
-    warning = if reader == :authors and post.writer.role == :author { "warned " } else { "" }
-    for at, word in post.words() {
-      if is_pasted[at] { cut.push("{post.id} pasted {word}") }
-      if is_named[at] { cut.push("{post.id} {warning}name {word}") }
-    }
+  round.posts
+    .filter(post => is_meant_for(reader, post.audience))
+    .flat_map(post => texts(post).flat_map(text => withheld_from(round, reader, post, text)))
+}
 
-    for ruled in round.posts {
-      for rule in ruled.rules {
-        for (start, end) in runs(cut_by(rule, ruled, post)) {
-          cut.push("{post.id} ({rule.text()}) {post.words()[start..end].join(" ")}")
-        }
+fn withheld_from(round: Round, reader: Audience, post: Post, text: [Text]) -> List<Text> {
+  var cut = List<Text>()
+  is_pasted = pasted_words(round, reader, text)
+  is_named = named_words(post, text)
+  warning = if reader == :authors and post.writer.role == :author { "warned " } else { "" }
+  for at, word in text {
+    if is_pasted[at] { cut.push("{post.id} pasted {word}") }
+    if is_named[at] { cut.push("{post.id} {warning}name {word}") }
+  }
+
+  for ruled in round.posts {
+    for rule in ruled.rules {
+      for (start, end) in runs(cut_by(rule, ruled, post, text)) {
+        cut.push("{post.id} ({rule.text()}) {text[start..end].join(" ")}")
       }
     }
   }

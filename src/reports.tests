@@ -1,5 +1,5 @@
 import ./model
-import ./rounds { Move, Order, Plan, Round, Trim, Turn, Writer, is_meant_for, own_words }
+import ./rounds { Move, Order, Plan, Round, Topic, Trim, Turn, Writer, is_meant_for, own_words }
 import ./syntax { Kind, Verb }
 
 const people = "editor: Edith Moreau\nreviewer: Ana Ruiz\nauthor: Kim Park\n"
@@ -198,8 +198,8 @@ test "a blind report is the same whatever was kept from it" (drawn: Plan, other_
   expect other.text_for(reader) == reports_on(round).text_for(reader)
 }
 
-fn expect_as_modeled(plan: Plan, orders: [Order] = []) {
-  round = Round(plan).with_rulings(orders)
+fn expect_as_modeled(plan: Plan, orders: [Order] = [], topics: [Topic] = []) {
+  round = Round(plan).with_subjects(topics).with_rulings(orders)
   reports = reports_on(round)
   editors = reports.editors.strip_suffix(reports.notices) else panic("the editors have no list")
   expect model.outline(editors) == model.report(round, :editors)
@@ -241,7 +241,9 @@ fn cut_in(round: Round, reader: Audience, notice: Str) -> List<Text> {
     source = round.posts.first_where(post => rest.contains("from {post.kind.name} {post.id},"))
       else panic("a notice names the original")
     expect not is_meant_for(reader, source.audience)
-    expect cut.all(word => source.words().any(other => other.equals_no_case_ascii(word)))
+    expect cut.all(
+      word => (source.subject + source.words()).any(other => other.equals_no_case_ascii(word))
+    )
   }
 
   warning = if rest.contains("WARNING") { "warned " } else { "" }
@@ -252,6 +254,52 @@ test "the reports and the editor's lists are the model's" (plan: Plan) { expect_
 
 test "with rulings, they're still the model's" (plan: Plan, orders: [Order; 6]) {
   expect_as_modeled(plan, orders)
+}
+
+test "with subjects, they're still the model's" (
+  plan: Plan,
+  orders: [Order; 6],
+  topics: [Topic; 4],
+) {
+  expect_as_modeled(plan, [], topics)
+  expect_as_modeled(plan, orders, topics)
+}
+
+test "a passage that two subjects and a text share, whoever each of them is for" {
+  turn = Turn { kind: each(Kind.comment, :reply), writer: :edith, audience: :editors, own_size: 7 }
+  topics = [
+    Topic { post: 0, copies: 2, size: each(2, 3, 5, 7) },
+    Topic { post: 1, copies: 2, size: each(3, 6) },
+  ]
+  for one in Audience.all {
+    for two in Audience.all {
+      for three in Audience.all {
+        plan = Plan { turns: [one, two, three].map(audience => Turn { ..turn, audience }) }
+        expect_as_modeled(plan, [], topics)
+        for verb in Verb.all {
+          order = Order { post: 0, verb, front: 0, size: 6, is_on_subject: true }
+          expect_as_modeled(plan, [order], topics)
+        }
+      }
+    }
+  }
+}
+
+test "no report has a subject that wasn't written for it, and no blind one has a name in one" (
+  plan: Plan,
+  topics: [Topic; 4],
+) {
+  round = Round(plan).with_subjects(topics)
+  reports = reports_on(round)
+  for reader in [Audience.reviewers, :authors] {
+    text = searchable(reports.text_for(reader))
+    allowed = round.posts
+      .filter(post => is_meant_for(reader, post.audience))
+      .flat_map(post => (post.subject + post.words()).map(word => word.lower_ascii()))
+    for word in round.posts.flat_map(post => post.subject.map(typed => typed.lower_ascii())) {
+      if model.is_name(word) or not allowed.has(word) { expect not text.contains(word) }
+    }
+  }
 }
 
 test "a ruling of any kind and size, on any of three entries that share a passage" {

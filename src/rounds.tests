@@ -50,10 +50,21 @@ pub data Plan {
 pub type RulingSize = Int where 1 <= it <= 12
 
 // A ruling on up to `size` words of one of the entries, after the first `front` of them.
-pub data Order { post: Pick, verb: Verb, front: Pick, size: RulingSize }
+pub data Order {
+  post: Pick,
+  verb: Verb,
+  front: Pick,
+  size: RulingSize,
+  is_on_subject: Bool = false,
+}
+
 pub data Rule { verb: Verb, words: List<Text> }
 
 pub fn Rule.text(self) -> Text { "{@verb.name}: {@words.join(" ")}" }
+
+// A subject for one of the entries. It's up to `size` words of the text that it `copies`, after the
+// first `front` of them, or else words that nobody else would write.
+pub data Topic { post: Pick, copies: Pick?, front: Pick = 0, size: RulingSize }
 
 pub type Line = text(List<Text>) | quote(Int)
 
@@ -64,6 +75,7 @@ pub data Post {
   writer: Writer,
   audience: Audience,
   answers: Int?,
+  subject: List<Text> = [],
   lines: List<Line>,
   rules: List<Rule> = [],
 }
@@ -81,13 +93,33 @@ pub fn Round.new(plan: Plan) -> Round {
   Round { posts, is_reversed: plan.is_reversed }
 }
 
+pub fn Round.with_subjects(take self, topics: [Topic]) -> Round {
+  if @posts.is_empty() { return self }
+  for topic in topics {
+    at = topic.post % @posts.size
+    source = match topic.copies {
+      some(pick) => copied(@posts[pick % @posts.size].words(), Trim { front: topic.front })
+      none => own_words(@posts.size + at, topic.size)
+    }
+
+    @posts[at].subject = source.first_items(topic.size)
+  }
+
+  self
+}
+
 // Adds a ruling for each order, unless it would stop the export.
 pub fn Round.with_rulings(take self, orders: [Order]) -> Round {
   if @posts.is_empty() { return self }
   for order in orders {
     count = @posts.size
     edit post = @posts[order.post % count]
-    text = post.words()
+    text = if order.is_on_subject and not post.subject.is_empty() {
+      post.subject
+    } else {
+      post.words()
+    }
+
     if text.is_empty() or (order.verb == :public and post.audience == :authors) { continue }
     ruled = text[order.front % text.size..].first_items(order.size).map(word => word.lower_ascii())
     is_name = (ruled.has("ana") and ruled.has("ruiz")) or (ruled.has("ben") and ruled.has("okafor"))
@@ -154,6 +186,7 @@ pub fn Round.text(self) -> Text {
     text.add("{post.kind.name}: {post.id}\nfrom: {post.writer.full_name}\n")
     text.add("audience: {post.audience.name}\n")
     if post.answers is some(parent) { text.add("answers: {@posts[parent].id}\n") }
+    if not post.subject.is_empty() { text.add("subject: {post.subject.join(" ")}\n") }
     for rule in post.rules { text.add("{rule.text()}\n") }
     for line in post.lines {
       match line {
