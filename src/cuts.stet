@@ -89,20 +89,34 @@ pub fn Cuts.new(round: Bundle) -> Cuts {
     words.split(round.title_text()),
     round.title_rulings,
   )
+  claim every at, entry in round.entries {
+    text = entry.subject.text
+    has_name_cuts(
+      result.entries.subjects[at],
+      round.people,
+      round.everyday,
+      text,
+      words.split(text),
+      entry.subject.rulings,
+    )
+  }
+
+  claim every at, entry in round.entries {
+    text = entry.body.text
+    has_name_cuts(
+      result.entries.bodies[at],
+      round.people,
+      round.everyday,
+      text,
+      words.split(text),
+      entry.body.rulings,
+    )
+  }
+
   claim every section: Section {
     every at, entry in round.entries {
-      prose = entry.prose(section)
       cuts = result.entries.of(section)[at]
-      go_by_sources(cuts, round)
-        and has_name_cuts(
-          cuts,
-          round.people,
-          round.everyday,
-          prose.text,
-          words.split(prose.text),
-          prose.rulings,
-        )
-        and has_withheld_cuts(cuts, round, prose)
+      go_by_sources(cuts, round) and has_withheld_cuts(cuts, round, entry.prose(section))
     }
   }
 
@@ -120,6 +134,9 @@ pub fn Cuts.new(round: Bundle) -> Cuts {
         )
       }
     }
+  } by {
+    cases splitting
+    cases repeat.section
   }
 
   reviewers = Names(round.people, round.everyday)
@@ -130,6 +147,15 @@ pub fn Cuts.new(round: Bundle) -> Cuts {
     pasted = apart.of(section)[at] + mended.of(section)[at]
     text_cuts(reviewers, round.entries[at].prose(section), pasted, withheld.of(section)[at])
   })
+
+  prove every section: Section {
+    every at in 0..round.entries.size {
+      cuts_as_much(entries.of(section)[at], apart.of(section)[at])
+        and cuts_as_much(entries.of(section)[at], mended.of(section)[at])
+    }
+  } by {
+    cases section
+  }
 
   paper = round.title_text()
   Cuts { title: name_cuts(reviewers, paper, words.split(paper), round.title_rulings), entries }

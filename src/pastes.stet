@@ -76,6 +76,10 @@ pub fn find(
   } by {
     numbers_match_keys(vocabulary, entries, entry_words, texts, title_words, title, repeat)
     leak_is_not_freed(vocabulary, entries, entry_words, texts, title_words, freed, repeat)
+    run = texts.of(repeat.section)[repeat.at][repeat.start..repeat.end]
+    prove holds(texts.of(repeat.section)[repeat.at], run)
+    prove is_holder(texts, repeat.at, run)
+    prove origins.get(run) is some(origin) and is_as_narrow(entries, origin, repeat.source)
   }
 
   per_text(entries.size, (section, at) => {
@@ -98,7 +102,21 @@ fn find_in(
     }
   }
 
-  join_runs(text, word_sources(entries, entries[at].audience, numbers, origins))
+  audience = entries[at].audience
+  sources = word_sources(entries, audience, numbers, origins)
+  prove every repeat: Repeat {
+    is_run_marked(entries, audience, numbers, origins, sources, repeat.start, repeat.end)
+  }
+
+  prove every repeat: Repeat {
+    if repeat.at == at and has_origin(entries, numbers, origins, repeat) {
+      every word in repeat.start..repeat.end {
+        sources[word] is some(source) and is_as_narrow(entries, source, repeat.source)
+      }
+    }
+  }
+
+  join_runs(text, sources)
 }
 
 type Vocabulary = Map<Text, Size>
@@ -207,7 +225,17 @@ fn find_holders(entries: [Entry], texts: PerText<Numbers>, title: [Size]) -> Hol
   // Everyone knows the paper's title, whoever repeats it.
   remove_runs(edit holders, title)
 
+  spec passages = holders
   for at in 0..entries.size {
+    invariant every run: Numbers { holders.has(run) == passages.has(run) }
+    invariant every run: Numbers {
+      if 3 <= run.size <= 6 and holders.get(run) is some(found) {
+        every done: Size {
+          found.has(done) == (done < at and is_holder(texts, done, run))
+        }
+      }
+    }
+
     add_holder(edit holders, at, texts.subjects[at])
     add_holder(edit holders, at, texts.bodies[at])
   }

@@ -1,6 +1,6 @@
 // Everything that an export writes, worked out from a checked bundle.
 import ./audience { Audience }
-import ./bundle { Bundle }
+import ./bundle { Bundle, Prose }
 import ./cuts { Cut, Cuts }
 import ./leaks { Repeat }
 import ./names
@@ -101,6 +101,8 @@ pub proof fn pastes_are_hidden(
         made.entries.of(repeat.section)[repeat.at],
       )
     }
+  } by {
+    cases repeat.section
   }
 }
 
@@ -116,6 +118,8 @@ pub proof fn withheld_words_are_hidden(
   claim if Cuts(round).for_reader(reader) returns made
       and secrets.must_withhold(round, round.entries[at].prose(section), span) {
     not view.is_left(round.entries[at].prose(section).text, made.entries.of(section)[at], span)
+  } by {
+    cases section
   }
 }
 
@@ -150,17 +154,21 @@ pub proof fn names_are_hidden(round: Bundle, reader: Audience) {
       round.title_rulings,
       made.title,
     )
-      and every section: Section {
-        every at, entry in round.entries {
-          prose = entry.prose(section)
-          hides_names(
+      and every at, entry in round.entries {
+        hides_names(
+          round,
+          entry.subject.text,
+          words.split(entry.subject.text),
+          entry.subject.rulings,
+          made.entries.subjects[at],
+        )
+          and hides_names(
             round,
-            prose.text,
-            words.split(prose.text),
-            prose.rulings,
-            made.entries.of(section)[at],
+            entry.body.text,
+            words.split(entry.body.text),
+            entry.body.rulings,
+            made.entries.bodies[at],
           )
-        }
       }
   }
 
@@ -176,21 +184,39 @@ pub proof fn names_are_hidden(round: Bundle, reader: Audience) {
     )
 
     // The same goes for each text as for the title.
-    prove every section: Section {
-      every at, entry in round.entries {
-        prose = entry.prose(section)
-        made = cuts.kept_from(all_cuts.entries.of(section)[at], reader)
-        hides_names(round, prose.text, words.split(prose.text), prose.rulings, made)
-      }
+    prove every at, entry in round.entries {
+      hides_names(
+        round,
+        entry.subject.text,
+        words.split(entry.subject.text),
+        entry.subject.rulings,
+        cuts.kept_from(all_cuts.entries.subjects[at], reader),
+      )
+        and hides_names(
+          round,
+          entry.body.text,
+          words.split(entry.body.text),
+          entry.body.rulings,
+          cuts.kept_from(all_cuts.entries.bodies[at], reader),
+        )
     } by {
       // A cut that's made for a name is kept from every such reader.
+      (subject, body) = (entry.subject, entry.body)
       name_cuts_hide_names(
         round,
         reader,
-        entry.prose(section).text,
-        words.split(entry.prose(section).text),
-        entry.prose(section).rulings,
-        all_cuts.entries.of(section)[at],
+        subject.text,
+        words.split(subject.text),
+        subject.rulings,
+        all_cuts.entries.subjects[at],
+      )
+      name_cuts_hide_names(
+        round,
+        reader,
+        body.text,
+        words.split(body.text),
+        body.rulings,
+        all_cuts.entries.bodies[at],
       )
     }
   }

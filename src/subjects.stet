@@ -25,10 +25,11 @@ pub fn sources(entries: [Entry]) -> List<Size?> {
   for done, at in order {
     invariant every earlier in order[..done] { has_right_source(entries, found, earlier) }
 
-    if not entries[at].subject.text.is_empty() {
-      found[at] = at
-    } else if entries[at].answers is some(parent) {
-      found[at] = found[parent.target]
+    entry = entries[at]
+    found[at] = if entry.subject.text.is_empty() {
+      if entry.answers is some(parent) { found[parent.target] } else { none }
+    } else {
+      at
     }
   }
 
@@ -45,10 +46,22 @@ fn answered_first(entries: [Entry]) -> List<Size> {
 
   var edges = List<(Int, Int)>()
   for at, entry in entries {
+    invariant every done in 0..at {
+      if entries[done].answers is some(parent) {
+        any edge in edges { edge.0 == done and edge.1 == parent.target }
+      }
+    }
+
     if entry.answers is some(parent) { edges.push((at, parent.target)) }
   }
 
   answers = Graph.from_edges(entries.size, edges) else panic("an answer is to one of the entries")
+  prove every at, entry in entries {
+    if entry.answers is some(parent) {
+      any next in answers.successors(at) { next == parent.target }
+    }
+  }
+
   order = answers.reverse_toposort() catch _ { panic("a checked bundle has no loops") }
   order.map(at => Size(at))
 }
@@ -59,7 +72,8 @@ pub fn for_answer(subject: Str) -> Text {
   if subject.first_bytes(3).equals_no_case_ascii("Re:") { subject } else { "Re: {subject}" }
 }
 
-// However long a thread is, it never gains a second "Re: ".
+// However long a thread is, it never gains a second "Re: ". So an answer at any depth can take its
+// subject straight from the source.
 pub proof fn re_is_added_once(subject: Str) {
   claim for_answer(for_answer(subject)) == for_answer(subject)
 }

@@ -1,7 +1,7 @@
 // Lists, for the editor, the words that aren't cut but may name a reviewer.
 import unicode
 import ./audience { Audience }
-import ./bundle { Prose, Bundle }
+import ./bundle { Bundle, Prose }
 import ./cuts { Cut, Cuts }
 import ./names
 import ./notices

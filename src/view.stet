@@ -1,7 +1,7 @@
 // A View is all that one audience may know of a bundle. Reports are written from a View alone, so
 // no depth of quoting can reach an entry that isn't in it.
 import ./audience { Audience }
-import ./bundle { Prose, Bundle, Entry, Part }
+import ./bundle { Bundle, Entry, Part, Prose }
 import ./cuts { Cut, Cuts }
 import ./redaction
 import ./subjects
@@ -157,7 +157,11 @@ fn redact(text: Str, is_hidden: [Bool]) -> Text {
   redaction.redact(text, is_hidden).into_text() else panic("cuts are made of whole characters")
 }
 
-fn redact_all(text: Str, cuts: [Cut]) -> Text { redact(text, hidden_bytes(text, cuts)) }
+fn redact_all(text: Str, cuts: [Cut]) -> Text {
+  claim shows_all(result, text, cuts)
+
+  redact(text, hidden_bytes(text, cuts))
+}
 
 fn pieces(body: Prose, cuts: [Cut]) -> List<Piece> {
   claim result.size == body.parts.size
