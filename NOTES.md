@@ -69,6 +69,6 @@
 - A taken subject goes by the audience of the entry that has the `subject:` line. So it's shown even if it came down through a withheld entry.
 - A taken subject has the cuts of its `subject:` line, and adds no row or line to the editor's lists. The rulings of the entry that takes it find no place in it.
 - Whether a subject begins with "Re:" goes by what the reader sees. If its own "Re:" is cut, an answer gets one, so that nothing depends on what's hidden.
-- A "Re:" that's typed in a `subject:` line is left as it is, and counts as one of its words.
+- A "Re:" that's typed in a `subject:` line is left as it is, and counts as one of its words. So a confidential "Re: Sample size" is a passage, and is cut where a wider entry types it too, but not where one takes it.
 - No name, alias or initials run from a subject into the text. What's on each side is cut, kept or listed by itself.
 - A `subject:` can't follow a `quote:`, just as `from:` can't. One that's only punctuation isn't empty.
