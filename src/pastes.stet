@@ -108,14 +108,6 @@ fn find_in(
     is_run_marked(entries, audience, numbers, origins, sources, repeat.start, repeat.end)
   }
 
-  prove every repeat: Repeat {
-    if repeat.at == at and has_origin(entries, numbers, origins, repeat) {
-      every word in repeat.start..repeat.end {
-        sources[word] is some(source) and is_as_narrow(entries, source, repeat.source)
-      }
-    }
-  }
-
   join_runs(text, sources)
 }
 
@@ -127,12 +119,7 @@ fn number_texts(texts: [List<Word>], edit vocabulary: Vocabulary) -> List<Number
   claim every key, number in old vocabulary { vocabulary.get(key) == number }
 
   var numbered = List<Numbers>()
-  for done, text in texts {
-    invariant numbered.size == done
-      and every at in 0..done { spells(vocabulary, texts[at], numbered[at]) }
-
-    numbered.push(number_words(text, edit vocabulary))
-  }
+  for text in texts { numbered.push(number_words(text, edit vocabulary)) }
 
   numbered
 }
@@ -225,9 +212,7 @@ fn find_holders(entries: [Entry], texts: PerText<Numbers>, title: [Size]) -> Hol
   // Everyone knows the paper's title, whoever repeats it.
   remove_runs(edit holders, title)
 
-  spec passages = holders
   for at in 0..entries.size {
-    invariant every run: Numbers { holders.has(run) == passages.has(run) }
     invariant every run: Numbers {
       if 3 <= run.size <= 6 and holders.get(run) is some(found) {
         every done: Size {

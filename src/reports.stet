@@ -102,6 +102,7 @@ pub proof fn pastes_are_hidden(
       )
     }
   } by {
+    // Subjects and bodies have separate lists of cuts, and the same reason holds for each.
     cases repeat.section
   }
 }
@@ -119,6 +120,7 @@ pub proof fn withheld_words_are_hidden(
       and secrets.must_withhold(round, round.entries[at].prose(section), span) {
     not view.is_left(round.entries[at].prose(section).text, made.entries.of(section)[at], span)
   } by {
+    // Subjects and bodies have separate lists of cuts, and the same reason holds for each.
     cases section
   }
 }

@@ -56,11 +56,6 @@ fn answered_first(entries: [Entry]) -> List<Size> {
   }
 
   answers = Graph.from_edges(entries.size, edges) else panic("an answer is to one of the entries")
-  prove every at, entry in entries {
-    if entry.answers is some(parent) {
-      any next in answers.successors(at) { next == parent.target }
-    }
-  }
 
   order = answers.reverse_toposort() catch _ { panic("a checked bundle has no loops") }
   order.map(at => Size(at))

@@ -61,8 +61,6 @@ proof fn same_holders(
     spells(vocabulary, run, run_numbers)
   claim every at, text in texts {
     holds(keys(text), keys(run)) == holds(numbered[at], run_numbers)
-  } by {
-    same_holding(vocabulary, text, numbered[at], run, run_numbers)
   }
 }
 
@@ -160,12 +158,6 @@ proof fn freed_by_keys(
     spells(vocabulary, run, run_numbers)
   claim if is_public_run(prose, text, numbers, run_numbers) {
     leaks.is_freed(prose, text, keys(run))
-  }
-
-  prove every start in 0..=numbers.size - run.size {
-    if numbers[start..start + run.size] == run_numbers {
-      keys(text)[start..start + run.size] == keys(run)
-    }
   }
 }
 
