@@ -130,3 +130,141 @@ Other surprises:
     [withheld]", and "Re: [withheld]" down that thread. The editor is told.
 11. **"Subject: Re: [withheld]" has no row of its own** (open question 1 in NOTES.md).
 12. **A refused export leaves the last export's reports in the folder,** where they could be sent by mistake.
+
+## 2027-01-06, a second look, at ac2375e
+The code is as it was for the review above, whose findings aren't repeated here. I read the code and its
+claims, and ran the built program on:
+- names in paths, file names, links and code; initials in ordinary sentences; and names that are listed
+  with titles or initials.
+- pastes of lists, ratings and forms, and shared text that isn't a paste, such as links and stock phrases.
+- 3,000 shuffled rounds with overlapping passages, answers, titles, `public:` and `withhold:`, against a
+  separate model. Nothing leaked. It cut too much 14 times, always from the words of a short confidential
+  answer, as in bug 3.
+- 2,000 bundles with random links and audiences, CR LF and byte order marks. Every loop, broken reference
+  and bad audience had the right line, and stopped the export.
+- all those 5,000 again, with the program from before subjects (59fcc89). Its answers and reports were the same.
+- a folder that's a file, a report's file that's a folder, and a write that fails. Each exited with 2.
+- a thread of 300 mails that each paste all the earlier ones (9.6 MB), 1,000 reviewers, a million zeros, and
+  a long Chinese paste. Each took under 3 seconds. A thread in which each answer pastes the one before took
+  0.4 seconds for 5,000 answers, and 21 seconds for 50,000, which is more than a real round has.
+
+### Bugs, worst first
+Each input was run as `export b.txt out`, and exited with 0.
+
+**1. A reviewer's name reaches the authors, unlisted, in common kinds of path and file name.**
+
+    reviewer: Ana Ruiz
+    review: r1
+    from: Ana Ruiz
+    audience: authors
+    | Your code fails at setwd("/home/ruiza/oslo"), and in C:/Users/ruiza/owls too.
+    | See anaruizcheck.R and Ruiz_Oslo_notes.PDF for more.
+
+- Right: all four are cut whole, as `/home/ruiza/oslo` by itself, `C:\Users\ruiza\owls`, `anaruizcheck.py`
+  and `Ruiz_Oslo_notes.pdf` are. README.md says that names are cut "with the rest of an address that they're
+  in", and NOTES.md says that "a file's name or a path" is an address.
+- Got: authors.txt has the first three as they were typed, and `[withheld]_Oslo_notes.PDF`. The editor has
+  one row, for that last "Ruiz", and no listed words. These pass unlisted too: `ruizcheck.Rmd`,
+  `anaruizreview.PDF`, `ruiznotes.7z`, `file:///home/ruiza/owls`, `http://ruizserver:8080/owls` and
+  `THERUIZPROJECT.ORG`.
+
+**2. A confidential verdict gets out of an exact paste, if it's a symbol at either end.**
+
+    editor: Ed Moreau
+    reviewer: Ana Ruiz
+    comment: c1
+    from: Ana Ruiz
+    audience: editors
+    | My confidential rating of this paper: ★☆☆☆☆
+    comment: d
+    from: Ed Moreau
+    audience: authors
+    | My confidential rating of this paper: ★☆☆☆☆
+
+- Right: the rating is cut with the rest. All of c1 was "pasted in word for word" (SPEC.md), and the stars
+  aren't punctuation, but the thing that c1 says.
+- Got: `[withheld]: ★☆☆☆☆`, while the editor's row says that the paste was withheld. No ruling mends it:
+  `withhold: ★☆☆☆☆` is refused, and `withhold: paper: ★☆☆☆☆` is accepted and recorded, but leaves the stars.
+  A closing "👎" or "--", and an opening "❌" or "☒", get out the same way.
+
+**3. A review's own words are cut as a paste from an entry that shares only four words with it.**
+
+    reviewer: Ana Ruiz
+    reviewer: Tom Berg
+    review: r1
+    from: Ana Ruiz
+    audience: authors
+    | The work is sound, so accept with minor revisions.
+    reply: c1
+    from: Ana Ruiz
+    audience: editors
+    answers: r1
+    | Accept with minor revisions.
+    comment: c2
+    from: Tom Berg
+    audience: editors
+    | We seldom accept with minor revisions in round one.
+
+- Right: r1 as it is. c1 answers r1, which is README.md's way "to release public words", and four of c2's
+  nine words aren't a passage of it. With either c1 or c2 taken out, r1 isn't cut.
+- Got: `The work is sound, so [withheld].`, with a row that says "pasted from comment c2".
+
+**4. "I", "A" or "P" is cut as an initial, even from the next paragraph.**
+
+    reviewer: Ivan Petrov
+    review: r1
+    from: Ivan Petrov
+    audience: authors
+    | Unlike Petrov, I doubt it. See Petrov.
+    |
+    | P < 0.05 is not enough.
+
+- Right: "Petrov" is cut twice, and the second paragraph is left as it is. Its "P" isn't an initial beside a
+  name, so it should reach its audience (NOTES.md, rule 5). The "I" is a pronoun, though an owner could
+  fairly want that cut here.
+- Got: one line, `Unlike [withheld] doubt it. See [withheld] < 0.05 is not enough.` The authors can fill in
+  "I" and "P", which are his initials. `everyday: i` and `keep: I doubt it` don't put the "I" back. The letter
+  needn't even belong to the name: "Unlike Ruiz, I doubt it" loses its "I" if another reviewer is Ivo Lund.
+
+### Known gaps, for the owner to decide
+README.md or NOTES.md allows each of these, or doesn't rule it out. I saw each happen.
+
+Confidential words that get out, with no row for a paste:
+1. **A list of short points passes whole if its numbers are lost in the copy.** "1. Data look faked /
+   2. Author is dishonest / 3. Call their dean" reaches the authors when it's pasted with "-" for each number.
+   So do short lines that a mail program quotes with "AR> ".
+2. **A greeting takes away a short note's protection.** If the note is "Dear Ed, / The data are fabricated. /
+   Ana", an answer can paste "The data are fabricated."
+
+Names that get out:
+
+3. **A title that the program doesn't know counts as an end of the name.** `keep: Ana Ruiz` is accepted for
+   "Assoc. Prof. Ana Ruiz", "Dra. Ana Ruiz" and "Ana Ruiz, MD", and shows her whole name, with both words
+   listed. For the last two, "A.R." passes unlisted, and for "Dra." so does "aruiz". README.md asks for "a
+   person's name and nothing else", but nothing warns of it.
+4. **A gap in the authors' words has no warning if the editor repeats them.** The authors suggest three
+   reviewers, and read "You suggested Berg, [withheld] or Lund."
+5. **A family name of one character is cut from inside other words, and the gaps spell it.** For 이민준, the
+   authors read "[withheld] 논문은 데[withheld]터가 부족하고 차[withheld]가 없습니다".
+6. **An alias with no words, such as `alias: 🦉`, is accepted,** and is neither cut nor listed.
+
+Public words that are lost, with a row:
+
+7. **The start of a link makes a paste.** If a note to the editors has `https://doi.org/10.1016/j.cub.2019.01.002`,
+   a review that cites another paper gives "Please cite [withheld].anbehav.2020.05.011".
+8. **So does an ordinary Japanese ending.** If any note ends in "ではありません" (is not), a review's "この結果は有意ではありません"
+   (this result isn't significant) becomes "この結果は有意[withheld]", which has lost its "not".
+9. **A confidential subject that's a common term is cut from unrelated entries, and the gap gives it away.**
+   With `subject: Conflict of interest`, the authors read their own "We have no [withheld] to declare".
+   `subject: H5N1` counts as four words, so a review loses its "H5N1".
+10. **A short name takes unrelated links with it.** For Wei Li, `https://link.springer.com/article/1` is cut
+    whole. `everyday: link` doesn't help, so each entry needs a `keep:`.
+11. **Some words can't be kept.** For a reviewer who's listed as "T. He", "The" is cut despite `everyday: the`
+    and `keep: The data`. For Li Li, `keep: Li ion` is refused.
+
+Other surprises:
+
+12. **An export replaces a reviewers.txt that isn't a report,** such as the editor's own list of reviewers,
+    with no warning.
+13. **The editor's rows multiply.** If 30 entries each withhold the same signature of three words, there are
+    1,800 rows for the 30 cuts. With 1,000 entries, editors.txt is 135 MB.
