@@ -845,3 +845,62 @@ test "a confidential answer that takes a subject doesn't make it secret" with sc
 
     """)
 }
+
+test "a name is cut with the path or the file's name that it's in" with scenarios {
+  text = """
+    reviewer: Ana Ruiz
+    review: r1
+    from: Ana Ruiz
+    audience: authors
+    | Your code fails at setwd("/home/ruiza/oslo"), and in C:/Users/ruiza/owls too.
+    | See anaruizcheck.R and THERUIZPROJECT.ORG for more.
+    | Then run analysis.R in C:/Users/kim/owls again.
+    """
+  expect_check(text, """
+    No problems in 1 entry.
+
+    Withheld from the reviewers:
+      line 5: "setwd("/home/ruiza/oslo" in r1, which names a reviewer
+      line 5: "C:/Users/ruiza/owls" in r1, which names a reviewer
+      line 6: "anaruizcheck.R" in r1, which names a reviewer
+      line 6: "THERUIZPROJECT.ORG" in r1, which names a reviewer
+
+    Withheld from the authors:
+      line 5: "setwd("/home/ruiza/oslo" in r1, which names a reviewer
+      line 5: "C:/Users/ruiza/owls" in r1, which names a reviewer
+      line 6: "anaruizcheck.R" in r1, which names a reviewer
+      line 6: "THERUIZPROJECT.ORG" in r1, which names a reviewer
+
+    """)
+}
+
+test "words between slashes aren't a path, and an unrelated subject isn't a paste" with scenarios {
+  text = """
+    editor: Ed Moreau
+    reviewer: Tom Rice
+    everyday: rice
+    comment: c1
+    from: Tom Rice
+    audience: editors
+    subject: Sample size
+    | They cannot count.
+    review: r1
+    from: Tom Rice
+    audience: authors
+    subject: Sample size
+    | The sample size of the wheat/rice/maize plots is small.
+    """
+  expect_check(text, """
+    No problems in 2 entries.
+
+    Withheld from the reviewers:
+      line 4: all of comment c1, which is for editors
+
+    Withheld from the authors:
+      line 4: all of comment c1, which is for editors
+
+    Not withheld, but may name a reviewer:
+      line 13: "rice"
+
+    """)
+}
