@@ -278,3 +278,63 @@ test "an everyday word in another script" {
   expect hidden("이 민수", "국민이 말한 이민수", everyday: ["이"]) == "국민이 말한 _"
   expect hidden("Džep Ek", "džep or ǅep", everyday: ["džep"]) == "džep or _"
 }
+
+// What may come just before a path's first slash.
+table Opener | typed: Str {
+  quote      | "(\""
+  apostrophe | "'"
+  curly      | "“"
+  low        | "„"
+  guillemet  | "»"
+  backtick   | "`"
+  colon      | ":"
+  scheme     | "://"
+  equals     | "="
+  round      | "("
+  square     | "["
+  brace      | "\{"
+  angle      | "<"
+}
+
+table Ending | typed: Str {
+  script     | ".R"
+  notebook   | ".Rmd"
+  archive    | ".7z"
+  two        | ".NO"
+  three      | ".PDF"
+  four       | ".DOCX"
+  cyrillic   | ".РФ"
+}
+
+test "all of a path or a file's name is cut, just when a name is anywhere in it" (
+  drawn: [Syllables; 2],
+  opener: Opener,
+  ending: Ending,
+) {
+  [before, after] =
+    drawn.map(part => part.map(syllable => syllable.name).join("")) else panic("there are two")
+  for name in ["ruiz", "RUIZ", "owls"] {
+    word = if name == "RUIZ" {
+      "{before}{name}{after}".upper_ascii()
+    } else {
+      before + name + after
+    }
+
+    for address in ["dir{opener.typed}/{word}/data", "my_{word}_2{ending.typed}"] {
+      for closing in ["", ".", "\"),"] {
+        shown = if name == "owls" { address } else { "_" }
+        expect hidden("Ana Ruiz", "See {address}{closing} now") == "See {shown}{closing} now"
+      }
+    }
+  }
+}
+
+test "a path's slash may be outside its words, but not beyond a space" {
+  expect hidden("Ana Ruiz", "In \"/.ruiza\" or ruizserver:/ now") == "In \"/._\" or _:/ now"
+  expect hidden("Ana Ruiz", "So :/ ruizian :/ no") == "So :/ ruizian :/ no"
+}
+
+test "other slashes and dots don't make an address" {
+  rest = each("/oats/maize", ")/oats", ".A", ".Run", ".Rmds", ".WHEAT", ".7", ".PDF-like", ". PDF")
+  expect hidden("Tom Rice", "wheat-rice{rest}") == "wheat-_{rest}"
+}
