@@ -1,13 +1,10 @@
 # Notes
 
 ## Open questions
-1. **What if an entry takes its subject from one that the reader may not have?** The ticket passes a subject
-   on in all three reports, but confidential text must never get out through a reply. So that reader gets
-   "Subject: Re: [withheld]", even if a `public:` has its words. The editor's list has no new row for it, only
-   the usual ones for the withheld entry and the answer to it. To show a subject, give the reply its own.
-2. **When is a subject pasted?** It counts as a text of its own, so its passages are six words in a row, or all
-   of it if it has three to five. One of one or two words can be typed again in a wider entry, and no passage
-   runs from a subject into the text. Cutting shorter ones would take "Sample size" out of every review.
+1. **Is "analysis.R" listed for Ana Ruiz?** The ticket makes it an address, and a word in an address is listed
+   if it begins with a name word, as in "analysis.py". But the ticket's first case has no row for it. The case
+   wins: ".R", ".Rmd", ".7z" and capitals make an address for cutting, but not for the list. So "kimresearch.R"
+   passes unlisted for Kim. Every kind of path counts for both.
 
 ## Rules that must always hold
 1. Nobody's report holds an entry that wasn't meant for them, even as a quote inside a quote, or as a subject that a reply takes.
@@ -38,7 +35,8 @@
 - An `everyday:` word that's cut with a paste is reported as part of the paste, and not as a name too.
 - A word is cut whole if a capital inside it sets off a name, as in "RuizEtAl" or "DrRuiz". So "LiCl" is cut if a reviewer is called Li.
 - So is a name with "dr", "prof" or "team" before it, or "lab", "labs", "group", "team" or "etal" after it, and two or three words of a name written as one. A name of four letters or more is also cut from a plural that has a capital, and, unless it's an everyday word, from a login such as "aruiz".
-- An address is a mail address, a handle, a site such as "ruizlab.org", a file's name or a path. Inside one, a name of under four letters only counts in those compounds, or with at most two more letters. In a script without spaces, only the stretch with the name is cut, but the whole run up to a space counts as the address for `everyday:` and for the list.
+- An address is a mail address, a handle, a site such as "ruizlab.org", a file's name or a path, as README.md describes them. Inside one, a name of under four letters only counts in those compounds, or with at most two more letters. In a script without spaces, only the stretch with the name is cut, but the whole run up to a space counts as the address for `everyday:` and for the list.
+- Before a path's slash, any quotation mark counts, even a closing one, an apostrophe or a backtick, and so does "<". A file's ending may be followed by punctuation, but not by another word.
 - A Chinese, Japanese or Korean name that's listed in one piece is divided in the middle, with the smaller half as the family name. List it with a space where that's wrong.
 - The editors' and authors' names aren't cut from text, unless a reviewer shares them.
 - A run of digits is a word of its own, and so is each character of Chinese, Japanese, Korean, Thai, Lao, Khmer or Burmese.
@@ -67,6 +65,7 @@
 - When an entry of three to five words is all `public:`, a longer entry that has those words doesn't protect them, since they aren't a passage of it.
 - A `keep:` that has a whole name in one word, such as `keep: AnaRuiz`, isn't a problem. It lifts nothing, and the cut stays in the editor's lists.
 - A taken subject goes by the audience of the entry that has the `subject:` line. So it's shown even if it came down through a withheld entry.
+- A reader who may not have that entry gets "Subject: Re: [withheld]", even if a `public:` has its words.
 - A taken subject has the cuts of its `subject:` line, and adds no row or line to the editor's lists. The rulings of the entry that takes it find no place in it.
 - Whether a subject begins with "Re:" goes by what the reader sees. If its own "Re:" is cut, an answer gets one, so that nothing depends on what's hidden.
 - A "Re:" that's typed in a `subject:` line is left as it is, and counts as one of its words. So a confidential "Re: Sample size" is a passage, and is cut where a wider entry types it too, but not where one takes it.

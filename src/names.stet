@@ -91,7 +91,7 @@ spec fn is_released(everyday: Set<Text>, text: Str, all_words: [Word], at: Size)
   at < all_words.size
     and everyday.has(all_words[at].key)
     and has_no_capital(text, all_words[at])
-    and flag_addresses(text, all_words).get(at) == false
+    and flag_addresses(text, all_words, :cutting).get(at) == false
 }
 
 // Words `start..end` of the text name a reviewer, and aren't just one word that's released.
@@ -344,7 +344,7 @@ fn Names.flag_released(self, text: Str, all_words: [Word]) -> List<Bool> {
   claim every at, flag in result { flag == is_released(@everyday, text, all_words, at) }
 
   if @everyday.is_empty() { return List.filled(all_words.size, false) }
-  in_address = flag_addresses(text, all_words)
+  in_address = flag_addresses(text, all_words, :cutting)
   List.filled_by(all_words.size, at => {
     @everyday.has(all_words[at].key) and has_no_capital(text, all_words[at]) and not in_address[at]
   })
@@ -497,20 +497,24 @@ fn has_capital(text: Str, word: Word) -> Bool {
 fn Names.mark_addresses(self, text: Str, all_words: [Word], edit is_name: [Bool]) {
   claim keeps_marks(is_name, old is_name)
 
-  for (start, end) in find_addresses(text, all_words) {
+  for (start, end) in find_addresses(text, all_words, :cutting) {
     @mark_address(text, all_words[start..end], edit is_name[start..end])
   }
 }
 
+// A file such as "analysis.R" is cut if it has a name, but its words aren't listed just because
+// they begin like one.
+pub type Purpose = cutting | listing
+
 // Returns where each address begins and ends among the words.
-fn find_addresses(text: Str, all_words: [Word]) -> List<(Size, Size)> {
+fn find_addresses(text: Str, all_words: [Word], purpose: Purpose) -> List<(Size, Size)> {
   var found = List<(Size, Size)>(), start = 0
   for at, word in all_words {
     if all_words.get(at + 1) is some(next) {
       if not text[word.span.end..next.span.start].chars.any(c => c.is_space()) { continue }
     }
 
-    if is_address(text, all_words[start..at + 1]) { found.push((start, at + 1)) }
+    if is_address(text, all_words[start..at + 1], purpose) { found.push((start, at + 1)) }
     start = at + 1
   }
 
@@ -518,11 +522,11 @@ fn find_addresses(text: Str, all_words: [Word]) -> List<(Size, Size)> {
 }
 
 // Returns a flag for each word, which is set if it's in an address.
-pub fn flag_addresses(text: Str, all_words: [Word]) -> List<Bool> {
+pub fn flag_addresses(text: Str, all_words: [Word], purpose: Purpose) -> List<Bool> {
   claim result.size == all_words.size
 
   var in_address = List.filled(all_words.size, false)
-  for (start, end) in find_addresses(text, all_words) {
+  for (start, end) in find_addresses(text, all_words, purpose) {
     for at in start..end { in_address[at] = true }
   }
 
@@ -552,13 +556,45 @@ fn is_same_stretch(text: Str, word: Word, next: Word) -> Bool {
   (not gap.is_empty() and gap.is_ascii()) or not (word.is_unspaced() or next.is_unspaced())
 }
 
-fn is_address(text: Str, run: [Word]) -> Bool {
+fn is_address(text: Str, run: [Word], purpose: Purpose) -> Bool {
   span = words.span_of(run)
   (before, typed) = (text[..span.start], text[span.start..span.end])
   is_mail_or_handle = typed.has('@') or before.ends_with("@")
   is_web = (typed.has('/') and typed.has('.')) or run[0].key == "www"
-  is_path = before.ends_with("/") or typed.has('\\')
-  is_mail_or_handle or is_web or is_path or run[1..].any(word => is_ending(text, word))
+  is_path = before.ends_with("/") or typed.has('\\') or has_opening_slash(up_to_spaces(text, span))
+  is_site_or_file = run[1..].any(word => is_ending(text, word))
+    or (purpose == :cutting and has_last_ending(text, span))
+  is_mail_or_handle or is_web or is_path or is_site_or_file
+}
+
+// Returns this span of the text, with whatever touches it on each side.
+fn up_to_spaces(text: Str, span: Span) -> Str {
+  (_, before) = unicode.split_suffix_where(text[..span.start], c => not c.is_space())
+  (after, _) = unicode.split_prefix_where(text[span.end..], c => not c.is_space())
+  text[span.start - before.size..span.end + after.size]
+}
+
+// Returns whether a slash comes where a path would begin, as in `setwd("/home` and "C:/Users".
+fn has_opening_slash(typed: Str) -> Bool {
+  for (at, c) in unicode.char_indices(typed) {
+    if typed.get(at + c.utf8_size()) == '/' and may_open_path(c) { return true }
+  }
+
+  false
+}
+
+// A quotation mark that closes in one language opens in another.
+fn may_open_path(c: Char) -> Bool {
+  c is '"' | '\'' | '`' | ':' | '：' | '=' | '<'
+    or unicode.category(c) is :open_punctuation | :initial_punctuation | :final_punctuation
+}
+
+// Returns whether the span ends like "check.R" or "UNI.EDU". These endings only count at the end.
+fn has_last_ending(text: Str, span: Span) -> Bool {
+  start = if text[..span.start].ends_with(".") { span.start - 1 } else { span.start }
+  (_, some(ending)) = text[start..span.end].cut_last('.') else return false
+  ending is "R" | "Rmd" | "7z"
+    or (2 <= ending.char_count() <= 4 and ending.chars.all(c => unicode.is_upper(c)))
 }
 
 // Returns whether this is like the "org" of a site or the "pdf" of a file. A capital after the dot

@@ -89,7 +89,7 @@ fn Watchlist.find(self, text: Str, made: [Cut]) -> List<Suspect> {
 
   all_words = words.split(text)
   is_hidden = view.hidden_bytes(text, made)
-  in_address = names.flag_addresses(text, all_words)
+  in_address = names.flag_addresses(text, all_words, :listing)
   var found = List<Suspect>(), capitals = List<Word>()
   for at, word in all_words {
     if not is_hidden[word.span.start..word.span.end].has(false) { continue }

@@ -38,6 +38,8 @@ table Phrase      | typed: Str                | shown: Str                | list
   beside_a_cut    | "Ruiz-Kims"               | "[withheld]-Kims"         | "Kims"        | ""
   site            | "kimresearch.org"         | "kimresearch.org"         | "kimresearch" | ""
   mail            | "office@kimresearch"      | "office@kimresearch"      | "kimresearch" | ""
+  path            | "C:/kimresearch"          | "C:/kimresearch"          | "kimresearch" | ""
+  script          | "analysis.R"              | "analysis.R"              | ""            | ""
   not_a_site      | "kimresearch. org"        | "kimresearch. org"        | ""            | ""
   cut_site        | "ruiz.kimresearch.org"    | "[withheld]"              | ""            | ""
   titles          | "Dr or Professor"         | "Dr or Professor"         | ""            | ""
@@ -60,6 +62,7 @@ table Phrase      | typed: Str                | shown: Str                | list
   capital         | "Cross, LIKE, ricE"       | "[withheld]"              | ""            | ""
   run_together    | "riceField"               | "[withheld]"              | ""            | ""
   in_address      | "like@uni.example"        | "[withheld]"              | ""            | ""
+  in_script       | "cross.R"                 | "[withheld]"              | ""            | ""
   in_name         | "tom rice"                | "[withheld]"              | ""            | ""
   in_broken_name  | "li-ke"                   | "[withheld]"              | ""            | ""
 }
