@@ -904,3 +904,31 @@ test "words between slashes aren't a path, and an unrelated subject isn't a past
 
     """)
 }
+
+test "a paste from the reviewers' report is cut, with the marker in it" with scenarios {
+  text = """
+    reviewer: Ana Ruiz
+    reviewer: Tom Berg
+    comment: c1
+    from: Ana Ruiz
+    audience: reviewers
+    | Between us, I think Tom is right: they faked it.
+    reply: r2
+    from: Tom Berg
+    audience: authors
+    answers: c1
+    | Between us, I think [withheld] is right: they faked it.
+    """
+  expect_check(text, """
+    No problems in 2 entries.
+
+    Withheld from the reviewers:
+      line 6: "Tom" in c1, which names a reviewer
+
+    Withheld from the authors:
+      line 3: all of comment c1, which is for reviewers
+      line 10: that r2 answers comment c1, which is for reviewers
+      line 11: "Between us, I think [withheld] is right: they faked it" in r2, pasted from comment c1, which is for reviewers
+
+    """)
+}
