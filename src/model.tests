@@ -12,10 +12,13 @@ pub fn is_name(word: Str) -> Bool {
 // A post's subject and its text are each read by themselves.
 fn texts(post: Post) -> List<List<Text>> { [post.subject, post.words()] }
 
+// For pastes, they also count as its own in the form that the reviewers see.
+fn forms(post: Post) -> List<List<Text>> { texts(post) + post.blinded }
+
 fn keys(text: [Text]) -> List<Text> { text.map(word => word.lower_ascii()) }
 
 fn holds(post: Post, passage: [Text]) -> Bool {
-  texts(post).any(text => " {keys(text).join(" ")} ".contains(" {passage.join(" ")} "))
+  forms(post).any(text => " {keys(text).join(" ")} ".contains(" {passage.join(" ")} "))
 }
 
 // Returns whether this post answers or quotes one that holds the passage, however indirectly.
@@ -109,7 +112,7 @@ fn blind_words(round: Round, post: Post, text: [Text]) -> List<Bool> {
 fn is_passage(round: Round, reader: Audience, run: [Text]) -> Bool {
   run.size == 6
     or round.posts.any(
-      post => texts(post).any(text => keys(text) == run)
+      post => forms(post).any(text => keys(text) == run)
         and not is_meant_for(reader, audience_of(post, run))
     )
 }

@@ -1,5 +1,7 @@
 import ./model
-import ./rounds { Move, Order, Plan, Round, Topic, Trim, Turn, Writer, is_meant_for, own_words }
+import ./rounds {
+  Move, Order, Pick, Plan, Post, Round, Topic, Trim, Turn, Writer, is_meant_for, own_words,
+}
 import ./syntax { Kind, Verb }
 
 const people = "editor: Edith Moreau\nreviewer: Ana Ruiz\nauthor: Kim Park\n"
@@ -199,7 +201,10 @@ test "a blind report is the same whatever was kept from it" (drawn: Plan, other_
 }
 
 fn expect_as_modeled(plan: Plan, orders: [Order] = [], topics: [Topic] = []) {
-  round = Round(plan).with_subjects(topics).with_rulings(orders)
+  expect_round_as_modeled(Round(plan).with_subjects(topics).with_rulings(orders))
+}
+
+fn expect_round_as_modeled(round: Round) {
   reports = reports_on(round)
   editors = reports.editors.strip_suffix(reports.notices) else panic("the editors have no list")
   expect model.outline(editors) == model.report(round, :editors)
@@ -208,7 +213,7 @@ fn expect_as_modeled(plan: Plan, orders: [Order] = [], topics: [Topic] = []) {
 
   lists = reports.notices.split_text("\n\n").list()
   [reviewers, authors, ..] = lists else panic("there are two lists")
-  expect lists.size == 2 or not orders.is_empty()
+  expect lists.size == 2 or round.posts.any(post => not post.rules.is_empty())
   expect_notices(round, :reviewers, reviewers)
   expect_notices(round, :authors, authors)
 }
@@ -241,9 +246,8 @@ fn cut_in(round: Round, reader: Audience, notice: Str) -> List<Text> {
     source = round.posts.first_where(post => rest.contains("from {post.kind.name} {post.id},"))
       else panic("a notice names the original")
     expect not is_meant_for(reader, source.audience)
-    expect cut.all(
-      word => (source.subject + source.words()).any(other => other.equals_no_case_ascii(word))
-    )
+    said = source.subject + source.words() + source.blinded.join([])
+    expect cut.all(word => said.any(other => other.equals_no_case_ascii(word)))
   }
 
   warning = if rest.contains("WARNING") { "warned " } else { "" }
@@ -504,4 +508,51 @@ test "the editor is told once of a paste that has a broken word" {
 test "a hyphen may still stand for a space" {
   expect shown_beside("Their well known result is false", "Their well-known result is false")
     == "[withheld]"
+}
+
+// Adds an entry for the authors, which copies one of the texts in the reviewers' report.
+fn with_blinded_copy(take round: Round, pick: Pick, trim: Trim, answers: Pick?) -> Round {
+  resolved = bundle.resolve(syntax.parse(round.text()))
+  for at, slot in View(resolved, :reviewers, Cuts(resolved).for_reader(:reviewers)).items {
+    item = slot else continue
+    body = item.pieces.flat_map(piece => if piece is :text(text) { rounds.split(text) } else { [] })
+    written = round.order()[at]
+    round.posts[written].blinded = [rounds.split(item.subject), body]
+  }
+
+  marked = round.posts.flat_map(post => post.blinded).filter(text => text.has("[withheld]"))
+  if marked.is_empty() { return round }
+  source = marked[pick % marked.size]
+  copied = source.last_items(max(source.size - trim.front, 1))
+  round.posts.push(Post {
+    id: "copy",
+    kind: :comment,
+    writer: :ben,
+    audience: :authors,
+    answers: answers.map(parent => parent % round.posts.size),
+    lines: [:text(copy copied.first_items(max(copied.size - trim.back, 1)))],
+  })
+
+  round
+}
+
+test "with a paste from the reviewers' report, they're still the model's" (
+  plan: Plan,
+  orders: [Order; 6],
+  topics: [Topic; 2],
+  pick: Pick,
+  trim: Trim?,
+  answers: Pick?,
+) {
+  var round = Round(plan).with_subjects(topics)
+
+  // The model doesn't know which words each marker stands for. So it leaves two cases to
+  // blinded.tests: a "public:", and a copy from an entry for the authors that has a paste itself.
+  for at, edit post in round.posts {
+    if at > 0 and post.audience == :authors { post.audience = :reviewers }
+    if at > 0 and post.answers is none { post.answers = 0 }
+  }
+
+  ruled = round.with_rulings(orders.filter(order => order.verb != :public))
+  expect_round_as_modeled(with_blinded_copy(ruled, pick, trim else Trim {}, answers))
 }

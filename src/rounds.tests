@@ -78,6 +78,8 @@ pub data Post {
   subject: List<Text> = [],
   lines: List<Line>,
   rules: List<Rule> = [],
+  // its subject and text in the reviewers' report, if that's copied
+  blinded: List<List<Text>> = [],
 }
 
 pub data Round { posts: List<Post>, is_reversed: Bool }
