@@ -21,6 +21,7 @@
 12. Only the editors see the rulings, and a bundle without any is treated as if rulings didn't exist.
 13. However long a thread is, it never gains a second "Re: ".
 14. A bundle without subjects is treated as if subjects didn't exist.
+15. Words that would be cut if pasted from the bundle are also cut if pasted from the reviewers' report, when enough remain to make a passage.
 
 ## Other rules
 - The audiences are nested, so nothing can be addressed to the authors and kept from the reviewers.
@@ -42,6 +43,8 @@
 - A run of digits is a word of its own, and so is each character of Chinese, Japanese, Korean, Thai, Lao, Khmer or Burmese.
 - Pastes are looked for twice: with punctuation ending a word, and with words such as "don't", or one that's hyphenated at a line's end, made whole. Six words that need both at once don't match.
 - A passage that's all within the paper's title never counts as pasted. One that runs on past the title does, and is cut whole.
+- For a paste from the reviewers' report, the title, linked entries and `public:` places count in the form that the reviewers see too. A place takes in all of a marker that it touches. But that form never frees a passage that a confidential entry typed with "[withheld]" in it.
+- If an entry for the authors has a paste that only the reviewers get, the form in which they see it there also counts as its original's own.
 - A withheld quote is withheld whole, even if it quotes something public.
 - Nobody's report has their own entries to a narrower audience, so an author's note to the editors isn't in the authors' report.
 - Labels are numbered in the order that people are listed. Entries keep the bundle's order, and each blind report numbers its own from 1.

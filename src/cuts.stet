@@ -1,9 +1,11 @@
 // Decides which words to cut from the entries that an audience may otherwise read.
 import ./audience { Audience }
+import ./blinded { Forms }
 import ./bundle { Bundle, Prose }
 import ./leaks { Repeat }
 import ./names { Names }
 import ./pastes
+import ./redaction
 import ./rulings { Ruling }
 import ./secrets
 import ./sections { PerText, Section, per_text }
@@ -140,25 +142,32 @@ pub fn Cuts.new(round: Bundle) -> Cuts {
   }
 
   reviewers = Names(round.people, round.everyday)
-  apart = paste_cuts(round, :apart)
-  mended = paste_cuts(round, :mended)
-  withheld = withheld_cuts(round)
-  entries = per_text(round.entries.size, (section, at) => {
-    pasted = apart.of(section)[at] + mended.of(section)[at]
-    text_cuts(reviewers, round.entries[at].prose(section), pasted, withheld.of(section)[at])
-  })
-
-  prove every section: Section {
-    every at in 0..round.entries.size {
-      cuts_as_much(entries.of(section)[at], apart.of(section)[at])
-        and cuts_as_much(entries.of(section)[at], mended.of(section)[at])
-    }
-  } by {
-    cases section
-  }
-
   paper = round.title_text()
-  Cuts { title: name_cuts(reviewers, paper, words.split(paper), round.title_rulings), entries }
+  title = name_cuts(reviewers, paper, words.split(paper), round.title_rulings)
+  withheld = withheld_cuts(round)
+
+  // The cuts decide what the reviewers see, and a paste of that needs another cut.
+  var forms = Forms()
+  loop {
+    apart = paste_cuts(round, forms, :apart)
+    mended = paste_cuts(round, forms, :mended)
+    entries = per_text(round.entries.size, (section, at) => {
+      pasted = apart.of(section)[at] + mended.of(section)[at]
+      text_cuts(reviewers, round.entries[at].prose(section), pasted, withheld.of(section)[at])
+    })
+
+    prove every section: Section {
+      every at in 0..round.entries.size {
+        cuts_as_much(entries.of(section)[at], apart.of(section)[at])
+          and cuts_as_much(entries.of(section)[at], mended.of(section)[at])
+      }
+    } by {
+      cases section
+    }
+
+    found = Cuts { title, entries }
+    if not blinded.may_be_copied(round) or not forms.add_all(round, found) { return found }
+  }
 }
 
 // Puts one text's pastes and withheld words together with the names in it.
@@ -185,7 +194,7 @@ fn text_cuts(reviewers: Names, prose: Prose, pasted: [Cut], withheld: [Cut]) -> 
 }
 
 // Returns the pastes in each text that show up when they're all split this way.
-fn paste_cuts(round: Bundle, splitting: Splitting) -> PerText<List<Cut>> {
+fn paste_cuts(round: Bundle, forms: Forms, splitting: Splitting) -> PerText<List<Cut>> {
   claim result.has_size(round.entries.size)
   claim every section: Section {
     every cuts in result.of(section) { go_by_sources(cuts, round) }
@@ -207,9 +216,9 @@ fn paste_cuts(round: Bundle, splitting: Splitting) -> PerText<List<Cut>> {
 
   entry_words = round.entry_words(splitting)
   title_words = words.split_by(round.title_text(), splitting)
-  found = pastes.find(round.entries, entry_words, title_words)
+  found = pastes.find(round.entries, entry_words, title_words, forms, splitting)
   per_text(round.entries.size, (section, at) => found.of(section)[at].map(paste => Cut {
-    span: paste.span,
+    span: redaction.with_brackets(round.entries[at].prose(section).text, paste.span),
     reason: :pasted(paste.source, round.entries[paste.source].audience),
   }))
 }
@@ -307,7 +316,7 @@ pub fn Cuts.for_reader(self, reader: Audience) -> Cuts {
   }
 }
 
-fn applying_to(reader: Audience, cuts: [Cut]) -> List<Cut> {
+pub fn applying_to(reader: Audience, cuts: [Cut]) -> List<Cut> {
   cuts.filter(cut => cut.applies_to(reader))
 }
 

@@ -3,12 +3,13 @@ part proofs/pastes
 
 import graph { Graph }
 import ./audience { Audience }
+import ./blinded { Forms }
 import ./bundle { Entry, Prose }
 import ./leaks { Repeat, holding, holds, is_leak, is_original, is_passage_of, keys }
 import ./public
 import ./sections { PerText, Section, per_text }
 import ./threads
-import ./words { Span, Word }
+import ./words { Span, Splitting, Word }
 
 // A passage is any six words in a row, or all of a confidential subject or body that has three to
 // five.
@@ -37,11 +38,14 @@ pub spec fn is_found(entries: [Entry], text: [Word], found: [Paste], repeat: Rep
   }
 }
 
-// Returns the pastes in each text, given the words of each one, and those of the title.
+// Returns the pastes in each text, given the words of each one, and those of the title. `splitting`
+// is how they were split.
 pub fn find(
   entries: [Entry],
   entry_words: PerText<List<Word>>,
   title_words: [Word],
+  forms: Forms,
+  splitting: Splitting,
 ) -> PerText<List<Paste>> {
   proved require entry_words.has_size(entries.size)
   proved require every section: Section {
@@ -68,7 +72,12 @@ pub fn find(
       .union(freed_runs(entries[at].subject, entry_words.subjects[at], texts.subjects[at]))
   })
 
-  origins = index_passages(entries, texts, title, freed)
+  var origins = index_passages(entries, texts, title, freed)
+  if not forms.is_empty() {
+    more = index_forms(entries, texts, title, copy freed, forms, splitting, copy vocabulary)
+    add_origins(entries, edit origins, more)
+  }
+
   prove every repeat: Repeat {
     if is_leak(entries, entry_words, title_words, repeat) {
       has_origin(entries, texts.of(repeat.section)[repeat.at], origins, repeat)
@@ -178,7 +187,61 @@ fn index_passages(
     }
   }
 
-  find_origins(entries, texts, holders, freed)
+  find_origins(entries, texts, Set(), holders, freed)
+}
+
+// Each form that's short enough to be one passage, after the position of its entry.
+type ShortForms = Set<(Size, Numbers)>
+
+// Returns the origin of each passage that has a marker, when the forms count as their entries' own.
+fn index_forms(
+  entries: [Entry],
+  texts: PerText<Numbers>,
+  title: [Size],
+  take freed: List<Freed>,
+  forms: Forms,
+  splitting: Splitting,
+  take vocabulary: Vocabulary,
+) -> Map<Numbers, Size> {
+  proved require is_one_to_one(vocabulary)
+
+  var holders = Holders(), short_forms = ShortForms()
+  var numbered = List.filled(entries.size, List<Numbers>())
+  for at, entry in entries {
+    for form in forms.of(at) {
+      text = words.split_by(form.prose.text, splitting)
+      numbers = number_words(text, edit vocabulary)
+      freed[at].add_all(freed_runs(form.prose, text, numbers))
+      if entry.audience != :authors { add_passages(edit holders, numbers) }
+      if numbers.size < passage_size { short_forms.add((at, numbers)) }
+      numbered[at].push(numbers)
+    }
+  }
+
+  is_marker = vocabulary.map((key, _) => blinded.has_marker(key))
+  holders.retain((passage, _) => passage.any(number => is_marker[number]))
+  remove_runs(edit holders, title)
+  remove_runs(edit holders, number_words(words.split_by(forms.title, splitting), edit vocabulary))
+  for at in 0..entries.size {
+    add_holder(edit holders, at, texts.subjects[at])
+    add_holder(edit holders, at, texts.bodies[at])
+    for numbers in numbered[at] { add_holder(edit holders, at, numbers) }
+  }
+
+  find_origins(entries, texts, short_forms, holders, freed)
+}
+
+// A form may show who said a passage first, but never gives it a wider audience than it had.
+fn add_origins(entries: [Entry], edit origins: Map<Numbers, Size>, more: Map<Numbers, Size>) {
+  claim every passage, before in old origins {
+    origins.get(passage) is some(after)
+      and (after == before or is_as_narrow(entries, after, before))
+  }
+
+  for passage, origin in more {
+    before = origins.get(passage) else origin
+    if entries[origin].audience.may_read(entries[before].audience) { origins[passage] = origin }
+  }
 }
 
 type Holders = Map<Numbers, List<Size>>
@@ -281,6 +344,7 @@ fn add_holder(edit holders: Holders, at: Size, text: [Size]) {
 fn find_origins(
   entries: [Entry],
   texts: PerText<Numbers>,
+  short_forms: ShortForms,
   holders: Holders,
   freed: [Freed],
 ) -> Map<Numbers, Size> {
@@ -313,6 +377,7 @@ fn find_origins(
       passage.size == passage_size
         or texts.subjects[holder] == passage
         or texts.bodies[holder] == passage
+        or short_forms.has((holder, passage))
     })
 
     owner = narrowest(owners, audiences, freed, passage) else continue

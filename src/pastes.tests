@@ -11,7 +11,8 @@ fn pastes(entries: [Text], title: Str = "") -> List<Text> {
   round = bundle.resolve(syntax.parse(text))
 
   var described = List<Text>()
-  for at, found in find(round.entries, round.entry_words(:apart), words.split(title)).bodies {
+  all = find(round.entries, round.entry_words(:apart), words.split(title), Forms(), :apart)
+  for at, found in all.bodies {
     for paste in found {
       excerpt = round.entries[at].body.text[paste.span.start..paste.span.end]
       described.push("{at}<{paste.source}: {excerpt}")

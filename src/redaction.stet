@@ -4,6 +4,18 @@ import ./words { Span }
 // It's the same for every reason, so a reader can't tell a name from any other gap.
 pub const marker = "[withheld]"
 
+// Returns a span of words with the brackets of any marker that's typed at either end of it.
+pub fn with_brackets(text: [u8], span: Span) -> Span {
+  claim result.covers(span)
+
+  var start = span.start, end = span.end
+  if start > 0 and is_marker(text[start - 1..].first_items(marker.size)) { start -= 1 }
+  if end < text.size and is_marker(text[..end + 1].last_items(marker.size)) { end += 1 }
+  Span { start, end }
+}
+
+fn is_marker(text: [u8]) -> Bool { text.equals_no_case_ascii(marker) }
+
 // Returns a flag for each byte of a text. The spans may overlap, and be in any order.
 pub fn hidden_bytes(size: Size, spans: [Span]) -> List<Bool> {
   require spans.all(span => span.end <= size)

@@ -157,7 +157,7 @@ fn redact(text: Str, is_hidden: [Bool]) -> Text {
   redaction.redact(text, is_hidden).into_text() else panic("cuts are made of whole characters")
 }
 
-fn redact_all(text: Str, cuts: [Cut]) -> Text {
+pub fn redact_all(text: Str, cuts: [Cut]) -> Text {
   claim shows_all(result, text, cuts)
 
   redact(text, hidden_bytes(text, cuts))
