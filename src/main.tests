@@ -932,3 +932,43 @@ test "a paste from the reviewers' report is cut, with the marker in it" with sce
 
     """)
 }
+
+test "a confidential subject is cut where an answer types it again" with scenarios {
+  text = """
+    editor: Ed Moreau
+    reviewer: Ana Ruiz
+    comment: c1
+    from: Ana Ruiz
+    audience: editors
+    subject: Suspected fraud
+    | Look at the second figure.
+    reply: d
+    from: Ed Moreau
+    audience: authors
+    answers: c1
+    subject: Re: Suspected fraud
+    | Please send the raw files.
+    reply: e
+    from: Ed Moreau
+    audience: authors
+    answers: d
+    subject: RE: suspected fraud
+    | We need them by Friday.
+    """
+  expect_check(text, """
+    No problems in 3 entries.
+
+    Withheld from the reviewers:
+      line 3: all of comment c1, which is for editors
+      line 11: that d answers comment c1, which is for editors
+      line 12: "Suspected fraud" in d, pasted from comment c1, which is for editors
+      line 18: "suspected fraud" in e, pasted from comment c1, which is for editors
+
+    Withheld from the authors:
+      line 3: all of comment c1, which is for editors
+      line 11: that d answers comment c1, which is for editors
+      line 12: "Suspected fraud" in d, pasted from comment c1, which is for editors
+      line 18: "suspected fraud" in e, pasted from comment c1, which is for editors
+
+    """)
+}
