@@ -12,6 +12,10 @@ pub fn is_name(word: Str) -> Bool {
 // A post's subject and its text are each read by themselves.
 fn texts(post: Post) -> List<List<Text>> { [post.subject, post.words()] }
 
+fn text_of(post: Post, is_subject: Bool) -> List<Text> {
+  if is_subject { post.subject } else { post.words() }
+}
+
 // For pastes, they also count as its own in the form that the reviewers see.
 fn forms(post: Post) -> List<List<Text>> { texts(post) + post.blinded }
 
@@ -21,11 +25,16 @@ fn holds(post: Post, passage: [Text]) -> Bool {
   forms(post).any(text => " {keys(text).join(" ")} ".contains(" {passage.join(" ")} "))
 }
 
+fn targets(post: Post) -> List<Int> {
+  var found = post.lines.filter_map(line => if line is :quote(target) { target } else { none })
+  if post.answers is some(parent) { found.push(parent) }
+  found
+}
+
 // Returns whether this post answers or quotes one that holds the passage, however indirectly.
 fn comes_after(round: Round, post: Post, passage: [Text]) -> Bool {
-  var targets = post.lines.filter_map(line => if line is :quote(target) { target } else { none })
-  if post.answers is some(parent) { targets.push(parent) }
-  targets.any(at => holds(round.posts[at], passage) or comes_after(round, round.posts[at], passage))
+  targets(post)
+    .any(at => holds(round.posts[at], passage) or comes_after(round, round.posts[at], passage))
 }
 
 // A post counts as one for the authors if the run is all within the words of a public ruling. That
@@ -125,11 +134,31 @@ fn is_confidential(round: Round, reader: Audience, run: [Text]) -> Bool {
   })
 }
 
-// Returns a flag for each of the text's words, which is set if it's in a passage that the
-// reader may not have.
-pub fn pasted_words(round: Round, reader: Audience, typed: [Text]) -> List<Bool> {
-  text = keys(typed)
-  var is_pasted = List.filled(text.size, false)
+// Returns whether the run may have begun, out of the reader's sight, in this post or in one that it
+// comes after.
+fn began_in_secret(round: Round, reader: Audience, post: Post, run: [Text]) -> Bool {
+  if comes_after(round, post, run) {
+    return targets(post).any(at => began_in_secret(round, reader, round.posts[at], run))
+  }
+
+  holds(post, run) and not is_meant_for(reader, audience_of(post, run))
+}
+
+// Returns whether the reader may not have this subject from further up the post's thread.
+fn is_secret_above(round: Round, reader: Audience, post: Post, subject: [Text]) -> Bool {
+  above = round.posts[post.answers else return false]
+  is_secret_above(round, reader, above, subject)
+    or (keys(above.subject) == subject
+      and not is_meant_for(reader, audience_of(above, subject))
+      and began_in_secret(round, reader, above, subject))
+}
+
+// Returns a flag for each of the text's words, which is set if it's in a passage or a short subject
+// that the reader may not have.
+fn pasted_words(round: Round, reader: Audience, post: Post, is_subject: Bool) -> List<Bool> {
+  text = keys(text_of(post, is_subject))
+  is_typed_again = is_subject and text.size < 6 and is_secret_above(round, reader, post, text)
+  var is_pasted = List.filled(text.size, is_typed_again)
   for start in 0..text.size {
     for end in start + 3..=min(start + 6, text.size) {
       if not is_confidential(round, reader, text[start..end]) { continue }
@@ -182,8 +211,9 @@ fn Reading.attribution(self, at: Int) -> Text {
 }
 
 // Returns the words of the post's subject or text, with a gap for each one that's cut.
-fn Reading.left_of(self, post: Post, text: [Text]) -> List<Text> {
-  is_pasted = pasted_words(@round, @reader, text)
+fn Reading.left_of(self, post: Post, is_subject: Bool) -> List<Text> {
+  text = text_of(post, is_subject)
+  is_pasted = pasted_words(@round, @reader, post, is_subject)
   is_blind = blind_words(@round, post, text)
   List.filled_by(text.size, at => {
     if is_pasted[at] or (is_blind[at] and @reader != :editors) { Text(gap) } else { text[at] }
@@ -196,11 +226,15 @@ fn Reading.subject(self, post: Post) -> Text? {
     return if taken.lower_ascii().starts_with("re:") { taken } else { "Re: {taken}" }
   }
 
-  if is_meant_for(@reader, post.audience) { @left_of(post, post.subject).join(" ") } else { gap }
+  if is_meant_for(@reader, post.audience) {
+    @left_of(post, is_subject: true).join(" ")
+  } else {
+    gap
+  }
 }
 
 fn Reading.body(self, post: Post, edit quoted: List<Int>) -> Text {
-  left = @left_of(post, post.words())
+  left = @left_of(post, is_subject: false)
   var text = "", done = 0
   for line in post.lines {
     match line {
@@ -249,12 +283,15 @@ pub fn withheld_entries(round: Round, reader: Audience) -> List<Text> {
 pub fn withheld_words(round: Round, reader: Audience) -> List<Text> {
   round.posts
     .filter(post => is_meant_for(reader, post.audience))
-    .flat_map(post => texts(post).flat_map(text => withheld_from(round, reader, post, text)))
+    .flat_map(
+      post => [true, false].flat_map(is_subject => withheld_from(round, reader, post, is_subject))
+    )
 }
 
-fn withheld_from(round: Round, reader: Audience, post: Post, text: [Text]) -> List<Text> {
+fn withheld_from(round: Round, reader: Audience, post: Post, is_subject: Bool) -> List<Text> {
   var cut = List<Text>()
-  is_pasted = pasted_words(round, reader, text)
+  text = text_of(post, is_subject)
+  is_pasted = pasted_words(round, reader, post, is_subject)
   is_named = named_words(post, text)
   warning = if reader == :authors and post.writer.role == :author { "warned " } else { "" }
   for at, word in text {

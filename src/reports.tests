@@ -556,3 +556,19 @@ test "with a paste from the reviewers' report, they're still the model's" (
   ruled = round.with_rulings(orders.filter(order => order.verb != :public))
   expect_round_as_modeled(with_blinded_copy(ruled, pick, trim else Trim {}, answers))
 }
+
+test "with one subject on many entries, they're still the model's" (
+  plan: Plan,
+  orders: [Order; 3],
+  topic: Topic,
+  has_subject: [Bool; 8],
+) {
+  var round = Round(plan).with_subjects([topic])
+  subject = round.posts.flat_map(post => post.subject)
+  for at, edit post in round.posts {
+    if has_subject[at] { post.subject = subject }
+  }
+
+  expect_round_as_modeled(round)
+  expect_round_as_modeled(round.with_rulings(orders))
+}

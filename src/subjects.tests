@@ -1,5 +1,6 @@
 import ./audience { Audience }
 import ./reports { Reports }
+import ./rounds { own_words }
 import ./syntax
 
 // An entry whose `rest` is its lines after the audience. The first entry's begins on line 6.
@@ -193,4 +194,95 @@ test "an answer doesn't show whether hidden words begin with \"Re:\"" {
   entries = entry("c1", :authors, "subject: {typed}\nwithhold: {typed}")
     + entry("c2", :authors, "answers: c1")
   expect shown(entries, :authors) == ["[withheld]", "Re: [withheld]"]
+}
+
+table Prefix | typed: Str {
+  nothing    | ""
+  usual      | "Re: "
+  close      | "RE:"
+  twice      | "re: Re:  "
+}
+
+// An entry of a thread, which types the thread's subject, has one of its own, or takes one.
+type Heading = typed(Prefix) | other | taken
+data Answer { audience: Audience, heading: Heading }
+type Answers = List<Answer> where it.size <= 4
+type SubjectSize = Int where 1 <= it <= 7
+
+test "an answer that types a confidential subject shows no more of it than one that takes it" (
+  size: SubjectSize,
+  first: Prefix,
+  answers: Answers,
+  is_reversed: Bool,
+) {
+  (audience, reader) =
+    each((Audience.editors, Audience.reviewers), (:editors, :authors), (:reviewers, :authors))
+  own = own_words(0, size)
+  var thread = List.filled(1, entry("c0", audience, "subject: {first.typed}{own.join(" ")}"))
+  for at, answer in answers {
+    subject = match answer.heading {
+      :typed(prefix) => "subject: {prefix.typed}{own.join(", ").upper_ascii()}"
+      :other => "subject: Owls"
+      :taken => ""
+    }
+
+    thread.push(entry("c{at + 1}", answer.audience, "answers: c{at}\n{subject}"))
+  }
+
+  if is_reversed { thread.reverse() }
+  subjects = shown(thread.join(""), reader).join(" ").lower_ascii()
+  for word in own { expect not subjects.contains(word) }
+}
+
+// Returns the subject that the authors get for an answer to c1, which comes after these entries.
+fn answered(entries: Str, subject: Str, link: Str = "answers: c1") -> Text? {
+  shown(entries + entry("last", :authors, "subject: {subject}\n{link}"), :authors)
+    .last()
+    .map(last => Text(last))
+}
+
+test "a subject is typed again even if it's broken, or copied from the reviewers' report" {
+  expect answered(entry("c1", :editors, "subject: Re-analysis"), "Re:reanalysis") == "Re:[withheld]"
+  expect answered(entry("c1", :reviewers, "subject: Ana Ruiz lied"), "Re: [withheld] lied")
+    == "Re: [withheld]"
+}
+
+test "a short subject is only pasted whole, into a subject further down its thread of answers" {
+  note = entry("c1", :editors, "subject: Suspected fraud")
+  expect answered(note, "Suspected fraud", each("", "quote: c1")) == "Suspected fraud"
+  for typed in ["Fraud", "Suspected fraud again", "Re Suspected fraud", "Re:"] {
+    expect answered(note, typed) == typed
+  }
+
+  expect cut_rows(note + entry("c2", :authors, "answers: c1\n| Suspected fraud")) == []
+}
+
+test "the title, a link and a public ruling free a subject that's typed again" {
+  review = entry("r1", :authors, each("subject: Sample size", "| The sample size is small."))
+  entries = each(
+    "title: On sample size\n" + entry("c1", :editors, "subject: Sample size"),
+    review + entry("c1", :editors, "subject: Sample size\nanswers: r1"),
+    review + entry("c1", :editors, "subject: Sample size\nquote: r1"),
+    entry("c1", :editors, "subject: Sample size\npublic: sample size"),
+  )
+  expect answered(entries, "Re: Sample size") == "Re: Sample size"
+}
+
+test "a hyphen doesn't make a subject secret if it's within the title" {
+  entries = "title: Long term effects\n" + entry("c1", :editors, "subject: Long-term")
+  expect answered(entries, "Re: Long-term") == "Re: Long-term"
+}
+
+test "a subject isn't freed by a part of it, by an unrelated entry or by a confidential link" {
+  subject = "subject: Sample size"
+  entries = each(
+    entry("c1", :editors, "{subject}\npublic: sample"),
+    entry("c1", :editors, "{subject}\npublic: sample size\nwithhold: size"),
+    entry("r1", :authors, subject) + entry("c1", :editors, subject),
+    entry("c0", :reviewers, "| The sample size is a lie.")
+      + entry("c1", :editors, "{subject}\nanswers: c0"),
+    entry("c0", :editors, subject)
+      + entry("c1", :editors, "{subject}\nanswers: c0\npublic: sample size"),
+  )
+  expect answered(entries, "Re: Sample size") == "Re: [withheld]"
 }
