@@ -5,6 +5,9 @@
    if it begins with a name word, as in "analysis.py". But the ticket's first case has no row for it. The case
    wins: ".R", ".Rmd", ".7z" and capitals make an address for cutting, but not for the list. So "kimresearch.R"
    passes unlisted for Kim. Every kind of path counts for both.
+2. **Does a `withhold:` of one or two words follow a subject that's typed again?** No: such a ruling only cuts
+   its places, and the ticket leaves that finding of REVIEWS.md alone. So with `withhold: Oslo`, those who may
+   read the first entry get "Oslo" from an answer that types its subject, but not from one that takes it.
 
 ## Rules that must always hold
 1. Nobody's report holds an entry that wasn't meant for them, even as a quote inside a quote, or as a subject that a reply takes.
@@ -22,6 +25,7 @@
 13. However long a thread is, it never gains a second "Re: ".
 14. A bundle without subjects is treated as if subjects didn't exist.
 15. Words that would be cut if pasted from the bundle are also cut if pasted from the reviewers' report, when enough remain to make a passage.
+16. An answer that types its thread's confidential subject again shows no more of it than one that takes it, apart from the exceptions for pastes.
 
 ## Other rules
 - The audiences are nested, so nothing can be addressed to the authors and kept from the reviewers.
@@ -72,5 +76,6 @@
 - A taken subject has the cuts of its `subject:` line, and adds no row or line to the editor's lists. The rulings of the entry that takes it find no place in it.
 - Whether a subject begins with "Re:" goes by what the reader sees. If its own "Re:" is cut, an answer gets one, so that nothing depends on what's hidden.
 - A "Re:" that's typed in a `subject:` line is left as it is, and counts as one of its words. So a confidential "Re: Sample size" is a passage, and is cut where a wider entry types it too, but not where one takes it.
+- When a subject is typed again, any number of leading "Re:" are left out, in any case. It goes by the narrowest entry above that has it, and then by the first. Punctuation around its words stays, as with any paste. One of six words or more is cut a passage at a time, so the title or a `public:` may free a part of it.
 - No name, alias or initials run from a subject into the text. What's on each side is cut, kept or listed by itself.
 - A `subject:` can't follow a `quote:`, just as `from:` can't. One that's only punctuation isn't empty.

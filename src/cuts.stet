@@ -6,6 +6,7 @@ import ./leaks { Repeat }
 import ./names { Names }
 import ./pastes
 import ./redaction
+import ./retyped { Retyped }
 import ./rulings { Ruling }
 import ./secrets
 import ./sections { PerText, Section, per_text }
@@ -149,8 +150,9 @@ pub fn Cuts.new(round: Bundle) -> Cuts {
   // The cuts decide what the reviewers see, and a paste of that needs another cut.
   var forms = Forms()
   loop {
-    apart = paste_cuts(round, forms, :apart)
-    mended = paste_cuts(round, forms, :mended)
+    subjects = retyped.find(round, forms)
+    apart = paste_cuts(round, forms, subjects, :apart)
+    mended = paste_cuts(round, forms, subjects, :mended)
     entries = per_text(round.entries.size, (section, at) => {
       pasted = apart.of(section)[at] + mended.of(section)[at]
       text_cuts(reviewers, round.entries[at].prose(section), pasted, withheld.of(section)[at])
@@ -194,7 +196,12 @@ fn text_cuts(reviewers: Names, prose: Prose, pasted: [Cut], withheld: [Cut]) -> 
 }
 
 // Returns the pastes in each text that show up when they're all split this way.
-fn paste_cuts(round: Bundle, forms: Forms, splitting: Splitting) -> PerText<List<Cut>> {
+fn paste_cuts(
+  round: Bundle,
+  forms: Forms,
+  subjects: [Retyped?],
+  splitting: Splitting,
+) -> PerText<List<Cut>> {
   claim result.has_size(round.entries.size)
   claim every section: Section {
     every cuts in result.of(section) { go_by_sources(cuts, round) }
@@ -216,7 +223,7 @@ fn paste_cuts(round: Bundle, forms: Forms, splitting: Splitting) -> PerText<List
 
   entry_words = round.entry_words(splitting)
   title_words = words.split_by(round.title_text(), splitting)
-  found = pastes.find(round.entries, entry_words, title_words, forms, splitting)
+  found = pastes.find(round.entries, entry_words, title_words, forms, splitting, subjects)
   per_text(round.entries.size, (section, at) => found.of(section)[at].map(paste => Cut {
     span: redaction.with_brackets(round.entries[at].prose(section).text, paste.span),
     reason: :pasted(paste.source, round.entries[paste.source].audience),

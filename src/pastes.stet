@@ -7,6 +7,7 @@ import ./blinded { Forms }
 import ./bundle { Entry, Prose }
 import ./leaks { Repeat, holding, holds, is_leak, is_original, is_passage_of, keys }
 import ./public
+import ./retyped { Retyped }
 import ./sections { PerText, Section, per_text }
 import ./threads
 import ./words { Span, Splitting, Word }
@@ -39,13 +40,14 @@ pub spec fn is_found(entries: [Entry], text: [Word], found: [Paste], repeat: Rep
 }
 
 // Returns the pastes in each text, given the words of each one, and those of the title. `splitting`
-// is how they were split.
+// is how they were split, and `subjects` has each one that's typed again.
 pub fn find(
   entries: [Entry],
   entry_words: PerText<List<Word>>,
   title_words: [Word],
   forms: Forms,
   splitting: Splitting,
+  subjects: [Retyped?],
 ) -> PerText<List<Paste>> {
   proved require entry_words.has_size(entries.size)
   proved require every section: Section {
@@ -92,7 +94,8 @@ pub fn find(
   }
 
   per_text(entries.size, (section, at) => {
-    find_in(entries, at, entry_words.of(section)[at], texts.of(section)[at], origins)
+    again = if section == :subject { subjects[at] } else { none }
+    find_in(entries, at, entry_words.of(section)[at], texts.of(section)[at], origins, again)
   })
 }
 
@@ -103,6 +106,7 @@ fn find_in(
   text: [Word],
   numbers: [Size],
   origins: Map<Numbers, Size>,
+  again: Retyped?,
 ) -> List<Paste> {
   proved require words.are_in_order(text) and numbers.size == text.size
   claim every repeat: Repeat {
@@ -112,7 +116,12 @@ fn find_in(
   }
 
   audience = entries[at].audience
-  sources = word_sources(entries, audience, numbers, origins)
+  var sources = word_sources(entries, audience, numbers, origins)
+  if again is some(subject) {
+    start = text.partition_point(word => word.span.start < subject.start)
+    narrow(entries, audience, edit sources, start, text.size, subject.source)
+  }
+
   prove every repeat: Repeat {
     is_run_marked(entries, audience, numbers, origins, sources, repeat.start, repeat.end)
   }
@@ -155,7 +164,7 @@ fn freed_runs(prose: Prose, text: [Word], numbers: [Size]) -> Freed {
   claim every run in result { is_public_run(prose, text, numbers, run) }
 
   var freed = Freed()
-  for (start, end) in public.runs(prose, text) { freed.add(numbers[start..end]) }
+  for (start, end) in public.runs(prose, text, min_passage_size) { freed.add(numbers[start..end]) }
   freed
 }
 

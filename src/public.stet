@@ -25,8 +25,9 @@ pub spec fn is_public(prose: Prose, text: [Word], start: Int, end: Int) -> Bool 
     and not is_held_back(prose.rulings, words.span_of(text[start..end]))
 }
 
-// Returns where each public run that's as long as a passage begins and ends among the words.
-pub fn runs(prose: Prose, text: [Word]) -> List<(Size, Size)> {
+// Returns where each public run of up to six words begins and ends among the words.
+pub fn runs(prose: Prose, text: [Word], min_size: Size) -> List<(Size, Size)> {
+  require min_size > 0
   claim every run in result { is_public(prose, text, run.0, run.1) }
 
   places = Places(prose.rulings, :public)
@@ -36,7 +37,7 @@ pub fn runs(prose: Prose, text: [Word]) -> List<(Size, Size)> {
   for start in 0..text.size {
     invariant every run in found { is_public(prose, text, run.0, run.1) }
 
-    for end in start + min_passage_size..min(start + passage_size, text.size) + 1 {
+    for end in start + min_size..min(start + passage_size, text.size) + 1 {
       span = words.span_of(text[start..end])
       if places.cover(span) and not is_held[span.start..span.end].has(true) {
         found.push((start, end))

@@ -5,7 +5,7 @@ import ./bundle { Bundle, Prose }
 import ./leaks { holds, is_passage_of, keys }
 import ./pastes { min_passage_size, passage_size }
 import ./sections { PerText, Section, per_text }
-import ./words { Span, Splitting, Word }
+import ./words { Span, Splitting, Word, split_keys }
 
 // Some text that's withheld by the ruling on this line.
 pub data Secret { span: Span, line: Int }
@@ -131,12 +131,6 @@ fn add_withheld(edit passages: Passages, prose: Prose, splitting: Splitting) {
       add_passages(edit passages, as_placed, ruling.line)
     }
   }
-}
-
-fn split_keys(text: Str, splitting: Splitting) -> List<Text> {
-  claim result == keys(words.split_by(text, splitting))
-
-  words.split_by(text, splitting).map(word => word.key)
 }
 
 fn add_passages(edit passages: Passages, ruled: [Text], line: Int) {

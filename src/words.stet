@@ -1,6 +1,7 @@
 // Splits text into words that can be compared whatever their case, accents, spacing or punctuation.
 import text_search
 import unicode
+import ./leaks
 
 // The bytes of a text from `start` up to but not including `end`.
 pub data Span { start: Size, end: Size }
@@ -98,6 +99,12 @@ pub fn split_by(text: Str, splitting: Splitting) -> List<Word> {
   }
 
   mended
+}
+
+pub fn split_keys(text: Str, splitting: Splitting) -> List<Text> {
+  claim result == leaks.keys(split_by(text, splitting))
+
+  split_by(text, splitting).map(each_word => each_word.key)
 }
 
 // Returns whether what's between two pieces is like that in "don't", or in a word that's hyphenated
