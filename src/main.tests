@@ -972,3 +972,28 @@ test "a confidential subject is cut where an answer types it again" with scenari
 
     """)
 }
+
+test "a name is cut if its umlauts are spelled out, or were when it was listed" with scenarios {
+  text = """
+    reviewer: Søren Müller
+    reviewer: Joe Schaefer
+    review: r1
+    from: Søren Müller
+    audience: authors
+    | Ask Soeren about the Mueller method, or ask Schäfer or Jo.
+    """
+  expect_check(text, """
+    No problems in 1 entry.
+
+    Withheld from the reviewers:
+      line 6: "Soeren" in r1, which names a reviewer
+      line 6: "Mueller" in r1, which names a reviewer
+      line 6: "Schäfer" in r1, which names a reviewer
+
+    Withheld from the authors:
+      line 6: "Soeren" in r1, which names a reviewer
+      line 6: "Mueller" in r1, which names a reviewer
+      line 6: "Schäfer" in r1, which names a reviewer
+
+    """)
+}
