@@ -43,6 +43,7 @@
 - An address is a mail address, a handle, a site such as "ruizlab.org", a file's name or a path, as README.md describes them. Inside one, a name of under four letters only counts in those compounds, or with at most two more letters. In a script without spaces, only the stretch with the name is cut, but the whole run up to a space counts as the address for `everyday:` and for the list.
 - Before a path's slash, any quotation mark counts, even a closing one, an apostrophe or a backtick, and so does "<". A file's ending may be followed by punctuation, but not by another word.
 - A Chinese, Japanese or Korean name that's listed in one piece is divided in the middle, with the smaller half as the family name. List it with a space where that's wrong.
+- Each ä, ö, ø, ü or å of a name may be spelled out or not by itself, so "sorenmueller" is cut for Søren Müller. But pastes, `everyday:` lines and rulings' places gain no match, so `keep: Müller` doesn't keep "Mueller".
 - The editors' and authors' names aren't cut from text, unless a reviewer shares them.
 - A run of digits is a word of its own, and so is each character of Chinese, Japanese, Korean, Thai, Lao, Khmer or Burmese.
 - Pastes are looked for twice: with punctuation ending a word, and with words such as "don't", or one that's hyphenated at a line's end, made whole. Six words that need both at once don't match.

@@ -1,13 +1,14 @@
 // Tells a reviewer's whole name, which no ruling may free, from a part of it.
 import ./names { spelled, spelling }
 import ./syntax { Person }
+import ./umlauts
 import ./words { Word }
 
 // A longer word than this isn't likely to spell a name backward by chance.
 const max_chance_size = 4
 
-// The keys of a name's first and last words, and the ways to spell it that have both.
-pub type FullName { first: Text, last: Text, forward: List<Text>, backward: List<Text> }
+// A name's first and last words, and the ways to spell it that have both.
+pub type FullName { first: Word, last: Word, forward: List<Word>, backward: List<Word> }
 
 // The words spell all of a reviewer's name, as it's listed.
 pub spec fn is_whole_name(people: [Person], run: [Word]) -> Bool {
@@ -18,7 +19,7 @@ pub spec fn is_whole_name(people: [Person], run: [Word]) -> Bool {
 }
 
 pub spec fn FullName.is_spelled_by(self, run: [Word]) -> Bool {
-  any whole in @forward { whole.bytes == spelled(run) }
+  any whole in @forward { whole.key.bytes == spelled(run) }
 }
 
 pub spec fn has_reviewers(found: [FullName], people: [Person]) -> Bool {
@@ -45,16 +46,11 @@ fn full_name(name: Str) -> FullName? {
   untitled = listed.filter(word => not names.is_title(word))
   own = if untitled.is_empty() { listed[..] } else { untitled[..] }
   (first, last) = (try own.first(), try own.last())
-  var found = FullName {
-    first: first.key,
-    last: last.key,
-    forward: [spelling(listed), spelling(own)],
-    backward: [],
-  }
+  var found = FullName { first, last, forward: [spelling(listed), spelling(own)], backward: [] }
 
   if own.size > 1 {
-    found.forward.push(first.key + last.key)
-    found.backward.push(last.key + first.key)
+    found.forward.push(spelling([first, last]))
+    found.backward.push(spelling([last, first]))
   }
 
   found
@@ -62,7 +58,7 @@ fn full_name(name: Str) -> FullName? {
 
 // Returns whether the name's first and last words are both among these.
 pub fn FullName.has_ends_in(self, run: [Word]) -> Bool {
-  run.any(word => word.key == @first) and run.any(word => word.key == @last)
+  run.any(word => umlauts.are_same(word, @first)) and run.any(word => umlauts.are_same(word, @last))
 }
 
 // Returns whether these words of the text have the whole name, however it's joined or broken.
@@ -74,8 +70,8 @@ pub fn FullName.is_in(self, text: Str, run: [Word]) -> Bool {
   }
 
   joined = spelling(run)
-  may_be_chance = run.size == 1 and joined.is_ascii() and joined.size <= max_chance_size
-  @forward.any(whole => joined.contains(whole))
-    or (not may_be_chance and @backward.any(whole => joined.contains(whole)))
+  may_be_chance = run.size == 1 and joined.key.is_ascii() and joined.key.size <= max_chance_size
+  @forward.any(whole => umlauts.contains(joined, whole))
+    or (not may_be_chance and @backward.any(whole => umlauts.contains(joined, whole)))
     or run.any(word => @has_ends_in(words.split_at_capitals(text, word.span)))
 }

@@ -5,6 +5,7 @@ import unicode
 import ./full_names { FullName }
 import ./rulings { Places, Ruling }
 import ./syntax { Person }
+import ./umlauts { NameSet }
 import ./words { Span, Word }
 
 // These may be listed with a name, but aren't part of it.
@@ -34,10 +35,10 @@ const joined_after: List<Text> = ["lab", "labs", "group", "team", "etal"]
 // A spelling is a name's keys with nothing between them, so O'Brien matches OBrien, and Xiaoming
 // matches Xiao-Ming.
 type Spellings {
-  whole: Set<Text> = Set(),     // those of names and aliases that have several words
-  parts: Set<Text> = Set(),     // those of given names, family names and aliases of one word
-  initials: Set<Text> = Set(),  // each by itself, and those of one name run together
-  logins: Set<Text> = Set(),    // such as "aruiz"
+  whole: NameSet = NameSet(),     // those of names and aliases that have several words
+  parts: NameSet = NameSet(),     // those of given names, family names and aliases of one word
+  initials: NameSet = NameSet(),  // each by itself, and those of one name run together
+  logins: NameSet = NameSet(),    // such as "aruiz"
 }
 
 pub type Names {
@@ -45,13 +46,14 @@ pub type Names {
   pub readonly everyday: Set<Text>,  // the bundle's own everyday words
   known: Spellings,
   full_names: List<FullName>,
-  sorted: List<Text>,  // the wholes and the parts, for finding those that begin a certain way
+  sorted: List<Text>,   // the wholes and the parts, for finding those that begin a certain way
+  varying: List<Word>,  // those of them that have other spellings
 }
   claim every person in @people { @known.has_person(person) }
   claim full_names.has_reviewers(@full_names, @people)
   claim @sorted.is_sorted()
-  claim every whole in @known.whole { @sorted.has(whole) }
-  claim every part in @known.parts { @sorted.has(part) }
+  claim every whole in @known.whole.keys { @sorted.has(whole) }
+  claim every part in @known.parts.keys { @sorted.has(part) }
 
 pub spec fn spelled(run: [Word]) -> [u8] { run.flat_map(word => word.key.bytes) }
 
@@ -142,14 +144,23 @@ pub fn Names.new(people: [Person], everyday: Set<Text>) -> Names {
     everyday,
     known,
     full_names: full_names.of_reviewers(people),
-    sorted: known.whole.union(known.parts).keys().sorted(),
+    sorted: known.whole.keys.union(known.parts.keys).keys().sorted(),
+    varying: known.whole.varying + known.parts.varying,
   }
 }
 
-pub fn spelling(run: [Word]) -> Text {
-  claim result.bytes == spelled(run)
+// Returns these words as one.
+pub fn spelling(run: [Word]) -> Word {
+  claim result.key.bytes == spelled(run)
 
-  run.map(word => word.key).join("")
+  var joined = Word { span: run.first()?.span else Span { start: 0, end: 0 }, key: "" }
+  for at, word in run {
+    invariant joined.key.bytes == spelled(run[..at])
+
+    joined.add(word)
+  }
+
+  joined
 }
 
 fn Spellings.add_reviewer(edit self, person: Person) {
@@ -191,10 +202,11 @@ fn Spellings.add_variants(edit self, proper: [Word]) {
   if proper is [first, .., last] {
     @add_spelling([first, last])
     @add_spelling([last, first])
-    @initials.extend([initials(proper), initials(proper[..proper.size - 1])])
+    @initials.add(initials(proper))
+    @initials.add(initials(proper[..proper.size - 1]))
   }
 
-  @logins.extend(logins(proper))
+  for login in logins(proper) { @logins.add(login) }
 
   // Two or three words may be written as one, as in Xiaoming and Vanderberg.
   long = proper.filter(word => word.key.char_count() > 1)
@@ -203,28 +215,28 @@ fn Spellings.add_variants(edit self, proper: [Word]) {
   }
 }
 
-fn initials(name: [Word]) -> Text {
-  name.map(word => unicode.first_graphemes(word.key, 1)).join("")
-}
+fn initials(name: [Word]) -> Word { spelling(name.map(word => word.initial())) }
 
 // Returns the ways of putting initials before a word of the name. The family name may come first.
-fn logins(name: [Word]) -> List<Text> {
+fn logins(name: [Word]) -> List<Word> {
   [first, .., last] = name else return []
-  var pairs = name[1..].map(word => (initials([first]), word.key))
-  pairs.push((initials([last]), first.key))
-  pairs.push((initials(name[..name.size - 1]), last.key))
+  var pairs = name[1..].map(word => (first.initial(), word))
+  pairs.push((last.initial(), first))
+  pairs.push((initials(name[..name.size - 1]), last))
   pairs
-    .filter(((_, key)) => key.char_count() >= min_embedded_size and not everyday_words.has(key))
-    .map(((letters, key)) => letters + key)
+    .filter(((_, word)) => is_long(word) and not everyday_words.has(word.key))
+    .map(((letters, word)) => spelling([letters, word]))
 }
+
+fn is_long(name: Word) -> Bool { name.key.char_count() >= min_embedded_size }
 
 fn Spellings.add_words(edit self, proper: [Word]) {
   claim @includes(old self)
-  claim every word in proper { word.key.char_count() <= 1 or @parts.has(word.key) }
+  claim every word in proper { word.key.char_count() <= 1 or @parts.keys.has(word.key) }
 
   for word in proper {
-    @initials.add(initials([word]))
-    if word.key.char_count() > 1 { @parts.add(word.key) }
+    @initials.add(word.initial())
+    if word.key.char_count() > 1 { @parts.add(word) }
   }
 }
 
@@ -241,7 +253,7 @@ fn double_names(name: Str) -> List<List<Word>> {
   // These dots divide a foreign name in Japanese and Chinese.
   for piece in unicode.words(name.replace("・", " ").replace("·", " ")) {
     run = words.split(piece)
-    if run.is_empty() or titles.has(spelling(run)) { continue }
+    if run.is_empty() or titles.has(spelling(run).key) { continue }
     if run.size > 1 or not piece.chars.any(c => has_case(c)) { found.push(run) }
   }
 
@@ -403,12 +415,14 @@ fn Names.name_size(self, text: Str, rest: [Word]) -> Size {
     if @known.has_run(text, rest[..end]) { end <= result }
   }
 
-  var joined = "", size = 0
+  var joined = spelling([]), size = 0
   for at, word in rest {
-    invariant joined.bytes == spelled(rest[..at]) and size <= at
+    invariant joined.key.bytes == spelled(rest[..at]) and size <= at
 
-    joined.add(word.key)
-    if not @has_prefix(joined) { break }
+    joined.add(word)
+    if not (@has_prefix(joined.key) or @varying.any(name => umlauts.starts_with(name, joined))) {
+      break
+    }
 
     if @known.whole.has(joined)
         or (@known.parts.has(joined) and not is_everyday(text, rest[..at + 1])) {
@@ -459,7 +473,7 @@ fn Names.mark_run_together(
 
   for at, word in all_words {
     if released[at] { continue }
-    if @is_compound(word.key) or @is_plural(text, word) { is_name[at] = true }
+    if @is_compound(word) or @is_plural(text, word) { is_name[at] = true }
     pieces = words.split_at_capitals(text, word.span)
     for start in 0..pieces.size {
       if @name_size(text, pieces[start..]) > 0 { is_name[at] = true }
@@ -467,14 +481,14 @@ fn Names.mark_run_together(
   }
 }
 
-fn Names.is_spelling(self, key: Str) -> Bool { @known.parts.has(key) or @known.whole.has(key) }
+fn Names.is_spelling(self, word: Word) -> Bool { @known.parts.has(word) or @known.whole.has(word) }
 
-fn Names.is_compound(self, key: Str) -> Bool {
-  @known.logins.has(key)
-    or joined_before.any(before => key.strip_prefix(before) is some(rest) and @is_spelling(rest))
+fn Names.is_compound(self, word: Word) -> Bool {
+  @known.logins.has(word)
+    or joined_before.any(before => word.between(before, "") is some(rest) and @is_spelling(rest))
     or joined_after.any(after => {
-      key.strip_suffix(after) is some(rest)
-        and (@is_spelling(rest) or @is_spelling(rest.trim_prefix("the")))
+      word.between("", after) is some(rest)
+        and (@is_spelling(rest) or (rest.between("the", "") is some(name) and @is_spelling(name)))
     })
 }
 
@@ -482,9 +496,9 @@ fn Names.is_compound(self, key: Str) -> Bool {
 // "chaos".
 fn Names.is_plural(self, text: Str, word: Word) -> Bool {
   has_capital(text, word) and ["s", "es"].any(ending => {
-    word.key.strip_suffix(ending) is some(stem)
-      and stem.char_count() >= min_embedded_size
-      and @is_spelling(stem)
+    stem = word.between("", ending) else return false
+    (is_long(stem) and @is_spelling(stem))
+      or @varying.any(name => is_long(name) and umlauts.are_same(name, stem))
   })
 }
 
@@ -541,8 +555,7 @@ fn Names.mark_address(self, text: Str, run: [Word], edit is_name: [Bool]) {
   var start = 0
   for at, word in run {
     if run.get(at + 1) is some(next) and is_same_stretch(text, word, next) { continue }
-    if is_name[start..at + 1].has(true)
-        or run[start..at + 1].any(piece => @is_embedded_in(piece.key)) {
+    if is_name[start..at + 1].has(true) or run[start..at + 1].any(piece => @is_embedded_in(piece)) {
       for inside in start..at + 1 { is_name[inside] = true }
     }
 
@@ -603,10 +616,15 @@ fn is_ending(text: Str, word: Word) -> Bool {
   text[..word.span.start].ends_with(".") and text[word.span.start] is 'a'..='z'
 }
 
-fn Names.is_embedded_in(self, key: Str) -> Bool {
-  @sorted.any(known => {
-    key.contains(known) and (known.size >= min_embedded_size or key.size <= known.size + 2)
-  })
+fn Names.is_embedded_in(self, word: Word) -> Bool {
+  @sorted.any(known => word.key.contains(known) and stands_out(known, word.key.size - known.size))
+    or @varying.any(
+      name => umlauts.size_around(word, name) is some(around) and stands_out(name.key, around)
+    )
+}
+
+fn stands_out(name: Str, size_around: Int) -> Bool {
+  name.size >= min_embedded_size or size_around <= 2
 }
 
 // Extends each name over the initials beside it, as in "A. M. Ruiz" and "Ruiz AM".
@@ -623,7 +641,7 @@ fn Names.mark_initials(self, text: Str, all_words: [Word], edit is_name: [Bool])
 }
 
 fn Names.is_initial(self, text: Str, word: Word) -> Bool {
-  @known.initials.has(word.key)
+  @known.initials.has(word)
     and has_capital(text, word)
     and not text[word.span.start..word.span.end].chars.any(c => unicode.is_lower(c))
 }

@@ -7,6 +7,7 @@ import ./names
 import ./notices
 import ./sections { Section }
 import ./syntax { Person }
+import ./umlauts { NameSet }
 import ./view
 import ./words { Span, Word }
 
@@ -29,12 +30,16 @@ spec fn needs_row(round: Bundle, text: Str, made: [Cut], word: Word) -> Bool {
     and view.is_left(text, made, word.span)
 }
 
-// The keys to look for.
-type Watchlist { name_words: Set<Text> = Set(), everyday: Set<Text>, initials: Set<Text> = Set() }
+// The words to look for.
+type Watchlist {
+  name_words: NameSet = NameSet(),
+  everyday: Set<Text>,
+  initials: NameSet = NameSet(),
+}
 
 fn Watchlist.new(round: Bundle) -> Watchlist {
   claim every key: Text {
-    if is_name_key(round.people, key) { result.name_words.has(key) }
+    if is_name_key(round.people, key) { result.name_words.keys.has(key) }
   }
 
   claim identical(result.everyday, round.everyday)
@@ -42,29 +47,33 @@ fn Watchlist.new(round: Bundle) -> Watchlist {
   var watchlist = Watchlist { everyday: round.everyday }
   for person in round.people {
     if person.role != :reviewer { continue }
-    watchlist.name_words.extend(name_words(person.name))
-    for alias in person.aliases { watchlist.name_words.extend(name_words(alias)) }
-    watchlist.initials.extend(initials_of(person.name))
+    add_name_words(edit watchlist.name_words, person.name)
+    for alias in person.aliases { add_name_words(edit watchlist.name_words, alias) }
+    for initials in initials_of(person.name) { watchlist.initials.add(initials) }
   }
 
   watchlist
 }
 
-fn name_words(name: Str) -> List<Text> {
-  claim every key: Text { result.has(key) == has_name_word(name, key) }
+fn add_name_words(edit found: NameSet, name: Str) {
+  claim every key: Text {
+    found.keys.has(key) == ((old found).keys.has(key) or has_name_word(name, key))
+  }
 
-  words.split(name).filter(word => names.is_name_word(word)).map(word => word.key)
+  for word in words.split(name) {
+    if names.is_name_word(word) { found.add(word) }
+  }
 }
 
 // Returns the initials of the name's first and last words, and those of all its words.
-fn initials_of(name: Str) -> List<Text> {
+fn initials_of(name: Str) -> List<Word> {
   letters = words.split(name)
     .filter(word => not names.is_title(word))
     .map(word => Text(unicode.first_graphemes(word.typed(name), 1)))
     .filter(letter => is_in_capitals(unicode.upper(letter)))
-    .map(letter => words.key(letter))
+    .map(letter => words.word(letter, 0, letter.size))
   [first, .., last] = letters else return []
-  [first + last, letters.join("")]
+  [names.spelling([first, last]), names.spelling(letters)]
 }
 
 fn begins_with_capital(typed: Str) -> Bool {
@@ -81,7 +90,7 @@ data Suspect { start: Size, key: Text, spelling: Text }
 // Returns the suspects in what's left of the text after these cuts, in order.
 fn Watchlist.find(self, text: Str, made: [Cut]) -> List<Suspect> {
   claim every word in words.split(text) {
-    if (@name_words.has(word.key) or @everyday.has(word.key))
+    if (@name_words.keys.has(word.key) or @everyday.has(word.key))
         and view.is_left(text, made, word.span) {
       any suspect in result { suspect.key == word.key and suspect.start == word.span.start }
     }
@@ -94,7 +103,7 @@ fn Watchlist.find(self, text: Str, made: [Cut]) -> List<Suspect> {
   for at, word in all_words {
     if not is_hidden[word.span.start..word.span.end].has(false) { continue }
     typed = word.typed(text)
-    if @is_suspect(word.key, typed, in_address[at]) {
+    if @is_suspect(word, typed, in_address[at]) {
       found.push(Suspect { start: word.span.start, key: word.key, spelling: typed })
     }
 
@@ -105,12 +114,11 @@ fn Watchlist.find(self, text: Str, made: [Cut]) -> List<Suspect> {
   found.sorted_by(suspect => suspect.start)
 }
 
-fn Watchlist.is_suspect(self, key: Str, typed: Str, is_in_address: Bool) -> Bool {
-  @name_words.has(key)
-    or @everyday.has(key)
-    or ((is_in_address or begins_with_capital(typed))
-      and @name_words.any(name => key.starts_with(name)))
-    or (is_in_capitals(typed) and @initials.has(key))
+fn Watchlist.is_suspect(self, word: Word, typed: Str, is_in_address: Bool) -> Bool {
+  @name_words.has(word)
+    or @everyday.has(word.key)
+    or ((is_in_address or begins_with_capital(typed)) and @name_words.has_start_of(word))
+    or (is_in_capitals(typed) and @initials.has(word))
 }
 
 // What may follow each dot in a word like "A. R.". A dot may also end a sentence, so the text is
@@ -126,10 +134,10 @@ fn Watchlist.dotted_initials(self, text: Str, capitals: [Word], spacing: Spacing
     }
 
     run = capitals[start..at + 1]
-    key = run.map(word => word.key).join("")
-    if @initials.has(key) {
+    joined = names.spelling(run)
+    if @initials.has(joined) {
       spelling = run.map(word => Text(word.typed(text))).join("")
-      found.push(Suspect { start: run[0].span.start, key, spelling })
+      found.push(Suspect { start: run[0].span.start, key: joined.key, spelling })
     }
 
     start = at + 1

@@ -2,17 +2,52 @@
 import text_search
 import unicode
 import ./leaks
+import ./umlauts
 
 // The bytes of a text from `start` up to but not including `end`.
 pub data Span { start: Size, end: Size }
 
 pub fn Span.covers(self, inner: Span) -> Bool { @start <= inner.start and inner.end <= @end }
 
-// Two words are the same if their keys are.
-pub data Word { span: Span, key: Text }
+// Two words are the same if their keys are. As names, they're compared by ./umlauts.
+pub data Word {
+  span: Span,
+  key: Text,
+  umlauted: Text? = none,  // its pattern, if that isn't its key
+}
+
+pub fn Word.pattern(self) -> Str {
+  if @umlauted is some(letters) { letters } else { @key }
+}
+
+// Joins the next word on to this one.
+pub fn Word.add(edit self, next: Word) {
+  claim @key.bytes == (old @key).bytes + next.key.bytes
+  claim @span.start == old @span.start and @span.end == next.span.end
+
+  if @umlauted is none and next.umlauted is not none { @umlauted = @key }
+  if edit @umlauted is some(letters) { letters.add(next.pattern()) }
+  @span.end = next.span.end
+  @key.add(next.key)
+}
 
 // Returns the word as it's spelled in the text that it came from.
 pub fn Word.typed(self, text: Str) -> Str { text[@span.start..@span.end] }
+
+// Returns what's between this beginning and this ending, if the word has both. It keeps its span.
+pub fn Word.between(self, before: Str, after: Str) -> Word? {
+  inner = try (try @key.strip_prefix(before)).strip_suffix(after)
+  letters = @umlauted?.strip_prefix(before)?.strip_suffix(after)
+  Word { span: @span, key: inner, umlauted: letters.map(rest => Text(rest)) }
+}
+
+// Returns the first letter of the word's key. It keeps the word's span.
+pub fn Word.initial(self) -> Word {
+  letter = unicode.first_graphemes(@key, 1)
+  is_umlaut = @pattern().get(letter.size) is some(next) and umlauts.is_optional(next)
+  umlauted = if is_umlaut { some(Text(@pattern()[..letter.size + 1])) } else { none }
+  Word { span: @span, key: letter, umlauted }
+}
 
 pub fn Word.script(self) -> unicode.Script? {
   @key.decode_char(0).map(first => unicode.script(first.0))
@@ -90,9 +125,7 @@ pub fn split_by(text: Str, splitting: Splitting) -> List<Word> {
   var mended = List<Word>()
   for piece in take pieces {
     if mended.last() is some(last) and is_break_in_word(text, last.span, piece.span) {
-      edit whole = mended[mended.size - 1]
-      whole.span.end = piece.span.end
-      whole.key.add(piece.key)
+      mended[mended.size - 1].add(piece)
     } else {
       mended.push(piece)
     }
@@ -146,8 +179,9 @@ pub fn split_at_capitals(text: Str, span: Span) -> List<Word> {
   pieces
 }
 
-fn word(text: Str, start: Size, end: Size) -> Word {
-  Word { span: Span { start, end }, key: key(text[start..end]) }
+pub fn word(text: Str, start: Size, end: Size) -> Word {
+  typed = text[start..end]
+  Word { span: Span { start, end }, key: key(typed), umlauted: umlauts.pattern(typed) }
 }
 
 pub fn key(spelling: Str) -> Text {

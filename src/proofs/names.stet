@@ -2,22 +2,22 @@
 part of names
 
 spec fn Spellings.includes(self, other: Spellings) -> Bool {
-  (every whole in other.whole { @whole.has(whole) })
-    and every part in other.parts { @parts.has(part) }
+  (every whole in other.whole.keys { @whole.keys.has(whole) })
+    and every part in other.parts.keys { @parts.keys.has(part) }
 }
 
 spec fn Spellings.has_listed(self, listed: [Word]) -> Bool {
-  (listed.size != 1 or @parts.has(listed[0].key))
-    and (listed.size <= 1 or any whole in @whole { whole.bytes == spelled(listed) })
+  (listed.size != 1 or @parts.keys.has(listed[0].key))
+    and (listed.size <= 1 or any whole in @whole.keys { whole.bytes == spelled(listed) })
 }
 
 spec fn Spellings.has_name(self, name: [Word]) -> Bool {
-  @has_listed(name) and every word in name { not is_proper(word) or @parts.has(word.key) }
+  @has_listed(name) and every word in name { not is_proper(word) or @parts.keys.has(word.key) }
 }
 
 spec fn Spellings.has_parts(self, runs: [List<Word>]) -> Bool {
   every run in runs {
-    any part in @parts { part.bytes == spelled(run) }
+    any part in @parts.keys { part.bytes == spelled(run) }
   }
 }
 
@@ -30,8 +30,8 @@ spec fn Spellings.has_person(self, person: Person) -> Bool {
 }
 
 spec fn Spellings.has_run(self, text: [u8], run: [Word]) -> Bool {
-  (any whole in @whole { whole.bytes == spelled(run) })
-    or ((any part in @parts { part.bytes == spelled(run) }) and not is_plain(text, run))
+  (any whole in @whole.keys { whole.bytes == spelled(run) })
+    or ((any part in @parts.keys { part.bytes == spelled(run) }) and not is_plain(text, run))
 }
 
 // Every name that starts before `limit` has all its words flagged, unless it's one released word.
