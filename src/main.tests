@@ -997,3 +997,30 @@ test "a name is cut if its umlauts are spelled out, or were when it was listed" 
 
     """)
 }
+
+test "contractions and common words aren't cut as names" with scenarios {
+  text = """
+    reviewer: Jun Ma
+    reviewer: Wei Tan
+    reviewer: Asa Snow
+    reviewer: Xiaoming Wang
+    review: r1
+    from: Jun Ma
+    audience: authors
+    | I'm a statistician, and this isn't an easy paper.
+    | As a result, it’s now too long.
+    | I think it's Tan who told Xiao Ming that.
+    """
+  expect_check(text, """
+    No problems in 1 entry.
+
+    Withheld from the reviewers:
+      line 10: "Tan" in r1, which names a reviewer
+      line 10: "Xiao Ming" in r1, which names a reviewer
+
+    Withheld from the authors:
+      line 10: "Tan" in r1, which names a reviewer
+      line 10: "Xiao Ming" in r1, which names a reviewer
+
+    """)
+}
