@@ -339,3 +339,57 @@ test "other slashes and dots don't make an address" {
   rest = each("/oats/maize", ")/oats", ".A", ".Run", ".Rmds", ".WHEAT", ".7", ".PDF-like", ". PDF")
   expect hidden("Tom Rice", "wheat-rice{rest}") == "wheat-_{rest}"
 }
+
+test "no name is spelled by a contraction's ending and the next word" (drawn: Syllables) {
+  next = drawn.map(syllable => syllable.name).join("")
+  for ending in ["m", "s", "t", "d", "re", "ve", "ll"] {
+    for apostrophe in ["'", "’"] {
+      text = "so who{apostrophe}{ending} {next} then"
+      for name in ["{ending}{next} Ruiz", "Who{ending}{next} Ruiz"] {
+        for typed in [text, text.upper_ascii(), text.replace(" ", "\n")] {
+          expect hidden(name, typed) == typed
+        }
+      }
+
+      // Without the word before it, the ending is just a piece of the name.
+      expect hidden("{ending}{next} Ruiz", "so {apostrophe}{ending} {next}") == "so {apostrophe}_"
+    }
+  }
+}
+
+test "no name is spelled by common words in a row, unless they're typed like one" {
+  common =
+    "a am an as at be do for has her i if in is it nor of on or so the this we".words().list()
+  for one in common {
+    for other in common {
+      name = "{capitalized(one)}{other} Ruiz"
+      for text in ["{capitalized(one)} {other}", "{capitalized(one)},\n{other}", "{one} {other}"] {
+        expect hidden(name, text) == text
+      }
+
+      for rest in [" {capitalized(other)}", "-{other}", "-\n{other}", ".{other}@uni.example"] {
+        expect hidden(name, capitalized(one) + rest) == "_"
+      }
+    }
+  }
+}
+
+test hidden {
+  "S. Park", "it's Park"                            => "it's _"
+  "T. He", "isn't he"                               => "isn't he"
+  "A. Tan", "At an angle"                           => "At an angle"
+  "Jo Adams", "Adam's view"                         => "_ view"
+  "Pat O'Reilly", "O'Re-\nilly"                     => "_"
+  "Xiaoming Wang", "Xiao ming"                      => "_"
+  "Levan Beridze", "Le van"                         => "_"
+  "Dr Will Long", "Will long"                       => "_"
+  "Will Long", "long, will"                         => "_"
+  "Soyoung Park", "So young Park, or so young park" => "_, or _"
+  "Sa'd al Din", "Sa’d al Din"                      => "_"
+}
+
+test "an alias that has a contraction's ending is still cut" {
+  expect hidden("Ana Ruiz", "At King's College", [each("King’s College", "Kings College")])
+    == "At _"
+  expect hidden("Ana Ruiz", "van't Hoff", ["'t Hoff"]) == "van'_"
+}
