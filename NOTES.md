@@ -35,6 +35,9 @@
 - Every problem stops the export, including a broken reference or a loop.
 - A cut name becomes "[withheld]" and never a label, since "Reviewer 1 et al. (2019)" would unmask its writer.
 - A part of a name that's an everyday English word, such as "will" or "long", is only cut when it isn't in lower case, or is inside the whole name or an address.
+- Common words in a row don't spell a part of a name in lower case either ("nor a" for Nora), but there they still spell a whole name of several words. Words with a hyphen or no space between them aren't in a row, so "In-a" is cut for Ina.
+- Words are typed as they're listed if a name or an alias has them in a row, whatever their case and punctuation. "King's" is one word for that. Words that begin with a contraction's ending have to match exactly, so "isn't he" is left for T. He.
+- A contraction's ending still joins the word before it, so "Adam's" is cut for Adams, and "I'm" for Im.
 - An `everyday:` line with no word or several is a problem. Words are counted as in text, so "cross-validation" is two, and so are two Chinese characters. The word needn't occur.
 - An initial or a title beside an `everyday:` word doesn't make it a name of several words. So "A rice plot" and "dr rice" are left for Ann Rice, and listed.
 - An `everyday:` word that's cut with a paste is reported as part of the paste, and not as a name too.

@@ -2,6 +2,7 @@
 part proofs/names
 
 import unicode
+import ./english { is_ordinary }
 import ./full_names { FullName }
 import ./rulings { Places, Ruling }
 import ./syntax { Person }
@@ -42,7 +43,7 @@ type Spellings {
 }
 
 pub type Names {
-  pub readonly people: ProofOnly<List<Person>>,
+  pub readonly people: List<Person>,
   pub readonly everyday: Set<Text>,  // the bundle's own everyday words
   known: Spellings,
   full_names: List<FullName>,
@@ -66,24 +67,28 @@ pub spec fn is_plain(text: [u8], run: [Word]) -> Bool {
   }
 }
 
-// These words of the text spell the listed ones, and can't be taken for a single everyday word.
-pub spec fn spells(text: [u8], run: [Word], listed: [Word]) -> Bool {
+// These words of the text spell the listed ones, and can't be taken for a single everyday word or
+// for ordinary English.
+pub spec fn spells(people: [Person], text: Str, run: [Word], listed: [Word]) -> Bool {
   listed.size > 0
     and spelled(run) == spelled(listed)
     and (listed.size > 1 or not is_plain(text, run))
+    and not is_ordinary(people, text, run, is_whole: listed.size > 1)
 }
 
 // These words of the text are a reviewer's name, a word or a longer part of it, or an alias.
-spec fn names_reviewer(people: [Person], text: [u8], run: [Word]) -> Bool {
+spec fn names_reviewer(people: [Person], text: Str, run: [Word]) -> Bool {
   any person in people {
     name = words.split(person.name)
     person.role == :reviewer
-      and (spells(text, run, name)
-        or (any word in name { is_proper(word) and spells(text, run, [word]) })
+      and (spells(people, text, run, name)
+        or (any word in name { is_proper(word) and spells(people, text, run, [word]) })
         or (any part in double_names(person.name) {
-          spelled(run) == spelled(part) and not is_plain(text, run)
+          spelled(run) == spelled(part)
+            and not is_plain(text, run)
+            and not is_ordinary(people, text, run, is_whole: false)
         })
-        or any alias in person.aliases { spells(text, run, words.split(alias)) })
+        or any alias in person.aliases { spells(people, text, run, words.split(alias)) })
   }
 }
 
@@ -140,7 +145,7 @@ pub fn Names.new(people: [Person], everyday: Set<Text>) -> Names {
   }
 
   Names {
-    people: proof_only(people),
+    people,
     everyday,
     known,
     full_names: full_names.of_reviewers(people),
@@ -305,7 +310,7 @@ fn Names.mark_names(self, text: Str, all_words: [Word]) -> List<Bool> {
   prove every start in 0..all_words.size {
     every end in start + 1..=all_words.size {
       if names_reviewer(@people, text, all_words[start..end]) {
-        @known.has_run(text, all_words[start..end])
+        @known.has_run(@people, text, all_words[start..end])
       }
     }
   }
@@ -362,7 +367,7 @@ fn Names.flag_released(self, text: Str, all_words: [Word]) -> List<Bool> {
   })
 }
 
-fn has_no_capital(text: Str, word: Word) -> Bool {
+pub fn has_no_capital(text: Str, word: Word) -> Bool {
   not word.typed(text).chars.any(c => words.is_capital(c))
 }
 
@@ -396,7 +401,7 @@ fn join_marked(all_words: [Word], is_name: [Bool]) -> List<Span> {
 // Returns a flag for each word, which is set if it's in a run that spells a name.
 fn Names.mark_spellings(self, text: Str, all_words: [Word], released: [Bool]) -> List<Bool> {
   proved require released.size == all_words.size
-  claim @known.is_marked(text, all_words, released, result, all_words.size)
+  claim @known.is_marked(@people, text, all_words, released, result, all_words.size)
 
   var is_name = List.filled(all_words.size, false)
   for start in 0..all_words.size {
@@ -412,7 +417,7 @@ fn Names.mark_spellings(self, text: Str, all_words: [Word], released: [Bool]) ->
 fn Names.name_size(self, text: Str, rest: [Word]) -> Size {
   claim result <= rest.size
   claim every end in 1..=rest.size {
-    if @known.has_run(text, rest[..end]) { end <= result }
+    if @known.has_run(@people, text, rest[..end]) { end <= result }
   }
 
   var joined = spelling([]), size = 0
@@ -424,8 +429,11 @@ fn Names.name_size(self, text: Str, rest: [Word]) -> Size {
       break
     }
 
-    if @known.whole.has(joined)
-        or (@known.parts.has(joined) and not is_everyday(text, rest[..at + 1])) {
+    run = rest[..at + 1]
+    if (@known.whole.has(joined) and not is_ordinary(@people, text, run, is_whole: true))
+        or (@known.parts.has(joined)
+          and not is_everyday(text, run)
+          and not is_ordinary(@people, text, run, is_whole: false)) {
       size = at + 1
     }
   }

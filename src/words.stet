@@ -86,6 +86,11 @@ fn is_unspaced(script: unicode.Script) -> Bool {
   script is :han | :hiragana | :katakana | :hangul | :thai | :lao | :khmer | :myanmar
 }
 
+pub fn ends_in_word(text: Str) -> Bool {
+  var rest = text
+  rest.next_back() is some(last) and classify(last) != :separator
+}
+
 pub fn is_capital(c: Char) -> Bool {
   unicode.is_upper(c) or (Int(c) >= 128 and unicode.category(c) == :titlecase_letter)
 }
@@ -142,7 +147,7 @@ pub fn split_keys(text: Str, splitting: Splitting) -> List<Text> {
 
 // Returns whether what's between two pieces is like that in "don't", or in a word that's hyphenated
 // at a line's end. A soft hyphen counts as part of the piece before it.
-fn is_break_in_word(text: Str, before: Span, after: Span) -> Bool {
+pub fn is_break_in_word(text: Str, before: Span, after: Span) -> Bool {
   gap = text[before.end..after.start]
   if gap.is_empty() { return false }
   not gap.chars.any(c => c.is_space())

@@ -29,15 +29,19 @@ spec fn Spellings.has_person(self, person: Person) -> Bool {
   }
 }
 
-spec fn Spellings.has_run(self, text: [u8], run: [Word]) -> Bool {
-  (any whole in @whole.keys { whole.bytes == spelled(run) })
-    or ((any part in @parts.keys { part.bytes == spelled(run) }) and not is_plain(text, run))
+spec fn Spellings.has_run(self, people: [Person], text: Str, run: [Word]) -> Bool {
+  ((any whole in @whole.keys { whole.bytes == spelled(run) })
+      and not is_ordinary(people, text, run, is_whole: true))
+    or ((any part in @parts.keys { part.bytes == spelled(run) })
+      and not is_plain(text, run)
+      and not is_ordinary(people, text, run, is_whole: false))
 }
 
 // Every name that starts before `limit` has all its words flagged, unless it's one released word.
 spec fn Spellings.is_marked(
   self,
-  text: [u8],
+  people: [Person],
+  text: Str,
   all_words: [Word],
   released: [Bool],
   is_name: [Bool],
@@ -45,7 +49,8 @@ spec fn Spellings.is_marked(
 ) -> Bool {
   is_name.size == all_words.size and released.size == all_words.size and every start in 0..limit {
     every end in start + 1..=all_words.size {
-      if @has_run(text, all_words[start..end]) and (end > start + 1 or not released[start]) {
+      if @has_run(people, text, all_words[start..end])
+          and (end > start + 1 or not released[start]) {
         every at in start..end { is_name[at] }
       }
     }
