@@ -1024,3 +1024,36 @@ test "contractions and common words aren't cut as names" with scenarios {
 
     """)
 }
+
+test "two rulings don't keep a first and a last name that are close together" with scenarios {
+  text = """
+    reviewer: Ana Ruiz
+    review: r1
+    from: Ana Ruiz
+    audience: authors
+    keep: Ana
+    keep: Ruiz
+    | The Santa Ana winds never reach the volcano Nevado del Ruiz in winter.
+    | With best wishes, Ana M. Ruiz
+    """
+  expect_check(text, """
+    No problems in 1 entry.
+
+    Withheld from the reviewers:
+      line 8: "Ana" in r1, which names a reviewer
+      line 8: "Ruiz" in r1, which names a reviewer
+
+    Withheld from the authors:
+      line 8: "Ana" in r1, which names a reviewer
+      line 8: "Ruiz" in r1, which names a reviewer
+
+    Not withheld, but may name a reviewer:
+      line 7: "Ana"
+      line 7: "Ruiz"
+
+    Rulings:
+      line 5: keep "Ana" in r1, at lines 7, 8
+      line 6: keep "Ruiz" in r1, at lines 7, 8
+
+    """)
+}
