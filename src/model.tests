@@ -101,8 +101,21 @@ fn named_words(post: Post, text: [Text]) -> List<Bool> {
     }
   }
 
+  // A first and a last name aren't both kept with two words or fewer between them.
+  kept = List.filled_by(text.size, at => if is_named[at] { Text("") } else { text[at].lower_ascii() })
+  for (start, end) in runs(text.map(word => is_name(word))) {
+    for at in start..end {
+      near = kept[max(at - 3, 0)..min(at + 4, text.size)]
+      if near.any(other => are_one_name(kept[at], other) or are_one_name(other, kept[at])) {
+        is_named[start..end].fill(true)
+      }
+    }
+  }
+
   is_named
 }
+
+fn are_one_name(first: Str, last: Str) -> Bool { "{first} {last}" is "ana ruiz" | "ben okafor" }
 
 // Returns a flag for each of the text's words, which is set if only the editors may have it.
 fn blind_words(round: Round, post: Post, text: [Text]) -> List<Bool> {

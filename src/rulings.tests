@@ -328,3 +328,58 @@ test "withheld words don't get out in a public passage, however few they are" {
   expect shown_beside("withhold: it\n{note}", "the sample is too small to support")
     == "the sample is too small to support"
 }
+
+type End = first | last | neither
+
+table Piece | typed: Str | end: End {
+  first     | "Søren"    | :first
+  broken    | "SOE-REN"  | :first
+  last      | "Ruiz"     | :last
+  initial   | "M."       | :neither
+  word      | "and"      | :neither
+  wrapped   | "or\n|"    | :neither
+}
+
+type Pieces = List<Piece> where it.size <= 12
+
+// This looks at what the authors really get.
+test "no rulings show a first and a last name within two words, and others are kept" (
+  drawn: Pieces,
+) {
+  // Names that touch are one cut, which a ruling of one word never lifts.
+  var pieces = List<Piece>()
+  for piece in drawn {
+    if piece.end != :neither and pieces.last()?.end != :neither { pieces.push(:word) }
+    pieces.push(piece)
+  }
+
+  far_apart = "Søren a b c SOE-REN a b c Ruiz a b c"
+  text = pieces.map(piece => Text(piece.typed)).join(" ")
+  ruled = "keep: Søren\nkeep: soe ren\nkeep: Ruiz"
+  report = reports_of(
+    "editor: Edith Moreau\nreviewer: Dr Søren Ruiz\n"
+      + entry("c1", "authors", "{ruled}\n| {far_apart}\n| {text}")
+  ).authors
+  (_, some(rest)) = report.cut_text(far_apart) else panic("names that are far apart are kept")
+  ends = rest.words()
+    .map(word => Piece.all.first_where(piece => piece.typed == word)?.end else End.neither)
+  expect not has_close_ends(ends)
+  expect rest.contains("[withheld]") == has_close_ends(pieces.map(piece => piece.end))
+}
+
+fn has_close_ends(ends: [End]) -> Bool {
+  List
+    .filled_by(ends.size, at => ends[at..].first_items(4))
+    .any(near => near.has(:first) and near.has(:last))
+}
+
+test "a first and a last name are both kept if they're two people's, or only one was cut" {
+  expect shown_with("Ana Ruiz\nreviewer: Ben Okafor", "keep: Ana\nkeep: Okafor", "Ana or Okafor")
+    == "Ana or Okafor"
+  expect shown_with("Mark Field", "keep: Field", "mark the Field") == "mark the Field"
+}
+
+test "two rulings don't free a whole name in the title either" {
+  expect reports_of("title: Ruiz and Ana\nkeep: Ana\nkeep: Ruiz\n{people}").authors
+    .contains("Paper: [withheld] and [withheld]\n")
+}
