@@ -70,7 +70,7 @@
 - A `withhold:` cuts its places even if the title has the same words. It never cuts the title, and its rows have no warning, even in the authors' own entries.
 - Places that touch, as in "my lab, my lab", are one cut with one row. Words that are cut for several reasons, or by several rulings, have a row for each. Rulings whose cuts begin at the same word go in the bundle's order.
 - A `keep:` doesn't lift a cut that has a reviewer's whole name, however it's joined or broken: "AnaRuiz", "ruizana@uni.example", or "Xiao-Ming Wang" for Xiaoming Wang. A plain word of up to four letters that only spells the name backward, as "Like" does for Ke Li, can be kept. So can an alias.
-- Each cut is kept or not by itself. So with another word between them, as in "Ana M. Ruiz" for Ana Ruiz, two rulings can keep a first and a last name. Both are then listed.
+- When a first and a last name stay cut for being close together, so does the rest of each one's cut. Either may be in pieces ("Xiao-Ming"), but not inside a longer word, so "NaCl or LiCl" can be kept for Na Li. If one is shown without a ruling, as "mark" is, the other can be kept.
 - A name of one word, apart from titles, is its own first and last word, so it can't be kept.
 - A `public:` passage has to be within one place of one ruling. Two rulings side by side don't add up.
 - When an entry of three to five words is all `public:`, a longer entry that has those words doesn't protect them, since they aren't a passage of it.

@@ -7,6 +7,9 @@ import ./words { Word }
 // A longer word than this isn't likely to spell a name backward by chance.
 const max_chance_size = 4
 
+// With no more words than this between them, a name's first and last words read as the whole name.
+const max_words_between = 2
+
 // A name's first and last words, and the ways to spell it that have both.
 pub type FullName { first: Word, last: Word, forward: List<Word>, backward: List<Word> }
 
@@ -74,4 +77,32 @@ pub fn FullName.is_in(self, text: Str, run: [Word]) -> Bool {
   @forward.any(whole => umlauts.contains(joined, whole))
     or (not may_be_chance and @backward.any(whole => umlauts.contains(joined, whole)))
     or run.any(word => @has_ends_in(words.split_at_capitals(text, word.span)))
+}
+
+// Returns how many words the name takes up, if its first and last words come close together at the
+// start of `rest`, in either order. Only the flagged words can be those two.
+pub fn FullName.spread_size(self, rest: [Word], is_flagged: [Bool]) -> Size? {
+  var size: Size? = none
+  for (one, other) in [(@first, @last), (@last, @first)] {
+    end = spelling_size(one, rest, is_flagged) else continue
+    for start in end..=min(end + max_words_between, rest.size) {
+      more = spelling_size(other, rest[start..], is_flagged[start..]) else continue
+      size = start + more
+    }
+  }
+
+  size
+}
+
+// Returns how many flagged words at the start of `rest` spell this one, as "Xiao-Ming" may.
+fn spelling_size(word: Word, rest: [Word], is_flagged: [Bool]) -> Size? {
+  var joined = spelling([])
+  for at, piece in rest {
+    if not is_flagged[at] { break }
+    joined.add(piece)
+    if not umlauts.starts_with(word, joined) { break }
+    if umlauts.are_same(word, joined) { return at + 1 }
+  }
+
+  none
 }

@@ -102,7 +102,8 @@ fn named_words(post: Post, text: [Text]) -> List<Bool> {
   }
 
   // A first and a last name aren't both kept with two words or fewer between them.
-  kept = List.filled_by(text.size, at => if is_named[at] { Text("") } else { text[at].lower_ascii() })
+  kept =
+    List.filled_by(text.size, at => if is_named[at] { Text("") } else { text[at].lower_ascii() })
   for (start, end) in runs(text.map(word => is_name(word))) {
     for at in start..end {
       near = kept[max(at - 3, 0)..min(at + 4, text.size)]

@@ -291,8 +291,11 @@ pub fn Names.find(self, text: Str, all_words: [Word], ruled: [Ruling] = []) -> L
     }
   }
 
-  var is_name = @mark_names(text, all_words)
+  was_name = @mark_names(text, all_words)
+  var is_name = copy was_name
   @unmark_kept(text, all_words, ruled, edit is_name)
+  is_kept = List.filled_by(all_words.size, at => was_name[at] and not is_name[at])
+  @mark_spread_names(all_words, is_kept, edit is_name)
   join_marked(all_words, is_name)
 }
 
@@ -343,6 +346,30 @@ fn Names.unmark_kept(self, text: Str, all_words: [Word], ruled: [Ruling], edit i
     }
 
     start = end + 1
+  }
+}
+
+// Marks kept runs again where they'd show a whole name between them, as in "Ana M. Ruiz".
+fn Names.mark_spread_names(self, all_words: [Word], is_kept: [Bool], edit is_name: [Bool]) {
+  claim keeps_marks(is_name, old is_name)
+
+  for start in 0..all_words.size {
+    if not is_kept[start] { continue }
+    for name in @full_names {
+      size = name.spread_size(all_words[start..], is_kept[start..]) else continue
+      for at in start..start + size {
+        if is_kept[at] { is_name[at] = true }
+      }
+    }
+  }
+
+  // A cut is lifted whole, or not at all.
+  for at in 1..all_words.size {
+    if is_name[at - 1] and is_kept[at] { is_name[at] = true }
+  }
+
+  for at in reverse 1..all_words.size {
+    if is_name[at] and is_kept[at - 1] { is_name[at - 1] = true }
   }
 }
 
