@@ -605,10 +605,16 @@ fn is_same_stretch(text: Str, word: Word, next: Word) -> Bool {
 }
 
 fn is_address(text: Str, run: [Word], purpose: Purpose) -> Bool {
+  if run[0].key == "www" { return true }
   span = words.span_of(run)
+
+  // Nearly every run is just a word between spaces, and needn't be searched.
+  is_bare = [span.start - 1, span.end].all(at => text.get(at) is some(byte) and byte.is_space())
+  if run.size == 1 and is_bare { return false }
+
   (before, typed) = (text[..span.start], text[span.start..span.end])
   is_mail_or_handle = typed.has('@') or before.ends_with("@")
-  is_web = (typed.has('/') and typed.has('.')) or run[0].key == "www"
+  is_web = typed.has('/') and typed.has('.')
   is_path = before.ends_with("/") or typed.has('\\') or has_opening_slash(up_to_spaces(text, span))
   is_site_or_file = run[1..].any(word => is_ending(text, word))
     or (purpose == :cutting and has_last_ending(text, span))

@@ -8,7 +8,6 @@ import ./words { Word }
 
 // Returns the pattern of a word, or none if that's just its key.
 pub fn pattern(typed: Str) -> Text? {
-  if typed.is_ascii() { return none }
   var found = "", start = 0, previous: Char = ' '
   for (at, c) in unicode.char_indices(typed) {
     if second_letter(previous, c) is some(letter) {
@@ -49,6 +48,7 @@ fn match_ends(whole: [u8], part: [u8]) -> List<Size> {
       if whole.get(end + 1) is some(after) and is_optional(after) { next.push_unique(end + 2) }
     }
 
+    if next.is_empty() { return [] }
     ends = next
   }
 

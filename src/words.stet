@@ -13,11 +13,12 @@ pub fn Span.covers(self, inner: Span) -> Bool { @start <= inner.start and inner.
 pub data Word {
   span: Span,
   key: Text,
-  umlauted: Text? = none,  // its pattern, if that isn't its key
+  // Its pattern, if that isn't its key. Few words have one, and the Box keeps the others small.
+  umlauted: Box<Text>? = none,
 }
 
 pub fn Word.pattern(self) -> Str {
-  if @umlauted is some(letters) { letters } else { @key }
+  if @umlauted is some(letters) { letters.value } else { @key }
 }
 
 // Joins the next word on to this one.
@@ -25,8 +26,8 @@ pub fn Word.add(edit self, next: Word) {
   claim @key.bytes == (old @key).bytes + next.key.bytes
   claim @span.start == old @span.start and @span.end == next.span.end
 
-  if @umlauted is none and next.umlauted is not none { @umlauted = @key }
-  if edit @umlauted is some(letters) { letters.add(next.pattern()) }
+  if @umlauted is none and next.umlauted is not none { @umlauted = Box.of(@key) }
+  if edit @umlauted is some(letters) { letters.value.add(next.pattern()) }
   @span.end = next.span.end
   @key.add(next.key)
 }
@@ -37,15 +38,15 @@ pub fn Word.typed(self, text: Str) -> Str { text[@span.start..@span.end] }
 // Returns what's between this beginning and this ending, if the word has both. It keeps its span.
 pub fn Word.between(self, before: Str, after: Str) -> Word? {
   inner = try (try @key.strip_prefix(before)).strip_suffix(after)
-  letters = @umlauted?.strip_prefix(before)?.strip_suffix(after)
-  Word { span: @span, key: inner, umlauted: letters.map(rest => Text(rest)) }
+  letters = @umlauted?.value.strip_prefix(before)?.strip_suffix(after)
+  Word { span: @span, key: inner, umlauted: letters.map(rest => Box.of(Text(rest))) }
 }
 
 // Returns the first letter of the word's key. It keeps the word's span.
 pub fn Word.initial(self) -> Word {
   letter = unicode.first_graphemes(@key, 1)
   is_umlaut = @pattern().get(letter.size) is some(next) and umlauts.is_optional(next)
-  umlauted = if is_umlaut { some(Text(@pattern()[..letter.size + 1])) } else { none }
+  umlauted = if is_umlaut { some(Box.of(Text(@pattern()[..letter.size + 1]))) } else { none }
   Word { span: @span, key: letter, umlauted }
 }
 
@@ -186,7 +187,9 @@ pub fn split_at_capitals(text: Str, span: Span) -> List<Word> {
 
 pub fn word(text: Str, start: Size, end: Size) -> Word {
   typed = text[start..end]
-  Word { span: Span { start, end }, key: key(typed), umlauted: umlauts.pattern(typed) }
+  span = Span { start, end }
+  if typed.is_ascii() { return Word { span, key: typed.lower_ascii() } }
+  Word { span, key: key(typed), umlauted: umlauts.pattern(typed).map(letters => Box.of(letters)) }
 }
 
 pub fn key(spelling: Str) -> Text {
