@@ -52,6 +52,8 @@ pub spec fn has_paste_cuts(
   end: Size,
   limit: Audience,
 ) -> Bool {
+  opaque
+
   end <= text_words.size and every at in start..end {
     any cut in cuts {
       cut.reason is :pasted(_, audience)
@@ -153,29 +155,91 @@ pub fn Cuts.new(round: Bundle) -> Cuts {
     subjects = retyped.find(round, forms)
     apart = paste_cuts(round, forms, subjects, :apart)
     mended = paste_cuts(round, forms, subjects, :mended)
-    entries = per_text(round.entries.size, (section, at) => {
-      pasted = apart.of(section)[at] + mended.of(section)[at]
-      text_cuts(reviewers, round.entries[at].prose(section), pasted, withheld.of(section)[at])
-    })
-
-    prove every section: Section {
-      every at in 0..round.entries.size {
-        cuts_as_much(entries.of(section)[at], apart.of(section)[at])
-          and cuts_as_much(entries.of(section)[at], mended.of(section)[at])
-      }
-    } by {
-      cases section
+    entries = PerText {
+      subjects: section_cuts(reviewers, round, :subject, apart, mended, withheld),
+      bodies: section_cuts(reviewers, round, :body, apart, mended, withheld),
     }
 
+    proof more_cuts_keep_pastes(entries, apart, round.entries.size)
+    proof more_cuts_keep_pastes(entries, mended, round.entries.size)
     found = Cuts { title, entries }
     if not blinded.may_be_copied(round) or not forms.add_all(round, found) { return found }
   }
 }
 
+// Returns all the cuts in each entry's subject, or in each one's body.
+fn section_cuts(
+  reviewers: Names,
+  round: Bundle,
+  section: Section,
+  apart: PerText<List<Cut>>,
+  mended: PerText<List<Cut>>,
+  withheld: PerText<List<Cut>>,
+) -> List<List<Cut>> {
+  claim result.size == round.entries.size
+  claim every at, entry in round.entries {
+    prose = entry.prose(section)
+    has_name_cuts(
+      result[at],
+      reviewers.people,
+      reviewers.everyday,
+      prose.text,
+      words.split(prose.text),
+      prose.rulings,
+    )
+  }
+
+  claim every at, cuts in result {
+    is_made_of(cuts, apart.of(section)[at], mended.of(section)[at], withheld.of(section)[at])
+  }
+
+  var found = List<List<Cut>>()
+  for at, entry in round.entries {
+    invariant found.size == at
+    invariant every done, earlier in round.entries[..at] {
+      prose = earlier.prose(section)
+      has_name_cuts(
+        found[done],
+        reviewers.people,
+        reviewers.everyday,
+        prose.text,
+        words.split(prose.text),
+        prose.rulings,
+      )
+    }
+
+    found.push(
+      text_cuts(
+        reviewers,
+        entry.prose(section),
+        apart.of(section)[at],
+        mended.of(section)[at],
+        withheld.of(section)[at],
+      )
+    )
+  }
+
+  found
+}
+
+spec fn is_made_of(cuts: [Cut], apart: [Cut], mended: [Cut], withheld: [Cut]) -> Bool {
+  cuts_as_much(cuts, apart)
+    and cuts_as_much(cuts, mended)
+    and cuts_as_much(cuts, withheld)
+    and every cut in cuts {
+      cut.reason == :name or apart.has(cut) or mended.has(cut) or withheld.has(cut)
+    }
+}
+
 // Puts one text's pastes and withheld words together with the names in it.
-fn text_cuts(reviewers: Names, prose: Prose, pasted: [Cut], withheld: [Cut]) -> List<Cut> {
-  claim cuts_as_much(result, pasted) and cuts_as_much(result, withheld)
-  claim every cut in result { cut.reason == :name or pasted.has(cut) or withheld.has(cut) }
+fn text_cuts(
+  reviewers: Names,
+  prose: Prose,
+  apart: [Cut],
+  mended: [Cut],
+  withheld: [Cut],
+) -> List<Cut> {
+  claim is_made_of(result, apart, mended, withheld)
   claim has_name_cuts(
     result,
     reviewers.people,
@@ -185,7 +249,7 @@ fn text_cuts(reviewers: Names, prose: Prose, pasted: [Cut], withheld: [Cut]) -> 
     prose.rulings,
   )
 
-  once = without_repeats(pasted)
+  once = without_repeats(apart + mended)
   text_words = words.split(prose.text)
   named = name_cuts(reviewers, prose.text, text_words, prose.rulings)
   proof more_cuts_keep_names(
@@ -274,6 +338,23 @@ fn name_cuts(reviewers: Names, text: Str, text_words: [Word], ruled: [Ruling]) -
   claim has_name_cuts(result, reviewers.people, reviewers.everyday, text, text_words, ruled)
 
   reviewers.find(text, text_words, ruled).map(span => Cut { span, reason: :name })
+}
+
+proof fn more_cuts_keep_pastes(more: PerText<List<Cut>>, fewer: PerText<List<Cut>>, size: Int) {
+  require more.has_size(size),
+    fewer.has_size(size),
+    every at in 0..size { cuts_as_much(more.subjects[at], fewer.subjects[at]) },
+    every at in 0..size { cuts_as_much(more.bodies[at], fewer.bodies[at]) }
+  claim every repeat: Repeat {
+    Repeat { at, section, start, end, .. } = repeat
+    every text_words: List<Word> {
+      every limit: Audience {
+        if at < size and has_paste_cuts(fewer.of(section)[at], text_words, start, end, limit) {
+          has_paste_cuts(more.of(section)[at], text_words, start, end, limit)
+        }
+      }
+    }
+  }
 }
 
 proof fn more_cuts_keep_names(

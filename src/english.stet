@@ -1,6 +1,6 @@
 // Tells ordinary English from a name that's typed in pieces. A gap at every "I'm a" would spell out
 // the name that it hides.
-import ./names
+import ./leaks { keys }
 import ./syntax { Person }
 import ./umlauts
 import ./words { Span, Word }
@@ -24,14 +24,49 @@ const common_words: Set<Text> = Set.of(
     .map(word => Text(word))
 )
 
+spec fn may_be_ending(text: [u8], word: Word) -> Bool {
+  endings.has(word.key)
+    and word.span.start <= text.size
+    and (text[..word.span.start].ends_with("'") or text[..word.span.start].ends_with("’"))
+}
+
+spec fn is_lower_case(text: [u8], word: Word) -> Bool {
+  word.span.start <= word.span.end <= text.size and text[word.span.start..word.span.end] == word.key
+}
+
+spec fn may_be_common(text: [u8], run: [Word]) -> Bool {
+  every at, word in run {
+    common_words.has(word.key) and (at == 0 or is_lower_case(text, word))
+  }
+}
+
+// These are the very words of a reviewer's name or alias.
+spec fn is_listed(people: [Person], run: [Word]) -> Bool {
+  any person in people {
+    person.role == :reviewer
+      and (keys(words.split(person.name)) == keys(run)
+        or any alias in person.aliases { keys(words.split(alias)) == keys(run) })
+  }
+}
+
+// No words but these are ever taken for ordinary English.
+pub spec fn may_be_ordinary(people: [Person], text: [u8], run: [Word], is_whole: Bool) -> Bool {
+  opaque
+
+  if run.size < 2 { return false }
+  may_be_chance = (any at in 0..run.size - 1 { may_be_ending(text, run[at]) })
+    or (may_be_common(text, run) and not (is_whole and is_lower_case(text, run[0])))
+  may_be_ending(text, run[0]) or (may_be_chance and not is_listed(people, run))
+}
+
 // Returns whether these words of the text only spell a name by chance. In lower case, common words
 // that spell a whole name of several words are still taken for it.
 pub fn is_ordinary(people: [Person], text: Str, run: [Word], is_whole: Bool) -> Bool {
-  claim if result { run.size > 1 and not is_as_listed(people, text, run) }
+  claim if result { may_be_ordinary(people, text, run, is_whole) }
 
   if run.size < 2 { return false }
   may_be_chance = has_pair(run, (word, next) => ends_contraction(text, word, next))
-    or (are_common(text, run) and (not is_whole or not names.has_no_capital(text, run[0])))
+    or (are_common(text, run) and not (is_whole and run[0].typed(text) == run[0].key))
   may_be_chance and not is_as_listed(people, text, run)
 }
 
@@ -44,6 +79,8 @@ fn has_pair(run: [Word], is_wanted: fn(Word, Word) -> Bool) -> Bool {
 }
 
 fn is_ending(text: Str, word: Word) -> Bool {
+  claim if result { may_be_ending(text, word) }
+
   endings.has(word.key) and ["'", "’"].any(apostrophe => {
     text[..word.span.start].strip_suffix(apostrophe) is some(before) and words.ends_in_word(before)
   })
@@ -56,16 +93,23 @@ fn ends_contraction(text: Str, word: Word, next: Word) -> Bool {
   is_ending(text, word) and not goes_on
 }
 
-// Returns whether these are separate common words, with no capital after the first letter.
+// Returns whether these are separate common words, with no accent, and no capital after the first
+// letter.
 fn are_common(text: Str, run: [Word]) -> Bool {
-  Span { start, end } = words.span_of(run)
+  claim if result { may_be_common(text, run) }
+
+  first = run[0].typed(text)
   run.all(word => common_words.has(word.key))
-    and not text[start..end].char_list()[1..].any(c => words.is_capital(c))
+    and first.equals_no_case_ascii(run[0].key)
+    and first[1..] == run[0].key[1..]
+    and run[1..].all(word => word.typed(text) == word.key)
     and not has_pair(run, (word, next) => words.is_break_in_word(text, word.span, next.span))
 }
 
 // Returns whether a reviewer's name or alias has these words in a row.
 fn is_as_listed(people: [Person], text: Str, run: [Word]) -> Bool {
+  claim if is_listed(people, run) and run.size > 0 { result or may_be_ending(text, run[0]) }
+
   people.any(person => {
     person.role == :reviewer
       and (has_words(person.name, text, run)
@@ -75,10 +119,15 @@ fn is_as_listed(people: [Person], text: Str, run: [Word]) -> Bool {
 
 // Only the exact letters can tell "van't Hoff" for 't Hoff from "isn't he" for T. He.
 fn has_words(name: Str, text: Str, run: [Word]) -> Bool {
-  listed = words.split(name)
+  claim if keys(words.split(name)) == keys(run) and run.size > 0 {
+    result or may_be_ending(text, run[0])
+  }
+
   Span { start, end } = words.span_of(run)
-  umlauts.contains(phrase(name, listed), phrase(text, run))
-    and (not is_ending(text, run[0]) or name.contains(text[start..end]))
+  if is_ending(text, run[0]) and not name.contains(text[start..end]) { return false }
+  listed = words.split(name)
+  listed.map(word => word.key) == run.map(word => word.key)
+    or umlauts.contains(phrase(name, listed), phrase(text, run))
 }
 
 // Returns the words with a space on both sides of each, where "King's" counts as one.

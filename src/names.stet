@@ -2,7 +2,7 @@
 part proofs/names
 
 import unicode
-import ./english { is_ordinary }
+import ./english { is_ordinary, may_be_ordinary }
 import ./full_names { FullName }
 import ./rulings { Places, Ruling }
 import ./syntax { Person }
@@ -73,7 +73,7 @@ pub spec fn spells(people: [Person], text: Str, run: [Word], listed: [Word]) -> 
   listed.size > 0
     and spelled(run) == spelled(listed)
     and (listed.size > 1 or not is_plain(text, run))
-    and not is_ordinary(people, text, run, is_whole: listed.size > 1)
+    and not may_be_ordinary(people, text, run, is_whole: listed.size > 1)
 }
 
 // These words of the text are a reviewer's name, a word or a longer part of it, or an alias.
@@ -86,7 +86,7 @@ spec fn names_reviewer(people: [Person], text: Str, run: [Word]) -> Bool {
         or (any part in double_names(person.name) {
           spelled(run) == spelled(part)
             and not is_plain(text, run)
-            and not is_ordinary(people, text, run, is_whole: false)
+            and not may_be_ordinary(people, text, run, is_whole: false)
         })
         or any alias in person.aliases { spells(people, text, run, words.split(alias)) })
   }
@@ -110,6 +110,8 @@ pub spec fn must_hide(
   start: Size,
   end: Size,
 ) -> Bool {
+  opaque
+
   start < end <= all_words.size
     and names_reviewer(people, text, all_words[start..end])
     and (end > start + 1 or not is_released(everyday, text, all_words, start))
@@ -135,7 +137,7 @@ pub fn is_name_word(word: Word) -> Bool {
 }
 
 pub fn Names.new(people: [Person], everyday: Set<Text>) -> Names {
-  claim result.people == people and identical(result.everyday, everyday)
+  claim identical(result.people, people) and identical(result.everyday, everyday)
 
   var known = Spellings {}
   for at, person in people {
@@ -394,7 +396,7 @@ fn Names.flag_released(self, text: Str, all_words: [Word]) -> List<Bool> {
   })
 }
 
-pub fn has_no_capital(text: Str, word: Word) -> Bool {
+fn has_no_capital(text: Str, word: Word) -> Bool {
   not word.typed(text).chars.any(c => words.is_capital(c))
 }
 

@@ -381,6 +381,7 @@ test hidden {
   "Jo Adams", "Adam's view"                         => "_ view"
   "Pat O'Reilly", "O'Re-\nilly"                     => "_"
   "Xiaoming Wang", "Xiao ming"                      => "_"
+  "Toan Vu", "Tô an"                                => "_"
   "Levan Beridze", "Le van"                         => "_"
   "Dr Will Long", "Will long"                       => "_"
   "Will Long", "long, will"                         => "_"
@@ -389,7 +390,8 @@ test hidden {
 }
 
 test "an alias that has a contraction's ending is still cut" {
-  expect hidden("Ana Ruiz", "At King's College", [each("King’s College", "Kings College")])
-    == "At _"
+  expect hidden("Ana Ruiz", "At King's College", [
+    each("King’s College", "King‘s College", "Kings College"),
+  ]) == "At _"
   expect hidden("Ana Ruiz", "van't Hoff", ["'t Hoff"]) == "van'_"
 }

@@ -75,11 +75,6 @@ pub fn find(
   })
 
   var origins = index_passages(entries, texts, title, freed)
-  if not forms.is_empty() {
-    more = index_forms(entries, texts, title, copy freed, forms, splitting, copy vocabulary)
-    add_origins(entries, edit origins, more)
-  }
-
   prove every repeat: Repeat {
     if is_leak(entries, entry_words, title_words, repeat) {
       has_origin(entries, texts.of(repeat.section)[repeat.at], origins, repeat)
@@ -91,6 +86,17 @@ pub fn find(
     prove holds(texts.of(repeat.section)[repeat.at], run)
     prove is_holder(texts, repeat.at, run)
     prove origins.get(run) is some(origin) and is_as_narrow(entries, origin, repeat.source)
+  }
+
+  if not forms.is_empty() {
+    more = index_forms(entries, texts, title, freed, forms, splitting, vocabulary)
+    add_origins(entries, edit origins, more)
+  }
+
+  prove every repeat: Repeat {
+    if is_leak(entries, entry_words, title_words, repeat) {
+      has_origin(entries, texts.of(repeat.section)[repeat.at], origins, repeat)
+    }
   }
 
   per_text(entries.size, (section, at) => {

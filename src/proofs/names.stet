@@ -31,10 +31,10 @@ spec fn Spellings.has_person(self, person: Person) -> Bool {
 
 spec fn Spellings.has_run(self, people: [Person], text: Str, run: [Word]) -> Bool {
   ((any whole in @whole.keys { whole.bytes == spelled(run) })
-      and not is_ordinary(people, text, run, is_whole: true))
+      and not may_be_ordinary(people, text, run, is_whole: true))
     or ((any part in @parts.keys { part.bytes == spelled(run) })
       and not is_plain(text, run)
-      and not is_ordinary(people, text, run, is_whole: false))
+      and not may_be_ordinary(people, text, run, is_whole: false))
 }
 
 // Every name that starts before `limit` has all its words flagged, unless it's one released word.
