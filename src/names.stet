@@ -48,7 +48,7 @@ pub type Names {
   known: Spellings,
   full_names: List<FullName>,
   sorted: List<Text>,   // the wholes and the parts, for finding those that begin a certain way
-  varying: List<Word>,  // those of them that have other spellings
+  varying: List<Word>,  // those of them that have other spellings, in the same order
 }
   claim every person in @people { @known.has_person(person) }
   claim full_names.has_reviewers(@full_names, @people)
@@ -152,7 +152,7 @@ pub fn Names.new(people: [Person], everyday: Set<Text>) -> Names {
     known,
     full_names: full_names.of_reviewers(people),
     sorted: known.whole.keys.union(known.parts.keys).keys().sorted(),
-    varying: known.whole.varying + known.parts.varying,
+    varying: (known.whole.varying + known.parts.varying).sorted_by(name => name.key[..]),
   }
 }
 
@@ -454,9 +454,9 @@ fn Names.name_size(self, text: Str, rest: [Word]) -> Size {
     invariant joined.key.bytes == spelled(rest[..at]) and size <= at
 
     joined.add(word)
-    if not (@has_prefix(joined.key) or @varying.any(name => umlauts.starts_with(name, joined))) {
-      break
-    }
+    may_go_on = @has_prefix(joined.key)
+      or umlauts.near(@varying, joined).any(name => umlauts.starts_with(name, joined))
+    if not may_go_on { break }
 
     run = rest[..at + 1]
     if (@known.whole.has(joined) and not is_ordinary(@people, text, run, is_whole: true))
@@ -535,7 +535,7 @@ fn Names.is_plural(self, text: Str, word: Word) -> Bool {
   has_capital(text, word) and ["s", "es"].any(ending => {
     stem = word.between("", ending) else return false
     (is_long(stem) and @is_spelling(stem))
-      or @varying.any(name => is_long(name) and umlauts.are_same(name, stem))
+      or umlauts.near(@varying, stem).any(name => is_long(name) and umlauts.are_same(name, stem))
   })
 }
 

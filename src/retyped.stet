@@ -22,6 +22,7 @@ pub fn find(round: Bundle, forms: Forms) -> List<Retyped?> {
   for splitting in Splitting.all {
     for _, topic in find_topics(round, forms, references, splitting) {
       // Each entry comes after those that it refers to, so it never reads another topic's traces.
+      // allow(slow-guard): it only goes over this topic's answers, as the search does.
       for at in references.postorder(topic.typed_in) {
         traces[at] = topic.follow(entries, references, traces, at)
       }
@@ -83,6 +84,8 @@ fn find_topics(round: Bundle, forms: Forms, references: Graph, splitting: Splitt
   }
 
   topics.retain((_, topic) => not topic.typed_in.is_empty())
+
+  // allow(slow-guard): it goes over the answers once.
   for at in references.reachable(topics.values().flat_map(topic => topic.typed_in)) {
     add_holder(edit topics, at, round.entries[at].subject, splitting)
     add_holder(edit topics, at, round.entries[at].body, splitting)

@@ -93,10 +93,18 @@ pub fn size_around(whole: Word, part: Word) -> Int? {
   whole.key.size - try sizes.max()
 }
 
+// Returns those of the names, which are in the order of their keys, that begin with the word's
+// first byte. No other can match it from its start.
+pub fn near(names: [Word], word: Word) -> [Word] {
+  first = word.key.bytes.first_items(1)
+  rest = names[names.partition_point(name => name.key.bytes < first)..]
+  rest[..rest.partition_point(name => name.key.bytes.starts_with(first))]
+}
+
 // A set of names, which can be looked up by any of their spellings.
 pub type NameSet {
   pub readonly keys: Set<Text>,
-  pub readonly varying: List<Word>,  // the few that a word with another key can match
+  pub readonly varying: List<Word>,  // those that a word with another key can match, in order
 }
 
 pub fn NameSet.new() -> NameSet { NameSet { keys: Set(), varying: [] } }
@@ -106,17 +114,18 @@ pub fn NameSet.add(edit self, name: Word) {
 
   @keys.add(name.key)
   if name.umlauted is not none or ["ae", "oe", "ue", "aa"].any(pair => name.key.contains(pair)) {
-    @varying.push(name)
+    @varying.insert(@varying.partition_point(other => other.key < name.key), name)
   }
 }
 
 pub fn NameSet.has(self, word: Word) -> Bool {
   claim if @keys.has(word.key) { result }
 
-  @keys.has(word.key) or @varying.any(name => are_same(name, word))
+  @keys.has(word.key) or near(@varying, word).any(name => are_same(name, word))
 }
 
 // Returns whether the word begins with one of the names.
 pub fn NameSet.has_start_of(self, word: Word) -> Bool {
-  @keys.any(key => word.key.starts_with(key)) or @varying.any(name => starts_with(word, name))
+  @keys.any(key => word.key.starts_with(key))
+    or near(@varying, word).any(name => starts_with(word, name))
 }

@@ -94,3 +94,18 @@ test "an initial may be spelled out too" {
   expect fate(name, each("| oeberg", "| Berg OE")) == :cut
   expect fate(name, "| OEB") == :listed
 }
+
+type Letter = Int where 0 <= it < 4
+
+test "a name is found among other reviewers' names, whatever their order" (letters: [Letter; 5]) {
+  stems = letters.map(letter => Text(["b", "k", "ka", "z"][letter]))
+  var text = ""
+  for at, stem in stems { text.add("reviewer: {stem}üller {"xy".repeat(at + 1)}\n") }
+  text.add("editor: Ed\nreview: r\nfrom: Ed\naudience: authors\n")
+  for stem in stems {
+    for typed in ["{stem}uel-ler", "dr{stem}ueller", "{stem.upper_ascii()}UELLERS"] {
+      reports = Reports(bundle.resolve(syntax.parse("{text}| {typed}")))
+      expect reports.authors.ends_with("    [withheld]\n")
+    }
+  }
+}
