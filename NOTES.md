@@ -12,7 +12,7 @@
 ## Rules that must always hold
 1. Nobody's report holds an entry that wasn't meant for them, even as a quote inside a quote, or as a subject that a reply takes.
 2. Confidential words that were pasted into a wider entry, from or into a subject or a text, don't reach the wider audience, unless the editor rules that they're public.
-3. The authors never see a reviewer's name, in an attribution or anywhere else. An everyday word in lower case doesn't count as one, and nor does a part of a name that the editor keeps, but rule 7 covers them.
+3. The authors never see a reviewer's name, in an attribution or anywhere else. An everyday word in lower case doesn't count as one, and nor does a part of a name that the editor keeps, but rule 7 covers them. Nor does ordinary English that only spells a name by chance, as "I'm a" does.
 4. If an entry's audience is missing or unknown, nothing is exported.
 5. The editor is told of everything that was withheld, and everything else reaches its audience.
 6. Every broken reference and reply loop is reported with its line.
