@@ -139,9 +139,6 @@ pub fn Cuts.new(round: Bundle) -> Cuts {
         )
       }
     }
-  } by {
-    cases splitting
-    cases repeat.section
   }
 
   reviewers = Names(round.people, round.everyday)

@@ -235,8 +235,4 @@ proof fn name_cuts_hide_names(
   require reader != :editors,
     cuts.has_name_cuts(found, round.people, round.everyday, text, text_words, ruled)
   claim hides_names(round, text, text_words, ruled, cuts.kept_from(found, reader))
-
-  prove every cut in found {
-    cut.reason != :name or cuts.kept_from(found, reader).has(cut)
-  }
 }
