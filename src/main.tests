@@ -358,11 +358,12 @@ test "an everyday line with two words stops the export" with scenarios {
   })
 }
 
-fn expect_refused(text: Str, problem: Str) {
+fn expect_refused(text: Str, problems: [Text]) {
+  count = problems.size.with_noun("problem", "problems")
   with_bundle(text, () => {
     expect run_command("export in out") == CommandResult {
       exit_code: 1,
-      stderr: "{problem}\nblindcheck: nothing is exported from a bundle with 1 problem\n",
+      stderr: "{problems.join("\n")}\nblindcheck: nothing is exported from a bundle with {count}\n",
     }
 
     expect saved_reports() == [none, none, none]
@@ -383,7 +384,7 @@ test "a ruling with no place stops the export" with scenarios {
     quote: r1
     | So did my laboratory.
     """
-  expect_refused(text, "line 9: \"my lab\" isn't in the text that this line rules on")
+  expect_refused(text, ["line 9: \"my lab\" isn't in the text that this line rules on"])
 }
 
 test "withheld words are cut from their places, and from quotes of them" with scenarios {
@@ -542,10 +543,9 @@ test "keeping a reviewer's whole name stops the export" with scenarios {
     keep: see Ruiz, Ana
     | For the method, see Ruiz, Ana (2019).
     """
-  expect_refused(
-    text,
+  expect_refused(text, [
     "line 5: \"keep:\" can't have both the first and the last word of a reviewer's name",
-  )
+  ])
 }
 
 test "public words are freed, but not their entry or a passage that runs past them" with scenarios {
@@ -701,21 +701,19 @@ test "the round in README.md is mended by its rulings" with scenarios {
 const review_heading = "reviewer: Ana Ruiz\nreview: r1\nfrom: Ana Ruiz\naudience: authors\n"
 
 test "an empty subject stops the export" with scenarios {
-  expect_refused("{review_heading}subject:\n| Fine.\n", "line 5: \"subject:\" is empty")
+  expect_refused("{review_heading}subject:\n| Fine.\n", ["line 5: \"subject:\" is empty"])
 }
 
 test "a second subject stops the export" with scenarios {
-  expect_refused(
-    "{review_heading}subject: Sample size\nsubject: Methods\n| Fine.\n",
+  expect_refused("{review_heading}subject: Sample size\nsubject: Methods\n| Fine.\n", [
     "line 6: \"subject:\" was already given on line 5",
-  )
+  ])
 }
 
 test "a subject after the text stops the export" with scenarios {
-  expect_refused(
-    "{review_heading}| Fine.\nsubject: Sample size\n",
+  expect_refused("{review_heading}| Fine.\nsubject: Sample size\n", [
     "line 6: \"subject:\" comes after the entry's text (is a heading missing?)",
-  )
+  ])
 }
 
 test "a subject before the first entry is a problem" with scenarios {
@@ -731,7 +729,7 @@ test "a subject before the first entry is a problem" with scenarios {
 test "no place runs from the subject into the text" with scenarios {
   expect_refused(
     "{review_heading}subject: Sample size\nwithhold: size matters\n| Matters are worse in winter.\n",
-    "line 6: \"size matters\" isn't in the text that this line rules on",
+    ["line 6: \"size matters\" isn't in the text that this line rules on"],
   )
 }
 
@@ -1054,6 +1052,238 @@ test "two rulings don't keep a first and a last name that are close together" wi
     Rulings:
       line 5: keep "Ana" in r1, at lines 7, 8
       line 6: keep "Ruiz" in r1, at lines 7, 8
+
+    """)
+}
+
+test "a loop of a quote and an answer stops the export" with scenarios {
+  text = """
+    editor: Ed Moreau
+    comment: c1
+    from: Ed Moreau
+    audience: editors
+    quote: c2
+    reply: c2
+    from: Ed Moreau
+    audience: authors
+    answers: c1
+    | Thank you.
+    """
+  expect_refused(text, [
+    "line 5: reply loop: c1 quotes c2, which leads back to c1",
+    "line 9: reply loop: c2 answers c1, which leads back to c2",
+  ])
+}
+
+test "an audience with a capital stops the export" with scenarios {
+  text = """
+    editor: Ed Moreau
+    comment: c1
+    from: Ed Moreau
+    audience: Authors
+    | Thank you.
+    """
+  expect_refused(text, [
+    "line 4: unknown audience \"Authors\" (expected editors, reviewers or authors)",
+  ])
+}
+
+test "the editor is warned of a name in the title or in the authors' own words" with scenarios {
+  text = """
+    title: The Ruiz effect in owls
+    reviewer: Ana Ruiz
+    author: Kim Park
+    comment: c1
+    from: Ana Ruiz
+    audience: editors
+    | Fraud?
+    review: r1
+    from: Ana Ruiz
+    audience: authors
+    quote: c1
+    | Send the data.
+    comment: a1
+    from: Kim Park
+    audience: authors
+    quote: r1
+    | We followed Ruiz here.
+    """
+  expect_check(text, """
+    No problems in 3 entries.
+
+    Withheld from the reviewers:
+      line 1: "Ruiz" in the title, which names a reviewer
+      line 4: all of comment c1, which is for editors
+      line 11: r1's quote of comment c1, which is for editors
+      line 17: "Ruiz" in a1, which names a reviewer
+
+    Withheld from the authors:
+      line 1: "Ruiz" in the title, which names a reviewer. WARNING: the authors wrote this and can tell what's missing, so reword it before sending
+      line 4: all of comment c1, which is for editors
+      line 11: r1's quote of comment c1, which is for editors
+      line 17: "Ruiz" in a1, which names a reviewer. WARNING: the authors wrote this and can tell what's missing, so reword it before sending
+
+    """)
+}
+
+test "plain words are left by themselves, and common words in a row" with scenarios {
+  text = """
+    reviewer: Will Long
+    reviewer: Nora Test
+    review: r1
+    from: Will Long
+    audience: authors
+    | It will take too long, with neither a map nor a key.
+    | Long nights need a test.
+    | They will long for sleep.
+    | Nor A would do.
+    """
+  expect_check(text, """
+    No problems in 1 entry.
+
+    Withheld from the reviewers:
+      line 7: "Long" in r1, which names a reviewer
+      line 7: "test" in r1, which names a reviewer
+      line 8: "will long" in r1, which names a reviewer
+      line 9: "Nor A" in r1, which names a reviewer
+
+    Withheld from the authors:
+      line 7: "Long" in r1, which names a reviewer
+      line 7: "test" in r1, which names a reviewer
+      line 8: "will long" in r1, which names a reviewer
+      line 9: "Nor A" in r1, which names a reviewer
+
+    Not withheld, but may name a reviewer:
+      line 6: "will"
+      line 6: "long"
+
+    """)
+}
+
+test "a script's ending makes an address for cutting, but not for the list" with scenarios {
+  text = """
+    reviewer: Jae Kim
+    review: r1
+    from: Jae Kim
+    audience: authors
+    | Run kimresearch.R first,
+    | then kimresearch.py and
+    | then kimlab.R last.
+    """
+  expect_check(text, """
+    No problems in 1 entry.
+
+    Withheld from the reviewers:
+      line 7: "kimlab.R" in r1, which names a reviewer
+
+    Withheld from the authors:
+      line 7: "kimlab.R" in r1, which names a reviewer
+
+    Not withheld, but may name a reviewer:
+      line 6: "kimresearch"
+
+    """)
+}
+
+test "withheld words and a subject are within the title without its hyphen" with scenarios {
+  text = """
+    title: Long-term owl studies
+    editor: Ed Moreau
+    comment: c1
+    from: Ed Moreau
+    audience: editors
+    subject: Longterm owl
+    withhold: longterm owl studies
+    | I run longterm owl studies of my own.
+    reply: d
+    from: Ed Moreau
+    audience: authors
+    answers: c1
+    subject: Re: Longterm owl
+    | We welcome longterm owl studies here.
+    """
+  expect_check(text, """
+    No problems in 2 entries.
+
+    Withheld from the reviewers:
+      line 3: all of comment c1, which is for editors
+      line 12: that d answers comment c1, which is for editors
+
+    Withheld from the authors:
+      line 3: all of comment c1, which is for editors
+      line 12: that d answers comment c1, which is for editors
+
+    Rulings:
+      line 7: withhold "longterm owl studies" in c1, at line 8
+
+    """)
+}
+
+test "a public ruling frees only its own words in the reviewers' report" with scenarios {
+  text = """
+    reviewer: Tom Berg
+    comment: c1
+    from: Tom Berg
+    audience: reviewers
+    | Tom Berg smells fraud.
+    comment: c2
+    from: Tom Berg
+    audience: reviewers
+    public: Berg would accept it
+    | Berg would accept it.
+    comment: d
+    from: Tom Berg
+    audience: authors
+    | So [withheld] smells fraud, and yet
+    | I hear [withheld] would accept it.
+    """
+  expect_check(text, """
+    No problems in 3 entries.
+
+    Withheld from the reviewers:
+      line 5: "Tom Berg" in c1, which names a reviewer
+      line 10: "Berg" in c2, which names a reviewer
+
+    Withheld from the authors:
+      line 2: all of comment c1, which is for reviewers
+      line 6: all of comment c2, which is for reviewers
+      line 14: "[withheld] smells fraud" in d, pasted from comment c1, which is for reviewers
+
+    Rulings:
+      line 9: public "Berg would accept it" in c2, at line 10
+
+    """)
+}
+
+test "a paste with a broken word, and the parts of a Chinese name, each have a row" with scenarios {
+  text = """
+    editor: Ed Moreau
+    reviewer: 王小明
+    comment: c1
+    from: 王小明
+    audience: editors
+    | I suspect the data were fabricated.
+    comment: d
+    from: Ed Moreau
+    audience: authors
+    | 王教授和小明说
+    | I suspect the data were fabri-
+    | cated.
+    """
+  expect_check(text, """
+    No problems in 2 entries.
+
+    Withheld from the reviewers:
+      line 3: all of comment c1, which is for editors
+      line 10: "王" in d, which names a reviewer
+      line 10: "小明" in d, which names a reviewer
+      line 11: "I suspect the data were fabri- cated" in d, pasted from comment c1, which is for editors
+
+    Withheld from the authors:
+      line 3: all of comment c1, which is for editors
+      line 10: "王" in d, which names a reviewer
+      line 10: "小明" in d, which names a reviewer
+      line 11: "I suspect the data were fabri- cated" in d, pasted from comment c1, which is for editors
 
     """)
 }
