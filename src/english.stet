@@ -5,7 +5,7 @@ import ./syntax { Person }
 import ./umlauts
 import ./words { Span, Word }
 
-const endings: Set<Text> = Set.of(["m", "s", "t", "d", "re", "ve", "ll"])
+const contraction_endings: Set<Text> = Set.of(["m", "s", "t", "d", "re", "ve", "ll"])
 
 const common_words: Set<Text> = Set.of(
   """
@@ -25,7 +25,7 @@ const common_words: Set<Text> = Set.of(
 )
 
 spec fn may_be_ending(text: [u8], word: Word) -> Bool {
-  endings.has(word.key)
+  contraction_endings.has(word.key)
     and word.span.start <= text.size
     and (text[..word.span.start].ends_with("'") or text[..word.span.start].ends_with("’"))
 }
@@ -78,10 +78,10 @@ fn has_pair(run: [Word], is_wanted: fn(Word, Word) -> Bool) -> Bool {
   false
 }
 
-fn is_ending(text: Str, word: Word) -> Bool {
+fn is_contraction_ending(text: Str, word: Word) -> Bool {
   claim if result { may_be_ending(text, word) }
 
-  endings.has(word.key) and ["'", "’"].any(apostrophe => {
+  contraction_endings.has(word.key) and ["'", "’"].any(apostrophe => {
     text[..word.span.start].strip_suffix(apostrophe) is some(before) and words.ends_in_word(before)
   })
 }
@@ -90,7 +90,7 @@ fn is_ending(text: Str, word: Word) -> Bool {
 fn ends_contraction(text: Str, word: Word, next: Word) -> Bool {
   gap = text[word.span.end..next.span.start]
   goes_on = gap.is_empty() or (gap.has('\n') and words.is_break_in_word(text, word.span, next.span))
-  is_ending(text, word) and not goes_on
+  is_contraction_ending(text, word) and not goes_on
 }
 
 // Returns whether these are separate common words, with no accent, and no capital after the first
@@ -124,7 +124,7 @@ fn has_words(name: Str, text: Str, run: [Word]) -> Bool {
   }
 
   Span { start, end } = words.span_of(run)
-  if is_ending(text, run[0]) and not name.contains(text[start..end]) { return false }
+  if is_contraction_ending(text, run[0]) and not name.contains(text[start..end]) { return false }
   listed = words.split(name)
   listed.map(word => word.key) == run.map(word => word.key)
     or umlauts.contains(phrase(name, listed), phrase(text, run))
@@ -135,7 +135,7 @@ fn phrase(text: Str, run: [Word]) -> Word {
   space = Word { span: Span { start: 0, end: 0 }, key: " " }
   var joined = space
   for at, word in run {
-    if at > 0 and not is_ending(text, word) { joined.add(space) }
+    if at > 0 and not is_contraction_ending(text, word) { joined.add(space) }
     joined.add(word)
   }
 

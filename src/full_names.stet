@@ -1,8 +1,8 @@
 // Tells a reviewer's whole name, which no ruling may free, from a part of it.
-import ./names { spelled, spelling }
+import ./names
 import ./syntax { Person }
 import ./umlauts
-import ./words { Word }
+import ./words { Word, spelled }
 
 // A longer word than this isn't likely to spell a name backward by chance.
 const max_chance_size = 4
@@ -49,11 +49,11 @@ fn full_name(name: Str) -> FullName? {
   untitled = listed.filter(word => not names.is_title(word))
   own = if untitled.is_empty() { listed[..] } else { untitled[..] }
   (first, last) = (try own.first(), try own.last())
-  var found = FullName { first, last, forward: [spelling(listed), spelling(own)], backward: [] }
+  var found = FullName { first, last, forward: [words.join(listed), words.join(own)], backward: [] }
 
   if own.size > 1 {
-    found.forward.push(spelling([first, last]))
-    found.backward.push(spelling([last, first]))
+    found.forward.push(words.join([first, last]))
+    found.backward.push(words.join([last, first]))
   }
 
   found
@@ -72,7 +72,7 @@ pub fn FullName.is_in(self, text: Str, run: [Word]) -> Bool {
     }
   }
 
-  joined = spelling(run)
+  joined = words.join(run)
   may_be_chance = run.size == 1 and joined.key.is_ascii() and joined.key.size <= max_chance_size
   @forward.any(whole => umlauts.contains(joined, whole))
     or (not may_be_chance and @backward.any(whole => umlauts.contains(joined, whole)))
@@ -96,7 +96,7 @@ pub fn FullName.spread_size(self, rest: [Word], is_flagged: [Bool]) -> Size? {
 
 // Returns how many flagged words at the start of `rest` spell this one, as "Xiao-Ming" may.
 fn spelling_size(word: Word, rest: [Word], is_flagged: [Bool]) -> Size? {
-  var joined = spelling([])
+  var joined = words.join([])
   for at, piece in rest {
     if not is_flagged[at] { break }
     joined.add(piece)

@@ -2,12 +2,13 @@
 part proofs/names
 
 import unicode
+import ./addresses
 import ./english { is_ordinary, may_be_ordinary }
 import ./full_names { FullName }
 import ./rulings { Places, Ruling }
 import ./syntax { Person }
 import ./umlauts { NameSet }
-import ./words { Span, Word }
+import ./words { Span, Word, spelled }
 
 // These may be listed with a name, but aren't part of it.
 const titles: Set<Text> = Set.of(["dr", "prof", "professor", "mr", "mrs", "ms", "phd", "jr", "sr"])
@@ -56,8 +57,6 @@ pub type Names {
   claim every whole in @known.whole.keys { @sorted.has(whole) }
   claim every part in @known.parts.keys { @sorted.has(part) }
 
-pub spec fn spelled(run: [Word]) -> [u8] { run.flat_map(word => word.key.bytes) }
-
 // Each of these words of the text is an everyday one, typed in plain lower case.
 pub spec fn is_plain(text: [u8], run: [Word]) -> Bool {
   every word in run {
@@ -98,7 +97,7 @@ spec fn is_released(everyday: Set<Text>, text: Str, all_words: [Word], at: Size)
   at < all_words.size
     and everyday.has(all_words[at].key)
     and has_no_capital(text, all_words[at])
-    and flag_addresses(text, all_words, :cutting).get(at) == false
+    and addresses.flag_words(text, all_words, :cutting).get(at) == false
 }
 
 // Words `start..end` of the text name a reviewer, and aren't just one word that's released.
@@ -156,20 +155,6 @@ pub fn Names.new(people: [Person], everyday: Set<Text>) -> Names {
   }
 }
 
-// Returns these words as one.
-pub fn spelling(run: [Word]) -> Word {
-  claim result.key.bytes == spelled(run)
-
-  var joined = Word { span: run.first()?.span else Span { start: 0, end: 0 }, key: "" }
-  for at, word in run {
-    invariant joined.key.bytes == spelled(run[..at])
-
-    joined.add(word)
-  }
-
-  joined
-}
-
 fn Spellings.add_reviewer(edit self, person: Person) {
   claim @includes(old self) and @has_person(person)
 
@@ -187,8 +172,8 @@ fn Spellings.add_reviewer(edit self, person: Person) {
 fn Spellings.add_spelling(edit self, run: [Word]) {
   claim @includes(old self) and @has_listed(run)
 
-  if run.size == 1 { @parts.add(spelling(run)) }
-  if run.size > 1 { @whole.add(spelling(run)) }
+  if run.size == 1 { @parts.add(words.join(run)) }
+  if run.size > 1 { @whole.add(words.join(run)) }
 }
 
 fn Spellings.add_name(edit self, name: Str) {
@@ -218,11 +203,11 @@ fn Spellings.add_variants(edit self, proper: [Word]) {
   // Two or three words may be written as one, as in Xiaoming and Vanderberg.
   long = proper.filter(word => word.key.char_count() > 1)
   for start in 0..long.size {
-    for end in start + 2..=min(start + 3, long.size) { @parts.add(spelling(long[start..end])) }
+    for end in start + 2..=min(start + 3, long.size) { @parts.add(words.join(long[start..end])) }
   }
 }
 
-fn initials(name: [Word]) -> Word { spelling(name.map(word => word.initial())) }
+fn initials(name: [Word]) -> Word { words.join(name.map(word => word.initial())) }
 
 // Returns the ways of putting initials before a word of the name. The family name may come first.
 fn logins(name: [Word]) -> List<Word> {
@@ -232,7 +217,7 @@ fn logins(name: [Word]) -> List<Word> {
   pairs.push((initials(name[..name.size - 1]), last))
   pairs
     .filter(((_, word)) => is_long(word) and not everyday_words.has(word.key))
-    .map(((letters, word)) => spelling([letters, word]))
+    .map(((letters, word)) => words.join([letters, word]))
 }
 
 fn is_long(name: Word) -> Bool { name.key.char_count() >= min_embedded_size }
@@ -251,7 +236,7 @@ fn Spellings.add_words(edit self, proper: [Word]) {
 fn Spellings.add_double_names(edit self, name: Str) {
   claim @includes(old self) and @has_parts(double_names(name))
 
-  for run in double_names(name) { @parts.add(spelling(run)) }
+  for run in double_names(name) { @parts.add(words.join(run)) }
 }
 
 fn double_names(name: Str) -> List<List<Word>> {
@@ -260,7 +245,7 @@ fn double_names(name: Str) -> List<List<Word>> {
   // These dots divide a foreign name in Japanese and Chinese.
   for piece in unicode.words(name.replace("・", " ").replace("·", " ")) {
     run = words.split(piece)
-    if run.is_empty() or titles.has(spelling(run).key) { continue }
+    if run.is_empty() or titles.has(words.join(run).key) { continue }
     if run.size > 1 or not piece.chars.any(c => has_case(c)) { found.push(run) }
   }
 
@@ -390,7 +375,7 @@ fn Names.flag_released(self, text: Str, all_words: [Word]) -> List<Bool> {
   claim every at, flag in result { flag == is_released(@everyday, text, all_words, at) }
 
   if @everyday.is_empty() { return List.filled(all_words.size, false) }
-  in_address = flag_addresses(text, all_words, :cutting)
+  in_address = addresses.flag_words(text, all_words, :cutting)
   List.filled_by(all_words.size, at => {
     @everyday.has(all_words[at].key) and has_no_capital(text, all_words[at]) and not in_address[at]
   })
@@ -449,7 +434,7 @@ fn Names.name_size(self, text: Str, rest: [Word]) -> Size {
     if @known.has_run(@people, text, rest[..end]) { end <= result }
   }
 
-  var joined = spelling([]), size = 0
+  var joined = words.join([]), size = 0
   for at, word in rest {
     invariant joined.key.bytes == spelled(rest[..at]) and size <= at
 
@@ -548,115 +533,11 @@ fn has_capital(text: Str, word: Word) -> Bool {
 fn Names.mark_addresses(self, text: Str, all_words: [Word], edit is_name: [Bool]) {
   claim keeps_marks(is_name, old is_name)
 
-  for (start, end) in find_addresses(text, all_words, :cutting) {
-    @mark_address(text, all_words[start..end], edit is_name[start..end])
-  }
-}
-
-// A file such as "analysis.R" is cut if it has a name, but its words aren't listed just because
-// they begin like one.
-pub type Purpose = cutting | listing
-
-// Returns where each address begins and ends among the words.
-fn find_addresses(text: Str, all_words: [Word], purpose: Purpose) -> List<(Size, Size)> {
-  var found = List<(Size, Size)>(), start = 0
-  for at, word in all_words {
-    if all_words.get(at + 1) is some(next) {
-      if not text[word.span.end..next.span.start].chars.any(c => c.is_space()) { continue }
+  for (start, end) in addresses.stretches(text, all_words) {
+    if is_name[start..end].has(true) or all_words[start..end].any(word => @is_embedded_in(word)) {
+      for at in start..end { is_name[at] = true }
     }
-
-    if is_address(text, all_words[start..at + 1], purpose) { found.push((start, at + 1)) }
-    start = at + 1
   }
-
-  found
-}
-
-// Returns a flag for each word, which is set if it's in an address.
-pub fn flag_addresses(text: Str, all_words: [Word], purpose: Purpose) -> List<Bool> {
-  claim result.size == all_words.size
-
-  var in_address = List.filled(all_words.size, false)
-  for (start, end) in find_addresses(text, all_words, purpose) {
-    for at in start..end { in_address[at] = true }
-  }
-
-  in_address
-}
-
-// In a script without spaces, the run takes in the sentence around the address. So this goes a
-// stretch at a time, and only marks those that have a name.
-fn Names.mark_address(self, text: Str, run: [Word], edit is_name: [Bool]) {
-  claim keeps_marks(is_name, old is_name)
-
-  var start = 0
-  for at, word in run {
-    if run.get(at + 1) is some(next) and is_same_stretch(text, word, next) { continue }
-    if is_name[start..at + 1].has(true) or run[start..at + 1].any(piece => @is_embedded_in(piece)) {
-      for inside in start..at + 1 { is_name[inside] = true }
-    }
-
-    start = at + 1
-  }
-}
-
-// A character of such a script is only joined on by an address's own punctuation, as in "王@uni".
-fn is_same_stretch(text: Str, word: Word, next: Word) -> Bool {
-  gap = text[word.span.end..next.span.start]
-  (not gap.is_empty() and gap.is_ascii()) or not (word.is_unspaced() or next.is_unspaced())
-}
-
-fn is_address(text: Str, run: [Word], purpose: Purpose) -> Bool {
-  if run[0].key == "www" { return true }
-  span = words.span_of(run)
-
-  // Nearly every run is just a word between spaces, and needn't be searched.
-  is_bare = [span.start - 1, span.end].all(at => text.get(at) is some(byte) and byte.is_space())
-  if run.size == 1 and is_bare { return false }
-
-  (before, typed) = (text[..span.start], text[span.start..span.end])
-  is_mail_or_handle = typed.has('@') or before.ends_with("@")
-  is_web = typed.has('/') and typed.has('.')
-  is_path = before.ends_with("/") or typed.has('\\') or has_opening_slash(up_to_spaces(text, span))
-  is_site_or_file = run[1..].any(word => is_ending(text, word))
-    or (purpose == :cutting and has_last_ending(text, span))
-  is_mail_or_handle or is_web or is_path or is_site_or_file
-}
-
-// Returns this span of the text, with whatever touches it on each side.
-fn up_to_spaces(text: Str, span: Span) -> Str {
-  (_, before) = unicode.split_suffix_where(text[..span.start], c => not c.is_space())
-  (after, _) = unicode.split_prefix_where(text[span.end..], c => not c.is_space())
-  text[span.start - before.size..span.end + after.size]
-}
-
-// Returns whether a slash comes where a path would begin, as in `setwd("/home` and "C:/Users".
-fn has_opening_slash(typed: Str) -> Bool {
-  for (at, c) in unicode.char_indices(typed) {
-    if typed.get(at + c.utf8_size()) == '/' and may_open_path(c) { return true }
-  }
-
-  false
-}
-
-// A quotation mark that closes in one language opens in another.
-fn may_open_path(c: Char) -> Bool {
-  c is '"' | '\'' | '`' | ':' | '：' | '=' | '<'
-    or unicode.category(c) is :open_punctuation | :initial_punctuation | :final_punctuation
-}
-
-// Returns whether the span ends like "check.R" or "UNI.EDU". These endings only count at the end.
-fn has_last_ending(text: Str, span: Span) -> Bool {
-  start = if text[..span.start].ends_with(".") { span.start - 1 } else { span.start }
-  (_, some(ending)) = text[start..span.end].cut_last('.') else return false
-  ending is "R" | "Rmd" | "7z"
-    or (2 <= ending.char_count() <= 4 and ending.chars.all(c => unicode.is_upper(c)))
-}
-
-// Returns whether this is like the "org" of a site or the "pdf" of a file. A capital after the dot
-// more likely begins a sentence.
-fn is_ending(text: Str, word: Word) -> Bool {
-  text[..word.span.start].ends_with(".") and text[word.span.start] is 'a'..='z'
 }
 
 fn Names.is_embedded_in(self, word: Word) -> Bool {

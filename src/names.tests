@@ -139,8 +139,8 @@ test "in a script without spaces, no piece of a name is cut that isn't a whole p
   for one in characters {
     for other in characters + [""] {
       text = one + other
-      is_part =
-        name.words().any(part => spelling(words.split(part)).key == spelling(words.split(text)).key)
+      is_part = name.words()
+        .any(part => words.join(words.split(part)).key == words.join(words.split(text)).key)
       expect hidden(name, text) == if is_part { "_" } else { text }
     }
   }

@@ -1,5 +1,6 @@
 // Lists, for the editor, the words that aren't cut but may name a reviewer.
 import unicode
+import ./addresses
 import ./audience { Audience }
 import ./bundle { Bundle, Prose }
 import ./cuts { Cut, Cuts }
@@ -73,7 +74,7 @@ fn initials_of(name: Str) -> List<Word> {
     .filter(letter => is_in_capitals(unicode.upper(letter)))
     .map(letter => words.word(letter, 0, letter.size))
   [first, .., last] = letters else return []
-  [names.spelling([first, last]), names.spelling(letters)]
+  [words.join([first, last]), words.join(letters)]
 }
 
 fn begins_with_capital(typed: Str) -> Bool {
@@ -98,7 +99,7 @@ fn Watchlist.find(self, text: Str, made: [Cut]) -> List<Suspect> {
 
   all_words = words.split(text)
   is_hidden = view.hidden_bytes(text, made)
-  in_address = names.flag_addresses(text, all_words, :listing)
+  in_address = addresses.flag_words(text, all_words, :listing)
   var found = List<Suspect>(), capitals = List<Word>()
   for at, word in all_words {
     if not is_hidden[word.span.start..word.span.end].has(false) { continue }
@@ -134,7 +135,7 @@ fn Watchlist.dotted_initials(self, text: Str, capitals: [Word], spacing: Spacing
     }
 
     run = capitals[start..at + 1]
-    joined = names.spelling(run)
+    joined = words.join(run)
     if @initials.has(joined) {
       spelling = run.map(word => Text(word.typed(text))).join("")
       found.push(Suspect { start: run[0].span.start, key: joined.key, spelling })

@@ -32,6 +32,23 @@ pub fn Word.add(edit self, next: Word) {
   @key.add(next.key)
 }
 
+// The keys of these words, with nothing between them.
+pub spec fn spelled(run: [Word]) -> [u8] { run.flat_map(word => word.key.bytes) }
+
+// Returns these words as one.
+pub fn join(run: [Word]) -> Word {
+  claim result.key.bytes == spelled(run)
+
+  var joined = Word { span: run.first()?.span else Span { start: 0, end: 0 }, key: "" }
+  for at, word in run {
+    invariant joined.key.bytes == spelled(run[..at])
+
+    joined.add(word)
+  }
+
+  joined
+}
+
 // Returns the word as it's spelled in the text that it came from.
 pub fn Word.typed(self, text: Str) -> Str { text[@span.start..@span.end] }
 
