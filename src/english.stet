@@ -1,5 +1,5 @@
-// Tells ordinary English from a name that's typed in pieces. A gap at every "I'm a" would spell out
-// the name that it hides.
+// Tells ordinary English from a name. A gap at every "will" or "I'm a" would spell out the name
+// that it hides. The lists here are built in, unlike the everyday words, which a bundle gives.
 import ./leaks { keys }
 import ./syntax { Person }
 import ./umlauts
@@ -7,22 +7,55 @@ import ./words { Span, Word }
 
 const contraction_endings: Set<Text> = Set.of(["m", "s", "t", "d", "re", "ve", "ll"])
 
-const common_words: Set<Text> = Set.of(
+// A plain word is also a name, or a piece of one. It's left even by itself, but only in lower case.
+// So "will" is left for Will Long, while "test", which is only common, is cut for Nora Test.
+const plain_words: Set<Text> = word_set("{plain_and_common} {only_plain}")
+
+// Common words are only left two or more in a row, but the first may have a capital. So "As a" is
+// left for Asa, while "Le van", whose words are only plain, is cut for Levan.
+const common_words: Set<Text> = word_set("{plain_and_common} {only_common}")
+
+const plain_and_common = """
+  all an and are art as at be bell best bill black block brown but by can case chance day do else
+  field for frank go good grace grant gray green grey hall has he hill hope if in is it king lane
+  law long love low man mark may me my new no not of on or page park power price read rich rose
+  sharp short small so song stone strong sun the to up us ward was we wells west white will wood
+  young
   """
-    a about add after again all also am an and any are art as ask at back bad be been before bell
-    best big bill bit black block both brown but by call can case chance come could data day did do
-    does down each else end even ever far few field find first fit for frank from get give go good
-    got grace grant gray green grey had hall has have he her here high hill him his hope how i if in
-    into is it its just king know lane last law less let like line list long look lot love low made
-    make man many mark may me mean men more most much must my near need new next no nor not now of
-    off old on once one only or other our out over own page park part per power price put read red
-    rich rose run same saw say see seem set shall sharp she short should show small so some song
-    soon stone strong such sun take tell ten test than that the their them then there these they
-    this those thus time to too try two under up us use very ward was way we well wells were west
-    what when where which while white who why will with wood work would yes yet you young your
-    """.words()
-    .map(word => Text(word))
-)
+
+const only_plain = "al da dale de del den der di du et la le max min van von"
+
+const only_common = """
+  a about add after again also am any ask back bad been before big bit both call come could data did
+  does down each end even ever far few find first fit from get give got had have her here high him
+  his how i into its just know last less let like line list look lot made make many mean men more
+  most much must near need next nor now off old once one only other our out over own part per put
+  red run same saw say see seem set shall she should show some soon such take tell ten test than
+  that their them then there these they this those thus time too try two under use very way well
+  were what when where which while who why with work would yes yet you your
+  """
+
+fn word_set(listed: Str) -> Set<Text> { Set.of(listed.words().map(word => Text(word))) }
+
+pub fn is_plain_word(word: Word) -> Bool { plain_words.has(word.key) }
+
+// Each of these words of the text is a plain one or "a", typed in lower case with no accent.
+pub spec fn is_plain_run(text: [u8], run: [Word]) -> Bool {
+  every word in run {
+    word.span.start <= word.span.end <= text.size
+      and text[word.span.start..word.span.end] == word.key
+      and (word.key == "a" or plain_words.has(word.key))
+  }
+}
+
+pub fn are_plain(text: Str, run: [Word]) -> Bool {
+  claim result == is_plain_run(text, run)
+
+  run.all(word => {
+    is_as_typed = text[word.span.start..word.span.end] == word.key
+    is_as_typed and (word.key == "a" or plain_words.has(word.key))
+  })
+}
 
 spec fn may_be_ending(text: [u8], word: Word) -> Bool {
   contraction_endings.has(word.key)

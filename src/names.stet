@@ -3,7 +3,7 @@ part proofs/names
 
 import unicode
 import ./addresses
-import ./english { is_ordinary, may_be_ordinary }
+import ./english { are_plain, is_ordinary, is_plain_run, may_be_ordinary }
 import ./full_names { FullName }
 import ./rulings { Places, Ruling }
 import ./syntax { Person }
@@ -12,19 +12,6 @@ import ./words { Span, Word, spelled }
 
 // These may be listed with a name, but aren't part of it.
 const titles: Set<Text> = Set.of(["dr", "prof", "professor", "mr", "mrs", "ms", "phd", "jr", "sr"])
-
-// Words that are also names, or pieces of one. They're left alone in lower case, since a gap at
-// every "will" would spell out the name that it hides.
-const everyday_words: Set<Text> = Set.of(
-  """
-    al all an and are art as at be bell best bill black block brown but by can case chance da dale
-    day de del den der di do du else et field for frank go good grace grant gray green grey hall has
-    he hill hope if in is it king la lane law le long love low man mark max may me min my new no not
-    of on or page park power price read rich rose sharp short small so song stone strong sun the to
-    up us van von ward was we wells west white will wood young
-    """.words()
-    .map(word => Text(word))
-)
 
 // A shorter name than this is inside too many other words, as Thi is in "This". It has no plural or
 // login, and in an address it has to be most of a word, as "li" is of "jli".
@@ -45,7 +32,7 @@ type Spellings {
 
 pub type Names {
   pub readonly people: List<Person>,
-  pub readonly everyday: Set<Text>,  // the bundle's own everyday words
+  pub readonly everyday: Set<Text>,  // the keys of the words that "everyday:" gives
   known: Spellings,
   full_names: List<FullName>,
   sorted: List<Text>,   // the wholes and the parts, for finding those that begin a certain way
@@ -57,21 +44,12 @@ pub type Names {
   claim every whole in @known.whole.keys { @sorted.has(whole) }
   claim every part in @known.parts.keys { @sorted.has(part) }
 
-// Each of these words of the text is an everyday one, typed in plain lower case.
-pub spec fn is_plain(text: [u8], run: [Word]) -> Bool {
-  every word in run {
-    word.span.start <= word.span.end <= text.size
-      and text[word.span.start..word.span.end] == word.key
-      and (word.key == "a" or everyday_words.has(word.key))
-  }
-}
-
-// These words of the text spell the listed ones, and can't be taken for a single everyday word or
-// for ordinary English.
+// These words of the text spell the listed ones, and can't be taken for a single plain word or for
+// ordinary English.
 pub spec fn spells(people: [Person], text: Str, run: [Word], listed: [Word]) -> Bool {
   listed.size > 0
     and spelled(run) == spelled(listed)
-    and (listed.size > 1 or not is_plain(text, run))
+    and (listed.size > 1 or not is_plain_run(text, run))
     and not may_be_ordinary(people, text, run, is_whole: listed.size > 1)
 }
 
@@ -84,7 +62,7 @@ spec fn names_reviewer(people: [Person], text: Str, run: [Word]) -> Bool {
         or (any word in name { is_proper(word) and spells(people, text, run, [word]) })
         or (any part in double_names(person.name) {
           spelled(run) == spelled(part)
-            and not is_plain(text, run)
+            and not is_plain_run(text, run)
             and not may_be_ordinary(people, text, run, is_whole: false)
         })
         or any alias in person.aliases { spells(people, text, run, words.split(alias)) })
@@ -93,14 +71,14 @@ spec fn names_reviewer(people: [Person], text: Str, run: [Word]) -> Bool {
 
 // The bundle gives this word as an everyday one, and here it has no capital and isn't in an
 // address.
-spec fn is_released(everyday: Set<Text>, text: Str, all_words: [Word], at: Size) -> Bool {
+spec fn is_everyday_use(everyday: Set<Text>, text: Str, all_words: [Word], at: Size) -> Bool {
   at < all_words.size
     and everyday.has(all_words[at].key)
-    and has_no_capital(text, all_words[at])
+    and not all_words[at].has_capital(text)
     and addresses.flag_words(text, all_words, :cutting).get(at) == false
 }
 
-// Words `start..end` of the text name a reviewer, and aren't just one word that's released.
+// Words `start..end` of the text name a reviewer, and aren't just one everyday word.
 pub spec fn must_hide(
   people: [Person],
   everyday: Set<Text>,
@@ -113,7 +91,7 @@ pub spec fn must_hide(
 
   start < end <= all_words.size
     and names_reviewer(people, text, all_words[start..end])
-    and (end > start + 1 or not is_released(everyday, text, all_words, start))
+    and (end > start + 1 or not is_everyday_use(everyday, text, all_words, start))
 }
 
 // This word of a run that names a reviewer is in a place of a "keep:", and the run isn't the whole
@@ -216,7 +194,7 @@ fn logins(name: [Word]) -> List<Word> {
   pairs.push((last.initial(), first))
   pairs.push((initials(name[..name.size - 1]), last))
   pairs
-    .filter(((_, word)) => is_long(word) and not everyday_words.has(word.key))
+    .filter(((_, word)) => is_long(word) and not english.is_plain_word(word))
     .map(((letters, word)) => words.join([letters, word]))
 }
 
@@ -305,9 +283,9 @@ fn Names.mark_names(self, text: Str, all_words: [Word]) -> List<Bool> {
     }
   }
 
-  released = @flag_released(text, all_words)
-  var is_name = @mark_spellings(text, all_words, released)
-  @mark_run_together(text, all_words, released, edit is_name)
+  is_everyday = @flag_everyday(text, all_words)
+  var is_name = @mark_spellings(text, all_words, is_everyday)
+  @mark_run_together(text, all_words, is_everyday, edit is_name)
   @mark_addresses(text, all_words, edit is_name)
   @mark_initials(text, all_words, edit is_name)
   is_name
@@ -370,19 +348,15 @@ fn Names.is_kept(self, text: Str, run: [Word], kept: Places) -> Bool {
 }
 
 // Returns a flag for each word, which is set if the editor has said that it's no name by itself.
-fn Names.flag_released(self, text: Str, all_words: [Word]) -> List<Bool> {
+fn Names.flag_everyday(self, text: Str, all_words: [Word]) -> List<Bool> {
   claim result.size == all_words.size
-  claim every at, flag in result { flag == is_released(@everyday, text, all_words, at) }
+  claim every at, flag in result { flag == is_everyday_use(@everyday, text, all_words, at) }
 
   if @everyday.is_empty() { return List.filled(all_words.size, false) }
   in_address = addresses.flag_words(text, all_words, :cutting)
   List.filled_by(all_words.size, at => {
-    @everyday.has(all_words[at].key) and has_no_capital(text, all_words[at]) and not in_address[at]
+    @everyday.has(all_words[at].key) and not all_words[at].has_capital(text) and not in_address[at]
   })
-}
-
-fn has_no_capital(text: Str, word: Word) -> Bool {
-  not word.typed(text).chars.any(c => words.is_capital(c))
 }
 
 fn join_marked(all_words: [Word], is_name: [Bool]) -> List<Span> {
@@ -413,14 +387,14 @@ fn join_marked(all_words: [Word], is_name: [Bool]) -> List<Span> {
 }
 
 // Returns a flag for each word, which is set if it's in a run that spells a name.
-fn Names.mark_spellings(self, text: Str, all_words: [Word], released: [Bool]) -> List<Bool> {
-  proved require released.size == all_words.size
-  claim @known.is_marked(@people, text, all_words, released, result, all_words.size)
+fn Names.mark_spellings(self, text: Str, all_words: [Word], is_everyday: [Bool]) -> List<Bool> {
+  proved require is_everyday.size == all_words.size
+  claim @known.is_marked(@people, text, all_words, is_everyday, result, all_words.size)
 
   var is_name = List.filled(all_words.size, false)
   for start in 0..all_words.size {
     size = @name_size(text, all_words[start..])
-    if size == 1 and released[start] { continue }
+    if size == 1 and is_everyday[start] { continue }
     for at in start..start + size { is_name[at] = true }
   }
 
@@ -446,7 +420,7 @@ fn Names.name_size(self, text: Str, rest: [Word]) -> Size {
     run = rest[..at + 1]
     if (@known.whole.has(joined) and not is_ordinary(@people, text, run, is_whole: true))
         or (@known.parts.has(joined)
-          and not is_everyday(text, run)
+          and not are_plain(text, run)
           and not is_ordinary(@people, text, run, is_whole: false)) {
       size = at + 1
     }
@@ -473,28 +447,19 @@ fn Names.has_prefix(self, prefix: Str) -> Bool {
   next is some(first) and first.starts_with(prefix)
 }
 
-fn is_everyday(text: Str, run: [Word]) -> Bool {
-  claim result == is_plain(text, run)
-
-  run.all(word => {
-    is_as_typed = text[word.span.start..word.span.end] == word.key
-    is_as_typed and (word.key == "a" or everyday_words.has(word.key))
-  })
-}
-
 // Marks a word that's a usual compound of a name, or in which a capital sets one off, as in a
 // citation's key or a file's name.
 fn Names.mark_run_together(
   self,
   text: Str,
   all_words: [Word],
-  released: [Bool],
+  is_everyday: [Bool],
   edit is_name: [Bool],
 ) {
   claim keeps_marks(is_name, old is_name)
 
   for at, word in all_words {
-    if released[at] { continue }
+    if is_everyday[at] { continue }
     if @is_compound(word) or @is_plural(text, word) { is_name[at] = true }
     pieces = words.split_at_capitals(text, word.span)
     for start in 0..pieces.size {
@@ -517,15 +482,11 @@ fn Names.is_compound(self, word: Word) -> Bool {
 // This covers a possessive with no apostrophe too. In lower case it's more likely a word like
 // "chaos".
 fn Names.is_plural(self, text: Str, word: Word) -> Bool {
-  has_capital(text, word) and ["s", "es"].any(ending => {
+  word.has_upper_case(text) and ["s", "es"].any(ending => {
     stem = word.between("", ending) else return false
     (is_long(stem) and @is_spelling(stem))
       or umlauts.near(@varying, stem).any(name => is_long(name) and umlauts.are_same(name, stem))
   })
-}
-
-fn has_capital(text: Str, word: Word) -> Bool {
-  text[word.span.start..word.span.end].chars.any(c => unicode.is_upper(c))
 }
 
 // Marks all of a mail, web or file address that has a name in it, since the rest says where they
@@ -566,6 +527,6 @@ fn Names.mark_initials(self, text: Str, all_words: [Word], edit is_name: [Bool])
 
 fn Names.is_initial(self, text: Str, word: Word) -> Bool {
   @known.initials.has(word)
-    and has_capital(text, word)
+    and word.has_upper_case(text)
     and not text[word.span.start..word.span.end].chars.any(c => unicode.is_lower(c))
 }

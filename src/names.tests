@@ -69,9 +69,9 @@ test "names in other scripts" {
   expect hidden("Ольга Иванова", "ИВАНОВА пишет") == "_ пишет"
 }
 
-test "a listed name is always found, unless it's one everyday word" (name: Text) {
+test "a listed name is always found, unless it's one plain word" (name: Text) {
   all_words = words.split(name)
-  if all_words.size == 1 and is_everyday(name, all_words) { return }
+  if all_words.size == 1 and are_plain(name, all_words) { return }
   expect words.split(hidden(name, "({name})")).is_empty()
 }
 
@@ -278,6 +278,11 @@ test "an initial beside an everyday word only goes if the word does" {
 test "an everyday word in another script" {
   expect hidden("이 민수", "국민이 말한 이민수", everyday: ["이"]) == "국민이 말한 _"
   expect hidden("Džep Ek", "džep or ǅep", everyday: ["džep"]) == "džep or _"
+}
+
+test "plain words are left by themselves, and common words only in a row" {
+  expect hidden("Omar Le Test", "le x test") == "le x _"
+  expect hidden("Testa Leda", "Test a x Le da") == "Test a x _"
 }
 
 // What may come just before a path's first slash.

@@ -52,6 +52,13 @@ pub fn join(run: [Word]) -> Word {
 // Returns the word as it's spelled in the text that it came from.
 pub fn Word.typed(self, text: Str) -> Str { text[@span.start..@span.end] }
 
+pub fn Word.has_upper_case(self, text: Str) -> Bool {
+  @typed(text).chars.any(c => unicode.is_upper(c))
+}
+
+// A letter in title case, such as ǅ, is a capital too, though it isn't in upper case.
+pub fn Word.has_capital(self, text: Str) -> Bool { @typed(text).chars.any(c => is_capital(c)) }
+
 // Returns what's between this beginning and this ending, if the word has both. It keeps its span.
 pub fn Word.between(self, before: Str, after: Str) -> Word? {
   inner = try (try @key.strip_prefix(before)).strip_suffix(after)

@@ -33,28 +33,30 @@ spec fn Spellings.has_run(self, people: [Person], text: Str, run: [Word]) -> Boo
   ((any whole in @whole.keys { whole.bytes == spelled(run) })
       and not may_be_ordinary(people, text, run, is_whole: true))
     or ((any part in @parts.keys { part.bytes == spelled(run) })
-      and not is_plain(text, run)
+      and not is_plain_run(text, run)
       and not may_be_ordinary(people, text, run, is_whole: false))
 }
 
-// Every name that starts before `limit` has all its words flagged, unless it's one released word.
+// Every name that starts before `limit` has all its words flagged, unless it's one everyday word.
 spec fn Spellings.is_marked(
   self,
   people: [Person],
   text: Str,
   all_words: [Word],
-  released: [Bool],
+  is_everyday: [Bool],
   is_name: [Bool],
   limit: Int,
 ) -> Bool {
-  is_name.size == all_words.size and released.size == all_words.size and every start in 0..limit {
-    every end in start + 1..=all_words.size {
-      if @has_run(people, text, all_words[start..end])
-          and (end > start + 1 or not released[start]) {
-        every at in start..end { is_name[at] }
+  is_name.size == all_words.size
+    and is_everyday.size == all_words.size
+    and every start in 0..limit {
+      every end in start + 1..=all_words.size {
+        if @has_run(people, text, all_words[start..end])
+            and (end > start + 1 or not is_everyday[start]) {
+          every at in start..end { is_name[at] }
+        }
       }
     }
-  }
 }
 
 spec fn keeps_marks(after: [Bool], before: [Bool]) -> Bool {
