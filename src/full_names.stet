@@ -1,5 +1,5 @@
 // Tells a reviewer's whole name, which no ruling may free, from a part of it.
-import ./names
+import ./spellings
 import ./syntax { Person }
 import ./umlauts
 import ./words { Word, spelled }
@@ -46,7 +46,7 @@ fn full_name(name: Str) -> FullName? {
   }
 
   listed = words.split(name)
-  untitled = listed.filter(word => not names.is_title(word))
+  untitled = listed.filter(word => not spellings.is_title(word))
   own = if untitled.is_empty() { listed[..] } else { untitled[..] }
   (first, last) = (try own.first(), try own.last())
   var found = FullName { first, last, forward: [words.join(listed), words.join(own)], backward: [] }

@@ -1,3 +1,5 @@
+import ./english { are_plain }
+
 // Returns `text` with a _ for each name that's found.
 fn hidden(name: Str, text: Str, aliases: List<Text> = [], everyday: List<Text> = []) -> Text {
   people: List<Person> = [

@@ -4,9 +4,9 @@ import ./addresses
 import ./audience { Audience }
 import ./bundle { Bundle, Prose }
 import ./cuts { Cut, Cuts }
-import ./names
 import ./notices
 import ./sections { Section }
+import ./spellings
 import ./syntax { Person }
 import ./umlauts { NameSet }
 import ./view
@@ -22,7 +22,7 @@ spec fn is_name_key(people: [Person], key: Str) -> Bool {
 }
 
 spec fn has_name_word(name: Str, key: Str) -> Bool {
-  any word in words.split(name) { names.is_proper(word) and word.key == key }
+  any word in words.split(name) { spellings.is_proper(word) and word.key == key }
 }
 
 // The word mustn't pass in silence, and these cuts leave some of it.
@@ -62,14 +62,14 @@ fn add_name_words(edit found: NameSet, name: Str) {
   }
 
   for word in words.split(name) {
-    if names.is_name_word(word) { found.add(word) }
+    if spellings.is_name_word(word) { found.add(word) }
   }
 }
 
 // Returns the initials of the name's first and last words, and those of all its words.
 fn initials_of(name: Str) -> List<Word> {
   letters = words.split(name)
-    .filter(word => not names.is_title(word))
+    .filter(word => not spellings.is_title(word))
     .map(word => Text(unicode.first_graphemes(word.typed(name), 1)))
     .filter(letter => is_in_capitals(unicode.upper(letter)))
     .map(letter => words.word(letter, 0, letter.size))

@@ -1,57 +1,19 @@
 // The terms and lemmas that lead up to the claims on `Names.new` and `Names.find`.
 part of names
 
-spec fn Spellings.includes(self, other: Spellings) -> Bool {
-  (every whole in other.whole.keys { @whole.keys.has(whole) })
-    and every part in other.parts.keys { @parts.keys.has(part) }
-}
-
-spec fn Spellings.has_listed(self, listed: [Word]) -> Bool {
-  (listed.size != 1 or @parts.keys.has(listed[0].key))
-    and (listed.size <= 1 or any whole in @whole.keys { whole.bytes == spelled(listed) })
-}
-
-spec fn Spellings.has_name(self, name: [Word]) -> Bool {
-  @has_listed(name) and every word in name { not is_proper(word) or @parts.keys.has(word.key) }
-}
-
-spec fn Spellings.has_parts(self, runs: [List<Word>]) -> Bool {
-  every run in runs {
-    any part in @parts.keys { part.bytes == spelled(run) }
-  }
-}
-
-spec fn Spellings.has_person(self, person: Person) -> Bool {
-  if person.role == :reviewer {
-    @has_name(words.split(person.name))
-      and @has_parts(double_names(person.name))
-      and every alias in person.aliases { @has_listed(words.split(alias)) }
-  }
-}
-
-spec fn Spellings.has_run(self, people: [Person], text: Str, run: [Word]) -> Bool {
-  ((any whole in @whole.keys { whole.bytes == spelled(run) })
-      and not may_be_ordinary(people, text, run, is_whole: true))
-    or ((any part in @parts.keys { part.bytes == spelled(run) })
-      and not is_plain_run(text, run)
-      and not may_be_ordinary(people, text, run, is_whole: false))
-}
-
-// Every name that starts before `limit` has all its words flagged, unless it's one everyday word.
-spec fn Spellings.is_marked(
-  self,
+// Every name has all its words flagged, unless it's one everyday word.
+spec fn are_names_marked(
   people: [Person],
   text: Str,
   all_words: [Word],
   is_everyday: [Bool],
   is_name: [Bool],
-  limit: Int,
 ) -> Bool {
   is_name.size == all_words.size
     and is_everyday.size == all_words.size
-    and every start in 0..limit {
+    and every start in 0..all_words.size {
       every end in start + 1..=all_words.size {
-        if @has_run(people, text, all_words[start..end])
+        if names_reviewer(people, text, all_words[start..end])
             and (end > start + 1 or not is_everyday[start]) {
           every at in start..end { is_name[at] }
         }
@@ -112,8 +74,4 @@ spec fn unmarks_only_kept(
         }
       }
     }
-}
-
-proof fn prefix_is_least(prefix: [u8], text: [u8]) {
-  claim if text.starts_with(prefix) { not text.less(prefix) }
 }
