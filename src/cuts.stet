@@ -2,6 +2,7 @@
 import ./audience { Audience }
 import ./blinded { Forms }
 import ./bundle { Bundle, Prose }
+import ./keeping
 import ./leaks { Repeat }
 import ./names { Names }
 import ./pastes
@@ -37,7 +38,7 @@ pub spec fn has_name_cuts(
       if names.must_hide(people, everyday, text, text_words, start, end) {
         every at in start..end {
           (any cut in cuts { cut.reason == :name and cut.span.covers(text_words[at].span) })
-            or names.may_keep(people, ruled, text_words[start..end], text_words[at])
+            or keeping.may_keep(people, ruled, text_words[start..end], text_words[at])
         }
       }
     }

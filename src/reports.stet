@@ -2,6 +2,7 @@
 import ./audience { Audience }
 import ./bundle { Bundle, Prose }
 import ./cuts { Cut, Cuts }
+import ./keeping
 import ./leaks { Repeat }
 import ./names
 import ./notices
@@ -137,7 +138,7 @@ spec fn hides_names(
       if names.must_hide(round.people, round.everyday, text, text_words, start, end) {
         every at in start..end {
           are_hidden(text, [text_words[at]], made)
-            or names.may_keep(round.people, ruled, text_words[start..end], text_words[at])
+            or keeping.may_keep(round.people, ruled, text_words[start..end], text_words[at])
         }
       }
     }
