@@ -6,16 +6,13 @@ import ./audience { Audience }
 import ./blinded { Forms }
 import ./bundle { Entry, Prose }
 import ./leaks { Repeat, holding, holds, is_leak, is_original, is_passage_of, keys }
+import ./passages { min_passage_size, passage_size, passages_of }
 import ./public
 import ./retyped { Retyped }
 import ./sections { PerText, Section, per_text }
 import ./threads
+import ./within_title
 import ./words { Span, Splitting, Word }
-
-// A passage is any six words in a row, or all of a confidential subject or body that has three to
-// five.
-pub const passage_size = 6
-pub const min_passage_size = 3
 
 // `source` is the position of the original entry.
 pub data Paste { span: Span, source: Size }
@@ -235,8 +232,11 @@ fn index_forms(
 
   is_marker = vocabulary.map((key, _) => blinded.has_marker(key))
   holders.retain((passage, _) => passage.any(number => is_marker[number]))
-  remove_runs(edit holders, title)
-  remove_runs(edit holders, number_words(words.split_by(forms.title, splitting), edit vocabulary))
+  within_title.remove_passages(edit holders, title)
+  within_title.remove_passages(
+    edit holders,
+    number_words(words.split_by(forms.title, splitting), edit vocabulary),
+  )
   for at in 0..entries.size {
     add_holder(edit holders, at, texts.subjects[at])
     add_holder(edit holders, at, texts.bodies[at])
@@ -287,8 +287,7 @@ fn find_holders(entries: [Entry], texts: PerText<Numbers>, title: [Size]) -> Hol
     add_passages(edit holders, texts.bodies[at])
   }
 
-  // Everyone knows the paper's title, whoever repeats it.
-  remove_runs(edit holders, title)
+  within_title.remove_passages(edit holders, title)
 
   for at in 0..entries.size {
     invariant every run: Numbers {
@@ -311,33 +310,7 @@ fn add_passages(edit holders: Holders, text: [Size]) {
     holders.get(run) == if is_passage_of(text, run) { some([]) } else { (old holders).get(run) }
   }
 
-  if text.size < min_passage_size { return }
-  size = min(passage_size, text.size)
-  for start in 0..text.size - size + 1 {
-    invariant every run: Numbers {
-      holders.get(run)
-        == if run.size == size
-            and any earlier in 0..start { text[earlier..earlier + size] == run } {
-              some([])
-            } else {
-              (old holders).get(run)
-            }
-    }
-
-    holders[text[start..start + size]] = []
-  }
-}
-
-fn remove_runs(edit holders: Holders, text: [Size]) {
-  claim every run: Numbers {
-    holders.get(run) == (old holders).get(run) or (holds(text, run) and not holders.has(run))
-  }
-
-  for start in 0..text.size {
-    for end in start + min_passage_size..=min(start + passage_size, text.size) {
-      _ = holders.swap_remove(text[start..end])
-    }
-  }
+  for passage in passages_of(text) { holders[passage] = [] }
 }
 
 fn add_holder(edit holders: Holders, at: Size, text: [Size]) {

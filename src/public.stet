@@ -1,6 +1,6 @@
 // Finds the runs of a confidential entry's words that the editor says are no secret.
 import ./bundle { Prose }
-import ./pastes { min_passage_size, passage_size }
+import ./passages { min_passage_size, passage_size }
 import ./redaction
 import ./rulings { Places, Ruling }
 import ./words { Span, Word }

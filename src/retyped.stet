@@ -1,14 +1,15 @@
 // Finds the subjects that are typed again from further up a thread, and are too short to be sure of
 // being passages.
 import graph { Graph }
-import unicode
+import ./audience { Audience }
 import ./blinded { Forms }
 import ./bundle { Bundle, Entry, Prose }
-import ./pastes { passage_size }
+import ./passages { passage_size }
 import ./public
+import ./subjects { without_re }
 import ./threads
+import ./within_title
 import ./words { Splitting, split_keys }
-import ./audience { Audience }
 
 // A subject's words from byte `start` on count as pasted from the entry at `source`.
 pub data Retyped { start: Size, source: Size }
@@ -39,15 +40,6 @@ pub fn find(round: Bundle, forms: Forms) -> List<Retyped?> {
   })
 }
 
-fn without_re(subject: Str) -> Str {
-  var rest = subject
-  while rest.first_bytes(3).equals_no_case_ascii("Re:") {
-    rest = unicode.split_prefix_where(rest[3..], c => c.is_space()).1
-  }
-
-  rest
-}
-
 // The entries that have a subject's words.
 type Topic {
   subject_of: Set<Size> = Set(),  // the confidential ones whose subject has just those words
@@ -69,7 +61,8 @@ fn find_topics(round: Bundle, forms: Forms, references: Graph, splitting: Splitt
       if entry.audience != audience or entry.answers is none { continue }
       typed = without_re(entry.subject.text)
       edit topic = topics.get(split_keys(typed, splitting)) else continue
-      if not is_within(round.title_text(), typed) and not is_within(forms.title, typed) {
+      if not within_title.has_subject(round.title_text(), typed)
+          and not within_title.has_subject(forms.title, typed) {
         topic.typed_in.push(at)
       }
     }
@@ -93,15 +86,6 @@ fn find_topics(round: Bundle, forms: Forms, references: Graph, splitting: Splitt
   }
 
   topics
-}
-
-// Everyone knows the title, with or without its hyphens.
-fn is_within(title: Str, subject: Str) -> Bool {
-  Splitting.all.any(splitting => {
-    " {split_keys(title, splitting).join(" ")} ".contains(
-      " {split_keys(subject, splitting).join(" ")} "
-    )
-  })
 }
 
 fn add_subject(edit topics: Topics, at: Size, subject: Str, splitting: Splitting) {

@@ -3,8 +3,9 @@ part proofs/secrets
 
 import ./bundle { Bundle, Prose }
 import ./leaks { holds, is_passage_of, keys }
-import ./pastes { min_passage_size, passage_size }
+import ./passages { min_passage_size, passage_size, passages_of }
 import ./sections { PerText, Section, per_text }
+import ./within_title
 import ./words { Span, Splitting, Word, split_keys }
 
 // Some text that's withheld by the ruling on this line.
@@ -108,9 +109,7 @@ fn index_passages(round: Bundle, splitting: Splitting) -> Passages {
     add_withheld(edit passages, entry.body, splitting)
   }
 
-  // Everyone knows the title, with or without its hyphens.
-  remove_runs(edit passages, split_keys(round.title_text(), :apart))
-  remove_runs(edit passages, split_keys(round.title_text(), :mended))
+  within_title.remove_withheld(edit passages, round.title_text())
   passages
 }
 
@@ -138,29 +137,9 @@ fn add_passages(edit passages: Passages, ruled: [Text], line: Int) {
     if has_line(old passages, run) or is_passage_of(ruled, run) { has_line(passages, run) }
   }
 
-  if ruled.size < min_passage_size { return }
-  size = min(passage_size, ruled.size)
-  for start in 0..ruled.size - size + 1 {
-    invariant every run: List<Text> {
-      if has_line(old passages, run) { has_line(passages, run) }
-    }
-
-    invariant every earlier in 0..start { has_line(passages, ruled[earlier..earlier + size]) }
-
-    edit lines = passages.get_or_insert(ruled[start..start + size], [])
+  for passage in passages_of(ruled) {
+    edit lines = passages.get_or_insert(passage, [])
     if lines.last() != line { lines.push(line) }
-  }
-}
-
-fn remove_runs(edit passages: Passages, title: [Text]) {
-  claim every run: List<Text> {
-    holds(title, run) or passages.get(run) == (old passages).get(run)
-  }
-
-  for start in 0..title.size {
-    for end in start + min_passage_size..=min(start + passage_size, title.size) {
-      _ = passages.swap_remove(title[start..end])
-    }
   }
 }
 

@@ -1,5 +1,6 @@
 // Passes subjects down their threads.
 import graph { Graph }
+import unicode
 import ./bundle { Entry }
 
 // The entry at `at` has its own subject, or else that of the entry that it answers, or else none.
@@ -61,10 +62,24 @@ fn answered_first(entries: [Entry]) -> List<Size> {
   order.map(at => Size(at))
 }
 
+const re = "Re:"
+
+fn has_re(subject: Str) -> Bool { subject.first_bytes(re.size).equals_no_case_ascii(re) }
+
+// Returns what follows any number of leading "Re:".
+pub fn without_re(subject: Str) -> Str {
+  var rest = subject
+  while has_re(rest) {
+    rest = unicode.split_prefix_where(rest[re.size..], c => c.is_space()).1
+  }
+
+  rest
+}
+
 // Returns the subject of an answer. It's given what the reader sees, so that no "Re: " comes or
 // goes with hidden words.
 pub fn for_answer(subject: Str) -> Text {
-  if subject.first_bytes(3).equals_no_case_ascii("Re:") { subject } else { "Re: {subject}" }
+  if has_re(subject) { subject } else { "{re} {subject}" }
 }
 
 // However long a thread is, it never gains a second "Re: ". So an answer at any depth can take its
