@@ -283,9 +283,7 @@ fn paste_cuts(
     }
   }
 
-  entry_words = round.entry_words(splitting)
-  title_words = words.split_by(round.title_text(), splitting)
-  found = pastes.find(round.entries, entry_words, title_words, forms, splitting, subjects)
+  found = pastes.find(round, splitting, forms, subjects)
   per_text(round.entries.size, (section, at) => found.of(section)[at].map(paste => Cut {
     span: redaction.with_brackets(round.entries[at].prose(section).text, paste.span),
     reason: :pasted(paste.source, round.entries[paste.source].audience),

@@ -4,7 +4,7 @@ part proofs/pastes
 import graph { Graph }
 import ./audience { Audience }
 import ./blinded { Forms }
-import ./bundle { Entry, Prose }
+import ./bundle { Bundle, Entry, Prose }
 import ./leaks { Repeat, holding, holds, is_leak, is_original, is_passage_of, keys }
 import ./passages { min_passage_size, passage_size, passages_of }
 import ./public
@@ -36,69 +36,44 @@ pub spec fn is_found(entries: [Entry], text: [Word], found: [Paste], repeat: Rep
   }
 }
 
-// Returns the pastes in each text, given the words of each one, and those of the title. `splitting`
-// is how they were split, and `subjects` has each one that's typed again.
+// Returns the pastes that show up in each text when they're all split this way. `typed_again` says,
+// for each entry, whether its subject repeats a confidential one.
 pub fn find(
-  entries: [Entry],
-  entry_words: PerText<List<Word>>,
-  title_words: [Word],
-  forms: Forms,
+  round: Bundle,
   splitting: Splitting,
-  subjects: [Retyped?],
+  forms: Forms,
+  typed_again: [Retyped?],
 ) -> PerText<List<Paste>> {
-  proved require entry_words.has_size(entries.size)
-  proved require every section: Section {
-    every text in entry_words.of(section) { words.are_in_order(text) }
-  }
-
-  claim result.has_size(entries.size)
+  claim result.has_size(round.entries.size)
   claim every repeat: Repeat {
     Repeat { at, section, .. } = repeat
-    if is_leak(entries, entry_words, title_words, repeat) {
-      is_found(entries, entry_words.of(section)[at], result.of(section)[at], repeat)
+    texts = round.entry_words(splitting)
+    if is_leak(round.entries, texts, words.split_by(round.title_text(), splitting), repeat) {
+      is_found(round.entries, texts.of(section)[at], result.of(section)[at], repeat)
     }
   }
 
-  var vocabulary = Vocabulary()
-  title = number_words(title_words, edit vocabulary)
-  texts = PerText {
-    subjects: number_texts(entry_words.subjects, edit vocabulary),
-    bodies: number_texts(entry_words.bodies, edit vocabulary),
-  }
-
-  freed = List.filled_by(entries.size, at => {
-    freed_runs(entries[at].body, entry_words.bodies[at], texts.bodies[at])
-      .union(freed_runs(entries[at].subject, entry_words.subjects[at], texts.subjects[at]))
-  })
-
-  var origins = index_passages(entries, texts, title, freed)
-  prove every repeat: Repeat {
-    if is_leak(entries, entry_words, title_words, repeat) {
-      has_origin(entries, texts.of(repeat.section)[repeat.at], origins, repeat)
-    }
-  } by {
-    numbers_match_keys(vocabulary, entries, entry_words, texts, title_words, title, repeat)
-    leak_is_not_freed(vocabulary, entries, entry_words, texts, title_words, freed, repeat)
-    run = texts.of(repeat.section)[repeat.at][repeat.start..repeat.end]
-    prove holds(texts.of(repeat.section)[repeat.at], run)
-    prove is_holder(texts, repeat.at, run)
-    prove origins.get(run) is some(origin) and is_as_narrow(entries, origin, repeat.source)
-  }
+  entries = round.entries
+  entry_words = round.entry_words(splitting)
+  title_words = words.split_by(round.title_text(), splitting)
+  var numbered = Numbered(entries, entry_words, title_words)
+  var origins = index_passages(entries, numbered)
+  proof leaks_have_origins(entries, entry_words, title_words, numbered, origins)
 
   if not forms.is_empty() {
-    more = index_forms(entries, texts, title, freed, forms, splitting, vocabulary)
-    add_origins(entries, edit origins, more)
+    add_origins(entries, edit origins, index_forms(entries, edit numbered, forms, splitting))
   }
 
   prove every repeat: Repeat {
     if is_leak(entries, entry_words, title_words, repeat) {
-      has_origin(entries, texts.of(repeat.section)[repeat.at], origins, repeat)
+      has_origin(entries, numbered.texts.of(repeat.section)[repeat.at], origins, repeat)
     }
   }
 
   per_text(entries.size, (section, at) => {
-    again = if section == :subject { subjects[at] } else { none }
-    find_in(entries, at, entry_words.of(section)[at], texts.of(section)[at], origins, again)
+    (text, numbers) = (entry_words.of(section)[at][..], numbered.texts.of(section)[at][..])
+    again = if section == :subject { typed_again[at] } else { none }
+    find_in(entries, at, text, numbers, origins, again)
   })
 }
 
@@ -108,7 +83,7 @@ fn find_in(
   at: Size,
   text: [Word],
   numbers: [Size],
-  origins: Map<Numbers, Size>,
+  origins: Origins,
   again: Retyped?,
 ) -> List<Paste> {
   proved require words.are_in_order(text) and numbers.size == text.size
@@ -133,6 +108,37 @@ fn find_in(
 }
 
 type Vocabulary = Map<Text, Size>
+
+// A round's words as numbers, which are quicker to compare than keys.
+type Numbered {
+  vocabulary: Vocabulary,
+  title: Numbers,
+  texts: PerText<Numbers>,
+  freed: List<Freed>,  // for each entry
+}
+
+fn Numbered.new(
+  entries: [Entry],
+  entry_words: PerText<List<Word>>,
+  title_words: [Word],
+) -> Numbered {
+  proved require entry_words.has_size(entries.size)
+  claim result.stands_for(entries, entry_words, title_words)
+
+  var vocabulary = Vocabulary()
+  title = number_words(title_words, edit vocabulary)
+  texts = PerText {
+    subjects: number_texts(entry_words.subjects, edit vocabulary),
+    bodies: number_texts(entry_words.bodies, edit vocabulary),
+  }
+
+  freed = List.filled_by(entries.size, at => {
+    freed_runs(entries[at].body, entry_words.bodies[at], texts.bodies[at])
+      .union(freed_runs(entries[at].subject, entry_words.subjects[at], texts.subjects[at]))
+  })
+
+  Numbered { vocabulary, title, texts, freed }
+}
 
 fn number_texts(texts: [List<Word>], edit vocabulary: Vocabulary) -> List<Numbers> {
   proved require is_one_to_one(vocabulary)
@@ -171,83 +177,79 @@ fn freed_runs(prose: Prose, text: [Word], numbers: [Size]) -> Freed {
   freed
 }
 
-// Returns the origin of each passage that some entry may have pasted.
-fn index_passages(
-  entries: [Entry],
-  texts: PerText<Numbers>,
-  title: [Size],
-  freed: [Freed],
-) -> Map<Numbers, Size> {
-  proved require texts.has_size(entries.size) and freed.size == entries.size
-  claim every run: Numbers {
-    every source in 0..entries.size {
-      every at in 0..entries.size {
-        if is_original(entries, texts.subjects, texts.bodies, title, source, run)
-            and not freed[source].has(run)
-            and is_holder(texts, at, run)
-            and not is_as_narrow(entries, at, source) {
-          result.get(run) is some(origin) and is_as_narrow(entries, origin, source)
-        }
-      }
-    }
+// A text that counts as the own words of the entry at `owner`.
+data OwnText { owner: Size, numbers: [Size] }
+
+// Returns each entry's subject and body, in the order of the entries.
+fn own_texts(texts: PerText<Numbers>) -> List<OwnText> {
+  proved require texts.has_size(texts.bodies.size)
+  claim has_just_texts(result, texts, texts.bodies.size)
+
+  var own = List<OwnText>()
+  for owner in 0..texts.bodies.size {
+    invariant has_just_texts(own, texts, owner)
+
+    own.push(OwnText { owner, numbers: texts.subjects[owner] })
+    own.push(OwnText { owner, numbers: texts.bodies[owner] })
   }
 
-  holders = find_holders(entries, texts, title)
+  own
+}
+
+// The position of each passage's original entry.
+type Origins = Map<Numbers, Size>
+
+// Returns the origin of each passage that some entry may have pasted from the bundle.
+fn index_passages(entries: [Entry], numbered: Numbered) -> Origins {
+  proved require numbered.texts.has_size(entries.size) and numbered.freed.size == entries.size
+  claim has_origins(entries, numbered, result)
+
+  Numbered { title, texts, freed, .. } = numbered
+  own = own_texts(texts)
+  holders = find_holders(confidential_passages(entries, own), [title], own)
   prove every run: Numbers {
     if 3 <= run.size <= 6 and holders.get(run) is some(found) {
       threads.flags(entries.size, found) == holding(texts.subjects, texts.bodies, run)
     }
   }
 
-  find_origins(entries, texts, Set(), holders, freed)
+  find_origins(entries, own, holders, freed)
 }
 
-// Each form that's short enough to be one passage, after the position of its entry.
-type ShortForms = Set<(Size, Numbers)>
-
-// Returns the origin of each passage that has a marker, when the forms count as their entries' own.
+// Returns the origin of each passage that some entry may have pasted from the reviewers' report,
+// with a marker in it. The forms' words and public runs are added to `numbered`.
 fn index_forms(
   entries: [Entry],
-  texts: PerText<Numbers>,
-  title: [Size],
-  take freed: List<Freed>,
+  edit numbered: Numbered,
   forms: Forms,
   splitting: Splitting,
-  take vocabulary: Vocabulary,
-) -> Map<Numbers, Size> {
-  proved require is_one_to_one(vocabulary)
+) -> Origins {
+  proved require is_one_to_one(numbered.vocabulary)
+  claim identical(numbered.texts, old numbered.texts)
 
-  var holders = Holders(), short_forms = ShortForms()
-  var numbered = List.filled(entries.size, List<Numbers>())
-  for at, entry in entries {
-    for form in forms.of(at) {
+  var in_report = List<(Size, Numbers)>()
+  for owner in 0..entries.size {
+    for form in forms.of(owner) {
       text = words.split_by(form.prose.text, splitting)
-      numbers = number_words(text, edit vocabulary)
-      freed[at].add_all(freed_runs(form.prose, text, numbers))
-      if entry.audience != :authors { add_passages(edit holders, numbers) }
-      if numbers.size < passage_size { short_forms.add((at, numbers)) }
-      numbered[at].push(numbers)
+      numbers = number_words(text, edit numbered.vocabulary)
+      numbered.freed[owner].add_all(freed_runs(form.prose, text, numbers))
+      in_report.push((owner, numbers))
     }
   }
 
-  is_marker = vocabulary.map((key, _) => blinded.has_marker(key))
-  holders.retain((passage, _) => passage.any(number => is_marker[number]))
-  within_title.remove_passages(edit holders, title)
-  within_title.remove_passages(
-    edit holders,
-    number_words(words.split_by(forms.title, splitting), edit vocabulary),
-  )
-  for at in 0..entries.size {
-    add_holder(edit holders, at, texts.subjects[at])
-    add_holder(edit holders, at, texts.bodies[at])
-    for numbers in numbered[at] { add_holder(edit holders, at, numbers) }
-  }
+  shown_title = number_words(words.split_by(forms.title, splitting), edit numbered.vocabulary)
+  shown = in_report.map(((owner, numbers)) => OwnText { owner, numbers })
+  is_marker = numbered.vocabulary.map((key, _) => blinded.has_marker(key))
+  var passages = confidential_passages(entries, shown)
+  passages.retain((passage, _) => passage.any(number => is_marker[number]))
 
-  find_origins(entries, texts, short_forms, holders, freed)
+  own = (own_texts(numbered.texts) + shown).sorted_by(text => text.owner)
+  holders = find_holders(passages, [numbered.title, shown_title], own)
+  find_origins(entries, own, holders, numbered.freed)
 }
 
 // A form may show who said a passage first, but never gives it a wider audience than it had.
-fn add_origins(entries: [Entry], edit origins: Map<Numbers, Size>, more: Map<Numbers, Size>) {
+fn add_origins(entries: [Entry], edit origins: Origins, more: Origins) {
   claim every passage, before in old origins {
     origins.get(passage) is some(after)
       and (after == before or is_as_narrow(entries, after, before))
@@ -259,58 +261,48 @@ fn add_origins(entries: [Entry], edit origins: Map<Numbers, Size>, more: Map<Num
   }
 }
 
+// For each passage, the positions of the entries that hold it, in order.
 type Holders = Map<Numbers, List<Size>>
 
-// Returns each passage of a confidential entry, with all the entries that hold it.
-fn find_holders(entries: [Entry], texts: PerText<Numbers>, title: [Size]) -> Holders {
-  proved require texts.has_size(entries.size)
+// Returns the passages of those texts that are confidential, with no holders yet.
+fn confidential_passages(entries: [Entry], own: [OwnText]) -> Holders {
+  claim every _, found in result { found.is_empty() }
   claim every run: Numbers {
-    every at, entry in entries {
-      if entry.audience != :authors
-          and (is_passage_of(texts.subjects[at], run) or is_passage_of(texts.bodies[at], run))
-          and not holds(title, run) {
+    every text in own {
+      if entries[text.owner].audience != :authors and is_passage_of(text.numbers, run) {
         result.has(run)
       }
     }
   }
 
+  var passages = Holders()
+  for text in own {
+    if entries[text.owner].audience == :authors { continue }
+    for passage in passages_of(text.numbers) { passages[passage] = [] }
+  }
+
+  passages
+}
+
+// Returns those of the passages that aren't within a title, each with all the entries that hold it.
+fn find_holders(take holders: Holders, titles: [Numbers], own: [OwnText]) -> Holders {
+  proved require every _, found in holders { found.is_empty() }
   claim every run: Numbers {
-    if 3 <= run.size <= 6 and result.get(run) is some(found) {
-      every at: Size { found.has(at) == is_holder(texts, at, run) }
+    if (old holders).has(run) {
+      result.has(run) or any title in titles { holds(title, run) }
     }
   }
 
-  var holders = Holders()
-  for at, entry in entries {
-    if entry.audience == :authors { continue }
-    add_passages(edit holders, texts.subjects[at])
-    add_passages(edit holders, texts.bodies[at])
-  }
+  claim has_holders(result, own)
 
-  within_title.remove_passages(edit holders, title)
+  for title in titles { within_title.remove_passages(edit holders, title) }
+  for done, text in own {
+    invariant has_holders(holders, own[..done])
 
-  for at in 0..entries.size {
-    invariant every run: Numbers {
-      if 3 <= run.size <= 6 and holders.get(run) is some(found) {
-        every done: Size {
-          found.has(done) == (done < at and is_holder(texts, done, run))
-        }
-      }
-    }
-
-    add_holder(edit holders, at, texts.subjects[at])
-    add_holder(edit holders, at, texts.bodies[at])
+    add_holder(edit holders, text.owner, text.numbers)
   }
 
   holders
-}
-
-fn add_passages(edit holders: Holders, text: [Size]) {
-  claim every run: Numbers {
-    holders.get(run) == if is_passage_of(text, run) { some([]) } else { (old holders).get(run) }
-  }
-
-  for passage in passages_of(text) { holders[passage] = [] }
 }
 
 fn add_holder(edit holders: Holders, at: Size, text: [Size]) {
@@ -329,21 +321,16 @@ fn add_holder(edit holders: Holders, at: Size, text: [Size]) {
 
 // Returns the original entry of each confidential passage that's held by entries for different
 // audiences.
-fn find_origins(
-  entries: [Entry],
-  texts: PerText<Numbers>,
-  short_forms: ShortForms,
-  holders: Holders,
-  freed: [Freed],
-) -> Map<Numbers, Size> {
+fn find_origins(entries: [Entry], own: [OwnText], holders: Holders, freed: [Freed]) -> Origins {
   claim every passage, found in holders {
     has_one_audience(entries, found)
-      or is_safe_source(entries, texts, freed, passage, found, result.get(passage))
+      or is_safe_source(entries, own, freed, passage, found, result.get(passage))
   }
 
   followers = threads.followers(entries)
   audiences = entries.map(entry => entry.audience)
-  var origins = Map<Numbers, Size>()
+  short = short_texts(own)
+  var origins = Origins()
 
   // A long paste has many passages with the same holders.
   var by_holders = Map<List<Size>, List<Size>>()
@@ -352,7 +339,7 @@ fn find_origins(
     invariant every done, group in holders {
       _rest.has(done)
         or has_one_audience(entries, group)
-        or is_safe_source(entries, texts, freed, done, group, origins.get(done))
+        or is_safe_source(entries, own, freed, done, group, origins.get(done))
     }
 
     if found.all(holder => audiences[holder] == audiences[found[0]]) { continue }
@@ -361,18 +348,26 @@ fn find_origins(
 
     // A few words of a long text aren't a passage of it, so they're no more confidential than the
     // short text that made them one.
-    owners = found.filter(holder => {
-      passage.size == passage_size
-        or texts.subjects[holder] == passage
-        or texts.bodies[holder] == passage
-        or short_forms.has((holder, passage))
-    })
-
+    owners = found.filter(holder => passage.size == passage_size or short.has((holder, passage)))
     owner = narrowest(owners, audiences, freed, passage) else continue
     origins[passage] = if audiences[owner].may_read(audiences[first]) { first } else { owner }
   }
 
   origins
+}
+
+// Returns each text that's a passage of under six words, after the position of its owner.
+fn short_texts(own: [OwnText]) -> Set<(Size, Numbers)> {
+  claim every text in own {
+    if 3 <= text.numbers.size < 6 { result.has((text.owner, copy text.numbers)) }
+  }
+
+  var short = Set<(Size, Numbers)>()
+  for OwnText { owner, numbers } in own {
+    if min_passage_size <= numbers.size < passage_size { short.add((owner, copy numbers)) }
+  }
+
+  short
 }
 
 // Returns the holders that could have been the first to say a passage, whatever their order in the
@@ -408,7 +403,7 @@ fn word_sources(
   entries: [Entry],
   audience: Audience,
   text: [Size],
-  origins: Map<Numbers, Size>,
+  origins: Origins,
 ) -> List<Size?> {
   claim result.size == text.size
   claim every start in 0..text.size {

@@ -11,14 +11,7 @@ fn pastes(entries: [Text], title: Str = "") -> List<Text> {
   round = bundle.resolve(syntax.parse(text))
 
   var described = List<Text>()
-  all = find(
-    round.entries,
-    round.entry_words(:apart),
-    words.split(title),
-    Forms(),
-    :apart,
-    retyped.find(round, Forms()),
-  )
+  all = find(round, :apart, Forms(), retyped.find(round, Forms()))
   for at, found in all.bodies {
     for paste in found {
       excerpt = round.entries[at].body.text[paste.span.start..paste.span.end]

@@ -16,23 +16,103 @@ spec fn spells_all(vocabulary: Vocabulary, texts: [List<Word>], numbered: [Numbe
   numbered.size == texts.size and every at, text in texts { spells(vocabulary, text, numbered[at]) }
 }
 
+spec fn Numbered.stands_for(
+  self,
+  entries: [Entry],
+  entry_words: PerText<List<Word>>,
+  title_words: [Word],
+) -> Bool {
+  is_one_to_one(@vocabulary)
+    and spells(@vocabulary, title_words, @title)
+    and spells_all(@vocabulary, entry_words.subjects, @texts.subjects)
+    and spells_all(@vocabulary, entry_words.bodies, @texts.bodies)
+    and entry_words.has_size(entries.size)
+    and @freed.size == entries.size
+    and every at, entry in entries {
+      every run in @freed[at] {
+        is_public_run(entry.subject, entry_words.subjects[at], @texts.subjects[at], run)
+          or is_public_run(entry.body, entry_words.bodies[at], @texts.bodies[at], run)
+      }
+    }
+}
+
 spec fn is_holder(texts: PerText<Numbers>, at: Size, run: [Size]) -> Bool {
   (at < texts.subjects.size and holds(texts.subjects[at], run))
     or (at < texts.bodies.size and holds(texts.bodies[at], run))
 }
 
+// The list has the subject and the body of each entry before `limit`, and nothing else.
+spec fn has_just_texts(own: [OwnText], texts: PerText<Numbers>, limit: Int) -> Bool {
+  limit <= min(texts.subjects.size, texts.bodies.size)
+    and (every text in own {
+      text.owner < limit
+        and (text.numbers == texts.subjects[text.owner] or text.numbers == texts.bodies[text.owner])
+    })
+    and every at in 0..limit {
+      (any text in own { text.owner == at and text.numbers == texts.subjects[at] })
+        and any text in own { text.owner == at and text.numbers == texts.bodies[at] }
+    }
+}
+
+// Each passage's holders are just the owners of the texts that have it.
+spec fn has_holders(holders: Holders, own: [OwnText]) -> Bool {
+  every run: Numbers {
+    if 3 <= run.size <= 6 and holders.get(run) is some(found) {
+      every at: Size {
+        found.has(at) == any text in own { text.owner == at and holds(text.numbers, run) }
+      }
+    }
+  }
+}
+
+// A passage that a wider entry holds is traced to one that's as confidential as any original of it.
+spec fn has_origins(entries: [Entry], numbered: Numbered, origins: Origins) -> Bool {
+  Numbered { title, texts, freed, .. } = numbered
+  freed.size == entries.size and every run: Numbers {
+    every source in 0..entries.size {
+      every at in 0..entries.size {
+        if is_original(entries, texts.subjects, texts.bodies, title, source, run)
+            and not freed[source].has(run)
+            and is_holder(texts, at, run)
+            and not is_as_narrow(entries, at, source) {
+          origins.get(run) is some(origin) and is_as_narrow(entries, origin, source)
+        }
+      }
+    }
+  }
+}
+
 // The repeat is in a wider entry than its source, and is traced to one that's as confidential.
-spec fn has_origin(
-  entries: [Entry],
-  text: [Size],
-  origins: Map<Numbers, Size>,
-  repeat: Repeat,
-) -> Bool {
+spec fn has_origin(entries: [Entry], text: [Size], origins: Origins, repeat: Repeat) -> Bool {
   Repeat { source, at, start, end, .. } = repeat
   start + 3 <= end <= min(start + 6, text.size)
     and not is_as_narrow(entries, at, source)
     and origins.get(text[start..end]) is some(origin)
     and is_as_narrow(entries, origin, source)
+}
+
+proof fn leaks_have_origins(
+  entries: [Entry],
+  entry_words: PerText<List<Word>>,
+  title_words: [Word],
+  numbered: Numbered,
+  origins: Origins,
+) {
+  require numbered.stands_for(entries, entry_words, title_words),
+    has_origins(entries, numbered, origins)
+  claim every repeat: Repeat {
+    if is_leak(entries, entry_words, title_words, repeat) {
+      has_origin(entries, numbered.texts.of(repeat.section)[repeat.at], origins, repeat)
+    }
+  } by {
+    Numbered { vocabulary, title, texts, freed } = numbered
+    numbers_match_keys(vocabulary, entries, entry_words, texts, title_words, title, repeat)
+    leak_is_not_freed(vocabulary, entries, entry_words, texts, title_words, freed, repeat)
+    run = texts.of(repeat.section)[repeat.at][repeat.start..repeat.end]
+    prove holds(texts.of(repeat.section)[repeat.at], run)
+    prove is_holder(texts, repeat.at, run)
+    prove origins.get(run) is some(origin) and is_as_narrow(entries, origin, repeat.source)
+  }
 }
 
 // Numbering the words changes no match.
@@ -199,7 +279,7 @@ spec fn has_earliest(entries: [Entry], found: [Size], earliest: [Size]) -> Bool 
 // `origin` is as narrow as each such holder that the run is a passage of, and isn't public in.
 spec fn is_safe_source(
   entries: [Entry],
-  texts: PerText<Numbers>,
+  own: [OwnText],
   freed: [Freed],
   run: [Size],
   found: [Size],
@@ -208,9 +288,8 @@ spec fn is_safe_source(
   every holder in found {
     threads.comes_after(entries, holder, threads.flags(entries.size, found))
       or (run.size != 6
-        and holder < min(texts.subjects.size, texts.bodies.size)
-        and texts.subjects[holder] != run
-        and texts.bodies[holder] != run)
+        and not (3 <= run.size < 6
+          and any text in own { text.owner == holder and text.numbers == run }))
       or (holder < freed.size and freed[holder].has(run))
       or (origin is some(chosen) and is_as_narrow(entries, chosen, holder))
   }
@@ -235,7 +314,7 @@ spec fn is_run_marked(
   entries: [Entry],
   audience: Audience,
   text: [Size],
-  origins: Map<Numbers, Size>,
+  origins: Origins,
   sources: [Size?],
   start: Int,
   end: Int,
