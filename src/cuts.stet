@@ -1,4 +1,6 @@
 // Decides which words to cut from the entries that an audience may otherwise read.
+part proofs/cuts
+
 import ./audience { Audience }
 import ./blinded { Forms }
 import ./bundle { Bundle, Prose }
@@ -28,11 +30,11 @@ pub spec fn has_name_cuts(
   people: [Person],
   everyday: Set<Text>,
   text: Str,
-  text_words: [Word],
   ruled: [Ruling],
 ) -> Bool {
   opaque
 
+  text_words = words.split(text)
   every start in 0..text_words.size {
     every end in start + 1..=text_words.size {
       if names.must_hide(people, everyday, text, text_words, start, end) {
@@ -92,31 +94,14 @@ pub fn Cuts.new(round: Bundle) -> Cuts {
     round.people,
     round.everyday,
     round.title_text(),
-    words.split(round.title_text()),
     round.title_rulings,
   )
-  claim every at, entry in round.entries {
-    text = entry.subject.text
-    has_name_cuts(
-      result.entries.subjects[at],
-      round.people,
-      round.everyday,
-      text,
-      words.split(text),
-      entry.subject.rulings,
-    )
-  }
 
-  claim every at, entry in round.entries {
-    text = entry.body.text
-    has_name_cuts(
-      result.entries.bodies[at],
-      round.people,
-      round.everyday,
-      text,
-      words.split(text),
-      entry.body.rulings,
-    )
+  claim every section: Section {
+    every at, entry in round.entries {
+      Prose { text, rulings, .. } = entry.prose(section)
+      has_name_cuts(result.entries.of(section)[at], round.people, round.everyday, text, rulings)
+    }
   }
 
   claim every section: Section {
@@ -142,127 +127,106 @@ pub fn Cuts.new(round: Bundle) -> Cuts {
     }
   }
 
-  reviewers = Names(round.people, round.everyday)
-  paper = round.title_text()
-  title = name_cuts(reviewers, paper, words.split(paper), round.title_rulings)
+  named = name_cuts(round)
   withheld = withheld_cuts(round)
+  may_be_copied = blinded.may_be_copied(round)
 
-  // The cuts decide what the reviewers see, and a paste of that needs another cut.
+  // The cuts decide what the reviewers see, and a paste of that needs another cut, so this goes on
+  // until a pass finds no new form. It has to end, since no form is dropped or added twice, and
+  // there are only so many ways to put markers in the round's texts.
   var forms = Forms()
   loop {
-    subjects = retyped.find(round, forms)
-    apart = paste_cuts(round, forms, subjects, :apart)
-    mended = paste_cuts(round, forms, subjects, :mended)
-    entries = PerText {
-      subjects: section_cuts(reviewers, round, :subject, apart, mended, withheld),
-      bodies: section_cuts(reviewers, round, :body, apart, mended, withheld),
-    }
-
-    proof more_cuts_keep_pastes(entries, apart, round.entries.size)
-    proof more_cuts_keep_pastes(entries, mended, round.entries.size)
-    found = Cuts { title, entries }
-    if not blinded.may_be_copied(round) or not forms.add_all(round, found) { return found }
+    pasted = paste_cuts(round, forms)
+    found = Cuts { title: named.title, entries: combine(pasted, named.entries, withheld) }
+    if not may_be_copied or not forms.add_all(round, found) { return found }
   }
 }
 
-// Returns all the cuts in each entry's subject, or in each one's body.
-fn section_cuts(
-  reviewers: Names,
-  round: Bundle,
-  section: Section,
-  apart: PerText<List<Cut>>,
-  mended: PerText<List<Cut>>,
+// Puts each text's cuts in one list. The editor's rows for one line come in this order.
+fn combine(
+  pasted: PerText<List<Cut>>,
+  named: PerText<List<Cut>>,
   withheld: PerText<List<Cut>>,
-) -> List<List<Cut>> {
-  claim result.size == round.entries.size
-  claim every at, entry in round.entries {
-    prose = entry.prose(section)
-    has_name_cuts(
-      result[at],
-      reviewers.people,
-      reviewers.everyday,
-      prose.text,
-      words.split(prose.text),
-      prose.rulings,
-    )
-  }
+) -> PerText<List<Cut>> {
+  per_text(pasted.bodies.size, (section, at) => {
+    pasted.of(section)[at] + named.of(section)[at] + withheld.of(section)[at]
+  })
+}
 
-  claim every at, cuts in result {
-    is_made_of(cuts, apart.of(section)[at], mended.of(section)[at], withheld.of(section)[at])
-  }
+fn name_cuts(round: Bundle) -> Cuts {
+  claim result.entries.has_size(round.entries.size)
+  claim has_name_cuts(
+    result.title,
+    round.people,
+    round.everyday,
+    round.title_text(),
+    round.title_rulings,
+  )
 
-  var found = List<List<Cut>>()
-  for at, entry in round.entries {
-    invariant found.size == at
-    invariant every done, earlier in round.entries[..at] {
-      prose = earlier.prose(section)
-      has_name_cuts(
-        found[done],
-        reviewers.people,
-        reviewers.everyday,
-        prose.text,
-        words.split(prose.text),
-        prose.rulings,
-      )
+  claim every section: Section {
+    every at, entry in round.entries {
+      Prose { text, rulings, .. } = entry.prose(section)
+      has_name_cuts(result.entries.of(section)[at], round.people, round.everyday, text, rulings)
     }
-
-    found.push(
-      text_cuts(
-        reviewers,
-        entry.prose(section),
-        apart.of(section)[at],
-        mended.of(section)[at],
-        withheld.of(section)[at],
-      )
-    )
   }
 
+  reviewers = Names(round.people, round.everyday)
+  Cuts {
+    title: names_in(reviewers, round.title_text(), round.title_rulings),
+    entries: per_text(round.entries.size, (section, at) => {
+      prose = round.entries[at].prose(section)
+      names_in(reviewers, prose.text, prose.rulings)
+    }),
+  }
+}
+
+fn names_in(reviewers: Names, text: Str, ruled: [Ruling]) -> List<Cut> {
+  claim has_name_cuts(result, reviewers.people, reviewers.everyday, text, ruled)
+
+  reviewers.find(text, words.split(text), ruled).map(span => Cut { span, reason: :name })
+}
+
+// Returns the pastes in each text, whichever way of splitting its words shows them.
+fn paste_cuts(round: Bundle, forms: Forms) -> PerText<List<Cut>> {
+  claim result.has_size(round.entries.size)
+  claim every section: Section {
+    every cuts in result.of(section) { go_by_sources(cuts, round) }
+  }
+
+  claim every splitting: Splitting {
+    every repeat: Repeat {
+      texts = round.entry_words(splitting)
+      title = words.split_by(round.title_text(), splitting)
+      if leaks.is_leak(round.entries, texts, title, repeat) {
+        has_paste_cuts(
+          result.of(repeat.section)[repeat.at],
+          texts.of(repeat.section)[repeat.at],
+          repeat.start,
+          repeat.end,
+          round.entries[repeat.source].audience,
+        )
+      }
+    }
+  }
+
+  typed_again = retyped.find(round, forms)
+  apart = pastes_split(round, :apart, forms, typed_again)
+  mended = pastes_split(round, :mended, forms, typed_again)
+  found = per_text(round.entries.size, (section, at) => {
+    without_repeats(apart.of(section)[at] + mended.of(section)[at])
+  })
+
+  proof more_cuts_keep_pastes(found, apart, round.entries.size)
+  proof more_cuts_keep_pastes(found, mended, round.entries.size)
   found
 }
 
-spec fn is_made_of(cuts: [Cut], apart: [Cut], mended: [Cut], withheld: [Cut]) -> Bool {
-  cuts_as_much(cuts, apart)
-    and cuts_as_much(cuts, mended)
-    and cuts_as_much(cuts, withheld)
-    and every cut in cuts {
-      cut.reason == :name or apart.has(cut) or mended.has(cut) or withheld.has(cut)
-    }
-}
-
-// Puts one text's pastes and withheld words together with the names in it.
-fn text_cuts(
-  reviewers: Names,
-  prose: Prose,
-  apart: [Cut],
-  mended: [Cut],
-  withheld: [Cut],
-) -> List<Cut> {
-  claim is_made_of(result, apart, mended, withheld)
-  claim has_name_cuts(
-    result,
-    reviewers.people,
-    reviewers.everyday,
-    prose.text,
-    words.split(prose.text),
-    prose.rulings,
-  )
-
-  once = without_repeats(apart + mended)
-  text_words = words.split(prose.text)
-  named = name_cuts(reviewers, prose.text, text_words, prose.rulings)
-  proof more_cuts_keep_names(
-    once, named, withheld, reviewers.people, reviewers.everyday, prose.text, text_words,
-    prose.rulings,
-  )
-  once + named + withheld
-}
-
 // Returns the pastes in each text that show up when they're all split this way.
-fn paste_cuts(
+fn pastes_split(
   round: Bundle,
-  forms: Forms,
-  subjects: [Retyped?],
   splitting: Splitting,
+  forms: Forms,
+  typed_again: [Retyped?],
 ) -> PerText<List<Cut>> {
   claim result.has_size(round.entries.size)
   claim every section: Section {
@@ -283,33 +247,11 @@ fn paste_cuts(
     }
   }
 
-  found = pastes.find(round, splitting, forms, subjects)
+  found = pastes.find(round, splitting, forms, typed_again)
   per_text(round.entries.size, (section, at) => found.of(section)[at].map(paste => Cut {
     span: redaction.with_brackets(round.entries[at].prose(section).text, paste.span),
     reason: :pasted(paste.source, round.entries[paste.source].audience),
   }))
-}
-
-fn withheld_cuts(round: Bundle) -> PerText<List<Cut>> {
-  claim result.has_size(round.entries.size)
-  claim every section: Section {
-    every at, entry in round.entries {
-      cuts = result.of(section)[at]
-      go_by_sources(cuts, round) and has_withheld_cuts(cuts, round, entry.prose(section))
-    }
-  }
-
-  found = secrets.find(round)
-  per_text(round.entries.size, (section, at) => {
-    found.of(section)[at].map(secret => Cut { span: secret.span, reason: :withheld(secret.line) })
-  })
-}
-
-// Each of `others` is inside one of `cuts` that has the same reason.
-spec fn cuts_as_much(cuts: [Cut], others: [Cut]) -> Bool {
-  every other in others {
-    any cut in cuts { cut.reason == other.reason and cut.span.covers(other.span) }
-  }
 }
 
 // Most pastes are found twice, and the editor should be told once.
@@ -329,42 +271,19 @@ fn without_repeats(cuts: [Cut]) -> List<Cut> {
   kept
 }
 
-fn name_cuts(reviewers: Names, text: Str, text_words: [Word], ruled: [Ruling]) -> List<Cut> {
-  proved require words.are_in_order(text_words)
-  claim has_name_cuts(result, reviewers.people, reviewers.everyday, text, text_words, ruled)
-
-  reviewers.find(text, text_words, ruled).map(span => Cut { span, reason: :name })
-}
-
-proof fn more_cuts_keep_pastes(more: PerText<List<Cut>>, fewer: PerText<List<Cut>>, size: Int) {
-  require more.has_size(size),
-    fewer.has_size(size),
-    every at in 0..size { cuts_as_much(more.subjects[at], fewer.subjects[at]) },
-    every at in 0..size { cuts_as_much(more.bodies[at], fewer.bodies[at]) }
-  claim every repeat: Repeat {
-    Repeat { at, section, start, end, .. } = repeat
-    every text_words: List<Word> {
-      every limit: Audience {
-        if at < size and has_paste_cuts(fewer.of(section)[at], text_words, start, end, limit) {
-          has_paste_cuts(more.of(section)[at], text_words, start, end, limit)
-        }
-      }
+fn withheld_cuts(round: Bundle) -> PerText<List<Cut>> {
+  claim result.has_size(round.entries.size)
+  claim every section: Section {
+    every at, entry in round.entries {
+      cuts = result.of(section)[at]
+      go_by_sources(cuts, round) and has_withheld_cuts(cuts, round, entry.prose(section))
     }
   }
-}
 
-proof fn more_cuts_keep_names(
-  before: [Cut],
-  cuts: [Cut],
-  after: [Cut],
-  people: [Person],
-  everyday: Set<Text>,
-  text: Str,
-  text_words: [Word],
-  ruled: [Ruling],
-) {
-  require has_name_cuts(cuts, people, everyday, text, text_words, ruled)
-  claim has_name_cuts(before + cuts + after, people, everyday, text, text_words, ruled)
+  found = secrets.find(round)
+  per_text(round.entries.size, (section, at) => {
+    found.of(section)[at].map(secret => Cut { span: secret.span, reason: :withheld(secret.line) })
+  })
 }
 
 // Names and withheld words are kept from all but the editors, and a paste from those who may not

@@ -1,0 +1,26 @@
+// The terms and lemmas that lead up to the claims on `Cuts.new`.
+part of cuts
+
+// Each of `others` is inside one of `cuts` that has the same reason.
+spec fn cuts_as_much(cuts: [Cut], others: [Cut]) -> Bool {
+  every other in others {
+    any cut in cuts { cut.reason == other.reason and cut.span.covers(other.span) }
+  }
+}
+
+proof fn more_cuts_keep_pastes(more: PerText<List<Cut>>, fewer: PerText<List<Cut>>, size: Int) {
+  require more.has_size(size),
+    fewer.has_size(size),
+    every at in 0..size { cuts_as_much(more.subjects[at], fewer.subjects[at]) },
+    every at in 0..size { cuts_as_much(more.bodies[at], fewer.bodies[at]) }
+  claim every repeat: Repeat {
+    Repeat { at, section, start, end, .. } = repeat
+    every text_words: List<Word> {
+      every limit: Audience {
+        if at < size and has_paste_cuts(fewer.of(section)[at], text_words, start, end, limit) {
+          has_paste_cuts(more.of(section)[at], text_words, start, end, limit)
+        }
+      }
+    }
+  }
+}
