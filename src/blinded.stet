@@ -26,8 +26,11 @@ pub fn Forms.of(self, owner: Size) -> [Form] {
   if @by_owner.get(owner) is some(forms) { forms } else { [] }
 }
 
+// A marker's brackets are punctuation, so in a text it's just the word between them.
+const marker_key: Text = words.split(marker)[0].key
+
 // Returns whether this key is a marker's, or that of a word like "[withheld]'s".
-pub fn has_marker(key: Str) -> Bool { key.contains(marker[1..marker.size - 1]) }
+pub fn has_marker(key: Str) -> Bool { key.contains(marker_key) }
 
 // Returns whether the forms can make a difference. A copy with no marker is one from the bundle
 // too.
@@ -80,32 +83,27 @@ fn Forms.add(edit self, owner: Size, take form: Form) {
   }
 }
 
-// For each byte of the bundle's text, `starts` gives where it, or its marker, begins in `text`.
-type ShownText { text: Text, is_hidden: List<Bool>, starts: List<Size> }
+// For each byte of the bundle's text, `ends` gives where it, or its marker, ends in `text`.
+type ShownText { text: Text, is_hidden: List<Bool>, ends: List<Size> }
 
 // As in a report, a cut that runs across a quote has a marker on each side of it.
 fn ShownText.new(prose: Prose, take is_hidden: List<Bool>) -> ShownText {
-  var bytes = List<u8>(), starts = List<Size>()
+  var bytes = List<u8>(), ends = List<Size>()
   for part in prose.parts {
-    :text(span) = part else continue
-    for at in span.start..span.end {
-      if not is_hidden[at] {
-        starts.push(bytes.size)
-        bytes.push(prose.text[at])
-      } else {
-        if at == span.start or not is_hidden[at - 1] { bytes.extend(marker) }
-        starts.push(bytes.size - marker.size)
-      }
+    :text(Span { start, end }) = part else continue
+    (piece, is_piece_hidden) = (prose.text.bytes[start..end], is_hidden[start..end])
+    for at in 0..piece.size {
+      redaction.add_shown(edit bytes, piece, is_piece_hidden, at)
+      ends.push(bytes.size)
     }
   }
 
   text = bytes.into_text() else panic("cuts are made of whole characters")
-  ShownText { text, is_hidden, starts }
+  ShownText { text, is_hidden, ends }
 }
 
 // Returns where a span of the bundle's text is shown, with all of each marker that it touches.
 fn ShownText.span_for(self, span: Span) -> Span {
-  last = span.end - 1
-  last_size = if @is_hidden[last] { marker.size } else { 1 }
-  Span { start: @starts[span.start], end: @starts[last] + last_size }
+  first_size = if @is_hidden[span.start] { marker.size } else { 1 }
+  Span { start: @ends[span.start] - first_size, end: @ends[span.end - 1] }
 }

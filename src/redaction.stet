@@ -45,18 +45,23 @@ pub fn redact(text: [u8], is_hidden: [Bool]) -> List<u8> {
   claim result == redacted(text, is_hidden)
 
   var shown = List<u8>()
-  for at, byte in text {
+  for at in 0..text.size {
     // What's shown so far is the redaction of what's been read.
     invariant shown == redacted(text[..at], is_hidden[..at])
 
-    if not is_hidden[at] {
-      shown.push(byte)
-    } else if at == 0 or not is_hidden[at - 1] {
-      shown.extend(marker)
-    }
+    add_shown(edit shown, text, is_hidden, at)
   }
 
   shown
+}
+
+// Adds what's shown for the byte at `at`: itself, or a marker if it begins a run of hidden bytes.
+pub fn add_shown(edit shown: List<u8>, text: [u8], is_hidden: [Bool], at: Size) {
+  if not is_hidden[at] {
+    shown.push(text[at])
+  } else if at == 0 or not is_hidden[at - 1] {
+    shown.extend(marker)
+  }
 }
 
 // What's shown is the same whatever the hidden bytes are, so it can't give them away.
