@@ -1,15 +1,17 @@
 // Works out the texts as the reviewers see them, since words may be pasted from their report too.
-import ./bundle { Bundle, Prose }
+import ./bundle { Bundle, Entry, Prose }
 import ./cuts { Cut, Cuts }
 import ./redaction { marker }
-import ./rulings { Ruling }
+import ./rulings { RuledText, Ruling }
 import ./sections { Section }
 import ./view
 import ./words { Span }
 
 // A subject, a body or a paste in one, with markers for its cuts. Its rulings' places have moved
 // with their words.
-pub data Form { section: Section, prose: Prose }
+pub data Form { section: Section, text: Text, rulings: List<Ruling> = [] }
+
+pub fn Form.ruled(self) -> RuledText { RuledText { text: @text, rulings: @rulings } }
 
 // The texts that the reviewers see differently, by the position of the entry whose words they are.
 pub type Forms {
@@ -48,24 +50,21 @@ pub fn Forms.add_all(edit self, round: Bundle, made: Cuts) -> Bool {
   @title = view.redact_all(round.title_text(), made.title)
   for at, entry in round.entries {
     if entry.audience == :editors { continue }
-    for section in Section.all {
-      @add_text(at, section, entry.prose(section), made.entries.of(section)[at])
-    }
+    for section in Section.all { @add_text(at, entry, section, made.entries.of(section)[at]) }
   }
 
   @added.size > count
 }
 
-fn Forms.add_text(edit self, at: Size, section: Section, prose: Prose, all_cuts: [Cut]) {
+fn Forms.add_text(edit self, at: Size, entry: Entry, section: Section, all_cuts: [Cut]) {
   made = cuts.applying_to(:reviewers, all_cuts)
   if made.is_empty() { return }
+  prose = entry.prose(section)
   shown = ShownText(prose, view.hidden_bytes(prose.text, made))
-  moved = prose.rulings.map(ruling => Ruling {
-    ..ruling,
-    places: ruling.places.map(span => shown.span_for(span)),
-  })
+  moved = entry.ruled(section).rulings
+    .map(ruling => Ruling { ..ruling, places: ruling.places.map(span => shown.span_for(span)) })
 
-  @add(at, Form { section, prose: Prose { text: shown.text, rulings: moved } })
+  @add(at, Form { section, text: shown.text, rulings: moved })
 
   // A paste that only the reviewers get is still its original's, though it may have other gaps
   // here.
@@ -73,14 +72,12 @@ fn Forms.add_text(edit self, at: Size, section: Section, prose: Prose, all_cuts:
     :pasted(source, :reviewers) = cut.reason else continue
     if not shown.is_hidden[cut.span.start..cut.span.end].has(true) { continue }
     Span { start, end } = shown.span_for(cut.span)
-    @add(source, Form { section, prose: Prose { text: shown.text[start..end] } })
+    @add(source, Form { section, text: shown.text[start..end] })
   }
 }
 
 fn Forms.add(edit self, owner: Size, take form: Form) {
-  if @added.add((owner, form.section, form.prose.text)) {
-    @by_owner.get_or_insert(owner, []).push(form)
-  }
+  if @added.add((owner, form.section, form.text)) { @by_owner.get_or_insert(owner, []).push(form) }
 }
 
 // For each byte of the bundle's text, `ends` gives where it, or its marker, ends in `text`.

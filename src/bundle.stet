@@ -4,9 +4,9 @@ import unicode
 import ./audience { Audience }
 import ./full_names { FullName }
 import ./problem { Problem }
-import ./rulings { Ruling }
+import ./rulings { EntryRuling, Ruling, RuledText }
 import ./sections { PerText, Section, per_text }
-import ./syntax { Draft, DraftEntry, DraftRuling, Field, Kind, Person }
+import ./syntax { Draft, DraftEntry, Field, Kind, Person, Verb }
 import ./words { Span, Splitting, Word }
 
 // `target` is a position in the bundle's entries.
@@ -22,7 +22,6 @@ pub data Prose {
   text: Text = "",  // Each of its lines ends with a newline.
   text_lines: List<TextLine> = [],
   parts: List<Part> = [],
-  rulings: List<Ruling> = [],  // all of the entry's, each with its places in this text
 }
 
 pub data Entry {
@@ -34,6 +33,7 @@ pub data Entry {
   answers: Reference?,
   subject: Prose = Prose {},  // empty if the entry has none of its own
   body: Prose,
+  rulings: List<EntryRuling> = [],
 }
 
 // Only `resolve` makes a Bundle, so no report can come from a draft that has problems.
@@ -88,7 +88,9 @@ pub fn resolve(draft: Draft) -> Bundle {
   resolver.index_entries(draft.entries)
   resolver.report_loops(draft.entries)
   title_rulings = rulings.place(draft.title_rulings, draft.title?.value else "")
-  for ruling in title_rulings { resolver.check_ruling(ruling, ruling.places.size, none) }
+  for Ruling { line, verb, typed, places } in title_rulings {
+    resolver.check_ruling(line, verb, typed, places.size, none)
+  }
 
   var entries = List<Entry>()
   for done, drafted in draft.entries {
@@ -213,10 +215,14 @@ fn Resolver.resolve_entry(edit self, entry: DraftEntry) -> Entry? {
   writer = @resolve_writer(entry)
   audience = @resolve_audience(entry)
   answers = @resolve_answers(entry)
-  var body = @resolve_body(entry)
+  body = @resolve_body(entry)
   var subject = Prose {}
   if entry.subject is some(field) { subject.add_text(field) }
-  @resolve_rulings(entry.rulings, edit subject, edit body, audience)
+  placed = rulings.place_in_entry(entry.rulings, subject.text, body.text)
+  for EntryRuling { line, verb, typed, in_subject, in_body } in placed {
+    @check_ruling(line, verb, typed, in_subject.size + in_body.size, audience)
+  }
+
   Entry {
     line: entry.line,
     kind: entry.kind,
@@ -226,6 +232,7 @@ fn Resolver.resolve_entry(edit self, entry: DraftEntry) -> Entry? {
     answers,
     subject,
     body,
+    rulings: placed,
   }
 }
 
@@ -280,40 +287,28 @@ fn Resolver.resolve_body(edit self, entry: DraftEntry) -> Prose {
   body
 }
 
-fn Resolver.resolve_rulings(
+// `audience` is that of the ruling's entry, if it has one.
+fn Resolver.check_ruling(
   edit self,
-  drafted: [DraftRuling],
-  edit subject: Prose,
-  edit body: Prose,
+  line: Int,
+  verb: Verb,
+  typed: Str,
+  place_count: Int,
   audience: Audience?,
 ) {
   claim @problems.size >= old @problems.size and identical(@entries_by_id, old @entries_by_id)
 
-  subject.rulings = rulings.place(drafted, subject.text)
-  body.rulings = rulings.place(drafted, body.text)
-  for at, ruling in body.rulings {
-    @check_ruling(ruling, subject.rulings[at].places.size + ruling.places.size, audience)
-  }
-}
-
-// `audience` is that of the ruling's entry, if it has one.
-fn Resolver.check_ruling(edit self, ruling: Ruling, place_count: Int, audience: Audience?) {
-  claim @problems.size >= old @problems.size and identical(@entries_by_id, old @entries_by_id)
-
   if place_count == 0 {
-    @report(ruling.line, "\"{ruling.typed}\" isn't in the text that this line rules on")
+    @report(line, "\"{typed}\" isn't in the text that this line rules on")
   }
 
-  if ruling.verb == :public and audience == :authors {
-    @report(ruling.line, "\"public:\" belongs in the confidential entry, not in one for authors")
+  if verb == :public and audience == :authors {
+    @report(line, "\"public:\" belongs in the confidential entry, not in one for authors")
   }
 
-  ruled = words.split(ruling.typed)
-  if ruling.verb == :keep and @reviewers.any(name => name.has_ends_in(ruled)) {
-    @report(
-      ruling.line,
-      "\"keep:\" can't have both the first and the last word of a reviewer's name",
-    )
+  ruled = words.split(typed)
+  if verb == :keep and @reviewers.any(name => name.has_ends_in(ruled)) {
+    @report(line, "\"keep:\" can't have both the first and the last word of a reviewer's name")
   }
 }
 
@@ -350,7 +345,15 @@ pub fn Entry.prose(self, section: Section) -> read Prose {
   }
 }
 
+pub fn Entry.ruled(self, section: Section) -> RuledText {
+  RuledText { text: @prose(section).text, rulings: @rulings.map(ruling => ruling.on(section)) }
+}
+
 pub fn Bundle.title_text(self) -> Str { @title?.value else "" }
+
+pub fn Bundle.ruled_title(self) -> RuledText {
+  RuledText { text: @title_text(), rulings: @title_rulings }
+}
 
 pub fn Bundle.entry_words(self, splitting: Splitting) -> PerText<List<Word>> {
   claim result.has_size(@entries.size)

@@ -3,14 +3,14 @@ part proofs/cuts
 
 import ./audience { Audience }
 import ./blinded { Forms }
-import ./bundle { Bundle, Prose }
+import ./bundle { Bundle, Entry }
 import ./keeping
 import ./leaks { Repeat }
 import ./names { Names }
 import ./pastes
 import ./redaction
 import ./retyped { Retyped }
-import ./rulings { Ruling }
+import ./rulings { RuledText }
 import ./secrets
 import ./sections { PerText, Section, per_text }
 import ./syntax { Person }
@@ -29,18 +29,17 @@ pub spec fn has_name_cuts(
   cuts: [Cut],
   people: [Person],
   everyday: Set<Text>,
-  text: Str,
-  ruled: [Ruling],
+  ruled: RuledText,
 ) -> Bool {
   opaque
 
-  text_words = words.split(text)
+  text_words = words.split(ruled.text)
   every start in 0..text_words.size {
     every end in start + 1..=text_words.size {
-      if names.must_hide(people, everyday, text, text_words, start, end) {
+      if names.must_hide(people, everyday, ruled.text, text_words, start, end) {
         every at in start..end {
           (any cut in cuts { cut.reason == :name and cut.span.covers(text_words[at].span) })
-            or keeping.may_keep(people, ruled, text_words[start..end], text_words[at])
+            or keeping.may_keep(people, ruled.rulings, text_words[start..end], text_words[at])
         }
       }
     }
@@ -67,11 +66,11 @@ pub spec fn has_paste_cuts(
 }
 
 // All that the rulings withhold from the text is inside a cut that's made for that reason.
-pub spec fn has_withheld_cuts(cuts: [Cut], round: Bundle, prose: Prose) -> Bool {
+pub spec fn has_withheld_cuts(cuts: [Cut], round: Bundle, entry: Entry, section: Section) -> Bool {
   opaque
 
   every span: Span {
-    if secrets.must_withhold(round, prose, span) {
+    if secrets.must_withhold(round, entry, section, span) {
       any cut in cuts { cut.reason is :withheld(_) and cut.span.covers(span) }
     }
   }
@@ -89,25 +88,18 @@ spec fn go_by_sources(cuts: [Cut], round: Bundle) -> Bool {
 // Returns all that's too sensitive for some audience.
 pub fn Cuts.new(round: Bundle) -> Cuts {
   claim result.entries.has_size(round.entries.size)
-  claim has_name_cuts(
-    result.title,
-    round.people,
-    round.everyday,
-    round.title_text(),
-    round.title_rulings,
-  )
-
+  claim has_name_cuts(result.title, round.people, round.everyday, round.ruled_title())
   claim every section: Section {
     every at, entry in round.entries {
-      Prose { text, rulings, .. } = entry.prose(section)
-      has_name_cuts(result.entries.of(section)[at], round.people, round.everyday, text, rulings)
+      cuts = result.entries.of(section)[at]
+      has_name_cuts(cuts, round.people, round.everyday, entry.ruled(section))
     }
   }
 
   claim every section: Section {
     every at, entry in round.entries {
       cuts = result.entries.of(section)[at]
-      go_by_sources(cuts, round) and has_withheld_cuts(cuts, round, entry.prose(section))
+      go_by_sources(cuts, round) and has_withheld_cuts(cuts, round, entry, section)
     }
   }
 
@@ -155,35 +147,28 @@ fn combine(
 
 fn name_cuts(round: Bundle) -> Cuts {
   claim result.entries.has_size(round.entries.size)
-  claim has_name_cuts(
-    result.title,
-    round.people,
-    round.everyday,
-    round.title_text(),
-    round.title_rulings,
-  )
-
+  claim has_name_cuts(result.title, round.people, round.everyday, round.ruled_title())
   claim every section: Section {
     every at, entry in round.entries {
-      Prose { text, rulings, .. } = entry.prose(section)
-      has_name_cuts(result.entries.of(section)[at], round.people, round.everyday, text, rulings)
+      cuts = result.entries.of(section)[at]
+      has_name_cuts(cuts, round.people, round.everyday, entry.ruled(section))
     }
   }
 
   reviewers = Names(round.people, round.everyday)
   Cuts {
-    title: names_in(reviewers, round.title_text(), round.title_rulings),
+    title: names_in(reviewers, round.ruled_title()),
     entries: per_text(round.entries.size, (section, at) => {
-      prose = round.entries[at].prose(section)
-      names_in(reviewers, prose.text, prose.rulings)
+      names_in(reviewers, round.entries[at].ruled(section))
     }),
   }
 }
 
-fn names_in(reviewers: Names, text: Str, ruled: [Ruling]) -> List<Cut> {
-  claim has_name_cuts(result, reviewers.people, reviewers.everyday, text, ruled)
+fn names_in(reviewers: Names, ruled: RuledText) -> List<Cut> {
+  claim has_name_cuts(result, reviewers.people, reviewers.everyday, ruled)
 
-  reviewers.find(text, words.split(text), ruled).map(span => Cut { span, reason: :name })
+  found = reviewers.find(ruled.text, words.split(ruled.text), ruled.rulings)
+  found.map(span => Cut { span, reason: :name })
 }
 
 // Returns the pastes in each text, whichever way of splitting its words shows them.
@@ -276,7 +261,7 @@ fn withheld_cuts(round: Bundle) -> PerText<List<Cut>> {
   claim every section: Section {
     every at, entry in round.entries {
       cuts = result.of(section)[at]
-      go_by_sources(cuts, round) and has_withheld_cuts(cuts, round, entry.prose(section))
+      go_by_sources(cuts, round) and has_withheld_cuts(cuts, round, entry, section)
     }
   }
 

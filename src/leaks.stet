@@ -1,7 +1,8 @@
 // What it means to paste confidential words, for the claims. None of this is built into the
 // program.
-import ./bundle { Entry, Prose }
+import ./bundle { Entry }
 import ./public
+import ./rulings { RuledText }
 import ./sections { PerText, Section }
 import ./threads
 import ./words { Word }
@@ -41,10 +42,10 @@ pub spec fn is_original<T: Exact>(
 pub spec fn keys(text: [Word]) -> [Text] { text.map(word => word.key) }
 
 // The editor has ruled that these words of the text are no secret.
-pub spec fn is_freed(prose: Prose, text: [Word], run: [Text]) -> Bool {
+pub spec fn is_freed(ruled: RuledText, text: [Word], run: [Text]) -> Bool {
   any start in 0..=text.size - run.size {
     keys(text)[start..start + run.size] == run
-      and public.is_public(prose, text, start, start + run.size)
+      and public.is_public(ruled, text, start, start + run.size)
   }
 }
 
@@ -74,6 +75,6 @@ pub spec fn is_leak(
       source,
       run,
     )
-    and not is_freed(entries[source].subject, texts.subjects[source], run)
-    and not is_freed(entries[source].body, texts.bodies[source], run)
+    and not is_freed(entries[source].ruled(:subject), texts.subjects[source], run)
+    and not is_freed(entries[source].ruled(:body), texts.bodies[source], run)
 }

@@ -1,9 +1,11 @@
 // Tells the editor what a View leaves out, and what the rulings are about, by the bundle's lines.
 import ./bundle { Bundle, Entry, Prose, Reference }
 import ./cuts { Cut, Cuts }
-import ./rulings { Ruling }
+import ./rulings { EntryRuling, Ruling }
 import ./sections { Section }
+import ./syntax { Verb }
 import ./view { View }
+import ./words { Span }
 
 // Something that a view leaves out. `at` is the position of the entry that it's in.
 type Omission =
@@ -174,27 +176,28 @@ pub fn describe_lines(lines: [Int]) -> Text {
 pub fn render_rulings(round: Bundle) -> Text {
   var rows = ""
   if round.title is some(title) {
-    for ruling in round.title_rulings { rows.add(ruling_row(ruling, "the title", [title.line])) }
+    for Ruling { line, verb, typed, .. } in round.title_rulings {
+      rows.add(ruling_row(line, verb, typed, "the title", [title.line]))
+    }
   }
 
   for entry in round.entries {
-    for at, ruling in entry.body.rulings {
-      lines = place_lines(entry.subject, at) + place_lines(entry.body, at)
-      rows.add(ruling_row(ruling, entry.id, lines))
+    for EntryRuling { line, verb, typed, in_subject, in_body } in entry.rulings {
+      lines = place_lines(entry.subject, in_subject) + place_lines(entry.body, in_body)
+      rows.add(ruling_row(line, verb, typed, entry.id, lines))
     }
   }
 
   if rows.is_empty() { "" } else { "\nRulings:\n{rows}" }
 }
 
-// Returns each line of the text on which the ruling at `at` has a place begin.
-fn place_lines(prose: Prose, at: Size) -> List<Int> {
-  var lines = prose.rulings[at].places.map(span => prose.line_at(span.start))
+// Returns each line of the text on which one of the places begins.
+fn place_lines(prose: Prose, places: [Span]) -> List<Int> {
+  var lines = places.map(span => prose.line_at(span.start))
   lines.dedup()
   lines
 }
 
-fn ruling_row(ruling: Ruling, place: Str, lines: [Int]) -> Text {
-  message = "{ruling.verb.name} \"{ruling.typed}\" in {place}, at {describe_lines(lines)}"
-  Notice { line: ruling.line, message }.row()
+fn ruling_row(line: Int, verb: Verb, typed: Str, place: Str, lines: [Int]) -> Text {
+  Notice { line, message: "{verb.name} \"{typed}\" in {place}, at {describe_lines(lines)}" }.row()
 }

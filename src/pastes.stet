@@ -4,11 +4,12 @@ part proofs/pastes
 import graph { Graph }
 import ./audience { Audience }
 import ./blinded { Forms }
-import ./bundle { Bundle, Entry, Prose }
+import ./bundle { Bundle, Entry }
 import ./leaks { Repeat, holding, holds, is_leak, is_original, is_passage_of, keys }
 import ./passages { min_passage_size, passage_size, passages_of }
 import ./public
 import ./retyped { Retyped }
+import ./rulings { RuledText }
 import ./sections { PerText, Section, per_text }
 import ./threads
 import ./within_title
@@ -133,8 +134,8 @@ fn Numbered.new(
   }
 
   freed = List.filled_by(entries.size, at => {
-    freed_runs(entries[at].body, entry_words.bodies[at], texts.bodies[at])
-      .union(freed_runs(entries[at].subject, entry_words.subjects[at], texts.subjects[at]))
+    freed_runs(entries[at].ruled(:body), entry_words.bodies[at], texts.bodies[at])
+      .union(freed_runs(entries[at].ruled(:subject), entry_words.subjects[at], texts.subjects[at]))
   })
 
   Numbered { vocabulary, title, texts, freed }
@@ -169,11 +170,12 @@ fn number_words(text: [Word], edit vocabulary: Vocabulary) -> Numbers {
 // The runs of an entry's words for which it counts as one for the authors.
 type Freed = Set<Numbers>
 
-fn freed_runs(prose: Prose, text: [Word], numbers: [Size]) -> Freed {
-  claim every run in result { is_public_run(prose, text, numbers, run) }
+fn freed_runs(ruled: RuledText, text: [Word], numbers: [Size]) -> Freed {
+  claim every run in result { is_public_run(ruled, text, numbers, run) }
 
   var freed = Freed()
-  for (start, end) in public.runs(prose, text, min_passage_size) { freed.add(numbers[start..end]) }
+  for (start, end) in public.runs(ruled, text, min_passage_size) { freed.add(numbers[start..end]) }
+
   freed
 }
 
@@ -230,9 +232,9 @@ fn index_forms(
   var in_report = List<(Size, Numbers)>()
   for owner in 0..entries.size {
     for form in forms.of(owner) {
-      text = words.split_by(form.prose.text, splitting)
+      text = words.split_by(form.text, splitting)
       numbers = number_words(text, edit numbered.vocabulary)
-      numbered.freed[owner].add_all(freed_runs(form.prose, text, numbers))
+      numbered.freed[owner].add_all(freed_runs(form.ruled(), text, numbers))
       in_report.push((owner, numbers))
     }
   }

@@ -2,14 +2,14 @@
 part proofs/reports
 
 import ./audience { Audience }
-import ./bundle { Bundle, Prose }
+import ./bundle { Bundle }
 import ./cuts { Cut, Cuts }
 import ./keeping
 import ./leaks { Repeat }
 import ./names
 import ./notices
 import ./report
-import ./rulings { Ruling }
+import ./rulings { RuledText }
 import ./secrets
 import ./sections { Section }
 import ./suspects

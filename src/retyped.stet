@@ -3,9 +3,10 @@
 import graph { Graph }
 import ./audience { Audience }
 import ./blinded { Forms }
-import ./bundle { Bundle, Entry, Prose }
+import ./bundle { Bundle, Entry }
 import ./passages { passage_size }
 import ./public
+import ./rulings { RuledText }
 import ./subjects { without_re }
 import ./threads
 import ./within_title
@@ -71,7 +72,7 @@ fn find_topics(round: Bundle, forms: Forms, references: Graph, splitting: Splitt
       if entry.audience != audience or audience == :authors { continue }
       add_subject(edit topics, at, entry.subject.text, splitting)
       for form in forms.of(at) {
-        if form.section == :subject { add_subject(edit topics, at, form.prose.text, splitting) }
+        if form.section == :subject { add_subject(edit topics, at, form.text, splitting) }
       }
     }
   }
@@ -80,9 +81,9 @@ fn find_topics(round: Bundle, forms: Forms, references: Graph, splitting: Splitt
 
   // allow(slow-guard): it goes over the answers once.
   for at in references.reachable(topics.values().flat_map(topic => topic.typed_in)) {
-    add_holder(edit topics, at, round.entries[at].subject, splitting)
-    add_holder(edit topics, at, round.entries[at].body, splitting)
-    for form in forms.of(at) { add_holder(edit topics, at, form.prose, splitting) }
+    add_holder(edit topics, at, round.entries[at].ruled(:subject), splitting)
+    add_holder(edit topics, at, round.entries[at].ruled(:body), splitting)
+    for form in forms.of(at) { add_holder(edit topics, at, form.ruled(), splitting) }
   }
 
   topics
@@ -93,8 +94,8 @@ fn add_subject(edit topics: Topics, at: Size, subject: Str, splitting: Splitting
   if 0 < keys.size < passage_size { topics.get_or_insert(keys, Topic {}).subject_of.add(at) }
 }
 
-fn add_holder(edit topics: Topics, at: Size, prose: Prose, splitting: Splitting) {
-  text = words.split_by(prose.text, splitting)
+fn add_holder(edit topics: Topics, at: Size, ruled: RuledText, splitting: Splitting) {
+  text = words.split_by(ruled.text, splitting)
   keys = text.map(word => word.key)
   for start in 0..keys.size {
     for end in start + 1..min(start + passage_size, keys.size + 1) {
@@ -102,7 +103,7 @@ fn add_holder(edit topics: Topics, at: Size, prose: Prose, splitting: Splitting)
     }
   }
 
-  for (start, end) in public.runs(prose, text, min_size: 1) {
+  for (start, end) in public.runs(ruled, text, min_size: 1) {
     if edit topics.get(keys[start..end]) is some(topic) { topic.public_in.add(at) }
   }
 }

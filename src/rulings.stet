@@ -1,9 +1,33 @@
 // The editor's rulings, and the places in a text that each one is about.
+import ./sections { Section }
 import ./syntax { DraftRuling, Verb }
 import ./words { Span, Word }
 
-// The places are in the text's order, and may overlap.
+// A ruling as it bears on one text. The places are in the text's order, and may overlap.
 pub data Ruling { line: Int, verb: Verb, typed: Text, places: List<Span> }
+
+// The title, a subject or a body, with the rulings on it.
+pub data RuledText { text: Str, rulings: List<Ruling> }
+
+// A ruling in an entry, which may have places in both of its texts.
+pub data EntryRuling {
+  line: Int,
+  verb: Verb,
+  typed: Text,
+  in_subject: List<Span>,
+  in_body: List<Span>,
+}
+
+pub fn EntryRuling.places(self, section: Section) -> [Span] {
+  match section {
+    :subject => @in_subject
+    :body => @in_body
+  }
+}
+
+pub fn EntryRuling.on(self, section: Section) -> Ruling {
+  Ruling { line: @line, verb: @verb, typed: @typed, places: @places(section) }
+}
 
 // The text has the ruling's words in a row, beginning with the word at `start`.
 spec fn has_words_at(text: [Word], ruled: [Word], start: Int) -> Bool {
@@ -20,44 +44,66 @@ spec fn is_place(text: [Word], ruled: [Word], span: Span) -> Bool {
   }
 }
 
+// The ruling is the drafted one, with just the places where its words come in the text.
+spec fn is_placed(ruling: Ruling, drafted: DraftRuling, text: Str) -> Bool {
+  ruling.line == drafted.line and ruling.verb == drafted.verb and every span: Span {
+    ruling.places.has(span) == is_place(words.split(text), words.split(drafted.typed), span)
+  }
+}
+
 // Finds the places of these rulings in the text that they rule on.
 pub fn place(drafted: [DraftRuling], text: Str) -> List<Ruling> {
   claim result.size == drafted.size
-  claim every at, ruling in result {
-    ruling.line == drafted[at].line and ruling.verb == drafted[at].verb and every span: Span {
-      ruling.places.has(span) == is_place(words.split(text), words.split(drafted[at].typed), span)
-    }
-  }
+  claim every at, ruling in result { is_placed(ruling, drafted[at], text) }
 
   if drafted.is_empty() { return [] }
-  text_words = words.split(text)
-  positions = index_words(text_words)
+  index = WordIndex(text)
   drafted.map(ruling => Ruling {
     line: ruling.line,
     verb: ruling.verb,
     typed: ruling.typed,
-    places: find_places(text_words, positions, words.split(ruling.typed)),
+    places: index.places_of(ruling.typed),
   })
 }
 
-// Where each key comes in a text, so that a long one isn't read again for every ruling.
-type Positions = Map<Text, List<Size>>
+pub fn place_in_entry(drafted: [DraftRuling], subject: Str, body: Str) -> List<EntryRuling> {
+  claim result.size == drafted.size
+  claim every at, ruling in result {
+    is_placed(ruling.on(:subject), drafted[at], subject)
+      and is_placed(ruling.on(:body), drafted[at], body)
+  }
 
-spec fn has_every_word(positions: Positions, text: [Word]) -> Bool {
-  every at, word in text { positions.get(word.key) is some(found) and found.has(at) }
+  if drafted.is_empty() { return [] }
+  (subject_index, body_index) = (WordIndex(subject), WordIndex(body))
+  drafted.map(ruling => EntryRuling {
+    line: ruling.line,
+    verb: ruling.verb,
+    typed: ruling.typed,
+    in_subject: subject_index.places_of(ruling.typed),
+    in_body: body_index.places_of(ruling.typed),
+  })
 }
 
-fn index_words(text: [Word]) -> Positions {
-  claim has_every_word(result, text)
+// A text's words, and where each key comes, so that a long text isn't read again for every ruling.
+type WordIndex { text: List<Word>, positions: Map<Text, List<Size>> }
+  claim every at, word in @text { @positions.get(word.key) is some(found) and found.has(at) }
 
-  var positions = Positions()
+fn WordIndex.new(typed: Str) -> WordIndex {
+  claim result.text == words.split(typed)
+
+  text = words.split(typed)
+  var positions = Map<Text, List<Size>>()
   for at, word in text { positions.get_or_insert(word.key, []).push(at) }
-  positions
+  WordIndex { text, positions }
 }
 
-fn find_places(text: [Word], positions: Positions, ruled: [Word]) -> List<Span> {
-  proved require has_every_word(positions, text)
-  claim every span: Span { result.has(span) == is_place(text, ruled, span) }
+fn WordIndex.places_of(self, typed: Str) -> List<Span> {
+  claim every span: Span {
+    result.has(span) == is_place(@text, words.split(typed), span)
+  }
+
+  WordIndex { text, positions } = self
+  ruled = words.split(typed)
 
   // Many rulings begin with "the", so the search goes by the word that the text has least often.
   rarest = ruled.find_min_by(word => positions.get(word.key)?.size else 0) else return []

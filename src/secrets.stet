@@ -1,7 +1,7 @@
 // Finds the words that the editor withholds, in their places and wherever they're repeated.
 part proofs/secrets
 
-import ./bundle { Bundle, Prose }
+import ./bundle { Bundle, Entry }
 import ./leaks { holds, is_passage_of, keys }
 import ./passages { min_passage_size, passage_size, passages_of }
 import ./sections { PerText, Section, per_text }
@@ -11,19 +11,16 @@ import ./words { Span, Splitting, Word, split_keys }
 // Some text that's withheld by the ruling on this line.
 pub data Secret { span: Span, line: Int }
 
-// The run is six words in a row of a "withhold:" on this text, or all of one that has three to
+// The run is six words in a row of a "withhold:" in this entry, or all of one that has three to
 // five.
-spec fn withholds_passage(prose: Prose, splitting: Splitting, run: [Text]) -> Bool {
-  any ruling in prose.rulings {
+spec fn withholds_passage(entry: Entry, splitting: Splitting, run: [Text]) -> Bool {
+  any ruling in entry.rulings {
     ruling.verb == :withhold and is_passage_of(keys(words.split_by(ruling.typed, splitting)), run)
   }
 }
 
 spec fn is_secret(round: Bundle, splitting: Splitting, run: [Text]) -> Bool {
-  (any entry in round.entries {
-    withholds_passage(entry.subject, splitting, run)
-      or withholds_passage(entry.body, splitting, run)
-  })
+  (any entry in round.entries { withholds_passage(entry, splitting, run) })
     and not holds(keys(words.split_by(round.title_text(), :apart)), run)
     and not holds(keys(words.split_by(round.title_text(), :mended)), run)
 }
@@ -39,17 +36,19 @@ spec fn is_copy(round: Bundle, splitting: Splitting, text: [Word], span: Span) -
 }
 
 // This span of the text is a place of a "withhold:", or a copy of withheld words.
-pub spec fn must_withhold(round: Bundle, prose: Prose, span: Span) -> Bool {
+pub spec fn must_withhold(round: Bundle, entry: Entry, section: Section, span: Span) -> Bool {
   opaque
 
-  (any ruling in prose.rulings { ruling.verb == :withhold and ruling.places.has(span) })
-    or is_copy(round, :apart, words.split_by(prose.text, :apart), span)
-    or is_copy(round, :mended, words.split_by(prose.text, :mended), span)
+  (any ruling in entry.rulings {
+    ruling.verb == :withhold and ruling.places(section).has(span)
+  })
+    or is_copy(round, :apart, words.split_by(entry.prose(section).text, :apart), span)
+    or is_copy(round, :mended, words.split_by(entry.prose(section).text, :mended), span)
 }
 
-spec fn has_secrets(found: [Secret], round: Bundle, prose: Prose) -> Bool {
+spec fn has_secrets(found: [Secret], round: Bundle, entry: Entry, section: Section) -> Bool {
   every span: Span {
-    if must_withhold(round, prose, span) {
+    if must_withhold(round, entry, section, span) {
       any secret in found { secret.span.covers(span) }
     }
   }
@@ -59,39 +58,46 @@ spec fn has_secrets(found: [Secret], round: Bundle, prose: Prose) -> Bool {
 pub fn find(round: Bundle) -> PerText<List<Secret>> {
   claim result.has_size(round.entries.size)
   claim every section: Section {
-    every at, entry in round.entries {
-      has_secrets(result.of(section)[at], round, entry.prose(section))
-    }
+    every at, entry in round.entries { has_secrets(result.of(section)[at], round, entry, section) }
   }
 
   apart = index_passages(round, :apart)
   mended = index_passages(round, :mended)
   per_text(round.entries.size, (section, at) => {
-    find_in(round, round.entries[at].prose(section), apart, mended)
+    find_in(round, round.entries[at], section, apart, mended)
   })
 }
 
-fn find_in(round: Bundle, prose: Prose, apart: Passages, mended: Passages) -> List<Secret> {
+fn find_in(
+  round: Bundle,
+  entry: Entry,
+  section: Section,
+  apart: Passages,
+  mended: Passages,
+) -> List<Secret> {
   proved require has_passages(apart, round, :apart) and has_passages(mended, round, :mended)
-  claim has_secrets(result, round, prose)
+  claim has_secrets(result, round, entry, section)
 
-  text = prose.text
-  join_runs(text, places(prose) + copies(text, :apart, apart) + copies(text, :mended, mended))
+  text = entry.prose(section).text
+  join_runs(
+    text,
+    places(entry, section) + copies(text, :apart, apart) + copies(text, :mended, mended),
+  )
 }
 
-fn places(prose: Prose) -> List<Secret> {
-  claim every ruling in prose.rulings {
+fn places(entry: Entry, section: Section) -> List<Secret> {
+  claim every ruling in entry.rulings {
     if ruling.verb == :withhold {
-      every span in ruling.places {
+      every span in ruling.places(section) {
         any secret in result { secret.span == span }
       }
     }
   }
 
   var found = List<Secret>()
-  for ruling in prose.rulings {
+  for ruling in entry.rulings {
     if ruling.verb != :withhold { continue }
-    for span in ruling.places { found.push(Secret { span, line: ruling.line }) }
+    for span in ruling.places(section) { found.push(Secret { span, line: ruling.line }) }
   }
 
   found
@@ -104,30 +110,28 @@ fn index_passages(round: Bundle, splitting: Splitting) -> Passages {
   claim has_passages(result, round, splitting)
 
   var passages = Passages()
-  for entry in round.entries {
-    add_withheld(edit passages, entry.subject, splitting)
-    add_withheld(edit passages, entry.body, splitting)
-  }
-
+  for entry in round.entries { add_withheld(edit passages, entry, splitting) }
   within_title.remove_withheld(edit passages, round.title_text())
   passages
 }
 
-fn add_withheld(edit passages: Passages, prose: Prose, splitting: Splitting) {
+fn add_withheld(edit passages: Passages, entry: Entry, splitting: Splitting) {
   claim every run: List<Text> {
-    if has_line(old passages, run) or withholds_passage(prose, splitting, run) {
+    if has_line(old passages, run) or withholds_passage(entry, splitting, run) {
       has_line(passages, run)
     }
   }
 
-  for ruling in prose.rulings {
+  for ruling in entry.rulings {
     if ruling.verb != :withhold { continue }
     add_passages(edit passages, split_keys(ruling.typed, splitting), ruling.line)
 
     // A place may have other punctuation than the ruling, and so mend into other words.
-    for span in ruling.places {
-      as_placed = split_keys(prose.text[span.start..span.end], splitting)
-      add_passages(edit passages, as_placed, ruling.line)
+    for section in Section.all {
+      for span in ruling.places(section) {
+        as_placed = split_keys(entry.prose(section).text[span.start..span.end], splitting)
+        add_passages(edit passages, as_placed, ruling.line)
+      }
     }
   }
 }

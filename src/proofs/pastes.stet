@@ -30,8 +30,8 @@ spec fn Numbered.stands_for(
     and @freed.size == entries.size
     and every at, entry in entries {
       every run in @freed[at] {
-        is_public_run(entry.subject, entry_words.subjects[at], @texts.subjects[at], run)
-          or is_public_run(entry.body, entry_words.bodies[at], @texts.bodies[at], run)
+        is_public_run(entry.ruled(:subject), entry_words.subjects[at], @texts.subjects[at], run)
+          or is_public_run(entry.ruled(:body), entry_words.bodies[at], @texts.bodies[at], run)
       }
     }
 }
@@ -181,10 +181,10 @@ proof fn numbers_match_keys(
   ) == holding(texts.subjects, texts.bodies, numbers)
 }
 
-spec fn is_public_run(prose: Prose, text: [Word], numbers: [Size], run: [Size]) -> Bool {
+spec fn is_public_run(ruled: RuledText, text: [Word], numbers: [Size], run: [Size]) -> Bool {
   any start in 0..=numbers.size - run.size {
     numbers[start..start + run.size] == run
-      and public.is_public(prose, text, start, start + run.size)
+      and public.is_public(ruled, text, start, start + run.size)
   }
 }
 
@@ -203,8 +203,8 @@ proof fn leak_is_not_freed(
   require is_leak(entries, entry_words, title_words, repeat), freed.size == entries.size
   require every run in freed[repeat.source] {
     at = repeat.source
-    is_public_run(entries[at].subject, entry_words.subjects[at], texts.subjects[at], run)
-      or is_public_run(entries[at].body, entry_words.bodies[at], texts.bodies[at], run)
+    is_public_run(entries[at].ruled(:subject), entry_words.subjects[at], texts.subjects[at], run)
+      or is_public_run(entries[at].ruled(:body), entry_words.bodies[at], texts.bodies[at], run)
   }
 
   claim not freed[repeat.source].has(texts.of(repeat.section)[repeat.at][repeat.start..repeat.end])
@@ -212,7 +212,8 @@ proof fn leak_is_not_freed(
   Repeat { source, at, section, start, end } = repeat
   run = entry_words.of(section)[at][start..end]
   numbers = texts.of(section)[at][start..end]
-  Entry { subject, body, .. } = entries[source]
+  subject = entries[source].ruled(:subject)
+  body = entries[source].ruled(:body)
   freed_by_keys(
     vocabulary,
     subject,
@@ -227,7 +228,7 @@ proof fn leak_is_not_freed(
 // A run that's freed by its numbers is freed by its keys.
 proof fn freed_by_keys(
   vocabulary: Vocabulary,
-  prose: Prose,
+  ruled: RuledText,
   text: [Word],
   numbers: [Size],
   run: [Word],
@@ -236,8 +237,8 @@ proof fn freed_by_keys(
   require is_one_to_one(vocabulary),
     spells(vocabulary, text, numbers),
     spells(vocabulary, run, run_numbers)
-  claim if is_public_run(prose, text, numbers, run_numbers) {
-    leaks.is_freed(prose, text, keys(run))
+  claim if is_public_run(ruled, text, numbers, run_numbers) {
+    leaks.is_freed(ruled, text, keys(run))
   }
 }
 

@@ -43,7 +43,7 @@ pub proof fn withheld_words_are_hidden(
 ) {
   require reader != :editors, at < round.entries.size
   claim if Cuts(round).for_reader(reader) returns made
-      and secrets.must_withhold(round, round.entries[at].prose(section), span) {
+      and secrets.must_withhold(round, round.entries[at], section, span) {
     not view.is_left(round.entries[at].prose(section).text, made.entries.of(section)[at], span)
   } by {
     // Subjects and bodies have separate lists of cuts, and the same reason holds for each.
@@ -51,14 +51,14 @@ pub proof fn withheld_words_are_hidden(
   }
 }
 
-spec fn hides_names(round: Bundle, text: Str, ruled: [Ruling], made: [Cut]) -> Bool {
-  text_words = words.split(text)
+spec fn hides_names(round: Bundle, ruled: RuledText, made: [Cut]) -> Bool {
+  text_words = words.split(ruled.text)
   every start in 0..text_words.size {
     every end in start + 1..=text_words.size {
-      if names.must_hide(round.people, round.everyday, text, text_words, start, end) {
+      if names.must_hide(round.people, round.everyday, ruled.text, text_words, start, end) {
         every at in start..end {
-          are_hidden(text, [text_words[at]], made)
-            or keeping.may_keep(round.people, ruled, text_words[start..end], text_words[at])
+          are_hidden(ruled.text, [text_words[at]], made)
+            or keeping.may_keep(round.people, ruled.rulings, text_words[start..end], text_words[at])
         }
       }
     }
@@ -70,40 +70,34 @@ spec fn hides_names(round: Bundle, text: Str, ruled: [Ruling], made: [Cut]) -> B
 pub proof fn names_are_hidden(round: Bundle, reader: Audience) {
   require reader != :editors
   claim if Cuts(round).for_reader(reader) returns made {
-    hides_names(round, round.title_text(), round.title_rulings, made.title)
-      and every section: Section {
-        every at, entry in round.entries {
-          Prose { text, rulings, .. } = entry.prose(section)
-          hides_names(round, text, rulings, made.entries.of(section)[at])
-        }
+    hides_names(round, round.ruled_title(), made.title) and every section: Section {
+      every at, entry in round.entries {
+        hides_names(round, entry.ruled(section), made.entries.of(section)[at])
       }
+    }
   }
 
   if Cuts(round) returns all_cuts {
-    name_cuts_hide_names(round, reader, round.title_text(), round.title_rulings, all_cuts.title)
+    name_cuts_hide_names(round, reader, round.ruled_title(), all_cuts.title)
 
     // The same goes for each text as for the title.
     prove every section: Section {
       every at, entry in round.entries {
-        Prose { text, rulings, .. } = entry.prose(section)
-        hides_names(round, text, rulings, cuts.kept_from(all_cuts.entries.of(section)[at], reader))
+        hides_names(
+          round,
+          entry.ruled(section),
+          cuts.kept_from(all_cuts.entries.of(section)[at], reader),
+        )
       }
     } by {
       // A cut that's made for a name is kept from every such reader.
-      prose = entry.prose(section)
       found = all_cuts.entries.of(section)[at]
-      name_cuts_hide_names(round, reader, prose.text, prose.rulings, found)
+      name_cuts_hide_names(round, reader, entry.ruled(section), found)
     }
   }
 }
 
-proof fn name_cuts_hide_names(
-  round: Bundle,
-  reader: Audience,
-  text: Str,
-  ruled: [Ruling],
-  found: [Cut],
-) {
-  require reader != :editors, cuts.has_name_cuts(found, round.people, round.everyday, text, ruled)
-  claim hides_names(round, text, ruled, cuts.kept_from(found, reader))
+proof fn name_cuts_hide_names(round: Bundle, reader: Audience, ruled: RuledText, found: [Cut]) {
+  require reader != :editors, cuts.has_name_cuts(found, round.people, round.everyday, ruled)
+  claim hides_names(round, ruled, cuts.kept_from(found, reader))
 }
