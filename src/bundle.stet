@@ -346,7 +346,12 @@ pub fn Entry.prose(self, section: Section) -> read Prose {
 }
 
 pub fn Entry.ruled(self, section: Section) -> RuledText {
-  RuledText { text: @prose(section).text, rulings: @rulings.map(ruling => ruling.on(section)) }
+  claim result.text == @prose(section).text and result.rulings.size == @rulings.size
+  claim every at, ruling in @rulings { result.rulings[at] == ruling.on(section) }
+
+  var on_text = List<Ruling>()
+  for ruling in @rulings { on_text.push(ruling.on(section)) }
+  RuledText { text: @prose(section).text, rulings: on_text }
 }
 
 pub fn Bundle.title_text(self) -> Str { @title?.value else "" }

@@ -130,6 +130,7 @@ pub fn Cuts.new(round: Bundle) -> Cuts {
   loop {
     pasted = paste_cuts(round, forms)
     found = Cuts { title: named.title, entries: combine(pasted, named.entries, withheld) }
+    proof more_cuts_keep_pastes(found.entries, pasted, round.entries.size)
     if not may_be_copied or not forms.add_all(round, found) { return found }
   }
 }
@@ -140,6 +141,13 @@ fn combine(
   named: PerText<List<Cut>>,
   withheld: PerText<List<Cut>>,
 ) -> PerText<List<Cut>> {
+  claim result.has_size(pasted.bodies.size)
+  claim every section: Section {
+    every at, cuts in result.of(section) {
+      cuts == pasted.of(section)[at] + named.of(section)[at] + withheld.of(section)[at]
+    }
+  }
+
   per_text(pasted.bodies.size, (section, at) => {
     pasted.of(section)[at] + named.of(section)[at] + withheld.of(section)[at]
   })
@@ -152,20 +160,32 @@ fn name_cuts(round: Bundle) -> Cuts {
     every at, entry in round.entries {
       cuts = result.entries.of(section)[at]
       has_name_cuts(cuts, round.people, round.everyday, entry.ruled(section))
+        and are_for_names(cuts)
     }
   }
 
   reviewers = Names(round.people, round.everyday)
-  Cuts {
-    title: names_in(reviewers, round.ruled_title()),
-    entries: per_text(round.entries.size, (section, at) => {
-      names_in(reviewers, round.entries[at].ruled(section))
-    }),
+  var found = PerText<List<Cut>> { subjects: [], bodies: [] }
+  for at, entry in round.entries {
+    invariant found.has_size(at)
+    invariant every section: Section {
+      every done, earlier in round.entries[..at] {
+        cuts = found.of(section)[done]
+        has_name_cuts(cuts, round.people, round.everyday, earlier.ruled(section))
+          and are_for_names(cuts)
+      }
+    }
+
+    found.subjects.push(names_in(reviewers, entry.ruled(:subject)))
+    found.bodies.push(names_in(reviewers, entry.ruled(:body)))
   }
+
+  Cuts { title: names_in(reviewers, round.ruled_title()), entries: found }
 }
 
 fn names_in(reviewers: Names, ruled: RuledText) -> List<Cut> {
   claim has_name_cuts(result, reviewers.people, reviewers.everyday, ruled)
+  claim are_for_names(result)
 
   found = reviewers.find(ruled.text, words.split(ruled.text), ruled.rulings)
   found.map(span => Cut { span, reason: :name })

@@ -59,6 +59,8 @@ pub spec fn is_leak(
   title: [Word],
   repeat: Repeat,
 ) -> Bool {
+  opaque
+
   Repeat { source, at, section, start, end } = repeat
   if not texts.has_size(entries.size) or source >= entries.size or at >= entries.size {
     return false

@@ -62,14 +62,11 @@ pub fn find(
   proof leaks_have_origins(entries, entry_words, title_words, numbered, origins)
 
   if not forms.is_empty() {
-    add_origins(entries, edit origins, index_forms(entries, edit numbered, forms, splitting))
+    more = index_forms(entries, edit numbered, forms, splitting)
+    add_origins(entries, edit origins, more)
   }
 
-  prove every repeat: Repeat {
-    if is_leak(entries, entry_words, title_words, repeat) {
-      has_origin(entries, numbered.texts.of(repeat.section)[repeat.at], origins, repeat)
-    }
-  }
+  prove traces_leaks(entries, entry_words, title_words, numbered.texts, origins)
 
   per_text(entries.size, (section, at) => {
     (text, numbers) = (entry_words.of(section)[at][..], numbered.texts.of(section)[at][..])
@@ -226,7 +223,7 @@ fn index_forms(
   forms: Forms,
   splitting: Splitting,
 ) -> Origins {
-  proved require is_one_to_one(numbered.vocabulary)
+  proved require is_one_to_one(numbered.vocabulary) and numbered.texts.has_size(entries.size)
   claim identical(numbered.texts, old numbered.texts)
 
   var in_report = List<(Size, Numbers)>()

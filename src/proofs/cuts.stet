@@ -1,6 +1,10 @@
 // The terms and lemmas that lead up to the claims on `Cuts.new`.
 part of cuts
 
+spec fn are_for_names(cuts: [Cut]) -> Bool {
+  every cut in cuts { cut.reason == :name }
+}
+
 // Each of `others` is inside one of `cuts` that has the same reason.
 spec fn cuts_as_much(cuts: [Cut], others: [Cut]) -> Bool {
   every other in others {

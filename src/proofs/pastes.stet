@@ -91,6 +91,20 @@ spec fn has_origin(entries: [Entry], text: [Size], origins: Origins, repeat: Rep
     and is_as_narrow(entries, origin, source)
 }
 
+spec fn traces_leaks(
+  entries: [Entry],
+  entry_words: PerText<List<Word>>,
+  title_words: [Word],
+  texts: PerText<Numbers>,
+  origins: Origins,
+) -> Bool {
+  texts.has_size(entries.size) and every repeat: Repeat {
+    if is_leak(entries, entry_words, title_words, repeat) {
+      has_origin(entries, texts.of(repeat.section)[repeat.at], origins, repeat)
+    }
+  }
+}
+
 proof fn leaks_have_origins(
   entries: [Entry],
   entry_words: PerText<List<Word>>,
@@ -182,6 +196,8 @@ proof fn numbers_match_keys(
 }
 
 spec fn is_public_run(ruled: RuledText, text: [Word], numbers: [Size], run: [Size]) -> Bool {
+  opaque
+
   any start in 0..=numbers.size - run.size {
     numbers[start..start + run.size] == run
       and public.is_public(ruled, text, start, start + run.size)
