@@ -43,11 +43,12 @@ pub fn apply(
   text: Str,
   all_words: [Word],
   ruled: [Ruling],
-  was_name: [Bool],
+  take was_name: List<Bool>,
 ) -> List<Bool> {
   proved require words.are_in_order(all_words) and was_name.size == all_words.size
-  claim unmarks_only_kept(reviewers.people, ruled, all_words, result, was_name)
+  claim unmarks_only_kept(reviewers.people, ruled, all_words, result, old was_name)
 
+  if ruled.is_empty() { return was_name }
   var is_name = copy was_name
   unmark_runs(reviewers, text, all_words, ruled, edit is_name)
   is_kept = List.filled_by(all_words.size, at => was_name[at] and not is_name[at])
