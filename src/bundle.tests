@@ -1,14 +1,7 @@
+import ./helpers { problems }
 import ./syntax
 
 fn read(text: Str) -> Bundle { resolve(syntax.parse(text)) }
-
-fn problems(text: Str) -> List<Text> {
-  _ = read(text) catch refused {
-    return refused.problems.map(problem => "{problem.line}: {problem.message}")
-  }
-
-  []
-}
 
 test "resolves writers and references, which may point down the file" {
   bundle = read("""

@@ -1,4 +1,5 @@
 import ./english { are_plain }
+import ./helpers { Syllables, capitalized, made_up_word }
 
 // Returns `text` with a _ for each name that's found.
 fn hidden(name: Str, text: Str, aliases: List<Text> = [], everyday: List<Text> = []) -> Text {
@@ -158,11 +159,6 @@ test "all of an address that has a short or a broken name in it" {
   expect hidden("Xiaoming Wang", "Ask xiao-ming@uni.example") == "Ask _"
 }
 
-type Syllable = ba | ko | mi | ru | zu | ne
-type Syllables = List<Syllable> where 1 <= it.size <= 3
-
-fn capitalized(word: Str) -> Text { word[..1].upper_ascii() + word[1..] }
-
 // Returns the ways that people work a name into one word.
 fn compounds(given: Str, middle: Str, family: Str) -> List<Text> {
   var all: List<Text> = [given + middle, middle + family, given + family, family + given]
@@ -181,8 +177,7 @@ fn compounds(given: Str, middle: Str, family: Str) -> List<Text> {
 test "a name is cut from each usual compound, in any case, and with any address that it's in" (
   drawn: [Syllables; 3],
 ) {
-  [given, middle, family] =
-    drawn.map(part => part.map(syllable => syllable.name).join("")) else panic("there are three")
+  [given, middle, family] = drawn.map(part => made_up_word(part)) else panic("there are three")
   name = "{capitalized(given)} {capitalized(middle)} {capitalized(family)}"
   for compound in compounds(given, middle, family) {
     for typed in [compound, capitalized(compound), compound.upper_ascii()] {
@@ -319,8 +314,7 @@ test "all of a path or a file's name is cut, just when a name is anywhere in it"
   opener: Opener,
   ending: Ending,
 ) {
-  [before, after] =
-    drawn.map(part => part.map(syllable => syllable.name).join("")) else panic("there are two")
+  [before, after] = drawn.map(part => made_up_word(part)) else panic("there are two")
   for name in ["ruiz", "RUIZ", "owls"] {
     word = if name == "RUIZ" {
       "{before}{name}{after}".upper_ascii()
@@ -348,7 +342,7 @@ test "other slashes and dots don't make an address" {
 }
 
 test "no name is spelled by a contraction's ending and the next word" (drawn: Syllables) {
-  next = drawn.map(syllable => syllable.name).join("")
+  next = made_up_word(drawn)
   for ending in ["m", "s", "t", "d", "re", "ve", "ll"] {
     for apostrophe in ["'", "’"] {
       text = "so who{apostrophe}{ending} {next} then"

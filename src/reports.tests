@@ -1,3 +1,4 @@
+import ./helpers { reports_of }
 import ./model
 import ./rounds {
   Move, Order, Pick, Plan, Post, Round, Topic, Trim, Turn, Writer, is_meant_for, own_words,
@@ -6,23 +7,23 @@ import ./syntax { Kind, Verb }
 
 const people = "editor: Edith Moreau\nreviewer: Ana Ruiz\nauthor: Kim Park\n"
 
-fn reports_of(entries: Str) -> Reports { Reports(bundle.resolve(syntax.parse(people + entries))) }
-
 test "a name is cut from the title, the text and quotes of it, and the editor is told" {
-  reports = reports_of("""
-    title: The Ruiz effect
-    review: r1
-    from: Ana Ruiz
-    audience: authors
-    | See Ruiz (2019).
-    | Yours, Ana
-    | Ruiz.
-    comment: c1
-    from: Kim Park
-    audience: authors
-    quote: r1
-    | We cite Ruiz.
-    """)
+  reports = reports_of(
+    people + """
+      title: The Ruiz effect
+      review: r1
+      from: Ana Ruiz
+      audience: authors
+      | See Ruiz (2019).
+      | Yours, Ana
+      | Ruiz.
+      comment: c1
+      from: Kim Park
+      audience: authors
+      quote: r1
+      | We cite Ruiz.
+      """
+  )
 
   // A label in the gap would tell the authors who wrote the cited paper.
   expect reports.authors == """
@@ -62,25 +63,27 @@ test "a name is cut from the title, the text and quotes of it, and the editor is
 }
 
 test "a paste is cut for those who may not read its original, even inside a quote" {
-  reports = reports_of("""
-    comment: c1
-    from: Ana Ruiz
-    audience: editors
-    | I suspect the data were fabricated.
-    comment: c2
-    from: Ana Ruiz
-    audience: reviewers
-    | The second experiment should be dropped entirely.
-    comment: c3
-    from: Edith Moreau
-    audience: authors
-    | I hear: "I suspect the data
-    | were fabricated". Also, the second experiment should be dropped.
-    comment: c4
-    from: Edith Moreau
-    audience: authors
-    quote: c3
-    """)
+  reports = reports_of(
+    people + """
+      comment: c1
+      from: Ana Ruiz
+      audience: editors
+      | I suspect the data were fabricated.
+      comment: c2
+      from: Ana Ruiz
+      audience: reviewers
+      | The second experiment should be dropped entirely.
+      comment: c3
+      from: Edith Moreau
+      audience: authors
+      | I hear: "I suspect the data
+      | were fabricated". Also, the second experiment should be dropped.
+      comment: c4
+      from: Edith Moreau
+      audience: authors
+      quote: c3
+      """
+  )
   expect reports.authors == """
     Report for the authors
 
@@ -107,7 +110,7 @@ test "a paste is cut for those who may not read its original, even inside a quot
     """
 }
 
-fn reports_on(round: Round) -> Reports { Reports(bundle.resolve(syntax.parse(round.text()))) }
+fn reports_on(round: Round) -> Reports { reports_of(round.text()) }
 
 // Returns a report's words in lower case, with a space on both sides of each.
 fn searchable(text: Str) -> Text { " {rounds.split(text.lower_ascii()).join(" ")} " }
@@ -196,7 +199,7 @@ test "a blind report is the same whatever was kept from it" (drawn: Plan, other_
     text = text.replace(word, "{word}zz").replace(word.upper_ascii(), "{word.upper_ascii()}ZZ")
   }
 
-  other = Reports(bundle.resolve(syntax.parse(text)))
+  other = reports_of(text)
   expect other.text_for(reader) == reports_on(round).text_for(reader)
 }
 
@@ -432,27 +435,29 @@ test "an entry that's only a piece of another, whoever each of them is for" {
 }
 
 // Returns the authors' copy of `text`, in a round that also has `secret` in a note to the editors.
-fn shown_beside(secret: Str, text: Str) -> Text {
-  reports = reports_of("""
-    comment: c1
-    from: Ana Ruiz
-    audience: editors
-    | {secret.replace("\n", "\n| ")}
-    comment: c2
-    from: Edith Moreau
-    audience: authors
-    | {text.replace("\n", "\n| ")}
-    """)
+fn shown_beside_secret(secret: Str, text: Str) -> Text {
+  reports = reports_of(
+    people + """
+      comment: c1
+      from: Ana Ruiz
+      audience: editors
+      | {secret.replace("\n", "\n| ")}
+      comment: c2
+      from: Edith Moreau
+      audience: authors
+      | {text.replace("\n", "\n| ")}
+      """
+  )
   reports.authors.lines()[3..].map(line => line.trim()).join("\n")
 }
 
 test "a word that's hyphenated at a line's end doesn't disguise a paste" {
   secret = "I suspect the data were fabricated"
-  expect shown_beside(secret, "I suspect the data were fabri-\ncated.") == "[withheld]."
+  expect shown_beside_secret(secret, "I suspect the data were fabri-\ncated.") == "[withheld]."
 }
 
 test "punctuation inside a word doesn't disguise a paste" {
-  expect shown_beside(
+  expect shown_beside_secret(
     "I don't trust their re-analysis at all",
     "I dont trust their reanalysis at all",
   ) == "[withheld]"
@@ -483,22 +488,26 @@ test "a paste is cut whole, whichever words are broken in it or in its original"
   in_copy: [Break?; 9],
 ) {
   own = own_words(0, size)
-  expect shown_beside(with_breaks(own, in_original), "See \"{with_breaks(own, in_copy)}\" here.")
-    == "See \"[withheld]\" here."
+  expect shown_beside_secret(
+    with_breaks(own, in_original),
+    "See \"{with_breaks(own, in_copy)}\" here.",
+  ) == "See \"[withheld]\" here."
 }
 
 test "the editor is told once of a paste that has a broken word" {
-  reports = reports_of("""
-    comment: c1
-    from: Ana Ruiz
-    audience: editors
-    | I believe that the second author plagiarized the whole of her first chapter.
-    comment: c2
-    from: Edith Moreau
-    audience: reviewers
-    | I believe that the second author plagia-
-    | rized the whole of her first chapter.
-    """)
+  reports = reports_of(
+    people + """
+      comment: c1
+      from: Ana Ruiz
+      audience: editors
+      | I believe that the second author plagiarized the whole of her first chapter.
+      comment: c2
+      from: Edith Moreau
+      audience: reviewers
+      | I believe that the second author plagia-
+      | rized the whole of her first chapter.
+      """
+  )
   expect reports.notices.lines().filter(line => line.contains("pasted")) == [
     "  line 11: \"I believe that the second author plagia- rized the whole of her first chapter\""
       + " in c2, pasted from comment c1, which is for editors",
@@ -506,7 +515,7 @@ test "the editor is told once of a paste that has a broken word" {
 }
 
 test "a hyphen may still stand for a space" {
-  expect shown_beside("Their well known result is false", "Their well-known result is false")
+  expect shown_beside_secret("Their well known result is false", "Their well-known result is false")
     == "[withheld]"
 }
 

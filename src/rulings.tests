@@ -1,23 +1,7 @@
-import ./bundle
-import ./reports { Reports }
-import ./syntax
+import ./helpers { entry, last_shown, problems, reports_of, withheld_rows }
 
+// After these, the first entry's own lines begin on line 6.
 const people = "editor: Edith Moreau\nreviewer: Ana Ruiz\n"
-
-// An entry whose `rest` is its lines after the audience. The first entry's begins on line 6.
-fn entry(id: Str, audience: Str, rest: Str) -> Text {
-  "comment: {id}\nfrom: Edith Moreau\naudience: {audience}\n{rest}\n"
-}
-
-fn reports_of(text: Str) -> Reports { Reports(bundle.resolve(syntax.parse(text))) }
-
-fn problems(text: Str) -> List<Text> {
-  _ = reports_of(text) catch refused {
-    return refused.problems.map(problem => "{problem.line}: {problem.message}")
-  }
-
-  []
-}
 
 fn places(typed: Str, text: Str) -> Text {
   place([DraftRuling { line: 1, verb: :keep, typed }], text)[0].places
@@ -36,17 +20,17 @@ test places {
 
 test "a ruling needs words, and a place in its entry's own text" {
   verb = each(Verb.all).name
-  quoted = entry("c2", "editors", "| My lab.")
-  expect problems(people + entry("c1", "editors", "{verb}: {each("", "...")}\n| My lab."))
+  quoted = entry("c2", :editors, "| My lab.")
+  expect problems(people + entry("c1", :editors, "{verb}: {each("", "...")}\n| My lab."))
     == ["6: \"{verb}:\" needs at least one word"]
-  expect problems(people + entry("c1", "editors", "{verb}: my lab\nquote: c2\n| A lab.") + quoted)
+  expect problems(people + entry("c1", :editors, "{verb}: my lab\nquote: c2\n| A lab.") + quoted)
     == ["6: \"my lab\" isn't in the text that this line rules on"]
 }
 
 test "a ruling has places in its entry's subject, as well as in its text" {
   verb = each(Verb.all).name
   lines = "{verb}: my lab\nsubject: Owls in my lab\n{verb}: owls\n| My lab has two."
-  expect reports_of(people + entry("c1", "editors", lines)).notices.ends_with("""
+  expect reports_of(people + entry("c1", :editors, lines)).notices.ends_with("""
     Rulings:
       line 6: {verb} "my lab" in c1, at lines 7, 9
       line 8: {verb} "owls" in c1, at line 7
@@ -56,18 +40,18 @@ test "a ruling has places in its entry's subject, as well as in its text" {
 
 test "a ruling has no place in another entry's subject" {
   text = people
-    + entry("c2", "authors", "withhold: my lab\nanswers: c1\nquote: c1")
-    + entry("c1", "authors", "subject: My lab")
+    + entry("c2", :authors, "withhold: my lab\nanswers: c1\nquote: c1")
+    + entry("c1", :authors, "subject: My lab")
   expect problems(text) == ["6: \"my lab\" isn't in the text that this line rules on"]
 }
 
 test "a ruling goes wherever \"from:\" may" {
   verb = each(Verb.all).name
-  other = entry("c2", "editors", "")
+  other = entry("c2", :editors, "")
   expect problems("{people}comment: c1\n{verb}: lab\nfrom: Ana Ruiz\naudience: editors\n| lab")
     == []
   expect problems(
-    people + entry("c1", "editors", "{each("| lab", "quote: c2")}\n{verb}: lab\n| lab") + other
+    people + entry("c1", :editors, "{each("| lab", "quote: c2")}\n{verb}: lab\n| lab") + other
   ) == ["7: \"{verb}:\" comes after the entry's text (is a heading missing?)"]
 }
 
@@ -81,18 +65,19 @@ test "only \"keep:\" rules on the title, and only if that has its words" {
 }
 
 test "an entry for the authors has nothing to make public" {
-  expect problems(people + entry("c1", "authors", "public: fine\n| Fine."))
+  expect problems(people + entry("c1", :authors, "public: fine\n| Fine."))
     == ["6: \"public:\" belongs in the confidential entry, not in one for authors"]
 }
 
 test "a ruling's problem is reported along with its entry's" {
-  expect problems(people + entry("c1", "panel", "keep: gone\n| Fine.")).size == 2
+  unknown = entry("c1", :editors, "keep: gone\n| Fine.").replace("editors", "panel")
+  expect problems(people + unknown).size == 2
 }
 
 test "the editors alone get the record, with each line where a place begins" {
   reports = reports_of(
     "{people}keep: OWLS\ntitle: Owls, owls\n"
-      + entry("c1", "reviewers", "public: Two,  nests\nkeep: one\n| One, one, two\n| nests. One.")
+      + entry("c1", :reviewers, "public: Two,  nests\nkeep: one\n| One, one, two\n| nests. One.")
   )
   expect reports.notices.ends_with("""
     which is for reviewers
@@ -109,65 +94,53 @@ test "the editors alone get the record, with each line where a place begins" {
   }
 }
 
-// Returns the text of the last entry in the authors' report, if that entry has one line.
-fn last_shown(text: Str) -> Text {
-  (reports_of(text).authors.lines().last() else panic("a report has a heading")).trim()
-}
-
-// Returns the rows of the list of what's withheld from the authors.
-fn rows(text: Str) -> List<Text> {
-  notices = reports_of(text).notices
-  (_, some(rest)) = notices.cut_text("Withheld from the authors:\n") else return []
-  rest.cut_text("\n\n").0.lines().map(row => Text(row.trim()))
-}
-
 // Returns the authors' copy of `text`, after an entry for them whose `place` is withheld.
-fn shown_after(typed: Str, place: Str, text: Str) -> Text {
-  ruled = entry("c1", "authors", "withhold: {typed}\n| {place}")
-  last_shown(people + ruled + entry("c2", "authors", "answers: c1\n| {text}"))
+fn shown_after_ruling(typed: Str, place: Str, text: Str) -> Text {
+  ruled = entry("c1", :authors, "withhold: {typed}\n| {place}")
+  last_shown(people + ruled + entry("c2", :authors, "answers: c1\n| {text}"))
 }
 
 test "six withheld words in a row are secret, or all of a ruling that has three to five" {
   long = "one two three four five six seven"
-  expect shown_after(long, long, "Two three four five six seven eight") == "[withheld] eight"
-  expect shown_after(long, long, "two three four five six") == "two three four five six"
-  expect shown_after("a b c d", long + " a b c d", "b c d, A B C D") == "b c d, [withheld]"
-  expect shown_after("two three", long, long) == long
+  expect shown_after_ruling(long, long, "Two three four five six seven eight") == "[withheld] eight"
+  expect shown_after_ruling(long, long, "two three four five six") == "two three four five six"
+  expect shown_after_ruling("a b c d", long + " a b c d", "b c d, A B C D") == "b c d, [withheld]"
+  expect shown_after_ruling("two three", long, long) == long
 }
 
 test "a broken word doesn't disguise withheld words, whichever text it's in" {
   (whole, broken) = ("their reanalysis is wrong", "their re-analysis is wrong")
   spaced = "their re analysis is wrong"
-  expect shown_after(whole, whole, broken) == "[withheld]"
-  expect shown_after(broken, spaced, whole) == "[withheld]"
-  expect shown_after(spaced, broken, whole) == "[withheld]"
+  expect shown_after_ruling(whole, whole, broken) == "[withheld]"
+  expect shown_after_ruling(broken, spaced, whole) == "[withheld]"
+  expect shown_after_ruling(spaced, broken, whole) == "[withheld]"
 }
 
 test "withheld words are secret in the entry that the ruled one answers" {
-  ruled = entry("c1", "editors", "answers: c2\nwithhold: in my lab\n| Not in my lab.")
-  expect last_shown(people + ruled + entry("c2", "authors", "| It works in my lab."))
+  ruled = entry("c1", :editors, "answers: c2\nwithhold: in my lab\n| Not in my lab.")
+  expect last_shown(people + ruled + entry("c2", :authors, "| It works in my lab."))
     == "It works [withheld]."
 }
 
 test "a passage within the title is only withheld from its places" {
   text = "title: Owls in noisy cities\n{people}"
-    + entry("c1", "authors", "withhold: in noisy cities\n| I live in noisy cities.")
-    + entry("c2", "authors", "| Owls do well in noisy cities.")
-  expect rows(text) == ["line 8: \"in noisy cities\" in c1, withheld by line 7"]
+    + entry("c1", :authors, "withhold: in noisy cities\n| I live in noisy cities.")
+    + entry("c2", :authors, "| Owls do well in noisy cities.")
+  expect withheld_rows(text) == ["line 8: \"in noisy cities\" in c1, withheld by line 7"]
   expect reports_of(text).authors.contains("Paper: Owls in noisy cities\n")
 }
 
 test "a hyphen in the title doesn't make its words secret" {
   typed = each("long term owl studies", "long-term owl studies", "longterm owl studies")
   text = "title: Long-term owl studies\n{people}"
-    + entry("c1", "editors", "withhold: {typed}\n| I run {typed} of my own.")
-    + entry("c2", "authors", "| See {typed}.")
+    + entry("c1", :editors, "withhold: {typed}\n| I run {typed} of my own.")
+    + entry("c2", :authors, "| See {typed}.")
   expect last_shown(text) == "See {typed}."
 }
 
 test "each ruling has a row for each run that it cuts, after the line's other rows" {
   lines = "withhold: lab\nwithhold: my lab\nwithhold: my\n| My lab, my lab or my lab, says Ruiz."
-  expect rows(people + entry("c1", "authors", lines)) == [
+  expect withheld_rows(people + entry("c1", :authors, lines)) == [
     "line 9: \"Ruiz\" in c1, which names a reviewer",
     "line 9: \"My lab, my lab\" in c1, withheld by line 7",
     "line 9: \"My\" in c1, withheld by line 8",
@@ -182,8 +155,8 @@ test "each ruling has a row for each run that it cuts, after the line's other ro
 
 test "a place is cut on both sides of a quote" {
   text = people
-    + entry("c1", "authors", "| Fine.")
-    + entry("c2", "authors", "withhold: my lab\n| In my\nquote: c1\n| lab too.")
+    + entry("c1", :authors, "| Fine.")
+    + entry("c2", :authors, "withhold: my lab\n| In my\nquote: c1\n| lab too.")
   expect reports_of(text).authors
     .ends_with("In [withheld]\n    > Comment #1 by Editor 1:\n    > Fine.\n    [withheld] too.\n")
 }
@@ -191,7 +164,7 @@ test "a place is cut on both sides of a quote" {
 // Returns the authors' copy of `text`, which has these rulings, when this is the reviewer's name.
 fn shown_with(name: Str, ruled: Str, text: Str) -> Text {
   last_shown(
-    "editor: Edith Moreau\nreviewer: {name}\n" + entry("c1", "authors", "{ruled}\n| {text}")
+    "editor: Edith Moreau\nreviewer: {name}\n" + entry("c1", :authors, "{ruled}\n| {text}")
   )
 }
 
@@ -213,16 +186,16 @@ test "a place still counts if a shorter one begins inside it" {
 
 test "a name is only kept in the ruling's own text, and in quotes of that" {
   text = "title: Ruiz owls\n{people}"
-    + entry("c1", "authors", "keep: Ruiz\n| The Ruiz owl.")
-    + entry("c2", "authors", "quote: c1\n| Ask Ruiz.")
-  expect rows(text).map(row => row.cut('"').0.trim()) == ["line 1:", "line 13:"]
+    + entry("c1", :authors, "keep: Ruiz\n| The Ruiz owl.")
+    + entry("c2", :authors, "quote: c1\n| Ask Ruiz.")
+  expect withheld_rows(text).map(row => row.cut('"').0.trim()) == ["line 1:", "line 13:"]
   expect reports_of(text).authors.ends_with("> The Ruiz owl.\n    Ask [withheld].\n")
 }
 
 test "keeping words lifts no paste, and nothing that's withheld" {
-  secret = entry("c1", "editors", "| Ruiz made this up.")
+  secret = entry("c1", :editors, "| Ruiz made this up.")
   expect last_shown(
-    people + secret + entry("c2", "authors", "keep: Ruiz made this up\n| Ruiz made this up.")
+    people + secret + entry("c2", :authors, "keep: Ruiz made this up\n| Ruiz made this up.")
   ) == "[withheld]."
   expect shown_with("Ana Ruiz", "keep: Ruiz owl\nwithhold: Ruiz", "A big Ruiz owl")
     == "A big [withheld] owl"
@@ -255,77 +228,77 @@ test "a reviewer's first and last words can't be kept together" {
   reviewers = "reviewer: Dr Ana M. Ruiz Jr\nreviewer: Prof Sukarno\nreviewer: 王小明\n"
   expect problems("title: {typed}\nkeep: {typed}\n{reviewers}") == ["2: {message}"]
   expect problems(
-    "editor: Edith Moreau\n{reviewers}" + entry("c1", "editors", "keep: {typed}\n| {typed}")
+    "editor: Edith Moreau\n{reviewers}" + entry("c1", :editors, "keep: {typed}\n| {typed}")
   ) == ["8: {message}"]
 }
 
 test "parts of two names can be kept together, and so can an editor's name" {
   typed = each("Dr Ana M", "Ana Okafor", "Edith Moreau")
   listed = "editor: Edith Moreau\nreviewer: Dr Ana M. Ruiz\nreviewer: Ben Okafor\n"
-  expect last_shown(listed + entry("c1", "authors", "keep: {typed}\n| {typed}")) == typed
+  expect last_shown(listed + entry("c1", :authors, "keep: {typed}\n| {typed}")) == typed
 }
 
 const verdict = "the sample is too small to support it"
 
 // Returns the authors' copy of `text`, after a note to the editors with these lines.
-fn shown_beside(lines: Str, text: Str) -> Text {
-  last_shown(people + entry("c1", "editors", lines) + entry("c2", "authors", "| {text}"))
+fn shown_after_note(lines: Str, text: Str) -> Text {
+  last_shown(people + entry("c1", :editors, lines) + entry("c2", :authors, "| {text}"))
 }
 
 test "only a passage that's all within one public ruling is freed" {
   note = "| Frankly {verdict} at all."
-  expect shown_beside("public: {verdict}\n{note}", "So {verdict}.") == "So {verdict}."
-  expect shown_beside("public: {verdict}\n{note}", "{verdict} at") == "the sample is [withheld]"
-  expect shown_beside("public: the sample is too\npublic: small to support it\n{note}", verdict)
+  expect shown_after_note("public: {verdict}\n{note}", "So {verdict}.") == "So {verdict}."
+  expect shown_after_note("public: {verdict}\n{note}", "{verdict} at") == "the sample is [withheld]"
+  expect shown_after_note("public: the sample is too\npublic: small to support it\n{note}", verdict)
     == "[withheld]"
 }
 
 test "a public passage may have a broken word" {
   (whole, broken) = ("their reanalysis is wrong", "their re-analysis is wrong")
-  expect shown_beside("public: {broken}\n| {broken}", each(whole, broken)).ends_with("is wrong")
+  expect shown_after_note("public: {broken}\n| {broken}", each(whole, broken)).ends_with("is wrong")
 }
 
 test "a public passage is protected by an unrelated entry, but not by one that follows it" {
-  ruled = entry("c1", "editors", "public: {verdict}\n| {verdict}")
-  letter = entry("c3", "authors", "| {verdict}")
-  expect last_shown(people + ruled + entry("c2", "editors", "| {verdict}") + letter) == "[withheld]"
+  ruled = entry("c1", :editors, "public: {verdict}\n| {verdict}")
+  letter = entry("c3", :authors, "| {verdict}")
+  expect last_shown(people + ruled + entry("c2", :editors, "| {verdict}") + letter) == "[withheld]"
 
   link = each("answers: c1", "quote: c1")
-  expect last_shown(people + ruled + entry("c2", "editors", "{link}\n| {verdict}") + letter)
+  expect last_shown(people + ruled + entry("c2", :editors, "{link}\n| {verdict}") + letter)
     == verdict
 }
 
 test "a reply can't make public what it repeats from the entry that it answers" {
   text = people
-    + entry("c1", "editors", "| {verdict}")
-    + entry("c2", "reviewers", "answers: c1\npublic: {verdict}\n| {verdict}")
-    + entry("c3", "authors", "| {verdict}")
+    + entry("c1", :editors, "| {verdict}")
+    + entry("c2", :reviewers, "answers: c1\npublic: {verdict}\n| {verdict}")
+    + entry("c3", :authors, "| {verdict}")
   expect not reports_of(text).reviewers.contains("sample")
 }
 
 test "a few public words of a long entry aren't protected by a short reply that repeats them" {
   text = people
-    + entry("c1", "editors", "public: accept this paper\n| All in all, I would accept this paper.")
-    + entry("c2", "editors", "answers: c1\n| Accept this paper.")
-    + entry("c3", "authors", "| We accept this paper.")
+    + entry("c1", :editors, "public: accept this paper\n| All in all, I would accept this paper.")
+    + entry("c2", :editors, "answers: c1\n| Accept this paper.")
+    + entry("c3", :authors, "| We accept this paper.")
   expect last_shown(text) == "We accept this paper."
 }
 
 test "a short entry that's public makes no passage of a longer one" {
   text = people
-    + entry("c1", "editors", "public: accept this paper\n| Accept this paper.")
-    + entry("c2", "editors", "| All in all, I would accept this paper.")
-    + entry("c3", "authors", "| We accept this paper.")
+    + entry("c1", :editors, "public: accept this paper\n| Accept this paper.")
+    + entry("c2", :editors, "| All in all, I would accept this paper.")
+    + entry("c3", :authors, "| We accept this paper.")
   expect last_shown(text) == "We accept this paper."
 }
 
 test "withheld words don't get out in a public passage, however few they are" {
   note = "public: {verdict}\n| {verdict}"
-  expect shown_beside("withhold: is too small\n{note}", verdict)
+  expect shown_after_note("withhold: is too small\n{note}", verdict)
     == "the sample [withheld] to support it"
-  expect shown_beside("withhold: too small\n{note}", verdict) == "[withheld]"
-  expect shown_beside("withhold: it\n{note}", verdict) == "the sample [withheld]"
-  expect shown_beside("withhold: it\n{note}", "the sample is too small to support")
+  expect shown_after_note("withhold: too small\n{note}", verdict) == "[withheld]"
+  expect shown_after_note("withhold: it\n{note}", verdict) == "the sample [withheld]"
+  expect shown_after_note("withhold: it\n{note}", "the sample is too small to support")
     == "the sample is too small to support"
 }
 
@@ -358,7 +331,7 @@ test "no rulings show a first and a last name within two words, and others are k
   ruled = "keep: Søren\nkeep: soe ren\nkeep: Ruiz"
   report = reports_of(
     "editor: Edith Moreau\nreviewer: Dr Søren Ruiz\n"
-      + entry("c1", "authors", "{ruled}\n| {far_apart}\n| {text}")
+      + entry("c1", :authors, "{ruled}\n| {far_apart}\n| {text}")
   ).authors
   (_, some(rest)) = report.cut_text(far_apart) else panic("names that are far apart are kept")
   ends = rest.words()

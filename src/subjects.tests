@@ -1,22 +1,13 @@
 import ./audience { Audience }
-import ./reports { Reports }
+import ./helpers { entry, reports_of, withheld_rows }
 import ./rounds { own_words }
-import ./syntax
 
-// An entry whose `rest` is its lines after the audience. The first entry's begins on line 6.
-fn entry(id: Str, audience: Audience, rest: Str) -> Text {
-  "comment: {id}\nfrom: Kim Park\naudience: {audience.name}\n{rest}\n"
-}
-
-fn reports_of(entries: Str) -> Reports {
-  Reports(bundle.resolve(syntax.parse("reviewer: Ana Ruiz\nauthor: Kim Park\n{entries}")))
-}
+// After these, the first entry's own lines begin on line 6.
+const people = "reviewer: Ana Ruiz\nauthor: Edith Moreau\n"
 
 // Returns the rows for the words that are cut for the authors.
 fn cut_rows(entries: Str) -> List<Text> {
-  notices = reports_of(entries).notices
-  (_, some(rest)) = notices.cut_text("Withheld from the authors:\n") else return []
-  rest.cut_text("\n\n").0.lines().filter(row => row.has('"')).map(row => Text(row.trim()))
+  withheld_rows(people + entries).filter(row => row.has('"'))
 }
 
 test "a name in a subject is cut apart from one in the text, and the editor is warned" {
@@ -68,7 +59,7 @@ test "a short subject is a passage beside a long text, and a short text beside a
 test "a subject of four words makes no passage of four words in its entry's text" {
   note =
     entry("c1", :editors, "subject: One two three four\n| On balance I agree with this, I think.")
-  expect reports_of(note + entry("c2", :reviewers, "| I agree with this.")).reviewers
+  expect reports_of(people + note + entry("c2", :reviewers, "| I agree with this.")).reviewers
     .ends_with("I agree with this.\n")
 }
 
@@ -111,7 +102,7 @@ test "a word that may name a reviewer is listed from a subject, by that line alo
     + entry("c2", :authors, "answers: c1")
     + entry("c3", :editors, "subject: Ruizian")
     + entry("c4", :authors, "subject: Ruiz owls\nkeep: Ruiz")
-  expect reports_of(entries).notices.contains("""
+  expect reports_of(people + entries).notices.contains("""
     Not withheld, but may name a reviewer:
       lines 6, 7: "Ruizian"
       line 6: "AR"
@@ -124,7 +115,7 @@ test "a word that may name a reviewer is listed from a subject, by that line alo
 
 // Returns the subjects that this reader's report shows.
 fn shown(entries: Str, reader: Audience) -> List<Text> {
-  reports_of(entries)
+  reports_of(people + entries)
     .text_for(reader)
     .lines()
     .filter_map(line => line.strip_prefix("Subject: ").map(subject => Text(subject)))
@@ -140,7 +131,7 @@ test "each reader gets a subject with their own cuts" {
 
 test "a quote shows no subject, and passes none on" {
   entries = entry("c1", :authors, "subject: Owls\n| Fine.") + entry("c2", :authors, "quote: c1")
-  expect reports_of(entries).text_for(each(Audience.all)).count("Owls") == 1
+  expect reports_of(people + entries).text_for(each(Audience.all)).count("Owls") == 1
 }
 
 test for_answer {

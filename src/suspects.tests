@@ -1,10 +1,9 @@
 // Draws bundles from phrases whose fate was worked out by hand from README.md's rules.
 import unicode
 import ./audience { Audience }
-import ./bundle
+import ./helpers { Syllables, capitalized, made_up_word, reports_of }
 import ./reports { Reports }
 import ./rounds { is_meant_for, own_words }
-import ./syntax
 import ./words
 
 const heading = "\nNot withheld, but may name a reviewer:\n"
@@ -165,8 +164,6 @@ fn Sample.list(self) -> Text {
   if rows.is_empty() { "" } else { heading + rows }
 }
 
-fn reports_of(text: Str) -> Reports { Reports(bundle.resolve(syntax.parse(text))) }
-
 // Returns what follows the reviewers' and the authors' lists of what was withheld.
 fn list_in(reports: Reports) -> Text {
   (_, some(authors)) = reports.notices.cut_text("\n\n") else panic("there are two lists")
@@ -258,14 +255,10 @@ test "no name word or everyday word reaches the authors unlisted" (
   }
 }
 
-type Syllable = ba | ko | mi | ru | zu | ne
-type Syllables = List<Syllable> where 1 <= it.size <= 3
-
 test "any word that's cut as a name can be put back, and only where it may be an ordinary word" (
   drawn: [Syllables; 3],
 ) {
-  [given, family, alias] =
-    drawn.map(part => part.map(syllable => syllable.name).join("")) else panic("there are three")
+  [given, family, alias] = drawn.map(part => made_up_word(part)) else panic("there are three")
   preamble = "editor: Edith Moreau\nreviewer: {given} {family}\nalias: {alias}"
   var forms: List<Text> = [given, family, alias, family + given, "dr{family}", "{given}lab"]
   if family.size >= 4 { forms.push(given[..1] + family) }
@@ -277,8 +270,7 @@ test "any word that's cut as a name can be put back, and only where it may be an
     expect freed.authors.contains(plain_use) and freed.reviewers.contains(plain_use)
     expect list_in(freed) == "{heading}  line 8: \"{word}\"\n"
 
-    capitalized = word[..1].upper_ascii() + word[1..]
-    for use in [capitalized, "{word}@uni.example", "/home/{word}", "{given}\n{family}"] {
+    for use in [capitalized(word), "{word}@uni.example", "/home/{word}", "{given}\n{family}"] {
       kept = review_after(with_line, "Ask {use} now")
       expect kept.authors == review_after(preamble, "Ask {use} now").authors
       expect list_in(kept) == ""

@@ -1,7 +1,5 @@
 import unicode
-import ./bundle
-import ./reports { Reports }
-import ./syntax
+import ./helpers { reports_of }
 
 table Vowel   | marked: Str | spelled_out: Str | plain: Str {
   a_umlaut    | "ä"         | "ae"             | "a"
@@ -32,7 +30,7 @@ type Fate = cut | listed | left | refused
 fn fate(name: Name, lines: Str) -> Fate {
   full = "{name.first} {name.last}"
   text = "reviewer: {full}\nalias: {name.place} Zoo\nreview: r\nfrom: {full}\naudience: authors\n"
-  reports = Reports(bundle.resolve(syntax.parse(text + lines))) catch _ { return :refused }
+  reports = reports_of(text + lines) catch _ { return :refused }
   if reports.authors.ends_with("    [withheld]\n") { return :cut }
   if reports.notices.contains("may name a reviewer") { :listed } else { :left }
 }
@@ -104,7 +102,7 @@ test "a name is found among other reviewers' names, whatever their order" (lette
   text.add("editor: Ed\nreview: r\nfrom: Ed\naudience: authors\n")
   for stem in stems {
     for typed in ["{stem}uel-ler", "dr{stem}ueller", "{stem.upper_ascii()}UELLERS"] {
-      reports = Reports(bundle.resolve(syntax.parse("{text}| {typed}")))
+      reports = reports_of("{text}| {typed}")
       expect reports.authors.ends_with("    [withheld]\n")
     }
   }

@@ -1,12 +1,9 @@
-import ./bundle
-import ./reports { Reports }
-import ./syntax
+import ./helpers { entry, last_shown }
 
-// Returns whether the authors get all of an answer to a note for the editors.
+// Returns whether the authors get the end of an answer to a note for the editors.
 fn is_shown(title: Str, note: Str, answer: Str) -> Bool {
-  text = "title: {title}\neditor: Ed\ncomment: c1\nfrom: Ed\naudience: editors\n{note}\n"
-    + "reply: c2\nfrom: Ed\naudience: authors\nanswers: c1\n{answer}"
-  not Reports(bundle.resolve(syntax.parse(text))).authors.ends_with("[withheld]\n")
+  entries = entry("c1", :editors, note) + entry("c2", :authors, "answers: c1\n{answer}")
+  not last_shown("title: {title}\neditor: Edith Moreau\n{entries}").ends_with("[withheld]")
 }
 
 // Returns whether the words are left as a paste, as withheld words and as a subject.
