@@ -77,7 +77,7 @@ These are the rules that neither SPEC.md nor README.md gives.
 - When an entry of three to five words is all `public:`, a longer entry that has those words doesn't protect them, since they aren't a passage of it.
 
 ### The editor's lists
-- Words that the reader can work out are cut too, and don't stop the export. The editor is warned to reword a name in the authors' own entries or the title. There's only the usual row for a name in a reviewer's own entry, for the authors' own sentence that a confidential note repeats, and for what a `withhold:` cuts, even in the authors' own entries.
+- Words that the reader can work out are cut too, and don't stop the export. There's only the usual row, with no warning, for a name in a reviewer's own entry, for the authors' own sentence that a confidential note repeats, and for what a `withhold:` cuts, even in the authors' own entries.
 - Words that are cut for several reasons, or by several rulings, have a row for each. But an `everyday:` word that's cut with a paste is only reported as part of the paste.
 - Places that touch, as in "my lab, my lab", are one cut with one row. Rulings whose cuts begin at the same word go in the bundle's order.
 - A listed word has one row, spelled as at its first listed place, with each line where it qualifies. A quote adds no line. Rows go in the order of their first places, and with no rows there's no heading.
