@@ -130,6 +130,9 @@ pub fn Cuts.new(round: Bundle) -> Cuts {
   loop {
     pasted = paste_cuts(round, forms)
     found = Cuts { title: named.title, entries: combine(pasted, named.entries, withheld) }
+
+    // Putting the cuts together loses none of them.
+    proof more_cuts_keep_names(found.entries, named.entries, round)
     proof more_cuts_keep_pastes(found.entries, pasted, round.entries.size)
     if not may_be_copied or not forms.add_all(round, found) { return found }
   }
@@ -212,6 +215,9 @@ fn paste_cuts(round: Bundle, forms: Forms) -> PerText<List<Cut>> {
         )
       }
     }
+  } by {
+    // Each splitting's pastes come from a search of their own.
+    cases splitting
   }
 
   typed_again = retyped.find(round, forms)

@@ -186,8 +186,6 @@ fn own_texts(texts: PerText<Numbers>) -> List<OwnText> {
 
   var own = List<OwnText>()
   for owner in 0..texts.bodies.size {
-    invariant has_just_texts(own, texts, owner)
-
     own.push(OwnText { owner, numbers: texts.subjects[owner] })
     own.push(OwnText { owner, numbers: texts.bodies[owner] })
   }
@@ -284,6 +282,7 @@ fn confidential_passages(entries: [Entry], own: [OwnText]) -> Holders {
 }
 
 // Returns those of the passages that aren't within a title, each with all the entries that hold it.
+// The texts have to be in the order of their owners, since the first holder wins a tie.
 fn find_holders(take holders: Holders, titles: [Numbers], own: [OwnText]) -> Holders {
   proved require every _, found in holders { found.is_empty() }
   claim every run: Numbers {
@@ -295,11 +294,7 @@ fn find_holders(take holders: Holders, titles: [Numbers], own: [OwnText]) -> Hol
   claim has_holders(result, own)
 
   for title in titles { within_title.remove_passages(edit holders, title) }
-  for done, text in own {
-    invariant has_holders(holders, own[..done])
-
-    add_holder(edit holders, text.owner, text.numbers)
-  }
+  for text in own { add_holder(edit holders, text.owner, text.numbers) }
 
   holders
 }

@@ -12,6 +12,20 @@ spec fn cuts_as_much(cuts: [Cut], others: [Cut]) -> Bool {
   }
 }
 
+proof fn more_cuts_keep_names(more: PerText<List<Cut>>, fewer: PerText<List<Cut>>, round: Bundle) {
+  require more.has_size(round.entries.size),
+    fewer.has_size(round.entries.size),
+    every at in 0..round.entries.size { cuts_as_much(more.subjects[at], fewer.subjects[at]) },
+    every at in 0..round.entries.size { cuts_as_much(more.bodies[at], fewer.bodies[at]) }
+  claim every section: Section {
+    every at, entry in round.entries {
+      if has_name_cuts(fewer.of(section)[at], round.people, round.everyday, entry.ruled(section)) {
+        has_name_cuts(more.of(section)[at], round.people, round.everyday, entry.ruled(section))
+      }
+    }
+  }
+}
+
 proof fn more_cuts_keep_pastes(more: PerText<List<Cut>>, fewer: PerText<List<Cut>>, size: Int) {
   require more.has_size(size),
     fewer.has_size(size),

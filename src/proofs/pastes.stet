@@ -122,10 +122,6 @@ proof fn leaks_have_origins(
     Numbered { vocabulary, title, texts, freed } = numbered
     numbers_match_keys(vocabulary, entries, entry_words, texts, title_words, title, repeat)
     leak_is_not_freed(vocabulary, entries, entry_words, texts, title_words, freed, repeat)
-    run = texts.of(repeat.section)[repeat.at][repeat.start..repeat.end]
-    prove holds(texts.of(repeat.section)[repeat.at], run)
-    prove is_holder(texts, repeat.at, run)
-    prove origins.get(run) is some(origin) and is_as_narrow(entries, origin, repeat.source)
   }
 }
 

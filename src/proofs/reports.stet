@@ -90,8 +90,9 @@ pub proof fn names_are_hidden(round: Bundle, reader: Audience) {
         )
       }
     } by {
-      // A cut that's made for a name is kept from every such reader.
       found = all_cuts.entries.of(section)[at]
+
+      // A cut that's made for a name is kept from every such reader.
       name_cuts_hide_names(round, reader, entry.ruled(section), found)
     }
   }
